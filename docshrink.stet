@@ -1,0 +1,3 @@
+// Compresses a stream of nested objects and arrays.
+
+pub module
