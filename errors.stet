@@ -1,0 +1,19 @@
+// Why a stream can't be decoded.
+pub type DecodeError =
+  | not_a_stream    // It doesn't begin as this version of the format does.
+  | bad_checksum    // Bytes were changed, lost or reordered.
+  | malformed       // It holds something that no encoder writes.
+  | truncated       // It stops before its end.
+  | trailing_bytes  // It goes on after its end.
+
+DecodeError is Shown {
+  fn text(self) -> Text {
+    match self {
+      :not_a_stream => "the data isn't a docshrink stream of this version"
+      :bad_checksum => "the stream is damaged: a checksum doesn't match"
+      :malformed => "the stream is damaged: it holds something that no encoder writes"
+      :truncated => "the stream stops before its end"
+      :trailing_bytes => "there's more data after the end of the stream"
+    }
+  }
+}
