@@ -7,7 +7,7 @@
 import ./coder { BitCount, Malformed, Reader, Writer }
 import ./odds { Odds }
 
-pub type Magnitude = Int where 0 <= it < 1 << 61
+pub type Magnitude = Int where it >= 0
 
 // The first symbol is the number itself, or this, or a group of 16 buckets.
 const same_as_last = 7
@@ -15,7 +15,7 @@ const first_group = 8
 
 const first_quarter = 32 - same_as_last
 const first_doubling = first_quarter + 4 * (19 - 5)
-const bucket_count = first_doubling + 61 - 19
+const bucket_count = first_doubling + 63 - 19
 
 type Bucket = Int where 0 <= it < bucket_count
 

@@ -16,15 +16,15 @@ test "numbers are read as they were written" (numbers: List<Magnitude>) {
 }
 
 test "the buckets lie end to end, and both ends of each are read back" {
-  var end = same_as_last, edges = List<Magnitude>()
+  var last = same_as_last - 1, edges = List<Magnitude>()
   for bucket, span in spans {
-    expect span.start == end
-    end += 1 << span.bits
-    expect bucket_of(span.start) == bucket and bucket_of(end - 1) == bucket
-    edges.extend([span.start, end - 1])
+    expect span.start == last + 1
+    last += 1 << span.bits
+    expect bucket_of(span.start) == bucket and bucket_of(last) == bucket
+    edges.extend([span.start, last])
   }
 
-  expect end == 1 << 61 and bucket_count <= 128
+  expect last == Int.max_value() and bucket_count <= 128
   _ = round_trip(edges)
 }
 
