@@ -50,6 +50,33 @@ fn guessed_code() -> ByteCode {
 }
 
 pub inline fn ByteCode.write(edit self, edit writer: Writer, bytes: [u8]) {
+  @in_parts(bytes.size, (edit code, start, end) => code.write_part(edit writer, bytes[start..end]))
+}
+
+// Fills `bytes`.
+pub inline fn ByteCode.read(edit self, edit reader: Reader, edit bytes: [u8]) {
+  @in_parts(bytes.size, (edit code, start, end) => {
+    code.read_part(edit reader, edit bytes[start..end])
+  })
+}
+
+// Splits a text where the code is due to be rebuilt, so that even the first one gains by it.
+inline fn ByteCode.in_parts(edit self, size: Size, code_part: fn(edit ByteCode, Int, Int)) {
+  var start = 0
+  while start < size {
+    end = min(start + @until_rebuild, size)
+    code_part(edit self, start, end)
+    @until_rebuild -= end - start
+    start = end
+    if @until_rebuild == 0 {
+      @interval = min(2 * @interval, last_interval)
+      @until_rebuild = @interval
+      @rebuild()
+    }
+  }
+}
+
+inline fn ByteCode.write_part(edit self, edit writer: Writer, bytes: [u8]) {
   var bits = u64(0), length = 0
   for byte in bytes {
     word = @words[byte]
@@ -63,11 +90,9 @@ pub inline fn ByteCode.write(edit self, edit writer: Writer, bytes: [u8]) {
   }
 
   writer.bits(bits, length)
-  @note_coded(bytes.size)
 }
 
-// Fills `bytes`.
-pub inline fn ByteCode.read(edit self, edit reader: Reader, edit bytes: [u8]) {
+inline fn ByteCode.read_part(edit self, edit reader: Reader, edit bytes: [u8]) {
   var bits = reader.peek(), used = 0
   for edit byte in bytes {
     if used > max_bits - max_length - 8 {
@@ -89,16 +114,6 @@ pub inline fn ByteCode.read(edit self, edit reader: Reader, edit bytes: [u8]) {
   }
 
   reader.skip(used)
-  @note_coded(bytes.size)
-}
-
-inline fn ByteCode.note_coded(edit self, size: Size) {
-  @until_rebuild -= size
-  if @until_rebuild <= 0 {
-    @interval = min(2 * @interval, last_interval)
-    @until_rebuild = @interval
-    @rebuild()
-  }
 }
 
 fn ByteCode.rebuild(edit self) {
