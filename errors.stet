@@ -1,3 +1,19 @@
+// Why an encoder refused a call. The call has changed nothing.
+pub type EncodeError =
+  | misplaced_event  // It can't come here, as with a key in an array.
+  | too_deep         // It would pass `Limits.max_depth`.
+  | text_too_long    // It would pass `Limits.max_text_size`.
+
+EncodeError is Shown {
+  fn text(self) -> Text {
+    match self {
+      :misplaced_event => "that event can't come at this point of a document"
+      :too_deep => "the document is nested deeper than max_depth"
+      :text_too_long => "a key, string or number is longer than max_text_size"
+    }
+  }
+}
+
 // Why a stream can't be decoded.
 pub type DecodeError =
   | not_a_stream    // It doesn't begin as this version of the format does.

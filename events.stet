@@ -1,0 +1,76 @@
+// The events that make up a stream, and the order in which they may come.
+
+import ./errors { EncodeError }
+
+// A stream is any number of documents, each of which is one value. An object holds a key and then a
+// value for each member. A number is its spelling, which can be any text.
+pub type Event =
+  | begin_object
+  | key(Str)
+  | end_object
+  | begin_array
+  | end_array
+  | string(Str)
+  | number(Str)
+  | bool(Bool)
+  | null
+
+// These bound the only memory that the documents decide. An encoder refuses what a decoder with the
+// same limits would, so give both ends the same ones.
+pub data Limits {
+  max_depth: Size = 10_000,        // How many objects and arrays can be open at once.
+  max_text_size: Size = 64 << 20,  // The bytes in one key, string or number.
+}
+
+// What can come next: any value at the top, a value or the end of an array, a key or the end of an
+// object, or the value of the key before.
+type Due = document | item | key | member_value
+
+// `outer` has what will be due when each open container ends.
+internal type Nesting { limits: Limits, due: Due = :document, outer: List<Due> = [] }
+  claim @outer.size <= @limits.max_depth
+
+internal fn Nesting.new(limits: Limits) -> Nesting { Nesting { limits } }
+
+internal fn Nesting.is_between_documents(self) -> Bool { @due is :document }
+
+// Moves past an event, if it's allowed here.
+internal inline fn Nesting.accept(edit self, event: Event) fails EncodeError {
+  claim if fails { identical(self, old self) }
+
+  match event {
+    :key(text) => {
+      if @due is not :key { fail :misplaced_event }
+      check_size(text, @limits)
+      @due = :member_value
+    }
+    :end_object | :end_array => {
+      if @due != if event is :end_object { Due.key } else { :item } { fail :misplaced_event }
+      @due = @outer.pop() else panic("a key or an item is only due inside a container")
+    }
+    :begin_object | :begin_array => {
+      after = @due.after_value()
+      if @outer.size == @limits.max_depth { fail :too_deep }
+      @outer.push(after)
+      @due = if event is :begin_object { :key } else { :item }
+    }
+    :string(text) | :number(text) => {
+      after = @due.after_value()
+      check_size(text, @limits)
+      @due = after
+    }
+    :bool(_) | :null => @due = @due.after_value()
+  }
+}
+
+fn Due.after_value(self) -> Due fails EncodeError {
+  match self {
+    :key => fail :misplaced_event
+    :member_value => :key
+    :document | :item => self
+  }
+}
+
+fn check_size(text: Str, limits: Limits) fails EncodeError {
+  if text.size > limits.max_text_size { fail :text_too_long }
+}

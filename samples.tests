@@ -1,0 +1,51 @@
+// What the tests share: a short way to write events, and a plain version of their grammar.
+
+import ./events { Event }
+
+// Reads words such as `{ a: [ #1 text true null ] }`. Any other word is a string.
+pub fn events_of(script: Str) -> List<Event> {
+  var events = List<Event>()
+  for word in script.words() { events.push(event_of(word)) }
+  events
+}
+
+fn event_of(word: Str) -> Event {
+  if word.strip_suffix(":") is some(key) { return :key(key) }
+  if word.strip_prefix("#") is some(number) { return :number(number) }
+  match word {
+    `{` => :begin_object
+    `}` => :end_object
+    "[" => :begin_array
+    "]" => :end_array
+    "true" => :bool(true)
+    "false" => :bool(false)
+    "null" => :null
+    else => :string(word)
+  }
+}
+
+// Whether the events are whole documents, perhaps followed by the start of another. It rewrites
+// them by the grammar's rules, and shares nothing with the code that it checks.
+pub fn is_well_nested(events: [Event]) -> Bool {
+  var open = ""
+  for event in events {
+    open.add(match event {
+      :begin_object => "("
+      :end_object => ")"
+      :begin_array => "["
+      :end_array => "]"
+      :key(_) => "k"
+      else => "v"
+    })
+
+    open = open.replace("()", "v").replace("[]", "v").replace("(kv", "(").replace("[v", "[")
+    if open == "v" { open = "" }
+    if open.replace("(k", "[").trim_end_chars(ascii_set("(")).bytes.any(c => c != '[') {
+      return false
+    }
+
+    if open.ends_with("((") { return false }
+  }
+
+  true
+}
