@@ -1,0 +1,76 @@
+// The paths that a stream has used, and the value model of each. A path is the route from the top
+// of a document to a value, such as orders[].price. Both ends add the same paths in the same order.
+
+import xxh
+import ../coding/odds { Odds }
+import ./numbers { Numbers }
+import ./speller { Spelling }
+
+pub type PathId = u16
+
+pub const root: PathId = 0
+
+// Once the table is full, new paths share this many more, by their last step.
+const shared_count = 251
+
+// The steps from a path that aren't a key.
+pub type Link =
+  | items         // The items of an array.
+  | after_number  // The item after a number, so that the parts of [x, y] are kept apart.
+  | keys          // The keys of an object, when they have to be spelled.
+
+// A link is `root` until it's first followed.
+pub type PathModel {
+  pub ops: Odds = Odds(),
+  pub spelling: Spelling = Spelling(),
+  pub numbers: Numbers = Numbers(),
+  links: [PathId; 3] = [root; 3],
+}
+
+// `members` finds a path by the hash of its parent and its key. Two with the same hash would share
+// a model, at both ends alike, which is harmless.
+pub type Paths {
+  capacity: Size,
+  pub models: List<PathModel> = [PathModel {}],
+  members: Map<u64, PathId> = Map(),
+}
+
+pub fn Paths.new(capacity: Size) -> Paths {
+  require 1 <= capacity <= 65_536 - shared_count
+
+  Paths { capacity }
+}
+
+pub inline fn Paths.follow(edit self, path: PathId, link: Link) -> PathId {
+  if @models[path].links[Int(link)] == root {
+    next = @add(u64(path) * 4 + u64(Int(link)))
+    @models[path].links[Int(link)] = next
+  }
+
+  @models[path].links[Int(link)]
+}
+
+// Returns the path of the member with this key, in an object at `path`.
+pub fn Paths.member(edit self, path: PathId, key: Str) -> PathId {
+  hash = xxh.xxh64(key, path)
+  if @members.get(hash) is some(known) { return known }
+  if @is_full() { return @add(xxh.xxh64(key)) }
+
+  added = @add(hash)
+  @members[hash] = added
+  added
+}
+
+fn Paths.is_full(self) -> Bool { @models.size >= @capacity }
+
+// Returns a new path, or if there's no room, the shared one that `hash` picks.
+fn Paths.add(edit self, hash: u64) -> PathId {
+  if not @is_full() {
+    @models.push(PathModel {})
+    return u16(@models.size - 1)
+  }
+
+  shared = @capacity + Int(hash % shared_count)
+  @models.grow_to(shared + 1, PathModel {})
+  u16(shared)
+}
