@@ -1,8 +1,10 @@
 // Why an encoder refused a call. The call has changed nothing.
 pub type EncodeError =
-  | misplaced_event  // It can't come here, as with a key in an array.
-  | too_deep         // It would pass `Limits.max_depth`.
-  | text_too_long    // It would pass `Limits.max_text_size`.
+  | misplaced_event      // It can't come here, as with a key in an array.
+  | too_deep             // It would pass `Limits.max_depth`.
+  | text_too_long        // It would pass `Limits.max_text_size`.
+  | unfinished_document  // The stream can't end while a container is open.
+  | finished             // The stream has already ended.
 
 EncodeError is Shown {
   fn text(self) -> Text {
@@ -10,6 +12,8 @@ EncodeError is Shown {
       :misplaced_event => "that event can't come at this point of a document"
       :too_deep => "the document is nested deeper than max_depth"
       :text_too_long => "a key, string or number is longer than max_text_size"
+      :unfinished_document => "the stream can't end inside an object or an array"
+      :finished => "the stream has already been finished"
     }
   }
 }
@@ -21,6 +25,9 @@ pub type DecodeError =
   | malformed       // It holds something that no encoder writes.
   | truncated       // It stops before its end.
   | trailing_bytes  // It goes on after its end.
+  | too_deep        // It passes `Limits.max_depth`.
+  | text_too_long   // It passes `Limits.max_text_size`.
+  | stopped         // An earlier call failed.
 
 DecodeError is Shown {
   fn text(self) -> Text {
@@ -30,6 +37,9 @@ DecodeError is Shown {
       :malformed => "the stream is damaged: it holds something that no encoder writes"
       :truncated => "the stream stops before its end"
       :trailing_bytes => "there's more data after the end of the stream"
+      :too_deep => "a document is nested deeper than max_depth"
+      :text_too_long => "a key, string or number is longer than max_text_size"
+      :stopped => "the decoder can't go on, because an earlier call failed"
     }
   }
 }

@@ -10,15 +10,13 @@
 // The state starts at 0 and is stored without its leading zeros, so a short frame has little waste.
 
 import leb128
+import ../errors { DecodeError }
 import ./odds { Odds, Share, Symbol, share_bits, whole }
 
 // The most bits that one call can write or read.
 pub const max_bits = 56
 
 pub type BitCount = Int where 0 <= it <= max_bits
-
-// The payload is something that no Writer makes.
-pub data Malformed {}
 
 // Once any word has been written, the state is never below this.
 const low_state: u64 = 1 << 32
@@ -85,10 +83,10 @@ inline fn without_share(state: u64, share: Share) -> u64 {
 // Reading never fails. Past the end it gives arbitrary symbols and bits, and `finish` then fails.
 pub type Reader { state: u64, words: [u8], bytes: [u8], bit_position: Int = 0 }
 
-pub fn Reader.new(payload: [u8]) -> Reader fails Malformed {
+pub fn Reader.new(payload: [u8]) -> Reader fails DecodeError {
   var at = 0
-  size = leb128.read(payload, edit at) else fail Malformed {}
-  if size > u64(payload.size - at) { fail Malformed {} }
+  size = leb128.read(payload, edit at) else fail :malformed
+  if size > u64(payload.size - at) { fail :malformed }
   symbols = payload[at..at + Int(size)]
 
   // A state that follows any words has from five to eight bytes.
@@ -128,6 +126,6 @@ pub inline fn Reader.bits(edit self, count: BitCount) -> u64 {
 }
 
 // Fails unless exactly the whole payload has been read.
-pub fn Reader.finish(self) fails Malformed {
-  if @state != 0 or @words.size > 0 or (@bit_position + 7) / 8 != @bytes.size { fail Malformed {} }
+pub fn Reader.finish(self) fails DecodeError {
+  if @state != 0 or @words.size > 0 or (@bit_position + 7) / 8 != @bytes.size { fail :malformed }
 }

@@ -68,13 +68,13 @@ test "bits go lowest first" {
 }
 
 test "reading too little or too much is noticed" {
-  expect Reader([]) fails Malformed {}
-  expect Reader([2, 0]) fails Malformed {}
-  expect Reader([1, 9]).finish() fails Malformed {}
+  expect Reader([]) fails :malformed
+  expect Reader([2, 0]) fails :malformed
+  expect Reader([1, 9]).finish() fails :malformed
 
   var reader = Reader([0, 0xff])
-  expect reader.finish() fails Malformed {}
+  expect reader.finish() fails :malformed
   _ = reader.bits(56)
   _ = reader.bits(56)
-  expect reader.finish() fails Malformed {}
+  expect reader.finish() fails :malformed
 }

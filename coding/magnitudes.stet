@@ -4,7 +4,8 @@
 // plain bits for its place in the bucket. A bucket holds one number below 32, a quarter of a
 // doubling below 2^19, and a whole doubling from there on.
 
-import ./coder { BitCount, Malformed, Reader, Writer }
+import ../errors { DecodeError }
+import ./coder { BitCount, Reader, Writer }
 import ./odds { Odds }
 
 pub type Magnitude = Int where it >= 0
@@ -45,7 +46,7 @@ pub inline fn Magnitudes.write(edit self, edit writer: Writer, n: Magnitude) {
   @last = n
 }
 
-pub inline fn Magnitudes.read(edit self, edit reader: Reader) -> Magnitude fails Malformed {
+pub inline fn Magnitudes.read(edit self, edit reader: Reader) -> Magnitude fails DecodeError {
   first = reader.symbol(edit @first)
   if first < same_as_last { return first }
   if first == same_as_last { return @last }
@@ -54,7 +55,7 @@ pub inline fn Magnitudes.read(edit self, edit reader: Reader) -> Magnitude fails
   bucket = group * 16 + reader.symbol(edit @second[group])
   if bucket < first_quarter { return bucket + same_as_last }
 
-  span = spans.get(bucket) else fail Malformed {}
+  span = spans.get(bucket) else fail :malformed
   rest = if span.bits > 32 {
     low = reader.bits(32)
     low | (reader.bits(span.bits - 32) <<% 32)

@@ -40,5 +40,5 @@ test "a bucket that doesn't exist is refused" {
 
   var reader = Reader(payload)
   model = Magnitudes()
-  expect model.read(edit reader) fails Malformed {}
+  expect model.read(edit reader) fails :malformed
 }

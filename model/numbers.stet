@@ -1,9 +1,10 @@
 // What one path has learned about its numerals. Each is coded as its digits, or as a step from the
 // one before if that has been shorter lately, as it is for counters, times and readings.
 
-import ../coding/coder { Malformed, Reader, Writer }
+import ../coding/coder { Reader, Writer }
 import ../coding/magnitudes { Magnitudes }
 import ../coding/odds { Odds }
+import ../errors { DecodeError }
 import ./numerals { Digits, Numeral, Places }
 import ./ops { Op, read_op, write_op }
 
@@ -50,19 +51,19 @@ fn averaged(width: Int, n: Digits) -> Int { width - (width >> 3) + 8 * u64(n.abs
 
 // Reads the rest of the numeral that `first` begins.
 pub inline fn Numbers.read(edit self, edit reader: Reader, edit ops: Odds, first: Op) -> Numeral
-    fails Malformed {
+    fails DecodeError {
   var op = first
   if op is :places {
-    @last = @last.with_places(Places.of(@places.read(edit reader)) else fail Malformed {})
+    @last = @last.with_places(Places.of(@places.read(edit reader)) else fail :malformed)
     op = read_op(edit reader, edit ops)
   }
 
   is_step = op is :rise | :fall
-  if not is_step and op is not :positive | :negative { fail Malformed {} }
+  if not is_step and op is not :positive | :negative { fail :malformed }
   edit magnitudes = if is_step { @steps } else { @digits }
   size = magnitudes.read(edit reader)
   base = if is_step { @last.digits } else { 0 }
-  sum = base.checked_add(if op is :fall | :negative { -size } else { size }) else fail Malformed {}
-  @last.digits = Digits.of(sum) else fail Malformed {}
+  sum = base.checked_add(if op is :fall | :negative { -size } else { size }) else fail :malformed
+  @last.digits = Digits.of(sum) else fail :malformed
   @last
 }

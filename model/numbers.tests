@@ -59,5 +59,5 @@ test "a step past the largest number is refused" {
   }
 
   writer.finish(edit payload)
-  expect read_all(payload, 2) fails Malformed {}
+  expect read_all(payload, 2) fails :malformed
 }

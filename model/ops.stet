@@ -1,5 +1,6 @@
-import ../coding/coder { Malformed, Reader, Writer }
+import ../coding/coder { Reader, Writer }
 import ../coding/odds { Odds }
+import ../errors { DecodeError }
 
 // The symbol that begins each value, and says how the rest of it is coded. The order of these cases
 // is part of the format.
@@ -22,6 +23,6 @@ pub inline fn write_op(edit writer: Writer, edit odds: Odds, op: Op) {
   writer.symbol(edit odds, Int(op))
 }
 
-pub inline fn read_op(edit reader: Reader, edit odds: Odds) -> Op fails Malformed {
-  Op.all.get(reader.symbol(edit odds)) else fail Malformed {}
+pub inline fn read_op(edit reader: Reader, edit odds: Odds) -> Op fails DecodeError {
+  Op.all.get(reader.symbol(edit odds)) else fail :malformed
 }

@@ -2,9 +2,10 @@
 // alternate with copies from the text that any path has spelled lately (LZ77).
 
 import ../coding/byte_code { ByteCode }
-import ../coding/coder { Malformed, Reader, Writer }
+import ../coding/coder { Reader, Writer }
 import ../coding/magnitudes { Magnitudes }
 import ../coding/odds { Odds, Symbol }
+import ../errors { DecodeError }
 
 pub const max_text_size = 1 << 15
 pub const max_window = 1 << 20
@@ -108,10 +109,10 @@ pub simd fn Speller.write(edit self, edit writer: Writer, edit spelling: Spellin
 
 // Reads a text, and returns its size for `last_text`.
 pub inline fn Speller.read(edit self, edit reader: Reader, edit spelling: Spelling) -> Size
-    fails Malformed {
+    fails DecodeError {
   size = spelling.sizes.read(edit reader)
   if size == 0 { return 0 }
-  if size > max_text_size { fail Malformed {} }
+  if size > max_text_size { fail :malformed }
   var distance = @begin(edit spelling, size)
   start = @end - size
 
@@ -124,7 +125,7 @@ pub inline fn Speller.read(edit self, edit reader: Reader, edit spelling: Spelli
     if at == @end { break }
 
     distance = read_distance(edit reader, edit spelling.sources, distance)
-    if distance > at or @end - at < min_copy { fail Malformed {} }
+    if distance > at or @end - at < min_copy { fail :malformed }
     length = read_length(edit reader, edit spelling.copy_sizes, @end - at - min_copy) + min_copy
     if distance >= 16 {
       for to in at..at + length by 16 { @history.copy16(to - distance, to) }
@@ -205,11 +206,11 @@ inline fn write_length(edit writer: Writer, edit odds: Odds, length: Size, most:
   writer.bits(u64(length - class_starts[class]), class_bits[class])
 }
 
-inline fn read_length(edit reader: Reader, edit odds: Odds, most: Size) -> Size fails Malformed {
+inline fn read_length(edit reader: Reader, edit odds: Odds, most: Size) -> Size fails DecodeError {
   class = reader.symbol(edit odds)
   if class == all_the_rest { return most }
   length = class_starts[class] + Int(reader.bits(class_bits[class]))
-  if length > most { fail Malformed {} }
+  if length > most { fail :malformed }
   length
 }
 

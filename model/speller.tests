@@ -64,5 +64,5 @@ test "a copy from before the start is refused" {
 
   var reader = Reader(payload), speller = Speller(64)
   spelling = Spelling()
-  expect speller.read(edit reader, edit spelling) fails Malformed {}
+  expect speller.read(edit reader, edit spelling) fails :malformed
 }

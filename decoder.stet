@@ -1,0 +1,152 @@
+import ./coding/coder { Reader }
+import ./coding/frames { FrameKind, FrameReader }
+import ./errors { DecodeError }
+import ./events { Event, Limits }
+import ./model/ops { Op, read_op }
+import ./model/paths { PathId }
+import ./model/state { Capacities, State }
+
+// Turns one stream back into its events. It holds one frame of input, and never a whole document.
+pub type Decoder { frames: FrameReader, events: EventReader, is_stopped: Bool = false }
+
+// `is_key_due` says whether a key or the end of an object comes next. `numeral` is the text of the
+// last one that was read.
+type EventReader {
+  limits: Limits,
+  capacities: Capacities,
+  state: State,
+  is_key_due: Bool = false,
+  numeral: Text = "",
+}
+
+pub fn Decoder.new(limits: Limits = Limits {}) -> Decoder { Decoder.sized(limits, Capacities {}) }
+
+internal fn Decoder.sized(limits: Limits, capacities: Capacities) -> Decoder {
+  events = EventReader { limits, capacities, state: State(capacities) }
+  Decoder { frames: FrameReader(), events }
+}
+
+// Takes the next bytes of the stream, split in any way, and calls `visit` with each event that they
+// complete. An event's text only lasts for that call. If this fails, or `visit` does, the decoder
+// has lost its place, and later calls fail with :stopped.
+pub fn Decoder.read<E>(edit self, chunk: [u8], visit: fn(Event) fails E | DecodeError)
+    fails E | DecodeError {
+  if @is_stopped { fail DecodeError.stopped }
+  @is_stopped = true
+  @frames.read(chunk, (kind, payload) => @events.read_frame(kind, payload, visit))
+  @is_stopped = false
+}
+
+// Call this when the input has run out. It fails unless that was the end of the stream.
+pub fn Decoder.finish(self) fails DecodeError {
+  if @is_stopped { fail :stopped }
+  if not @frames.has_ended() { fail :truncated }
+}
+
+fn EventReader.read_frame<E>(
+  edit self,
+  kind: FrameKind,
+  payload: [u8],
+  visit: fn(Event) fails E | DecodeError,
+) fails E | DecodeError {
+  if kind is :text_piece { fail DecodeError.malformed }
+  @read_events(payload, visit)
+  if kind is :last_events and @state.depth() > 0 { fail DecodeError.malformed }
+}
+
+simd fn EventReader.read_events<E>(edit self, payload: [u8], visit: fn(Event) fails E | DecodeError)
+    fails E | DecodeError {
+  var reader = Reader(payload)
+  count = @state.event_counts.read(edit reader)
+  if count > @capacities.frame_weight { fail DecodeError.malformed }
+  for _ in 0..count {
+    if @is_key_due { @read_key(edit reader, visit) } else { @read_value(edit reader, visit) }
+  }
+
+  reader.finish()
+}
+
+inline fn EventReader.read_key<E>(
+  edit self,
+  edit reader: Reader,
+  visit: fn(Event) fails E | DecodeError,
+) fails E | DecodeError {
+  keys = @state.keys_path()
+  op = read_op(edit reader, edit @state.paths.models[keys].ops)
+  if op is :end {
+    @close()
+    return visit(:end_object)
+  }
+
+  if op is not :string { fail DecodeError.malformed }
+  size = @read_spelled(edit reader, keys)
+  key = @state.speller.last_text(size).utf8() else fail DecodeError.malformed
+  visit(:key(key))
+  member = @state.paths.member(@state.level.path, key)
+  @state.enter_member(member)
+  @is_key_due = false
+}
+
+inline fn EventReader.read_value<E>(
+  edit self,
+  edit reader: Reader,
+  visit: fn(Event) fails E | DecodeError,
+) fails E | DecodeError {
+  path = @state.path
+  op = read_op(edit reader, edit @state.paths.models[path].ops)
+  @is_key_due = @state.is_in_object()
+  match op {
+    :null => visit(:null)
+    :is_false | :is_true => visit(:bool(op is :is_true))
+    :array => {
+      @check_depth()
+      @state.open_array()
+      @is_key_due = false
+      visit(:begin_array)
+    }
+    :end => {
+      if @state.level.container is not :array { fail DecodeError.malformed }
+      @close()
+      visit(:end_array)
+    }
+    :spelled_object => {
+      @check_depth()
+      @state.open_spelled_object()
+      @is_key_due = true
+      visit(:begin_object)
+    }
+    :string | :spelled_number => {
+      size = @read_spelled(edit reader, path)
+      text = @state.speller.last_text(size).utf8() else fail DecodeError.malformed
+      visit(if op is :string { :string(text) } else { :number(text) })
+      if op is :spelled_number { @state.pass_number() }
+    }
+    :places | :positive | :negative | :rise | :fall => {
+      edit model = @state.paths.models[path]
+      model.numbers.read(edit reader, edit model.ops, op).spell(edit @numeral)
+      @check_size(@numeral.size)
+      visit(:number(@numeral))
+      @state.pass_number()
+    }
+  }
+}
+
+inline fn EventReader.close(edit self) {
+  @state.close()
+  @is_key_due = @state.is_in_object()
+}
+
+simd fn EventReader.read_spelled(edit self, edit reader: Reader, path: PathId) -> Size
+    fails DecodeError {
+  size = @state.speller.read(edit reader, edit @state.paths.models[path].spelling)
+  @check_size(size)
+  size
+}
+
+fn EventReader.check_depth(self) fails DecodeError {
+  if @state.depth() == @limits.max_depth { fail :too_deep }
+}
+
+fn EventReader.check_size(self, size: Size) fails DecodeError {
+  if size > @limits.max_text_size { fail :text_too_long }
+}

@@ -1,0 +1,63 @@
+import ./samples { events_of }
+
+// Returns the stream's size, having checked that it gives the events back.
+fn round_trip(sent: [Event], limits: Limits = Limits {}) -> Size {
+  bytes = compress(sent, limits)
+  var count = 0
+  decompress(bytes, limits, event => {
+    expect event == sent[count]
+    count += 1
+  })
+
+  expect count == sent.size
+  bytes.size
+}
+
+test "documents come back as they were" {
+  script = each(
+    "",
+    `null true false text #1 [ ] { }`,
+    `{ b: #1 a: #2 } { a: #2 b: #1 } { a: #1 a: #1 a: [ ] } { : { : é } }`,
+    `[ #1 #1.0 #1.00 #1e0 #1E+0 #-0 #0 #-0.0 #01 #NaN # #123456789012345678901234567890 1 ]`,
+    `{ at: [ [ #1.5 #-2 ] [ #1.25 #-3 #4 #5 #6 #7 { at: null } ] ] }`,
+  )
+
+  _ = round_trip(events_of(script).repeat(each(1, 5)))
+}
+
+test "a document that's larger than a frame" {
+  _ = round_trip(events_of(`{ rows: [ ` + `{ id: #1 name: ann } `.repeat(8000) + `] last: true }`))
+}
+
+test "a stream can't end inside a document, or go on after its end" {
+  var stream = Encoder.new(), out = List<u8>()
+  stream.add(:begin_array, edit out)
+  expect stream.finish(edit out) fails :unfinished_document
+  stream.add(:end_array, edit out)
+  stream.finish(edit out)
+  expect stream.add(:null, edit out) fails :finished
+  expect stream.finish(edit out) fails :finished
+  stream.flush(edit out)
+  expect out == compress(events_of("[ ]"))
+}
+
+test "a decoder keeps to its limits" {
+  limits = Limits { max_depth: 2, max_text_size: 3 }
+  _ = round_trip(events_of(`[ { abc: abc abc: #123 } [ ] ]`), limits)
+  for script in ["[ [ [ ] ] ]", `[ [ { } ] ]`] {
+    expect decompress(compress(events_of(script)), limits, _ => {}) fails :too_deep
+  }
+
+  for script in [`{ abcd: null }`, "abcd", "#1234", "#1e10"] {
+    expect decompress(compress(events_of(script)), limits, _ => {}) fails :text_too_long
+  }
+}
+
+data Enough {}
+
+test "a visitor can stop the decoder, which then stays stopped" {
+  var stream = Decoder.new()
+  expect stream.read(compress(events_of("a b")), _ => fail Enough {}) fails Enough {}
+  expect stream.read([], _ => {}) fails :stopped
+  expect stream.finish() fails :stopped
+}

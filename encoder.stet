@@ -1,0 +1,117 @@
+import ./coding/coder { Writer }
+import ./coding/frames { FrameKind, FrameWriter }
+import ./errors { EncodeError }
+import ./events { Event, Limits, Nesting }
+import ./model/numerals { Numeral }
+import ./model/ops { Op, write_op }
+import ./model/paths { PathId }
+import ./model/state { Capacities, State }
+import ./tape { Tape }
+
+// Compresses one stream. Each call appends whatever bytes are ready to `out`, which the caller can
+// send and clear at any time.
+pub type Encoder {
+  capacities: Capacities,
+  nesting: Nesting,
+  state: State,
+  tape: Tape = Tape(),
+  writer: Writer = Writer(),
+  payload: List<u8> = [],
+  frames: FrameWriter = FrameWriter(),
+  is_finished: Bool = false,
+}
+
+pub fn Encoder.new(limits: Limits = Limits {}) -> Encoder { Encoder.sized(limits, Capacities {}) }
+
+internal fn Encoder.sized(limits: Limits, capacities: Capacities) -> Encoder {
+  Encoder { capacities, nesting: Nesting(limits), state: State(capacities) }
+}
+
+// Adds the next event. Events are held back until there are enough for a frame, or until `flush`.
+pub fn Encoder.add(edit self, event: Event, edit out: List<u8>) fails EncodeError {
+  if @is_finished { fail :finished }
+  @nesting.accept(event)
+  @tape.add(event)
+  if @tape.weight() >= @capacities.frame_weight { @write_frame(:events, edit out) }
+}
+
+// Writes all the events that are held back, so that the other end can read them now. What has been
+// learned is kept. It costs about ten bytes, and is best done between documents.
+pub fn Encoder.flush(edit self, edit out: List<u8>) {
+  if @tape.tokens.size > 0 { @write_frame(:events, edit out) }
+}
+
+// Ends the stream. Without this, a decoder reports that it was cut short.
+pub fn Encoder.finish(edit self, edit out: List<u8>) fails EncodeError {
+  if @is_finished { fail :finished }
+  if not @nesting.is_between_documents() { fail :unfinished_document }
+  @write_frame(:last_events, edit out)
+  @is_finished = true
+}
+
+fn Encoder.write_frame(edit self, kind: FrameKind, edit out: List<u8>) {
+  write_events(edit @state, edit @writer, @tape)
+  @tape.clear()
+  @writer.finish(edit @payload)
+  @frames.write(kind, @payload, edit out)
+}
+
+simd fn write_events(edit state: State, edit writer: Writer, tape: Tape) {
+  state.event_counts.write(edit writer, tape.tokens.size)
+  for token in tape.tokens {
+    match token.kind {
+      :key => write_key(edit state, edit writer, tape.text(token))
+      :string => write_string(edit state, edit writer, state.path, tape.text(token))
+      :number => write_number(edit state, edit writer, tape.text(token))
+      :null => write_op_at(edit state, edit writer, state.path, :null)
+      :is_true => write_op_at(edit state, edit writer, state.path, :is_true)
+      :is_false => write_op_at(edit state, edit writer, state.path, :is_false)
+      :begin_array => {
+        write_op_at(edit state, edit writer, state.path, :array)
+        state.open_array()
+      }
+      :end_array => {
+        write_op_at(edit state, edit writer, state.path, :end)
+        state.close()
+      }
+      :begin_object => {
+        write_op_at(edit state, edit writer, state.path, :spelled_object)
+        state.open_spelled_object()
+      }
+      :end_object => {
+        keys = state.keys_path()
+        write_op_at(edit state, edit writer, keys, :end)
+        state.close()
+      }
+    }
+  }
+}
+
+inline fn write_op_at(edit state: State, edit writer: Writer, path: PathId, op: Op) {
+  write_op(edit writer, edit state.paths.models[path].ops, op)
+}
+
+simd fn write_key(edit state: State, edit writer: Writer, key: Str) {
+  keys = state.keys_path()
+  write_string(edit state, edit writer, keys, key)
+  member = state.paths.member(state.level.path, key)
+  state.enter_member(member)
+}
+
+inline fn write_string(edit state: State, edit writer: Writer, path: PathId, text: Str) {
+  edit model = state.paths.models[path]
+  write_op(edit writer, edit model.ops, :string)
+  state.speller.write(edit writer, edit model.spelling, text)
+}
+
+inline fn write_number(edit state: State, edit writer: Writer, text: Str) {
+  edit model = state.paths.models[state.path]
+  if Numeral.parse(text) is some(numeral) {
+    model.numbers.write(edit writer, edit model.ops, numeral)
+  } else {
+    write_op(edit writer, edit model.ops, :spelled_number)
+    state.speller.write(edit writer, edit model.spelling, text)
+  }
+
+  state.pass_number()
+}

@@ -1,0 +1,72 @@
+// All that the two ends of a stream have to agree on: what has been learned, and where in a
+// document they are. Both change it by the same calls, in the same order.
+
+import ../coding/magnitudes { Magnitudes }
+import ./paths { PathId, Paths, root }
+import ./speller { Speller, max_window }
+
+// The defaults are part of the format. Tests choose smaller ones, to fill the tables quickly.
+pub data Capacities {
+  paths: Size = 4096,
+  window: Size = max_window,
+  frame_weight: Size = 1 << 16,  // A frame ends once its events and their bytes add up to this.
+}
+
+pub type Container = top | array | spelled_object
+
+// An open container. `path` is an object's own, or else that of the next item. `position` counts an
+// array's first numbers.
+pub data Level { container: Container, path: PathId, position: u32 = 0 }
+
+// This many of an array's numbers are each followed by a new path.
+const max_tuple_size = 4
+
+// `path` is that of the next value, except in an object before its key has come.
+pub type State {
+  pub paths: Paths,
+  pub speller: Speller,
+  pub event_counts: Magnitudes = Magnitudes(),
+  pub readonly path: PathId = root,
+  pub readonly level: Level = Level { container: :top, path: root },
+  outer: List<Level> = [],
+}
+
+pub fn State.new(capacities: Capacities) -> State {
+  State { paths: Paths(capacities.paths), speller: Speller(capacities.window) }
+}
+
+pub fn State.depth(self) -> Size { @outer.size }
+
+pub fn State.is_in_object(self) -> Bool { @level.container is :spelled_object }
+
+pub inline fn State.open_array(edit self) {
+  @path = @paths.follow(@path, :items)
+  @open(Level { container: :array, path: @path })
+}
+
+pub inline fn State.open_spelled_object(edit self) {
+  @open(Level { container: :spelled_object, path: @path })
+}
+
+inline fn State.open(edit self, level: Level) {
+  @outer.push(@level)
+  @level = level
+}
+
+pub inline fn State.close(edit self) {
+  @level = @outer.pop() else panic("only an open container is closed")
+  @path = @level.path
+}
+
+// The path whose model codes the keys of the open object.
+pub inline fn State.keys_path(edit self) -> PathId { @paths.follow(@level.path, :keys) }
+
+pub inline fn State.enter_member(edit self, member: PathId) { @path = member }
+
+pub inline fn State.pass_number(edit self) {
+  if @level.container is :array and @level.position < max_tuple_size {
+    @path = @paths.follow(@path, :after_number)
+    @level.path = @path
+    @level.position += 1
+  }
+}
