@@ -10,13 +10,14 @@ import ./model/state { Capacities, State }
 pub type Decoder { frames: FrameReader, events: EventReader, is_stopped: Bool = false }
 
 // `is_key_due` says whether a key or the end of an object comes next. `numeral` is the text of the
-// last one that was read.
+// last one that was read, and `pieces` is a long text whose event hasn't come yet.
 type EventReader {
   limits: Limits,
   capacities: Capacities,
   state: State,
   is_key_due: Bool = false,
   numeral: Text = "",
+  pieces: List<u8> = [],
 }
 
 pub fn Decoder.new(limits: Limits = Limits {}) -> Decoder { Decoder.sized(limits, Capacities {}) }
@@ -49,16 +50,36 @@ fn EventReader.read_frame<E>(
   payload: [u8],
   visit: fn(Event) fails E | DecodeError,
 ) fails E | DecodeError {
-  if kind is :text_piece { fail DecodeError.malformed }
-  @read_events(payload, visit)
+  if kind is :text_piece { return @read_piece(payload) }
+  if @pieces.is_empty() {
+    @read_events(payload, is_one: false, visit)
+  } else {
+    text = @pieces.take().into_text() else fail DecodeError.malformed
+    @read_events(payload, is_one: true, event => {
+      visit(event.with_text(text) else fail DecodeError.malformed)
+    })
+  }
+
   if kind is :last_events and @state.depth() > 0 { fail DecodeError.malformed }
 }
 
-simd fn EventReader.read_events<E>(edit self, payload: [u8], visit: fn(Event) fails E | DecodeError)
-    fails E | DecodeError {
+fn EventReader.read_piece(edit self, payload: [u8]) fails DecodeError {
+  var reader = Reader(payload)
+  size = @state.speller.read(edit reader, edit @state.pieces)
+  reader.finish()
+  @check_size(@pieces.size + size)
+  @pieces.extend(@state.speller.last_text(size))
+}
+
+simd fn EventReader.read_events<E>(
+  edit self,
+  payload: [u8],
+  is_one: Bool,
+  visit: fn(Event) fails E | DecodeError,
+) fails E | DecodeError {
   var reader = Reader(payload)
   count = @state.event_counts.read(edit reader)
-  if count > @capacities.frame_weight { fail DecodeError.malformed }
+  if count > @capacities.frame_weight or (is_one and count != 1) { fail DecodeError.malformed }
   for _ in 0..count {
     if @is_key_due { @read_key(edit reader, visit) } else { @read_value(edit reader, visit) }
   }

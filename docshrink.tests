@@ -29,6 +29,16 @@ test "a document that's larger than a frame" {
   _ = round_trip(events_of(`{ rows: [ ` + `{ id: #1 name: ann } `.repeat(8000) + `] last: true }`))
 }
 
+test "long texts come back whole" {
+  text = "é".repeat(16_384) + each("", "x", "€".repeat(30_000))
+  _ = round_trip([:begin_object, :key(text), :string(text), :key("n"), :number(text), :end_object])
+  expect decompress(
+    compress([:string(text)]),
+    Limits { max_text_size: 32_767 },
+    _ => {},
+  ) fails :text_too_long
+}
+
 test "a stream can't end inside a document, or go on after its end" {
   var stream = Encoder.new(), out = List<u8>()
   stream.add(:begin_array, edit out)

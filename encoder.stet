@@ -31,6 +31,10 @@ internal fn Encoder.sized(limits: Limits, capacities: Capacities) -> Encoder {
 pub fn Encoder.add(edit self, event: Event, edit out: List<u8>) fails EncodeError {
   if @is_finished { fail :finished }
   @nesting.accept(event)
+  if event.text() is some(text) and text.size > @capacities.piece_size {
+    return @write_long(event, text, edit out)
+  }
+
   @tape.add(event)
   if @tape.weight() >= @capacities.frame_weight { @write_frame(:events, edit out) }
 }
@@ -49,9 +53,26 @@ pub fn Encoder.finish(edit self, edit out: List<u8>) fails EncodeError {
   @is_finished = true
 }
 
+// Sends the text in pieces, and then its event with no text, alone in a frame. That keeps every
+// frame small, and so the memory that's needed to write or read one.
+fn Encoder.write_long(edit self, event: Event, text: Str, edit out: List<u8>) {
+  @flush(edit out)
+  for piece in text.bytes.chunks(@capacities.piece_size) {
+    @state.speller.write(edit @writer, edit @state.pieces, piece)
+    @end_frame(:text_piece, edit out)
+  }
+
+  @tape.add(event.with_text("") else panic("the event has text"))
+  @flush(edit out)
+}
+
 fn Encoder.write_frame(edit self, kind: FrameKind, edit out: List<u8>) {
   write_events(edit @state, edit @writer, @tape)
   @tape.clear()
+  @end_frame(kind, edit out)
+}
+
+fn Encoder.end_frame(edit self, kind: FrameKind, edit out: List<u8>) {
   @writer.finish(edit @payload)
   @frames.write(kind, @payload, edit out)
 }

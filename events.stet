@@ -15,6 +15,22 @@ pub type Event =
   | bool(Bool)
   | null
 
+internal fn Event.text(self) -> Str? {
+  if self is :key(text) | :string(text) | :number(text) { text } else { none }
+}
+
+// Returns the same kind of event with other text, or none if it's a kind that has no text.
+internal fn Event.with_text(self, text: Str) -> Event? {
+  from text
+
+  match self {
+    :key(_) => :key(text)
+    :string(_) => :string(text)
+    :number(_) => :number(text)
+    else => none
+  }
+}
+
 // These bound the only memory that the documents decide. An encoder refuses what a decoder with the
 // same limits would, so give both ends the same ones.
 pub data Limits {

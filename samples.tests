@@ -24,6 +24,28 @@ fn event_of(word: Str) -> Event {
   }
 }
 
+// Writes each event on a line, so that no two lists of events look the same.
+pub fn script_of(events: [Event]) -> Text {
+  var script = ""
+  for event in events {
+    script.add(match event {
+      :begin_object => `{`
+      :end_object => `}`
+      :begin_array => "["
+      :end_array => "]"
+      :key(text) => "key {text.size} {text}"
+      :string(text) => "string {text.size} {text}"
+      :number(text) => "number {text.size} {text}"
+      :bool(value) => "{value}"
+      :null => "null"
+    })
+
+    script.push('\n')
+  }
+
+  script
+}
+
 // Whether the events are whole documents, perhaps followed by the start of another. It rewrites
 // them by the grammar's rules, and shares nothing with the code that it checks.
 pub fn is_well_nested(events: [Event]) -> Bool {

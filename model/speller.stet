@@ -7,7 +7,7 @@ import ../coding/magnitudes { Magnitudes }
 import ../coding/odds { Odds, Symbol }
 import ../errors { DecodeError }
 
-pub const max_text_size = 1 << 15
+pub const max_piece_size = 1 << 15
 pub const max_window = 1 << 20
 
 // What one path has learned about its text.
@@ -83,7 +83,7 @@ const min_far_copy = 8
 const near = 4096
 
 pub simd fn Speller.write(edit self, edit writer: Writer, edit spelling: Spelling, text: [u8]) {
-  require text.size <= max_text_size
+  require text.size <= max_piece_size
 
   spelling.sizes.write(edit writer, text.size)
   if text.size == 0 { return }
@@ -112,7 +112,7 @@ pub inline fn Speller.read(edit self, edit reader: Reader, edit spelling: Spelli
     fails DecodeError {
   size = spelling.sizes.read(edit reader)
   if size == 0 { return 0 }
-  if size > max_text_size { fail :malformed }
+  if size > max_piece_size { fail :malformed }
   var distance = @begin(edit spelling, size)
   start = @end - size
 

@@ -37,10 +37,10 @@ test "any bytes are read as they were written" (texts: List<List<u8>>) { _ = rou
 
 test "the longest texts, and copies from as far back as the window reaches" {
   var rng = random.new(1)
-  first = rng.bytes(max_text_size)
-  filler = List.filled(max_window / max_text_size - 1, List.filled(max_text_size, u8(1)))
-  expect round_trip([first] + filler + [first]) < max_text_size * 3 / 2
-  expect round_trip([first] + filler + [[1], first]) > max_text_size * 2
+  first = rng.bytes(max_piece_size)
+  filler = List.filled(max_window / max_piece_size - 1, List.filled(max_piece_size, u8(1)))
+  expect round_trip([first] + filler + [first]) < max_piece_size * 3 / 2
+  expect round_trip([first] + filler + [[1], first]) > max_piece_size * 2
 }
 
 test "texts that line up with the last one cost little" {

@@ -3,13 +3,14 @@
 
 import ../coding/magnitudes { Magnitudes }
 import ./paths { PathId, Paths, root }
-import ./speller { Speller, max_window }
+import ./speller { Speller, Spelling, max_piece_size, max_window }
 
 // The defaults are part of the format. Tests choose smaller ones, to fill the tables quickly.
 pub data Capacities {
   paths: Size = 4096,
   window: Size = max_window,
   frame_weight: Size = 1 << 16,  // A frame ends once its events and their bytes add up to this.
+  piece_size: Size = max_piece_size,  // A longer text is sent in pieces, each in its own frame.
 }
 
 pub type Container = top | array | spelled_object
@@ -26,6 +27,7 @@ pub type State {
   pub paths: Paths,
   pub speller: Speller,
   pub event_counts: Magnitudes = Magnitudes(),
+  pub pieces: Spelling = Spelling(),
   pub readonly path: PathId = root,
   pub readonly level: Level = Level { container: :top, path: root },
   outer: List<Level> = [],

@@ -1,0 +1,111 @@
+// Drives the two ends of a stream with generated calls, and compares what arrives with a plain list
+// of what was sent. The tables are tiny, so that they fill and the frames end anywhere.
+
+import random
+import ./decoder { Decoder }
+import ./encoder { Encoder }
+import ./events { Event, Limits }
+import ./model/state { Capacities }
+import ./samples { is_well_nested, script_of }
+
+type Small = Int where 1 <= it <= 40
+
+data Sizes { paths: Small, window: Small, frame: Small, piece: Small }
+
+fn Sizes.capacities(self) -> Capacities {
+  Capacities {
+    paths: @paths,
+    window: @window * @window,
+    frame_weight: @frame * @frame,
+    piece_size: @piece,
+  }
+}
+
+const texts = [
+  "a",
+  "b",
+  "id",
+  "",
+  "1",
+  "2",
+  "1.50",
+  "-7",
+  "-0",
+  "1e3",
+  "9223372036854775807",
+  "naïve café",
+  "2027-01-07T08:53:11Z",
+  "2027-01-07T09:12:45Z",
+  "a text that's longer than the largest tiny piece",
+]
+
+// Most events are ones that can't come next, which the encoder has to refuse.
+fn any_event(edit rng: random.Rng) -> Event {
+  text = texts[rng.below(if rng.chance(0.7) { 3 } else { texts.size })]
+  match rng.below(14) {
+    0 | 1 => :begin_object
+    2 | 3 | 4 => :key(text)
+    5 | 6 => :end_object
+    7 => :begin_array
+    8 | 9 => :end_array
+    10 => :string(text)
+    11 => :number(texts[rng.below(texts.size)])
+    12 => :bool(rng.chance(0.5))
+    else => :null
+  }
+}
+
+type Link { encoder: Encoder, decoder: Decoder, in_transit: List<u8> = [], arrived: Text = "" }
+
+fn Link.deliver(edit self, size: Size) {
+  count = min(size, @in_transit.size)
+  @decoder.read(@in_transit[..count], event => @arrived.add(script_of([event])))
+  @in_transit.remove_range(0, count)
+}
+
+// Returns whether the encoder accepted the event.
+fn Link.offer(edit self, event: Event) -> Bool {
+  @encoder.add(event, edit @in_transit) catch :misplaced_event { return false }
+  true
+}
+
+fn expect_faithful(seed: u32, capacities: Capacities) {
+  var rng = random.new(seed), sent = List<Event>()
+  var link = Link {
+    encoder: Encoder.sized(Limits {}, capacities),
+    decoder: Decoder.sized(Limits {}, capacities),
+  }
+
+  for _ in 0..1500 {
+    event = any_event(edit rng)
+    if link.offer(event) { sent.push(event) }
+    if rng.chance(0.05) { link.deliver(rng.below(30)) }
+    if rng.chance(0.005) {
+      link.encoder.flush(edit link.in_transit)
+      link.deliver(link.in_transit.size)
+      expect link.arrived == script_of(sent)
+    }
+  }
+
+  expect link.decoder.finish() fails :truncated
+  for _ in 0..sent.size {
+    for event in [Event.end_array, :end_object] {
+      if link.offer(event) { sent.push(event) }
+    }
+
+    if sent.last() is some(:key(_)) and link.offer(:null) { sent.push(:null) }
+  }
+
+  link.encoder.finish(edit link.in_transit)
+  link.deliver(link.in_transit.size)
+  expect link.decoder.finish() succeeds
+  expect link.arrived == script_of(sent) and is_well_nested(sent)
+}
+
+test "what arrives is what was sent, with tiny tables" (seed: u32, sizes: Sizes) {
+  expect_faithful(seed, sizes.capacities())
+}
+
+test "what arrives is what was sent, with the real tables" (seed: u32) {
+  expect_faithful(seed, Capacities {})
+}
