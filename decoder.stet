@@ -3,7 +3,7 @@ import ./coding/frames { FrameKind, FrameReader }
 import ./errors { DecodeError }
 import ./events { Event, Limits }
 import ./model/ops { Op, read_op }
-import ./model/paths { PathId }
+import ./model/paths { PathId, hash_key }
 import ./model/state { Capacities, State }
 
 // Turns one stream back into its events. It holds one frame of input, and never a whole document.
@@ -99,11 +99,13 @@ inline fn EventReader.read_key<E>(
     return visit(:end_object)
   }
 
-  if op is not :string { fail DecodeError.malformed }
-  size = @read_spelled(edit reader, keys)
-  key = @state.speller.last_text(size).utf8() else fail DecodeError.malformed
-  visit(:key(key))
-  member = @state.paths.member(@state.level.path, key)
+  hash = @read_text(edit reader, keys, op, (key, is_number) => {
+    if is_number { fail DecodeError.malformed }
+    visit(:key(key))
+    hash_key(key)
+  })
+
+  member = @state.paths.member(@state.level.path, hash)
   @state.enter_member(member)
   @is_key_due = false
 }
@@ -136,18 +138,42 @@ inline fn EventReader.read_value<E>(
       @is_key_due = true
       visit(:begin_object)
     }
+    else => {
+      was_number = @read_text(edit reader, path, op, (text, is_number) => {
+        visit(if is_number { :number(text) } else { :string(text) })
+        is_number
+      })
+
+      if was_number { @state.pass_number() }
+    }
+  }
+}
+
+// Reads the string or number that `op` begins. Calls `use` with it and whether it's a number.
+inline fn EventReader.read_text<T: Owned, E>(
+  edit self,
+  edit reader: Reader,
+  path: PathId,
+  op: Op,
+  use: fn(Str, Bool) -> T fails E | DecodeError,
+) -> T fails E | DecodeError {
+  edit model = @state.paths.models[path]
+  match op {
+    :successor | :recalled => {
+      index = model.strings.read(edit reader, op)
+      use(model.strings.text(index), model.strings.is_number(index))
+    }
     :string | :spelled_number => {
       size = @read_spelled(edit reader, path)
       text = @state.speller.last_text(size).utf8() else fail DecodeError.malformed
-      visit(if op is :string { :string(text) } else { :number(text) })
-      if op is :spelled_number { @state.pass_number() }
+      @state.paths.remember(path, text, op is :spelled_number)
+      use(text, op is :spelled_number)
     }
-    :places | :positive | :negative | :rise | :fall => {
-      edit model = @state.paths.models[path]
+    else => {
       model.numbers.read(edit reader, edit model.ops, op).spell(edit @numeral)
       @check_size(@numeral.size)
-      visit(:number(@numeral))
-      @state.pass_number()
+      @state.paths.remember(path, @numeral, is_number: true)
+      use(@numeral, true)
     }
   }
 }

@@ -29,6 +29,10 @@ test "a document that's larger than a frame" {
   _ = round_trip(events_of(`{ rows: [ ` + `{ id: #1 name: ann } `.repeat(8000) + `] last: true }`))
 }
 
+test "values that recur cost less than a byte" {
+  expect round_trip(events_of("Lisbon #404 Oslo #1e3 Oslo Quito ").repeat(1000)) < 2000
+}
+
 test "long texts come back whole" {
   text = "é".repeat(16_384) + each("", "x", "€".repeat(30_000))
   _ = round_trip([:begin_object, :key(text), :string(text), :key("n"), :number(text), :end_object])

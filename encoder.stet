@@ -4,7 +4,7 @@ import ./errors { EncodeError }
 import ./events { Event, Limits, Nesting }
 import ./model/numerals { Numeral }
 import ./model/ops { Op, write_op }
-import ./model/paths { PathId }
+import ./model/paths { PathId, hash_key }
 import ./model/state { Capacities, State }
 import ./tape { Tape }
 
@@ -83,7 +83,10 @@ simd fn write_events(edit state: State, edit writer: Writer, tape: Tape) {
     match token.kind {
       :key => write_key(edit state, edit writer, tape.text(token))
       :string => write_string(edit state, edit writer, state.path, tape.text(token))
-      :number => write_number(edit state, edit writer, tape.text(token))
+      :number => {
+        write_number(edit state, edit writer, state.path, tape.text(token))
+        state.pass_number()
+      }
       :null => write_op_at(edit state, edit writer, state.path, :null)
       :is_true => write_op_at(edit state, edit writer, state.path, :is_true)
       :is_false => write_op_at(edit state, edit writer, state.path, :is_false)
@@ -115,18 +118,25 @@ inline fn write_op_at(edit state: State, edit writer: Writer, path: PathId, op: 
 simd fn write_key(edit state: State, edit writer: Writer, key: Str) {
   keys = state.keys_path()
   write_string(edit state, edit writer, keys, key)
-  member = state.paths.member(state.level.path, key)
+  member = state.paths.member(state.level.path, hash_key(key))
   state.enter_member(member)
 }
 
 inline fn write_string(edit state: State, edit writer: Writer, path: PathId, text: Str) {
   edit model = state.paths.models[path]
+  if model.strings.write(edit writer, edit model.ops, text, is_number: false) { return }
   write_op(edit writer, edit model.ops, :string)
   state.speller.write(edit writer, edit model.spelling, text)
+  state.paths.remember(path, text, is_number: false)
 }
 
-inline fn write_number(edit state: State, edit writer: Writer, text: Str) {
-  edit model = state.paths.models[state.path]
+inline fn write_number(edit state: State, edit writer: Writer, path: PathId, text: Str) {
+  edit model = state.paths.models[path]
+  if not model.numbers.has_small_steps()
+      and model.strings.write(edit writer, edit model.ops, text, is_number: true) {
+    return
+  }
+
   if Numeral.parse(text) is some(numeral) {
     model.numbers.write(edit writer, edit model.ops, numeral)
   } else {
@@ -134,5 +144,5 @@ inline fn write_number(edit state: State, edit writer: Writer, text: Str) {
     state.speller.write(edit writer, edit model.spelling, text)
   }
 
-  state.pass_number()
+  state.paths.remember(path, text, is_number: true)
 }

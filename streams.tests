@@ -10,11 +10,12 @@ import ./samples { is_well_nested, script_of }
 
 type Small = Int where 1 <= it <= 40
 
-data Sizes { paths: Small, window: Small, frame: Small, piece: Small }
+data Sizes { paths: Small, strings: Small, window: Small, frame: Small, piece: Small }
 
 fn Sizes.capacities(self) -> Capacities {
   Capacities {
     paths: @paths,
+    string_bytes: 20 * @strings,
     window: @window * @window,
     frame_weight: @frame * @frame,
     piece_size: @piece,

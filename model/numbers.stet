@@ -25,6 +25,9 @@ pub fn Numbers.new() -> Numbers { Numbers {} }
 // they need a sign. So steps have to win by a margin.
 fn Numbers.prefers_steps(self) -> Bool { @step_width + 2 * 64 < @digits_width }
 
+// Whether a step has been costing less than an index in a table would.
+pub fn Numbers.has_small_steps(self) -> Bool { @prefers_steps() and @step_width < 6 * 64 }
+
 pub inline fn Numbers.write(edit self, edit writer: Writer, edit ops: Odds, numeral: Numeral) {
   if numeral.places != @last.places {
     write_op(edit writer, edit ops, :places)

@@ -11,6 +11,8 @@ pub type Op =
   | array
   | spelled_object  // Each key comes before its value.
   | end             // There are no more items, or no more keys.
+  | successor       // The table's entry that followed its last one before.
+  | recalled        // An index in the table follows.
   | string          // Its text follows, spelled out.
   | spelled_number
   | places    // The path's numerals change their decimal places, and another Op follows.

@@ -5,6 +5,7 @@ import xxh
 import ../coding/odds { Odds }
 import ./numbers { Numbers }
 import ./speller { Spelling }
+import ./strings { StringTable, bytes_to_keep }
 
 pub type PathId = u16
 
@@ -22,6 +23,7 @@ pub type Link =
 // A link is `root` until it's first followed.
 pub type PathModel {
   pub ops: Odds = Odds(),
+  pub strings: StringTable = StringTable(),
   pub spelling: Spelling = Spelling(),
   pub numbers: Numbers = Numbers(),
   links: [PathId; 3] = [root; 3],
@@ -31,14 +33,16 @@ pub type PathModel {
 // a model, at both ends alike, which is harmless.
 pub type Paths {
   capacity: Size,
+  string_capacity: Size,
+  string_bytes: Int = 0,
   pub models: List<PathModel> = [PathModel {}],
   members: Map<u64, PathId> = Map(),
 }
 
-pub fn Paths.new(capacity: Size) -> Paths {
+pub fn Paths.new(capacity: Size, string_capacity: Size) -> Paths {
   require 1 <= capacity <= 65_536 - shared_count
 
-  Paths { capacity }
+  Paths { capacity, string_capacity }
 }
 
 pub inline fn Paths.follow(edit self, path: PathId, link: Link) -> PathId {
@@ -50,15 +54,33 @@ pub inline fn Paths.follow(edit self, path: PathId, link: Link) -> PathId {
   @models[path].links[Int(link)]
 }
 
+pub type KeyHash = distinct u64
+
+pub fn hash_key(key: Str) -> KeyHash { KeyHash(xxh.xxh64(key)) }
+
 // Returns the path of the member with this key, in an object at `path`.
-pub fn Paths.member(edit self, path: PathId, key: Str) -> PathId {
-  hash = xxh.xxh64(key, path)
+pub fn Paths.member(edit self, path: PathId, key: KeyHash) -> PathId {
+  hash = u64(key) +% path
   if @members.get(hash) is some(known) { return known }
-  if @is_full() { return @add(xxh.xxh64(key)) }
+  if @is_full() { return @add(u64(key)) }
 
   added = @add(hash)
   @members[hash] = added
   added
+}
+
+// Offers the path's string table a value that it didn't have. When the tables have used all their
+// room between them, they're emptied, which lets a long stream follow values that drift.
+pub inline fn Paths.remember(edit self, path: PathId, text: Str, is_number: Bool) {
+  if not @models[path].strings.wants(text) { return }
+  if @string_bytes + bytes_to_keep(text) > @string_capacity { @forget_strings() }
+  @string_bytes += bytes_to_keep(text)
+  @models[path].strings.add(text, is_number)
+}
+
+fn Paths.forget_strings(edit self) {
+  for edit model in @models { model.strings = StringTable() }
+  @string_bytes = 0
 }
 
 fn Paths.is_full(self) -> Bool { @models.size >= @capacity }

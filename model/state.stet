@@ -8,6 +8,7 @@ import ./speller { Speller, Spelling, max_piece_size, max_window }
 // The defaults are part of the format. Tests choose smaller ones, to fill the tables quickly.
 pub data Capacities {
   paths: Size = 4096,
+  string_bytes: Size = 4 << 20,
   window: Size = max_window,
   frame_weight: Size = 1 << 16,  // A frame ends once its events and their bytes add up to this.
   piece_size: Size = max_piece_size,  // A longer text is sent in pieces, each in its own frame.
@@ -34,7 +35,10 @@ pub type State {
 }
 
 pub fn State.new(capacities: Capacities) -> State {
-  State { paths: Paths(capacities.paths), speller: Speller(capacities.window) }
+  State {
+    paths: Paths(capacities.paths, capacities.string_bytes),
+    speller: Speller(capacities.window),
+  }
 }
 
 pub fn State.depth(self) -> Size { @outer.size }
