@@ -9,13 +9,14 @@ import ./model/state { Capacities, State }
 // Turns one stream back into its events. It holds one frame of input, and never a whole document.
 pub type Decoder { frames: FrameReader, events: EventReader, is_stopped: Bool = false }
 
-// `is_key_due` says whether a key or the end of an object comes next. `numeral` is the text of the
-// last one that was read, and `pieces` is a long text whose event hasn't come yet.
+// `is_key_due` says whether a key or the end of an object comes next. `key` and `numeral` are the
+// last of each that was spelled, and `pieces` is a long text whose event hasn't come yet.
 type EventReader {
   limits: Limits,
   capacities: Capacities,
   state: State,
   is_key_due: Bool = false,
+  key: Text = "",
   numeral: Text = "",
   pieces: List<u8> = [],
 }
@@ -92,22 +93,46 @@ inline fn EventReader.read_key<E>(
   edit reader: Reader,
   visit: fn(Event) fails E | DecodeError,
 ) fails E | DecodeError {
-  keys = @state.keys_path()
-  op = read_op(edit reader, edit @state.paths.models[keys].ops)
-  if op is :end {
-    @close()
-    return visit(:end_object)
+  if @state.level.container is :shaped_object {
+    if @state.level.position < @state.level.end {
+      member = @state.enter_shaped_member()
+      @is_key_due = false
+      return visit(:key(@state.shapes.key(member)))
+    }
+  } else if @read_spelled_key(edit reader, @state.level.path) is some(path) {
+    @state.enter_spelled_member(path)
+    @is_key_due = false
+    return visit(:key(@key))
   }
 
-  hash = @read_text(edit reader, keys, op, (key, is_number) => {
+  @close()
+  visit(:end_object)
+}
+
+// Reads a key of the object at `object` into `key`, and returns the path of its value. Returns none
+// at the end of its keys.
+simd fn EventReader.read_spelled_key(edit self, edit reader: Reader, object: PathId) -> PathId?
+    fails DecodeError {
+  keys = @state.paths.follow(object, :keys)
+  op = read_op(edit reader, edit @state.paths.models[keys].ops)
+  if op is :end { return none }
+  var key = replace(edit @key, "")
+  key.clear()
+  @read_text(edit reader, keys, op, (text, is_number) => {
     if is_number { fail DecodeError.malformed }
-    visit(:key(key))
-    hash_key(key)
+    key.add(text)
   })
 
-  member = @state.paths.member(@state.level.path, hash)
-  @state.enter_member(member)
-  @is_key_due = false
+  @key = key
+  @state.paths.member(object, hash_key(@key))
+}
+
+// Reads the keys of a new shape, and learns it.
+fn EventReader.read_shape(edit self, edit reader: Reader, path: PathId) fails DecodeError {
+  if not @state.shapes.add_shape(path) { fail :malformed }
+  while @read_spelled_key(edit reader, path) is some(member) {
+    if not @state.shapes.add_member(path, @key, member) { fail :malformed }
+  }
 }
 
 inline fn EventReader.read_value<E>(
@@ -131,6 +156,14 @@ inline fn EventReader.read_value<E>(
       if @state.level.container is not :array { fail DecodeError.malformed }
       @close()
       visit(:end_array)
+    }
+    :shaped_object => {
+      @check_depth()
+      index = @state.shapes.read_index(edit reader, path, @state.parent)
+      if index == @state.shapes.count(path) { @read_shape(edit reader, path) }
+      @state.open_shaped_object(index)
+      @is_key_due = true
+      visit(:begin_object)
     }
     :spelled_object => {
       @check_depth()

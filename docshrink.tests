@@ -1,3 +1,4 @@
+import random
 import ./samples { events_of }
 
 // Returns the stream's size, having checked that it gives the events back.
@@ -31,6 +32,23 @@ test "a document that's larger than a frame" {
 
 test "values that recur cost less than a byte" {
   expect round_trip(events_of("Lisbon #404 Oslo #1e3 Oslo Quito ").repeat(1000)) < 2000
+}
+
+test "a document that has been seen before is almost free" {
+  // Each path only ever has one value, though a model that they shared would see three.
+  document = events_of(`{ a: red b: green c: { a: blue } }`)
+  expect round_trip(document.repeat(2000)) < 150
+}
+
+test "a shape is predicted from its parent's" {
+  var rng = random.new(1)
+  choices = List.filled_by(4000, _ => rng.chance(0.5))
+  script = choices.map(is_click => {
+    if is_click { `{ click: null at: { x: null } }` } else { `{ view: null at: { url: null } }` }
+  })
+
+  // The outer shapes take a bit each, which is 500 bytes. The inner ones would double that.
+  expect round_trip(events_of(script.join(" "))) < 650
 }
 
 test "long texts come back whole" {

@@ -6,6 +6,7 @@ import ./model/numerals { Numeral }
 import ./model/ops { Op, write_op }
 import ./model/paths { PathId, hash_key }
 import ./model/state { Capacities, State }
+import ./shape_finder { ShapeFinder }
 import ./tape { Tape }
 
 // Compresses one stream. Each call appends whatever bytes are ready to `out`, which the caller can
@@ -15,6 +16,7 @@ pub type Encoder {
   nesting: Nesting,
   state: State,
   tape: Tape = Tape(),
+  finder: ShapeFinder = ShapeFinder(),
   writer: Writer = Writer(),
   payload: List<u8> = [],
   frames: FrameWriter = FrameWriter(),
@@ -67,7 +69,7 @@ fn Encoder.write_long(edit self, event: Event, text: Str, edit out: List<u8>) {
 }
 
 fn Encoder.write_frame(edit self, kind: FrameKind, edit out: List<u8>) {
-  write_events(edit @state, edit @writer, @tape)
+  write_events(edit @state, edit @writer, edit @finder, @tape)
   @tape.clear()
   @end_frame(kind, edit out)
 }
@@ -77,11 +79,16 @@ fn Encoder.end_frame(edit self, kind: FrameKind, edit out: List<u8>) {
   @frames.write(kind, @payload, edit out)
 }
 
-simd fn write_events(edit state: State, edit writer: Writer, tape: Tape) {
+simd fn write_events(edit state: State, edit writer: Writer, edit finder: ShapeFinder, tape: Tape) {
   state.event_counts.write(edit writer, tape.tokens.size)
-  for token in tape.tokens {
+  for at, token in tape.tokens {
     match token.kind {
-      :key => write_key(edit state, edit writer, tape.text(token))
+      :key => if state.level.container is :shaped_object {
+        _ = state.enter_shaped_member()
+      } else {
+        member = write_key(edit state, edit writer, state.level.path, tape.text(token))
+        state.enter_spelled_member(member)
+      }
       :string => write_string(edit state, edit writer, state.path, tape.text(token))
       :number => {
         write_number(edit state, edit writer, state.path, tape.text(token))
@@ -98,28 +105,63 @@ simd fn write_events(edit state: State, edit writer: Writer, tape: Tape) {
         write_op_at(edit state, edit writer, state.path, :end)
         state.close()
       }
-      :begin_object => {
-        write_op_at(edit state, edit writer, state.path, :spelled_object)
-        state.open_spelled_object()
-      }
+      :begin_object => write_object(edit state, edit writer, edit finder, tape, at)
       :end_object => {
-        keys = state.keys_path()
-        write_op_at(edit state, edit writer, keys, :end)
+        if state.level.container is :spelled_object {
+          end_keys(edit state, edit writer, state.level.path)
+        }
+
         state.close()
       }
     }
   }
 }
 
+inline fn write_object(
+  edit state: State,
+  edit writer: Writer,
+  edit finder: ShapeFinder,
+  tape: Tape,
+  at: Size,
+) {
+  path = state.path
+  index = finder.choose(state.shapes, path, state.parent, tape, at) else {
+    write_op_at(edit state, edit writer, path, :spelled_object)
+    return state.open_spelled_object()
+  }
+
+  write_op_at(edit state, edit writer, path, :shaped_object)
+  state.shapes.write_index(edit writer, path, state.parent, index)
+  if index == state.shapes.count(path) { write_shape(edit state, edit writer, tape, at) }
+  state.open_shaped_object(index)
+}
+
+// Writes the keys of a new shape, and learns it.
+fn write_shape(edit state: State, edit writer: Writer, tape: Tape, at: Size) {
+  path = state.path
+  if not state.shapes.add_shape(path) { panic("the finder checked the room") }
+  for key in tape.keys(at) {
+    member = write_key(edit state, edit writer, path, key)
+    if not state.shapes.add_member(path, key, member) { panic("the finder checked the room") }
+  }
+
+  end_keys(edit state, edit writer, path)
+}
+
 inline fn write_op_at(edit state: State, edit writer: Writer, path: PathId, op: Op) {
   write_op(edit writer, edit state.paths.models[path].ops, op)
 }
 
-simd fn write_key(edit state: State, edit writer: Writer, key: Str) {
-  keys = state.keys_path()
+// Writes a key of the object at `object`, and returns the path of its value.
+simd fn write_key(edit state: State, edit writer: Writer, object: PathId, key: Str) -> PathId {
+  keys = state.paths.follow(object, :keys)
   write_string(edit state, edit writer, keys, key)
-  member = state.paths.member(state.level.path, hash_key(key))
-  state.enter_member(member)
+  state.paths.member(object, hash_key(key))
+}
+
+fn end_keys(edit state: State, edit writer: Writer, object: PathId) {
+  keys = state.paths.follow(object, :keys)
+  write_op_at(edit state, edit writer, keys, :end)
 }
 
 inline fn write_string(edit state: State, edit writer: Writer, path: PathId, text: Str) {

@@ -6,15 +6,23 @@ import ./decoder { Decoder }
 import ./encoder { Encoder }
 import ./events { Event, Limits }
 import ./model/state { Capacities }
-import ./samples { is_well_nested, script_of }
+import ./samples { events_of, is_well_nested, script_of }
 
 type Small = Int where 1 <= it <= 40
 
-data Sizes { paths: Small, strings: Small, window: Small, frame: Small, piece: Small }
+data Sizes {
+  paths: Small,
+  shapes: Small,
+  strings: Small,
+  window: Small,
+  frame: Small,
+  piece: Small,
+}
 
 fn Sizes.capacities(self) -> Capacities {
   Capacities {
     paths: @paths,
+    shape_bytes: 50 * @shapes,
     string_bytes: 20 * @strings,
     window: @window * @window,
     frame_weight: @frame * @frame,
@@ -58,6 +66,13 @@ fn any_event(edit rng: random.Rng) -> Event {
 
 type Link { encoder: Encoder, decoder: Decoder, in_transit: List<u8> = [], arrived: Text = "" }
 
+fn Link.sized(capacities: Capacities) -> Link {
+  Link {
+    encoder: Encoder.sized(Limits {}, capacities),
+    decoder: Decoder.sized(Limits {}, capacities),
+  }
+}
+
 fn Link.deliver(edit self, size: Size) {
   count = min(size, @in_transit.size)
   @decoder.read(@in_transit[..count], event => @arrived.add(script_of([event])))
@@ -72,11 +87,7 @@ fn Link.offer(edit self, event: Event) -> Bool {
 
 fn expect_faithful(seed: u32, capacities: Capacities) {
   var rng = random.new(seed), sent = List<Event>()
-  var link = Link {
-    encoder: Encoder.sized(Limits {}, capacities),
-    decoder: Decoder.sized(Limits {}, capacities),
-  }
-
+  var link = Link.sized(capacities)
   for _ in 0..1500 {
     event = any_event(edit rng)
     if link.offer(event) { sent.push(event) }
@@ -105,6 +116,29 @@ fn expect_faithful(seed: u32, capacities: Capacities) {
 
 test "what arrives is what was sent, with tiny tables" (seed: u32, sizes: Sizes) {
   expect_faithful(seed, sizes.capacities())
+}
+
+// Returns the size of a stream of many objects of each of 40 shapes, having checked what it holds.
+fn size_with_shapes(capacities: Capacities) -> Size {
+  var link = Link.sized(capacities), rng = random.new(1), sent = ""
+  for _ in 0..2000 {
+    n = rng.below(40)
+    script = "\{ first: null k{n}: null k{n % 3}: null first: null last: null }"
+    for event in events_of(script) { expect link.offer(event) }
+    sent.add(script_of(events_of(script)))
+  }
+
+  link.encoder.finish(edit link.in_transit)
+  size = link.in_transit.size
+  link.deliver(size)
+  expect link.arrived == sent
+  size
+}
+
+test "once the shape table is full, new shapes are spelled out and nothing is dropped" {
+  with_room = size_with_shapes(Capacities {})
+  half_full = size_with_shapes(Capacities { shape_bytes: 8000 })
+  expect with_room < half_full < size_with_shapes(Capacities { shape_bytes: 0 })
 }
 
 test "what arrives is what was sent, with the real tables" (seed: u32) {

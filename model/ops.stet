@@ -1,6 +1,5 @@
 import ../coding/coder { Reader, Writer }
 import ../coding/odds { Odds }
-import ../errors { DecodeError }
 
 // The symbol that begins each value, and says how the rest of it is coded. The order of these cases
 // is part of the format.
@@ -9,6 +8,7 @@ pub type Op =
   | is_false
   | is_true
   | array
+  | shaped_object   // Its shape follows, and then just its values.
   | spelled_object  // Each key comes before its value.
   | end             // There are no more items, or no more keys.
   | successor       // The table's entry that followed its last one before.
@@ -25,6 +25,6 @@ pub inline fn write_op(edit writer: Writer, edit odds: Odds, op: Op) {
   writer.symbol(edit odds, Int(op))
 }
 
-pub inline fn read_op(edit reader: Reader, edit odds: Odds) -> Op fails DecodeError {
-  Op.all.get(reader.symbol(edit odds)) else fail :malformed
+pub inline fn read_op(edit reader: Reader, edit odds: Odds) -> Op {
+  Op.all[reader.symbol(edit odds)]
 }
