@@ -124,7 +124,7 @@ simd fn EventReader.read_spelled_key(edit self, edit reader: Reader, object: Pat
   })
 
   @key = key
-  @state.paths.member(object, hash_key(@key))
+  @state.paths.member(object, hash_key(@key), has_recurred: op is :successor | :recalled)
 }
 
 // Reads the keys of a new shape, and learns it.

@@ -51,6 +51,18 @@ test "a shape is predicted from its parent's" {
   expect round_trip(events_of(script.join(" "))) < 650
 }
 
+test "the records in a map share their models, though each has its own key" {
+  record = `{ status: active region: north-west plan: monthly seats: #5 }`
+  script = List.filled_by(2000, i => "\{ u{i}: {record} }").join(" ")
+  expect round_trip(events_of(script)) < 2000 * 4
+}
+
+test "a record with many keys is learned" {
+  record = List.filled_by(400, i => "field{i}: value{i % 7}").join(" ")
+  document = events_of("\{ {record} }")
+  expect round_trip(document.repeat(30)) - round_trip(document.repeat(20)) < 10 * 50
+}
+
 test "long texts come back whole" {
   text = "é".repeat(16_384) + each("", "x", "€".repeat(30_000))
   _ = round_trip([:begin_object, :key(text), :string(text), :key("n"), :number(text), :end_object])

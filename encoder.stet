@@ -89,7 +89,7 @@ simd fn write_events(edit state: State, edit writer: Writer, edit finder: ShapeF
         member = write_key(edit state, edit writer, state.level.path, tape.text(token))
         state.enter_spelled_member(member)
       }
-      :string => write_string(edit state, edit writer, state.path, tape.text(token))
+      :string => _ = write_string(edit state, edit writer, state.path, tape.text(token))
       :number => {
         write_number(edit state, edit writer, state.path, tape.text(token))
         state.pass_number()
@@ -125,7 +125,7 @@ inline fn write_object(
   at: Size,
 ) {
   path = state.path
-  index = finder.choose(state.shapes, path, state.parent, tape, at) else {
+  index = finder.choose(state, tape, at) else {
     write_op_at(edit state, edit writer, path, :spelled_object)
     return state.open_spelled_object()
   }
@@ -155,8 +155,8 @@ inline fn write_op_at(edit state: State, edit writer: Writer, path: PathId, op: 
 // Writes a key of the object at `object`, and returns the path of its value.
 simd fn write_key(edit state: State, edit writer: Writer, object: PathId, key: Str) -> PathId {
   keys = state.paths.follow(object, :keys)
-  write_string(edit state, edit writer, keys, key)
-  state.paths.member(object, hash_key(key))
+  has_recurred = write_string(edit state, edit writer, keys, key)
+  state.paths.member(object, hash_key(key), has_recurred)
 }
 
 fn end_keys(edit state: State, edit writer: Writer, object: PathId) {
@@ -164,12 +164,14 @@ fn end_keys(edit state: State, edit writer: Writer, object: PathId) {
   write_op_at(edit state, edit writer, keys, :end)
 }
 
-inline fn write_string(edit state: State, edit writer: Writer, path: PathId, text: Str) {
+// Returns whether the path's table had the string.
+inline fn write_string(edit state: State, edit writer: Writer, path: PathId, text: Str) -> Bool {
   edit model = state.paths.models[path]
-  if model.strings.write(edit writer, edit model.ops, text, is_number: false) { return }
+  if model.strings.write(edit writer, edit model.ops, text, is_number: false) { return true }
   write_op(edit writer, edit model.ops, :string)
   state.speller.write(edit writer, edit model.spelling, text)
   state.paths.remember(path, text, is_number: false)
+  false
 }
 
 inline fn write_number(edit state: State, edit writer: Writer, path: PathId, text: Str) {

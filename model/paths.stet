@@ -14,11 +14,16 @@ pub const root: PathId = 0
 // Once the table is full, new paths share this many more, by their last step.
 const shared_count = 251
 
+// An object may be a map, whose keys are ids that never come again. So once a path has this many
+// members, a key has to recur to get a path of its own, and the others share one.
+const max_unproven_members = 32
+
 // The steps from a path that aren't a key.
 pub type Link =
   | items         // The items of an array.
   | after_number  // The item after a number, so that the parts of [x, y] are kept apart.
   | keys          // The keys of an object, when they have to be spelled.
+  | stray_keys    // The members whose keys don't have paths of their own.
 
 // A link is `root` until it's first followed.
 pub type PathModel {
@@ -26,7 +31,8 @@ pub type PathModel {
   pub strings: StringTable = StringTable(),
   pub spelling: Spelling = Spelling(),
   pub numbers: Numbers = Numbers(),
-  links: [PathId; 3] = [root; 3],
+  links: [PathId; 4] = [root; 4],
+  member_count: Int = 0,
 }
 
 // `members` finds a path by the hash of its parent and its key. Two with the same hash would share
@@ -59,15 +65,28 @@ pub type KeyHash = distinct u64
 pub fn hash_key(key: Str) -> KeyHash { KeyHash(xxh.xxh64(key)) }
 
 // Returns the path of the member with this key, in an object at `path`.
-pub fn Paths.member(edit self, path: PathId, key: KeyHash) -> PathId {
-  hash = u64(key) +% path
+pub fn Paths.member(edit self, path: PathId, key: KeyHash, has_recurred: Bool) -> PathId {
+  hash = member_hash(path, key)
   if @members.get(hash) is some(known) { return known }
+  if not has_recurred and not @welcomes(path, 1) { return @follow(path, :stray_keys) }
   if @is_full() { return @add(u64(key)) }
 
   added = @add(hash)
   @members[hash] = added
+  @models[path].member_count += 1
   added
 }
+
+pub fn Paths.has_member(self, path: PathId, key: KeyHash) -> Bool {
+  @members.has(member_hash(path, key))
+}
+
+// Whether this many keys that have never been seen at `path` could join it without being strays.
+pub fn Paths.welcomes(self, path: PathId, key_count: Size) -> Bool {
+  key_count == 0 or @models[path].member_count + key_count <= max_unproven_members
+}
+
+fn member_hash(path: PathId, key: KeyHash) -> u64 { u64(key) +% path }
 
 // Offers the path's string table a value that it didn't have. When the tables have used all their
 // room between them, they're emptied, which lets a long stream follow values that drift.

@@ -1,25 +1,25 @@
 test "each route has a path of its own, and keeps it" {
   var paths = Paths(100, 0)
-  user = paths.member(root, hash_key("user"))
+  user = paths.member(root, hash_key("user"), false)
   items = paths.follow(root, :items)
-  ids = [root, user, items].map(parent => paths.member(parent, hash_key("id")))
+  ids = [root, user, items].map(parent => paths.member(parent, hash_key("id"), false))
   expect Set.of(ids + [root, user, items]).size == 6
-  expect paths.member(root, hash_key("user")) == user and paths.follow(root, :items) == items
+  expect paths.member(root, hash_key("user"), false) == user and paths.follow(root, :items) == items
 }
 
 test "a full table stops growing, and shares paths by their key" {
   var paths = Paths(10, 0), deepest = root
-  first = paths.member(root, hash_key("first"))
+  first = paths.member(root, hash_key("first"), false)
   for i in 0..2000 {
-    member = paths.member(deepest, hash_key("key {i}"))
+    member = paths.member(deepest, hash_key("key {i}"), false)
     deepest = paths.follow(member, :items)
   }
 
   expect paths.models.size <= 10 + shared_count and paths.members.size < 10
-  expect paths.member(root, hash_key("first")) == first
-  late = paths.member(root, hash_key("late"))
-  expect paths.member(deepest, hash_key("late")) == late
-    and paths.member(root, hash_key("later")) != late
+  expect paths.member(root, hash_key("first"), false) == first
+  late = paths.member(root, hash_key("late"), false)
+  expect paths.member(deepest, hash_key("late"), false) == late
+    and paths.member(root, hash_key("later"), false) != late
 }
 
 test "the string tables are emptied when they've used their room" {
@@ -29,4 +29,14 @@ test "the string tables are emptied when they've used their room" {
   expect paths.models[root].strings.size() == 3
   paths.remember(items, "jkl", false)
   expect paths.models.map(model => model.strings.size()) == [0, 1]
+}
+
+test "a crowded path only takes keys that recur" {
+  var paths = Paths(1000, 0)
+  members = List.filled_by(100, i => paths.member(root, hash_key("user {i}"), false))
+  expect Set.of(members).size == max_unproven_members + 1
+  expect members[99] == paths.follow(root, :stray_keys)
+
+  promoted = paths.member(root, hash_key("user 99"), true)
+  expect not members.has(promoted) and paths.member(root, hash_key("user 99"), false) == promoted
 }

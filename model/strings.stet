@@ -34,7 +34,7 @@ pub type StringTable {
   // its index plus one. `trust` says how often the successor has been right lately, out of 256.
   slots: List<u32> = [],
   hashed: Size = 0,
-  trust: Int = 0,
+  trust: Int = 256,
 }
 
 pub fn StringTable.new() -> StringTable { StringTable {} }
