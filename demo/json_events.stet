@@ -1,0 +1,60 @@
+// Converts between JSON and events.
+
+import docshrink { Event }
+import json
+
+const options = json.Options { allow_duplicates: true, max_depth: 1000 }
+
+// Calls `visit` with each event of one JSON document.
+pub fn each_event<E>(source: [u8], visit: fn(Event) fails E | json.Error) fails E | json.Error {
+  walk(json.parse_with(source, options).root(), visit)
+}
+
+fn walk<E>(node: json.Node, visit: fn(Event) fails E) fails E {
+  match node.value() {
+    :null => visit(:null)
+    :bool(value) => visit(:bool(value))
+    :number(spelling) => visit(:number(spelling))
+    :text(text) => visit(:string(text))
+    :list(items) => {
+      visit(:begin_array)
+      for item in items { walk(item, visit) }
+      visit(:end_array)
+    }
+    :object(members) => {
+      visit(:begin_object)
+      for member in members {
+        visit(:key(member.name))
+        walk(member.value, visit)
+      }
+
+      visit(:end_object)
+    }
+    :missing | :raw => panic("every part of the document was parsed")
+  }
+}
+
+// Writes events as JSON, with one document on each line.
+pub type Printer { depth: Int = 0, is_comma_due: Bool = false }
+
+pub fn Printer.new() -> Printer { Printer {} }
+
+pub fn Printer.print(edit self, event: Event, edit out: Text) {
+  if @is_comma_due and event is not :end_object | :end_array { out.push(',') }
+  match event {
+    :begin_object => out.push('{')
+    :end_object => out.push('}')
+    :begin_array => out.push('[')
+    :end_array => out.push(']')
+    :key(text) | :string(text) => json.quote_into(edit out, text)
+    :number(spelling) => out.add(spelling)
+    :bool(value) => out.add("{value}")
+    :null => out.add("null")
+  }
+
+  if event is :key(_) { out.push(':') }
+  if event is :begin_object | :begin_array { @depth += 1 }
+  if event is :end_object | :end_array { @depth -= 1 }
+  @is_comma_due = @depth > 0 and event is not :begin_object | :begin_array | :key(_)
+  if @depth == 0 { out.push('\n') }
+}

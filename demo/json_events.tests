@@ -1,0 +1,15 @@
+test "JSON Lines survive being packed and unpacked" {
+  lines = [
+    `{"b":1.50,"a":[1e3,-0,[],{}],"b":{"quote":"\"é\n"}}`,
+    `[true,false,null]`,
+    `12345678901234567890123`,
+  ]
+
+  var encoder = docshrink.Encoder.new(), bytes = List<u8>()
+  for line in lines { each_event(line, event => encoder.add(event, edit bytes)) }
+  encoder.finish(edit bytes)
+
+  var printer = Printer(), printed = ""
+  docshrink.decompress(bytes, event => printer.print(event, edit printed))
+  expect printed == lines.join("\n") + "\n"
+}
