@@ -30,7 +30,7 @@ internal fn Encoder.sized(limits: Limits, capacities: Capacities) -> Encoder {
 }
 
 // Adds the next event. Events are held back until there are enough for a frame, or until `flush`.
-pub fn Encoder.add(edit self, event: Event, edit out: List<u8>) fails EncodeError {
+pub inline fn Encoder.add(edit self, event: Event, edit out: List<u8>) fails EncodeError {
   if @is_finished { fail :finished }
   @nesting.accept(event)
   if event.text() is some(text) and text.size > @capacities.piece_size {

@@ -1,5 +1,6 @@
 // Lets an encoder find an object's shape among those that its path has learned.
 
+import ./model/hashing { mixed }
 import ./model/paths { hash_key }
 import ./model/shapes { overhead }
 import ./model/state { State }
@@ -21,9 +22,9 @@ internal inline fn ShapeFinder.choose(edit self, state: State, tape: Tape, objec
 
 fn ShapeFinder.search(edit self, state: State, tape: Tape, object: Size) -> Size? {
   path = state.path
-  var hash = u64(path), size = overhead
+  var hash = mixed(path), size = overhead
   for key in tape.keys(object) {
-    hash = (hash.rotate_left(29) *% 0x9e37_79b9_7f4a_7c15) +% u64(hash_key(key))
+    hash = mixed(hash ^ u64(hash_key(key)))
     size += overhead + key.size
   }
 

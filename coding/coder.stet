@@ -73,7 +73,7 @@ pub fn Writer.finish(edit self, edit payload: List<u8>) {
 }
 
 inline fn with_share(state: u64, share: Share) -> u64 {
-  ((state / share.size) <<% share_bits) +% state % share.size +% share.start
+  state +% share.start +% state / share.size *% (u64(whole) -% share.size)
 }
 
 inline fn without_share(state: u64, share: Share) -> u64 {

@@ -1,8 +1,8 @@
 // The paths that a stream has used, and the value model of each. A path is the route from the top
 // of a document to a value, such as orders[].price. Both ends add the same paths in the same order.
 
-import xxh
 import ../coding/odds { Odds }
+import ./hashing { hash_of, mixed }
 import ./numbers { Numbers }
 import ./speller { Spelling }
 import ./strings { StringTable, bytes_to_keep }
@@ -62,7 +62,7 @@ pub inline fn Paths.follow(edit self, path: PathId, link: Link) -> PathId {
 
 pub type KeyHash = distinct u64
 
-pub fn hash_key(key: Str) -> KeyHash { KeyHash(xxh.xxh64(key)) }
+pub fn hash_key(key: Str) -> KeyHash { KeyHash(hash_of(key)) }
 
 // Returns the path of the member with this key, in an object at `path`.
 pub fn Paths.member(edit self, path: PathId, key: KeyHash, has_recurred: Bool) -> PathId {
@@ -86,7 +86,7 @@ pub fn Paths.welcomes(self, path: PathId, key_count: Size) -> Bool {
   key_count == 0 or @models[path].member_count + key_count <= max_unproven_members
 }
 
-fn member_hash(path: PathId, key: KeyHash) -> u64 { u64(key) +% path }
+fn member_hash(path: PathId, key: KeyHash) -> u64 { u64(key) ^ mixed(path) }
 
 // Offers the path's string table a value that it didn't have. When the tables have used all their
 // room between them, they're emptied, which lets a long stream follow values that drift.

@@ -3,11 +3,11 @@
 // Adding a value spends one credit, and the first time that one comes back earns several. So a path
 // whose values rarely recur runs out and stops adding, and starts again if they do come back.
 
-import xxh
 import ../coding/coder { Reader, Writer }
 import ../coding/magnitudes { Magnitudes }
 import ../coding/odds { Odds }
 import ../errors { DecodeError }
+import ./hashing { hash_of }
 import ./ops { Op, write_op }
 
 const first_credit = 256
@@ -31,7 +31,8 @@ pub type StringTable {
   indexes: Magnitudes = Magnitudes(),
 
   // Only an encoder keeps the rest. `slots` is a hash table of the first `hashed` entries, each as
-  // its index plus one. `trust` says how often the successor has been right lately, out of 256.
+  // its index plus one, below a few bits of its hash. `trust` says how often the successor has been
+  // right lately, out of 256.
   slots: List<u32> = [],
   hashed: Size = 0,
   trust: Int = 256,
@@ -120,14 +121,17 @@ inline fn StringTable.holds(self, index: Size, text: Str, is_number: Bool) -> Bo
 // collide cost some space, and no time.
 const max_probes = 8
 
+const index_mask: u32 = (1 << 20) - 1
+
 fn StringTable.find(edit self, text: Str, is_number: Bool) -> Size? {
   if text.size > max_entry_size { return none }
   if @hashed < @entries.size { @hash_new_entries() }
   home = home_of(text)
   for probe in 0..max_probes {
-    index = Int(@slots[(home + probe) & (@slots.size - 1)]) - 1
-    if index < 0 { break }
-    if @holds(index, text, is_number) { return index }
+    slot = @slots[(home + probe) & (@slots.size - 1)]
+    if slot == 0 { break }
+    index = Int(slot & index_mask) - 1
+    if slot & ~index_mask == tag_of(home) and @holds(index, text, is_number) { return index }
   }
 
   none
@@ -144,7 +148,7 @@ fn StringTable.hash_new_entries(edit self) {
     for probe in 0..max_probes {
       edit slot = @slots[(home + probe) & (@slots.size - 1)]
       if slot == 0 {
-        slot = u32(index + 1)
+        slot = tag_of(home) | u32(index + 1)
         break
       }
     }
@@ -153,4 +157,7 @@ fn StringTable.hash_new_entries(edit self) {
   @hashed = @entries.size
 }
 
-inline fn home_of(text: Str) -> Int { Int(xxh.xxh64(text) >> 32) }
+// Rules out most entries without a look at them.
+inline fn tag_of(home: Int) -> u32 { u32.wrap(home) & ~index_mask }
+
+inline fn home_of(text: Str) -> Int { Int(hash_of(text) >> 32) }
