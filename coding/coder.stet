@@ -99,9 +99,16 @@ pub fn Reader.new(payload: [u8]) -> Reader fails DecodeError {
 }
 
 pub inline fn Reader.symbol(edit self, edit odds: Odds) -> Symbol {
-  symbol = odds.find(i16.wrap(@state & (whole - 1)))
-  @state = without_share(@state, odds.share(symbol))
-  odds.learn(symbol)
+  slot = u16.wrap(@state & (whole - 1))
+  var symbol: Symbol = odds.last
+  if slot -% odds.settled_share.start < odds.settled_share.size {
+    @state = without_share(@state, odds.settled_share)
+  } else {
+    symbol = odds.find(i16.wrap(slot))
+    @state = without_share(@state, odds.share(symbol))
+    odds.learn(symbol)
+  }
+
   if @state < low_state and @words.size >= 4 {
     @state = (@state <<% 32) | u64(@words.load_le32(@words.size - 4))
     @words = @words[..@words.size - 4]

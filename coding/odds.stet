@@ -11,8 +11,20 @@ pub data Share { start: u16, size: u16 }
 
 // Each symbol's share runs up to the start of the next, and is never empty. `pace` is how far one
 // sighting moves the starts, in 65,536ths. It falls as the evidence grows.
-pub type Odds { starts: [i16; 16] = even_starts, pace: i16 = first_pace }
+//
+// Many values are always the same. A symbol that has nearly all of the whole is *settled*: there's
+// nothing more to learn from it, and a reader can test for it without a search. `settled_share` is
+// empty unless the last symbol was one.
+pub type Odds {
+  starts: [i16; 16] = even_starts,
+  pace: i16 = first_pace,
+  pub readonly last: SmallSymbol = 0,
+  pub readonly settled_share: Share = Share { start: 0, size: 0 },
+}
 
+type SmallSymbol = u8 where it < 16
+
+const settled_size = 32_500
 const first_pace: i16 = 26_000
 const last_pace: i16 = 400
 const even_starts = starts_by(k => k * whole / 16)
@@ -55,6 +67,12 @@ pub inline fn Odds.find(self, slot: i16) -> Symbol {
 }
 
 pub inline fn Odds.learn(edit self, symbol: Symbol) {
+  share = @share(symbol)
+  is_settled = share.size > settled_size
+  @last = u8(symbol)
+  @settled_share = Share { start: share.start, size: if is_settled { share.size } else { 0 } }
+  if is_settled { return }
+
   pace = @pace
   for k in 0..16 {
     gap = certain_starts[symbol][k] -% @starts[k]

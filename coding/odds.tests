@@ -27,6 +27,16 @@ test "a symbol that always comes gets nearly everything" {
   expect odds.share(symbol).size > whole * 99 / 100
 }
 
+test "a settled symbol gives way to another" {
+  var odds = Odds()
+  for _ in 0..1000 { odds.learn(3) }
+  expect odds.last == 3 and odds.settled_share == odds.share(3)
+  odds.learn(4)
+  expect odds.settled_share.size == 0
+  for _ in 0..3000 { odds.learn(4) }
+  expect odds.last == 4 and odds.settled_share == odds.share(4)
+}
+
 test "shares follow how often the symbols come" {
   var odds = Odds()
   for i in 0..1000 {
