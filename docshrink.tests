@@ -73,6 +73,28 @@ test "long texts come back whole" {
   ) fails :text_too_long
 }
 
+test "a stream that's cut short or has a flipped bit only yields true events, and then fails" {
+  sent = events_of(`{ id: #1 tags: [ a b ] } { id: #2 tags: [ ] } { id: #3 tags: [ a ] }`)
+  var stream = Encoder.new(), bytes = List<u8>()
+  for event in sent {
+    stream.add(event, edit bytes)
+    if event is :end_object { stream.flush(edit bytes) }
+  }
+
+  stream.finish(edit bytes)
+  for bit in 0..bytes.size * 8 {
+    var flipped = copy bytes
+    flipped[bit / 8] ^= u8(1) << (bit % 8)
+    for damaged in [flipped[..], bytes[..bit / 8]] {
+      var count = 0
+      expect decompress(damaged, event => {
+        expect event == sent[count]
+        count += 1
+      }) fails
+    }
+  }
+}
+
 test "a stream can't end inside a document, or go on after its end" {
   var stream = Encoder.new(), out = List<u8>()
   stream.add(:begin_array, edit out)

@@ -1,4 +1,4 @@
-import ./samples { events_of, is_well_nested }
+import ./samples { events_of, is_well_nested, outline_of }
 
 fn accept_all(script: Str, limits: Limits = Limits {}) -> Nesting {
   var nesting = Nesting(limits)
@@ -16,7 +16,7 @@ test "every short series of events is accepted just when the grammar allows it" 
         var nesting = Nesting(Limits {}), is_accepted = true
         for event in before { nesting.accept(event) }
         nesting.accept(choice) catch :misplaced_event { is_accepted = false }
-        expect is_accepted == is_well_nested(before + [choice])
+        expect is_accepted == is_well_nested(outline_of(before + [choice]))
         if is_accepted { longer.push(before + [choice]) }
       }
     }

@@ -46,12 +46,11 @@ pub fn script_of(events: [Event]) -> Text {
   script
 }
 
-// Whether the events are whole documents, perhaps followed by the start of another. It rewrites
-// them by the grammar's rules, and shares nothing with the code that it checks.
-pub fn is_well_nested(events: [Event]) -> Bool {
-  var open = ""
+// Writes one character for the kind of each event.
+pub fn outline_of(events: [Event]) -> Text {
+  var outline = ""
   for event in events {
-    open.add(match event {
+    outline.add(match event {
       :begin_object => "("
       :end_object => ")"
       :begin_array => "["
@@ -59,7 +58,17 @@ pub fn is_well_nested(events: [Event]) -> Bool {
       :key(_) => "k"
       else => "v"
     })
+  }
 
+  outline
+}
+
+// Whether the outline is of whole documents, perhaps followed by the start of another. It rewrites
+// it by the grammar's rules, and shares nothing with the code that it checks.
+pub fn is_well_nested(outline: Str) -> Bool {
+  var open = ""
+  for kind in outline.chars {
+    open.push_char(kind)
     open = open.replace("()", "v").replace("[]", "v").replace("(kv", "(").replace("[v", "[")
     if open == "v" { open = "" }
     if open.replace("(k", "[").trim_end_chars(ascii_set("(")).bytes.any(c => c != '[') {

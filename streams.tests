@@ -6,7 +6,7 @@ import ./decoder { Decoder }
 import ./encoder { Encoder }
 import ./events { Event, Limits }
 import ./model/state { Capacities }
-import ./samples { events_of, is_well_nested, script_of }
+import ./samples { events_of, is_well_nested, outline_of, script_of }
 
 type Small = Int where 1 <= it <= 40
 
@@ -111,7 +111,7 @@ fn expect_faithful(seed: u32, capacities: Capacities) {
   link.encoder.finish(edit link.in_transit)
   link.deliver(link.in_transit.size)
   expect link.decoder.finish() succeeds
-  expect link.arrived == script_of(sent) and is_well_nested(sent)
+  expect link.arrived == script_of(sent) and is_well_nested(outline_of(sent))
 }
 
 test "what arrives is what was sent, with tiny tables" (seed: u32, sizes: Sizes) {

@@ -1,0 +1,92 @@
+// A checksum only stops accidents. These tests change what's inside a stream's frames and then mend
+// the checksums, as an attacker would, so that the damage reaches the decoder's models.
+
+import random
+import ./coding/frames { FrameKind, FrameReader, FrameWriter }
+import ./decoder { Decoder }
+import ./encoder { Encoder }
+import ./events { Limits }
+import ./model/state { Capacities }
+import ./samples { events_of, is_well_nested, outline_of }
+
+data Frame { kind: FrameKind, payload: List<u8> }
+
+const limits = Limits { max_depth: 4, max_text_size: 60 }
+
+const capacities = Capacities {
+  paths: 12,
+  shape_bytes: 900,
+  string_bytes: 400,
+  window: 64,
+  frame_weight: 200,
+  piece_size: 24,
+}
+
+// It has every kind of value, and fills every table.
+fn honest_frames() -> List<Frame> {
+  var encoder = Encoder.sized(limits, capacities), stream = List<u8>()
+  for i in 0..12 {
+    script = "\{ id: #{1000 + i} at: [ #1.5 #-{i}.25 #1e{i} ] url: /päth/{i % 3}/päth/päth"
+      + " k{i % 5}: \{ ok: true no: false gone: null } note: {"long".repeat(i)}. }"
+    for event in events_of(script) { encoder.add(event, edit stream) }
+  }
+
+  encoder.finish(edit stream)
+  var reader = FrameReader(), frames = List<Frame>()
+  reader.read(stream, (kind, payload) => frames.push(Frame { kind, payload }))
+  frames
+}
+
+// Returns whether the decoder accepted the stream. Whatever it yields has to be well nested and
+// within its limits, even if it goes on to fail.
+fn is_accepted(frames: [Frame]) -> Bool {
+  var writer = FrameWriter(), stream = List<u8>()
+  for frame in frames { writer.write(frame.kind, frame.payload, edit stream) }
+
+  var decoder = Decoder.sized(limits, capacities), seen = "", depth = 0
+  decoder.read(stream, event => {
+    seen.add(outline_of([event]))
+    depth += Int(event is :begin_object | :begin_array) - Int(event is :end_object | :end_array)
+    expect depth <= limits.max_depth and (event.text()?.size else 0) <= limits.max_text_size
+  }) catch _ {}
+
+  expect is_well_nested(seen)
+  decoder.finish() catch _ { return false }
+  expect depth == 0
+  true
+}
+
+test "the honest stream is accepted" { expect is_accepted(honest_frames()) }
+
+test "changed payloads can't crash the decoder or break its promises" (seed: u32) {
+  var rng = random.new(seed)
+  honest = honest_frames()
+  for _ in 0..30 {
+    var frames = copy honest
+    edit frame = frames[rng.below(frames.size)]
+    at = rng.below(frame.payload.size)
+    match rng.below(5) {
+      0 => frame.payload.truncate(at)
+      1 => frame.payload.replace_range(at, frame.payload.size, rng.bytes(200))
+      2 => frame.kind = FrameKind.all[rng.below(3)]
+      3 => frames.swap(rng.below(frames.size), rng.below(frames.size))
+      else => frame.payload[at] ^= u8(1) << rng.below(8)
+    }
+
+    _ = is_accepted(frames)
+  }
+}
+
+test "nor can a payload that's made up" (payload: List<u8>, after: u8) {
+  _ = is_accepted(honest_frames().first_items(after) + [Frame { kind: :events, payload }])
+}
+
+test "a stream can't end inside a document, or between a long text and its event" {
+  frames = honest_frames()
+  piece = frames.find_where(frame => frame.kind is :text_piece) else panic("there's a long text")
+  for last in [0, piece - 1] {
+    expect not is_accepted(frames[..last] + [Frame { ..frames[last], kind: :last_events }])
+  }
+
+  expect not is_accepted(frames[..piece + 1] + [frames[frames.size - 1]])
+}
