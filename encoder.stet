@@ -31,6 +31,8 @@ internal fn Encoder.sized(limits: Limits, capacities: Capacities) -> Encoder {
 
 // Adds the next event. Events are held back until there are enough for a frame, or until `flush`.
 pub inline fn Encoder.add(edit self, event: Event, edit out: List<u8>) fails EncodeError {
+  claim if fails { identical(self, old self) and out == old out }
+
   if @is_finished { fail :finished }
   @nesting.accept(event)
   if event.text() is some(text) and text.size > @capacities.piece_size {
@@ -49,6 +51,8 @@ pub fn Encoder.flush(edit self, edit out: List<u8>) {
 
 // Ends the stream. Without this, a decoder reports that it was cut short.
 pub fn Encoder.finish(edit self, edit out: List<u8>) fails EncodeError {
+  claim if fails { identical(self, old self) and out == old out }
+
   if @is_finished { fail :finished }
   if not @nesting.is_between_documents() { fail :unfinished_document }
   @write_frame(:last_events, edit out)

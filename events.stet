@@ -45,6 +45,8 @@ type Due = document | item | key | member_value
 // `outer` has what will be due when each open container ends.
 internal type Nesting { limits: Limits, due: Due = :document, outer: List<Due> = [] }
   claim @outer.size <= @limits.max_depth
+  claim (@due is :document) == (@outer.size == 0)
+  claim every depth, due in @outer { (due is :document) == (depth == 0) }
 
 internal fn Nesting.new(limits: Limits) -> Nesting { Nesting { limits } }
 
@@ -62,7 +64,7 @@ internal inline fn Nesting.accept(edit self, event: Event) fails EncodeError {
     }
     :end_object | :end_array => {
       if @due != if event is :end_object { Due.key } else { :item } { fail :misplaced_event }
-      @due = @outer.pop() else panic("a key or an item is only due inside a container")
+      @due = @outer.pop() else never
     }
     :begin_object | :begin_array => {
       after = @due.after_value()
