@@ -14,6 +14,9 @@ pub const root: PathId = 0
 // Once the table is full, new paths share this many more, by their last step.
 const shared_count = 251
 
+// The table remembers this many members for each path that it has room for.
+const members_per_path = 16
+
 // An object may be a map, whose keys are ids that never come again. So once a path has this many
 // members, a key has to recur to get a path of its own, and the others share one.
 const max_unproven_members = 32
@@ -69,11 +72,14 @@ pub fn Paths.member(edit self, path: PathId, key: KeyHash, has_recurred: Bool) -
   hash = member_hash(path, key)
   if @members.get(hash) is some(known) { return known }
   if not has_recurred and not @welcomes(path, 1) { return @follow(path, :stray_keys) }
-  if @is_full() { return @add(u64(key)) }
 
-  added = @add(hash)
-  @members[hash] = added
-  @models[path].member_count += 1
+  // A member that has to share a path is remembered too, so that its shape can still be learned.
+  added = @add(u64(key))
+  if @members.size < members_per_path * @capacity {
+    @members[hash] = added
+    @models[path].member_count += 1
+  }
+
   added
 }
 
@@ -102,11 +108,9 @@ fn Paths.forget_strings(edit self) {
   @string_bytes = 0
 }
 
-fn Paths.is_full(self) -> Bool { @models.size >= @capacity }
-
 // Returns a new path, or if there's no room, the shared one that `hash` picks.
 fn Paths.add(edit self, hash: u64) -> PathId {
-  if not @is_full() {
+  if @models.size < @capacity {
     @models.push(PathModel {})
     return u16(@models.size - 1)
   }

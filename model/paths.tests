@@ -15,11 +15,11 @@ test "a full table stops growing, and shares paths by their key" {
     deepest = paths.follow(member, :items)
   }
 
-  expect paths.models.size <= 10 + shared_count and paths.members.size < 10
+  expect paths.models.size <= 10 + shared_count and paths.members.size <= 10 * members_per_path
   expect paths.member(root, hash_key("first"), false) == first
-  late = paths.member(root, hash_key("late"), false)
-  expect paths.member(deepest, hash_key("late"), false) == late
-    and paths.member(root, hash_key("later"), false) != late
+  late = paths.member(root, hash_key("late"), true)
+  expect paths.member(deepest, hash_key("late"), true) == late
+    and paths.member(root, hash_key("later"), true) != late
 }
 
 test "the string tables are emptied when they've used their room" {
@@ -39,4 +39,11 @@ test "a crowded path only takes keys that recur" {
 
   promoted = paths.member(root, hash_key("user 99"), true)
   expect not members.has(promoted) and paths.member(root, hash_key("user 99"), false) == promoted
+}
+
+test "a member that has to share a path is still known, as a wide shape needs" {
+  var paths = Paths(10, 0)
+  keys = List.filled_by(60, i => hash_key("field {i}"))
+  for key in keys { _ = paths.member(root, key, true) }
+  expect keys.all(key => paths.has_member(root, key))
 }
