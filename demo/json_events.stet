@@ -5,8 +5,17 @@ import json
 
 const options = json.Options { allow_duplicates: true, max_depth: 1000 }
 
+pub data NotUnicode {}
+
+NotUnicode is Shown {
+  fn text(self) -> Text { "a string has half of a surrogate pair" }
+}
+
 // Calls `visit` with each event of one JSON document.
-pub fn each_event<E>(source: [u8], visit: fn(Event) fails E | json.Error) fails E | json.Error {
+pub fn each_event<E>(source: [u8], visit: fn(Event) fails E | json.Error | NotUnicode)
+    fails E | json.Error | NotUnicode {
+  // The parser would replace one silently.
+  if json.has_lone_surrogate(source) { fail NotUnicode {} }
   walk(json.parse_with(source, options).root(), visit)
 }
 

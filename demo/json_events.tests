@@ -13,3 +13,7 @@ test "JSON Lines survive being packed and unpacked" {
   docshrink.decompress(bytes, event => printer.print(event, edit printed))
   expect printed == lines.join("\n") + "\n"
 }
+
+test "a string that isn't Unicode is refused, and not changed" {
+  expect each_event(`"\ud800"`, _ => {}) fails NotUnicode {}
+}
