@@ -12,3 +12,12 @@
 5. A stream that's damaged or cut short is reported, and never passes for different data.
 6. No input, however hostile, crashes or hangs the decoder, or makes it yield badly nested events.
 7. An event that the encoder refuses changes nothing, so the stream is still good.
+
+## Other rules
+- A document can be any value, including a lone string or number. Keys and strings have to be UTF-8.
+- A refused event doesn't end the stream, but a decoder that has failed stays stopped.
+- Bytes after the end of a stream are an error, so two streams can't simply be joined.
+- A path stops adding to its string table after 256 values that haven't recurred, and each one that does recur lets it add 8 more. When the tables hold 4 MiB between them, all are emptied and every path starts again.
+- The shape table holds 4 MiB and never forgets a shape. An object that's split by a flush or by the end of a frame is spelled out.
+- Past 4,096 paths, new ones share models by their last key. Past 32 members of one path, a key only gets its own model once it recurs, so maps that are keyed by ids share one.
+- The table sizes are part of the format, so callers can't change them.

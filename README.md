@@ -1,2 +1,89 @@
 # docshrink
-Compresses a stream of nested objects and arrays. SPEC.md describes it, and NOTES.md has its rules.
+Compresses a stream of nested objects and arrays, such as the JSON that services send each other. It takes events, learns each object's shape (its ordered list of keys), and codes each value with a model for the path where it appears. The decoder yields the same events again, in bounded memory and without building a tree. Key order, repeated keys and the spelling of numbers all survive.
+
+Add it to a program with `stet add DIR you/docshrink`, where DIR is this folder.
+
+```stet
+import you/docshrink { Decoder, Encoder, Event }
+
+fn main() {
+  var encoder = Encoder.new(), decoder = Decoder.new(), bytes = List<u8>()
+  for price in ["1.50", "1.75", "2e0"] {
+    document: List<Event> = [:begin_object, :key("price"), :number(price), :end_object]
+    for event in document { encoder.add(event, edit bytes) }
+    encoder.flush(edit bytes)  // Now `bytes` has the whole document, and can be sent.
+
+    decoder.read(bytes, event => {
+      if event is :number(spelling) { Console.print(spelling) }
+    })
+
+    bytes.clear()
+  }
+
+  encoder.finish(edit bytes)
+  decoder.read(bytes, _ => {})
+  decoder.finish()  // This fails if the stream was cut short.
+}
+```
+
+The events are `begin_object`, `key(text)`, `end_object`, `begin_array`, `end_array`, `string(text)`, `number(spelling)`, `bool(value)` and `null`. A stream holds any number of documents.
+
+| Call | What it does |
+|-|-|
+| `encoder.add(event, edit out)` | Takes an event, and appends any bytes that are ready. It refuses one that can't come next. |
+| `encoder.flush(edit out)` | Makes everything so far readable, for about ten bytes. What was learned is kept. |
+| `encoder.finish(edit out)` | Ends the stream. |
+| `decoder.read(chunk, visit)` | Takes bytes, split in any way, and calls `visit` with each event. To stop early, fail from `visit`. |
+| `decoder.finish()` | Fails unless the stream has ended. |
+| `compress(events)`, `decompress(bytes, visit)` | Do all of that for a stream that's in memory. |
+
+- **Keep one stream open** for as long as you can. The savings come from what earlier documents taught it, so the bytes have to arrive in order.
+- **Memory** levels off near 30 MB at each end when every table is full, plus the longest text. `Encoder.new` and `Decoder.new` take `Limits { max_depth, max_text_size }`, which default to 10,000 levels and 64 MiB.
+- **With a sender that you don't trust,** lower those limits, and count what `visit` gets, since a few bytes can stand for a great many events. As with any compressor, the size of a stream can give away a secret that's mixed with an attacker's text.
+
+## The demo
+demo/ packs and unpacks JSON Lines. Its JSON parser doesn't keep spaces or the way that a string was escaped.
+
+    stet build demo/main.stet -o tmp/demo
+    python3 bench/make_data.py orders 100000 > tmp/orders.jsonl
+    tmp/demo pack < tmp/orders.jsonl > tmp/orders.packed
+    tmp/demo unpack < tmp/orders.packed | cmp - tmp/orders.jsonl
+
+## Size and speed
+Each row is 100,000 made-up documents from bench/make_data.py. Speeds are in bytes of JSON on one core of a Xeon server, and leave out parsing and printing it. On the same machine, zstd's default level is up to four times as fast to compress, and about two to five times to decompress.
+
+| Data | JSON | zstd | xz | docshrink | Flushing each one | Encoding | Decoding |
+|-|-:|-:|-:|-:|-:|-:|-:|
+| orders | 33.4 MB | 3.24 MB | 2.12 MB | 1.72 MB | 2.64 MB | 170 MB/s | 400 MB/s |
+| logs | 20.3 MB | 4.18 MB | 3.26 MB | 2.95 MB | 3.84 MB | 160 MB/s | 360 MB/s |
+| metrics | 8.7 MB | 1.61 MB | 0.84 MB | 0.44 MB | 1.24 MB | 170 MB/s | 230 MB/s |
+| sparse, whose shapes overflow the table | 17.2 MB | 2.84 MB | 1.32 MB | 1.47 MB | 2.30 MB | 70 MB/s | 110 MB/s |
+
+    stet build bench/main.stet -o tmp/bench
+    tmp/bench < tmp/orders.jsonl
+
+## How it works
+The encoder holds about 64 KB of events, so that it knows an object's keys before it writes its values. Each batch becomes a frame with a checksum. Both ends learn the same things from what has been sent, so no table is ever transmitted.
+
+| Part | Where |
+|-|-|
+| An object is its shape's index, predicted from its parent's shape. Once the table is full, new shapes are spelled key by key. | model/shapes.stet |
+| Each path has its own models, for up to 4,096 paths. | model/paths.stet |
+| A value that a path has seen is an index in its string table, which stops growing if values rarely recur. | model/strings.stet |
+| A new number is its digits, or a step from the last one. | model/numbers.stet |
+| A new string is literal bytes and copies of recent text. | model/speller.stet |
+| Adaptive rANS and Huffman codes turn all that into bytes. | coding/ |
+
+## What's proved, and what's tested
+**Proved:** when `add` or `finish` refuses a call, the encoder and its output are exactly as they were. That it refuses the right calls is only tested, against a plain grammar on every short series of events.
+
+**Tested, and not proved:**
+- The decoder yields exactly the events that were added, and all of them after a flush. This runs on generated streams, with tables so small that they fill, and on one huge document at the real sizes (test/large.stet).
+- A stream with any one bit flipped, or cut short anywhere, yields only true events and then fails.
+- Hostile streams with good checksums don't crash the decoder, pass its limits or make it yield badly nested events.
+- Shapes are predicted from their parents, and a path whose values rarely recur stops adding to its table.
+- The bytes of the format don't change between releases (format.tests).
+
+**Checked at run time:** each frame's checksum, before any of its events are yielded, and every index and sum that the compiler couldn't prove safe.
+
+**Measured by hand:** the two ends together took 53 MB for a document of 600,000 rows, and 55 MB for one of 10 million.
