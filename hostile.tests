@@ -7,7 +7,8 @@ import ./decoder { Decoder }
 import ./encoder { Encoder }
 import ./events { Limits }
 import ./model/state { Capacities }
-import ./samples { events_of, is_well_nested, outline_of }
+import ./samples { events_of, is_well_nested, outline_of, plain_capacities, script_of }
+import ./test/plain/decoder as plain
 
 data Frame { kind: FrameKind, payload: List<u8> }
 
@@ -38,22 +39,35 @@ fn honest_frames() -> List<Frame> {
 }
 
 // Returns whether the decoder accepted the stream. Whatever it yields has to be well nested and
-// within its limits, even if it goes on to fail.
+// within its limits, even if it goes on to fail. The plain decoder has to yield and fail the same.
 fn is_accepted(frames: [Frame]) -> Bool {
   var writer = FrameWriter(), stream = List<u8>()
   for frame in frames { writer.write(frame.kind, frame.payload, edit stream) }
 
-  var decoder = Decoder.sized(limits, capacities), seen = "", depth = 0
+  var decoder = Decoder.sized(limits, capacities), seen = "", depth = 0, transcript = ""
   decoder.read(stream, event => {
     seen.add(outline_of([event]))
+    transcript.add(script_of([event]))
     depth += Int(event is :begin_object | :begin_array) - Int(event is :end_object | :end_array)
     expect depth <= limits.max_depth and (event.text()?.size else 0) <= limits.max_text_size
-  }) catch _ {}
+  }) catch e {
+    transcript.add("{e}")
+  }
 
+  expect transcript == plain_transcript(stream)
   expect is_well_nested(seen)
   decoder.finish() catch _ { return false }
   expect depth == 0
   true
+}
+
+fn plain_transcript(stream: [u8]) -> Text {
+  var decoder = plain.Decoder.sized(limits, plain_capacities(capacities)), transcript = ""
+  decoder.read(stream, event => transcript.add(script_of([event]))) catch e {
+    transcript.add("{e}")
+  }
+
+  transcript
 }
 
 test "the honest stream is accepted" { expect is_accepted(honest_frames()) }

@@ -1,6 +1,8 @@
 // What the tests share: a short way to write events, and a plain version of their grammar.
 
 import ./events { Event }
+import ./model/state { Capacities }
+import ./test/plain/model/state as plain_state
 
 // Reads words such as `{ a: [ #1 text true null ] }`. Any other word is a string.
 pub fn events_of(script: Str) -> List<Event> {
@@ -79,4 +81,9 @@ pub fn is_well_nested(outline: Str) -> Bool {
   }
 
   true
+}
+
+pub fn plain_capacities(sizes: Capacities) -> plain_state.Capacities {
+  Capacities { paths, shape_bytes, string_bytes, window, frame_weight, piece_size } = sizes
+  plain_state.Capacities { paths, shape_bytes, string_bytes, window, frame_weight, piece_size }
 }

@@ -1,12 +1,14 @@
 // Drives the two ends of a stream with generated calls, and compares what arrives with a plain list
-// of what was sent. The tables are tiny, so that they fill and the frames end anywhere.
+// of what was sent, and the bytes with the plain encoder's. The tables are tiny, so that they fill
+// and the frames end anywhere.
 
 import random
 import ./decoder { Decoder }
 import ./encoder { Encoder }
 import ./events { Event, Limits }
 import ./model/state { Capacities }
-import ./samples { events_of, is_well_nested, outline_of, script_of }
+import ./samples { events_of, is_well_nested, outline_of, plain_capacities, script_of }
+import ./test/plain/encoder as plain
 
 type Small = Int where 1 <= it <= 40
 
@@ -64,25 +66,52 @@ fn any_event(edit rng: random.Rng) -> Event {
   }
 }
 
-type Link { encoder: Encoder, decoder: Decoder, in_transit: List<u8> = [], arrived: Text = "" }
+// The plain encoder gets the same calls, and `plain_bytes` is what it has in transit.
+type Link {
+  encoder: Encoder,
+  plain_encoder: plain.Encoder,
+  decoder: Decoder,
+  in_transit: List<u8> = [],
+  plain_bytes: List<u8> = [],
+  arrived: Text = "",
+}
 
 fn Link.sized(capacities: Capacities) -> Link {
   Link {
     encoder: Encoder.sized(Limits {}, capacities),
+    plain_encoder: plain.Encoder.sized(Limits {}, plain_capacities(capacities)),
     decoder: Decoder.sized(Limits {}, capacities),
   }
 }
 
 fn Link.deliver(edit self, size: Size) {
+  expect @in_transit == @plain_bytes
   count = min(size, @in_transit.size)
   @decoder.read(@in_transit[..count], event => @arrived.add(script_of([event])))
   @in_transit.remove_range(0, count)
+  @plain_bytes.remove_range(0, count)
 }
 
 // Returns whether the encoder accepted the event.
 fn Link.offer(edit self, event: Event) -> Bool {
-  @encoder.add(event, edit @in_transit) catch :misplaced_event { return false }
+  @encoder.add(event, edit @in_transit) catch :misplaced_event {
+    expect @plain_encoder.add(event, edit @plain_bytes) fails :misplaced_event
+    return false
+  }
+
+  @plain_encoder.add(event, edit @plain_bytes)
+  expect @in_transit.size == @plain_bytes.size
   true
+}
+
+fn Link.flush(edit self) {
+  @encoder.flush(edit @in_transit)
+  @plain_encoder.flush(edit @plain_bytes)
+}
+
+fn Link.finish(edit self) {
+  @encoder.finish(edit @in_transit)
+  @plain_encoder.finish(edit @plain_bytes)
 }
 
 fn expect_faithful(seed: u32, capacities: Capacities) {
@@ -93,7 +122,7 @@ fn expect_faithful(seed: u32, capacities: Capacities) {
     if link.offer(event) { sent.push(event) }
     if rng.chance(0.05) { link.deliver(rng.below(30)) }
     if rng.chance(0.005) {
-      link.encoder.flush(edit link.in_transit)
+      link.flush()
       link.deliver(link.in_transit.size)
       expect link.arrived == script_of(sent)
     }
@@ -108,7 +137,7 @@ fn expect_faithful(seed: u32, capacities: Capacities) {
     if sent.last() is some(:key(_)) and link.offer(:null) { sent.push(:null) }
   }
 
-  link.encoder.finish(edit link.in_transit)
+  link.finish()
   link.deliver(link.in_transit.size)
   expect link.decoder.finish() succeeds
   expect link.arrived == script_of(sent) and is_well_nested(outline_of(sent))
@@ -128,7 +157,7 @@ fn size_with_shapes(capacities: Capacities) -> Size {
     sent.add(script_of(events_of(script)))
   }
 
-  link.encoder.finish(edit link.in_transit)
+  link.finish()
   size = link.in_transit.size
   link.deliver(size)
   expect link.arrived == sent

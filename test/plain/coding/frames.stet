@@ -1,0 +1,96 @@
+// A stream is `signature` and then a series of frames, each of which is:
+//
+//   varint   the payload's size times four, plus the frame's kind
+//   payload
+//   4 bytes  the CRC-32C of the headers and payloads so far, lowest byte first
+//
+// Each checksum continues the one before, so it also shows a frame that's lost or out of order.
+
+import crc
+import leb128
+import /errors { DecodeError }
+
+// The last byte is the version of the format.
+const signature: [u8] = ['d', 'S', 1]
+
+pub const max_payload_size = 1 << 21
+const max_header_size = 4
+const checksum_size = 4
+
+pub type FrameKind = events | last_events | text_piece
+
+pub type FrameWriter { has_begun: Bool = false, checksum: u32 = 0 }
+
+pub fn FrameWriter.new() -> FrameWriter { FrameWriter {} }
+
+pub fn FrameWriter.write(edit self, kind: FrameKind, payload: [u8], edit out: List<u8>) {
+  require payload.size <= max_payload_size
+
+  if not @has_begun { out.extend(signature) }
+  @has_begun = true
+
+  start = out.size
+  leb128.put(edit out, u64(payload.size * 4 + Int(kind)))
+  out.extend(payload)
+  @checksum = crc.crc32c(@checksum, out[start..])
+  out.put_le32(@checksum)
+}
+
+type Stage = signature | header | payload(FrameKind, start: Size, end: Size) | ended
+
+// `held` is the part of the signature or the frame that has arrived so far.
+pub type FrameReader { stage: Stage = :signature, held: List<u8> = [], checksum: u32 = 0 }
+
+pub fn FrameReader.new() -> FrameReader { FrameReader {} }
+
+// Calls `visit` with each frame that `chunk` completes, once its checksum has been checked.
+pub fn FrameReader.read<E>(edit self, chunk: [u8], visit: fn(FrameKind, [u8]) fails E | DecodeError)
+    fails E | DecodeError {
+  var rest = chunk
+  while rest.size > 0 {
+    wanted = match @stage {
+      :signature | :header => 1
+      :payload(_, _, end) => end + checksum_size - @held.size
+      :ended => fail DecodeError.trailing_bytes
+    }
+
+    part = rest.first_items(wanted)
+    @held.extend(part)
+    rest = rest[part.size..]
+    if part.size < wanted { return }
+
+    if @stage is :payload(kind, start, end) {
+      @checksum = crc.crc32c(@checksum, @held[..end])
+      if @checksum != @held.load_le32(end) { fail DecodeError.bad_checksum }
+      visit(kind, @held[start..end])
+      @held.clear()
+      @stage = if kind is :last_events { :ended } else { :header }
+    } else if @stage is :signature {
+      @read_signature()
+    } else {
+      @read_header()
+    }
+  }
+}
+
+fn FrameReader.read_signature(edit self) fails DecodeError {
+  if not signature.starts_with(@held) { fail :not_a_stream }
+  if @held.size == signature.size {
+    @held.clear()
+    @stage = :header
+  }
+}
+
+fn FrameReader.read_header(edit self) fails DecodeError {
+  var start = 0
+  header = leb128.read(@held, edit start) else {
+    if @held.size == max_header_size { fail :malformed }
+    return
+  }
+
+  kind = FrameKind.all.get(Int(header & 3)) else fail :malformed
+  if header >> 2 > max_payload_size { fail :malformed }
+  @stage = :payload(kind, start, start + Int(header >> 2))
+}
+
+pub fn FrameReader.has_ended(self) -> Bool { @stage is :ended }

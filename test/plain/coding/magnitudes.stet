@@ -1,0 +1,97 @@
+// An adaptive code for numbers that aren't negative, such as sizes, indexes and digits.
+//
+// A number below 7 is one symbol. Any other is two symbols that choose one of 128 buckets, and then
+// plain bits for its place in the bucket. A bucket holds one number below 32, a quarter of a
+// doubling below 2^19, and a whole doubling from there on.
+
+import /errors { DecodeError }
+import ./coder { BitCount, Reader, Writer }
+import ./odds { Odds }
+
+pub type Magnitude = Int where it >= 0
+
+// The first symbol is the number itself, or this, or a group of 16 buckets.
+const same_as_last = 7
+const first_group = 8
+
+const first_quarter = 32 - same_as_last
+const first_doubling = first_quarter + 4 * (19 - 5)
+const bucket_count = first_doubling + 63 - 19
+
+type Bucket = Int where 0 <= it < bucket_count
+
+// `last` is the last number that needed plain bits. Repeating it, as a fixed size or a steady step
+// does, needs none.
+pub type Magnitudes { first: Odds, second: [Odds; 8], last: Magnitude }
+
+pub fn Magnitudes.new() -> Magnitudes { Magnitudes { first: Odds(), second: [Odds(); 8], last: 0 } }
+
+pub inline fn Magnitudes.write(edit self, edit writer: Writer, n: Magnitude) {
+  if n < same_as_last { return writer.symbol(edit @first, n) }
+  if n == @last { return writer.symbol(edit @first, same_as_last) }
+
+  bucket = bucket_of(n)
+  writer.symbol(edit @first, first_group + (bucket >> 4))
+  writer.symbol(edit @second[bucket >> 4], bucket & 15)
+  if bucket < first_quarter { return }
+
+  span = spans[bucket]
+  var rest = u64.wrap(n - span.start), bits = span.bits
+  if bits > 32 {
+    writer.bits(rest & 0xffff_ffff, 32)
+    (rest, bits) = (rest >> 32, bits - 32)
+  }
+
+  writer.bits(rest, bits)
+  @last = n
+}
+
+pub inline fn Magnitudes.read(edit self, edit reader: Reader) -> Magnitude fails DecodeError {
+  first = reader.symbol(edit @first)
+  if first < same_as_last { return first }
+  if first == same_as_last { return @last }
+
+  group = first - first_group
+  bucket = group * 16 + reader.symbol(edit @second[group])
+  if bucket < first_quarter { return bucket + same_as_last }
+
+  span = spans.get(bucket) else fail :malformed
+  rest = if span.bits > 32 {
+    low = reader.bits(32)
+    low | (reader.bits(span.bits - 32) <<% 32)
+  } else {
+    reader.bits(span.bits)
+  }
+
+  @last = span.start + Int(rest)
+  @last
+}
+
+// The 2^bits numbers from `start` on.
+data Span { start: Int, bits: Int }
+
+const spans = List.filled_by(bucket_count, bucket => span_of(bucket))
+
+inline fn bucket_of(n: Magnitude) -> Bucket {
+  require n >= same_as_last
+
+  top = u64(n).bit_width() - 1
+  if n < 32 {
+    n - same_as_last
+  } else if top < 19 {
+    first_quarter + 4 * (top - 5) + ((n >> (top - 2)) & 3)
+  } else {
+    first_doubling + top - 19
+  }
+}
+
+fn span_of(bucket: Bucket) -> Span {
+  if bucket < first_quarter { return Span { start: bucket + same_as_last, bits: 0 } }
+  if bucket < first_doubling {
+    bits = (bucket - first_quarter) / 4 + 3
+    return Span { start: (4 + (bucket - first_quarter) % 4) << bits, bits }
+  }
+
+  bits = bucket - first_doubling + 19
+  Span { start: 1 << bits, bits }
+}

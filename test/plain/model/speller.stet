@@ -1,0 +1,233 @@
+// Spells out text that no table holds. A text is its size, and then runs of literal bytes that
+// alternate with copies from the text that any path has spelled lately (LZ77).
+
+import ../coding/byte_code { ByteCode }
+import ../coding/coder { Reader, Writer }
+import ../coding/magnitudes { Magnitudes }
+import ../coding/odds { Odds, Symbol }
+import /errors { DecodeError }
+
+pub const max_piece_size = 1 << 15
+pub const max_window = 1 << 20
+
+// What one path has learned about its text.
+pub type Spelling {
+  sizes: Magnitudes = Magnitudes(),
+  first_runs: Odds = Odds(),
+  later_runs: Odds = Odds(),
+  sources: Odds = Odds(),
+  copy_sizes: Odds = Odds(),
+  last_start: Int = 0,    // Where its last text began, counting from the start of the stream.
+  code: u8 = 0,           // Which of the Speller's codes its literals use. The first is shared.
+  shared_bytes: Int = 0,  // How much text it has spelled with the shared code.
+}
+
+pub fn Spelling.new() -> Spelling { Spelling {} }
+
+// A path gets a code of its own after this much text, until there are `max_codes`.
+const bytes_to_earn_code = 256
+const max_codes = 256
+
+// The history has this much room after its end, so that loads and copies can run over.
+const slack = 32
+
+// `history[..end]` is the recent text, and `forgotten` bytes came before it. It begins with a zero,
+// so that there's always something to copy from. Only an encoder fills in `seen`.
+pub type Speller {
+  window: Size,
+  history: List<u8> = [0],
+  end: Size = 1,
+  forgotten: Int = 0,
+  codes: List<ByteCode> = [ByteCode()],
+  seen: List<u32> = [],
+}
+
+// Copies reach back as far as `window` bytes.
+pub fn Speller.new(window: Size) -> Speller {
+  require 1 <= window <= max_window
+
+  Speller { window }
+}
+
+// Makes room for a text at the end of the history. Returns how far back the path's last text began,
+// which is the first guess at a copy's distance, since a path's texts often line up.
+inline fn Speller.begin(edit self, edit spelling: Spelling, size: Size) -> Size {
+  if @end > 2 * @window { @forget_oldest() }
+  if @end + size + slack > @history.size { @history.grow_to(@end + size + slack + 4096, 0) }
+
+  if spelling.code == 0 and @codes.size < max_codes {
+    if spelling.shared_bytes >= bytes_to_earn_code {
+      spelling.code = u8(@codes.size)
+      @codes.push(@codes[0].fork())
+    }
+
+    spelling.shared_bytes += size
+  }
+
+  distance = min(@forgotten + @end - spelling.last_start, @end)
+  spelling.last_start = @forgotten + @end
+  @end += size
+  distance
+}
+
+fn Speller.forget_oldest(edit self) {
+  @history.copy_items(@end - @window, 0, @window)
+  @forgotten += @end - @window
+  @end = @window
+}
+
+// The shortest copy. One from a new distance costs more, so it has to be longer to pay.
+const min_copy = 4
+const min_near_copy = 6
+const min_far_copy = 8
+const near = 4096
+
+pub simd fn Speller.write(edit self, edit writer: Writer, edit spelling: Spelling, text: [u8]) {
+  require text.size <= max_piece_size
+
+  spelling.sizes.write(edit writer, text.size)
+  if text.size == 0 { return }
+  if @seen.is_empty() { @seen.grow_to(1 << seen_bits, 0) }
+  var distance = @begin(edit spelling, text.size)
+  start = @end - text.size
+  @history[start..@end].copy_from(text)
+
+  var at = start
+  while at < @end {
+    found = @find_copy(at, distance)
+    edit runs = if at == start { spelling.first_runs } else { spelling.later_runs }
+    write_length(edit writer, edit runs, found.start - at, @end - at)
+    @codes[spelling.code].write(edit writer, @history[at..found.start])
+    if found.size == 0 { return }
+
+    write_distance(edit writer, edit spelling.sources, found.distance, distance)
+    most = @end - found.start - min_copy
+    write_length(edit writer, edit spelling.copy_sizes, found.size - min_copy, most)
+    (at, distance) = (found.start + found.size, found.distance)
+  }
+}
+
+// Reads a text, and returns its size for `last_text`.
+pub inline fn Speller.read(edit self, edit reader: Reader, edit spelling: Spelling) -> Size
+    fails DecodeError {
+  size = spelling.sizes.read(edit reader)
+  if size == 0 { return 0 }
+  if size > max_piece_size { fail :malformed }
+  var distance = @begin(edit spelling, size)
+  start = @end - size
+
+  var at = start
+  while at < @end {
+    edit runs = if at == start { spelling.first_runs } else { spelling.later_runs }
+    run = read_length(edit reader, edit runs, @end - at)
+    @codes[spelling.code].read(edit reader, edit @history[at..at + run])
+    at += run
+    if at == @end { break }
+
+    distance = read_distance(edit reader, edit spelling.sources, distance)
+    if distance > at or @end - at < min_copy { fail :malformed }
+    length = read_length(edit reader, edit spelling.copy_sizes, @end - at - min_copy) + min_copy
+    if distance >= 16 {
+      for to in at..at + length by 16 { @history.copy16(to - distance, to) }
+    } else {
+      for to in at..at + length { @history[to] = @history[to - distance] }
+    }
+
+    at += length
+  }
+
+  size
+}
+
+pub fn Speller.last_text(self, size: Size) -> [u8] { @history[@end - size..@end] }
+
+// `seen` has where each hash of six bytes last occurred: the position's low bits, and above them
+// more of the hash, which rules out most false leads without a look at the history.
+const seen_bits = 16
+const position_mask: u32 = (1 << 22) - 1
+
+data Repeat { start: Size, size: Size, distance: Size }
+
+// Returns the first copy worth making from `from` on, or else an empty one at the text's end.
+inline fn Speller.find_copy(edit self, from: Size, guess: Size) -> Repeat {
+  history = @history[..]
+  for at in from..=@end - min_copy {
+    word = history.load_le64(at)
+    var best = Repeat { start: at, size: 0, distance: guess }
+    if u32.wrap(word) == history.load_le32(at - guess) {
+      best.size = shared_size(history, at, guess, @end)
+    }
+
+    hash = (word <<% 16) *% 0x9e37_79b9_7f4a_7c15
+    mark = (u32.wrap(hash >> 16) & ~position_mask) | (u32.wrap(@forgotten + at) & position_mask)
+    earlier = replace(edit @seen[Int(hash >> (64 - seen_bits))], mark)
+    distance = Int((mark -% earlier) & position_mask)
+    if (mark ^ earlier) <= position_mask and 0 < distance <= min(at, @window) {
+      size = shared_size(history, at, distance, @end)
+      least = if distance < near { min_near_copy } else { min_far_copy }
+      if size >= best.size + least - Int(best.size > 0) * 3 {
+        best = Repeat { start: at, size, distance }
+      }
+    }
+
+    if best.size == 0 { continue }
+    while best.start > max(from, best.distance)
+        and history[best.start - 1] == history[best.start - 1 - best.distance] {
+      (best.start, best.size) = (best.start - 1, best.size + 1)
+    }
+
+    return best
+  }
+
+  Repeat { start: @end, size: 0, distance: guess }
+}
+
+// How many of the bytes in `at..end` are the same as those `distance` before them.
+inline fn shared_size(history: [u8], at: Size, distance: Size, end: Size) -> Size {
+  for next in at..end by 8 {
+    difference = history.load_le64(next) ^ history.load_le64(next - distance)
+    if difference != 0 { return min(next + difference.trailing_zeros() / 8, end) - at }
+  }
+
+  end - at
+}
+
+// A length is a symbol for one of these classes, and plain bits for its place in the class. The
+// last symbol means as many bytes as the text has left.
+const class_starts = [0, 1, 2, 3, 4, 5, 6, 8, 10, 12, 16, 24, 40, 72, 200]
+const class_bits = [0, 0, 0, 0, 0, 0, 1, 1, 1, 2, 3, 4, 5, 7, 15]
+const all_the_rest = 15
+const class_of = List.filled_by(201, n => u8(class_starts.count(start => start <= n) - 1))
+
+inline fn write_length(edit writer: Writer, edit odds: Odds, length: Size, most: Size) {
+  if length == most { return writer.symbol(edit odds, all_the_rest) }
+  class = class_of[min(length, 200)]
+  writer.symbol(edit odds, class)
+  writer.bits(u64(length - class_starts[class]), class_bits[class])
+}
+
+inline fn read_length(edit reader: Reader, edit odds: Odds, most: Size) -> Size fails DecodeError {
+  class = reader.symbol(edit odds)
+  if class == all_the_rest { return most }
+  length = class_starts[class] + Int(reader.bits(class_bits[class]))
+  if length > most { fail :malformed }
+  length
+}
+
+// Symbol 0 keeps the last distance. The others give the width of one less than the distance, which
+// is up to 6 bits for symbol 1, and exactly 7 to 20 for the rest.
+inline fn write_distance(edit writer: Writer, edit odds: Odds, distance: Size, last: Size) {
+  if distance == last { return writer.symbol(edit odds, 0) }
+  offset = u64(distance - 1)
+  source: Symbol = max(offset.bit_width() - 5, 1)
+  writer.symbol(edit odds, source)
+  bits = max(source + 4, 6)
+  writer.bits(offset & ((u64(1) << bits) - 1), bits)
+}
+
+inline fn read_distance(edit reader: Reader, edit odds: Odds, last: Size) -> Size {
+  source = reader.symbol(edit odds)
+  if source == 0 { return last }
+  bits = max(source + 4, 6)
+  (Int(source > 1) << bits) + Int(reader.bits(bits)) + 1
+}
