@@ -18,7 +18,6 @@ pub type Encoder {
   tape: Tape = Tape(),
   finder: ShapeFinder = ShapeFinder(),
   writer: Writer = Writer(),
-  payload: List<u8> = [],
   frames: FrameWriter = FrameWriter(),
   is_finished: Bool = false,
 }
@@ -79,8 +78,7 @@ fn Encoder.write_frame(edit self, kind: FrameKind, edit out: List<u8>) {
 }
 
 fn Encoder.end_frame(edit self, kind: FrameKind, edit out: List<u8>) {
-  @writer.finish(edit @payload)
-  @frames.write(kind, @payload, edit out)
+  @frames.write(kind, edit out, (edit bytes) => @writer.finish(edit bytes))
 }
 
 simd fn write_events(edit state: State, edit writer: Writer, edit finder: ShapeFinder, tape: Tape) {

@@ -42,7 +42,9 @@ fn honest_frames() -> List<Frame> {
 // within its limits, even if it goes on to fail. The plain decoder has to yield and fail the same.
 fn is_accepted(frames: [Frame]) -> Bool {
   var writer = FrameWriter(), stream = List<u8>()
-  for frame in frames { writer.write(frame.kind, frame.payload, edit stream) }
+  for frame in frames {
+    writer.write(frame.kind, edit stream, (edit bytes) => bytes.extend(frame.payload))
+  }
 
   var decoder = Decoder.sized(limits, capacities), seen = "", depth = 0, transcript = ""
   decoder.read(stream, event => {

@@ -9,9 +9,10 @@
 //
 // The state starts at 0 and is stored without its leading zeros, so a short frame has little waste.
 
+import hint
 import leb128
 import ../errors { DecodeError }
-import ./odds { Odds, Share, Symbol, share_bits, whole }
+import ./odds { Odds, Symbol, share_bits, whole }
 
 // The most bits that one call can write or read.
 pub const max_bits = 56
@@ -21,9 +22,10 @@ pub type BitCount = Int where 0 <= it <= max_bits
 // Once any word has been written, the state is never below this.
 const low_state: u64 = 1 << 32
 
-// rANS reads symbols in the opposite order to how it wrote them, so they wait here for `finish`.
+// rANS reads symbols in the opposite order to how it wrote them, so they wait in `shares` for the
+// end of the frame. Each is its size times 65,536, plus its start.
 pub type Writer {
-  shares: List<Share> = [],
+  shares: List<u32> = [],
   bytes: List<u8> = [],
   full_bytes: Size = 0,
   pending: u64 = 0,
@@ -33,13 +35,13 @@ pub type Writer {
 pub fn Writer.new() -> Writer { Writer {} }
 
 pub inline fn Writer.symbol(edit self, edit odds: Odds, symbol: Symbol) {
-  @shares.push(odds.share(symbol))
-  odds.learn(symbol)
+  share = odds.spend(symbol)
+  @shares.push((share.size <<% 16) | share.start)
 }
 
 // `bits` has to fit in `count` bits.
 pub inline fn Writer.bits(edit self, bits: u64, count: BitCount) {
-  if @full_bytes + 8 > @bytes.size { @bytes.grow_by(@bytes.size + 64, 0) }
+  if @full_bytes + 8 > @bytes.size { @make_room() }
 
   // Storing all eight bytes each time is quicker than asking how many are ready.
   pending = @pending | (bits <<% (@pending_bits & 7))
@@ -50,34 +52,44 @@ pub inline fn Writer.bits(edit self, bits: u64, count: BitCount) {
   @pending_bits = total & 7
 }
 
-// Replaces `payload` with what has been written, and starts again.
-pub fn Writer.finish(edit self, edit payload: List<u8>) {
-  var symbols = List<u8>(), state = u64(0)
-  for share in reverse @shares {
-    if state >> (64 - share_bits) >= share.size {
-      symbols.put_le32(u32.wrap(state))
+fn Writer.make_room(edit self) {
+  hint.no_inline()
+  @bytes.grow_by(@bytes.size + 64, 0)
+}
+
+// Appends the payload of what has been written, and starts again.
+pub fn Writer.finish(edit self, edit out: List<u8>) {
+  (state, first_word) = code_shares(edit @shares)
+  state_size = (state.bit_width() + 7) / 8
+  leb128.put(edit out, u64(4 * (@shares.size - first_word) + state_size))
+  for word in reverse @shares[first_word..] { out.put_le32(word) }
+  out.put_le64(state)
+  out.truncate(out.size - 8 + state_size)
+  out.extend(@bytes[..@full_bytes + Int(@pending_bits > 0)])
+
+  @shares.clear()
+  @full_bytes = 0
+  @pending = 0
+  @pending_bits = 0
+}
+
+// Returns the final state, and where the words begin. They replace the shares that have been used,
+// from the last one back.
+fn code_shares(edit shares: [u32]) -> (u64, Size) {
+  var state = u64(0), first_word = shares.size
+  for at in reverse 0..shares.size {
+    size = u64(shares[at] >> 16)
+    start = u64(shares[at] & 0xffff)
+    if state >> (64 - share_bits) >= size {
+      first_word -= 1
+      shares[first_word] = u32.wrap(state)
       state >>= 32
     }
 
-    state = with_share(state, share)
+    state = state +% start +% state / size *% (u64(whole) -% size)
   }
 
-  symbols.extend(state.le_bytes()[..(state.bit_width() + 7) / 8])
-  payload.clear()
-  leb128.put(edit payload, u64(symbols.size))
-  payload.extend(symbols)
-  payload.extend(@bytes[..@full_bytes + Int(@pending_bits > 0)])
-
-  @shares.clear()
-  (@full_bytes, @pending, @pending_bits) = (0, 0, 0)
-}
-
-inline fn with_share(state: u64, share: Share) -> u64 {
-  state +% share.start +% state / share.size *% (u64(whole) -% share.size)
-}
-
-inline fn without_share(state: u64, share: Share) -> u64 {
-  (state >> share_bits) *% share.size +% (state & (whole - 1)) -% share.start
+  (state, first_word)
 }
 
 // Reading never fails. Past the end it gives arbitrary symbols and bits, and `finish` then fails.
@@ -99,16 +111,9 @@ pub fn Reader.new(payload: [u8]) -> Reader fails DecodeError {
 }
 
 pub inline fn Reader.symbol(edit self, edit odds: Odds) -> Symbol {
-  slot = u16.wrap(@state & (whole - 1))
-  var symbol: Symbol = odds.last
-  if slot -% odds.settled_share.start < odds.settled_share.size {
-    @state = without_share(@state, odds.settled_share)
-  } else {
-    symbol = odds.find(i16.wrap(slot))
-    @state = without_share(@state, odds.share(symbol))
-    odds.learn(symbol)
-  }
-
+  slot = @state & (whole - 1)
+  (symbol, share) = odds.redeem(u32(slot))
+  @state = (@state >> share_bits) *% share.size +% (slot -% share.start)
   if @state < low_state and @words.size >= 4 {
     @state = (@state <<% 32) | u64(@words.load_le32(@words.size - 4))
     @words = @words[..@words.size - 4]

@@ -23,74 +23,104 @@ pub type FrameWriter { has_begun: Bool = false, checksum: u32 = 0 }
 
 pub fn FrameWriter.new() -> FrameWriter { FrameWriter {} }
 
-pub fn FrameWriter.write(edit self, kind: FrameKind, payload: [u8], edit out: List<u8>) {
-  require payload.size <= max_payload_size
-
+// Appends a frame, whose payload is what `fill` appends.
+pub fn FrameWriter.write(edit self, kind: FrameKind, edit out: List<u8>, fill: fn(edit List<u8>)) {
   if not @has_begun { out.extend(signature) }
   @has_begun = true
 
+  // The payload goes straight to its place if the header takes one byte, and otherwise moves up.
   start = out.size
-  leb128.put(edit out, u64(payload.size * 4 + Int(kind)))
-  out.extend(payload)
+  out.push(0)
+  fill(edit out)
+  size = out.size - start - 1
+  if size > max_payload_size { panic("a frame is too large") }
+  var header = u64(size * 4 + Int(kind)), at = start
+  if header >= 128 {
+    more = (header.bit_width() - 1) / 7
+    for _ in 0..more { out.push(0) }
+    out.copy_items(start + 1, start + 1 + more, size)
+    for _ in 0..more {
+      out[at] = u8.wrap(header | 128)
+      (header, at) = (header >> 7, at + 1)
+    }
+  }
+
+  out[at] = u8(header)
   @checksum = crc.crc32c(@checksum, out[start..])
   out.put_le32(@checksum)
 }
 
-type Stage = signature | header | payload(FrameKind, start: Size, end: Size) | ended
+type Stage = signature | frames | ended
 
-// `held` is the part of the signature or the frame that has arrived so far.
+// A frame's payload is `start..end` of its bytes.
+data Header { kind: FrameKind, start: Size, end: Size }
+
+// `held` is the start of a signature or a frame that the last chunk ended in.
 pub type FrameReader { stage: Stage = :signature, held: List<u8> = [], checksum: u32 = 0 }
 
 pub fn FrameReader.new() -> FrameReader { FrameReader {} }
 
-// Calls `visit` with each frame that `chunk` completes, once its checksum has been checked.
+// Calls `visit` with each frame that `chunk` completes, once its checksum has been checked. A frame
+// that's all in one chunk isn't copied.
 pub fn FrameReader.read<E>(edit self, chunk: [u8], visit: fn(FrameKind, [u8]) fails E | DecodeError)
     fails E | DecodeError {
   var rest = chunk
   while rest.size > 0 {
-    wanted = match @stage {
-      :signature | :header => 1
-      :payload(_, _, end) => end + checksum_size - @held.size
-      :ended => fail DecodeError.trailing_bytes
-    }
-
-    part = rest.first_items(wanted)
-    @held.extend(part)
-    rest = rest[part.size..]
-    if part.size < wanted { return }
-
-    if @stage is :payload(kind, start, end) {
-      @checksum = crc.crc32c(@checksum, @held[..end])
-      if @checksum != @held.load_le32(end) { fail DecodeError.bad_checksum }
-      visit(kind, @held[start..end])
-      @held.clear()
-      @stage = if kind is :last_events { :ended } else { :header }
-    } else if @stage is :signature {
-      @read_signature()
+    if @stage is :ended { fail DecodeError.trailing_bytes }
+    var frame = rest
+    if @stage is :frames and @held.is_empty() and whole_size(rest) is some(size) {
+      rest = rest[size..]
     } else {
-      @read_header()
+      rest = rest[@hold(rest)..]
+      if @stage is :signature or whole_size(@held) is none { continue }
+      frame = @held[..]
     }
+
+    header = read_header(frame) else panic("the frame is whole")
+    @checksum = crc.crc32c(@checksum, frame[..header.end])
+    if @checksum != frame.load_le32(header.end) { fail DecodeError.bad_checksum }
+    visit(header.kind, frame[header.start..header.end])
+    @held.clear()
+    if header.kind is :last_events { @stage = :ended }
   }
 }
 
-fn FrameReader.read_signature(edit self) fails DecodeError {
+// Holds as many of the bytes as are known to belong to the signature or the frame, and returns how
+// many that is.
+fn FrameReader.hold(edit self, bytes: [u8]) -> Size fails DecodeError {
+  if @stage is :frames {
+    wanted = read_header(@held).map(header => header.end + checksum_size - @held.size) else 1
+    @held.extend(bytes.first_items(wanted))
+    return min(wanted, bytes.size)
+  }
+
+  @held.push(bytes[0])
   if not signature.starts_with(@held) { fail :not_a_stream }
   if @held.size == signature.size {
     @held.clear()
-    @stage = :header
+    @stage = :frames
   }
+
+  1
 }
 
-fn FrameReader.read_header(edit self) fails DecodeError {
+// Returns the size of the frame that the bytes begin with, if all of it is there.
+inline fn whole_size(bytes: [u8]) -> Size? fails DecodeError {
+  size = (try read_header(bytes)).end + checksum_size
+  if size <= bytes.size { size } else { none }
+}
+
+// Returns none if more bytes are needed.
+inline fn read_header(bytes: [u8]) -> Header? fails DecodeError {
   var start = 0
-  header = leb128.read(@held, edit start) else {
-    if @held.size == max_header_size { fail :malformed }
-    return
+  header = leb128.read(bytes.first_items(max_header_size), edit start) else {
+    if bytes.size >= max_header_size { fail :malformed }
+    return none
   }
 
   kind = FrameKind.all.get(Int(header & 3)) else fail :malformed
   if header >> 2 > max_payload_size { fail :malformed }
-  @stage = :payload(kind, start, start + Int(header >> 2))
+  Header { kind, start, end: start + Int(header >> 2) }
 }
 
 pub fn FrameReader.has_ended(self) -> Bool { @stage is :ended }

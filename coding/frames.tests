@@ -1,10 +1,12 @@
+import /test/plain/coding/frames as plain
+
 data Frame { kind: FrameKind, payload: List<u8> }
 
 fn written(frames: [Frame]) -> List<List<u8>> {
   var writer = FrameWriter()
   frames.map(frame => {
     var out = List<u8>()
-    writer.write(frame.kind, frame.payload, edit out)
+    writer.write(frame.kind, edit out, (edit bytes) => bytes.extend(frame.payload))
     out
   })
 }
@@ -66,4 +68,37 @@ test "a frame that's lost, repeated or out of order is noticed" {
   for order in ["023", "01123", "0213"] {
     expect frames_in(order.bytes.flat_map(digit => parts[digit - '0'])) fails :bad_checksum
   }
+}
+
+// Returns the sizes of the frames in a stream, and then how it ended.
+fn outcome(stream: [u8], chunk_size: Int) -> Text {
+  var reader = FrameReader(), outcome = ""
+  for chunk in stream.chunks(chunk_size) {
+    reader.read(chunk, (_, payload) => outcome.add("{payload.size} ")) catch e {
+      return "{outcome}{e}"
+    }
+  }
+
+  "{outcome}{reader.has_ended()}"
+}
+
+fn plain_outcome(stream: [u8]) -> Text {
+  var reader = plain.FrameReader(), outcome = ""
+  reader.read(stream, (_, payload) => outcome.add("{payload.size} ")) catch e {
+    return "{outcome}{e}"
+  }
+
+  "{outcome}{reader.has_ended()}"
+}
+
+test "any ending is read as the plain reader does" (kept: u8, ending: List<u8>, size: u8) {
+  stream = concat([written(sample).flatten().first_items(kept % 80), ending])
+  expect outcome(stream, Int(size) + 1) == plain_outcome(stream)
+}
+
+test "each size of header is written as the plain writer does" {
+  payload = List.filled_by(each(0, 31, 32, 4095, 4096, 524_287, 524_288), i => u8.wrap(i))
+  var writer = plain.FrameWriter(), out = List<u8>()
+  writer.write(:text_piece, payload, edit out)
+  expect written([Frame { kind: :text_piece, payload }]) == [out]
 }

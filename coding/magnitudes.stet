@@ -4,6 +4,7 @@
 // plain bits for its place in the bucket. A bucket holds one number below 32, a quarter of a
 // doubling below 2^19, and a whole doubling from there on.
 
+import hint
 import ../errors { DecodeError }
 import ./coder { BitCount, Reader, Writer }
 import ./odds { Odds }
@@ -21,10 +22,21 @@ const bucket_count = first_doubling + 63 - 19
 type Bucket = Int where 0 <= it < bucket_count
 
 // `last` is the last number that needed plain bits. Repeating it, as a fixed size or a steady step
-// does, needs none.
-pub type Magnitudes { first: Odds, second: [Odds; 8], last: Magnitude }
+// does, needs none. Most models never see a number above 6, so `second` waits for one.
+pub type Magnitudes { first: Odds = Odds(), second: Box<[Odds; 8]>? = none, last: Magnitude = 0 }
 
-pub fn Magnitudes.new() -> Magnitudes { Magnitudes { first: Odds(), second: [Odds(); 8], last: 0 } }
+pub fn Magnitudes.new() -> Magnitudes { Magnitudes {} }
+
+inline fn Magnitudes.second_odds(edit self, group: Int) -> edit Odds {
+  if @second is none { @add_second() }
+  edit second = @second else panic("it was just added")
+  second[group]
+}
+
+fn Magnitudes.add_second(edit self) {
+  hint.no_inline()
+  @second = Box.of([Odds(); 8])
+}
 
 pub inline fn Magnitudes.write(edit self, edit writer: Writer, n: Magnitude) {
   if n < same_as_last { return writer.symbol(edit @first, n) }
@@ -32,7 +44,7 @@ pub inline fn Magnitudes.write(edit self, edit writer: Writer, n: Magnitude) {
 
   bucket = bucket_of(n)
   writer.symbol(edit @first, first_group + (bucket >> 4))
-  writer.symbol(edit @second[bucket >> 4], bucket & 15)
+  writer.symbol(edit @second_odds(bucket >> 4), bucket & 15)
   if bucket < first_quarter { return }
 
   span = spans[bucket]
@@ -52,7 +64,7 @@ pub inline fn Magnitudes.read(edit self, edit reader: Reader) -> Magnitude fails
   if first == same_as_last { return @last }
 
   group = first - first_group
-  bucket = group * 16 + reader.symbol(edit @second[group])
+  bucket = group * 16 + reader.symbol(edit @second_odds(group))
   if bucket < first_quarter { return bucket + same_as_last }
 
   span = spans.get(bucket) else fail :malformed

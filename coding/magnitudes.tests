@@ -35,7 +35,7 @@ test "repeating a large number is almost free" {
 test "a bucket that doesn't exist is refused" {
   var writer = Writer(), model = Magnitudes(), payload = List<u8>()
   writer.symbol(edit model.first, 15)
-  writer.symbol(edit model.second[7], 15)
+  writer.symbol(edit model.second_odds(7), 15)
   writer.finish(edit payload)
 
   var reader = Reader(payload)

@@ -7,30 +7,28 @@ pub const whole = 1 << share_bits
 pub type Symbol = Int where 0 <= it < 16
 
 // A symbol's part of the numbers below `whole`. The larger it is, the less the symbol costs.
-pub data Share { start: u16, size: u16 }
+pub data Share { start: u32, size: u32 }
 
-// Each symbol's share runs up to the start of the next, and is never empty. `pace` is how far one
-// sighting moves the starts, in 65,536ths. It falls as the evidence grows.
+// Each symbol's share runs up to the start of the next, and is never empty. The first always starts
+// at 0, so its lane holds the *pace* instead, negated. That's how far one sighting moves the
+// starts, in 65,536ths, and it falls as the evidence grows.
 //
 // Many values are always the same. A symbol that has nearly all of the whole is *settled*: there's
-// nothing more to learn from it, and a reader can test for it without a search. `settled_share` is
-// empty unless the last symbol was one.
-pub type Odds {
-  starts: [i16; 16] = even_starts,
-  pace: i16 = first_pace,
-  pub readonly last: SmallSymbol = 0,
-  pub readonly settled_share: Share = Share { start: 0, size: 0 },
-}
-
-type SmallSymbol = u8 where it < 16
+// nothing more to learn from it, and a reader can test for it without a search. So a reader notes
+// it in the first lane, which is then the pace times 16, plus the symbol.
+pub type Odds { starts: [i16; 16] = even_starts }
 
 const settled_size = 32_500
-const first_pace: i16 = 26_000
-const last_pace: i16 = 400
-const even_starts = starts_by(k => k * whole / 16)
+const first_pace = 26_000
+const last_pace = 400
+const even_starts = starts_by(k => if k == 0 { -first_pace } else { k * whole / 16 })
+const highest_starts = starts_by(k => if k == 0 { -last_pace } else { whole - 1 })
 
-// For each symbol, the starts that give it everything but one part for each of the others.
-const certain_starts = all_certain_starts()
+// What one symbol moves the starts toward, which gives it everything but one part for each of the
+// others. The masks hide the first lane, where it would be the symbol's start or end.
+data Lesson { certain_starts: [i16; 16], start_mask: Int, end_mask: Int }
+
+const lessons = all_lessons()
 
 fn starts_by(start_of: fn(Int) -> Int) -> [i16; 16] {
   var starts = [i16(0); 16]
@@ -38,26 +36,58 @@ fn starts_by(start_of: fn(Int) -> Int) -> [i16; 16] {
   starts
 }
 
-fn all_certain_starts() -> [[i16; 16]; 16] {
-  var rows = [[i16(0); 16]; 16]
-  for symbol in 0..16 {
-    rows[symbol] = starts_by(k => if k > symbol { whole - 16 + k } else { k })
-  }
+fn all_lessons() -> [Lesson; 16] {
+  var all = [lesson_of(0); 16]
+  for symbol in 1..16 { all[symbol] = lesson_of(symbol) }
+  all
+}
 
-  rows
+fn lesson_of(symbol: Symbol) -> Lesson {
+  Lesson {
+    certain_starts: starts_by(k => if k > symbol { whole - 16 + k } else { k }),
+    start_mask: if symbol == 0 { 0 } else { whole - 1 },
+    end_mask: if symbol == 15 { 0 } else { whole - 1 },
+  }
 }
 
 pub fn Odds.new() -> Odds { Odds {} }
 
-pub inline fn Odds.share(self, symbol: Symbol) -> Share {
-  // The last share ends at `whole`, which is the first one's start modulo `whole`.
-  start = u16.wrap(@starts[symbol])
-  end = u16.wrap(@starts[(symbol + 1) & 15])
-  Share { start, size: (end -% start) & (whole - 1) }
+inline fn Odds.share(self, symbol: Symbol) -> Share {
+  // The last share ends at `whole`, which is 0 modulo `whole`.
+  start = Int(@starts[symbol]) & lessons[symbol].start_mask
+  end = Int(@starts[(symbol + 1) & 15]) & lessons[symbol].end_mask
+  Share { start: u32.wrap(start), size: u32.wrap((end -% start) & (whole - 1)) }
 }
 
-// Returns the symbol whose share has `slot`.
-pub inline fn Odds.find(self, slot: i16) -> Symbol {
+// For a writer. Returns the symbol's share, and learns from it.
+pub inline fn Odds.spend(edit self, symbol: Symbol) -> Share {
+  share = @share(symbol)
+  if share.size <= settled_size { @learn(symbol) }
+  share
+}
+
+// For a reader. Returns the symbol whose share has `slot`, and that share, and learns from it.
+pub inline fn Odds.redeem(edit self, slot: u32) -> (Symbol, Share) {
+  note = Int(@starts[0])
+  if note >= 0 {
+    settled = @share(note & 15)
+    if slot -% settled.start < settled.size { return (note & 15, settled) }
+    @starts[0] = i16(-(note >> 4))
+  }
+
+  symbol = @find(i16.wrap(slot))
+  share = @share(symbol)
+  if share.size <= settled_size {
+    @learn(symbol)
+  } else {
+    // It takes over a hundred sightings to settle, so by now the pace is small enough to fit.
+    @starts[0] = i16(symbol - 16 * Int(@starts[0]))
+  }
+
+  (symbol, share)
+}
+
+inline fn Odds.find(self, slot: i16) -> Symbol {
   var later: u32 = 0
   for k in 0..16 {
     later |= if @starts[k] > slot { u32(1) << k } else { 0 }
@@ -66,19 +96,12 @@ pub inline fn Odds.find(self, slot: i16) -> Symbol {
   ((later >> 1) | (1 << 15)).trailing_zeros() & 15
 }
 
-pub inline fn Odds.learn(edit self, symbol: Symbol) {
-  share = @share(symbol)
-  is_settled = share.size > settled_size
-  @last = u8(symbol)
-  @settled_share = Share { start: share.start, size: if is_settled { share.size } else { 0 } }
-  if is_settled { return }
-
-  pace = @pace
+// In the first lane this takes the pace p to p - p². That makes it about 1/n after n sightings, as
+// a count of them would.
+inline fn Odds.learn(edit self, symbol: Symbol) {
+  pace = 0 -% @starts[0]
   for k in 0..16 {
-    gap = certain_starts[symbol][k] -% @starts[k]
-    @starts[k] = @starts[k] +% i16.wrap((i32(gap) * i32(pace)) >> 16)
+    gap = lessons[symbol].certain_starts[k] -% @starts[k]
+    @starts[k] = min(@starts[k] +% i16.wrap((i32(gap) * i32(pace)) >> 16), highest_starts[k])
   }
-
-  // Taking p to p - p² makes it about 1/n after n sightings, as a count of them would.
-  @pace = max(pace -% i16.wrap((i32(pace) * i32(pace)) >> 16), last_pace)
 }
