@@ -3,18 +3,23 @@ import ./coding/frames { FrameKind, FrameReader }
 import ./errors { DecodeError }
 import ./events { Event, Limits }
 import ./model/ops { Op, read_op }
-import ./model/paths { PathId, hash_key }
+import ./model/paths { PathId, Paths, hash_key }
 import ./model/state { Capacities, State }
 
 // Turns one stream back into its events. It holds one frame of input, and never a whole document.
 pub type Decoder { frames: FrameReader, events: EventReader, is_stopped: Bool = false }
 
-// `is_key_due` says whether a key or the end of an object comes next. `key` and `numeral` are the
-// last of each that was spelled, and `pieces` is a long text whose event hasn't come yet.
+// A decoder needs nothing more in a string table's entries.
+data Unmarked {}
+
+// `strings` has the texts of all the string tables. `is_key_due` says whether a key or the end of
+// an object comes next. `key` and `numeral` are the last of each that was spelled, and `pieces` is
+// a long text whose event hasn't come yet.
 type EventReader {
   limits: Limits,
   capacities: Capacities,
-  state: State,
+  state: State<Unmarked>,
+  strings: Text = "",
   is_key_due: Bool = false,
   key: Text = "",
   numeral: Text = "",
@@ -193,22 +198,41 @@ inline fn EventReader.read_text<T: Owned, E>(
   edit model = @state.paths.models[path]
   match op {
     :successor | :recalled => {
-      index = model.strings.read(edit reader, op)
-      use(model.strings.text(index), model.strings.is_number(index))
+      edit table = model.strings
+      if table.entries.is_empty() { fail DecodeError.malformed }
+      index = if op is :successor { table.successor() } else { model.indexes.read(edit reader) }
+      entry = table.entries.get(index) else fail DecodeError.malformed
+      (start, size, is_number) = (entry.start(), entry.size(), entry.is_number())
+      table.reuse(index)
+      use(@strings[start..start + size], is_number)
     }
     :string | :spelled_number => {
       size = @read_spelled(edit reader, path)
       text = @state.speller.last_text(size).utf8() else fail DecodeError.malformed
-      @state.paths.remember(path, text, op is :spelled_number)
+      remember(edit @state.paths, edit @strings, path, text, op is :spelled_number)
       use(text, op is :spelled_number)
     }
     else => {
       model.numbers.read(edit reader, edit model.ops, op).spell(edit @numeral)
       @check_size(@numeral.size)
-      @state.paths.remember(path, @numeral, is_number: true)
+      remember(edit @state.paths, edit @strings, path, @numeral, is_number: true)
       use(@numeral, true)
     }
   }
+}
+
+// Offers the path's string table a value that it didn't have.
+inline fn remember(
+  edit paths: Paths<Unmarked>,
+  edit strings: Text,
+  path: PathId,
+  text: Str,
+  is_number: Bool,
+) {
+  if not paths.models[path].strings.wants(text.size) { return }
+  if paths.make_room_for_string(text.size) { strings.clear() }
+  paths.models[path].strings.add(Unmarked {}, strings.size, text.size, is_number)
+  strings.add(text)
 }
 
 inline fn EventReader.close(edit self) {
@@ -218,7 +242,7 @@ inline fn EventReader.close(edit self) {
 
 simd fn EventReader.read_spelled(edit self, edit reader: Reader, path: PathId) -> Size
     fails DecodeError {
-  size = @state.speller.read(edit reader, edit @state.paths.models[path].spelling)
+  size = @state.speller.read(edit reader, edit @state.paths.models[path].spelling())
   @check_size(size)
   size
 }

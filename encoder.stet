@@ -2,11 +2,14 @@ import ./coding/coder { Writer }
 import ./coding/frames { FrameKind, FrameWriter }
 import ./errors { EncodeError }
 import ./events { Event, Limits, Nesting }
+import ./model/hashing { mixed }
 import ./model/numerals { Numeral }
 import ./model/ops { Op, write_op }
-import ./model/paths { PathId, hash_key }
+import ./model/paths { KeyHash, PathId }
+import ./model/snippet { Snippet }
 import ./model/state { Capacities, State }
 import ./shape_finder { ShapeFinder }
+import ./string_finder { Fingerprint, StringFinder }
 import ./tape { Tape }
 
 // Compresses one stream. Each call appends whatever bytes are ready to `out`, which the caller can
@@ -14,18 +17,24 @@ import ./tape { Tape }
 pub type Encoder {
   capacities: Capacities,
   nesting: Nesting,
-  state: State,
   tape: Tape = Tape(),
-  finder: ShapeFinder = ShapeFinder(),
-  writer: Writer = Writer(),
+  events: EventWriter,
   frames: FrameWriter = FrameWriter(),
   is_finished: Bool = false,
+}
+
+// Codes the events of each frame.
+type EventWriter {
+  state: State<Fingerprint>,
+  shapes: ShapeFinder = ShapeFinder(),
+  strings: StringFinder = StringFinder(),
+  writer: Writer = Writer(),
 }
 
 pub fn Encoder.new(limits: Limits = Limits {}) -> Encoder { Encoder.sized(limits, Capacities {}) }
 
 internal fn Encoder.sized(limits: Limits, capacities: Capacities) -> Encoder {
-  Encoder { capacities, nesting: Nesting(limits), state: State(capacities) }
+  Encoder { capacities, nesting: Nesting(limits), events: EventWriter { state: State(capacities) } }
 }
 
 // Adds the next event. Events are held back until there are enough for a frame, or until `flush`.
@@ -63,7 +72,7 @@ pub fn Encoder.finish(edit self, edit out: List<u8>) fails EncodeError {
 fn Encoder.write_long(edit self, event: Event, text: Str, edit out: List<u8>) {
   @flush(edit out)
   for piece in text.bytes.chunks(@capacities.piece_size) {
-    @state.speller.write(edit @writer, edit @state.pieces, piece)
+    @events.write_piece(piece)
     @end_frame(:text_piece, edit out)
   }
 
@@ -72,123 +81,127 @@ fn Encoder.write_long(edit self, event: Event, text: Str, edit out: List<u8>) {
 }
 
 fn Encoder.write_frame(edit self, kind: FrameKind, edit out: List<u8>) {
-  write_events(edit @state, edit @writer, edit @finder, @tape)
+  @events.write_events(@tape)
   @tape.clear()
   @end_frame(kind, edit out)
 }
 
 fn Encoder.end_frame(edit self, kind: FrameKind, edit out: List<u8>) {
-  @frames.write(kind, edit out, (edit bytes) => @writer.finish(edit bytes))
+  @frames.write(kind, edit out, (edit bytes) => @events.writer.finish(edit bytes))
 }
 
-simd fn write_events(edit state: State, edit writer: Writer, edit finder: ShapeFinder, tape: Tape) {
-  state.event_counts.write(edit writer, tape.tokens.size)
+fn EventWriter.write_piece(edit self, piece: [u8]) {
+  @state.speller.write(edit @writer, edit @state.pieces, piece)
+}
+
+simd fn EventWriter.write_events(edit self, tape: Tape) {
+  @state.event_counts.write(edit @writer, tape.tokens.size)
   for at, token in tape.tokens {
     match token.kind {
-      :key => if state.level.container is :shaped_object {
-        _ = state.enter_shaped_member()
+      :key => if @state.level.container is :shaped_object {
+        _ = @state.enter_shaped_member()
       } else {
-        member = write_key(edit state, edit writer, state.level.path, tape.text(token))
-        state.enter_spelled_member(member)
+        @state.enter_spelled_member(@write_key(@state.level.path, Snippet.of(tape.text(token))))
       }
-      :string => _ = write_string(edit state, edit writer, state.path, tape.text(token))
+      :string => _ = @write_string(@state.path, Snippet.of(tape.text(token)))
       :number => {
-        write_number(edit state, edit writer, state.path, tape.text(token))
-        state.pass_number()
+        @write_number(@state.path, Snippet.of(tape.text(token)))
+        @state.pass_number()
       }
-      :null => write_op_at(edit state, edit writer, state.path, :null)
-      :is_true => write_op_at(edit state, edit writer, state.path, :is_true)
-      :is_false => write_op_at(edit state, edit writer, state.path, :is_false)
+      :null => @write_op_at(@state.path, :null)
+      :is_true => @write_op_at(@state.path, :is_true)
+      :is_false => @write_op_at(@state.path, :is_false)
       :begin_array => {
-        write_op_at(edit state, edit writer, state.path, :array)
-        state.open_array()
+        @write_op_at(@state.path, :array)
+        @state.open_array()
       }
       :end_array => {
-        write_op_at(edit state, edit writer, state.path, :end)
-        state.close()
+        @write_op_at(@state.path, :end)
+        @state.close()
       }
-      :begin_object => write_object(edit state, edit writer, edit finder, tape, at)
+      :begin_object => @write_object(tape, at)
       :end_object => {
-        if state.level.container is :spelled_object {
-          end_keys(edit state, edit writer, state.level.path)
-        }
-
-        state.close()
+        if @state.level.container is :spelled_object { @end_keys(@state.level.path) }
+        @state.close()
       }
     }
   }
 }
 
-inline fn write_object(
-  edit state: State,
-  edit writer: Writer,
-  edit finder: ShapeFinder,
-  tape: Tape,
-  at: Size,
-) {
-  path = state.path
-  index = finder.choose(state, tape, at) else {
-    write_op_at(edit state, edit writer, path, :spelled_object)
-    return state.open_spelled_object()
+inline fn EventWriter.write_object(edit self, tape: Tape, at: Size) {
+  path = @state.path
+  index = @shapes.choose(@state, tape, at) else {
+    @write_op_at(path, :spelled_object)
+    return @state.open_spelled_object()
   }
 
-  write_op_at(edit state, edit writer, path, :shaped_object)
-  state.shapes.write_index(edit writer, path, state.parent, index)
-  if index == state.shapes.count(path) { write_shape(edit state, edit writer, tape, at) }
-  state.open_shaped_object(index)
+  @write_op_at(path, :shaped_object)
+  @state.shapes.write_index(edit @writer, path, @state.parent, index)
+  if index == @state.shapes.count(path) { @write_shape(tape, at) }
+  @state.open_shaped_object(index)
 }
 
 // Writes the keys of a new shape, and learns it.
-fn write_shape(edit state: State, edit writer: Writer, tape: Tape, at: Size) {
-  path = state.path
-  if not state.shapes.add_shape(path) { panic("the finder checked the room") }
+fn EventWriter.write_shape(edit self, tape: Tape, at: Size) {
+  path = @state.path
+  if not @state.shapes.add_shape(path) { panic("the finder checked the room") }
   for key in tape.keys(at) {
-    member = write_key(edit state, edit writer, path, key)
-    if not state.shapes.add_member(path, key, member) { panic("the finder checked the room") }
+    member = @write_key(path, Snippet.of(key))
+    if not @state.shapes.add_member(path, key, member) { panic("the finder checked the room") }
   }
 
-  end_keys(edit state, edit writer, path)
+  @end_keys(path)
 }
 
-inline fn write_op_at(edit state: State, edit writer: Writer, path: PathId, op: Op) {
-  write_op(edit writer, edit state.paths.models[path].ops, op)
+inline fn EventWriter.write_op_at(edit self, path: PathId, op: Op) {
+  write_op(edit @writer, edit @state.paths.models[path].ops, op)
 }
 
 // Writes a key of the object at `object`, and returns the path of its value.
-simd fn write_key(edit state: State, edit writer: Writer, object: PathId, key: Str) -> PathId {
-  keys = state.paths.follow(object, :keys)
-  has_recurred = write_string(edit state, edit writer, keys, key)
-  state.paths.member(object, hash_key(key), has_recurred)
+simd fn EventWriter.write_key(edit self, object: PathId, key: Snippet) -> PathId {
+  has_recurred = @write_string(@state.paths.follow(object, :keys), key)
+  @state.paths.member(object, KeyHash(mixed(key.fingerprint())), has_recurred)
 }
 
-fn end_keys(edit state: State, edit writer: Writer, object: PathId) {
-  keys = state.paths.follow(object, :keys)
-  write_op_at(edit state, edit writer, keys, :end)
+fn EventWriter.end_keys(edit self, object: PathId) {
+  @write_op_at(@state.paths.follow(object, :keys), :end)
 }
 
 // Returns whether the path's table had the string.
-inline fn write_string(edit state: State, edit writer: Writer, path: PathId, text: Str) -> Bool {
-  edit model = state.paths.models[path]
-  if model.strings.write(edit writer, edit model.ops, text, is_number: false) { return true }
-  write_op(edit writer, edit model.ops, :string)
-  state.speller.write(edit writer, edit model.spelling, text)
-  state.paths.remember(path, text, is_number: false)
+inline fn EventWriter.write_string(edit self, path: PathId, text: Snippet) -> Bool {
+  edit model = @state.paths.models[path]
+  fingerprint = text.fingerprint()
+  if @strings.write(edit @writer, path, edit model, text, fingerprint, is_number: false) {
+    return true
+  }
+
+  write_op(edit @writer, edit model.ops, :string)
+  text.with_bytes(bytes => @state.speller.write(edit @writer, edit model.spelling(), bytes))
+  if model.strings.wants(text.size) {
+    @strings.remember(edit @state.paths, path, text, fingerprint, is_number: false)
+  }
+
   false
 }
 
-inline fn write_number(edit state: State, edit writer: Writer, path: PathId, text: Str) {
-  edit model = state.paths.models[path]
+inline fn EventWriter.write_number(edit self, path: PathId, text: Snippet) {
+  edit model = @state.paths.models[path]
+  fingerprint = text.fingerprint()
   if not model.numbers.has_small_steps()
-      and model.strings.write(edit writer, edit model.ops, text, is_number: true) {
+      and @strings.write(edit @writer, path, edit model, text, fingerprint, is_number: true) {
     return
   }
 
-  if Numeral.parse(text) is some(numeral) {
-    model.numbers.write(edit writer, edit model.ops, numeral)
-  } else {
-    write_op(edit writer, edit model.ops, :spelled_number)
-    state.speller.write(edit writer, edit model.spelling, text)
-  }
+  text.with_bytes(bytes => {
+    if Numeral.parse(bytes) is some(numeral) {
+      model.numbers.write(edit @writer, edit model.ops, numeral)
+    } else {
+      write_op(edit @writer, edit model.ops, :spelled_number)
+      @state.speller.write(edit @writer, edit model.spelling(), bytes)
+    }
+  })
 
-  state.paths.remember(path, text, is_number: true)
+  if model.strings.wants(text.size) {
+    @strings.remember(edit @state.paths, path, text, fingerprint, is_number: true)
+  }
 }

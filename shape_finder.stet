@@ -4,6 +4,7 @@ import ./model/hashing { mixed }
 import ./model/paths { hash_key }
 import ./model/shapes { overhead }
 import ./model/state { State }
+import ./string_finder { Fingerprint }
 import ./tape { Tape }
 
 // `indexes` has each shape's index, by the hash of its path and its keys.
@@ -13,14 +14,19 @@ internal fn ShapeFinder.new() -> ShapeFinder { ShapeFinder {} }
 
 // Returns the index to write for the object that begins at `object` on the tape, which is a new one
 // if its shape should be learned now. Returns none if its keys have to be spelled out.
-internal inline fn ShapeFinder.choose(edit self, state: State, tape: Tape, object: Size) -> Size? {
+internal inline fn ShapeFinder.choose(
+  edit self,
+  state: State<Fingerprint>,
+  tape: Tape,
+  object: Size,
+) -> Size? {
   // An object that runs on into the next frame has keys that aren't known yet.
   if not tape.is_closed(object) { return none }
   guess = state.shapes.guess(state.path, state.parent)
   if has_shape(tape, object, state, guess) { guess } else { @search(state, tape, object) }
 }
 
-fn ShapeFinder.search(edit self, state: State, tape: Tape, object: Size) -> Size? {
+fn ShapeFinder.search(edit self, state: State<Fingerprint>, tape: Tape, object: Size) -> Size? {
   path = state.path
   var hash = mixed(path), size = overhead
   for key in tape.keys(object) {
@@ -43,7 +49,7 @@ fn ShapeFinder.search(edit self, state: State, tape: Tape, object: Size) -> Size
   index
 }
 
-inline fn has_shape(tape: Tape, object: Size, state: State, index: Size) -> Bool {
+inline fn has_shape(tape: Tape, object: Size, state: State<Fingerprint>, index: Size) -> Bool {
   if index >= state.shapes.count(state.path) { return false }
   shape = state.shapes.get(state.path, index)
   var member = shape.start

@@ -1,6 +1,7 @@
 // What one path has learned about its numerals. Each is coded as its digits, or as a step from the
 // one before if that has been shorter lately, as it is for counters, times and readings.
 
+import hint
 import ../coding/coder { Reader, Writer }
 import ../coding/magnitudes { Magnitudes }
 import ../coding/odds { Odds }
@@ -11,32 +12,28 @@ import ./ops { Op, read_op, write_op }
 // The last two fields are running averages of a width in bits, times 64. Only an encoder keeps
 // them.
 pub type Numbers {
-  last: Numeral = Numeral { digits: 0, places: 0 },
-  places: Magnitudes = Magnitudes(),
+  places: Box<Magnitudes>? = none,
   digits: Magnitudes = Magnitudes(),
   steps: Magnitudes = Magnitudes(),
-  digits_width: Int = 32 * 64,
-  step_width: Int = 32 * 64,
+  last_digits: Digits = 0,
+  last_places: u8 = 0,
+  digits_width: u16 = 32 * 64,
+  step_width: u16 = 32 * 64,
 }
 
 pub fn Numbers.new() -> Numbers { Numbers {} }
 
 // Steps between unrelated numbers are a little narrower than the numbers too, but cost more, since
 // they need a sign. So steps have to win by a margin.
-fn Numbers.prefers_steps(self) -> Bool { @step_width + 2 * 64 < @digits_width }
+fn Numbers.prefers_steps(self) -> Bool { Int(@step_width) + 2 * 64 < @digits_width }
 
 // Whether a step has been costing less than an index in a table would.
 pub fn Numbers.has_small_steps(self) -> Bool { @prefers_steps() and @step_width < 6 * 64 }
 
 pub inline fn Numbers.write(edit self, edit writer: Writer, edit ops: Odds, numeral: Numeral) {
-  if numeral.places != @last.places {
-    write_op(edit writer, edit ops, :places)
-    @places.write(edit writer, numeral.places)
-    @last = @last.with_places(numeral.places)
-  }
-
-  step = step_between(@last.digits, numeral.digits)
-  @last = numeral
+  if numeral.places != @last_places { @write_places(edit writer, edit ops, numeral.places) }
+  step = step_between(@last_digits, numeral.digits)
+  @last_digits = numeral.digits
   @digits_width = averaged(@digits_width, numeral.digits)
   @step_width = averaged(@step_width, step else Int.max_value())
   if step is some(by) and @prefers_steps() {
@@ -48,16 +45,36 @@ pub inline fn Numbers.write(edit self, edit writer: Writer, edit ops: Odds, nume
   }
 }
 
+simd fn Numbers.write_places(edit self, edit writer: Writer, edit ops: Odds, places: Places) {
+  hint.no_inline()
+  write_op(edit writer, edit ops, :places)
+  @places_model().write(edit writer, places)
+  @set_places(places)
+}
+
+fn Numbers.places_model(edit self) -> edit Magnitudes {
+  if @places is none { @places = Box.of(Magnitudes()) }
+  edit model = @places else panic("it was just added")
+  model.value
+}
+
+fn Numbers.set_places(edit self, places: Places) {
+  @last_digits = Numeral { digits: @last_digits, places: @last_places }.with_places(places).digits
+  @last_places = u8(places)
+}
+
 fn step_between(from: Digits, to: Digits) -> Digits? { Digits.of(try to.checked_sub(from)) }
 
-fn averaged(width: Int, n: Digits) -> Int { width - (width >> 3) + 8 * u64(n.abs()).bit_width() }
+inline fn averaged(width: u16, n: Digits) -> u16 {
+  u16(Int(width - (width >> 3)) + 8 * u64(n.abs()).bit_width())
+}
 
 // Reads the rest of the numeral that `first` begins.
 pub inline fn Numbers.read(edit self, edit reader: Reader, edit ops: Odds, first: Op) -> Numeral
     fails DecodeError {
   var op = first
   if op is :places {
-    @last = @last.with_places(Places.of(@places.read(edit reader)) else fail :malformed)
+    @set_places(Places.of(@places_model().read(edit reader)) else fail :malformed)
     op = read_op(edit reader, edit ops)
   }
 
@@ -65,8 +82,8 @@ pub inline fn Numbers.read(edit self, edit reader: Reader, edit ops: Odds, first
   if not is_step and op is not :positive | :negative { fail :malformed }
   edit magnitudes = if is_step { @steps } else { @digits }
   size = magnitudes.read(edit reader)
-  base = if is_step { @last.digits } else { 0 }
+  base = if is_step { @last_digits } else { 0 }
   sum = base.checked_add(if op is :fall | :negative { -size } else { size }) else fail :malformed
-  @last.digits = Digits.of(sum) else fail :malformed
-  @last
+  @last_digits = Digits.of(sum) else fail :malformed
+  Numeral { digits: @last_digits, places: @last_places }
 }

@@ -1,11 +1,13 @@
 // The paths that a stream has used, and the value model of each. A path is the route from the top
 // of a document to a value, such as orders[].price. Both ends add the same paths in the same order.
 
+import hint
+import ../coding/magnitudes { Magnitudes }
 import ../coding/odds { Odds }
 import ./hashing { hash_of, mixed }
 import ./numbers { Numbers }
 import ./speller { Spelling }
-import ./strings { StringTable, bytes_to_keep }
+import ./strings { StringTable, bytes_to_keep, max_string_bytes }
 
 pub type PathId = u16
 
@@ -29,38 +31,54 @@ pub type Link =
   | stray_keys    // The members whose keys don't have paths of their own.
 
 // A link is `root` until it's first followed.
-pub type PathModel {
-  pub ops: Odds = Odds(),
-  pub strings: StringTable = StringTable(),
-  pub spelling: Spelling = Spelling(),
+type Routes { member_count: Int = 0, links: [PathId; 4] = [root; 4] }
+
+// When many streams are open, each cache line that a value needs has to come from memory. So this
+// fills four lines exactly, in an order that keeps what's used together in one: the last has `ops`
+// and `strings`, which every value needs. `indexes` codes the places in `strings`.
+pub type PathModel<Mark: Plain> {
+  text_model: Box<Spelling>? = none,
   pub numbers: Numbers = Numbers(),
-  links: [PathId; 4] = [root; 4],
-  member_count: Int = 0,
+  pub indexes: Magnitudes = Magnitudes(),
+  routes: Routes = Routes {},
+  pub strings: StringTable<Mark> = StringTable(),
+  pub ops: Odds = Odds(),
+}
+
+pub inline fn PathModel.spelling(edit self) -> edit Spelling {
+  if @text_model is none { @add_spelling() }
+  edit spelling = @text_model else panic("it was just added")
+  spelling.value
+}
+
+fn PathModel.add_spelling(edit self) {
+  hint.no_inline()
+  @text_model = Box.of(Spelling())
 }
 
 // `members` finds a path by the hash of its parent and its key. Two with the same hash would share
 // a model, at both ends alike, which is harmless.
-pub type Paths {
+pub type Paths<Mark: Plain> {
   capacity: Size,
   string_capacity: Size,
   string_bytes: Int = 0,
-  pub models: List<PathModel> = [PathModel {}],
+  pub models: List<PathModel<Mark>> = [PathModel {}],
   members: Map<u64, PathId> = Map(),
 }
 
-pub fn Paths.new(capacity: Size, string_capacity: Size) -> Paths {
-  require 1 <= capacity <= 65_536 - shared_count
+pub fn Paths.new(capacity: Size, string_capacity: Size) -> Paths<Mark> {
+  require 1 <= capacity <= 65_536 - shared_count, string_capacity <= max_string_bytes
 
   Paths { capacity, string_capacity }
 }
 
 pub inline fn Paths.follow(edit self, path: PathId, link: Link) -> PathId {
-  if @models[path].links[Int(link)] == root {
+  if @models[path].routes.links[Int(link)] == root {
     next = @add(u64(path) * 4 + u64(Int(link)))
-    @models[path].links[Int(link)] = next
+    @models[path].routes.links[Int(link)] = next
   }
 
-  @models[path].links[Int(link)]
+  @models[path].routes.links[Int(link)]
 }
 
 pub type KeyHash = distinct u64
@@ -77,7 +95,7 @@ pub fn Paths.member(edit self, path: PathId, key: KeyHash, has_recurred: Bool) -
   added = @add(u64(key))
   if @members.size < members_per_path * @capacity {
     @members[hash] = added
-    @models[path].member_count += 1
+    @models[path].routes.member_count += 1
   }
 
   added
@@ -89,22 +107,27 @@ pub fn Paths.has_member(self, path: PathId, key: KeyHash) -> Bool {
 
 // Whether this many keys that have never been seen at `path` could join it without being strays.
 pub fn Paths.welcomes(self, path: PathId, key_count: Size) -> Bool {
-  key_count == 0 or @models[path].member_count + key_count <= max_unproven_members
+  key_count == 0 or @models[path].routes.member_count + key_count <= max_unproven_members
 }
 
 fn member_hash(path: PathId, key: KeyHash) -> u64 { u64(key) ^ mixed(path) }
 
-// Offers the path's string table a value that it didn't have. When the tables have used all their
-// room between them, they're emptied, which lets a long stream follow values that drift.
-pub inline fn Paths.remember(edit self, path: PathId, text: Str, is_number: Bool) {
-  if not @models[path].strings.wants(text) { return }
-  if @string_bytes + bytes_to_keep(text) > @string_capacity { @forget_strings() }
-  @string_bytes += bytes_to_keep(text)
-  @models[path].strings.add(text, is_number)
+// Counts a text that's about to join a string table. When the tables have used all their room
+// between them, they're emptied first, which lets a long stream follow values that drift. Returns
+// whether they were.
+pub inline fn Paths.make_room_for_string(edit self, size: Size) -> Bool {
+  is_full = @string_bytes + bytes_to_keep(size) > @string_capacity
+  if is_full { @forget_strings() }
+  @string_bytes += bytes_to_keep(size)
+  is_full
 }
 
 fn Paths.forget_strings(edit self) {
-  for edit model in @models { model.strings = StringTable() }
+  for edit model in @models {
+    model.strings = StringTable()
+    model.indexes = Magnitudes()
+  }
+
   @string_bytes = 0
 }
 

@@ -1,5 +1,5 @@
 test "each route has a path of its own, and keeps it" {
-  var paths = Paths(100, 0)
+  var paths = Paths<u8>.new(100, 0)
   user = paths.member(root, hash_key("user"), false)
   items = paths.follow(root, :items)
   ids = [root, user, items].map(parent => paths.member(parent, hash_key("id"), false))
@@ -8,7 +8,7 @@ test "each route has a path of its own, and keeps it" {
 }
 
 test "a full table stops growing, and shares paths by their key" {
-  var paths = Paths(10, 0), deepest = root
+  var paths = Paths<u8>.new(10, 0), deepest = root
   first = paths.member(root, hash_key("first"), false)
   for i in 0..2000 {
     member = paths.member(deepest, hash_key("key {i}"), false)
@@ -23,16 +23,21 @@ test "a full table stops growing, and shares paths by their key" {
 }
 
 test "the string tables are emptied when they've used their room" {
-  var paths = Paths(10, 3 * bytes_to_keep("abc"))
+  var paths = Paths<u8>.new(10, 3 * bytes_to_keep(3))
   items = paths.follow(root, :items)
-  for text in ["abc", "def", "ghi"] { paths.remember(root, text, false) }
-  expect paths.models[root].strings.size() == 3
-  paths.remember(items, "jkl", false)
-  expect paths.models.map(model => model.strings.size()) == [0, 1]
+  for i in 0..3 {
+    expect not paths.make_room_for_string(3)
+    paths.models[root].strings.add(0, 3 * i, 3, false)
+  }
+
+  expect paths.models[root].strings.entries.size == 3
+  expect paths.make_room_for_string(3)
+  paths.models[items].strings.add(0, 0, 3, false)
+  expect paths.models.map(model => model.strings.entries.size) == [0, 1]
 }
 
 test "a crowded path only takes keys that recur" {
-  var paths = Paths(1000, 0)
+  var paths = Paths<u8>.new(1000, 0)
   members = List.filled_by(100, i => paths.member(root, hash_key("user {i}"), false))
   expect Set.of(members).size == max_unproven_members + 1
   expect members[99] == paths.follow(root, :stray_keys)
@@ -42,7 +47,7 @@ test "a crowded path only takes keys that recur" {
 }
 
 test "a member that has to share a path is still known, as a wide shape needs" {
-  var paths = Paths(10, 0)
+  var paths = Paths<u8>.new(10, 0)
   keys = List.filled_by(60, i => hash_key("field {i}"))
   for key in keys { _ = paths.member(root, key, true) }
   expect keys.all(key => paths.has_member(root, key))

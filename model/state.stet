@@ -5,12 +5,13 @@ import ../coding/magnitudes { Magnitudes }
 import ./paths { PathId, Paths, root }
 import ./shapes { MemberId, Shapes }
 import ./speller { Speller, Spelling, max_piece_size, max_window }
+import ./strings { max_string_bytes }
 
 // The defaults are part of the format. Tests choose smaller ones, to fill the tables quickly.
 pub data Capacities {
   paths: Size = 4096,
   shape_bytes: Size = 4 << 20,
-  string_bytes: Size = 4 << 20,
+  string_bytes: Size = max_string_bytes,
   window: Size = max_window,
   frame_weight: Size = 1 << 16,  // A frame ends once its events and their bytes add up to this.
   piece_size: Size = max_piece_size,  // A longer text is sent in pieces, each in its own frame.
@@ -33,8 +34,8 @@ const max_tuple_size = 4
 
 // `path` is that of the next value, and `parent` is the member that it's in, if that's part of a
 // shape. In an object, they aren't set until the value's key has come.
-pub type State {
-  pub paths: Paths,
+pub type State<Mark: Plain> {
+  pub paths: Paths<Mark>,
   pub shapes: Shapes,
   pub speller: Speller,
   pub event_counts: Magnitudes = Magnitudes(),
@@ -45,7 +46,7 @@ pub type State {
   outer: List<Level> = [],
 }
 
-pub fn State.new(capacities: Capacities) -> State {
+pub fn State.new(capacities: Capacities) -> State<Mark> {
   State {
     paths: Paths(capacities.paths, capacities.string_bytes),
     shapes: Shapes(capacities.shape_bytes),

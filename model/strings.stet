@@ -3,161 +3,71 @@
 // Adding a value spends one credit, and the first time that one comes back earns several. So a path
 // whose values rarely recur runs out and stops adding, and starts again if they do come back.
 
-import ../coding/coder { Reader, Writer }
-import ../coding/magnitudes { Magnitudes }
-import ../coding/odds { Odds }
-import ../errors { DecodeError }
-import ./hashing { hash_of }
-import ./ops { Op, write_op }
-
-const first_credit = 256
-const credit_for_reuse = 8
-const max_credit = 1024
+pub const first_credit = 256
+pub const credit_for_reuse = 8
+pub const max_credit = 1024
 
 // A longer text is left to the speller, which finds repeats too.
-const max_entry_size = 512
+pub const max_entry_size = 512
 
-// About what an entry takes beside its text.
+// The most that the tables can be allowed between them, since an entry has 22 bits for a start.
+pub const max_string_bytes = 4 << 20
+
+// What an entry counts for beside its text.
 const entry_overhead = 32
 
-// `successor` is the entry that came after this one last time.
-data Entry { start: u32, size: u16, is_number: Bool, was_reused: Bool = false, successor: u32 = 0 }
+// Each end keeps the texts of all its tables together, and `place` is this one's start there, times
+// 1,024, plus its size. `link` is the entry that came after this one last time, its *successor*,
+// times 4, plus two flags. `mark` is whatever else an end needs.
+pub type Entry<Mark: Plain> { pub readonly mark: Mark, place: u32, link: u32 }
 
-pub type StringTable {
-  texts: Text = "",
-  entries: List<Entry> = [],
+const number_flag: u32 = 1
+const unused_flag: u32 = 2
+
+pub inline fn Entry.start(self) -> Size { @place >> 10 }
+
+pub inline fn Entry.size(self) -> Size { @place & 1023 }
+
+pub inline fn Entry.is_number(self) -> Bool { @link & number_flag != 0 }
+
+// Only an encoder keeps `trust`, which is how often the successor has been right lately, out
+// of 256.
+pub type StringTable<Mark: Plain> {
+  pub readonly entries: List<Entry<Mark>> = [],
   last: u32 = 0,
-  credit: Int = first_credit,
-  indexes: Magnitudes = Magnitudes(),
-
-  // Only an encoder keeps the rest. `slots` is a hash table of the first `hashed` entries, each as
-  // its index plus one, below a few bits of its hash. `trust` says how often the successor has been
-  // right lately, out of 256.
-  slots: List<u32> = [],
-  hashed: Size = 0,
-  trust: Int = 256,
+  credit: u16 = first_credit,
+  pub trust: u16 = 256,
 }
 
-pub fn StringTable.new() -> StringTable { StringTable {} }
+pub fn StringTable.new() -> StringTable<Mark> { StringTable {} }
 
-pub fn StringTable.size(self) -> Size { @entries.size }
+pub inline fn StringTable.wants(self, size: Size) -> Bool { @credit > 0 and size <= max_entry_size }
 
-pub fn StringTable.wants(self, text: Str) -> Bool { @credit > 0 and text.size <= max_entry_size }
+pub fn bytes_to_keep(size: Size) -> Int { size + entry_overhead }
 
-pub fn bytes_to_keep(text: Str) -> Int { text.size + entry_overhead }
-
-pub fn StringTable.add(edit self, text: Str, is_number: Bool) {
-  require @wants(text)
+pub inline fn StringTable.add(edit self, mark: Mark, start: Size, size: Size, is_number: Bool) {
+  require @wants(size), start < max_string_bytes
 
   @credit -= 1
-  @entries.push(Entry { start: u32(@texts.size), size: u16(text.size), is_number })
-  @texts.add(text)
+  link = unused_flag | u32(Int(is_number))
+  @entries.push(Entry { mark, place: u32(start * 1024 + size), link })
   @move_to(@entries.size - 1)
 }
 
-pub inline fn StringTable.text(self, index: Size) -> Str {
-  entry = @entries[index]
-  @texts[entry.start..Int(entry.start) + entry.size]
-}
+// The table can't be empty.
+pub inline fn StringTable.successor(self) -> Size { @entries[@last].link >> 2 }
 
-pub inline fn StringTable.is_number(self, index: Size) -> Bool { @entries[index].is_number }
+// This has no branch on the entry, which may still be on its way from memory.
+pub inline fn StringTable.reuse(edit self, index: Size) {
+  edit entry = @entries[index]
+  earned = (entry.link & unused_flag) * (credit_for_reuse / unused_flag)
+  entry.link &= ~unused_flag
+  @credit = u16(min(earned + @credit, max_credit))
+  @move_to(index)
+}
 
 inline fn StringTable.move_to(edit self, index: Size) {
-  @entries[@last].successor = u32(index)
+  edit entry = @entries[@last]
+  entry.link = u32(index * 4) | (entry.link & 3)
   @last = u32(index)
 }
-
-inline fn StringTable.reuse(edit self, index: Size) {
-  @move_to(index)
-  if not @entries[index].was_reused {
-    @entries[index].was_reused = true
-    @credit = min(@credit + credit_for_reuse, max_credit)
-  }
-}
-
-// Writes the value and returns true if the table has it.
-pub inline fn StringTable.write(
-  edit self,
-  edit writer: Writer,
-  edit ops: Odds,
-  text: Str,
-  is_number: Bool,
-) -> Bool {
-  if @entries.is_empty() { return false }
-  guess = Int(@entries[@last].successor)
-  is_guessed = @holds(guess, text, is_number)
-  index = if is_guessed { guess } else { @find(text, is_number) else return false }
-
-  // A guess that's right by chance would only blur the odds of a small index.
-  if is_guessed and (@trust > 208 or index >= 8) {
-    write_op(edit writer, edit ops, :successor)
-  } else {
-    write_op(edit writer, edit ops, :recalled)
-    @indexes.write(edit writer, index)
-  }
-
-  @trust += 16 * Int(is_guessed) - (@trust >> 4)
-  @reuse(index)
-  true
-}
-
-// Returns the index of the entry that :successor or :recalled stands for.
-pub inline fn StringTable.read(edit self, edit reader: Reader, op: Op) -> Size fails DecodeError {
-  if @entries.is_empty() { fail :malformed }
-  index = if op is :successor { Int(@entries[@last].successor) } else { @indexes.read(edit reader) }
-  if index >= @entries.size { fail :malformed }
-  @reuse(index)
-  index
-}
-
-inline fn StringTable.holds(self, index: Size, text: Str, is_number: Bool) -> Bool {
-  entry = @entries[index]
-  entry.size == text.size
-    and entry.is_number == is_number
-    and @texts.bytes[entry.start..Int(entry.start) + text.size] == text.bytes
-}
-
-// An entry that's further than this from its slot is never found. So texts that were chosen to
-// collide cost some space, and no time.
-const max_probes = 8
-
-const index_mask: u32 = (1 << 20) - 1
-
-fn StringTable.find(edit self, text: Str, is_number: Bool) -> Size? {
-  if text.size > max_entry_size { return none }
-  if @hashed < @entries.size { @hash_new_entries() }
-  home = home_of(text)
-  for probe in 0..max_probes {
-    slot = @slots[(home + probe) & (@slots.size - 1)]
-    if slot == 0 { break }
-    index = Int(slot & index_mask) - 1
-    if slot & ~index_mask == tag_of(home) and @holds(index, text, is_number) { return index }
-  }
-
-  none
-}
-
-fn StringTable.hash_new_entries(edit self) {
-  if 3 * @entries.size > @slots.size {
-    @slots = List.filled(4 << u64(@entries.size).bit_width(), u32(0))
-    @hashed = 0
-  }
-
-  for index in @hashed..@entries.size {
-    home = home_of(@text(index))
-    for probe in 0..max_probes {
-      edit slot = @slots[(home + probe) & (@slots.size - 1)]
-      if slot == 0 {
-        slot = tag_of(home) | u32(index + 1)
-        break
-      }
-    }
-  }
-
-  @hashed = @entries.size
-}
-
-// Rules out most entries without a look at them.
-inline fn tag_of(home: Int) -> u32 { u32.wrap(home) & ~index_mask }
-
-inline fn home_of(text: Str) -> Int { Int(hash_of(text) >> 32) }

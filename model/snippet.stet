@@ -1,0 +1,38 @@
+// An encoder's view of a key, a string or a number. Most are short enough to be one machine word,
+// and are then compared, hashed and parsed with no loop.
+
+import ./hashing { long_fingerprint, short_fingerprint }
+
+pub const head_size = 8
+
+// `head` is the text's first bytes, lowest first and padded with zeros. If the text is longer than
+// that, all of it is in `texts` from `start` on.
+pub data Snippet { head: u64, size: Size, start: Size, texts: [u8] }
+
+pub inline fn Snippet.of(text: [u8]) -> Snippet {
+  Snippet { head: text.load_le64_padded(), size: text.size, start: 0, texts: text }
+}
+
+pub inline fn Snippet.is_short(self) -> Bool { @size <= head_size }
+
+// The bytes of a text that isn't short.
+pub inline fn Snippet.long_bytes(self) -> [u8] { @texts[@start..@start + @size] }
+
+pub inline fn Snippet.with_bytes(self, use: fn([u8])) {
+  head = @head.le_bytes()
+  use(if @is_short() { head[..@size] } else { @long_bytes() })
+}
+
+// Short texts of one size are equal just if their fingerprints are.
+pub inline fn Snippet.fingerprint(self) -> u64 {
+  if @is_short() { short_fingerprint(@size, @head) } else { long_fingerprint(@long_bytes()) }
+}
+
+// Whether `bytes` begins with this text, which can't be short.
+pub inline fn Snippet.is_long_prefix_of(self, bytes: [u8]) -> Bool {
+  text = @long_bytes()
+  other = bytes[..text.size]
+  var difference = text.load_le64(text.size - 8) ^ other.load_le64(text.size - 8)
+  for at in 0..text.size - 8 by 8 { difference |= text.load_le64(at) ^ other.load_le64(at) }
+  difference == 0
+}
