@@ -1,23 +1,24 @@
+import hint
 import ./coding/coder { Writer }
 import ./coding/frames { FrameKind, FrameWriter }
 import ./errors { EncodeError }
 import ./events { Event, Limits, Nesting }
-import ./model/hashing { mixed }
 import ./model/numerals { Numeral }
 import ./model/ops { Op, write_op }
-import ./model/paths { KeyHash, PathId }
+import ./model/paths { PathId, hash_snippet }
 import ./model/snippet { Snippet }
 import ./model/state { Capacities, State }
 import ./shape_finder { ShapeFinder }
 import ./string_finder { Fingerprint, StringFinder }
-import ./tape { Tape }
+import ./tape { Kind, Tape }
 
 // Compresses one stream. Each call appends whatever bytes are ready to `out`, which the caller can
 // send and clear at any time.
 pub type Encoder {
-  capacities: Capacities,
+  piece_size: Size,
+  max_short_size: Size,  // A text up to this size is within the limit, and needs no pieces.
   nesting: Nesting,
-  tape: Tape = Tape(),
+  tape: Tape,
   events: EventWriter,
   frames: FrameWriter = FrameWriter(),
   is_finished: Bool = false,
@@ -34,7 +35,13 @@ type EventWriter {
 pub fn Encoder.new(limits: Limits = Limits {}) -> Encoder { Encoder.sized(limits, Capacities {}) }
 
 internal fn Encoder.sized(limits: Limits, capacities: Capacities) -> Encoder {
-  Encoder { capacities, nesting: Nesting(limits), events: EventWriter { state: State(capacities) } }
+  Encoder {
+    piece_size: capacities.piece_size,
+    max_short_size: min(limits.max_text_size, capacities.piece_size),
+    nesting: Nesting(limits),
+    tape: Tape(capacities.frame_weight),
+    events: EventWriter { state: State(capacities) },
+  }
 }
 
 // Adds the next event. Events are held back until there are enough for a frame, or until `flush`.
@@ -42,13 +49,45 @@ pub inline fn Encoder.add(edit self, event: Event, edit out: List<u8>) fails Enc
   claim if fails { identical(self, old self) and out == old out }
 
   if @is_finished { fail :finished }
-  @nesting.accept(event)
-  if event.text() is some(text) and text.size > @capacities.piece_size {
-    return @write_long(event, text, edit out)
+  match event {
+    :key(text) => {
+      if text.size > @max_short_size { return @add_long(:key, text, edit out) }
+      @nesting.pass_key()
+      @tape.add_text(:key, text)
+    }
+    :string(text) | :number(text) => {
+      kind: Kind = if event is :string(_) { :string } else { :number }
+      if text.size > @max_short_size { return @add_long(kind, text, edit out) }
+      @nesting.pass_value()
+      @tape.add_text(kind, text)
+    }
+    :bool(is_true) => {
+      @nesting.pass_value()
+      @tape.add(if is_true { :is_true } else { :is_false })
+    }
+    :null => {
+      @nesting.pass_value()
+      @tape.add(:null)
+    }
+    :begin_object => {
+      @nesting.open(is_object: true)
+      @tape.open(:begin_object)
+    }
+    :end_object => {
+      @nesting.close(is_object: true)
+      @tape.close(:end_object)
+    }
+    :begin_array => {
+      @nesting.open(is_object: false)
+      @tape.open(:begin_array)
+    }
+    :end_array => {
+      @nesting.close(is_object: false)
+      @tape.close(:end_array)
+    }
   }
 
-  @tape.add(event)
-  if @tape.weight() >= @capacities.frame_weight { @write_frame(:events, edit out) }
+  if @tape.is_full() { @write_frame(:events, edit out) }
 }
 
 // Writes all the events that are held back, so that the other end can read them now. What has been
@@ -69,18 +108,23 @@ pub fn Encoder.finish(edit self, edit out: List<u8>) fails EncodeError {
 
 // Sends the text in pieces, and then its event with no text, alone in a frame. That keeps every
 // frame small, and so the memory that's needed to write or read one.
-fn Encoder.write_long(edit self, event: Event, text: Str, edit out: List<u8>) {
+fn Encoder.add_long(edit self, kind: Kind, text: Str, edit out: List<u8>) fails EncodeError {
+  claim if fails { identical(self, old self) and out == old out }
+
+  hint.no_inline()
+  @nesting.pass_long(is_key: kind is :key, text.size)
   @flush(edit out)
-  for piece in text.bytes.chunks(@capacities.piece_size) {
+  for piece in text.bytes.chunks(@piece_size) {
     @events.write_piece(piece)
     @end_frame(:text_piece, edit out)
   }
 
-  @tape.add(event.with_text("") else panic("the event has text"))
+  @tape.add_text(kind, "")
   @flush(edit out)
 }
 
 fn Encoder.write_frame(edit self, kind: FrameKind, edit out: List<u8>) {
+  hint.no_inline()
   @events.write_events(@tape)
   @tape.clear()
   @end_frame(kind, edit out)
@@ -101,11 +145,11 @@ simd fn EventWriter.write_events(edit self, tape: Tape) {
       :key => if @state.level.container is :shaped_object {
         _ = @state.enter_shaped_member()
       } else {
-        @state.enter_spelled_member(@write_key(@state.level.path, Snippet.of(tape.text(token))))
+        @state.enter_spelled_member(@write_key(@state.level.path, tape.text(at)))
       }
-      :string => _ = @write_string(@state.path, Snippet.of(tape.text(token)))
+      :string => _ = @write_string(@state.path, tape.text(at))
       :number => {
-        @write_number(@state.path, Snippet.of(tape.text(token)))
+        @write_number(@state.path, tape.text(at))
         @state.pass_number()
       }
       :null => @write_op_at(@state.path, :null)
@@ -146,8 +190,11 @@ fn EventWriter.write_shape(edit self, tape: Tape, at: Size) {
   path = @state.path
   if not @state.shapes.add_shape(path) { panic("the finder checked the room") }
   for key in tape.keys(at) {
-    member = @write_key(path, Snippet.of(key))
-    if not @state.shapes.add_member(path, key, member) { panic("the finder checked the room") }
+    member = @write_key(path, tape.text(key))
+    tape.text(key).with_bytes(bytes => {
+      text = bytes.utf8() else panic("a key is text")
+      if not @state.shapes.add_member(path, text, member) { panic("the finder checked the room") }
+    })
   }
 
   @end_keys(path)
@@ -160,7 +207,7 @@ inline fn EventWriter.write_op_at(edit self, path: PathId, op: Op) {
 // Writes a key of the object at `object`, and returns the path of its value.
 simd fn EventWriter.write_key(edit self, object: PathId, key: Snippet) -> PathId {
   has_recurred = @write_string(@state.paths.follow(object, :keys), key)
-  @state.paths.member(object, KeyHash(mixed(key.fingerprint())), has_recurred)
+  @state.paths.member(object, hash_snippet(key), has_recurred)
 }
 
 fn EventWriter.end_keys(edit self, object: PathId) {

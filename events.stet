@@ -52,43 +52,46 @@ internal fn Nesting.new(limits: Limits) -> Nesting { Nesting { limits } }
 
 internal fn Nesting.is_between_documents(self) -> Bool { @due is :document }
 
-// Moves past an event, if it's allowed here.
-internal inline fn Nesting.accept(edit self, event: Event) fails EncodeError {
+// Each of these moves past one kind of event, if it's allowed here.
+internal inline fn Nesting.pass_key(edit self) fails EncodeError {
   claim if fails { identical(self, old self) }
 
-  match event {
-    :key(text) => {
-      if @due is not :key { fail :misplaced_event }
-      check_size(text, @limits)
-      @due = :member_value
-    }
-    :end_object | :end_array => {
-      if @due != if event is :end_object { Due.key } else { :item } { fail :misplaced_event }
-      @due = @outer.pop() else never
-    }
-    :begin_object | :begin_array => {
-      after = @due.after_value()
-      if @outer.size == @limits.max_depth { fail :too_deep }
-      @outer.push(after)
-      @due = if event is :begin_object { :key } else { :item }
-    }
-    :string(text) | :number(text) => {
-      after = @due.after_value()
-      check_size(text, @limits)
-      @due = after
-    }
-    :bool(_) | :null => @due = @due.after_value()
-  }
+  if @due is not :key { fail :misplaced_event }
+  @due = :member_value
 }
 
-fn Due.after_value(self) -> Due fails EncodeError {
-  match self {
-    :key => fail :misplaced_event
-    :member_value => :key
-    :document | :item => self
-  }
+internal inline fn Nesting.pass_value(edit self) fails EncodeError {
+  claim if fails { identical(self, old self) }
+
+  @due = @due.after_value()
 }
 
-fn check_size(text: Str, limits: Limits) fails EncodeError {
-  if text.size > limits.max_text_size { fail :text_too_long }
+internal inline fn Nesting.open(edit self, is_object: Bool) fails EncodeError {
+  claim if fails { identical(self, old self) }
+
+  after = @due.after_value()
+  if @outer.size == @limits.max_depth { fail :too_deep }
+  @outer.push(after)
+  @due = if is_object { :key } else { :item }
+}
+
+internal inline fn Nesting.close(edit self, is_object: Bool) fails EncodeError {
+  claim if fails { identical(self, old self) }
+
+  if @due != if is_object { Due.key } else { :item } { fail :misplaced_event }
+  @due = @outer.pop() else never
+}
+
+// Moves past a key, a string or a number that may be longer than the limit.
+internal fn Nesting.pass_long(edit self, is_key: Bool, size: Size) fails EncodeError {
+  claim if fails { identical(self, old self) }
+
+  if is_key != (@due is :key) { fail :misplaced_event }
+  if size > @limits.max_text_size { fail :text_too_long }
+  if is_key { @pass_key() } else { @pass_value() }
+}
+
+inline fn Due.after_value(self) -> Due fails EncodeError {
+  if self is :key { fail :misplaced_event }
+  if self is :member_value { :key } else { self }
 }

@@ -1,7 +1,7 @@
 // Lets an encoder find an object's shape among those that its path has learned.
 
 import ./model/hashing { mixed }
-import ./model/paths { hash_key }
+import ./model/paths { hash_snippet }
 import ./model/shapes { overhead }
 import ./model/state { State }
 import ./string_finder { Fingerprint }
@@ -30,8 +30,8 @@ fn ShapeFinder.search(edit self, state: State<Fingerprint>, tape: Tape, object: 
   path = state.path
   var hash = mixed(path), size = overhead
   for key in tape.keys(object) {
-    hash = mixed(hash ^ u64(hash_key(key)))
-    size += overhead + key.size
+    hash = mixed(hash ^ u64(hash_snippet(tape.text(key))))
+    size += overhead + tape.text(key).size
   }
 
   if @indexes.get(hash) is some(index) {
@@ -41,7 +41,11 @@ fn ShapeFinder.search(edit self, state: State<Fingerprint>, tape: Tape, object: 
   if size > state.shapes.room { return none }
 
   // A map's shape is unlikely to come again, and would only fill the table.
-  new_keys = tape.keys(object).filter(key => not state.paths.has_member(path, hash_key(key))).size
+  var new_keys = 0
+  for key in tape.keys(object) {
+    new_keys += Int(not state.paths.has_member(path, hash_snippet(tape.text(key))))
+  }
+
   if not state.paths.welcomes(path, new_keys) { return none }
 
   index = state.shapes.count(path)
@@ -54,7 +58,7 @@ inline fn has_shape(tape: Tape, object: Size, state: State<Fingerprint>, index: 
   shape = state.shapes.get(state.path, index)
   var member = shape.start
   for key in tape.keys(object) {
-    if member == shape.end or state.shapes.key(member) != key { return false }
+    if member == shape.end or not state.shapes.has_key(member, tape.text(key)) { return false }
     member += 1
   }
 

@@ -1,7 +1,7 @@
 // The events that an encoder holds for its next frame. An object's shape is written before its
 // values, but isn't known until its last key has come.
 
-import ./events { Event }
+import ./model/snippet { Snippet, head_size }
 
 internal type Kind =
   | begin_object
@@ -15,74 +15,100 @@ internal type Kind =
   | is_false
   | null
 
-// `start..end` is where a key's, a string's or a number's text is. For the beginning of an object
-// or an array, `end` is the index of the token that closes it, or 0 if that hasn't come.
-internal data Token { kind: Kind, start: u32 = 0, end: u32 = 0 }
+// A tape is full once its tokens and their bytes add up to its capacity. With no more than this,
+// its positions fit in 16 bits.
+const max_weight = 1 << 16
 
-// `unclosed` has the index of each beginning whose end hasn't come.
+// A key, a string or a number has the fields of a Snippet. The beginning of an object or an array
+// has an `extent`, which counts the tokens up to the one that closes it, or is 0 if that hasn't
+// come. Its `start` is the beginning of the container that it's in.
+internal data Token { kind: Kind, head: u64 = 0, size: u16 = 0, start: u16 = 0, extent: u16 = 0 }
+
+// `texts` has those that don't fit in a token. `open_count` containers have begun on the tape and
+// not ended, and the last of them begins at `innermost`.
 internal type Tape {
+  capacity: Size,
+  room: Int,
   internal readonly tokens: List<Token> = [],
-  texts: Text = "",
-  unclosed: List<Size> = [],
+  texts: List<u8> = [],
+  open_count: Int = 0,
+  innermost: u16 = 0,
 }
 
-internal fn Tape.new() -> Tape { Tape {} }
+internal fn Tape.new(capacity: Size) -> Tape {
+  require capacity <= max_weight
 
-internal fn Tape.weight(self) -> Int { @tokens.size + @texts.size }
+  Tape { capacity, room: capacity }
+}
 
-internal inline fn Tape.text(self, token: Token) -> Str { @texts[token.start..token.end] }
+internal inline fn Tape.is_full(self) -> Bool { @room <= 0 }
 
-internal inline fn Tape.add(edit self, event: Event) {
-  match event {
-    :begin_object => @open(:begin_object)
-    :begin_array => @open(:begin_array)
-    :end_object => @close(:end_object)
-    :end_array => @close(:end_array)
-    :key(text) => @add_text(:key, text)
-    :string(text) => @add_text(:string, text)
-    :number(text) => @add_text(:number, text)
-    :bool(is_true) => @tokens.push(Token { kind: if is_true { :is_true } else { :is_false } })
-    :null => @tokens.push(Token { kind: :null })
+internal inline fn Tape.text(self, at: Size) -> Snippet {
+  Snippet {
+    head: @tokens[at].head,
+    size: @tokens[at].size,
+    start: @tokens[at].start,
+    texts: @texts,
   }
 }
 
-inline fn Tape.open(edit self, kind: Kind) {
-  @unclosed.push(@tokens.size)
+internal inline fn Tape.add(edit self, kind: Kind) {
+  @room -= 1
   @tokens.push(Token { kind })
+}
+
+internal inline fn Tape.add_text(edit self, kind: Kind, text: [u8]) {
+  @room -= 1 + text.size
+  if text.size <= head_size {
+    return @tokens.push(Token { kind, head: text.load_le64_padded(), size: u16(text.size) })
+  }
+
+  start = u16(@texts.size)
+  @tokens.push(Token { kind, head: text.load_le64(0), size: u16(text.size), start })
+  @texts.extend(text)
+}
+
+internal inline fn Tape.open(edit self, kind: Kind) {
+  start = replace(edit @innermost, u16(@tokens.size))
+  @open_count += 1
+  @room -= 1
+  @tokens.push(Token { kind, start })
 }
 
 // The container may have begun in an earlier frame.
-inline fn Tape.close(edit self, kind: Kind) {
-  if @unclosed.pop() is some(beginning) { @tokens[beginning].end = u32(@tokens.size) }
-  @tokens.push(Token { kind })
-}
+internal inline fn Tape.close(edit self, kind: Kind) {
+  if @open_count > 0 {
+    extent = u16(@tokens.size - @innermost)
+    edit beginning = @tokens[@innermost]
+    beginning.extent = extent
+    @innermost = beginning.start
+    @open_count -= 1
+  }
 
-inline fn Tape.add_text(edit self, kind: Kind, text: Str) {
-  start = u32(@texts.size)
-  @texts.add(text)
-  @tokens.push(Token { kind, start, end: u32(@texts.size) })
+  @add(kind)
 }
 
 internal fn Tape.clear(edit self) {
   @tokens.clear()
   @texts.clear()
-  @unclosed.clear()
+  @room = @capacity
+  @open_count = 0
 }
 
-internal fn Tape.is_closed(self, beginning: Size) -> Bool { @tokens[beginning].end > 0 }
+internal inline fn Tape.is_closed(self, beginning: Size) -> Bool { @tokens[beginning].extent > 0 }
 
-// The keys of the object that begins at `object`, which has to be closed.
+// The positions of the keys of the object that begins at `object`, which has to be closed.
 internal inline fn Tape.keys(self, object: Size) -> Keys {
-  Keys { tokens: @tokens[..@tokens[object].end], texts: @texts, at: object + 1 }
+  Keys { tokens: @tokens[..object + @tokens[object].extent], at: object + 1 }
 }
 
-internal type Keys { tokens: [Token], texts: Str, at: Int }
+internal type Keys { tokens: [Token], at: Int }
 
 pub Keys is Iterator {
-  inline fn next(edit self) -> Str? {
-    key = try @tokens.get(@at)
-    value = @tokens[@at + 1]
-    @at = if value.kind is :begin_object | :begin_array { Int(value.end) + 1 } else { @at + 2 }
-    @texts[key.start..key.end]
+  inline fn next(edit self) -> Size? {
+    key = @at
+    if key + 1 >= @tokens.size { return none }
+    @at = key + 2 + @tokens[key + 1].extent
+    key
   }
 }

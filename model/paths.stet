@@ -6,6 +6,7 @@ import ../coding/magnitudes { Magnitudes }
 import ../coding/odds { Odds }
 import ./hashing { hash_of, mixed }
 import ./numbers { Numbers }
+import ./snippet { Snippet }
 import ./speller { Spelling }
 import ./strings { StringTable, bytes_to_keep, max_string_bytes }
 
@@ -83,7 +84,9 @@ pub inline fn Paths.follow(edit self, path: PathId, link: Link) -> PathId {
 
 pub type KeyHash = distinct u64
 
-pub fn hash_key(key: Str) -> KeyHash { KeyHash(hash_of(key)) }
+pub inline fn hash_key(key: Str) -> KeyHash { KeyHash(hash_of(key)) }
+
+pub inline fn hash_snippet(key: Snippet) -> KeyHash { KeyHash(mixed(key.fingerprint())) }
 
 // Returns the path of the member with this key, in an object at `path`.
 pub fn Paths.member(edit self, path: PathId, key: KeyHash, has_recurred: Bool) -> PathId {

@@ -6,6 +6,7 @@ import ../coding/magnitudes { Magnitudes }
 import ../coding/odds { Odds }
 import ../errors { DecodeError }
 import ./paths { PathId }
+import ./snippet { Snippet }
 
 pub type MemberId = u32
 
@@ -29,10 +30,13 @@ type PathShapes {
 // About what a shape takes, and what each of its members does beside its key.
 pub const overhead = 64
 
+// This follows the last key, so that a whole word can be loaded from any.
+const padding = "        "
+
 // `room` is how many more bytes the table may use. Nothing is ever removed from it.
 pub type Shapes {
   pub readonly room: Int,
-  keys: Text = "",
+  keys: Text = padding,
   members: List<Member> = [],
   paths: List<PathShapes> = [],
 }
@@ -41,6 +45,11 @@ pub fn Shapes.new(capacity: Size) -> Shapes { Shapes { room: capacity } }
 
 pub inline fn Shapes.key(self, member: MemberId) -> Str {
   @keys[@members[member].key_start..@members[member].key_end]
+}
+
+pub inline fn Shapes.has_key(self, member: MemberId, key: Snippet) -> Bool {
+  start = @members[member].key_start
+  @members[member].key_end - start == key.size and key.is_at(@keys, start)
 }
 
 pub inline fn Shapes.path(self, member: MemberId) -> PathId { @members[member].path }
@@ -62,9 +71,11 @@ pub fn Shapes.add_shape(edit self, path: PathId) -> Bool {
 pub fn Shapes.add_member(edit self, path: PathId, key: Str, member_path: PathId) -> Bool {
   if @room < overhead + key.size { return false }
   @room -= overhead + key.size
+  @keys.truncate(@keys.size - padding.size)
   key_start = u32(@keys.size)
   @keys.add(key)
   @members.push(Member { key_start, key_end: u32(@keys.size), path: member_path })
+  @keys.add(padding)
   edit shapes = @paths[path].shapes
   shapes[shapes.size - 1].end += 1
   true

@@ -36,3 +36,22 @@ pub inline fn Snippet.is_long_prefix_of(self, bytes: [u8]) -> Bool {
   for at in 0..text.size - 8 by 8 { difference |= text.load_le64(at) ^ other.load_le64(at) }
   difference == 0
 }
+
+// Whether `bytes` has this text at `start`. It needs eight bytes there, however short the text is.
+pub inline fn Snippet.is_at(self, bytes: [u8], start: Size) -> Bool {
+  if not @is_short() { return @is_long_prefix_of(bytes[start..]) }
+  bytes.load_le64(start) & low_bytes[@size] == @head
+}
+
+// Masks that keep the first 0 to 8 bytes of a word.
+pub const low_bytes: [u64; 9] = [
+  0,
+  0xff,
+  0xffff,
+  0xff_ffff,
+  0xffff_ffff,
+  0xff_ffff_ffff,
+  0xffff_ffff_ffff,
+  0xff_ffff_ffff_ffff,
+  0xffff_ffff_ffff_ffff,
+]
