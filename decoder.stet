@@ -4,6 +4,7 @@ import ./errors { DecodeError }
 import ./events { Event, Limits }
 import ./model/ops { Op, read_op }
 import ./model/paths { PathId, Paths, hash_key }
+import ./model/shapes { Shape }
 import ./model/state { Capacities, State }
 
 // Turns one stream back into its events. It holds one frame of input, and never a whole document.
@@ -132,8 +133,19 @@ simd fn EventReader.read_spelled_key(edit self, edit reader: Reader, object: Pat
   @state.paths.member(object, hash_key(@key), has_recurred: op is :successor | :recalled)
 }
 
+inline fn EventReader.read_shape(edit self, edit reader: Reader, path: PathId) -> Shape
+    fails DecodeError {
+  prediction = @state.shapes.prediction(path, @state.parent)
+  surprise = @state.shapes.read_surprise(edit reader, prediction)
+  if surprise is none and @state.shapes.expected(prediction, path) is some(shape) { return shape }
+
+  index = @state.shapes.read_index(edit reader, prediction, path, surprise)
+  if index == @state.shapes.count(path) { @read_new_shape(edit reader, path) }
+  @state.shapes.adopt(prediction, path, index)
+}
+
 // Reads the keys of a new shape, and learns it.
-fn EventReader.read_shape(edit self, edit reader: Reader, path: PathId) fails DecodeError {
+fn EventReader.read_new_shape(edit self, edit reader: Reader, path: PathId) fails DecodeError {
   if not @state.shapes.add_shape(path) { fail :malformed }
   while @read_spelled_key(edit reader, path) is some(member) {
     if not @state.shapes.add_member(path, @key, member) { fail :malformed }
@@ -164,9 +176,7 @@ inline fn EventReader.read_value<E>(
     }
     :shaped_object => {
       @check_depth()
-      index = @state.shapes.read_index(edit reader, path, @state.parent)
-      if index == @state.shapes.count(path) { @read_shape(edit reader, path) }
-      @state.open_shaped_object(index)
+      @state.open_shaped_object(@read_shape(edit reader, path))
       @is_key_due = true
       visit(:begin_object)
     }

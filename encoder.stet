@@ -6,9 +6,10 @@ import ./events { Event, Limits, Nesting }
 import ./model/numerals { Numeral }
 import ./model/ops { Op, write_op }
 import ./model/paths { PathId, hash_snippet }
+import ./model/shapes { PredictionId }
 import ./model/snippet { Snippet }
 import ./model/state { Capacities, State }
-import ./shape_finder { ShapeFinder }
+import ./shape_finder { ShapeFinder, has_shape }
 import ./string_finder { Fingerprint, StringFinder }
 import ./tape { Kind, Tape }
 
@@ -140,39 +141,71 @@ fn EventWriter.write_piece(edit self, piece: [u8]) {
 
 simd fn EventWriter.write_events(edit self, tape: Tape) {
   @state.event_counts.write(edit @writer, tape.tokens.size)
-  for at, token in tape.tokens {
-    match token.kind {
-      :key => if @state.level.container is :shaped_object {
+  var at = 0
+  while at < tape.tokens.size {
+    // A key is taken together with its value, which halves the jumps that have to be guessed.
+    if tape.tokens[at].kind is :key {
+      if @state.level.container is :shaped_object {
         _ = @state.enter_shaped_member()
       } else {
-        @state.enter_spelled_member(@write_key(@state.level.path, tape.text(at)))
+        @state.enter_spelled_member(@write_key(@state.level.path, tape, at))
       }
-      :string => _ = @write_string(@state.path, tape.text(at))
-      :number => {
-        @write_number(@state.path, tape.text(at))
-        @state.pass_number()
-      }
-      :null => @write_op_at(@state.path, :null)
-      :is_true => @write_op_at(@state.path, :is_true)
-      :is_false => @write_op_at(@state.path, :is_false)
-      :begin_array => {
-        @write_op_at(@state.path, :array)
-        @state.open_array()
-      }
-      :end_array => {
-        @write_op_at(@state.path, :end)
-        @state.close()
-      }
-      :begin_object => @write_object(tape, at)
-      :end_object => {
-        if @state.level.container is :spelled_object { @end_keys(@state.level.path) }
-        @state.close()
-      }
+
+      at += 1
+      if at == tape.tokens.size { break }
+    }
+
+    @write_event(tape, at)
+    at += 1
+  }
+}
+
+inline fn EventWriter.write_event(edit self, tape: Tape, at: Size) {
+  kind = tape.tokens[at].kind
+  match kind {
+    :key => panic("a key can't follow a key")
+    :string => _ = @write_string(@state.path, tape.text(at))
+    :number => {
+      @write_number(@state.path, tape.text(at))
+      @state.pass_number()
+    }
+    :null | :is_false | :is_true => @write_op_at(@state.path, Op.all[Int(kind)])
+    :begin_array => {
+      @write_op_at(@state.path, :array)
+      @state.open_array()
+    }
+    :end_array => {
+      @write_op_at(@state.path, :end)
+      @state.close()
+    }
+    :begin_object => @write_object(tape, at)
+    :end_object => {
+      if @state.level.container is :spelled_object { @end_keys(@state.level.path) }
+      @state.close()
     }
   }
 }
 
 inline fn EventWriter.write_object(edit self, tape: Tape, at: Size) {
+  path = @state.path
+  prediction = @state.shapes.prediction(path, @state.parent)
+  if @state.shapes.expected(prediction, path) is some(shape)
+      and has_shape(tape, at, @state.shapes, shape) {
+    @write_op_at(path, :shaped_object)
+    @state.shapes.write_expected(edit @writer, prediction)
+    @state.open_shaped_object(shape)
+  } else {
+    @write_unexpected_object(tape, at, prediction)
+  }
+}
+
+simd fn EventWriter.write_unexpected_object(
+  edit self,
+  tape: Tape,
+  at: Size,
+  prediction: PredictionId,
+) {
+  hint.no_inline()
   path = @state.path
   index = @shapes.choose(@state, tape, at) else {
     @write_op_at(path, :spelled_object)
@@ -180,9 +213,9 @@ inline fn EventWriter.write_object(edit self, tape: Tape, at: Size) {
   }
 
   @write_op_at(path, :shaped_object)
-  @state.shapes.write_index(edit @writer, path, @state.parent, index)
+  @state.shapes.write_index(edit @writer, prediction, path, index)
   if index == @state.shapes.count(path) { @write_shape(tape, at) }
-  @state.open_shaped_object(index)
+  @state.open_shaped_object(@state.shapes.adopt(prediction, path, index))
 }
 
 // Writes the keys of a new shape, and learns it.
@@ -190,7 +223,7 @@ fn EventWriter.write_shape(edit self, tape: Tape, at: Size) {
   path = @state.path
   if not @state.shapes.add_shape(path) { panic("the finder checked the room") }
   for key in tape.keys(at) {
-    member = @write_key(path, tape.text(key))
+    member = @write_key(path, tape, key)
     tape.text(key).with_bytes(bytes => {
       text = bytes.utf8() else panic("a key is text")
       if not @state.shapes.add_member(path, text, member) { panic("the finder checked the room") }
@@ -205,12 +238,13 @@ inline fn EventWriter.write_op_at(edit self, path: PathId, op: Op) {
 }
 
 // Writes a key of the object at `object`, and returns the path of its value.
-simd fn EventWriter.write_key(edit self, object: PathId, key: Snippet) -> PathId {
+simd fn EventWriter.write_key(edit self, object: PathId, tape: Tape, at: Size) -> PathId {
+  key = tape.text(at)
   has_recurred = @write_string(@state.paths.follow(object, :keys), key)
   @state.paths.member(object, hash_snippet(key), has_recurred)
 }
 
-fn EventWriter.end_keys(edit self, object: PathId) {
+simd fn EventWriter.end_keys(edit self, object: PathId) {
   @write_op_at(@state.paths.follow(object, :keys), :end)
 }
 

@@ -1,14 +1,15 @@
 // Lets an encoder find an object's shape among those that its path has learned.
 
+import ./model/hash_index { HashIndex }
 import ./model/hashing { mixed }
 import ./model/paths { hash_snippet }
-import ./model/shapes { overhead }
+import ./model/shapes { Shape, Shapes, overhead }
 import ./model/state { State }
 import ./string_finder { Fingerprint }
 import ./tape { Tape }
 
 // `indexes` has each shape's index, by the hash of its path and its keys.
-internal type ShapeFinder { indexes: Map<u64, Size> = Map() }
+internal type ShapeFinder { indexes: HashIndex = HashIndex() }
 
 internal fn ShapeFinder.new() -> ShapeFinder { ShapeFinder {} }
 
@@ -22,45 +23,45 @@ internal inline fn ShapeFinder.choose(
 ) -> Size? {
   // An object that runs on into the next frame has keys that aren't known yet.
   if not tape.is_closed(object) { return none }
-  guess = state.shapes.guess(state.path, state.parent)
-  if has_shape(tape, object, state, guess) { guess } else { @search(state, tape, object) }
-}
-
-fn ShapeFinder.search(edit self, state: State<Fingerprint>, tape: Tape, object: Size) -> Size? {
   path = state.path
   var hash = mixed(path), size = overhead
-  for key in tape.keys(object) {
-    hash = mixed(hash ^ u64(hash_snippet(tape.text(key))))
-    size += overhead + tape.text(key).size
+  for at in tape.keys(object) {
+    key = tape.text(at)
+    hash = mixed(hash ^ u64(hash_snippet(key)))
+    size += overhead + key.size
   }
 
   if @indexes.get(hash) is some(index) {
-    return if has_shape(tape, object, state, index) { index } else { none }
+    if index >= state.shapes.count(path) { return none }
+    return if has_shape(tape, object, state.shapes, state.shapes.get(path, index)) {
+      index
+    } else {
+      none
+    }
   }
 
   if size > state.shapes.room { return none }
 
   // A map's shape is unlikely to come again, and would only fill the table.
   var new_keys = 0
-  for key in tape.keys(object) {
-    new_keys += Int(not state.paths.has_member(path, hash_snippet(tape.text(key))))
+  for at in tape.keys(object) {
+    new_keys += Int(not state.paths.has_member(path, hash_snippet(tape.text(at))))
   }
 
   if not state.paths.welcomes(path, new_keys) { return none }
 
   index = state.shapes.count(path)
-  @indexes[hash] = index
+  @indexes.put(hash, index)
   index
 }
 
-inline fn has_shape(tape: Tape, object: Size, state: State<Fingerprint>, index: Size) -> Bool {
-  if index >= state.shapes.count(state.path) { return false }
-  shape = state.shapes.get(state.path, index)
+// Whether the object that begins at `object` ends on the tape, and has just these keys.
+internal inline fn has_shape(tape: Tape, object: Size, shapes: Shapes, shape: Shape) -> Bool {
   var member = shape.start
-  for key in tape.keys(object) {
-    if member == shape.end or not state.shapes.has_key(member, tape.text(key)) { return false }
+  for at in tape.keys(object) {
+    if member == shape.end or not shapes.has_key(member, tape.text(at)) { return false }
     member += 1
   }
 
-  member == shape.end
+  member == shape.end and tape.is_closed(object)
 }

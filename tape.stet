@@ -3,7 +3,11 @@
 
 import ./model/snippet { Snippet, head_size }
 
+// The first three are in the order of their Ops.
 internal type Kind =
+  | null
+  | is_false
+  | is_true
   | begin_object
   | key
   | end_object
@@ -11,9 +15,6 @@ internal type Kind =
   | end_array
   | string
   | number
-  | is_true
-  | is_false
-  | null
 
 // A tape is full once its tokens and their bytes add up to its capacity. With no more than this,
 // its positions fit in 16 bits.
@@ -97,7 +98,7 @@ internal fn Tape.clear(edit self) {
 
 internal inline fn Tape.is_closed(self, beginning: Size) -> Bool { @tokens[beginning].extent > 0 }
 
-// The positions of the keys of the object that begins at `object`, which has to be closed.
+// The positions of the keys of the object that begins at `object`, or none if it isn't closed.
 internal inline fn Tape.keys(self, object: Size) -> Keys {
   Keys { tokens: @tokens[..object + @tokens[object].extent], at: object + 1 }
 }

@@ -4,6 +4,7 @@
 import hint
 import ../coding/magnitudes { Magnitudes }
 import ../coding/odds { Odds }
+import ./hash_index { HashIndex }
 import ./hashing { hash_of, mixed }
 import ./numbers { Numbers }
 import ./snippet { Snippet }
@@ -64,7 +65,7 @@ pub type Paths<Mark: Plain> {
   string_capacity: Size,
   string_bytes: Int = 0,
   pub models: List<PathModel<Mark>> = [PathModel {}],
-  members: Map<u64, PathId> = Map(),
+  members: HashIndex = HashIndex(),
 }
 
 pub fn Paths.new(capacity: Size, string_capacity: Size) -> Paths<Mark> {
@@ -74,12 +75,15 @@ pub fn Paths.new(capacity: Size, string_capacity: Size) -> Paths<Mark> {
 }
 
 pub inline fn Paths.follow(edit self, path: PathId, link: Link) -> PathId {
-  if @models[path].routes.links[Int(link)] == root {
-    next = @add(u64(path) * 4 + u64(Int(link)))
-    @models[path].routes.links[Int(link)] = next
-  }
+  known = @models[path].routes.links[Int(link)]
+  if known != root { known } else { @add_link(path, link) }
+}
 
-  @models[path].routes.links[Int(link)]
+fn Paths.add_link(edit self, path: PathId, link: Link) -> PathId {
+  hint.no_inline()
+  next = @add(u64(path) * 4 + u64(Int(link)))
+  @models[path].routes.links[Int(link)] = next
+  next
 }
 
 pub type KeyHash = distinct u64
@@ -89,23 +93,27 @@ pub inline fn hash_key(key: Str) -> KeyHash { KeyHash(hash_of(key)) }
 pub inline fn hash_snippet(key: Snippet) -> KeyHash { KeyHash(mixed(key.fingerprint())) }
 
 // Returns the path of the member with this key, in an object at `path`.
-pub fn Paths.member(edit self, path: PathId, key: KeyHash, has_recurred: Bool) -> PathId {
-  hash = member_hash(path, key)
-  if @members.get(hash) is some(known) { return known }
+pub inline fn Paths.member(edit self, path: PathId, key: KeyHash, has_recurred: Bool) -> PathId {
+  if @members.get(member_hash(path, key)) is some(known) { return u16(known) }
+  @add_member(path, key, has_recurred)
+}
+
+fn Paths.add_member(edit self, path: PathId, key: KeyHash, has_recurred: Bool) -> PathId {
+  hint.no_inline()
   if not has_recurred and not @welcomes(path, 1) { return @follow(path, :stray_keys) }
 
   // A member that has to share a path is remembered too, so that its shape can still be learned.
   added = @add(u64(key))
   if @members.size < members_per_path * @capacity {
-    @members[hash] = added
+    @members.put(member_hash(path, key), added)
     @models[path].routes.member_count += 1
   }
 
   added
 }
 
-pub fn Paths.has_member(self, path: PathId, key: KeyHash) -> Bool {
-  @members.has(member_hash(path, key))
+pub inline fn Paths.has_member(self, path: PathId, key: KeyHash) -> Bool {
+  @members.get(member_hash(path, key)) is not none
 }
 
 // Whether this many keys that have never been seen at `path` could join it without being strays.

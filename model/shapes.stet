@@ -1,33 +1,47 @@
 // The shapes that a stream has learned. A shape is an object's keys, in order and with any repeats.
 // Each path numbers its own shapes, and an object of a known shape costs just that number.
 
+import hint
 import ../coding/coder { Reader, Writer }
 import ../coding/magnitudes { Magnitudes }
-import ../coding/odds { Odds }
+import ../coding/odds { Odds, Symbol }
 import ../errors { DecodeError }
 import ./paths { PathId }
 import ./snippet { Snippet }
 
 pub type MemberId = u32
 
+// The parent of a value that isn't in a shaped object. No shape has this member.
+pub const no_parent: MemberId = 0
+
 // The members in `start..end`.
 pub data Shape { start: MemberId, end: MemberId }
 
-// Which shapes have been seen in one place.
-pub type Prediction { odds: Odds = Odds(), last: u32 = 0 }
+// Which shapes have been seen in one place. The last was the one at the index `last` of the path
+// `path`, and `start..end` repeats it, so that an object like the last needs only this cache line.
+type Prediction {
+  odds: Odds = Odds(),
+  last: Size = 0,
+  path: Int = -1,
+  start: Size = 0,
+  end: Size = 0,
+}
+
+// A place in `predictions`, plus one. It's 0 until it's needed.
+pub type PredictionId = u32
 
 // `children` predicts the shape of this member's value, or of the objects in it if it's an array.
 // So a shape is predicted from its parent's shape, and its key there.
-type Member { key_start: u32, key_end: u32, path: PathId, children: Prediction = Prediction {} }
+type Member { key_start: u32 = 0, key_size: u16 = 0, path: PathId = 0, children: PredictionId = 0 }
 
 // `orphans` predicts the shape of an object whose parent has none.
 type PathShapes {
   shapes: List<Shape> = [],
-  orphans: Prediction = Prediction {},
+  orphans: PredictionId = 0,
   far_indexes: Magnitudes = Magnitudes(),
 }
 
-// About what a shape takes, and what each of its members does beside its key.
+// What a shape counts for, and what each of its members does beside its key.
 pub const overhead = 64
 
 // This follows the last key, so that a whole word can be loaded from any.
@@ -37,19 +51,20 @@ const padding = "        "
 pub type Shapes {
   pub readonly room: Int,
   keys: Text = padding,
-  members: List<Member> = [],
+  members: List<Member> = [Member {}],
+  predictions: List<Prediction> = [],
   paths: List<PathShapes> = [],
 }
 
 pub fn Shapes.new(capacity: Size) -> Shapes { Shapes { room: capacity } }
 
 pub inline fn Shapes.key(self, member: MemberId) -> Str {
-  @keys[@members[member].key_start..@members[member].key_end]
+  start = Int(@members[member].key_start)
+  @keys[start..start + @members[member].key_size]
 }
 
 pub inline fn Shapes.has_key(self, member: MemberId, key: Snippet) -> Bool {
-  start = @members[member].key_start
-  @members[member].key_end - start == key.size and key.is_at(@keys, start)
+  @members[member].key_size == key.size and key.is_at(@keys, @members[member].key_start)
 }
 
 pub inline fn Shapes.path(self, member: MemberId) -> PathId { @members[member].path }
@@ -72,13 +87,38 @@ pub fn Shapes.add_member(edit self, path: PathId, key: Str, member_path: PathId)
   if @room < overhead + key.size { return false }
   @room -= overhead + key.size
   @keys.truncate(@keys.size - padding.size)
-  key_start = u32(@keys.size)
+  @members.push(Member { key_start: u32(@keys.size), key_size: u16(key.size), path: member_path })
   @keys.add(key)
-  @members.push(Member { key_start, key_end: u32(@keys.size), path: member_path })
   @keys.add(padding)
   edit shapes = @paths[path].shapes
   shapes[shapes.size - 1].end += 1
   true
+}
+
+// Returns what predicts the shape of an object with this path and parent.
+pub inline fn Shapes.prediction(edit self, path: PathId, parent: MemberId) -> PredictionId {
+  known = if parent != no_parent {
+    @members[parent].children
+  } else {
+    @paths.get(path)?.orphans else 0
+  }
+
+  if known > 0 { known } else { @add_prediction(path, parent) }
+}
+
+fn Shapes.add_prediction(edit self, path: PathId, parent: MemberId) -> PredictionId {
+  hint.no_inline()
+  @predictions.push(Prediction {})
+  id = u32(@predictions.size)
+  @reach(path)
+  if parent != no_parent { @members[parent].children = id } else { @paths[path].orphans = id }
+  id
+}
+
+// Returns the shape that came last, if it's one of this path's.
+pub inline fn Shapes.expected(self, prediction: PredictionId, path: PathId) -> Shape? {
+  known = @predictions[prediction - 1]
+  if known.path == path { Shape { start: u32(known.start), end: u32(known.end) } } else { none }
 }
 
 // The first symbols are a shape's index, and these are the rest.
@@ -86,54 +126,61 @@ const same_as_last = 13
 const far_index = 14
 const new_shape = 15
 
-// The index of the shape that came last under this parent. It may not be one of this path's.
-pub inline fn Shapes.guess(self, path: PathId, parent: MemberId?) -> Size {
-  if parent is some(member) {
-    @members[member].children.last
-  } else {
-    @paths.get(path)?.orphans.last else 0
-  }
+pub inline fn Shapes.write_expected(edit self, edit writer: Writer, prediction: PredictionId) {
+  edit known = @predictions[prediction - 1]
+  writer.symbol(edit known.odds, min(known.last, same_as_last))
 }
 
 // An index of `count(path)` means that a new shape follows.
 pub inline fn Shapes.write_index(
   edit self,
   edit writer: Writer,
+  prediction: PredictionId,
   path: PathId,
-  parent: MemberId?,
   index: Size,
 ) {
   @reach(path)
-  edit known = @paths[path]
-  edit prediction = if parent is some(member) { @members[member].children } else { known.orphans }
-  if index == known.shapes.size {
-    writer.symbol(edit prediction.odds, new_shape)
+  edit known = @predictions[prediction - 1]
+  symbol: Symbol = if index == @paths[path].shapes.size {
+    new_shape
   } else if index < same_as_last {
-    writer.symbol(edit prediction.odds, index)
-  } else if index == prediction.last {
-    writer.symbol(edit prediction.odds, same_as_last)
+    index
+  } else if index == known.last {
+    same_as_last
   } else {
-    writer.symbol(edit prediction.odds, far_index)
-    known.far_indexes.write(edit writer, index)
+    far_index
   }
 
-  prediction.last = u32(index)
+  writer.symbol(edit known.odds, symbol)
+  if symbol == far_index { @paths[path].far_indexes.write(edit writer, index) }
 }
 
+// Reads the first symbol of an index, and returns it unless it stands for the last index again.
+pub inline fn Shapes.read_surprise(
+  edit self,
+  edit reader: Reader,
+  prediction: PredictionId,
+) -> Symbol? {
+  edit known = @predictions[prediction - 1]
+  symbol = reader.symbol(edit known.odds)
+  if symbol == min(known.last, same_as_last) { none } else { symbol }
+}
+
+// Reads the rest of an index, after `read_surprise`.
 pub inline fn Shapes.read_index(
   edit self,
   edit reader: Reader,
+  prediction: PredictionId,
   path: PathId,
-  parent: MemberId?,
+  surprise: Symbol?,
 ) -> Size fails DecodeError {
   @reach(path)
   edit known = @paths[path]
-  edit prediction = if parent is some(member) { @members[member].children } else { known.orphans }
-  symbol = reader.symbol(edit prediction.odds)
+  symbol = surprise else same_as_last
   index = if symbol < same_as_last {
     symbol
   } else if symbol == same_as_last {
-    Int(prediction.last)
+    @predictions[prediction - 1].last
   } else if symbol == far_index {
     known.far_indexes.read(edit reader)
   } else {
@@ -141,8 +188,23 @@ pub inline fn Shapes.read_index(
   }
 
   if index > known.shapes.size { fail :malformed }
-  prediction.last = u32(index)
   index
+}
+
+// Returns the shape whose index was written or read, which is then the one that's expected.
+pub inline fn Shapes.adopt(
+  edit self,
+  prediction: PredictionId,
+  path: PathId,
+  index: Size,
+) -> Shape {
+  shape = @get(path, index)
+  edit known = @predictions[prediction - 1]
+  known.last = index
+  known.path = path
+  known.start = shape.start
+  known.end = shape.end
+  shape
 }
 
 inline fn Shapes.reach(edit self, path: PathId) {

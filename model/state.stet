@@ -3,7 +3,7 @@
 
 import ../coding/magnitudes { Magnitudes }
 import ./paths { PathId, Paths, root }
-import ./shapes { MemberId, Shapes }
+import ./shapes { MemberId, Shape, Shapes, no_parent }
 import ./speller { Speller, Spelling, max_piece_size, max_window }
 import ./strings { max_string_bytes }
 
@@ -24,7 +24,7 @@ pub type Container = top | array | shaped_object | spelled_object
 pub data Level {
   container: Container,
   path: PathId,
-  parent: MemberId? = none,
+  parent: MemberId = no_parent,
   position: u32 = 0,
   end: u32 = 0,
 }
@@ -41,7 +41,7 @@ pub type State<Mark: Plain> {
   pub event_counts: Magnitudes = Magnitudes(),
   pub pieces: Spelling = Spelling(),
   pub readonly path: PathId = root,
-  pub readonly parent: MemberId? = none,
+  pub readonly parent: MemberId = no_parent,
   pub readonly level: Level = Level { container: :top, path: root },
   outer: List<Level> = [],
 }
@@ -63,8 +63,7 @@ pub inline fn State.open_array(edit self) {
   @open(Level { container: :array, path: @path, parent: @parent })
 }
 
-pub inline fn State.open_shaped_object(edit self, index: Size) {
-  shape = @shapes.get(@path, index)
+pub inline fn State.open_shaped_object(edit self, shape: Shape) {
   @open(Level { container: :shaped_object, path: @path, position: shape.start, end: shape.end })
 }
 
@@ -79,19 +78,22 @@ inline fn State.open(edit self, level: Level) {
 
 pub inline fn State.close(edit self) {
   @level = @outer.pop() else panic("only an open container is closed")
-  (@path, @parent) = (@level.path, @level.parent)
+  @path = @level.path
+  @parent = @level.parent
 }
 
 // Moves to the open shape's next member, and returns it.
 pub inline fn State.enter_shaped_member(edit self) -> MemberId {
   member = @level.position
   @level.position += 1
-  (@path, @parent) = (@shapes.path(member), member)
+  @path = @shapes.path(member)
+  @parent = member
   member
 }
 
 pub inline fn State.enter_spelled_member(edit self, path: PathId) {
-  (@path, @parent) = (path, none)
+  @path = path
+  @parent = no_parent
 }
 
 pub inline fn State.pass_number(edit self) {
