@@ -1,3 +1,4 @@
+import ./coding/byte_code { ReadingCode }
 import ./coding/coder { Reader }
 import ./coding/frames { FrameKind, FrameReader }
 import ./errors { DecodeError }
@@ -5,6 +6,7 @@ import ./events { Event, Limits }
 import ./model/ops { Op, read_op }
 import ./model/paths { PathId, Paths, hash_key }
 import ./model/shapes { Shape }
+import ./model/speller
 import ./model/state { Capacities, State }
 
 // Turns one stream back into its events. It holds one frame of input, and never a whole document.
@@ -19,7 +21,7 @@ data Unmarked {}
 type EventReader {
   limits: Limits,
   capacities: Capacities,
-  state: State<Unmarked>,
+  state: State<Unmarked, ReadingCode>,
   strings: Text = "",
   is_key_due: Bool = false,
   key: Text = "",
@@ -30,7 +32,7 @@ type EventReader {
 pub fn Decoder.new(limits: Limits = Limits {}) -> Decoder { Decoder.sized(limits, Capacities {}) }
 
 internal fn Decoder.sized(limits: Limits, capacities: Capacities) -> Decoder {
-  events = EventReader { limits, capacities, state: State(capacities) }
+  events = EventReader { limits, capacities, state: State(capacities, ReadingCode()) }
   Decoder { frames: FrameReader(), events }
 }
 
@@ -72,7 +74,7 @@ fn EventReader.read_frame<E>(
 
 fn EventReader.read_piece(edit self, payload: [u8]) fails DecodeError {
   var reader = Reader(payload)
-  size = @state.speller.read(edit reader, edit @state.pieces)
+  size = speller.read_text(edit @state.speller, edit reader, edit @state.pieces)
   reader.finish()
   @check_size(@pieces.size + size)
   @pieces.extend(@state.speller.last_text(size))
@@ -252,7 +254,8 @@ inline fn EventReader.close(edit self) {
 
 simd fn EventReader.read_spelled(edit self, edit reader: Reader, path: PathId) -> Size
     fails DecodeError {
-  size = @state.speller.read(edit reader, edit @state.paths.models[path].spelling())
+  size =
+    speller.read_text(edit @state.speller, edit reader, edit @state.paths.models[path].spelling())
   @check_size(size)
   size
 }

@@ -1,4 +1,5 @@
 import hint
+import ./coding/byte_code { WritingCode }
 import ./coding/coder { Writer }
 import ./coding/frames { FrameKind, FrameWriter }
 import ./errors { EncodeError }
@@ -8,6 +9,7 @@ import ./model/ops { Op, write_op }
 import ./model/paths { PathId, hash_snippet }
 import ./model/shapes { PredictionId }
 import ./model/snippet { Snippet }
+import ./model/speller
 import ./model/state { Capacities, State }
 import ./shape_finder { ShapeFinder, has_shape }
 import ./string_finder { Fingerprint, StringFinder }
@@ -27,7 +29,7 @@ pub type Encoder {
 
 // Codes the events of each frame.
 type EventWriter {
-  state: State<Fingerprint>,
+  state: State<Fingerprint, WritingCode>,
   shapes: ShapeFinder = ShapeFinder(),
   strings: StringFinder = StringFinder(),
   writer: Writer = Writer(),
@@ -41,7 +43,7 @@ internal fn Encoder.sized(limits: Limits, capacities: Capacities) -> Encoder {
     max_short_size: min(limits.max_text_size, capacities.piece_size),
     nesting: Nesting(limits),
     tape: Tape(capacities.frame_weight),
-    events: EventWriter { state: State(capacities) },
+    events: EventWriter { state: State(capacities, WritingCode()) },
   }
 }
 
@@ -136,7 +138,7 @@ fn Encoder.end_frame(edit self, kind: FrameKind, edit out: List<u8>) {
 }
 
 fn EventWriter.write_piece(edit self, piece: [u8]) {
-  @state.speller.write(edit @writer, edit @state.pieces, piece)
+  speller.write_text(edit @state.speller, edit @writer, edit @state.pieces, piece)
 }
 
 simd fn EventWriter.write_events(edit self, tape: Tape) {
@@ -257,7 +259,9 @@ inline fn EventWriter.write_string(edit self, path: PathId, text: Snippet) -> Bo
   }
 
   write_op(edit @writer, edit model.ops, :string)
-  text.with_bytes(bytes => @state.speller.write(edit @writer, edit model.spelling(), bytes))
+  text.with_bytes(
+    bytes => speller.write_text(edit @state.speller, edit @writer, edit model.spelling(), bytes)
+  )
   if model.strings.wants(text.size) {
     @strings.remember(edit @state.paths, path, text, fingerprint, is_number: false)
   }
@@ -278,7 +282,7 @@ inline fn EventWriter.write_number(edit self, path: PathId, text: Snippet) {
       model.numbers.write(edit @writer, edit model.ops, numeral)
     } else {
       write_op(edit @writer, edit model.ops, :spelled_number)
-      @state.speller.write(edit @writer, edit model.spelling(), bytes)
+      speller.write_text(edit @state.speller, edit @writer, edit model.spelling(), bytes)
     }
   })
 

@@ -1,5 +1,6 @@
 // Lets an encoder find an object's shape among those that its path has learned.
 
+import ./coding/byte_code { WritingCode }
 import ./model/hash_index { HashIndex }
 import ./model/hashing { mixed }
 import ./model/paths { hash_snippet }
@@ -17,7 +18,7 @@ internal fn ShapeFinder.new() -> ShapeFinder { ShapeFinder {} }
 // if its shape should be learned now. Returns none if its keys have to be spelled out.
 internal inline fn ShapeFinder.choose(
   edit self,
-  state: State<Fingerprint>,
+  state: State<Fingerprint, WritingCode>,
   tape: Tape,
   object: Size,
 ) -> Size? {

@@ -1,16 +1,23 @@
 import random
+import /test/plain/coding/byte_code as plain
+import /test/plain/coding/coder as plain_coder
 
-// Returns the payload's size, having checked that it gives the texts back.
+// Returns the payload's size, having checked that it gives the texts back, and that the plain
+// code writes the same.
 fn round_trip(texts: [List<u8>]) -> Size {
-  var writer = Writer(), code = ByteCode(), payload = List<u8>()
+  var writer = Writer(), code = WritingCode(), payload = List<u8>()
   for text in texts { code.write(edit writer, text) }
   writer.finish(edit payload)
 
-  var reader = Reader(payload)
-  code = ByteCode()
+  var plain_writer = plain_coder.Writer(), plain_code = plain.ByteCode(), plain_payload = List<u8>()
+  for text in texts { plain_code.write(edit plain_writer, text) }
+  plain_writer.finish(edit plain_payload)
+  expect payload == plain_payload
+
+  var reader = Reader(payload), reading = ReadingCode()
   for text in texts {
     var bytes = List.filled(text.size, u8(0))
-    code.read(edit reader, edit bytes)
+    reading.read(edit reader, edit bytes)
     expect bytes == text
   }
 
@@ -42,26 +49,11 @@ test "hex digits come to cost little more than four bits" {
   expect round_trip(texts) < 500 * 17
 }
 
-// The cost of a Huffman code, by joining the two lightest weights until one is left.
-fn plain_cost(leaves: [Int]) -> Int {
-  var weights = copy leaves, cost = 0
-  while weights.size > 1 {
-    weights.sort()
-    joined = weights.remove(0) + weights.remove(0)
-    cost += joined
-    weights.push(joined)
-  }
-
-  cost
+test "the counts of a long run don't overflow" {
+  _ = round_trip([List.filled(200_000, u8('a')), copy "abc".bytes])
 }
 
-test "the lengths fall, fill the table, and are the best when they fit" (more: List<u16>) {
-  counts = ([0, 1] + more.first_items(255).map(n => Int(n))).sorted()
-  lengths = limited_lengths(counts)
-  expect lengths.reversed().is_sorted()
-  expect lengths.sum(length => 1 << (max_length - length)) == 1 << max_length
-
-  var cost = 0
-  for i, length in huffman_lengths(counts) { cost += length * counts[i] }
-  expect cost == plain_cost(counts)
+test "a code of every length for every byte" {
+  var rng = random.new(each(0..4))
+  _ = round_trip([List.filled_by(9000, _ => u8(rng.below(1 + rng.below(256))))])
 }

@@ -1,7 +1,8 @@
 // Spells out text that no table holds. A text is its size, and then runs of literal bytes that
 // alternate with copies from the text that any path has spelled lately (LZ77).
 
-import ../coding/byte_code { ByteCode }
+import hint
+import ../coding/byte_code { ByteCode, ReadingCode, WritingCode }
 import ../coding/coder { Reader, Writer }
 import ../coding/magnitudes { Magnitudes }
 import ../coding/odds { Odds, Symbol }
@@ -10,16 +11,16 @@ import ../errors { DecodeError }
 pub const max_piece_size = 1 << 15
 pub const max_window = 1 << 20
 
-// What one path has learned about its text.
+// What one path has learned about its text. It fills three cache lines.
 pub type Spelling {
   sizes: Magnitudes = Magnitudes(),
+  last_start: Int = 0,    // Where its last text began, counting from the start of the stream.
+  shared_bytes: u32 = 0,  // How much text it has spelled with the shared code.
+  code: u32 = 0,          // Which of the Speller's codes its literals use. The first is shared.
   first_runs: Odds = Odds(),
   later_runs: Odds = Odds(),
   sources: Odds = Odds(),
   copy_sizes: Odds = Odds(),
-  last_start: Int = 0,    // Where its last text began, counting from the start of the stream.
-  code: u8 = 0,           // Which of the Speller's codes its literals use. The first is shared.
-  shared_bytes: Int = 0,  // How much text it has spelled with the shared code.
 }
 
 pub fn Spelling.new() -> Spelling { Spelling {} }
@@ -33,35 +34,31 @@ const slack = 32
 
 // `history[..end]` is the recent text, and `forgotten` bytes came before it. It begins with a zero,
 // so that there's always something to copy from. Only an encoder fills in `seen`.
-pub type Speller {
+pub type Speller<Code: ByteCode + Owned> {
   window: Size,
   history: List<u8> = [0],
   end: Size = 1,
   forgotten: Int = 0,
-  codes: List<ByteCode> = [ByteCode()],
+  codes: List<Box<Code>>,
   seen: List<u32> = [],
 }
 
 // Copies reach back as far as `window` bytes.
-pub fn Speller.new(window: Size) -> Speller {
+pub fn Speller.new(window: Size, take code: Code) -> Speller<Code> {
   require 1 <= window <= max_window
 
-  Speller { window }
+  Speller { window, codes: [Box.of(code)] }
 }
 
 // Makes room for a text at the end of the history. Returns how far back the path's last text began,
 // which is the first guess at a copy's distance, since a path's texts often line up.
 inline fn Speller.begin(edit self, edit spelling: Spelling, size: Size) -> Size {
   if @end > 2 * @window { @forget_oldest() }
-  if @end + size + slack > @history.size { @history.grow_to(@end + size + slack + 4096, 0) }
+  if @end + size + slack > @history.size { @grow(size) }
 
   if spelling.code == 0 and @codes.size < max_codes {
-    if spelling.shared_bytes >= bytes_to_earn_code {
-      spelling.code = u8(@codes.size)
-      @codes.push(@codes[0].fork())
-    }
-
-    spelling.shared_bytes += size
+    if spelling.shared_bytes >= bytes_to_earn_code { spelling.code = @add_code() }
+    spelling.shared_bytes += u32(size)
   }
 
   distance = min(@forgotten + @end - spelling.last_start, @end)
@@ -70,7 +67,19 @@ inline fn Speller.begin(edit self, edit spelling: Spelling, size: Size) -> Size 
   distance
 }
 
+fn Speller.grow(edit self, size: Size) {
+  hint.no_inline()
+  @history.grow_to(@end + size + slack + 1024, 0)
+}
+
+fn Speller.add_code(edit self) -> u32 {
+  hint.no_inline()
+  @codes.push(Box.of(@codes[0].value.fork()))
+  u32(@codes.size - 1)
+}
+
 fn Speller.forget_oldest(edit self) {
+  hint.no_inline()
   @history.copy_items(@end - @window, 0, @window)
   @forgotten += @end - @window
   @end = @window
@@ -82,55 +91,64 @@ const min_near_copy = 6
 const min_far_copy = 8
 const near = 4096
 
-pub simd fn Speller.write(edit self, edit writer: Writer, edit spelling: Spelling, text: [u8]) {
+pub simd fn write_text(
+  edit speller: Speller<WritingCode>,
+  edit writer: Writer,
+  edit spelling: Spelling,
+  text: [u8],
+) {
   require text.size <= max_piece_size
 
   spelling.sizes.write(edit writer, text.size)
   if text.size == 0 { return }
-  if @seen.is_empty() { @seen.grow_to(1 << seen_bits, 0) }
-  var distance = @begin(edit spelling, text.size)
-  start = @end - text.size
-  @history[start..@end].copy_from(text)
+  if speller.seen.is_empty() { speller.seen.grow_to(1 << seen_bits, 0) }
+  var distance = speller.begin(edit spelling, text.size)
+  start = speller.end - text.size
+  speller.history[start..speller.end].copy_from(text)
 
   var at = start
-  while at < @end {
-    found = @find_copy(at, distance)
+  while at < speller.end {
+    found = speller.find_copy(at, distance)
     edit runs = if at == start { spelling.first_runs } else { spelling.later_runs }
-    write_length(edit writer, edit runs, found.start - at, @end - at)
-    @codes[spelling.code].write(edit writer, @history[at..found.start])
+    write_length(edit writer, edit runs, found.start - at, speller.end - at)
+    speller.codes[spelling.code].value.write(edit writer, speller.history[at..found.start])
     if found.size == 0 { return }
 
     write_distance(edit writer, edit spelling.sources, found.distance, distance)
-    most = @end - found.start - min_copy
+    most = speller.end - found.start - min_copy
     write_length(edit writer, edit spelling.copy_sizes, found.size - min_copy, most)
     (at, distance) = (found.start + found.size, found.distance)
   }
 }
 
 // Reads a text, and returns its size for `last_text`.
-pub inline fn Speller.read(edit self, edit reader: Reader, edit spelling: Spelling) -> Size
-    fails DecodeError {
+pub inline fn read_text(
+  edit speller: Speller<ReadingCode>,
+  edit reader: Reader,
+  edit spelling: Spelling,
+) -> Size fails DecodeError {
   size = spelling.sizes.read(edit reader)
   if size == 0 { return 0 }
   if size > max_piece_size { fail :malformed }
-  var distance = @begin(edit spelling, size)
-  start = @end - size
+  var distance = speller.begin(edit spelling, size)
+  start = speller.end - size
 
   var at = start
-  while at < @end {
+  while at < speller.end {
     edit runs = if at == start { spelling.first_runs } else { spelling.later_runs }
-    run = read_length(edit reader, edit runs, @end - at)
-    @codes[spelling.code].read(edit reader, edit @history[at..at + run])
+    run = read_length(edit reader, edit runs, speller.end - at)
+    speller.codes[spelling.code].value.read(edit reader, edit speller.history[at..at + run])
     at += run
-    if at == @end { break }
+    if at == speller.end { break }
 
     distance = read_distance(edit reader, edit spelling.sources, distance)
-    if distance > at or @end - at < min_copy { fail :malformed }
-    length = read_length(edit reader, edit spelling.copy_sizes, @end - at - min_copy) + min_copy
+    if distance > at or speller.end - at < min_copy { fail :malformed }
+    length =
+      read_length(edit reader, edit spelling.copy_sizes, speller.end - at - min_copy) + min_copy
     if distance >= 16 {
-      for to in at..at + length by 16 { @history.copy16(to - distance, to) }
+      for to in at..at + length by 16 { speller.history.copy16(to - distance, to) }
     } else {
-      for to in at..at + length { @history[to] = @history[to - distance] }
+      for to in at..at + length { speller.history[to] = speller.history[to - distance] }
     }
 
     at += length
@@ -146,23 +164,26 @@ pub fn Speller.last_text(self, size: Size) -> [u8] { @history[@end - size..@end]
 const seen_bits = 16
 const position_mask: u32 = (1 << 22) - 1
 
+// Its low bits are zeros, so that a product with it ignores a word's last two bytes.
+const six_byte_key: u64 = 0x79b9_7f4a_7c15_0000
+
 data Repeat { start: Size, size: Size, distance: Size }
 
 // Returns the first copy worth making from `from` on, or else an empty one at the text's end.
 inline fn Speller.find_copy(edit self, from: Size, guess: Size) -> Repeat {
   history = @history[..]
-  for at in from..=@end - min_copy {
-    word = history.load_le64(at)
+  var at = from
+  while at <= @end - min_copy {
+    var distance = 0
+    (at, distance) = find_lead(history[..@end + 4], edit @seen, at, guess, u32.wrap(@forgotten))
+    if at > @end - min_copy { break }
+
     var best = Repeat { start: at, size: 0, distance: guess }
-    if u32.wrap(word) == history.load_le32(at - guess) {
+    if history.load_le32(at) == history.load_le32(at - guess) {
       best.size = shared_size(history, at, guess, @end)
     }
 
-    hash = (word <<% 16) *% 0x9e37_79b9_7f4a_7c15
-    mark = (u32.wrap(hash >> 16) & ~position_mask) | (u32.wrap(@forgotten + at) & position_mask)
-    earlier = replace(edit @seen[Int(hash >> (64 - seen_bits))], mark)
-    distance = Int((mark -% earlier) & position_mask)
-    if (mark ^ earlier) <= position_mask and 0 < distance <= min(at, @window) {
+    if 0 < distance <= min(at, @window) {
       size = shared_size(history, at, distance, @end)
       least = if distance < near { min_near_copy } else { min_far_copy }
       if size >= best.size + least - Int(best.size > 0) * 3 {
@@ -170,6 +191,7 @@ inline fn Speller.find_copy(edit self, from: Size, guess: Size) -> Repeat {
       }
     }
 
+    at += 1
     if best.size == 0 { continue }
     while best.start > max(from, best.distance)
         and history[best.start - 1] == history[best.start - 1 - best.distance] {
@@ -180,6 +202,30 @@ inline fn Speller.find_copy(edit self, from: Size, guess: Size) -> Repeat {
   }
 
   Repeat { start: @end, size: 0, distance: guess }
+}
+
+// Notes each place from `from` on in `seen`, up to the first where a copy might start. Returns that
+// place, and the distance that `seen` suggests for it or 0. It's past the last word if there's
+// none.
+inline fn find_lead(
+  history: [u8],
+  edit seen: [u32],
+  from: Size,
+  guess: Size,
+  forgotten: u32,
+) -> (Size, Size) {
+  require seen.size == 1 << seen_bits, guess <= from
+
+  for at in from..=history.size - 8 {
+    word = history.load_le64(at)
+    hash = word *% six_byte_key
+    mark = (u32.wrap(hash >> 16) & ~position_mask) | ((forgotten +% u32.wrap(at)) & position_mask)
+    earlier = replace(edit seen[Int(hash >> (64 - seen_bits))], mark)
+    if (mark ^ earlier) <= position_mask { return (at, (mark -% earlier) & position_mask) }
+    if u32.wrap(word) == history.load_le32(at - guess) { return (at, 0) }
+  }
+
+  (history.size, 0)
 }
 
 // How many of the bytes in `at..end` are the same as those `distance` before them.

@@ -4,17 +4,18 @@ import random
 // `path_count` paths.
 fn round_trip(texts: [List<u8>], window: Size = max_window, path_count: Int = 1) -> Size {
   var writer = Writer(), payload = List<u8>()
-  var speller = Speller(window), spellings = List.filled(path_count, Spelling())
+  var sender = Speller(window, WritingCode()), spellings = List.filled(path_count, Spelling())
   for i, text in texts {
-    speller.write(edit writer, edit spellings[i % path_count], text)
+    write_text(edit sender, edit writer, edit spellings[i % path_count], text)
   }
 
   writer.finish(edit payload)
 
   var reader = Reader(payload)
-  (speller, spellings) = (Speller(window), List.filled(path_count, Spelling()))
+  var speller = Speller(window, ReadingCode())
+  spellings = List.filled(path_count, Spelling())
   for i, text in texts {
-    size = speller.read(edit reader, edit spellings[i % path_count])
+    size = read_text(edit speller, edit reader, edit spellings[i % path_count])
     expect speller.last_text(size) == text
     expect speller.end <= 2 * window + text.size or text.is_empty()
   }
@@ -62,7 +63,7 @@ test "a copy from before the start is refused" {
   write_distance(edit writer, edit spelling.sources, 2, 1)
   writer.finish(edit payload)
 
-  var reader = Reader(payload), speller = Speller(64)
+  var reader = Reader(payload), speller = Speller(64, ReadingCode())
   spelling = Spelling()
-  expect speller.read(edit reader, edit spelling) fails :malformed
+  expect read_text(edit speller, edit reader, edit spelling) fails :malformed
 }

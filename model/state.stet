@@ -1,6 +1,7 @@
 // All that the two ends of a stream have to agree on: what has been learned, and where in a
 // document they are. Both change it by the same calls, in the same order.
 
+import ../coding/byte_code { ByteCode }
 import ../coding/magnitudes { Magnitudes }
 import ./paths { PathId, Paths, root }
 import ./shapes { MemberId, Shape, Shapes, no_parent }
@@ -34,10 +35,10 @@ const max_tuple_size = 4
 
 // `path` is that of the next value, and `parent` is the member that it's in, if that's part of a
 // shape. In an object, they aren't set until the value's key has come.
-pub type State<Mark: Plain> {
+pub type State<Mark: Plain, Code: ByteCode + Owned> {
   pub paths: Paths<Mark>,
   pub shapes: Shapes,
-  pub speller: Speller,
+  pub speller: Speller<Code>,
   pub event_counts: Magnitudes = Magnitudes(),
   pub pieces: Spelling = Spelling(),
   pub readonly path: PathId = root,
@@ -46,11 +47,11 @@ pub type State<Mark: Plain> {
   outer: List<Level> = [],
 }
 
-pub fn State.new(capacities: Capacities) -> State<Mark> {
+pub fn State.new(capacities: Capacities, take code: Code) -> State<Mark, Code> {
   State {
     paths: Paths(capacities.paths, capacities.string_bytes),
     shapes: Shapes(capacities.shape_bytes),
-    speller: Speller(capacities.window),
+    speller: Speller(capacities.window, code),
   }
 }
 
