@@ -3,6 +3,7 @@ import ./coding/coder { Reader }
 import ./coding/frames { FrameKind, FrameReader }
 import ./errors { DecodeError }
 import ./events { Event, Limits }
+import ./model/numerals { Slate, blank_slate }
 import ./model/ops { Op, read_op }
 import ./model/paths { PathId, Paths, hash_key }
 import ./model/shapes { Shape }
@@ -16,7 +17,7 @@ pub type Decoder { frames: FrameReader, events: EventReader, is_stopped: Bool = 
 data Unmarked {}
 
 // `strings` has the texts of all the string tables. `is_key_due` says whether a key or the end of
-// an object comes next. `key` and `numeral` are the last of each that was spelled, and `pieces` is
+// an object comes next. `key` and `slate` are the last of each that was spelled, and `pieces` is
 // a long text whose event hasn't come yet.
 type EventReader {
   limits: Limits,
@@ -25,7 +26,7 @@ type EventReader {
   strings: Text = "",
   is_key_due: Bool = false,
   key: Text = "",
-  numeral: Text = "",
+  slate: Slate = blank_slate,
   pieces: List<u8> = [],
 }
 
@@ -225,10 +226,11 @@ inline fn EventReader.read_text<T: Owned, E>(
       use(text, op is :spelled_number)
     }
     else => {
-      model.numbers.read(edit reader, edit model.ops, op).spell(edit @numeral)
-      @check_size(@numeral.size)
-      remember(edit @state.paths, edit @strings, path, @numeral, is_number: true)
-      use(@numeral, true)
+      start = model.numbers.read(edit reader, edit model.ops, op).spell(edit @slate)
+      numeral = @slate[start..].as_str()
+      @check_size(numeral.size)
+      remember(edit @state.paths, edit @strings, path, numeral, is_number: true)
+      use(numeral, true)
     }
   }
 }

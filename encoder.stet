@@ -277,14 +277,14 @@ inline fn EventWriter.write_number(edit self, path: PathId, text: Snippet) {
     return
   }
 
-  text.with_bytes(bytes => {
-    if Numeral.parse(bytes) is some(numeral) {
-      model.numbers.write(edit @writer, edit model.ops, numeral)
-    } else {
-      write_op(edit @writer, edit model.ops, :spelled_number)
+  if Numeral.parse(text) is some(numeral) {
+    model.numbers.write(edit @writer, edit model.ops, numeral)
+  } else {
+    write_op(edit @writer, edit model.ops, :spelled_number)
+    text.with_bytes(bytes => {
       speller.write_text(edit @state.speller, edit @writer, edit model.spelling(), bytes)
-    }
-  })
+    })
+  }
 
   if model.strings.wants(text.size) {
     @strings.remember(edit @state.paths, path, text, fingerprint, is_number: true)
