@@ -1,3 +1,4 @@
+import hint
 import ./coding/byte_code { ReadingCode }
 import ./coding/coder { Reader }
 import ./coding/frames { FrameKind, FrameReader }
@@ -5,10 +6,11 @@ import ./errors { DecodeError }
 import ./events { Event, Limits }
 import ./model/numerals { Slate, blank_slate }
 import ./model/ops { Op, read_op }
-import ./model/paths { PathId, Paths, hash_key }
+import ./model/paths { PathId, PathModel, Paths, hash_key }
 import ./model/shapes { Shape }
 import ./model/speller
 import ./model/state { Capacities, State }
+import ./model/strings { Entry }
 
 // Turns one stream back into its events. It holds one frame of input, and never a whole document.
 pub type Decoder { frames: FrameReader, events: EventReader, is_stopped: Bool = false }
@@ -16,13 +18,15 @@ pub type Decoder { frames: FrameReader, events: EventReader, is_stopped: Bool = 
 // A decoder needs nothing more in a string table's entries.
 data Unmarked {}
 
+type ReadingState = State<Unmarked, ReadingCode>
+
 // `strings` has the texts of all the string tables. `is_key_due` says whether a key or the end of
 // an object comes next. `key` and `slate` are the last of each that was spelled, and `pieces` is
 // a long text whose event hasn't come yet.
 type EventReader {
   limits: Limits,
   capacities: Capacities,
-  state: State<Unmarked, ReadingCode>,
+  state: ReadingState,
   strings: Text = "",
   is_key_due: Bool = false,
   key: Text = "",
@@ -90,50 +94,93 @@ simd fn EventReader.read_events<E>(
   var reader = Reader(payload)
   count = @state.event_counts.read(edit reader)
   if count > @capacities.frame_weight or (is_one and count != 1) { fail DecodeError.malformed }
-  for _ in 0..count {
-    if @is_key_due { @read_key(edit reader, visit) } else { @read_value(edit reader, visit) }
+  var left = count
+  while left > 0 {
+    // A key is taken together with its value, which halves the jumps that have to be guessed.
+    if @is_key_due {
+      left -= 1
+      if not @read_key(edit reader, visit) {
+        @close()
+        visit(:end_object)
+        continue
+      }
+
+      if left == 0 {
+        @is_key_due = false
+        break
+      }
+    }
+
+    left -= 1
+    @read_value(edit reader, visit)
   }
 
   reader.finish()
 }
 
+// Returns false at the end of the object's keys.
 inline fn EventReader.read_key<E>(
   edit self,
   edit reader: Reader,
   visit: fn(Event) fails E | DecodeError,
-) fails E | DecodeError {
-  if @state.level.container is :shaped_object {
-    if @state.level.position < @state.level.end {
-      member = @state.enter_shaped_member()
-      @is_key_due = false
-      return visit(:key(@state.shapes.key(member)))
-    }
-  } else if @read_spelled_key(edit reader, @state.level.path) is some(path) {
-    @state.enter_spelled_member(path)
-    @is_key_due = false
-    return visit(:key(@key))
+) -> Bool fails E | DecodeError {
+  if @state.level.container is not :shaped_object {
+    return @read_spelled_key(edit reader, @state.level.path, (edit state, key, path) => {
+      state.enter_spelled_member(path)
+      visit(:key(key))
+    })
   }
 
-  @close()
-  visit(:end_object)
+  if @state.level.position == @state.level.end { return false }
+  member = @state.enter_shaped_member()
+  visit(:key(@state.shapes.key(member)))
+  true
 }
 
-// Reads a key of the object at `object` into `key`, and returns the path of its value. Returns none
-// at the end of its keys.
-simd fn EventReader.read_spelled_key(edit self, edit reader: Reader, object: PathId) -> PathId?
-    fails DecodeError {
+// Reads a key of the object at `object`, and calls `use` with it and the path of its value. Returns
+// false at the end of its keys.
+inline fn EventReader.read_spelled_key<E>(
+  edit self,
+  edit reader: Reader,
+  object: PathId,
+  use: fn(edit ReadingState, Str, PathId) fails E | DecodeError,
+) -> Bool fails E | DecodeError {
   keys = @state.paths.follow(object, :keys)
-  op = read_op(edit reader, edit @state.paths.models[keys].ops)
-  if op is :end { return none }
+  edit model = @state.paths.models[keys]
+  op = read_op(edit reader, edit model.ops)
+  if op is :end { return false }
+  if op is not :successor | :recalled {
+    path = @read_new_key(edit reader, object, keys, op)
+    use(edit @state, @key, path)
+    return true
+  }
+
+  entry = recall(edit reader, edit model, op)
+  if entry.is_number() { fail DecodeError.malformed }
+  key = @strings[entry.start()..entry.start() + entry.size()]
+  path = entry.member() else @state.paths.recalled_member(object, keys, hash_key(key))
+  use(edit @state, key, path)
+  true
+}
+
+// Reads into `key` one that the table at `keys` doesn't have, and returns the path of its value.
+simd fn EventReader.read_new_key(
+  edit self,
+  edit reader: Reader,
+  object: PathId,
+  keys: PathId,
+  op: Op,
+) -> PathId fails DecodeError {
+  hint.no_inline()
   var key = replace(edit @key, "")
   key.clear()
-  @read_text(edit reader, keys, op, (text, is_number) => {
+  @read_new_text(edit reader, keys, op, (text, is_number) => {
     if is_number { fail DecodeError.malformed }
     key.add(text)
   })
 
   @key = key
-  @state.paths.member(object, hash_key(@key), has_recurred: op is :successor | :recalled)
+  @state.paths.member(object, hash_key(@key), has_recurred: false)
 }
 
 inline fn EventReader.read_shape(edit self, edit reader: Reader, path: PathId) -> Shape
@@ -148,10 +195,15 @@ inline fn EventReader.read_shape(edit self, edit reader: Reader, path: PathId) -
 }
 
 // Reads the keys of a new shape, and learns it.
-fn EventReader.read_new_shape(edit self, edit reader: Reader, path: PathId) fails DecodeError {
+simd fn EventReader.read_new_shape(edit self, edit reader: Reader, path: PathId) fails DecodeError {
+  hint.no_inline()
   if not @state.shapes.add_shape(path) { fail :malformed }
-  while @read_spelled_key(edit reader, path) is some(member) {
-    if not @state.shapes.add_member(path, @key, member) { fail :malformed }
+  loop {
+    has_key = @read_spelled_key(edit reader, path, (edit state, key, member) => {
+      if not state.shapes.add_member(path, key, member) { fail DecodeError.malformed }
+    })
+
+    if not has_key { return }
   }
 }
 
@@ -161,8 +213,9 @@ inline fn EventReader.read_value<E>(
   visit: fn(Event) fails E | DecodeError,
 ) fails E | DecodeError {
   path = @state.path
-  op = read_op(edit reader, edit @state.paths.models[path].ops)
   @is_key_due = @state.is_in_object()
+  edit model = @state.paths.models[path]
+  op = read_op(edit reader, edit model.ops)
   match op {
     :null => visit(:null)
     :is_false | :is_true => visit(:bool(op is :is_true))
@@ -189,49 +242,54 @@ inline fn EventReader.read_value<E>(
       @is_key_due = true
       visit(:begin_object)
     }
+    :successor | :recalled => {
+      entry = recall(edit reader, edit model, op)
+      text = @strings[entry.start()..entry.start() + entry.size()]
+      visit(if entry.is_number() { :number(text) } else { :string(text) })
+      if not @is_key_due and entry.is_number() { @state.pass_number() }
+    }
     else => {
-      was_number = @read_text(edit reader, path, op, (text, is_number) => {
+      @read_new_text(edit reader, path, op, (text, is_number) => {
         visit(if is_number { :number(text) } else { :string(text) })
-        is_number
       })
 
-      if was_number { @state.pass_number() }
+      if op is not :string { @state.pass_number() }
     }
   }
 }
 
-// Reads the string or number that `op` begins. Calls `use` with it and whether it's a number.
-inline fn EventReader.read_text<T: Owned, E>(
+// Returns the entry that :successor or :recalled stands for.
+inline fn recall(edit reader: Reader, edit model: PathModel<Unmarked>, op: Op) -> Entry<Unmarked>
+    fails DecodeError {
+  edit table = model.strings
+  if table.entries.is_empty() { fail :malformed }
+  index = if op is :successor { table.successor() } else { model.indexes.read(edit reader) }
+  if index >= table.entries.size { fail :malformed }
+  table.reuse(index)
+  table.entries[index]
+}
+
+// Reads a string or a number that isn't from the path's table. Calls `use` with it and whether it's
+// a number.
+inline fn EventReader.read_new_text<E>(
   edit self,
   edit reader: Reader,
   path: PathId,
   op: Op,
-  use: fn(Str, Bool) -> T fails E | DecodeError,
-) -> T fails E | DecodeError {
-  edit model = @state.paths.models[path]
-  match op {
-    :successor | :recalled => {
-      edit table = model.strings
-      if table.entries.is_empty() { fail DecodeError.malformed }
-      index = if op is :successor { table.successor() } else { model.indexes.read(edit reader) }
-      entry = table.entries.get(index) else fail DecodeError.malformed
-      (start, size, is_number) = (entry.start(), entry.size(), entry.is_number())
-      table.reuse(index)
-      use(@strings[start..start + size], is_number)
-    }
-    :string | :spelled_number => {
-      size = @read_spelled(edit reader, path)
-      text = @state.speller.last_text(size).utf8() else fail DecodeError.malformed
-      remember(edit @state.paths, edit @strings, path, text, op is :spelled_number)
-      use(text, op is :spelled_number)
-    }
-    else => {
-      start = model.numbers.read(edit reader, edit model.ops, op).spell(edit @slate)
-      numeral = @slate[start..].as_str()
-      @check_size(numeral.size)
-      remember(edit @state.paths, edit @strings, path, numeral, is_number: true)
-      use(numeral, true)
-    }
+  use: fn(Str, Bool) fails E | DecodeError,
+) fails E | DecodeError {
+  if op is :string | :spelled_number {
+    size = @read_spelled(edit reader, path)
+    text = @state.speller.last_text(size).utf8() else fail DecodeError.malformed
+    remember(edit @state.paths, edit @strings, path, text, op is :spelled_number)
+    use(text, op is :spelled_number)
+  } else {
+    edit model = @state.paths.models[path]
+    start = model.numbers.read(edit reader, edit model.ops, op).spell(edit @slate)
+    numeral = @slate[start..].as_str()
+    @check_size(numeral.size)
+    remember(edit @state.paths, edit @strings, path, numeral, is_number: true)
+    use(numeral, true)
   }
 }
 

@@ -242,8 +242,13 @@ inline fn EventWriter.write_op_at(edit self, path: PathId, op: Op) {
 // Writes a key of the object at `object`, and returns the path of its value.
 simd fn EventWriter.write_key(edit self, object: PathId, tape: Tape, at: Size) -> PathId {
   key = tape.text(at)
-  has_recurred = @write_string(@state.paths.follow(object, :keys), key)
-  @state.paths.member(object, hash_snippet(key), has_recurred)
+  keys = @state.paths.follow(object, :keys)
+  if not @write_string(keys, key) {
+    return @state.paths.member(object, hash_snippet(key), has_recurred: false)
+  }
+
+  @state.paths.models[keys].strings.last_member()
+    else @state.paths.recalled_member(object, keys, hash_snippet(key))
 }
 
 simd fn EventWriter.end_keys(edit self, object: PathId) {

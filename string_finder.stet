@@ -71,6 +71,7 @@ internal fn StringFinder.remember(
   if paths.make_room_for_string(text.size) { self = StringFinder {} }
   if path >= @paths.size { @paths.grow_to(Int(path) + 1, Slots {}) }
   paths.models[path].strings.add(fingerprint, @long_texts.size, text.size, is_number)
+  @paths[path].keep_up(paths.models[path].strings.entries)
   if not text.is_short() { @long_texts.extend(text.long_bytes()) }
 }
 
@@ -117,19 +118,27 @@ fn Slots.catch_up(edit self, entries: [Entry<Fingerprint>]) {
     @hashed = 0
   }
 
-  edit slots = @slots[..]
-  for index in @hashed..entries.size {
-    home = home_of(entries[index].mark)
-    for probe in home..home + max_probes {
-      edit slot = slots[probe & (slots.size - 1)]
-      if slot == 0 {
-        slot = (u32.wrap(home) & ~index_mask) | u32(index + 1)
-        break
-      }
+  for index in @hashed..entries.size { @insert(entries[index].mark, index) }
+}
+
+// Hashes a new entry at once if the table doesn't have to grow, since its slot is still in the
+// cache.
+inline fn Slots.keep_up(edit self, entries: [Entry<Fingerprint>]) {
+  if @hashed == entries.size - 1 and 3 * entries.size <= @slots.size {
+    @insert(entries[@hashed].mark, @hashed)
+  }
+}
+
+inline fn Slots.insert(edit self, fingerprint: Fingerprint, index: Size) {
+  @hashed = index + 1
+  home = home_of(fingerprint)
+  for probe in home..home + max_probes {
+    edit slot = @slots[probe & (@slots.size - 1)]
+    if slot == 0 {
+      slot = (u32.wrap(home) & ~index_mask) | u32(index + 1)
+      return
     }
   }
-
-  @hashed = entries.size
 }
 
 inline fn home_of(fingerprint: Fingerprint) -> Int { Int(mixed(fingerprint) >> 32) }

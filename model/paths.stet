@@ -98,6 +98,15 @@ pub inline fn Paths.member(edit self, path: PathId, key: KeyHash, has_recurred: 
   @add_member(path, key, has_recurred)
 }
 
+// Does the same for the key that was just recalled from the table at `keys`, and has its entry
+// remember the answer if that can't change. A shared table's keys can be those of several paths.
+pub fn Paths.recalled_member(edit self, path: PathId, keys: PathId, key: KeyHash) -> PathId {
+  hint.no_inline()
+  member = @member(path, key, has_recurred: true)
+  if keys < @capacity and @has_member(path, key) { @models[keys].strings.note_member(member) }
+  member
+}
+
 fn Paths.add_member(edit self, path: PathId, key: KeyHash, has_recurred: Bool) -> PathId {
   hint.no_inline()
   if not has_recurred and not @welcomes(path, 1) { return @follow(path, :stray_keys) }

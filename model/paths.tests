@@ -52,3 +52,14 @@ test "a member that has to share a path is still known, as a wide shape needs" {
   for key in keys { _ = paths.member(root, key, true) }
   expect keys.all(key => paths.has_member(root, key))
 }
+
+test "a key's entry only remembers its member if its table is one path's own" {
+  var paths = Paths<u8>.new(each(1, 10), 1000)
+  keys = paths.follow(root, :keys)
+  paths.models[keys].strings.add(0, 0, 2, false)
+  member = paths.recalled_member(root, keys, hash_key("id"))
+  expect member == paths.member(root, hash_key("id"), true)
+  expect paths.models[keys].strings.last_member()
+    == (if paths.capacity > 1 { member } else { none })
+  expect paths.models[keys].strings.successor() == 0
+}

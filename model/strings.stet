@@ -10,7 +10,8 @@ pub const max_credit = 1024
 // A longer text is left to the speller, which finds repeats too.
 pub const max_entry_size = 512
 
-// The most that the tables can be allowed between them, since an entry has 22 bits for a start.
+// The most that the tables can be allowed between them, since an entry has 22 bits for a start, and
+// 17 for an index.
 pub const max_string_bytes = 4 << 20
 
 // What an entry counts for beside its text.
@@ -18,17 +19,24 @@ const entry_overhead = 32
 
 // Each end keeps the texts of all its tables together, and `place` is this one's start there, times
 // 1,024, plus its size. `link` is the entry that came after this one last time, its *successor*,
-// times 4, plus two flags. `mark` is whatever else an end needs.
+// times 4, plus two flags. In a table of keys, its top bits may have the path of the key's value,
+// which saves looking that up. `mark` is whatever else an end needs.
 pub type Entry<Mark: Plain> { pub readonly mark: Mark, place: u32, link: u32 }
 
 const number_flag: u32 = 1
 const unused_flag: u32 = 2
+const member_shift = 19
+const successor_mask: u32 = (1 << member_shift) - 4
 
 pub inline fn Entry.start(self) -> Size { @place >> 10 }
 
 pub inline fn Entry.size(self) -> Size { @place & 1023 }
 
 pub inline fn Entry.is_number(self) -> Bool { @link & number_flag != 0 }
+
+pub inline fn Entry.member(self) -> u16? {
+  if @link >> member_shift > 0 { u16(@link >> member_shift) } else { none }
+}
 
 // Only an encoder keeps `trust`, which is how often the successor has been right lately, out
 // of 256.
@@ -55,7 +63,7 @@ pub inline fn StringTable.add(edit self, mark: Mark, start: Size, size: Size, is
 }
 
 // The table can't be empty.
-pub inline fn StringTable.successor(self) -> Size { @entries[@last].link >> 2 }
+pub inline fn StringTable.successor(self) -> Size { (@entries[@last].link & successor_mask) >> 2 }
 
 // This has no branch on the entry, which may still be on its way from memory.
 pub inline fn StringTable.reuse(edit self, index: Size) {
@@ -66,8 +74,15 @@ pub inline fn StringTable.reuse(edit self, index: Size) {
   @move_to(index)
 }
 
+pub inline fn StringTable.last_member(self) -> u16? { @entries[@last].member() }
+
+// Notes the path of a key's value in the entry that was used last, if there are bits enough.
+pub fn StringTable.note_member(edit self, member: u16) {
+  if member < 1 << (32 - member_shift) { @entries[@last].link |= u32(member) << member_shift }
+}
+
 inline fn StringTable.move_to(edit self, index: Size) {
   edit entry = @entries[@last]
-  entry.link = u32(index * 4) | (entry.link & 3)
+  entry.link = u32(index * 4) | (entry.link & ~successor_mask)
   @last = u32(index)
 }
