@@ -2,6 +2,7 @@ import hint
 import ./coding/byte_code { ReadingCode }
 import ./coding/coder { Reader }
 import ./coding/frames { FrameKind, FrameReader }
+import ./decoder_warmup { warm_decoder, warm_keys }
 import ./errors { DecodeError }
 import ./events { Event, Limits }
 import ./model/numerals { Slate, blank_slate }
@@ -48,6 +49,7 @@ pub fn Decoder.read<E>(edit self, chunk: [u8], visit: fn(Event) fails E | Decode
     fails E | DecodeError {
   if @is_stopped { fail DecodeError.stopped }
   @is_stopped = true
+  if not chunk.is_empty() { @events.state.prefetch_top() }
   @frames.read(chunk, (kind, payload) => @events.read_frame(kind, payload, visit))
   @is_stopped = false
 }
@@ -112,7 +114,7 @@ simd fn EventReader.read_events<E>(
     }
 
     left -= 1
-    @read_value(edit reader, visit)
+    @read_value(edit reader, is_first: left == count - 1, visit)
   }
 
   reader.finish()
@@ -198,6 +200,8 @@ inline fn EventReader.read_shape(edit self, edit reader: Reader, path: PathId) -
 simd fn EventReader.read_new_shape(edit self, edit reader: Reader, path: PathId) fails DecodeError {
   hint.no_inline()
   if not @state.shapes.add_shape(path) { fail :malformed }
+  keys = @state.paths.follow(path, :keys)
+  warm_keys(@state, keys)
   loop {
     has_key = @read_spelled_key(edit reader, path, (edit state, key, member) => {
       if not state.shapes.add_member(path, key, member) { fail DecodeError.malformed }
@@ -210,6 +214,7 @@ simd fn EventReader.read_new_shape(edit self, edit reader: Reader, path: PathId)
 inline fn EventReader.read_value<E>(
   edit self,
   edit reader: Reader,
+  is_first: Bool,
   visit: fn(Event) fails E | DecodeError,
 ) fails E | DecodeError {
   path = @state.path
@@ -232,7 +237,9 @@ inline fn EventReader.read_value<E>(
     }
     :shaped_object => {
       @check_depth()
-      @state.open_shaped_object(@read_shape(edit reader, path))
+      shape = @read_shape(edit reader, path)
+      if is_first { warm_decoder(@state, @strings, shape) }
+      @state.open_shaped_object(shape)
       @is_key_due = true
       visit(:begin_object)
     }

@@ -1,5 +1,5 @@
 import random
-import ./samples { events_of }
+import ./samples { events_of, script_of }
 
 // Returns the stream's size, having checked that it gives the events back.
 fn round_trip(sent: [Event], limits: Limits = Limits {}) -> Size {
@@ -126,4 +126,24 @@ test "a visitor can stop the decoder, which then stays stopped" {
   expect stream.read(compress(events_of("a b")), _ => fail Enough {}) fails Enough {}
   expect stream.read([], _ => {}) fails :stopped
   expect stream.finish() fails :stopped
+}
+
+// Each end looks ahead through a frame's first document, as far as it has room for.
+test "documents that are flushed one by one, however wide, and whatever the last one held" {
+  wide = List.filled_by(100, i => "k{i}: \{ a: #{i} b: [ \{ c: text{i} } ] }").join(" ")
+  many = `{ a: [ { a: null } ] } `.repeat(100)
+  documents: List<List<Event>> = [
+    [:begin_object, :key(""), :string(""), :end_object],
+    [:begin_object, :key(""), :string("a text that follows an empty one"), :end_object],
+  ]
+
+  scripts = ["\{ {wide} }", "\{ a: [ {many} ] }", `{ a: [ [ ] #1 { } ] }`, `{ a: { a: a } }`]
+  var sender = Encoder.new(), receiver = Decoder.new()
+  for sent in documents + scripts.flat_map(script => List.filled(3, events_of(script))) {
+    var bytes = List<u8>(), arrived = ""
+    for event in sent { sender.add(event, edit bytes) }
+    sender.flush(edit bytes)
+    receiver.read(bytes, event => arrived.add(script_of([event])))
+    expect arrived == script_of(sent)
+  }
 }

@@ -2,12 +2,13 @@ import hint
 import ./coding/byte_code { WritingCode }
 import ./coding/coder { Writer }
 import ./coding/frames { FrameKind, FrameWriter }
+import ./encoder_warmup { warm_encoder, warm_keys }
 import ./errors { EncodeError }
 import ./events { Event, Limits, Nesting }
 import ./model/numerals { Numeral }
 import ./model/ops { Op, write_op }
 import ./model/paths { PathId, hash_snippet }
-import ./model/shapes { PredictionId }
+import ./model/shapes { PredictionId, Shape }
 import ./model/snippet { Snippet }
 import ./model/speller
 import ./model/state { Capacities, State }
@@ -74,6 +75,7 @@ pub inline fn Encoder.add(edit self, event: Event, edit out: List<u8>) fails Enc
     }
     :begin_object => {
       @nesting.open(is_object: true)
+      if @tape.tokens.is_empty() { @prefetch_top() }
       @tape.open(:begin_object)
     }
     :end_object => {
@@ -124,6 +126,13 @@ fn Encoder.add_long(edit self, kind: Kind, text: Str, edit out: List<u8>) fails 
 
   @tape.add_text(kind, "")
   @flush(edit out)
+}
+
+fn Encoder.prefetch_top(self) {
+  hint.no_inline()
+  @tape.prefetch()
+  @events.state.prefetch_top()
+  @events.writer.prefetch()
 }
 
 fn Encoder.write_frame(edit self, kind: FrameKind, edit out: List<u8>) {
@@ -195,7 +204,7 @@ inline fn EventWriter.write_object(edit self, tape: Tape, at: Size) {
       and has_shape(tape, at, @state.shapes, shape) {
     @write_op_at(path, :shaped_object)
     @state.shapes.write_expected(edit @writer, prediction)
-    @state.open_shaped_object(shape)
+    @open_shaped_object(tape, at, shape)
   } else {
     @write_unexpected_object(tape, at, prediction)
   }
@@ -217,13 +226,21 @@ simd fn EventWriter.write_unexpected_object(
   @write_op_at(path, :shaped_object)
   @state.shapes.write_index(edit @writer, prediction, path, index)
   if index == @state.shapes.count(path) { @write_shape(tape, at) }
-  @state.open_shaped_object(@state.shapes.adopt(prediction, path, index))
+  @open_shaped_object(tape, at, @state.shapes.adopt(prediction, path, index))
+}
+
+// A frame's first object may follow a long wait.
+inline fn EventWriter.open_shaped_object(edit self, tape: Tape, at: Size, shape: Shape) {
+  if at == 0 { warm_encoder(@state, @strings, tape, shape) }
+  @state.open_shaped_object(shape)
 }
 
 // Writes the keys of a new shape, and learns it.
 fn EventWriter.write_shape(edit self, tape: Tape, at: Size) {
   path = @state.path
   if not @state.shapes.add_shape(path) { panic("the finder checked the room") }
+  keys = @state.paths.follow(path, :keys)
+  warm_keys(@state, @strings, tape, at, keys)
   for key in tape.keys(at) {
     member = @write_key(path, tape, key)
     tape.text(key).with_bytes(bytes => {

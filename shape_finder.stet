@@ -44,6 +44,10 @@ internal inline fn ShapeFinder.choose(
   if size > state.shapes.room { return none }
 
   // A map's shape is unlikely to come again, and would only fill the table.
+  for at in tape.keys(object) {
+    state.paths.prefetch_member(path, hash_snippet(tape.text(at)))
+  }
+
   var new_keys = 0
   for at in tape.keys(object) {
     new_keys += Int(not state.paths.has_member(path, hash_snippet(tape.text(at))))

@@ -142,3 +142,25 @@ inline fn Slots.insert(edit self, fingerprint: Fingerprint, index: Size) {
 }
 
 inline fn home_of(fingerprint: Fingerprint) -> Int { Int(mixed(fingerprint) >> 32) }
+
+internal inline fn StringFinder.prefetch_path(self, path: PathId) { @paths.prefetch(path) }
+
+// Fetches the first slot that a search would look at, and returns what `likely_index` needs.
+internal inline fn StringFinder.prefetch_slot(self, path: PathId, fingerprint: Fingerprint) -> u32 {
+  home = home_of(fingerprint)
+  if @paths.get(path) is some(table) { table.slots.prefetch(home & (table.slots.size - 1)) }
+  u32(home)
+}
+
+// Returns the entry that a search would look at first, or -1.
+internal inline fn StringFinder.likely_index(self, path: PathId, home: u32) -> Int {
+  slots = (@paths.get(path) else return -1).slots[..]
+  slot = slots.get(Int(home) & (slots.size - 1)) else return -1
+  if (slot ^ home) > index_mask { -1 } else { Int(slot & index_mask) - 1 }
+}
+
+internal inline fn StringFinder.prefetch_text(self, entry: Entry<Fingerprint>) {
+  @long_texts.prefetch(entry.start())
+}
+
+internal inline fn StringFinder.prefetch_end(self) { @long_texts.prefetch(@long_texts.size) }

@@ -113,3 +113,9 @@ pub Keys is Iterator {
     key
   }
 }
+
+// Fetches room for a short document.
+internal fn Tape.prefetch(self) {
+  for at in 0..24 by 4 { @tokens.prefetch(at) }
+  @texts.prefetch(0)
+}

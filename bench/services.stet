@@ -1,6 +1,7 @@
 // Times the traffic between services, encoded and then decoded. Making the documents isn't timed.
 // `long` sends them as one stream that's read in chunks. `many` sends them over short streams, many
-// of which are open at once, with a flush and a read after every document.
+// of which are open at once, with a flush and a read after every document. `single` does that with
+// one open at a time, and `tiny` gives each document a stream of its own.
 
 import crc
 import docshrink { Decoder, Encoder, Event }
@@ -8,8 +9,7 @@ import io
 import ./traffic { Batch, Traffic }
 
 const chunk_size = 64 << 10
-const open_streams = 100
-const stream_documents = 1000
+const batch_size = 100
 
 // `unread` counts the events and the bytes of text that have been sent and haven't arrived.
 type Totals { time: Duration = 0s, size: Int = 0, checksum: u32 = 0, unread: Int = 0 }
@@ -23,16 +23,16 @@ fn weight(event: Event) -> Int {
   if event is :key(text) | :string(text) | :number(text) { 1 + text.size } else { 1 }
 }
 
-// Calls `send` with each batch of `open_streams` documents and where each one ends, and times that.
+// Calls `send` with each batch of documents and where each one ends, and times that.
 fn in_batches<E>(
   documents: Int,
   edit totals: Totals,
   send: fn(edit Totals, [Event], [Size]) fails E,
 ) fails E {
   var traffic = Traffic(1), batch = Batch()
-  for _ in 0..documents / open_streams {
+  for _ in 0..documents / batch_size {
     batch.clear()
-    for _ in 0..open_streams { traffic.add_document(edit batch) }
+    for _ in 0..batch_size { traffic.add_document(edit batch) }
     events = batch.events()
     totals.unread += events.size + batch.text_size()
     start = Clock.monotonic()
@@ -65,35 +65,41 @@ fn long_stream(documents: Int, edit result: Totals) {
 
 type Link { encoder: Encoder = Encoder.new(), decoder: Decoder = Decoder.new() }
 
-fn many_streams(documents: Int, edit result: Totals) {
-  var links = List<Link>(), bytes = List<u8>(), round = 0
+fn short_streams(documents: Int, open_streams: Int, stream_documents: Int, edit result: Totals) {
+  var links = List<Link>(), bytes = List<u8>(), turn = 0, round = 0
   in_batches(documents, edit result, (edit totals, events, ends) => {
-    if round == 0 { links = List.filled_by(open_streams, _ => Link {}) }
-    round = (round + 1) % stream_documents
     var start = 0
-    for i, end in ends {
-      edit link = links[i]
+    for end in ends {
+      if links.is_empty() { links = List.filled_by(open_streams, _ => Link {}) }
+      is_last = round == stream_documents - 1
+      edit link = links[turn]
       bytes.clear()
       for event in events[start..end] { link.encoder.add(event, edit bytes) }
       link.encoder.flush(edit bytes)
-      if round == 0 { link.encoder.finish(edit bytes) }
+      if is_last { link.encoder.finish(edit bytes) }
       totals.receive(edit link.decoder, bytes)
-      if round == 0 { link.decoder.finish() }
-      start = end
-    }
+      if is_last { link.decoder.finish() }
 
-    if round == 0 { links.clear() }
+      start = end
+      turn += 1
+      if turn < open_streams { continue }
+      turn = 0
+      round = if is_last { 0 } else { round + 1 }
+      if is_last { links.clear() }
+    }
   })
 }
 
 fn main() -> u8 {
-  usage: LogLine = "usage: services long|many DOCUMENTS"
+  usage: LogLine = "usage: services long|many|single|tiny DOCUMENTS"
   [part, count] = Env.args() else return io.report(2, usage)
   documents = count.to_int() else return io.report(2, usage)
   var totals = Totals {}
   match part {
     "long" => long_stream(documents, edit totals)
-    "many" => many_streams(documents, edit totals)
+    "many" => short_streams(documents, open_streams: 100, stream_documents: 1000, edit totals)
+    "single" => short_streams(documents, open_streams: 1, stream_documents: 1000, edit totals)
+    "tiny" => short_streams(documents, open_streams: 1, stream_documents: 1, edit totals)
     else => return io.report(2, usage)
   }
 

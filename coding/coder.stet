@@ -52,6 +52,12 @@ pub inline fn Writer.bits(edit self, bits: u64, count: BitCount) {
   @pending_bits = total & 7
 }
 
+// Fetches room for a short frame.
+pub fn Writer.prefetch(self) {
+  for at in 0..48 by 16 { @shares.prefetch(at) }
+  @bytes.prefetch(0)
+}
+
 fn Writer.make_room(edit self) {
   hint.no_inline()
   @bytes.grow_by(@bytes.size + 64, 0)

@@ -107,3 +107,13 @@ fn span_of(bucket: Bucket) -> Span {
   bits = bucket - first_doubling + 19
   Span { start: 1 << bits, bits }
 }
+
+pub inline fn Magnitudes.prefetch(self) { @first.prefetch() }
+
+// Two groups share each cache line.
+pub inline fn Magnitudes.prefetch_second(self) {
+  second = @second else return
+  for group in 0..8 by 2 {
+    if @first.is_likely(first_group + group, first_group + group + 2) { second[group].prefetch() }
+  }
+}

@@ -105,3 +105,12 @@ inline fn Odds.learn(edit self, symbol: Symbol) {
     @starts[k] = min(@starts[k] +% i16.wrap((i32(gap) * i32(pace)) >> 16), highest_starts[k])
   }
 }
+
+pub inline fn Odds.prefetch(self) { @starts.prefetch(0) }
+
+// Whether the symbols in `first..end` come often enough that what they need is worth fetching.
+pub inline fn Odds.is_likely(self, first: Symbol, end: Int) -> Bool {
+  require 0 < first < end <= 16
+
+  (if end == 16 { whole } else { Int(@starts[end]) }) - @starts[first] > whole / 8
+}

@@ -29,6 +29,10 @@ pub inline fn HashIndex.get(self, hash: u64) -> Size? {
   @overflowed(hash)
 }
 
+pub inline fn HashIndex.prefetch(self, hash: u64) {
+  @slots.prefetch(Int(hash >> 32) & (@slots.size - 1))
+}
+
 fn HashIndex.overflowed(self, hash: u64) -> Size? {
   hint.no_inline()
   @overflow.get(hash)

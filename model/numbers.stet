@@ -87,3 +87,12 @@ pub inline fn Numbers.read(edit self, edit reader: Reader, edit ops: Odds, first
   @last_digits = Digits.of(sum) else fail :malformed
   Numeral { digits: @last_digits, places: @last_places }
 }
+
+pub inline fn Numbers.prefetch_digits(self) { @digits.prefetch() }
+
+// This also fetches the last numeral, and the widths.
+pub inline fn Numbers.prefetch_steps(self) { @steps.prefetch() }
+
+pub inline fn Numbers.prefetch_digit_odds(self) { @digits.prefetch_second() }
+
+pub inline fn Numbers.prefetch_step_odds(self) { @steps.prefetch_second() }

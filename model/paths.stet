@@ -39,7 +39,7 @@ type Routes { member_count: Int = 0, links: [PathId; 4] = [root; 4] }
 // fills four lines exactly, in an order that keeps what's used together in one: the last has `ops`
 // and `strings`, which every value needs. `indexes` codes the places in `strings`.
 pub type PathModel<Mark: Plain> {
-  text_model: Box<Spelling>? = none,
+  pub readonly text_model: Box<Spelling>? = none,
   pub numbers: Numbers = Numbers(),
   pub indexes: Magnitudes = Magnitudes(),
   routes: Routes = Routes {},
@@ -161,4 +161,10 @@ fn Paths.add(edit self, hash: u64) -> PathId {
   shared = @capacity + Int(hash % shared_count)
   @models.grow_to(shared + 1, PathModel {})
   u16(shared)
+}
+
+pub inline fn Paths.prefetch_links(self, path: PathId) { @models[path].routes.links.prefetch(0) }
+
+pub inline fn Paths.prefetch_member(self, path: PathId, key: KeyHash) {
+  @members.prefetch(member_hash(path, key))
 }

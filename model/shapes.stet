@@ -210,3 +210,44 @@ pub inline fn Shapes.adopt(
 inline fn Shapes.reach(edit self, path: PathId) {
   if path >= @paths.size { @paths.grow_to(Int(path) + 1, PathShapes {}) }
 }
+
+pub inline fn Shapes.prefetch_members(self, shape: Shape) {
+  @members.prefetch(shape.start)
+  @members.prefetch(Int(shape.end) - 1)
+}
+
+pub inline fn Shapes.prefetch_keys(self, shape: Shape) {
+  if shape.start == shape.end { return }
+  @keys.bytes.prefetch(@members[shape.start].key_start)
+  @keys.bytes.prefetch(Int(@members[shape.end - 1].key_start) + 7)
+}
+
+// Fetches what `last_child` needs. Returns false if the member has never held an object.
+pub inline fn Shapes.prefetch_children(self, member: MemberId) -> Bool {
+  id = @members[member].children
+  if id > 0 { @predictions[id - 1].odds.prefetch() }
+  id > 0
+}
+
+// Returns the path and the shape of the last object with a shape that the member held.
+pub inline fn Shapes.last_child(self, member: MemberId) -> (PathId, Shape)? {
+  known = try @predictions.get(Int(@members[member].children) - 1)
+  (try u16.of(known.path), Shape { start: u32(known.start), end: u32(known.end) })
+}
+
+// Fetches the root's prediction and its first shapes, which are usually the most common.
+pub inline fn Shapes.prefetch_first(self) {
+  @paths.prefetch(0)
+  @predictions.prefetch(0)
+  for member in 0..min(@members.size, 48) by 5 { @members.prefetch(member) }
+  for at in 0..min(@keys.size, 320) by 64 { @keys.bytes.prefetch(at) }
+  if @paths.first() is some(top) { top.shapes.prefetch(0) }
+}
+
+// Fetches the place of a new shape.
+pub inline fn Shapes.prefetch_end(self) {
+  for line in 0..3 {
+    @members.prefetch(@members.size + 5 * line)
+    @keys.bytes.prefetch(@keys.size + 64 * line)
+  }
+}

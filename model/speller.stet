@@ -7,6 +7,7 @@ import ../coding/coder { Reader, Writer }
 import ../coding/magnitudes { Magnitudes }
 import ../coding/odds { Odds, Symbol }
 import ../errors { DecodeError }
+import ./snippet { Snippet }
 
 pub const max_piece_size = 1 << 15
 pub const max_window = 1 << 20
@@ -39,7 +40,7 @@ pub type Speller<Code: ByteCode + Owned> {
   history: List<u8> = [0],
   end: Size = 1,
   forgotten: Int = 0,
-  codes: List<Box<Code>>,
+  codes: List<Code>,
   seen: List<u32> = [],
 }
 
@@ -47,7 +48,7 @@ pub type Speller<Code: ByteCode + Owned> {
 pub fn Speller.new(window: Size, take code: Code) -> Speller<Code> {
   require 1 <= window <= max_window
 
-  Speller { window, codes: [Box.of(code)] }
+  Speller { window, codes: [code] }
 }
 
 // Makes room for a text at the end of the history. Returns how far back the path's last text began,
@@ -74,7 +75,7 @@ fn Speller.grow(edit self, size: Size) {
 
 fn Speller.add_code(edit self) -> u32 {
   hint.no_inline()
-  @codes.push(Box.of(@codes[0].value.fork()))
+  @codes.push(@codes[0].fork())
   u32(@codes.size - 1)
 }
 
@@ -111,7 +112,7 @@ pub simd fn write_text(
     found = speller.find_copy(at, distance)
     edit runs = if at == start { spelling.first_runs } else { spelling.later_runs }
     write_length(edit writer, edit runs, found.start - at, speller.end - at)
-    speller.codes[spelling.code].value.write(edit writer, speller.history[at..found.start])
+    speller.codes[spelling.code].write(edit writer, speller.history[at..found.start])
     if found.size == 0 { return }
 
     write_distance(edit writer, edit spelling.sources, found.distance, distance)
@@ -137,7 +138,7 @@ pub inline fn read_text(
   while at < speller.end {
     edit runs = if at == start { spelling.first_runs } else { spelling.later_runs }
     run = read_length(edit reader, edit runs, speller.end - at)
-    speller.codes[spelling.code].value.read(edit reader, edit speller.history[at..at + run])
+    speller.codes[spelling.code].read(edit reader, edit speller.history[at..at + run])
     at += run
     if at == speller.end { break }
 
@@ -276,4 +277,38 @@ inline fn read_distance(edit reader: Reader, edit odds: Odds, last: Size) -> Siz
   if source == 0 { return last }
   bits = max(source + 4, 6)
   (Int(source > 1) << bits) + Int(reader.bits(bits)) + 1
+}
+
+pub inline fn Spelling.prefetch(self) {
+  @sizes.prefetch()
+  @first_runs.prefetch()
+  @sources.prefetch()
+}
+
+// Fetches what the path's next text needs, once its Spelling has come.
+pub inline fn Speller.prefetch_for(self, spelling: Spelling) {
+  spelling.sizes.prefetch_second()
+  @history.prefetch(spelling.last_start - @forgotten)
+  @history.prefetch(spelling.last_start - @forgotten + 32)
+  @history.prefetch(@end)
+  @history.prefetch(@end + 64)
+  @codes.prefetch(spelling.code)  // That's its first 512 bytes, which is most of what ASCII needs.
+}
+
+// Fetches the places in `seen` for the start of a text, but for where it lines up with its path's
+// last one, which is likely to be copied.
+pub inline fn Speller.prefetch_leads(self, spelling: Spelling, text: Snippet) {
+  @prefetch_lead(text.head)
+  last = @history[max(spelling.last_start - @forgotten, 0)..]
+  if text.is_short() or last.size < 8 { return }
+  bytes = text.long_bytes().first_items(min(last.size, 64))
+  for at in 1..=bytes.size - 8 {
+    if u32.wrap(bytes.load_le64(at)) != last.load_le32(at) { @prefetch_lead(bytes.load_le64(at)) }
+  }
+
+  for cut in 1..=8 - min_copy { @prefetch_lead(bytes.load_le64(bytes.size - 8) >> (8 * cut)) }
+}
+
+inline fn Speller.prefetch_lead(self, word: u64) {
+  @seen.prefetch(Int((word *% six_byte_key) >> (64 - seen_bits)))
 }

@@ -104,3 +104,12 @@ pub inline fn State.pass_number(edit self) {
     @level.position += 1
   }
 }
+
+// Fetches what any document begins with.
+pub fn State.prefetch_top(self) {
+  @paths.models[root].ops.prefetch()
+  @paths.prefetch_links(root)
+  @event_counts.prefetch_second()
+  @outer.prefetch(0)
+  @shapes.prefetch_first()
+}

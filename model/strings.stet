@@ -86,3 +86,21 @@ inline fn StringTable.move_to(edit self, index: Size) {
   entry.link = u32(index * 4) | (entry.link & ~successor_mask)
   @last = u32(index)
 }
+
+pub inline fn StringTable.prefetch_last(self) {
+  if not @entries.is_empty() { @entries.prefetch(@last) }
+}
+
+// Fetches the place of the next new entry.
+pub inline fn StringTable.prefetch_end(self) {
+  if @credit > 0 { @entries.prefetch(@entries.size) }
+}
+
+pub inline fn StringTable.prefetch_successor(self) {
+  if not @entries.is_empty() { @entries.prefetch(@successor()) }
+}
+
+// Fetches up to this many of a decoder's entries. The first are usually the most common.
+pub inline fn StringTable.prefetch_first(self, count: Size) {
+  for index in 0..min(count, @entries.size) by 8 { @entries.prefetch(index) }
+}
