@@ -92,7 +92,15 @@ fn code_shares(edit shares: [u32]) -> (u64, Size) {
       state >>= 32
     }
 
-    state = state +% start +% state / size *% (u64(whole) -% size)
+    // Each step waits for the last, so the slow division is kept apart from the state. Its result
+    // is rounded down, which now and then leaves the quotient one short.
+    quotient = state.mul_high(u64.max_value() / size)
+    is_short = state -% quotient *% size >= size
+    state = state +% start +% quotient *% (u64(whole) -% size)
+    if is_short {
+      hint.cold_path()
+      state +%= u64(whole) -% size
+    }
   }
 
   (state, first_word)

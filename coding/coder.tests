@@ -1,4 +1,6 @@
 import random
+import /test/plain/coding/coder as plain
+import /test/plain/coding/odds as plain_odds
 
 type Step = symbols(Symbol, times: u8) | bits(u64, BitCount)
 
@@ -77,4 +79,21 @@ test "reading too little or too much is noticed" {
   _ = reader.bits(56)
   _ = reader.bits(56)
   expect reader.finish() fails :malformed
+}
+
+// These symbols have shares of every size, and some of the quotients come out one short.
+test "a payload is the plain writer's" (seed: u32) {
+  var rng = random.new(seed), odds = Odds(), plain_writer = plain.Writer()
+  var their_odds = plain_odds.Odds(), theirs = List<u8>()
+  rarity = 1 + rng.below(300)
+  payload = payload_of((edit writer) => {
+    for _ in 0..3000 {
+      symbol = if rng.below(rarity) == 0 { rng.below(16) } else { 5 }
+      writer.symbol(edit odds, symbol)
+      plain_writer.symbol(edit their_odds, symbol)
+    }
+  })
+
+  plain_writer.finish(edit theirs)
+  expect payload == theirs
 }
