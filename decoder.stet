@@ -9,6 +9,7 @@ import ./model/numerals { Slate, blank_slate }
 import ./model/ops { Op, read_op }
 import ./model/paths { PathId, PathModel, Paths, hash_key }
 import ./model/shapes { Shape }
+import ./model/snippet { Snippet }
 import ./model/speller
 import ./model/state { Capacities, State }
 import ./model/strings { Entry }
@@ -204,7 +205,7 @@ simd fn EventReader.read_new_shape(edit self, edit reader: Reader, path: PathId)
   warm_keys(@state, keys)
   loop {
     has_key = @read_spelled_key(edit reader, path, (edit state, key, member) => {
-      if not state.shapes.add_member(path, key, member) { fail DecodeError.malformed }
+      if not state.shapes.add_member(path, Snippet.of(key), member) { fail DecodeError.malformed }
     })
 
     if not has_key { return }

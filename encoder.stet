@@ -236,17 +236,16 @@ inline fn EventWriter.open_shaped_object(edit self, tape: Tape, at: Size, shape:
 }
 
 // Writes the keys of a new shape, and learns it.
-fn EventWriter.write_shape(edit self, tape: Tape, at: Size) {
+simd fn EventWriter.write_shape(edit self, tape: Tape, at: Size) {
   path = @state.path
   if not @state.shapes.add_shape(path) { panic("the finder checked the room") }
   keys = @state.paths.follow(path, :keys)
   warm_keys(@state, @strings, tape, at, keys)
   for key in tape.keys(at) {
     member = @write_key(path, tape, key)
-    tape.text(key).with_bytes(bytes => {
-      text = bytes.utf8() else panic("a key is text")
-      if not @state.shapes.add_member(path, text, member) { panic("the finder checked the room") }
-    })
+    if not @state.shapes.add_member(path, tape.text(key), member) {
+      panic("the finder checked the room")
+    }
   }
 
   @end_keys(path)

@@ -47,10 +47,14 @@ pub const overhead = 64
 // This follows the last key, so that a whole word can be loaded from any.
 const padding = "        "
 
-// `room` is how many more bytes the table may use. Nothing is ever removed from it.
+data KeyPlace { start: u32 = 0, size: u16 = 0 }
+
+// `room` is how many more bytes the table may count. Nothing is ever removed from it. `last_keys`
+// has the key of each path's last member, which its next one usually shares.
 pub type Shapes {
   pub readonly room: Int,
   keys: Text = padding,
+  last_keys: List<KeyPlace> = [],
   members: List<Member> = [Member {}],
   predictions: List<Prediction> = [],
   paths: List<PathShapes> = [],
@@ -83,16 +87,34 @@ pub fn Shapes.add_shape(edit self, path: PathId) -> Bool {
 
 // Adds a member to the shape that was begun last, which is at `path`. Returns false if there's no
 // room.
-pub fn Shapes.add_member(edit self, path: PathId, key: Str, member_path: PathId) -> Bool {
+pub inline fn Shapes.add_member(
+  edit self,
+  path: PathId,
+  key: Snippet,
+  member_path: PathId,
+) -> Bool {
   if @room < overhead + key.size { return false }
   @room -= overhead + key.size
-  @keys.truncate(@keys.size - padding.size)
-  @members.push(Member { key_start: u32(@keys.size), key_size: u16(key.size), path: member_path })
-  @keys.add(key)
-  @keys.add(padding)
+  var place = @last_keys.get(member_path) else KeyPlace {}
+  if place.size != key.size or not key.is_at(@keys, place.start) {
+    place = @add_key(key, member_path)
+  }
+
+  @members.push(Member { key_start: place.start, key_size: place.size, path: member_path })
   edit shapes = @paths[path].shapes
   shapes[shapes.size - 1].end += 1
   true
+}
+
+fn Shapes.add_key(edit self, key: Snippet, member_path: PathId) -> KeyPlace {
+  hint.no_inline()
+  @keys.truncate(@keys.size - padding.size)
+  place = KeyPlace { start: u32(@keys.size), size: u16(key.size) }
+  key.with_bytes(bytes => @keys.add(bytes.utf8() else panic("a key is text")))
+  @keys.add(padding)
+  @last_keys.grow_to(Int(member_path) + 1, KeyPlace {})
+  @last_keys[member_path] = place
+  place
 }
 
 // Returns what predicts the shape of an object with this path and parent.
@@ -244,10 +266,9 @@ pub inline fn Shapes.prefetch_first(self) {
   if @paths.first() is some(top) { top.shapes.prefetch(0) }
 }
 
-// Fetches the place of a new shape.
+// Fetches what a new shape needs: its place, and the first keys, which it's likely to share.
 pub inline fn Shapes.prefetch_end(self) {
-  for line in 0..3 {
-    @members.prefetch(@members.size + 5 * line)
-    @keys.bytes.prefetch(@keys.size + 64 * line)
-  }
+  for line in 0..3 { @members.prefetch(@members.size + 5 * line) }
+  for path in 0..min(@last_keys.size, 128) by 8 { @last_keys.prefetch(path) }
+  for at in 0..min(@keys.size, 1024) by 64 { @keys.bytes.prefetch(at) }
 }
