@@ -1,4 +1,3 @@
-import hint
 import ./coding/byte_code { ReadingCode }
 import ./coding/coder { Reader }
 import ./coding/frames { FrameKind, FrameReader }
@@ -174,7 +173,6 @@ simd fn EventReader.read_new_key(
   keys: PathId,
   op: Op,
 ) -> PathId fails DecodeError {
-  hint.no_inline()
   var key = replace(edit @key, "")
   key.clear()
   @read_new_text(edit reader, keys, op, (text, is_number) => {
@@ -199,7 +197,6 @@ inline fn EventReader.read_shape(edit self, edit reader: Reader, path: PathId) -
 
 // Reads the keys of a new shape, and learns it.
 simd fn EventReader.read_new_shape(edit self, edit reader: Reader, path: PathId) fails DecodeError {
-  hint.no_inline()
   if not @state.shapes.add_shape(path) { fail :malformed }
   keys = @state.paths.follow(path, :keys)
   warm_keys(@state, keys)

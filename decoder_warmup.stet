@@ -1,6 +1,5 @@
 // Fetches what a decoder is likely to need for a document, as model/forecast.stet explains.
 
-import hint
 import ./coding/byte_code { ReadingCode }
 import ./model/forecast { Forecast, max_values }
 import ./model/paths { PathId }
@@ -15,7 +14,6 @@ internal simd fn warm_decoder<Mark: Plain>(
   strings: Str,
   shape: Shape,
 ) {
-  hint.no_inline()
   var forecast = Forecast()
   add_expected_paths(edit forecast, state, shape)
   forecast.fetch_models(state.paths)

@@ -1,4 +1,3 @@
-import hint
 import ./coding/byte_code { WritingCode }
 import ./coding/coder { Writer }
 import ./coding/frames { FrameKind, FrameWriter }
@@ -116,7 +115,6 @@ pub fn Encoder.finish(edit self, edit out: List<u8>) fails EncodeError {
 fn Encoder.add_long(edit self, kind: Kind, text: Str, edit out: List<u8>) fails EncodeError {
   claim if fails { identical(self, old self) and out == old out }
 
-  hint.no_inline()
   @nesting.pass_long(is_key: kind is :key, text.size)
   @flush(edit out)
   for piece in text.bytes.chunks(@piece_size) {
@@ -129,14 +127,12 @@ fn Encoder.add_long(edit self, kind: Kind, text: Str, edit out: List<u8>) fails 
 }
 
 fn Encoder.prefetch_top(self) {
-  hint.no_inline()
   @tape.prefetch()
   @events.state.prefetch_top()
   @events.writer.prefetch()
 }
 
 fn Encoder.write_frame(edit self, kind: FrameKind, edit out: List<u8>) {
-  hint.no_inline()
   @events.write_events(@tape)
   @tape.clear()
   @end_frame(kind, edit out)
@@ -216,7 +212,6 @@ simd fn EventWriter.write_unexpected_object(
   at: Size,
   prediction: PredictionId,
 ) {
-  hint.no_inline()
   path = @state.path
   index = @shapes.choose(@state, tape, at) else {
     @write_op_at(path, :spelled_object)

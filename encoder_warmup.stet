@@ -1,6 +1,5 @@
 // Fetches what an encoder is likely to need for a document, as model/forecast.stet explains.
 
-import hint
 import ./coding/byte_code { WritingCode }
 import ./model/forecast { Forecast, each_bit, max_values }
 import ./model/paths { PathId }
@@ -32,7 +31,6 @@ internal simd fn warm_encoder(
   tape: Tape,
   shape: Shape,
 ) {
-  hint.no_inline()
   var survey = Survey {}, done = 0
   survey.objects[0].shape = shape
 

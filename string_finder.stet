@@ -1,6 +1,5 @@
 // Lets an encoder find a value in its path's string table, and write it as an index.
 
-import hint
 import ./coding/coder { Writer }
 import ./model/hashing { mixed }
 import ./model/ops { write_op }
@@ -112,7 +111,6 @@ inline fn StringFinder.find(
 
 // Which entries are out of reach depends on when the table grows, and so do the bytes of a stream.
 fn Slots.catch_up(edit self, entries: [Entry<Fingerprint>]) {
-  hint.no_inline()
   if 3 * entries.size > @slots.size {
     @slots = List.filled(4 << u64(entries.size).bit_width(), u32(0))
     @hashed = 0

@@ -2,8 +2,6 @@
 // the code at the same moments, so it's never sent. A byte costs one lookup, where two adaptive
 // symbols would take several times as long.
 
-import arrays
-import hint
 import ./coder { Reader, Writer, max_bits }
 import ./huffman { build_code, escape, max_length }
 
@@ -80,7 +78,6 @@ inline fn WritingCode.write_part(edit self, edit writer: Writer, bytes: [u8]) {
   for byte in bytes {
     var word = u64(@letters[byte].word)
     if word == 0 {
-      hint.cold_path()
       bits |= u64(@escape_word >> 4) <<% (length & 63)
       length += @escape_word & 15
       word = u64(byte) * 16 + 8
@@ -99,7 +96,6 @@ inline fn WritingCode.write_part(edit self, edit writer: Writer, bytes: [u8]) {
 }
 
 fn WritingCode.rebuild(edit self) {
-  hint.no_inline()
   var words = [u16(0); escape + 1]
   build_code(
     byte => @letters[byte].count,
@@ -169,7 +165,6 @@ inline fn ReadingCode.read_part(edit self, edit reader: Reader, edit bytes: [u8]
 
     var found = @first[Int(bits & mask)].byte, length = Int(@first[Int(bits & mask)].length)
     if length == 0 {
-      hint.cold_path()
       entry = @second[found][Int((bits >> first_bits) & ((1 << second_bits) - 1))]
       found = if entry.length > 0 { entry.byte } else { u8.wrap(bits >> (@escape_length & 15)) }
       length = if entry.length > 0 { entry.length } else { (@escape_length & 15) + 8 }
@@ -185,8 +180,8 @@ inline fn ReadingCode.read_part(edit self, edit reader: Reader, edit bytes: [u8]
 }
 
 fn ReadingCode.rebuild(edit self) {
-  hint.no_inline()
-  counts = replace(edit @counts, arrays.map(@counts, count => count >> 1))
+  counts = copy @counts
+  for edit count in @counts { count >>= 1 }
   build_code(byte => counts[byte], (symbol, bits, length) => @assign(symbol, bits, length))
 }
 

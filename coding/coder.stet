@@ -9,7 +9,6 @@
 //
 // The state starts at 0 and is stored without its leading zeros, so a short frame has little waste.
 
-import hint
 import leb128
 import ../errors { DecodeError }
 import ./odds { Odds, Symbol, share_bits, whole }
@@ -58,10 +57,7 @@ pub fn Writer.prefetch(self) {
   @bytes.prefetch(0)
 }
 
-fn Writer.make_room(edit self) {
-  hint.no_inline()
-  @bytes.grow_by(@bytes.size + 64, 0)
-}
+fn Writer.make_room(edit self) { @bytes.grow_by(@bytes.size + 64, 0) }
 
 // Appends the payload of what has been written, and starts again.
 pub fn Writer.finish(edit self, edit out: List<u8>) {
@@ -94,13 +90,9 @@ fn code_shares(edit shares: [u32]) -> (u64, Size) {
 
     // Each step waits for the last, so the slow division is kept apart from the state. Its result
     // is rounded down, which now and then leaves the quotient one short.
-    quotient = state.mul_high(u64.max_value() / size)
-    is_short = state -% quotient *% size >= size
+    var quotient = state.mul_high(u64.max_value() / size)
+    while state -% quotient *% size >= size { quotient +%= 1 }
     state = state +% start +% quotient *% (u64(whole) -% size)
-    if is_short {
-      hint.cold_path()
-      state +%= u64(whole) -% size
-    }
   }
 
   (state, first_word)

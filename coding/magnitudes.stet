@@ -4,7 +4,6 @@
 // plain bits for its place in the bucket. A bucket holds one number below 32, a quarter of a
 // doubling below 2^19, and a whole doubling from there on.
 
-import hint
 import ../errors { DecodeError }
 import ./coder { BitCount, Reader, Writer }
 import ./odds { Odds }
@@ -33,10 +32,7 @@ inline fn Magnitudes.second_odds(edit self, group: Int) -> edit Odds {
   second[group]
 }
 
-fn Magnitudes.add_second(edit self) {
-  hint.no_inline()
-  @second = Box.of([Odds(); 8])
-}
+fn Magnitudes.add_second(edit self) { @second = Box.of([Odds(); 8]) }
 
 pub inline fn Magnitudes.write(edit self, edit writer: Writer, n: Magnitude) {
   if n < same_as_last { return writer.symbol(edit @first, n) }

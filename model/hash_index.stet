@@ -1,7 +1,5 @@
 // Finds a number by a hash, usually from one cache line, where a Map would need two in turn.
 
-import hint
-
 // `number` is one more than what was put, or 0 if the slot is empty.
 data Slot { hash: u64 = 0, number: Int = 0 }
 
@@ -33,10 +31,7 @@ pub inline fn HashIndex.prefetch(self, hash: u64) {
   @slots.prefetch(Int(hash >> 32) & (@slots.size - 1))
 }
 
-fn HashIndex.overflowed(self, hash: u64) -> Size? {
-  hint.no_inline()
-  @overflow.get(hash)
-}
+fn HashIndex.overflowed(self, hash: u64) -> Size? { @overflow.get(hash) }
 
 // The hash has to be a new one.
 pub fn HashIndex.put(edit self, hash: u64, number: Size) {

@@ -1,7 +1,6 @@
 // What one path has learned about its numerals. Each is coded as its digits, or as a step from the
 // one before if that has been shorter lately, as it is for counters, times and readings.
 
-import hint
 import ../coding/coder { Reader, Writer }
 import ../coding/magnitudes { Magnitudes }
 import ../coding/odds { Odds }
@@ -46,7 +45,6 @@ pub inline fn Numbers.write(edit self, edit writer: Writer, edit ops: Odds, nume
 }
 
 simd fn Numbers.write_places(edit self, edit writer: Writer, edit ops: Odds, places: Places) {
-  hint.no_inline()
   write_op(edit writer, edit ops, :places)
   @places_model().write(edit writer, places)
   @set_places(places)

@@ -1,7 +1,6 @@
 // Most numbers are spelled in the one obvious way for their digits and decimal places, so those two
 // are all that has to be stored. Any other spelling, such as 1e3, -0 or 007, is stored as text.
 
-import hint
 import ./snippet { Snippet, low_bytes }
 
 pub const max_places = 18
@@ -29,7 +28,6 @@ pub inline fn Numeral.parse(text: Snippet) -> Numeral? {
 simd fn parse_long(text: [u8]) -> Numeral? {
   require text.size > 8
 
-  hint.no_inline()
   sign = Int(text[0] == '-')
   size = text.size - sign
   if not (8 < size <= 16) { return parse_by_bytes(text) }
@@ -84,7 +82,6 @@ inline fn checked(run: Run, size: Int, first: u8, is_negative: Bool) -> Numeral?
 }
 
 fn parse_by_bytes(text: [u8]) -> Numeral? {
-  hint.no_inline()
   is_negative = text.first() == '-'
   body = text[Int(is_negative)..]
 
@@ -136,7 +133,6 @@ pub inline fn Numeral.spell(self, edit slate: Slate) -> Size {
 }
 
 simd fn spell_long(magnitude: u64, places: Places, edit slate: Slate) -> Size {
-  hint.no_inline()
   var rest = magnitude, start = slate_size, digits = u64(0)
   while rest > 0 or slate_size - start <= places {
     digits = eight_digits(rest % 100_000_000)

@@ -1,7 +1,6 @@
 // The paths that a stream has used, and the value model of each. A path is the route from the top
 // of a document to a value, such as orders[].price. Both ends add the same paths in the same order.
 
-import hint
 import ../coding/magnitudes { Magnitudes }
 import ../coding/odds { Odds }
 import ./hash_index { HashIndex }
@@ -53,10 +52,7 @@ pub inline fn PathModel.spelling(edit self) -> edit Spelling {
   spelling.value
 }
 
-fn PathModel.add_spelling(edit self) {
-  hint.no_inline()
-  @text_model = Box.of(Spelling())
-}
+fn PathModel.add_spelling(edit self) { @text_model = Box.of(Spelling()) }
 
 // `members` finds a path by the hash of its parent and its key. Two with the same hash would share
 // a model, at both ends alike, which is harmless.
@@ -80,7 +76,6 @@ pub inline fn Paths.follow(edit self, path: PathId, link: Link) -> PathId {
 }
 
 fn Paths.add_link(edit self, path: PathId, link: Link) -> PathId {
-  hint.no_inline()
   next = @add(u64(path) * 4 + u64(Int(link)))
   @models[path].routes.links[Int(link)] = next
   next
@@ -101,14 +96,12 @@ pub inline fn Paths.member(edit self, path: PathId, key: KeyHash, has_recurred: 
 // Does the same for the key that was just recalled from the table at `keys`, and has its entry
 // remember the answer if that can't change. A shared table's keys can be those of several paths.
 pub fn Paths.recalled_member(edit self, path: PathId, keys: PathId, key: KeyHash) -> PathId {
-  hint.no_inline()
   member = @member(path, key, has_recurred: true)
   if keys < @capacity and @has_member(path, key) { @models[keys].strings.note_member(member) }
   member
 }
 
 fn Paths.add_member(edit self, path: PathId, key: KeyHash, has_recurred: Bool) -> PathId {
-  hint.no_inline()
   if not has_recurred and not @welcomes(path, 1) { return @follow(path, :stray_keys) }
 
   // A member that has to share a path is remembered too, so that its shape can still be learned.

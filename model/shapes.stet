@@ -1,7 +1,6 @@
 // The shapes that a stream has learned. A shape is an object's keys, in order and with any repeats.
 // Each path numbers its own shapes, and an object of a known shape costs just that number.
 
-import hint
 import ../coding/coder { Reader, Writer }
 import ../coding/magnitudes { Magnitudes }
 import ../coding/odds { Odds, Symbol }
@@ -107,7 +106,6 @@ pub inline fn Shapes.add_member(
 }
 
 fn Shapes.add_key(edit self, key: Snippet, member_path: PathId) -> KeyPlace {
-  hint.no_inline()
   @keys.truncate(@keys.size - padding.size)
   place = KeyPlace { start: u32(@keys.size), size: u16(key.size) }
   key.with_bytes(bytes => @keys.add(bytes.utf8() else panic("a key is text")))
@@ -129,7 +127,6 @@ pub inline fn Shapes.prediction(edit self, path: PathId, parent: MemberId) -> Pr
 }
 
 fn Shapes.add_prediction(edit self, path: PathId, parent: MemberId) -> PredictionId {
-  hint.no_inline()
   @predictions.push(Prediction {})
   id = u32(@predictions.size)
   @reach(path)

@@ -1,7 +1,6 @@
 // Spells out text that no table holds. A text is its size, and then runs of literal bytes that
 // alternate with copies from the text that any path has spelled lately (LZ77).
 
-import hint
 import ../coding/byte_code { ByteCode, ReadingCode, WritingCode }
 import ../coding/coder { Reader, Writer }
 import ../coding/magnitudes { Magnitudes }
@@ -68,19 +67,14 @@ inline fn Speller.begin(edit self, edit spelling: Spelling, size: Size) -> Size 
   distance
 }
 
-fn Speller.grow(edit self, size: Size) {
-  hint.no_inline()
-  @history.grow_to(@end + size + slack + 1024, 0)
-}
+fn Speller.grow(edit self, size: Size) { @history.grow_to(@end + size + slack + 1024, 0) }
 
 fn Speller.add_code(edit self) -> u32 {
-  hint.no_inline()
   @codes.push(@codes[0].fork())
   u32(@codes.size - 1)
 }
 
 fn Speller.forget_oldest(edit self) {
-  hint.no_inline()
   @history.copy_items(@end - @window, 0, @window)
   @forgotten += @end - @window
   @end = @window

@@ -53,6 +53,7 @@ fn odd_text(edit rng: random.Rng) -> Text {
 
 fn add_odd_value(edit events: List<Event>, texts: [Text], depth: Int, edit rng: random.Rng) {
   from texts
+  max_depth 5
 
   match rng.below(if depth < 4 { 8 } else { 5 }) {
     0 => events.push(if rng.chance(0.3) { :null } else { :bool(rng.chance(0.5)) })
