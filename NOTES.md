@@ -3,6 +3,7 @@
 ## Open questions
 - SPEC.md doesn't say which spellings count as numbers. Any text is accepted and comes back as it was, including `NaN`, `0x1F` and `+1`. Checking a format's syntax is left to its parser.
 - SPEC.md asks for bounded memory, but an event holds a whole string and each open container needs some state. So both ends have two limits that the caller can change: `max_depth` and `max_text_size`.
+- TICKET.md asks for all the speed there is, and doesn't say whether the format may change. It hasn't, since the two ends of a stream may run different releases. A second version with fewer models for each path could be much faster with many streams open, but older decoders would refuse it.
 
 ## Rules that must always hold
 1. I get back exactly the events that I put in, with the same key order, repeated keys and spelling of numbers.

@@ -38,7 +38,7 @@ The events are `begin_object`, `key(text)`, `end_object`, `begin_array`, `end_ar
 | `compress(events)`, `decompress(bytes, visit)` | Do all of that for a stream that's in memory. |
 
 - **Keep one stream open** for as long as you can. The savings come from what earlier documents taught it, so the bytes have to arrive in order.
-- **Memory** levels off near 30 MB at each end when every table is full, plus the longest text. `Encoder.new` and `Decoder.new` take `Limits { max_depth, max_text_size }`, which default to 10,000 levels and 64 MiB.
+- **Memory** is about 1.3 MB for the two ends of a stream after 1,000 documents. It levels off under 30 MB at each end when every table is full, plus the longest text. `Encoder.new` and `Decoder.new` take `Limits { max_depth, max_text_size }`, which default to 10,000 levels and 64 MiB.
 - **With a sender that you don't trust,** lower those limits, and count what `visit` gets, since a few bytes can stand for a great many events. As with any compressor, the size of a stream can give away a secret that's mixed with an attacker's text.
 
 ## The demo
@@ -50,17 +50,29 @@ demo/ packs and unpacks JSON Lines. Its JSON parser doesn't keep spaces or the w
     tmp/demo unpack < tmp/orders.packed | cmp - tmp/orders.jsonl
 
 ## Size and speed
-Each row is 100,000 made-up documents from bench/make_data.py. Speeds are in bytes of JSON on one core of a Xeon server, and leave out parsing and printing it. On the same machine, zstd's default level is up to four times as fast to compress, and about two to five times to decompress.
+Each row is 100,000 made-up documents from bench/make_data.py. Speeds are in bytes of JSON on one core of a busy Xeon server, and leave out parsing and printing it. On the same machine, zstd's default level is up to three times as fast to compress, and three to five times to decompress.
 
 | Data | JSON | zstd | xz | docshrink | Flushing each one | Encoding | Decoding |
 |-|-:|-:|-:|-:|-:|-:|-:|
-| orders | 33.4 MB | 3.24 MB | 2.12 MB | 1.72 MB | 2.64 MB | 170 MB/s | 400 MB/s |
-| logs | 20.3 MB | 4.18 MB | 3.26 MB | 2.95 MB | 3.84 MB | 160 MB/s | 360 MB/s |
-| metrics | 8.7 MB | 1.61 MB | 0.84 MB | 0.44 MB | 1.24 MB | 170 MB/s | 230 MB/s |
-| sparse, whose shapes overflow the table | 17.2 MB | 2.84 MB | 1.32 MB | 1.47 MB | 2.30 MB | 70 MB/s | 110 MB/s |
+| orders | 33.4 MB | 3.24 MB | 2.12 MB | 1.72 MB | 2.64 MB | 160 MB/s | 340 MB/s |
+| logs | 20.3 MB | 4.18 MB | 3.26 MB | 2.95 MB | 3.84 MB | 160 MB/s | 320 MB/s |
+| metrics | 8.7 MB | 1.61 MB | 0.84 MB | 0.44 MB | 1.24 MB | 160 MB/s | 200 MB/s |
+| sparse, whose shapes overflow the table | 17.2 MB | 2.84 MB | 1.32 MB | 1.47 MB | 2.30 MB | 90 MB/s | 130 MB/s |
 
     stet build bench/main.stet -o tmp/bench
     tmp/bench < tmp/orders.jsonl
+
+bench/services.stet mixes orders, logs, readings and sparse records, of 240 bytes on average, and times both ends together. The two versions were run in turns, since the machine's speed drifts by half or more.
+
+| Streams | Before tuning, for a document | Now | Peak memory before | Now |
+|-|-:|-:|-:|-:|
+| `long`: one, read in chunks of 64 KB | 5.9 µs | 4.5 µs | 19 MB | 12 MB |
+| `many`: 1,000 documents each, 100 open at once, flushing each document | 38 µs | 17 µs | 244 MB | 137 MB |
+| `single`: the same, with one open at once | 8.1 µs | 7.2 µs | 3 MB | 3 MB |
+| `tiny`: one for each document | 34 µs | 24 µs | 1 MB | 1 MB |
+
+    stet build bench/services.stet -o tmp/services
+    tmp/services many 2000000
 
 ## How it works
 The encoder holds about 64 KB of events, so that it knows an object's keys before it writes its values. Each batch becomes a frame with a checksum. Both ends learn the same things from what has been sent, so no table is ever transmitted.
@@ -69,10 +81,11 @@ The encoder holds about 64 KB of events, so that it knows an object's keys befor
 |-|-|
 | An object is its shape's index, predicted from its parent's shape. Once the table is full, new shapes are spelled key by key. | model/shapes.stet |
 | Each path has its own models, for up to 4,096 paths. | model/paths.stet |
-| A value that a path has seen is an index in its string table, which stops growing if values rarely recur. | model/strings.stet |
+| A value that a path has seen is an index in its string table, which stops growing if values rarely recur. | model/strings.stet, string_finder.stet |
 | A new number is its digits, or a step from the last one. | model/numbers.stet |
 | A new string is literal bytes and copies of recent text. | model/speller.stet |
 | Adaptive rANS and Huffman codes turn all that into bytes. | coding/ |
+| With many streams open, most of the time goes in waiting for memory. So each end fetches a document's models before it codes it. | model/forecast.stet |
 
 ## What's proved, and what's tested
 **Proved:** when `add` or `finish` refuses a call, the encoder and its output are exactly as they were. That it refuses the right calls is only tested, against a plain grammar on every short series of events.
@@ -83,7 +96,8 @@ The encoder holds about 64 KB of events, so that it knows an object's keys befor
 - Hostile streams with good checksums don't crash the decoder, pass its limits or make it yield badly nested events.
 - Shapes are predicted from their parents, and a path whose values rarely recur stops adding to its table.
 - The bytes of the format don't change between releases (format.tests).
+- The package writes the same bytes as its untuned version in test/plain, on generated streams and at the real sizes (test/same_bytes.stet). On hostile streams both yield the same events and fail in the same way.
 
 **Checked at run time:** each frame's checksum, before any of its events are yielded, and every index and sum that the compiler couldn't prove safe.
 
-**Measured by hand:** the two ends together took 53 MB for a document of 600,000 rows, and 55 MB for one of 10 million.
+**Measured by hand:** the two ends together took 26 MB for a document of 600,000 rows, 33 MB for one of 10 million, and 30 MB for one of 25 million.
