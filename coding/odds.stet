@@ -1,6 +1,8 @@
 // An adaptive estimate of how likely each of 16 symbols is. It fits one vector register, so finding
 // a symbol and learning from it each take a few instructions and no branches.
 
+part proofs/odds
+
 pub const share_bits = 15
 pub const whole = 1 << share_bits
 
@@ -17,10 +19,36 @@ pub data Share { start: u32, size: u32 }
 // nothing more to learn from it, and a reader can test for it without a search. So a reader notes
 // it in the first lane, which is then the pace times 16, plus the symbol.
 pub type Odds { starts: [i16; 16] = even_starts }
+  claim has_every_share(@starts)
+  claim has_fitting_pace(@starts)
+
+// No share is ever empty, so any symbol can be written.
+spec fn has_every_share(starts: [i16; 16]) -> Bool {
+  every k in 0..16 { k <= edge(starts, k) < edge(starts, k + 1) <= whole - 15 + k }
+}
+
+// Nothing settles until the pace is small enough to share its lane with a symbol.
+spec fn has_fitting_pace(starts: [i16; 16]) -> Bool {
+  pace = pace_in(starts[0])
+  last_pace <= pace <= first_pace
+    and (pace <= max_noted_pace or every k in 0..16 { size_at(starts, k) <= whole + 64 - pace })
+}
+
+// Where the share of the symbol `k` starts, and the one before it ends.
+spec fn edge(starts: [i16; 16], k: Int) -> Int {
+  if k <= 0 { 0 } else if k >= 16 { whole } else { starts[k] }
+}
+
+spec fn size_at(starts: [i16; 16], k: Int) -> Int { edge(starts, k + 1) - edge(starts, k) }
+
+spec fn pace_in(lane: Int) -> Int {
+  if lane < 0 { -lane } else { lane / 16 }
+}
 
 const settled_size = 32_500
 const first_pace = 26_000
 const last_pace = 400
+const max_noted_pace = 2047
 const even_starts = starts_by(k => if k == 0 { -first_pace } else { k * whole / 16 })
 const highest_starts = starts_by(k => if k == 0 { -last_pace } else { whole - 1 })
 
@@ -53,6 +81,9 @@ fn lesson_of(symbol: Symbol) -> Lesson {
 pub fn Odds.new() -> Odds { Odds {} }
 
 inline fn Odds.share(self, symbol: Symbol) -> Share {
+  claim never panics
+  claim result.start == edge(@starts, symbol), result.size == size_at(@starts, symbol)
+
   // The last share ends at `whole`, which is 0 modulo `whole`.
   start = Int(@starts[symbol]) & lessons[symbol].start_mask
   end = Int(@starts[(symbol + 1) & 15]) & lessons[symbol].end_mask
@@ -61,6 +92,8 @@ inline fn Odds.share(self, symbol: Symbol) -> Share {
 
 // For a writer. Returns the symbol's share, and learns from it.
 pub inline fn Odds.spend(edit self, symbol: Symbol) -> Share {
+  claim result.size > 0
+
   share = @share(symbol)
   if share.size <= settled_size { @learn(symbol) }
   share
@@ -68,6 +101,9 @@ pub inline fn Odds.spend(edit self, symbol: Symbol) -> Share {
 
 // For a reader. Returns the symbol whose share has `slot`, and that share, and learns from it.
 pub inline fn Odds.redeem(edit self, slot: u32) -> (Symbol, Share) {
+  claim never panics
+  claim terminates
+
   note = Int(@starts[0])
   if note >= 0 {
     settled = @share(note & 15)
@@ -99,11 +135,28 @@ inline fn Odds.find(self, slot: i16) -> Symbol {
 // In the first lane this takes the pace p to p - p². That makes it about 1/n after n sightings, as
 // a count of them would.
 inline fn Odds.learn(edit self, symbol: Symbol) {
+  require @starts[0] < 0
+  claim never panics
+
+  spec before = @starts
   pace = 0 -% @starts[0]
   for k in 0..16 {
-    gap = lessons[symbol].certain_starts[k] -% @starts[k]
-    @starts[k] = min(@starts[k] +% i16.wrap((i32(gap) * i32(pace)) >> 16), highest_starts[k])
+    invariant every j in 0..k { @starts[j] == learned(before, symbol, j) }
+    invariant every j in k..16 { @starts[j] == before[j] }
+
+    proof lane_is_exact(before, symbol, k)
+    next = toward(@starts[k], lessons[symbol].certain_starts[k], pace)
+    @starts[k] = min(next, highest_starts[k])
   }
+
+  proof learning_is_sound(before, @starts, symbol)
+}
+
+inline fn toward(start: i16, target: i16, pace: i16) -> i16 {
+  claim if pace >= 0 and -whole < target - start < whole { result == moved(start, target, pace) }
+
+  proof if pace >= 0 { moves_between(start, target, pace) }
+  start +% i16.wrap((i32(target -% start) * i32(pace)) >> 16)
 }
 
 pub inline fn Odds.prefetch(self) { @starts.prefetch(0) }
