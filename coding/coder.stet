@@ -99,9 +99,16 @@ fn code_shares(edit shares: [u32]) -> (u64, Size) {
 }
 
 // Reading never fails. Past the end it gives arbitrary symbols and bits, and `finish` then fails.
-pub type Reader { state: u64, words: [u8], bytes: [u8], bit_position: Int = 0 }
+pub type Reader { state: u64, words: [u8], bytes: [u8], bit_position: BitPosition = 0 }
+
+// No payload reaches this, and a reader that runs past the end of one stops here.
+const last_bit_position = 1 << 60
+
+type BitPosition = Int where 0 <= it <= last_bit_position
 
 pub fn Reader.new(payload: [u8]) -> Reader fails DecodeError {
+  claim never panics
+
   var at = 0
   size = leb128.read(payload, edit at) else fail :malformed
   if size > u64(payload.size - at) { fail :malformed }
@@ -117,6 +124,8 @@ pub fn Reader.new(payload: [u8]) -> Reader fails DecodeError {
 }
 
 pub inline fn Reader.symbol(edit self, edit odds: Odds) -> Symbol {
+  claim never panics
+
   slot = @state & (whole - 1)
   (symbol, share) = odds.redeem(u32(slot))
   @state = (@state >> share_bits) *% share.size +% (slot -% share.start)
@@ -135,9 +144,14 @@ pub inline fn Reader.peek(self) -> u64 {
   word >> (@bit_position & 7)
 }
 
-pub inline fn Reader.skip(edit self, count: Int) { @bit_position += count }
+pub inline fn Reader.skip(edit self, count: Size) {
+  @bit_position = min(@bit_position + count, last_bit_position)
+}
 
 pub inline fn Reader.bits(edit self, count: BitCount) -> u64 {
+  claim never panics
+  claim result < 1 << count
+
   bits = @peek() & ((u64(1) << count) - 1)
   @skip(count)
   bits
@@ -145,5 +159,7 @@ pub inline fn Reader.bits(edit self, count: BitCount) -> u64 {
 
 // Fails unless exactly the whole payload has been read.
 pub fn Reader.finish(self) fails DecodeError {
+  claim never panics
+
   if @state != 0 or @words.size > 0 or (@bit_position + 7) / 8 != @bytes.size { fail :malformed }
 }

@@ -57,6 +57,35 @@ data Header { kind: FrameKind, start: Size, end: Size }
 
 // `held` is the start of a signature or a frame that the last chunk ended in.
 pub type FrameReader { stage: Stage = :signature, held: List<u8> = [], checksum: u32 = 0 }
+  claim @held.size <= max_header_size + max_payload_size + checksum_size
+  claim if @stage is :signature { @held.size < signature.size }
+  claim if @stage is :frames { is_within_frame(@held) }
+
+// Whether the bytes stop by the end of the frame that they begin, or of the longest header.
+spec fn is_within_frame(bytes: [u8]) -> Bool {
+  bytes.size <= max_header_size or bytes.size <= frame_size(bytes)
+}
+
+// What the header says, if the bytes begin with a whole one, and otherwise 0.
+spec fn frame_size(bytes: [u8]) -> Int {
+  size = header_size(bytes)
+  if size == 0 { 0 } else { size + header_value(bytes) / 4 + checksum_size }
+}
+
+spec fn header_size(bytes: [u8]) -> Int {
+  if bytes.size > 0 and bytes[0] < 128 { return 1 }
+  if bytes.size > 1 and bytes[1] < 128 { return 2 }
+  if bytes.size > 2 and bytes[2] < 128 { return 3 }
+  if bytes.size > 3 and bytes[3] < 128 { 4 } else { 0 }
+}
+
+spec fn header_value(bytes: [u8]) -> Int {
+  size = header_size(bytes)
+  (if size > 0 { Int(bytes[0]) % 128 } else { 0 })
+    + (if size > 1 { Int(bytes[1]) % 128 * 128 } else { 0 })
+    + (if size > 2 { Int(bytes[2]) % 128 * 16_384 } else { 0 })
+    + (if size > 3 { Int(bytes[3]) % 128 * 2_097_152 } else { 0 })
+}
 
 pub fn FrameReader.new() -> FrameReader { FrameReader {} }
 
@@ -66,6 +95,8 @@ pub fn FrameReader.read<E>(edit self, chunk: [u8], visit: fn(FrameKind, [u8]) fa
     fails E | DecodeError {
   var rest = chunk
   while rest.size > 0 {
+    decreases (rest.size, @held.size)
+
     if @stage is :ended { fail DecodeError.trailing_bytes }
     var frame = rest
     if @stage is :frames and @held.is_empty() and whole_size(rest) is some(size) {
@@ -88,14 +119,21 @@ pub fn FrameReader.read<E>(edit self, chunk: [u8], visit: fn(FrameKind, [u8]) fa
 // Holds as many of the bytes as are known to belong to the signature or the frame, and returns how
 // many that is.
 fn FrameReader.hold(edit self, bytes: [u8]) -> Size fails DecodeError {
+  proved require bytes.size > 0, @stage is not :ended
+  claim never panics
+  claim if succeeds { result <= bytes.size }
+  claim if succeeds and result == 0 {
+    @stage is :frames and @held == old @held and 0 < @held.size == frame_size(@held)
+  }
+
   if @stage is :frames {
     wanted = read_header(@held).map(header => header.end + checksum_size - @held.size) else 1
     @held.extend(bytes.first_items(wanted))
     return min(wanted, bytes.size)
   }
 
+  if bytes[0] != signature[@held.size] { fail :not_a_stream }
   @held.push(bytes[0])
-  if not signature.starts_with(@held) { fail :not_a_stream }
   if @held.size == signature.size {
     @held.clear()
     @stage = :frames
@@ -106,12 +144,29 @@ fn FrameReader.hold(edit self, bytes: [u8]) -> Size fails DecodeError {
 
 // Returns the size of the frame that the bytes begin with, if all of it is there.
 inline fn whole_size(bytes: [u8]) -> Size? fails DecodeError {
+  claim never panics
+  claim if succeeds {
+    if result is some(size) {
+      size == frame_size(bytes) and 0 < size <= bytes.size
+    } else {
+      frame_size(bytes) == 0 or frame_size(bytes) > bytes.size
+    }
+  }
+
   size = (try read_header(bytes)).end + checksum_size
   if size <= bytes.size { size } else { none }
 }
 
 // Returns none if more bytes are needed.
 inline fn read_header(bytes: [u8]) -> Header? fails DecodeError {
+  claim never panics
+  claim if succeeds and result is none { header_size(bytes) == 0 and bytes.size < max_header_size }
+  claim if succeeds and result is some(header) {
+    0 < header.start == header_size(bytes)
+      and header.start <= header.end <= header.start + max_payload_size
+      and header.end + checksum_size == frame_size(bytes)
+  }
+
   var start = 0
   header = leb128.read(bytes.first_items(max_header_size), edit start) else {
     if bytes.size >= max_header_size { fail :malformed }

@@ -55,6 +55,9 @@ pub inline fn Magnitudes.write(edit self, edit writer: Writer, n: Magnitude) {
 }
 
 pub inline fn Magnitudes.read(edit self, edit reader: Reader) -> Magnitude fails DecodeError {
+  claim never panics
+  claim terminates
+
   first = reader.symbol(edit @first)
   if first < same_as_last { return first }
   if first == same_as_last { return @last }
@@ -76,7 +79,8 @@ pub inline fn Magnitudes.read(edit self, edit reader: Reader) -> Magnitude fails
 }
 
 // The 2^bits numbers from `start` on.
-data Span { start: Int, bits: Int }
+data Span { start: Magnitude, bits: Int }
+  where 0 <= bits < 63 and start + (1 << bits) - 1 <= Int.max_value()
 
 const spans = List.filled_by(bucket_count, bucket => span_of(bucket))
 
