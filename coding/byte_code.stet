@@ -3,7 +3,7 @@
 // symbols would take several times as long.
 
 import ./coder { Reader, Writer, max_bits }
-import ./huffman { build_code, escape, max_length }
+import ./huffman { Code, build_code, escape, max_length }
 
 // The code is rebuilt after this many bytes, then after twice as many, and so on up to the last.
 // Each rebuild halves the counts, so that the code can follow a change, and they fit in 16 bits.
@@ -11,9 +11,17 @@ const first_interval = 128
 const last_interval = 16_384
 
 type Schedule { interval: Int = first_interval, until_rebuild: Int = first_interval }
+  claim 0 < @until_rebuild <= @interval <= last_interval
+
+// What a count can reach by the time of a rebuild.
+const max_count = 2 * last_interval
 
 // Counts bytes that have been coded, and returns whether it's time to rebuild.
 inline fn Schedule.pass(edit self, size: Size) -> Bool {
+  claim never panics
+  claim result == (size >= old @until_rebuild)
+  claim result or @until_rebuild == old @until_rebuild - size
+
   @until_rebuild -= size
   if @until_rebuild > 0 { return false }
   @interval = min(2 * @interval, last_interval)
@@ -22,6 +30,14 @@ inline fn Schedule.pass(edit self, size: Size) -> Bool {
 }
 
 // A code starts with these counts, which suit ASCII text.
+const guessed_counts = all_guessed_counts()
+
+fn all_guessed_counts() -> [u16; 256] {
+  var counts = [u16(0); 256]
+  for byte in u8(0)..=255 { counts[byte] = guessed_count(byte) }
+  counts
+}
+
 fn guessed_count(byte: u8) -> u16 {
   if byte is not ' '..='~' { return 0 }
   (if byte is 'a'..='z' | '0'..='9' { 3 } else { 1 })
@@ -42,16 +58,18 @@ pub type WritingCode {
   escape_word: u16 = 0,
   letters: [Letter; 256] = [Letter {}; 256],
 }
+  claim every letter in @letters { letter.count + @schedule.until_rebuild <= max_count }
 
 const first_writing_code = guessed_writing_code()
 
 pub fn WritingCode.new() -> WritingCode { first_writing_code }
 
 fn guessed_writing_code() -> WritingCode {
-  var code = WritingCode {}
-  for byte in u8(0)..=255 { code.letters[byte].count = guessed_count(byte) }
-  code.rebuild()
-  code
+  var letters = [Letter {}; 256]
+  for byte in 0..256 { letters[byte].count = guessed_counts[byte] }
+  prove letters['a'].count > 0
+  escape_word = rebuild_letters(edit letters)
+  WritingCode { escape_word, letters }
 }
 
 pub WritingCode is ByteCode {
@@ -67,25 +85,40 @@ pub inline fn WritingCode.write(edit self, edit writer: Writer, bytes: [u8]) {
   var rest = bytes
   while rest.size > 0 {
     part = rest[..min(@schedule.until_rebuild, rest.size)]
-    @write_part(edit writer, part)
-    if @schedule.pass(part.size) { @rebuild() }
+    write_part(edit @letters, @escape_word, edit writer, part)
+    if @schedule.pass(part.size) { @escape_word = rebuild_letters(edit @letters) }
     rest = rest[part.size..]
   }
 }
 
-inline fn WritingCode.write_part(edit self, edit writer: Writer, bytes: [u8]) {
+inline fn write_part(
+  edit letters: [Letter; 256],
+  escape_word: u16,
+  edit writer: Writer,
+  bytes: [u8],
+) {
+  proved require every letter in letters { letter.count + bytes.size <= max_count }
+  claim every byte in 0..256 {
+    letters[byte].count <= (old letters)[byte].count + bytes.size
+  }
+
+  claim if bytes.size > 0 { letters[bytes[0]].count > 0 }
+
   var bits = u64(0), length = 0
-  for byte in bytes {
-    var word = u64(@letters[byte].word)
+  for at, byte in bytes {
+    invariant every other in 0..256 { letters[other].count <= (old letters)[other].count + at }
+    invariant at == 0 or letters[bytes[0]].count > 0
+
+    var word = u64(letters[byte].word)
     if word == 0 {
-      bits |= u64(@escape_word >> 4) <<% (length & 63)
-      length += @escape_word & 15
+      bits |= u64(escape_word >> 4) <<% (length & 63)
+      length += escape_word & 15
       word = u64(byte) * 16 + 8
     }
 
     bits |= (word >> 4) <<% (length & 63)
     length += Int(word & 15)
-    @letters[byte].count +%= 1
+    letters[byte].count +%= 1
     if length > max_bits - max_length - 8 {
       writer.bits(bits, length)
       (bits, length) = (0, 0)
@@ -95,16 +128,19 @@ inline fn WritingCode.write_part(edit self, edit writer: Writer, bytes: [u8]) {
   writer.bits(bits, length)
 }
 
-fn WritingCode.rebuild(edit self) {
-  var words = [u16(0); escape + 1]
-  build_code(
-    byte => @letters[byte].count,
-    (symbol, bits, length) => words[symbol] = u16(bits * 16 + length),
-  )
-  @escape_word = words[escape]
+// Returns the escape's word.
+fn rebuild_letters(edit letters: [Letter; 256]) -> u16 {
+  proved require any byte in 0..256 { letters[byte].count > 0 }
+  claim every byte in 0..256 { letters[byte].count == (old letters)[byte].count / 2 }
+
+  var counts = [u16(0); 256], words = [u16(0); escape + 1]
+  for byte in 0..256 { counts[byte] = letters[byte].count }
+  build_code(counts, code => words[code.symbol] = u16(code.bits * 16 + code.length))
   for byte in 0..256 {
-    @letters[byte] = Letter { word: words[byte], count: @letters[byte].count >> 1 }
+    letters[byte] = Letter { word: words[byte], count: counts[byte] >> 1 }
   }
+
+  words[escape]
 }
 
 // Nearly every byte is read from the first table, which is small enough to fetch in advance. A
@@ -116,24 +152,35 @@ const second_bits = max_length - first_bits
 // number, and in those it means the escape.
 data Entry { byte: u8 = 0, length: u8 = 0 }
 
+type SecondTable = [Entry; 1 << second_bits]
+
+const blank_table: SecondTable = [Entry {}; 1 << second_bits]
+
 // `first_mask` leaves out the bits that no code is long enough to need.
-pub type ReadingCode {
-  schedule: Schedule = Schedule {},
+type Tables {
   first_mask: Int = 0,
   escape_length: Int = 0,
-  second: List<[Entry; 1 << second_bits]> = [],
+  second: List<SecondTable> = [blank_table],
   first: [Entry; 1 << first_bits] = [Entry {}; 1 << first_bits],
+}
+  claim 0 <= @first_mask < 1 << first_bits, @second.size <= 1 << first_bits
+  claim @second.size > 0, every entry in @first { entry.length > 0 or entry.byte < @second.size }
+
+pub type ReadingCode {
+  schedule: Schedule = Schedule {},
+  tables: Tables = Tables {},
   counts: [u16; 256] = [0; 256],
 }
+  claim every count in @counts { count + @schedule.until_rebuild <= max_count }
 
 const first_reading_code = guessed_reading_code()
 
 pub fn ReadingCode.new() -> ReadingCode { first_reading_code }
 
 fn guessed_reading_code() -> ReadingCode {
-  var code = ReadingCode {}
-  for byte in u8(0)..=255 { code.counts[byte] = guessed_count(byte) }
-  code.rebuild()
+  var code = ReadingCode { counts: guessed_counts }
+  prove code.counts['a'] > 0
+  code.tables.rebuild(edit code.counts)
   code
 }
 
@@ -145,19 +192,35 @@ pub ReadingCode is ByteCode {
 
 // Fills `bytes`.
 pub inline fn ReadingCode.read(edit self, edit reader: Reader, edit bytes: [u8]) {
+  claim never panics
+  claim terminates
+
   var start = 0
   while start < bytes.size {
+    invariant start >= 0
+    invariant every count in @counts { count + @schedule.until_rebuild <= max_count }
+
     end = min(start + @schedule.until_rebuild, bytes.size)
-    @read_part(edit reader, edit bytes[start..end])
-    if @schedule.pass(end - start) { @rebuild() }
+    @tables.read(edit @counts, edit reader, edit bytes[start..end])
+    if @schedule.pass(end - start) { @tables.rebuild(edit @counts) }
     start = end
   }
 }
 
-inline fn ReadingCode.read_part(edit self, edit reader: Reader, edit bytes: [u8]) {
+inline fn Tables.read(self, edit counts: [u16; 256], edit reader: Reader, edit bytes: [u8]) {
+  proved require every count in counts { count + bytes.size <= max_count }
+  claim never panics
+  claim terminates
+  claim every byte in 0..256 { counts[byte] <= (old counts)[byte] + bytes.size }
+  claim if bytes.size > 0 { counts[bytes[0]] > 0 }
+
   mask = u64(@first_mask & ((1 << first_bits) - 1))
   var bits = reader.peek(), used = 0
-  for edit byte in bytes {
+  for at in 0..bytes.size {
+    invariant 0 <= used < 512
+    invariant every byte in 0..256 { counts[byte] <= (old counts)[byte] + at }
+    invariant at == 0 or counts[bytes[0]] > 0
+
     if used > max_bits - max_length - 8 {
       reader.skip(used)
       (bits, used) = (reader.peek(), 0)
@@ -170,29 +233,34 @@ inline fn ReadingCode.read_part(edit self, edit reader: Reader, edit bytes: [u8]
       length = if entry.length > 0 { entry.length } else { (@escape_length & 15) + 8 }
     }
 
-    byte = found
+    bytes[at] = found
     bits >>= length & 63
     used += length
-    @counts[found] +%= 1
+    counts[found] +%= 1
   }
 
   reader.skip(used)
 }
 
-fn ReadingCode.rebuild(edit self) {
-  counts = copy @counts
-  for edit count in @counts { count >>= 1 }
-  build_code(byte => counts[byte], (symbol, bits, length) => @assign(symbol, bits, length))
+fn Tables.rebuild(edit self, edit counts: [u16; 256]) {
+  proved require any byte in 0..256 { counts[byte] > 0 }
+  claim never panics
+  claim terminates
+  claim every byte in 0..256 { counts[byte] == (old counts)[byte] / 2 }
+
+  build_code(counts, code => @assign(code))
+  for byte in 0..256 { counts[byte] >>= 1 }
 }
 
 // The escape comes first, and its code is all zeros and as long as any. The other long codes follow
 // in order, so those that share a second table come together.
-inline fn ReadingCode.assign(edit self, symbol: Int, bits: Int, length: Int) {
+inline fn Tables.assign(edit self, code: Code) {
+  claim never panics
+  claim terminates
+
+  Code { symbol, start, bits, length } = code
   if symbol == escape {
-    @escape_length = length
-    @first_mask = (1 << min(length, first_bits)) - 1
-    @second = [[Entry {}; 1 << second_bits]]
-    @first[0] = Entry { byte: 0, length: 0 }
+    self = Tables { first_mask: (1 << min(length, first_bits)) - 1, escape_length: length }
     return
   }
 
@@ -203,8 +271,8 @@ inline fn ReadingCode.assign(edit self, symbol: Int, bits: Int, length: Int) {
   }
 
   if bits >> first_bits == 0 {
-    @first[bits] = Entry { byte: u8(@second.size), length: 0 }
-    @second.push([Entry {}; 1 << second_bits])
+    @first[bits] = Entry { byte: u8(start >> second_bits), length: 0 }
+    @second.grow_to((start >> second_bits) + 1, blank_table)
   }
 
   edit second = @second[@second.size - 1]
