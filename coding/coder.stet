@@ -125,6 +125,7 @@ pub fn Reader.new(payload: [u8]) -> Reader fails DecodeError {
 
 pub inline fn Reader.symbol(edit self, edit odds: Odds) -> Symbol {
   claim never panics
+  claim terminates
 
   slot = @state & (whole - 1)
   (symbol, share) = odds.redeem(u32(slot))

@@ -5,7 +5,7 @@ import ../coding/coder { Reader, Writer }
 import ../coding/magnitudes { Magnitudes }
 import ../coding/odds { Odds }
 import ../errors { DecodeError }
-import ./numerals { Digits, Numeral, Places }
+import ./numerals { Digits, Numeral, Places, max_places }
 import ./ops { Op, read_op, write_op }
 
 // The last two fields are running averages of a width in bits, times 64. Only an encoder keeps
@@ -19,6 +19,7 @@ pub type Numbers {
   digits_width: u16 = 32 * 64,
   step_width: u16 = 32 * 64,
 }
+  claim @last_places <= max_places
 
 pub fn Numbers.new() -> Numbers { Numbers {} }
 
@@ -70,6 +71,9 @@ inline fn averaged(width: u16, n: Digits) -> u16 {
 // Reads the rest of the numeral that `first` begins.
 pub inline fn Numbers.read(edit self, edit reader: Reader, edit ops: Odds, first: Op) -> Numeral
     fails DecodeError {
+  claim never panics
+  claim terminates
+
   var op = first
   if op is :places {
     @set_places(Places.of(@places_model().read(edit reader)) else fail :malformed)

@@ -113,6 +113,10 @@ pub const blank_slate: Slate = [0; slate_size]
 
 // Writes the number's text at the end of the slate, and returns where it starts.
 pub inline fn Numeral.spell(self, edit slate: Slate) -> Size {
+  claim never panics
+  claim terminates
+  claim result < slate_size
+
   magnitude = u64(@digits.abs())
   var start = slate_size
   if magnitude < 100_000_000 and @places < 8 {
@@ -133,8 +137,18 @@ pub inline fn Numeral.spell(self, edit slate: Slate) -> Size {
 }
 
 simd fn spell_long(magnitude: u64, places: Places, edit slate: Slate) -> Size {
+  claim never panics
+  claim terminates
+  claim 2 <= result < slate_size
+
   var rest = magnitude, start = slate_size, digits = u64(0)
   while rest > 0 or slate_size - start <= places {
+    invariant start == 32
+      or (start == 24 and rest < 200_000_000_000)
+      or (start == 16 and rest < 2000)
+      or (start == 8 and rest == 0)
+    decreases start
+
     digits = eight_digits(rest % 100_000_000)
     rest /= 100_000_000
     start -= 8
@@ -170,6 +184,10 @@ inline fn put_digits(edit slate: Slate, at: Size, digits: u64) {
 // Returns about the same number with other places. It's only used as a guess at the next number, so
 // it drops the digits that no longer have a place, and is 0 if there would be too many.
 pub fn Numeral.with_places(self, places: Places) -> Numeral {
+  claim never panics
+
+  // The smallest Int is a power of two, so no product with a power of ten is that.
+  prove every n in 1..=max_places { powers_of_ten[n] % 10 == 0 }
   digits = if places < @places {
     @digits / powers_of_ten[@places - places]
   } else {

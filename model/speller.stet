@@ -14,7 +14,7 @@ pub const max_window = 1 << 20
 // What one path has learned about its text. It fills three cache lines.
 pub type Spelling {
   sizes: Magnitudes = Magnitudes(),
-  last_start: Int = 0,    // Where its last text began, counting from the start of the stream.
+  last_start: u64 = 0,    // Where its last text began, counting from the start of the stream.
   shared_bytes: u32 = 0,  // How much text it has spelled with the shared code.
   code: u32 = 0,          // Which of the Speller's codes its literals use. The first is shared.
   first_runs: Odds = Odds(),
@@ -22,6 +22,10 @@ pub type Spelling {
   sources: Odds = Odds(),
   copy_sizes: Odds = Odds(),
 }
+  claim @code > 0 or @shared_bytes < bytes_to_earn_code + max_piece_size
+
+// Whether its code is among the first `count`.
+pub spec fn Spelling.has_code_in(self, count: Int) -> Bool { @code < count }
 
 pub fn Spelling.new() -> Spelling { Spelling {} }
 
@@ -32,16 +36,27 @@ const max_codes = 256
 // The history has this much room after its end, so that loads and copies can run over.
 const slack = 32
 
+// It grows by this much more than it needs.
+const growth = 1024
+
 // `history[..end]` is the recent text, and `forgotten` bytes came before it. It begins with a zero,
-// so that there's always something to copy from. Only an encoder fills in `seen`.
+// so that there's always something to copy from. Only an encoder fills in `seen`. Places in the
+// stream are counted modulo 2^64, since it can be of any length and only their distances matter.
 pub type Speller<Code: ByteCode + Owned> {
   window: Size,
   history: List<u8> = [0],
   end: Size = 1,
-  forgotten: Int = 0,
+  forgotten: u64 = 0,
   codes: List<Code>,
   seen: List<u32> = [],
 }
+  claim 1 <= @window <= max_window, 1 <= @end <= @history.size
+  // However much is spelled, it holds two windows and one text, and a fixed number of codes.
+  claim @history.size <= 2 * @window + max_piece_size + slack + growth
+  claim 1 <= @codes.size <= max_codes
+  claim @seen.size == 0 or @seen.size == 1 << seen_bits
+
+pub spec fn Speller.code_count(self) -> Int { @codes.size }
 
 // Copies reach back as far as `window` bytes.
 pub fn Speller.new(window: Size, take code: Code) -> Speller<Code> {
@@ -53,6 +68,16 @@ pub fn Speller.new(window: Size, take code: Code) -> Speller<Code> {
 // Makes room for a text at the end of the history. Returns how far back the path's last text began,
 // which is the first guess at a copy's distance, since a path's texts often line up.
 inline fn Speller.begin(edit self, edit spelling: Spelling, size: Size) -> Size {
+  proved require size <= max_piece_size
+  claim never panics
+  claim terminates
+  claim @code_count() >= (old self).code_count()
+  claim if (old spelling).has_code_in((old self).code_count()) {
+    spelling.has_code_in(@code_count())
+  }
+
+  claim result <= @end - size, @end + slack <= @history.size
+
   if @end > 2 * @window { @forget_oldest() }
   if @end + size + slack > @history.size { @grow(size) }
 
@@ -61,22 +86,33 @@ inline fn Speller.begin(edit self, edit spelling: Spelling, size: Size) -> Size 
     spelling.shared_bytes += u32(size)
   }
 
-  distance = min(@forgotten + @end - spelling.last_start, @end)
-  spelling.last_start = @forgotten + @end
+  distance = @distance_to_last(spelling)
+  spelling.last_start = @forgotten +% u64(@end)
   @end += size
   distance
 }
 
-fn Speller.grow(edit self, size: Size) { @history.grow_to(@end + size + slack + 1024, 0) }
+// How far back the path's last text began, or else the history does.
+inline fn Speller.distance_to_last(self, spelling: Spelling) -> Size {
+  Int(min(@forgotten +% u64(@end) -% spelling.last_start, u64(@end)))
+}
+
+fn Speller.grow(edit self, size: Size) {
+  proved require @end <= 2 * @window, size <= max_piece_size
+
+  @history.grow_to(@end + size + slack + growth, 0)
+}
 
 fn Speller.add_code(edit self) -> u32 {
+  proved require @codes.size < max_codes
+
   @codes.push(@codes[0].fork())
   u32(@codes.size - 1)
 }
 
 fn Speller.forget_oldest(edit self) {
   @history.copy_items(@end - @window, 0, @window)
-  @forgotten += @end - @window
+  @forgotten +%= u64(@end - @window)
   @end = @window
 }
 
@@ -93,6 +129,10 @@ pub simd fn write_text(
   text: [u8],
 ) {
   require text.size <= max_piece_size
+  claim speller.code_count() >= (old speller).code_count()
+  claim if (old spelling).has_code_in((old speller).code_count()) {
+    spelling.has_code_in(speller.code_count())
+  }
 
   spelling.sizes.write(edit writer, text.size)
   if text.size == 0 { return }
@@ -122,6 +162,13 @@ pub inline fn read_text(
   edit reader: Reader,
   edit spelling: Spelling,
 ) -> Size fails DecodeError {
+  proved require spelling.has_code_in(speller.code_count())
+  claim never panics
+  claim terminates
+  claim speller.code_count() >= (old speller).code_count()
+  claim spelling.has_code_in(speller.code_count())
+  claim if succeeds { result <= max_piece_size and speller.has_last_text(result) }
+
   size = spelling.sizes.read(edit reader)
   if size == 0 { return 0 }
   if size > max_piece_size { fail :malformed }
@@ -130,6 +177,10 @@ pub inline fn read_text(
 
   var at = start
   while at < speller.end {
+    invariant start <= at <= speller.end and speller.end == start + size and distance >= 0
+    invariant speller.end + slack <= speller.history.size
+    decreases speller.end - at
+
     edit runs = if at == start { spelling.first_runs } else { spelling.later_runs }
     run = read_length(edit reader, edit runs, speller.end - at)
     speller.codes[spelling.code].read(edit reader, edit speller.history[at..at + run])
@@ -151,6 +202,8 @@ pub inline fn read_text(
 
   size
 }
+
+pub spec fn Speller.has_last_text(self, size: Int) -> Bool { size <= @end }
 
 pub fn Speller.last_text(self, size: Size) -> [u8] { @history[@end - size..@end] }
 
@@ -248,6 +301,10 @@ inline fn write_length(edit writer: Writer, edit odds: Odds, length: Size, most:
 }
 
 inline fn read_length(edit reader: Reader, edit odds: Odds, most: Size) -> Size fails DecodeError {
+  claim never panics
+  claim terminates
+  claim if succeeds { result <= most }
+
   class = reader.symbol(edit odds)
   if class == all_the_rest { return most }
   length = class_starts[class] + Int(reader.bits(class_bits[class]))
@@ -267,6 +324,9 @@ inline fn write_distance(edit writer: Writer, edit odds: Odds, distance: Size, l
 }
 
 inline fn read_distance(edit reader: Reader, edit odds: Odds, last: Size) -> Size {
+  claim never panics
+  claim terminates
+
   source = reader.symbol(edit odds)
   if source == 0 { return last }
   bits = max(source + 4, 6)
@@ -281,9 +341,13 @@ pub inline fn Spelling.prefetch(self) {
 
 // Fetches what the path's next text needs, once its Spelling has come.
 pub inline fn Speller.prefetch_for(self, spelling: Spelling) {
+  claim never panics
+  claim terminates
+
   spelling.sizes.prefetch_second()
-  @history.prefetch(spelling.last_start - @forgotten)
-  @history.prefetch(spelling.last_start - @forgotten + 32)
+  last = @end - @distance_to_last(spelling)
+  @history.prefetch(last)
+  @history.prefetch(last + 32)
   @history.prefetch(@end)
   @history.prefetch(@end + 64)
   @codes.prefetch(spelling.code)  // That's its first 512 bytes, which is most of what ASCII needs.
@@ -293,7 +357,7 @@ pub inline fn Speller.prefetch_for(self, spelling: Spelling) {
 // last one, which is likely to be copied.
 pub inline fn Speller.prefetch_leads(self, spelling: Spelling, text: Snippet) {
   @prefetch_lead(text.head)
-  last = @history[max(spelling.last_start - @forgotten, 0)..]
+  last = @history[@end - @distance_to_last(spelling)..]
   if text.is_short() or last.size < 8 { return }
   bytes = text.long_bytes().first_items(min(last.size, 64))
   for at in 1..=bytes.size - 8 {
