@@ -8,7 +8,7 @@ import ./hashing { hash_of, mixed }
 import ./numbers { Numbers }
 import ./snippet { Snippet }
 import ./speller { Spelling }
-import ./strings { StringTable, bytes_to_keep, max_string_bytes }
+import ./strings { StringTable, bytes_to_keep, entry_overhead, max_entry_size, max_string_bytes }
 
 pub type PathId = u16
 
@@ -63,19 +63,74 @@ pub type Paths<Mark: Plain> {
   pub models: List<PathModel<Mark>> = [PathModel {}],
   members: HashIndex = HashIndex(),
 }
+  claim 1 <= @capacity <= 65_536 - shared_count, @string_capacity <= max_string_bytes
+  claim @members.size <= members_per_path * @capacity
+  // The tables only pass their capacity if that's too small for a single entry.
+  claim 0 <= @string_bytes <= max(@string_capacity, max_entry_size + entry_overhead)
+
+// Other modules change the models, so these rules can't be claims of the type. The table has no
+// more than its capacity and the shared paths, and every path that it names is in it.
+pub spec fn Paths.is_sound(self) -> Bool {
+  1 <= @models.size <= @capacity + shared_count
+    and @members.is_below(@models.size)
+    and (every model in @models { 0 <= model.routes.member_count <= @members.size })
+    and every model in @models { model.leads_below(@models.size) }
+}
+
+pub spec fn PathModel.leads_below(self, count: Int) -> Bool {
+  (every link in @routes.links { link < count })
+    and every entry in @strings.entries { entry.noted() < count }
+}
+
+// Whether any text that it has spelled used one of the first `count` codes.
+pub spec fn PathModel.has_code_in(self, count: Int) -> Bool {
+  @text_model is not some(spelling) or spelling.has_code_in(count)
+}
+
+pub spec fn Paths.entry_count(self) -> Int { @models.sum(model => model.strings.entries.size) }
+
+// What the string tables have left to spend on their texts, of the bytes that have been counted.
+pub spec fn Paths.text_bytes(self) -> Int { @string_bytes - entry_overhead * @entry_count() }
+
+// Whether all that has changed since `earlier` is the routes, and new paths that have no values.
+pub spec fn Paths.extends(self, earlier: Paths<Mark>) -> Bool {
+  earlier.models.size <= @models.size
+    and @text_bytes() == earlier.text_bytes()
+    and every path, model in @models {
+      if path < earlier.models.size {
+        identical(model.strings, earlier.models[path].strings)
+          and identical(model.text_model, earlier.models[path].text_model)
+      } else {
+        model.strings.entries.is_empty() and model.text_model is none
+      }
+    }
+}
 
 pub fn Paths.new(capacity: Size, string_capacity: Size) -> Paths<Mark> {
   require 1 <= capacity <= 65_536 - shared_count, string_capacity <= max_string_bytes
+
+  claim result.is_sound(), result.text_bytes() == 0, result.models.size == 1
+  claim result.models[root].strings.entries.is_empty(), result.models[root].text_model is none
 
   Paths { capacity, string_capacity }
 }
 
 pub inline fn Paths.follow(edit self, path: PathId, link: Link) -> PathId {
+  proved require @is_sound(), path < @models.size
+  claim never panics
+  claim terminates
+  claim @is_sound(), @extends(old self), result < @models.size
+
   known = @models[path].routes.links[Int(link)]
   if known != root { known } else { @add_link(path, link) }
 }
 
 fn Paths.add_link(edit self, path: PathId, link: Link) -> PathId {
+  proved require @is_sound(), path < @models.size
+  claim never panics
+  claim terminates
+  claim @is_sound(), @extends(old self), result < @models.size
+
   next = @add(u64(path) * 4 + u64(Int(link)))
   @models[path].routes.links[Int(link)] = next
   next
@@ -89,6 +144,11 @@ pub inline fn hash_snippet(key: Snippet) -> KeyHash { KeyHash(mixed(key.fingerpr
 
 // Returns the path of the member with this key, in an object at `path`.
 pub inline fn Paths.member(edit self, path: PathId, key: KeyHash, has_recurred: Bool) -> PathId {
+  proved require @is_sound(), path < @models.size
+  claim never panics
+  claim terminates
+  claim @is_sound(), @extends(old self), result < @models.size
+
   if @members.get(member_hash(path, key)) is some(known) { return u16(known) }
   @add_member(path, key, has_recurred)
 }
@@ -96,12 +156,40 @@ pub inline fn Paths.member(edit self, path: PathId, key: KeyHash, has_recurred: 
 // Does the same for the key that was just recalled from the table at `keys`, and has its entry
 // remember the answer if that can't change. A shared table's keys can be those of several paths.
 pub fn Paths.recalled_member(edit self, path: PathId, keys: PathId, key: KeyHash) -> PathId {
+  proved require @is_sound(), path < @models.size, keys < @models.size
+  proved require @models[keys].strings.entries.size > 0, @models[keys].strings.last_member() is none
+  claim never panics
+  claim terminates
+  claim @is_sound(), @has_values_of(old self), result < @models.size
+
   member = @member(path, key, has_recurred: true)
   if keys < @capacity and @has_member(path, key) { @models[keys].strings.note_member(member) }
   member
 }
 
+// It's like `extends`, but an entry may have gained a note.
+pub spec fn Paths.has_values_of(self, earlier: Paths<Mark>) -> Bool {
+  earlier.models.size <= @models.size
+    and @text_bytes() == earlier.text_bytes()
+    and every path, model in @models {
+      if path < earlier.models.size {
+        model.strings.entries.size == earlier.models[path].strings.entries.size
+          and identical(model.text_model, earlier.models[path].text_model)
+          and every i, entry in model.strings.entries {
+            entry.is_like(earlier.models[path].strings.entries[i])
+          }
+      } else {
+        model.strings.entries.is_empty() and model.text_model is none
+      }
+    }
+}
+
 fn Paths.add_member(edit self, path: PathId, key: KeyHash, has_recurred: Bool) -> PathId {
+  proved require @is_sound(), path < @models.size
+  claim never panics
+  claim terminates
+  claim @is_sound(), @extends(old self), result < @models.size
+
   if not has_recurred and not @welcomes(path, 1) { return @follow(path, :stray_keys) }
 
   // A member that has to share a path is remembered too, so that its shape can still be learned.
@@ -129,6 +217,22 @@ fn member_hash(path: PathId, key: KeyHash) -> u64 { u64(key) ^ mixed(path) }
 // between them, they're emptied first, which lets a long stream follow values that drift. Returns
 // whether they were.
 pub inline fn Paths.make_room_for_string(edit self, size: Size) -> Bool {
+  proved require @is_sound(), size <= max_entry_size
+  claim never panics
+  claim terminates
+  claim @is_sound(), @models.size == old @models.size
+  claim if result {
+    @entry_count() == 0 and @text_bytes() == size + entry_overhead
+  }
+
+  claim if result {
+    every model in @models { model.strings.entries.is_empty() }
+  }
+
+  claim result or identical(@models, old @models)
+  claim result or @text_bytes() == (old self).text_bytes() + size + entry_overhead
+  claim every path, model in @models { identical(model.text_model, (old @models)[path].text_model) }
+
   is_full = @string_bytes + bytes_to_keep(size) > @string_capacity
   if is_full { @forget_strings() }
   @string_bytes += bytes_to_keep(size)
@@ -136,6 +240,15 @@ pub inline fn Paths.make_room_for_string(edit self, size: Size) -> Bool {
 }
 
 fn Paths.forget_strings(edit self) {
+  proved require @is_sound()
+  claim never panics
+  claim terminates
+  claim @is_sound(), @models.size == old @models.size, @string_bytes == 0
+  claim @string_capacity == old @string_capacity
+  claim every path, model in @models {
+    model.strings.entries.is_empty() and identical(model.text_model, (old @models)[path].text_model)
+  }
+
   for edit model in @models {
     model.strings = StringTable()
     model.indexes = Magnitudes()
@@ -146,6 +259,11 @@ fn Paths.forget_strings(edit self) {
 
 // Returns a new path, or if there's no room, the shared one that `hash` picks.
 fn Paths.add(edit self, hash: u64) -> PathId {
+  proved require @is_sound()
+  claim never panics
+  claim terminates
+  claim @is_sound(), @extends(old self), result < @models.size
+
   if @models.size < @capacity {
     @models.push(PathModel {})
     return u16(@models.size - 1)

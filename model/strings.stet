@@ -15,7 +15,9 @@ pub const max_entry_size = 512
 pub const max_string_bytes = 4 << 20
 
 // What an entry counts for beside its text.
-const entry_overhead = 32
+pub const entry_overhead = 32
+
+pub const max_entries = max_string_bytes / entry_overhead
 
 // Each end keeps the texts of all its tables together, and `place` is this one's start there, times
 // 1,024, plus its size. `link` is the entry that came after this one last time, its *successor*,
@@ -38,6 +40,53 @@ pub inline fn Entry.member(self) -> u16? {
   if @link >> member_shift > 0 { u16(@link >> member_shift) } else { none }
 }
 
+inline fn Entry.successor(self) -> Size { (@link & successor_mask) >> 2 }
+
+// Whether they stand for the same value.
+pub spec fn Entry.is_like(self, other: Entry<Mark>) -> Bool {
+  identical(@mark, other.mark)
+    and @start() == other.start()
+    and @size() == other.size()
+    and @is_number() == other.is_number()
+}
+
+// The path that's noted in it, or 0.
+pub spec fn Entry.noted(self) -> Int { @link >> member_shift }
+
+// Each of these sets some of an entry's bits, and is proved to leave the others alone.
+inline fn Entry.new(mark: Mark, start: Size, size: Size, is_number: Bool) -> Entry<Mark> {
+  proved require start < max_string_bytes, size <= max_entry_size
+  claim never panics
+  claim identical(result.mark, mark), result.start() == start, result.size() == size
+  claim result.is_number() == is_number, result.noted() == 0, result.successor() == 0
+
+  Entry { mark, place: u32(start * 1024 + size), link: unused_flag | u32(Int(is_number)) }
+}
+
+inline fn Entry.set_used(edit self) {
+  claim @is_like(old self), @noted() == (old self).noted(), @successor() == (old self).successor()
+
+  @link &= ~unused_flag
+}
+
+inline fn Entry.set_successor(edit self, index: Size) {
+  proved require index < max_entries
+  claim never panics
+  claim @is_like(old self), @noted() == (old self).noted(), @successor() == index
+
+  @link = u32(index * 4) | (@link & ~successor_mask)
+}
+
+// It does nothing if there aren't bits enough.
+inline fn Entry.set_member(edit self, member: u16) {
+  proved require @member() is none
+  claim never panics
+  claim @is_like(old self), @successor() == (old self).successor()
+  claim @member() is none or @member() == member, @noted() <= member
+
+  if member < 1 << (32 - member_shift) { @link |= u32(member) << member_shift }
+}
+
 // Only an encoder keeps `trust`, which is how often the successor has been right lately, out
 // of 256.
 pub type StringTable<Mark: Plain> {
@@ -46,6 +95,17 @@ pub type StringTable<Mark: Plain> {
   credit: u16 = first_credit,
   pub trust: u16 = 256,
 }
+  claim @entries.size <= max_entries, @last < max(@entries.size, 1)
+  claim every entry in @entries { entry.successor() < @entries.size }
+
+// Whether it starts with the values of `earlier`, each with the same note.
+pub spec fn StringTable.keeps(self, earlier: StringTable<Mark>) -> Bool {
+  earlier.entries.size <= @entries.size and every i in 0..earlier.entries.size {
+    @entries[i].is_like(earlier.entries[i]) and @entries[i].noted() == earlier.entries[i].noted()
+  }
+}
+
+pub spec fn StringTable.last_index(self) -> Int { @last }
 
 pub fn StringTable.new() -> StringTable<Mark> { StringTable {} }
 
@@ -55,21 +115,33 @@ pub fn bytes_to_keep(size: Size) -> Int { size + entry_overhead }
 
 pub inline fn StringTable.add(edit self, mark: Mark, start: Size, size: Size, is_number: Bool) {
   require @wants(size), start < max_string_bytes
+  proved require @entries.size < max_entries
+  claim never panics
+  claim @entries.size == old @entries.size + 1, @keeps(old self)
+  claim @entries.last() is some(entry)
+    and identical(entry.mark, mark)
+    and entry.start() == start
+    and entry.size() == size
+    and entry.is_number() == is_number
+    and entry.noted() == 0
 
   @credit -= 1
-  link = unused_flag | u32(Int(is_number))
-  @entries.push(Entry { mark, place: u32(start * 1024 + size), link })
+  @entries.push(Entry(mark, start, size, is_number))
   @move_to(@entries.size - 1)
 }
 
 // The table can't be empty.
-pub inline fn StringTable.successor(self) -> Size { (@entries[@last].link & successor_mask) >> 2 }
+pub inline fn StringTable.successor(self) -> Size { @entries[@last].successor() }
 
 // This has no branch on the entry, which may still be on its way from memory.
 pub inline fn StringTable.reuse(edit self, index: Size) {
+  require index < @entries.size
+  claim never panics
+  claim @entries.size == old @entries.size, @keeps(old self), @last_index() == index
+
   edit entry = @entries[index]
   earned = (entry.link & unused_flag) * (credit_for_reuse / unused_flag)
-  entry.link &= ~unused_flag
+  entry.set_used()
   @credit = u16(min(earned + @credit, max_credit))
   @move_to(index)
 }
@@ -78,12 +150,23 @@ pub inline fn StringTable.last_member(self) -> u16? { @entries[@last].member() }
 
 // Notes the path of a key's value in the entry that was used last, if there are bits enough.
 pub fn StringTable.note_member(edit self, member: u16) {
-  if member < 1 << (32 - member_shift) { @entries[@last].link |= u32(member) << member_shift }
+  proved require @entries.size > 0, @last_member() is none
+  claim never panics
+  claim @entries.size == old @entries.size
+  claim every i, entry in @entries {
+    entry.is_like((old @entries)[i]) and entry.noted() <= max((old @entries)[i].noted(), member)
+  }
+
+  @entries[@last].set_member(member)
 }
 
 inline fn StringTable.move_to(edit self, index: Size) {
-  edit entry = @entries[@last]
-  entry.link = u32(index * 4) | (entry.link & ~successor_mask)
+  proved require index < @entries.size
+  claim never panics
+  claim @entries.size == old @entries.size, @keeps(old self), @last == index
+  claim @entries[old @last].successor() == index
+
+  @entries[@last].set_successor(index)
   @last = u32(index)
 }
 
