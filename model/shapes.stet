@@ -43,6 +43,11 @@ type PathShapes {
 // What a shape counts for, and what each of its members does beside its key.
 pub const overhead = 64
 
+// The most that the table can be allowed. Its places then fit in 32 bits.
+pub const max_shape_bytes = 4 << 20
+
+pub const max_key_size = (1 << 16) - 1
+
 // This follows the last key, so that a whole word can be loaded from any.
 const padding = "        "
 
@@ -57,9 +62,70 @@ pub type Shapes {
   members: List<Member> = [Member {}],
   predictions: List<Prediction> = [],
   paths: List<PathShapes> = [],
+  capacity: ProofOnly<Size>,
+}
+  // All that it holds has been paid for out of its capacity.
+  claim @room >= 0, @capacity <= max_shape_bytes, @members.size > 0
+  claim overhead * (shape_count(@paths) + @members.size - 1) + @keys.size - padding.size
+    <= @capacity - @room
+  claim @paths.size <= 1 << 16, @last_keys.size <= 1 << 16
+  // Each prediction belongs to one member or one path.
+  claim @predictions.size
+    <= @members.count(member => member.children > 0) + @paths.count(path => path.orphans > 0)
+  // Every place that it holds is in range.
+  claim has_key_at(@keys, @keys.size - padding.size, 0), has_key_at(@keys, 0, 0)
+  claim every member in @members { has_key_at(@keys, member.key_start, member.key_size) }
+  claim every place in @last_keys { has_key_at(@keys, place.start, place.size) }
+  claim every member in @members { member.children <= @predictions.size }
+  claim every path in @paths { path.orphans <= @predictions.size }
+  claim every known in @predictions { known.start <= known.end <= @members.size }
+  claim every path in @paths {
+    every shape in path.shapes { shape.start <= shape.end <= @members.size }
+  }
+
+spec fn shape_count(paths: [PathShapes]) -> Int { paths.sum(path => path.shapes.size) }
+
+spec fn has_key_at(keys: Str, start: Int, size: Int) -> Bool {
+  0 <= start
+    and start + size + padding.size <= keys.size
+    and keys.is_boundary(start)
+    and keys.is_boundary(start + size)
 }
 
-pub fn Shapes.new(capacity: Size) -> Shapes { Shapes { room: capacity } }
+pub spec fn Shapes.member_count(self) -> Int { @members.size }
+
+pub spec fn Shapes.has(self, shape: Shape) -> Bool { shape.start <= shape.end <= @members.size }
+
+pub spec fn Shapes.has_prediction(self, id: Int) -> Bool { 0 < id <= @predictions.size }
+
+// Whether it has a place for the path's shapes.
+pub spec fn Shapes.reaches(self, path: PathId) -> Bool { path < @paths.size }
+
+// Whether every path that it names is among the first `count`.
+pub spec fn Shapes.leads_below(self, count: Int) -> Bool {
+  @paths.size <= count
+    and @last_keys.size <= count
+    and (every member in @members { member.path < count })
+    and every known in @predictions { known.path < count }
+}
+
+// Whether it has all that `earlier` had, and has only added paths up to `path`.
+pub spec fn Shapes.extends(self, earlier: Shapes, path: PathId) -> Bool {
+  @room <= earlier.room
+    and @members.size >= earlier.members.size
+    and @predictions.size >= earlier.predictions.size
+    and @paths.size >= earlier.paths.size
+    and every count: Size {
+      if earlier.leads_below(count) and path < count { @leads_below(count) }
+    }
+}
+
+pub fn Shapes.new(capacity: Size) -> Shapes {
+  require capacity <= max_shape_bytes
+  claim result.leads_below(1)
+
+  Shapes { room: capacity, capacity: proof_only(capacity) }
+}
 
 pub inline fn Shapes.key(self, member: MemberId) -> Str {
   start = Int(@members[member].key_start)
@@ -78,6 +144,13 @@ pub inline fn Shapes.count(self, path: PathId) -> Size { @paths.get(path)?.shape
 
 // Begins the path's next shape, with no members. Returns false if there's no room.
 pub fn Shapes.add_shape(edit self, path: PathId) -> Bool {
+  require path < @paths.size
+  claim never panics
+  claim @extends(old self, path), result == (old @room >= overhead)
+  claim if result {
+    @count(path) == (old self).count(path) + 1 and @room == old @room - overhead
+  }
+
   if @room < overhead { return false }
   @room -= overhead
   @paths[path].shapes.push(Shape { start: u32(@members.size), end: u32(@members.size) })
@@ -92,11 +165,21 @@ pub inline fn Shapes.add_member(
   key: Snippet,
   member_path: PathId,
 ) -> Bool {
+  proved require key.size <= max_key_size
+  claim @extends(old self, member_path), @count(path) == (old self).count(path)
+  claim result == (old @room >= overhead + key.size)
+  claim if result { @room == old @room - overhead - key.size }
+  claim if result {
+    @members.last() is some(member) and member.key_size == key.size
+  }
+
   if @room < overhead + key.size { return false }
   @room -= overhead + key.size
   var place = @last_keys.get(member_path) else KeyPlace {}
   if place.size != key.size or not key.is_at(@keys, place.start) {
-    place = @add_key(key, member_path)
+    place = add_key(edit @keys, key)
+    @last_keys.grow_to(Int(member_path) + 1, KeyPlace {})
+    @last_keys[member_path] = place
   }
 
   @members.push(Member { key_start: place.start, key_size: place.size, path: member_path })
@@ -105,18 +188,28 @@ pub inline fn Shapes.add_member(
   true
 }
 
-fn Shapes.add_key(edit self, key: Snippet, member_path: PathId) -> KeyPlace {
-  @keys.truncate(@keys.size - padding.size)
-  place = KeyPlace { start: u32(@keys.size), size: u16(key.size) }
-  key.with_bytes(bytes => @keys.add(bytes.utf8() else panic("a key is text")))
-  @keys.add(padding)
-  @last_keys.grow_to(Int(member_path) + 1, KeyPlace {})
-  @last_keys[member_path] = place
+fn add_key(edit keys: Text, key: Snippet) -> KeyPlace {
+  proved require has_key_at(keys, keys.size - padding.size, 0)
+  claim keys.size == old keys.size + key.size, has_key_at(keys, keys.size - padding.size, 0)
+  claim result.size == key.size, has_key_at(keys, result.start, result.size)
+  claim every at in 0..=old keys.size - padding.size {
+    if (old keys).is_boundary(at) { keys.is_boundary(at) }
+  }
+
+  keys.truncate(keys.size - padding.size)
+  place = KeyPlace { start: u32(keys.size), size: u16(key.size) }
+  key.with_bytes(bytes => keys.add(bytes.utf8() else panic("a key is text")))
+  keys.add(padding)
   place
 }
 
 // Returns what predicts the shape of an object with this path and parent.
 pub inline fn Shapes.prediction(edit self, path: PathId, parent: MemberId) -> PredictionId {
+  proved require parent < @member_count()
+  claim never panics
+  claim terminates
+  claim @extends(old self, path), @has_prediction(result)
+
   known = if parent != no_parent {
     @members[parent].children
   } else {
@@ -127,15 +220,28 @@ pub inline fn Shapes.prediction(edit self, path: PathId, parent: MemberId) -> Pr
 }
 
 fn Shapes.add_prediction(edit self, path: PathId, parent: MemberId) -> PredictionId {
+  proved require parent < @members.size
+  proved require if parent != no_parent {
+    @members[parent].children == 0
+  } else {
+    path >= @paths.size or @paths[path].orphans == 0
+  }
+
+  claim never panics
+  claim terminates
+  claim @extends(old self, path), @has_prediction(result)
+
+  @reach(path)
   @predictions.push(Prediction {})
   id = u32(@predictions.size)
-  @reach(path)
   if parent != no_parent { @members[parent].children = id } else { @paths[path].orphans = id }
   id
 }
 
 // Returns the shape that came last, if it's one of this path's.
 pub inline fn Shapes.expected(self, prediction: PredictionId, path: PathId) -> Shape? {
+  claim if result is some(shape) { @has(shape) }
+
   known = @predictions[prediction - 1]
   if known.path == path { Shape { start: u32(known.start), end: u32(known.end) } } else { none }
 }
@@ -146,6 +252,8 @@ const far_index = 14
 const new_shape = 15
 
 pub inline fn Shapes.write_expected(edit self, edit writer: Writer, prediction: PredictionId) {
+  claim @extends(old self, 0)
+
   edit known = @predictions[prediction - 1]
   writer.symbol(edit known.odds, min(known.last, same_as_last))
 }
@@ -158,6 +266,8 @@ pub inline fn Shapes.write_index(
   path: PathId,
   index: Size,
 ) {
+  claim @extends(old self, path), @reaches(path), @count(path) == (old self).count(path)
+
   @reach(path)
   edit known = @predictions[prediction - 1]
   symbol: Symbol = if index == @paths[path].shapes.size {
@@ -180,6 +290,11 @@ pub inline fn Shapes.read_surprise(
   edit reader: Reader,
   prediction: PredictionId,
 ) -> Symbol? {
+  proved require @has_prediction(prediction)
+  claim never panics
+  claim terminates
+  claim @extends(old self, 0)
+
   edit known = @predictions[prediction - 1]
   symbol = reader.symbol(edit known.odds)
   if symbol == min(known.last, same_as_last) { none } else { symbol }
@@ -193,6 +308,12 @@ pub inline fn Shapes.read_index(
   path: PathId,
   surprise: Symbol?,
 ) -> Size fails DecodeError {
+  proved require @has_prediction(prediction)
+  claim never panics
+  claim terminates
+  claim @extends(old self, path), @reaches(path)
+  claim if succeeds { result <= @count(path) }
+
   @reach(path)
   edit known = @paths[path]
   symbol = surprise else same_as_last
@@ -217,6 +338,8 @@ pub inline fn Shapes.adopt(
   path: PathId,
   index: Size,
 ) -> Shape {
+  claim @extends(old self, path), @has(result)
+
   shape = @get(path, index)
   edit known = @predictions[prediction - 1]
   known.last = index
@@ -227,6 +350,11 @@ pub inline fn Shapes.adopt(
 }
 
 inline fn Shapes.reach(edit self, path: PathId) {
+  claim never panics
+  claim @extends(old self, path), @reaches(path), @count(path) == (old self).count(path)
+  claim identical(self, Shapes { ..old self, paths: @paths })
+  claim @paths[path].orphans == if path < old @paths.size { (old @paths)[path].orphans } else { 0 }
+
   if path >= @paths.size { @paths.grow_to(Int(path) + 1, PathShapes {}) }
 }
 
@@ -236,6 +364,9 @@ pub inline fn Shapes.prefetch_members(self, shape: Shape) {
 }
 
 pub inline fn Shapes.prefetch_keys(self, shape: Shape) {
+  proved require @has(shape)
+  claim never panics
+
   if shape.start == shape.end { return }
   @keys.bytes.prefetch(@members[shape.start].key_start)
   @keys.bytes.prefetch(Int(@members[shape.end - 1].key_start) + 7)
@@ -243,6 +374,9 @@ pub inline fn Shapes.prefetch_keys(self, shape: Shape) {
 
 // Fetches what `last_child` needs. Returns false if the member has never held an object.
 pub inline fn Shapes.prefetch_children(self, member: MemberId) -> Bool {
+  proved require member < @member_count()
+  claim never panics
+
   id = @members[member].children
   if id > 0 { @predictions[id - 1].odds.prefetch() }
   id > 0
@@ -250,6 +384,13 @@ pub inline fn Shapes.prefetch_children(self, member: MemberId) -> Bool {
 
 // Returns the path and the shape of the last object with a shape that the member held.
 pub inline fn Shapes.last_child(self, member: MemberId) -> (PathId, Shape)? {
+  proved require member < @member_count()
+  claim never panics
+  claim if result is some((_, shape)) { @has(shape) }
+  claim every count: Size {
+    if @leads_below(count) and result is some((path, _)) { path < count }
+  }
+
   known = try @predictions.get(Int(@members[member].children) - 1)
   (try u16.of(known.path), Shape { start: u32(known.start), end: u32(known.end) })
 }

@@ -9,7 +9,19 @@ pub const head_size = 8
 // that, all of it is in `texts` from `start` on.
 pub data Snippet { head: u64, size: Size, start: Size, texts: [u8] }
 
+// Whether all of its bytes are there.
+pub spec fn Snippet.is_whole(self) -> Bool { @size <= head_size or @start + @size <= @texts.size }
+
+// The text that it stands for.
+pub spec fn Snippet.bytes(self) -> [u8] {
+  require @is_whole()
+
+  if @size <= head_size { @head.le_bytes()[..@size] } else { @texts[@start..@start + @size] }
+}
+
 pub inline fn Snippet.of(text: [u8]) -> Snippet {
+  claim result.is_whole(), result.size == text.size, result.bytes() == text
+
   Snippet { head: text.load_le64_padded(), size: text.size, start: 0, texts: text }
 }
 
