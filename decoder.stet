@@ -1,13 +1,14 @@
 import ./coding/byte_code { ReadingCode }
 import ./coding/coder { Reader }
 import ./coding/frames { FrameKind, FrameReader }
+import ./coding/magnitudes { Magnitude }
 import ./decoder_warmup { warm_decoder, warm_keys }
 import ./errors { DecodeError }
 import ./events { Event, Limits }
-import ./model/numerals { Slate, blank_slate }
+import ./model/numerals { Numeral, Slate, blank_slate }
 import ./model/ops { Op, read_op }
 import ./model/paths { PathId, PathModel, Paths, hash_key }
-import ./model/shapes { Shape }
+import ./model/shapes { Shape, max_key_size }
 import ./model/snippet { Snippet }
 import ./model/speller
 import ./model/state { Capacities, State }
@@ -34,6 +35,30 @@ type EventReader {
   slate: Slate = blank_slate,
   pieces: List<u8> = [],
 }
+  claim @is_sound()
+
+// Its tables agree with each other, and what the documents decide stays within the limits.
+spec fn EventReader.is_sound(self) -> Bool {
+  @state.is_sound()
+    and holds_texts(@state.paths, @strings)
+    and (not @is_key_due or @state.is_in_object())
+    and @state.depth() <= @limits.max_depth
+    and @pieces.size <= @limits.max_text_size
+    and @key.size <= speller.max_piece_size
+}
+
+// Whether `strings` has the text of every entry, and nothing that the tables haven't paid for.
+spec fn holds_texts(paths: Paths<Unmarked>, strings: Str) -> Bool {
+  opaque
+
+  strings.size == paths.text_bytes() and every model in paths.models {
+    every entry in model.strings.entries { is_in(entry, strings) }
+  }
+}
+
+spec fn is_in(entry: Entry<Unmarked>, strings: Str) -> Bool {
+  strings.is_boundary(entry.start()) and strings.is_boundary(entry.start() + entry.size())
+}
 
 pub fn Decoder.new(limits: Limits = Limits {}) -> Decoder { Decoder.sized(limits, Capacities {}) }
 
@@ -47,6 +72,11 @@ internal fn Decoder.sized(limits: Limits, capacities: Capacities) -> Decoder {
 // has lost its place, and later calls fail with :stopped.
 pub fn Decoder.read<E>(edit self, chunk: [u8], visit: fn(Event) fails E | DecodeError)
     fails E | DecodeError {
+  // Whatever it has read before, no chunk can crash it or keep it running forever, unless `visit`
+  // does.
+  claim never panics
+  claim terminates
+
   if @is_stopped { fail DecodeError.stopped }
   @is_stopped = true
   if not chunk.is_empty() { @events.state.prefetch_top() }
@@ -66,6 +96,10 @@ fn EventReader.read_frame<E>(
   payload: [u8],
   visit: fn(Event) fails E | DecodeError,
 ) fails E | DecodeError {
+  claim never panics
+  claim terminates
+  claim @is_sound()
+
   if kind is :text_piece { return @read_piece(payload) }
   if @pieces.is_empty() {
     @read_events(payload, is_one: false, visit)
@@ -80,6 +114,10 @@ fn EventReader.read_frame<E>(
 }
 
 fn EventReader.read_piece(edit self, payload: [u8]) fails DecodeError {
+  claim never panics
+  claim terminates
+  claim @is_sound()
+
   var reader = Reader(payload)
   size = speller.read_text(edit @state.speller, edit reader, edit @state.pieces)
   reader.finish()
@@ -93,11 +131,19 @@ simd fn EventReader.read_events<E>(
   is_one: Bool,
   visit: fn(Event) fails E | DecodeError,
 ) fails E | DecodeError {
+  claim never panics
+  claim terminates
+  claim @is_sound()
+
   var reader = Reader(payload)
-  count = @state.event_counts.read(edit reader)
-  if count > @capacities.frame_weight or (is_one and count != 1) { fail DecodeError.malformed }
+  count = @read_count(edit reader)
+  if is_one and count != 1 { fail DecodeError.malformed }
   var left = count
   while left > 0 {
+    invariant 0 <= left <= count
+    invariant @is_sound()
+    decreases left
+
     // A key is taken together with its value, which halves the jumps that have to be guessed.
     if @is_key_due {
       left -= 1
@@ -120,12 +166,27 @@ simd fn EventReader.read_events<E>(
   reader.finish()
 }
 
+// Returns how many events a frame has.
+inline fn EventReader.read_count(edit self, edit reader: Reader) -> Magnitude fails DecodeError {
+  claim never panics
+  claim terminates
+
+  count = @state.event_counts.read(edit reader)
+  if count > @capacities.frame_weight { fail :malformed }
+  count
+}
+
 // Returns false at the end of the object's keys.
 inline fn EventReader.read_key<E>(
   edit self,
   edit reader: Reader,
   visit: fn(Event) fails E | DecodeError,
 ) -> Bool fails E | DecodeError {
+  proved require @is_key_due
+  claim never panics
+  claim terminates
+  claim @is_sound(), @state.is_in_object()
+
   if @state.level.container is not :shaped_object {
     return @read_spelled_key(edit reader, @state.level.path, (edit state, key, path) => {
       state.enter_spelled_member(path)
@@ -147,9 +208,10 @@ inline fn EventReader.read_spelled_key<E>(
   object: PathId,
   use: fn(edit ReadingState, Str, PathId) fails E | DecodeError,
 ) -> Bool fails E | DecodeError {
-  keys = @state.paths.follow(object, :keys)
-  edit model = @state.paths.models[keys]
-  op = read_op(edit reader, edit model.ops)
+  proved require @has_path(object)
+
+  keys = @keys_of(object)
+  op = @read_op_at(edit reader, keys)
   if op is :end { return false }
   if op is not :successor | :recalled {
     path = @read_new_key(edit reader, object, keys, op)
@@ -157,12 +219,39 @@ inline fn EventReader.read_spelled_key<E>(
     return true
   }
 
-  entry = recall(edit reader, edit model, op)
-  if entry.is_number() { fail DecodeError.malformed }
-  key = @strings[entry.start()..entry.start() + entry.size()]
-  path = entry.member() else @state.paths.recalled_member(object, keys, hash_key(key))
-  use(edit @state, key, path)
+  (entry, path) = @recall_key(edit reader, object, keys, op)
+  use(edit @state, text_of(entry, @strings), path)
   true
+}
+
+// Returns the path of the table that an object's keys come from.
+inline fn EventReader.keys_of(edit self, object: PathId) -> PathId {
+  proved require @has_path(object)
+  claim never panics
+  claim terminates
+  claim @has_only_read_since(old self), @has_path(result)
+
+  @state.paths.follow(object, :keys)
+}
+
+// Returns the entry of a key that the table at `keys` has, and the path of its value.
+inline fn EventReader.recall_key(
+  edit self,
+  edit reader: Reader,
+  object: PathId,
+  keys: PathId,
+  op: Op,
+) -> (Entry<Unmarked>, PathId) fails DecodeError {
+  proved require @has_path(object), @has_path(keys)
+  claim never panics
+  claim terminates
+  claim @has_only_read_since(old self)
+  claim if succeeds { is_in(result.0, @strings) and @has_path(result.1) }
+
+  entry = @recall(edit reader, keys, op)
+  if entry.is_number() { fail :malformed }
+  if entry.member() is some(path) { return (entry, path) }
+  (entry, @state.paths.recalled_member(object, keys, hash_key(text_of(entry, @strings))))
 }
 
 // Reads into `key` one that the table at `keys` doesn't have, and returns the path of its value.
@@ -173,6 +262,12 @@ simd fn EventReader.read_new_key(
   keys: PathId,
   op: Op,
 ) -> PathId fails DecodeError {
+  proved require @has_path(object), @has_path(keys)
+  claim never panics
+  claim terminates
+  claim @has_only_read_since(old self)
+  claim if succeeds { @has_path(result) }
+
   var key = replace(edit @key, "")
   key.clear()
   @read_new_text(edit reader, keys, op, (text, is_number) => {
@@ -186,6 +281,12 @@ simd fn EventReader.read_new_key(
 
 inline fn EventReader.read_shape(edit self, edit reader: Reader, path: PathId) -> Shape
     fails DecodeError {
+  proved require @has_path(path)
+  claim never panics
+  claim terminates
+  claim @has_only_learned_since(old self)
+  claim if succeeds { @state.shapes.has(result) }
+
   prediction = @state.shapes.prediction(path, @state.parent)
   surprise = @state.shapes.read_surprise(edit reader, prediction)
   if surprise is none and @state.shapes.expected(prediction, path) is some(shape) { return shape }
@@ -197,16 +298,39 @@ inline fn EventReader.read_shape(edit self, edit reader: Reader, path: PathId) -
 
 // Reads the keys of a new shape, and learns it.
 simd fn EventReader.read_new_shape(edit self, edit reader: Reader, path: PathId) fails DecodeError {
+  proved require @has_path(path), @state.shapes.reaches(path)
+  claim never panics
+  claim terminates
+  claim @has_only_learned_since(old self)
+  claim if succeeds { @state.shapes.count(path) > (old @state.shapes).count(path) }
+
   if not @state.shapes.add_shape(path) { fail :malformed }
-  keys = @state.paths.follow(path, :keys)
+  keys = @keys_of(path)
   warm_keys(@state, keys)
   loop {
+    invariant @has_only_learned_since(old self)
+    invariant @state.shapes.count(path) > (old @state.shapes).count(path)
+    decreases @state.shapes.room
+
     has_key = @read_spelled_key(edit reader, path, (edit state, key, member) => {
-      if not state.shapes.add_member(path, Snippet.of(key), member) { fail DecodeError.malformed }
+      learn_member(edit state, path, key, member)
     })
 
     if not has_key { return }
   }
+}
+
+inline fn learn_member(edit state: ReadingState, path: PathId, key: Str, member: PathId)
+    fails DecodeError {
+  proved require state.is_sound(), member < state.paths.models.size, key.size <= max_key_size
+  require state.shapes.count(path) > 0
+  claim never panics
+  claim terminates
+  claim state.is_sound(), state.shapes.has_grown_from(old state.shapes)
+  claim state.shapes.count(path) == (old state.shapes).count(path)
+  claim if succeeds { state.shapes.room < old state.shapes.room }
+
+  if not state.shapes.add_member(path, Snippet.of(key), member) { fail :malformed }
 }
 
 inline fn EventReader.read_value<E>(
@@ -215,17 +339,18 @@ inline fn EventReader.read_value<E>(
   is_first: Bool,
   visit: fn(Event) fails E | DecodeError,
 ) fails E | DecodeError {
+  claim never panics
+  claim terminates
+  claim @is_sound()
+
   path = @state.path
   @is_key_due = @state.is_in_object()
-  edit model = @state.paths.models[path]
-  op = read_op(edit reader, edit model.ops)
+  op = @read_op_at(edit reader, path)
   match op {
     :null => visit(:null)
     :is_false | :is_true => visit(:bool(op is :is_true))
     :array => {
-      @check_depth()
-      @state.open_array()
-      @is_key_due = false
+      @open_array()
       visit(:begin_array)
     }
     :end => {
@@ -234,44 +359,79 @@ inline fn EventReader.read_value<E>(
       visit(:end_array)
     }
     :shaped_object => {
-      @check_depth()
-      shape = @read_shape(edit reader, path)
-      if is_first { warm_decoder(@state, @strings, shape) }
-      @state.open_shaped_object(shape)
-      @is_key_due = true
+      @open_shaped_object(edit reader, is_first)
       visit(:begin_object)
     }
     :spelled_object => {
-      @check_depth()
-      @state.open_spelled_object()
-      @is_key_due = true
+      @open_spelled_object()
       visit(:begin_object)
     }
     :successor | :recalled => {
-      entry = recall(edit reader, edit model, op)
-      text = @strings[entry.start()..entry.start() + entry.size()]
+      entry = @recall(edit reader, path, op)
+      text = text_of(entry, @strings)
       visit(if entry.is_number() { :number(text) } else { :string(text) })
-      if not @is_key_due and entry.is_number() { @state.pass_number() }
+      if not @is_key_due and entry.is_number() { @pass_number() }
     }
     else => {
       @read_new_text(edit reader, path, op, (text, is_number) => {
         visit(if is_number { :number(text) } else { :string(text) })
       })
 
-      if op is not :string { @state.pass_number() }
+      if op is not :string { @pass_number() }
     }
   }
 }
 
+inline fn EventReader.read_op_at(edit self, edit reader: Reader, path: PathId) -> Op {
+  proved require @has_path(path)
+  claim never panics
+  claim terminates
+  claim @has_only_read_since(old self)
+
+  read_op(edit reader, edit @state.paths.models[path].ops)
+}
+
 // Returns the entry that :successor or :recalled stands for.
-inline fn recall(edit reader: Reader, edit model: PathModel<Unmarked>, op: Op) -> Entry<Unmarked>
-    fails DecodeError {
+inline fn EventReader.recall(
+  edit self,
+  edit reader: Reader,
+  path: PathId,
+  op: Op,
+) -> Entry<Unmarked> fails DecodeError {
+  proved require @has_path(path)
+  claim never panics
+  claim terminates
+  claim @has_only_read_since(old self)
+  claim if succeeds {
+    is_in(result, @strings) and result.noted() < @state.paths.models.size
+  }
+
+  claim if succeeds { @state.paths.models[path].strings.ends_at(result) }
+
+  read_entry(edit reader, edit @state.paths.models[path], op)
+}
+
+inline fn read_entry(
+  edit reader: Reader,
+  edit model: PathModel<Unmarked>,
+  op: Op,
+) -> Entry<Unmarked> fails DecodeError {
+  claim never panics
+  claim terminates
+  claim model.strings.keeps(old model.strings)
+  claim model.strings.entries.size == old model.strings.entries.size
+  claim if succeeds { model.strings.ends_at(result) }
+
   edit table = model.strings
   if table.entries.is_empty() { fail :malformed }
   index = if op is :successor { table.successor() } else { model.indexes.read(edit reader) }
   if index >= table.entries.size { fail :malformed }
   table.reuse(index)
   table.entries[index]
+}
+
+inline fn text_of(entry: Entry<Unmarked>, strings: Str) -> Str {
+  strings[entry.start()..entry.start() + entry.size()]
 }
 
 // Reads a string or a number that isn't from the path's table. Calls `use` with it and whether it's
@@ -283,19 +443,34 @@ inline fn EventReader.read_new_text<E>(
   op: Op,
   use: fn(Str, Bool) fails E | DecodeError,
 ) fails E | DecodeError {
+  proved require @has_path(path)
+  claim never panics
+  claim terminates
+  claim @has_only_read_since(old self)
+
   if op is :string | :spelled_number {
     size = @read_spelled(edit reader, path)
     text = @state.speller.last_text(size).utf8() else fail DecodeError.malformed
     remember(edit @state.paths, edit @strings, path, text, op is :spelled_number)
     use(text, op is :spelled_number)
   } else {
-    edit model = @state.paths.models[path]
-    start = model.numbers.read(edit reader, edit model.ops, op).spell(edit @slate)
+    start = @read_numeral(edit reader, path, op).spell(edit @slate)
     numeral = @slate[start..].as_str()
     @check_size(numeral.size)
     remember(edit @state.paths, edit @strings, path, numeral, is_number: true)
     use(numeral, true)
   }
+}
+
+inline fn EventReader.read_numeral(edit self, edit reader: Reader, path: PathId, op: Op) -> Numeral
+    fails DecodeError {
+  proved require @has_path(path)
+  claim never panics
+  claim terminates
+  claim @has_only_read_since(old self)
+
+  edit model = @state.paths.models[path]
+  model.numbers.read(edit reader, edit model.ops, op)
 }
 
 // Offers the path's string table a value that it didn't have.
@@ -306,24 +481,97 @@ inline fn remember(
   text: Str,
   is_number: Bool,
 ) {
+  proved require paths.is_sound(), holds_texts(paths, strings), path < paths.models.size
+  claim never panics
+  claim terminates
+  claim paths.is_sound(), holds_texts(paths, strings), paths.models.size == old paths.models.size
+  claim every i, model in paths.models {
+    identical(model.text_model, (old paths.models)[i].text_model)
+  }
+
   if not paths.models[path].strings.wants(text.size) { return }
   if paths.make_room_for_string(text.size) { strings.clear() }
   paths.models[path].strings.add(Unmarked {}, strings.size, text.size, is_number)
   strings.add(text)
 }
 
+inline fn EventReader.open_array(edit self) fails DecodeError {
+  claim never panics
+  claim terminates
+
+  @check_depth()
+  @state.open_array()
+  @is_key_due = false
+}
+
+inline fn EventReader.open_shaped_object(edit self, edit reader: Reader, is_first: Bool)
+    fails DecodeError {
+  claim never panics
+  claim terminates
+
+  @check_depth()
+  shape = @read_shape(edit reader, @state.path)
+  if is_first { warm_decoder(@state, @strings, shape) }
+  @state.open_shaped_object(shape)
+  @is_key_due = true
+}
+
+inline fn EventReader.open_spelled_object(edit self) fails DecodeError {
+  claim never panics
+
+  @check_depth()
+  @state.open_spelled_object()
+  @is_key_due = true
+}
+
 inline fn EventReader.close(edit self) {
+  proved require @state.level.container is not :top
+  claim never panics
+
   @state.close()
   @is_key_due = @state.is_in_object()
 }
 
+inline fn EventReader.pass_number(edit self) {
+  claim never panics
+  claim terminates
+
+  @state.pass_number()
+}
+
 simd fn EventReader.read_spelled(edit self, edit reader: Reader, path: PathId) -> Size
     fails DecodeError {
+  proved require @has_path(path)
+  claim never panics
+  claim terminates
+  claim @has_only_read_since(old self)
+  claim if succeeds {
+    result <= speller.max_piece_size and @state.speller.has_last_text(result)
+  }
+
   size =
     speller.read_text(edit @state.speller, edit reader, edit @state.paths.models[path].spelling())
   @check_size(size)
   size
 }
+
+// Whether it's at the same place in the document, and its tables have lost no path or prediction.
+spec fn EventReader.has_only_learned_since(self, earlier: EventReader) -> Bool {
+  @state.paths.models.size >= earlier.state.paths.models.size
+    and @state.shapes.has_grown_from(earlier.state.shapes)
+    and @state.level == earlier.state.level
+    and @state.path == earlier.state.path
+    and @state.depth() == earlier.state.depth()
+    and @is_key_due == earlier.is_key_due
+    and @limits == earlier.limits
+}
+
+// The same, and it has learned nothing about shapes.
+spec fn EventReader.has_only_read_since(self, earlier: EventReader) -> Bool {
+  @has_only_learned_since(earlier) and identical(@state.shapes, earlier.state.shapes)
+}
+
+spec fn EventReader.has_path(self, path: PathId) -> Bool { path < @state.paths.models.size }
 
 fn EventReader.check_depth(self) fails DecodeError {
   if @state.depth() == @limits.max_depth { fail :too_deep }

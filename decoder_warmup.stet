@@ -14,6 +14,10 @@ internal simd fn warm_decoder<Mark: Plain>(
   strings: Str,
   shape: Shape,
 ) {
+  proved require state.is_sound(), state.shapes.has(shape)
+  claim never panics
+  claim terminates
+
   var forecast = Forecast()
   add_expected_paths(edit forecast, state, shape)
   forecast.fetch_models(state.paths)
@@ -46,14 +50,35 @@ inline fn add_expected_paths<Mark: Plain>(
   state: State<Mark, ReadingCode>,
   shape: Shape,
 ) {
+  proved require state.is_sound(),
+    state.shapes.has(shape),
+    forecast.is_below(state.paths.models.size)
+  claim never panics
+  claim terminates
+  claim forecast.is_below(state.paths.models.size)
+
   var objects = [shape; max_objects], parents = [u32(0); max_objects], object_count = 1, done = 0
 
   // Each pass goes one level deeper, so that its objects wait for memory together.
   while done < object_count {
+    invariant 0 <= done <= object_count <= max_objects
+    invariant forecast.is_below(state.paths.models.size)
+    invariant every object in objects { state.shapes.has(object) }
+    invariant every parent in parents { parent < state.shapes.member_count() }
+    decreases max_objects - done
+
     var parent_count = 0
     for object in objects[done..object_count] {
+      invariant 0 <= parent_count <= max_objects - object_count
+      invariant forecast.is_below(state.paths.models.size)
+      invariant every parent in parents { parent < state.shapes.member_count() }
+
       state.shapes.prefetch_keys(object)
       for member in object.start..min(Int(object.end), Int(object.start) + max_values) {
+        invariant 0 <= parent_count <= max_objects - object_count
+        invariant forecast.is_below(state.paths.models.size)
+        invariant every parent in parents { parent < state.shapes.member_count() }
+
         forecast.add(state.paths, state.shapes.path(u32(member)))
         if state.shapes.prefetch_children(u32(member))
             and object_count + parent_count < max_objects {
@@ -64,7 +89,11 @@ inline fn add_expected_paths<Mark: Plain>(
     }
 
     done = object_count
-    for parent in parents[..parent_count] {
+    for at, parent in parents[..parent_count] {
+      invariant done <= object_count <= done + at
+      invariant forecast.is_below(state.paths.models.size)
+      invariant every object in objects { state.shapes.has(object) }
+
       (path, expected) = state.shapes.last_child(parent) else continue
       state.shapes.prefetch_members(expected)
 
@@ -82,6 +111,10 @@ inline fn add_expected_paths<Mark: Plain>(
 
 // Fetches the table that a new shape's keys come from.
 internal inline fn warm_keys<Mark: Plain>(state: State<Mark, ReadingCode>, keys: PathId) {
+  proved require keys < state.paths.models.size
+  claim never panics
+  claim terminates
+
   model = state.paths.models[keys]
   model.indexes.prefetch()
   model.strings.prefetch_first(96)

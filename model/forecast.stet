@@ -22,10 +22,18 @@ pub type Forecast {
   steps: u64 = 0,
 } where 0 <= size <= max_values
 
+pub spec fn Forecast.is_below(self, count: Int) -> Bool {
+  every path in @paths { path < count }
+}
+
 pub fn Forecast.new() -> Forecast { Forecast {} }
 
 // The first round fetches each path's Ops.
 pub inline fn Forecast.add<Mark: Plain>(edit self, paths: Paths<Mark>, path: PathId) {
+  proved require path < paths.models.size, @is_below(paths.models.size)
+  claim never panics
+  claim @is_below(paths.models.size), @size == min(old @size + 1, max_values)
+
   if @size == max_values { return }
   paths.models[path].ops.prefetch()
   @paths[@size] = path
@@ -34,6 +42,11 @@ pub inline fn Forecast.add<Mark: Plain>(edit self, paths: Paths<Mark>, path: Pat
 
 // The second fetches the parts of each model that its likely Ops use.
 pub inline fn Forecast.fetch_models<Mark: Plain>(edit self, paths: Paths<Mark>) {
+  proved require @is_below(paths.models.size)
+  claim never panics
+  claim terminates
+  claim @paths == old @paths, @size == old @size
+
   var successors = u64(0), recalled = u64(0), spelled = u64(0), digits = u64(0), steps = u64(0)
   for i in 0..@size {
     model = paths.models[@paths[i]]
@@ -54,6 +67,10 @@ pub inline fn Forecast.fetch_models<Mark: Plain>(edit self, paths: Paths<Mark>) 
 
 // The third fetches the odds that those parts point to.
 pub inline fn Forecast.fetch_odds<Mark: Plain>(self, paths: Paths<Mark>) {
+  proved require @is_below(paths.models.size)
+  claim never panics
+  claim terminates
+
   @each_path(@recalled, path => paths.models[path].indexes.prefetch_second())
   @each_path(@spelled, path => {
     if paths.models[path].text_model is some(spelling) { spelling.prefetch() }
@@ -71,6 +88,8 @@ pub inline fn Forecast.each_path(self, mask: u64, visit: fn(PathId)) {
 pub inline fn each_bit(mask: u64, visit: fn(Int)) {
   var rest = mask
   while rest != 0 {
+    decreases rest
+
     visit(rest.trailing_zeros())
     rest &= rest -% 1
   }

@@ -226,7 +226,7 @@ pub inline fn Paths.make_room_for_string(edit self, size: Size) -> Bool {
   }
 
   claim if result {
-    every model in @models { model.strings.entries.is_empty() }
+    every model in @models { model.strings.is_new() }
   }
 
   claim result or identical(@models, old @models)
@@ -246,7 +246,7 @@ fn Paths.forget_strings(edit self) {
   claim @is_sound(), @models.size == old @models.size, @string_bytes == 0
   claim @string_capacity == old @string_capacity
   claim every path, model in @models {
-    model.strings.entries.is_empty() and identical(model.text_model, (old @models)[path].text_model)
+    model.strings.is_new() and identical(model.text_model, (old @models)[path].text_model)
   }
 
   for edit model in @models {

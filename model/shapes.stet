@@ -109,15 +109,18 @@ pub spec fn Shapes.leads_below(self, count: Int) -> Bool {
     and every known in @predictions { known.path < count }
 }
 
-// Whether it has all that `earlier` had, and has only added paths up to `path`.
-pub spec fn Shapes.extends(self, earlier: Shapes, path: PathId) -> Bool {
+pub spec fn Shapes.has_grown_from(self, earlier: Shapes) -> Bool {
   @room <= earlier.room
     and @members.size >= earlier.members.size
     and @predictions.size >= earlier.predictions.size
     and @paths.size >= earlier.paths.size
-    and every count: Size {
-      if earlier.leads_below(count) and path < count { @leads_below(count) }
-    }
+}
+
+// Whether it has all that `earlier` had, and has only added paths up to `path`.
+pub spec fn Shapes.extends(self, earlier: Shapes, path: PathId) -> Bool {
+  @has_grown_from(earlier) and every count: Size {
+    if earlier.leads_below(count) and path < count { @leads_below(count) }
+  }
 }
 
 pub fn Shapes.new(capacity: Size) -> Shapes {

@@ -51,6 +51,8 @@ pub type State<Mark: Plain, Code: ByteCode + Owned> {
 
 // Whether every path, member and code that one table names is in the table that it comes from.
 pub spec fn State.is_sound(self) -> Bool {
+  opaque
+
   path_count = @paths.models.size
   member_count = @shapes.member_count()
   @paths.is_sound()

@@ -105,7 +105,12 @@ pub spec fn StringTable.keeps(self, earlier: StringTable<Mark>) -> Bool {
   }
 }
 
-pub spec fn StringTable.last_index(self) -> Int { @last }
+// Whether this is the entry that was used last.
+pub spec fn StringTable.ends_at(self, entry: Entry<Mark>) -> Bool {
+  @last < @entries.size and identical(@entries[@last], entry)
+}
+
+pub spec fn StringTable.is_new(self) -> Bool { @entries.is_empty() and @credit == first_credit }
 
 pub fn StringTable.new() -> StringTable<Mark> { StringTable {} }
 
@@ -137,7 +142,7 @@ pub inline fn StringTable.successor(self) -> Size { @entries[@last].successor() 
 pub inline fn StringTable.reuse(edit self, index: Size) {
   require index < @entries.size
   claim never panics
-  claim @entries.size == old @entries.size, @keeps(old self), @last_index() == index
+  claim @entries.size == old @entries.size, @keeps(old self), @ends_at(@entries[index])
 
   edit entry = @entries[index]
   earned = (entry.link & unused_flag) * (credit_for_reuse / unused_flag)
