@@ -23,6 +23,18 @@ type Survey {
   object_count: Int = 1,
 }
 
+// Whether each path, member and token that it names exists.
+spec fn Survey.is_within(self, state: WritingState, tape: Tape) -> Bool {
+  1 <= @object_count <= max_objects
+    and @forecast.is_below(state.paths.models.size)
+    and (every at in @tokens { at < tape.tokens.size })
+    and every object in @objects { object.is_within(state, tape) }
+}
+
+spec fn Object.is_within(self, state: WritingState, tape: Tape) -> Bool {
+  @at < tape.tokens.size and @parent < state.shapes.member_count() and state.shapes.has(@shape)
+}
+
 // `shape` is that of the document which begins the tape. Each object in it is expected to have the
 // shape that came last in its place.
 internal simd fn warm_encoder(
@@ -31,15 +43,30 @@ internal simd fn warm_encoder(
   tape: Tape,
   shape: Shape,
 ) {
+  proved require state.is_sound(), state.shapes.has(shape), tape.tokens.size > 0
+  claim never panics
+  claim terminates
+
   var survey = Survey {}, done = 0
   survey.objects[0].shape = shape
 
   // Each pass goes one level deeper, so that its objects wait for memory together.
   while done < survey.object_count {
+    invariant survey.is_within(state, tape) and done >= 0
+    decreases max_objects - done
+
     end = survey.object_count
-    for i in done..end { survey.add_members(state, strings, tape, survey.objects[i]) }
+    for i in done..end {
+      invariant survey.is_within(state, tape) and survey.object_count >= end
+
+      survey.add_members(state, strings, tape, survey.objects[i])
+    }
+
     done = end
-    for edit object in survey.objects[done..survey.object_count] {
+    for i in done..survey.object_count {
+      invariant survey.is_within(state, tape)
+
+      edit object = survey.objects[i]
       (path, expected) = state.shapes.last_child(object.parent) else continue
       state.shapes.prefetch_members(expected)
       state.paths.models[path].ops.prefetch()
@@ -58,9 +85,17 @@ inline fn Survey.add_members(
   tape: Tape,
   object: Object,
 ) {
+  proved require state.is_sound(), @is_within(state, tape), object.is_within(state, tape)
+  claim never panics
+  claim terminates
+  claim @is_within(state, tape), @object_count >= old @object_count
+
   state.shapes.prefetch_keys(object.shape)
   var member = object.shape.start
   for key in tape.keys(object.at) {
+    invariant @is_within(state, tape) and @object_count >= old @object_count
+    invariant member <= object.shape.end
+
     if member == object.shape.end or @forecast.size == max_values { return }
     path = state.shapes.path(member)
     @tokens[@forecast.size] = u16(key + 1)
@@ -77,6 +112,15 @@ inline fn Survey.add_members(
 
 // Adds the object that begins at `value`, or those in the array that does.
 inline fn Survey.add_objects(edit self, tape: Tape, value: Size, parent: MemberId) {
+  proved require value < tape.tokens.size, 0 <= @object_count
+  claim never panics
+  claim terminates
+  claim old @object_count <= @object_count <= max(old @object_count, max_objects)
+  claim every i, object in @objects {
+    object == (old @objects)[i]
+      or (object.at < tape.tokens.size and object == Object { at: object.at, parent })
+  }
+
   var at = value + Int(tape.tokens[value].kind is :begin_array)
   while at < value + tape.tokens[value].extent and @object_count < max_objects {
     if tape.tokens[at].kind is :begin_object {
@@ -90,6 +134,10 @@ inline fn Survey.add_objects(edit self, tape: Tape, value: Size, parent: MemberI
 
 // An encoder has the values, so it can fetch just the slot and then the entry that each one needs.
 inline fn Survey.fetch_texts(self, state: WritingState, strings: StringFinder, tape: Tape) {
+  proved require @is_within(state, tape)
+  claim never panics
+  claim terminates
+
   models = state.paths.models[..]
   var homes = [u32(0); max_values], texts = u64(0)
   for i in 0..@forecast.size {
@@ -135,6 +183,10 @@ internal simd fn warm_keys(
   object: Size,
   keys: PathId,
 ) {
+  proved require keys < state.paths.models.size, object < tape.tokens.size
+  claim never panics
+  claim terminates
+
   model = state.paths.models[keys]
   model.ops.prefetch()
   model.indexes.prefetch()

@@ -2,6 +2,7 @@
 // values, but isn't known until its last key has come.
 
 import ./model/snippet { Snippet, head_size }
+import ./model/speller { max_piece_size }
 
 // The first three are in the order of their Ops.
 internal type Kind =
@@ -34,17 +35,44 @@ internal type Tape {
   texts: List<u8> = [],
   open_count: Int = 0,
   innermost: u16 = 0,
+  beginnings: ProofOnly<List<Size>> = proof_only([]),
 }
+  claim @capacity <= max_weight, @weight() <= @capacity - @room
+  claim @tokens.size <= max_weight, @texts.size < max_weight + max_piece_size
+  claim every token in @tokens {
+    token.size <= head_size or token.start + token.size <= @texts.size
+  }
+  claim every at, token in @tokens { at + token.extent < @tokens.size }
+  // The open containers are linked from the innermost out.
+  claim @open_count == @beginnings.size <= @tokens.size,
+    every at in @beginnings { at < @tokens.size }
+  claim @open_count == 0 or @beginnings[@open_count - 1] == @innermost
+  claim every depth in 1..@beginnings.size {
+    @tokens[@beginnings[depth]].start == @beginnings[depth - 1]
+  }
+  claim @room >= -2 * max_weight
+
+spec fn Tape.weight(self) -> Int { @tokens.size + @texts.size }
+
+// Whether the next token's place, and that of its text, would fit in 16 bits.
+internal spec fn Tape.has_room(self) -> Bool { @capacity - @room < max_weight }
 
 internal fn Tape.new(capacity: Size) -> Tape {
   require capacity <= max_weight
+  claim result.has_room()
 
   Tape { capacity, room: capacity }
 }
 
-internal inline fn Tape.is_full(self) -> Bool { @room <= 0 }
+internal inline fn Tape.is_full(self) -> Bool {
+  claim result or @has_room()
+
+  @room <= 0
+}
 
 internal inline fn Tape.text(self, at: Size) -> Snippet {
+  claim result.is_whole(), result.size < 1 << 16
+
   Snippet {
     head: @tokens[at].head,
     size: @tokens[at].size,
@@ -54,11 +82,23 @@ internal inline fn Tape.text(self, at: Size) -> Snippet {
 }
 
 internal inline fn Tape.add(edit self, kind: Kind) {
+  proved require @has_room()
+  claim never panics
+  claim @tokens == old @tokens + [Token { kind }]
+
   @room -= 1
   @tokens.push(Token { kind })
 }
 
 internal inline fn Tape.add_text(edit self, kind: Kind, text: [u8]) {
+  proved require @has_room(), text.size <= max_piece_size
+  claim never panics
+
+  // The new token has just this text, and the others keep theirs.
+  claim @tokens.size == old @tokens.size + 1, @tokens[..old @tokens.size] == old @tokens
+  claim @tokens[old @tokens.size].kind == kind, @text(old @tokens.size).bytes() == text
+  claim (old @texts).is_prefix_of(@texts), @room == old @room - 1 - text.size
+
   @room -= 1 + text.size
   if text.size <= head_size {
     return @tokens.push(Token { kind, head: text.load_le64_padded(), size: u16(text.size) })
@@ -70,6 +110,11 @@ internal inline fn Tape.add_text(edit self, kind: Kind, text: [u8]) {
 }
 
 internal inline fn Tape.open(edit self, kind: Kind) {
+  proved require @has_room()
+  claim never panics
+  claim @innermost == old @tokens.size
+
+  @beginnings = proof_only(@beginnings + [@tokens.size])
   start = replace(edit @innermost, u16(@tokens.size))
   @open_count += 1
   @room -= 1
@@ -78,22 +123,33 @@ internal inline fn Tape.open(edit self, kind: Kind) {
 
 // The container may have begun in an earlier frame.
 internal inline fn Tape.close(edit self, kind: Kind) {
+  proved require @has_room()
+  claim never panics
+  claim if old @open_count > 0 {
+    old @innermost + @tokens[old @innermost].extent == old @tokens.size
+  }
+
   if @open_count > 0 {
     extent = u16(@tokens.size - @innermost)
     edit beginning = @tokens[@innermost]
     beginning.extent = extent
     @innermost = beginning.start
     @open_count -= 1
+    @beginnings = proof_only(@beginnings[..@open_count])
   }
 
-  @add(kind)
+  @room -= 1
+  @tokens.push(Token { kind })
 }
 
 internal fn Tape.clear(edit self) {
+  claim @has_room(), @tokens.is_empty(), @room == @capacity
+
   @tokens.clear()
   @texts.clear()
   @room = @capacity
   @open_count = 0
+  @beginnings = proof_only([])
 }
 
 internal inline fn Tape.is_closed(self, beginning: Size) -> Bool { @tokens[beginning].extent > 0 }

@@ -356,6 +356,10 @@ pub inline fn Speller.prefetch_for(self, spelling: Spelling) {
 // Fetches the places in `seen` for the start of a text, but for where it lines up with its path's
 // last one, which is likely to be copied.
 pub inline fn Speller.prefetch_leads(self, spelling: Spelling, text: Snippet) {
+  proved require text.is_whole()
+  claim never panics
+  claim terminates
+
   @prefetch_lead(text.head)
   last = @history[@end - @distance_to_last(spelling)..]
   if text.is_short() or last.size < 8 { return }
