@@ -7,7 +7,7 @@ import ./events { Event, Limits, Nesting }
 import ./model/numerals { Numeral }
 import ./model/ops { Op, write_op }
 import ./model/paths { PathId, hash_snippet }
-import ./model/shapes { PredictionId, Shape }
+import ./model/shapes { PredictionId, Shape, max_shape_bytes, overhead }
 import ./model/snippet { Snippet }
 import ./model/speller
 import ./model/state { Capacities, State }
@@ -23,9 +23,10 @@ pub type Encoder {
   nesting: Nesting,
   tape: Tape,
   events: EventWriter,
-  frames: FrameWriter = FrameWriter(),
   is_finished: Bool = false,
 }
+  claim @max_short_size <= @piece_size <= speller.max_piece_size, @tape.has_room()
+  claim @events.is_sound(), @events.has_paid_for_shapes()
 
 // Codes the events of each frame.
 type EventWriter {
@@ -33,11 +34,33 @@ type EventWriter {
   shapes: ShapeFinder = ShapeFinder(),
   strings: StringFinder = StringFinder(),
   writer: Writer = Writer(),
+  frames: FrameWriter = FrameWriter(),
 }
+
+spec fn EventWriter.is_sound(self) -> Bool { @state.is_sound() and @strings.fits(@state.paths) }
+
+// The finder only has the shapes that the table had room for.
+spec fn EventWriter.has_paid_for_shapes(self) -> Bool {
+  @shapes.bytes_used() + @state.shapes.room <= max_shape_bytes
+}
+
+// Whether it's at the same place in the document, has the same shapes, and has lost no path.
+spec fn EventWriter.has_only_written_since(self, earlier: EventWriter) -> Bool {
+  @is_sound()
+    and @state.paths.models.size >= earlier.state.paths.models.size
+    and @state.level == earlier.state.level
+    and @state.path == earlier.state.path
+    and identical(@state.shapes, earlier.state.shapes)
+    and identical(@shapes, earlier.shapes)
+}
+
+spec fn EventWriter.has_path(self, path: PathId) -> Bool { path < @state.paths.models.size }
 
 pub fn Encoder.new(limits: Limits = Limits {}) -> Encoder { Encoder.sized(limits, Capacities {}) }
 
 internal fn Encoder.sized(limits: Limits, capacities: Capacities) -> Encoder {
+  require capacities.piece_size <= speller.max_piece_size
+
   Encoder {
     piece_size: capacities.piece_size,
     max_short_size: min(limits.max_text_size, capacities.piece_size),
@@ -91,13 +114,13 @@ pub inline fn Encoder.add(edit self, event: Event, edit out: List<u8>) fails Enc
     }
   }
 
-  if @tape.is_full() { @write_frame(:events, edit out) }
+  if @tape.is_full() { @events.write_frame(:events, edit @tape, edit out) }
 }
 
 // Writes all the events that are held back, so that the other end can read them now. What has been
 // learned is kept. It costs about ten bytes, and is best done between documents.
 pub fn Encoder.flush(edit self, edit out: List<u8>) {
-  if @tape.tokens.size > 0 { @write_frame(:events, edit out) }
+  if @tape.tokens.size > 0 { @events.write_frame(:events, edit @tape, edit out) }
 }
 
 // Ends the stream. Without this, a decoder reports that it was cut short.
@@ -106,7 +129,7 @@ pub fn Encoder.finish(edit self, edit out: List<u8>) fails EncodeError {
 
   if @is_finished { fail :finished }
   if not @nesting.is_between_documents() { fail :unfinished_document }
-  @write_frame(:last_events, edit out)
+  @events.write_frame(:last_events, edit @tape, edit out)
   @is_finished = true
 }
 
@@ -118,46 +141,57 @@ fn Encoder.add_long(edit self, kind: Kind, text: Str, edit out: List<u8>) fails 
   @nesting.pass_long(is_key: kind is :key, text.size)
   @flush(edit out)
   for piece in text.bytes.chunks(@piece_size) {
-    @events.write_piece(piece)
-    @end_frame(:text_piece, edit out)
+    invariant @events.is_sound() and @events.has_paid_for_shapes()
+
+    @events.write_piece(piece, edit out)
   }
 
   @tape.add_text(kind, "")
-  @flush(edit out)
+  @events.write_frame(:events, edit @tape, edit out)
 }
 
 fn Encoder.prefetch_top(self) {
+  claim never panics
+  claim terminates
+
   @tape.prefetch()
   @events.state.prefetch_top()
   @events.writer.prefetch()
 }
 
-fn Encoder.write_frame(edit self, kind: FrameKind, edit out: List<u8>) {
-  @events.write_events(@tape)
-  @tape.clear()
+fn EventWriter.write_frame(edit self, kind: FrameKind, edit tape: Tape, edit out: List<u8>) {
+  proved require @is_sound(), @has_paid_for_shapes()
+  claim @is_sound(), @has_paid_for_shapes(), tape.has_room(), tape.tokens.is_empty()
+
+  @write_events(tape)
+  tape.clear()
   @end_frame(kind, edit out)
 }
 
-fn Encoder.end_frame(edit self, kind: FrameKind, edit out: List<u8>) {
-  @frames.write(kind, edit out, (edit bytes) => @events.writer.finish(edit bytes))
+fn EventWriter.end_frame(edit self, kind: FrameKind, edit out: List<u8>) {
+  @frames.write(kind, edit out, (edit bytes) => @writer.finish(edit bytes))
 }
 
-fn EventWriter.write_piece(edit self, piece: [u8]) {
+fn EventWriter.write_piece(edit self, piece: [u8], edit out: List<u8>) {
+  proved require @is_sound()
+  claim @has_only_written_since(old self)
+
   speller.write_text(edit @state.speller, edit @writer, edit @state.pieces, piece)
+  @end_frame(:text_piece, edit out)
 }
 
 simd fn EventWriter.write_events(edit self, tape: Tape) {
+  proved require @is_sound(), @has_paid_for_shapes()
+  claim @is_sound(), @has_paid_for_shapes()
+
   @state.event_counts.write(edit @writer, tape.tokens.size)
   var at = 0
   while at < tape.tokens.size {
+    invariant @is_sound() and @has_paid_for_shapes()
+
     // A key is taken together with its value, which halves the jumps that have to be guessed.
     if tape.tokens[at].kind is :key {
-      if @state.level.container is :shaped_object {
-        _ = @state.enter_shaped_member()
-      } else {
-        @state.enter_spelled_member(@write_key(@state.level.path, tape, at))
-      }
-
+      @enter_member(tape, at)
       at += 1
       if at == tape.tokens.size { break }
     }
@@ -167,7 +201,21 @@ simd fn EventWriter.write_events(edit self, tape: Tape) {
   }
 }
 
+inline fn EventWriter.enter_member(edit self, tape: Tape, at: Size) {
+  proved require @is_sound(), @has_paid_for_shapes()
+  claim @is_sound(), @has_paid_for_shapes()
+
+  if @state.level.container is :shaped_object {
+    _ = @state.enter_shaped_member()
+  } else {
+    @state.enter_spelled_member(@write_key(@state.level.path, tape, at))
+  }
+}
+
 inline fn EventWriter.write_event(edit self, tape: Tape, at: Size) {
+  proved require @is_sound(), @has_paid_for_shapes()
+  claim @is_sound(), @has_paid_for_shapes()
+
   kind = tape.tokens[at].kind
   match kind {
     :key => panic("a key can't follow a key")
@@ -194,6 +242,9 @@ inline fn EventWriter.write_event(edit self, tape: Tape, at: Size) {
 }
 
 inline fn EventWriter.write_object(edit self, tape: Tape, at: Size) {
+  proved require @is_sound(), @has_paid_for_shapes(), at < tape.tokens.size
+  claim @is_sound(), @has_paid_for_shapes()
+
   path = @state.path
   prediction = @state.shapes.prediction(path, @state.parent)
   if @state.shapes.expected(prediction, path) is some(shape)
@@ -212,6 +263,9 @@ simd fn EventWriter.write_unexpected_object(
   at: Size,
   prediction: PredictionId,
 ) {
+  proved require @is_sound(), @has_paid_for_shapes(), at < tape.tokens.size
+  claim @is_sound(), @has_paid_for_shapes()
+
   path = @state.path
   index = @shapes.choose(@state, tape, at) else {
     @write_op_at(path, :spelled_object)
@@ -226,17 +280,28 @@ simd fn EventWriter.write_unexpected_object(
 
 // A frame's first object may follow a long wait.
 inline fn EventWriter.open_shaped_object(edit self, tape: Tape, at: Size, shape: Shape) {
+  proved require @is_sound(), @state.shapes.has(shape), at < tape.tokens.size
+  claim never panics
+  claim @is_sound()
+
   if at == 0 { warm_encoder(@state, @strings, tape, shape) }
   @state.open_shaped_object(shape)
 }
 
 // Writes the keys of a new shape, and learns it.
 simd fn EventWriter.write_shape(edit self, tape: Tape, at: Size) {
+  proved require @is_sound(), at < tape.tokens.size
+  claim @is_sound(), @state.path == old @state.path, identical(@shapes, old @shapes)
+  claim @state.shapes.room <= old @state.shapes.room - overhead
+
   path = @state.path
   if not @state.shapes.add_shape(path) { panic("the finder checked the room") }
   keys = @state.paths.follow(path, :keys)
   warm_keys(@state, @strings, tape, at, keys)
   for key in tape.keys(at) {
+    invariant @is_sound() and @state.path == path and identical(@shapes, old @shapes)
+    invariant @state.shapes.room <= old @state.shapes.room - overhead
+
     member = @write_key(path, tape, key)
     if not @state.shapes.add_member(path, tape.text(key), member) {
       panic("the finder checked the room")
@@ -247,11 +312,17 @@ simd fn EventWriter.write_shape(edit self, tape: Tape, at: Size) {
 }
 
 inline fn EventWriter.write_op_at(edit self, path: PathId, op: Op) {
+  proved require @is_sound()
+  claim @has_only_written_since(old self)
+
   write_op(edit @writer, edit @state.paths.models[path].ops, op)
 }
 
 // Writes a key of the object at `object`, and returns the path of its value.
 simd fn EventWriter.write_key(edit self, object: PathId, tape: Tape, at: Size) -> PathId {
+  proved require @is_sound(), @has_path(object)
+  claim @has_only_written_since(old self), @has_path(result)
+
   key = tape.text(at)
   keys = @state.paths.follow(object, :keys)
   if not @write_string(keys, key) {
@@ -263,46 +334,90 @@ simd fn EventWriter.write_key(edit self, object: PathId, tape: Tape, at: Size) -
 }
 
 simd fn EventWriter.end_keys(edit self, object: PathId) {
+  proved require @is_sound(), @has_path(object)
+  claim @has_only_written_since(old self)
+
   @write_op_at(@state.paths.follow(object, :keys), :end)
 }
 
 // Returns whether the path's table had the string.
 inline fn EventWriter.write_string(edit self, path: PathId, text: Snippet) -> Bool {
-  edit model = @state.paths.models[path]
+  proved require @is_sound(), text.is_whole()
+  claim @has_only_written_since(old self), @has_path(path)
+  claim if result { @state.paths.models[path].strings.entries.size > 0 }
+
   fingerprint = text.fingerprint()
-  if @strings.write(edit @writer, path, edit model, text, fingerprint, is_number: false) {
-    return true
-  }
-
-  write_op(edit @writer, edit model.ops, :string)
-  text.with_bytes(
-    bytes => speller.write_text(edit @state.speller, edit @writer, edit model.spelling(), bytes)
-  )
-  if model.strings.wants(text.size) {
-    @strings.remember(edit @state.paths, path, text, fingerprint, is_number: false)
-  }
-
+  if @write_known(path, text, fingerprint, is_number: false) { return true }
+  @write_spelled(path, :string, text)
+  @remember(path, text, fingerprint, is_number: false)
   false
 }
 
 inline fn EventWriter.write_number(edit self, path: PathId, text: Snippet) {
-  edit model = @state.paths.models[path]
+  proved require @is_sound(), text.is_whole()
+  claim @has_only_written_since(old self)
+
   fingerprint = text.fingerprint()
-  if not model.numbers.has_small_steps()
-      and @strings.write(edit @writer, path, edit model, text, fingerprint, is_number: true) {
+  if not @state.paths.models[path].numbers.has_small_steps()
+      and @write_known(path, text, fingerprint, is_number: true) {
     return
   }
 
   if Numeral.parse(text) is some(numeral) {
-    model.numbers.write(edit @writer, edit model.ops, numeral)
+    @write_numeral(path, numeral)
   } else {
-    write_op(edit @writer, edit model.ops, :spelled_number)
-    text.with_bytes(bytes => {
-      speller.write_text(edit @state.speller, edit @writer, edit model.spelling(), bytes)
-    })
+    @write_spelled(path, :spelled_number, text)
   }
 
-  if model.strings.wants(text.size) {
-    @strings.remember(edit @state.paths, path, text, fingerprint, is_number: true)
+  @remember(path, text, fingerprint, is_number: true)
+}
+
+// Writes the value and returns true if the path's table has it.
+inline fn EventWriter.write_known(
+  edit self,
+  path: PathId,
+  text: Snippet,
+  fingerprint: Fingerprint,
+  is_number: Bool,
+) -> Bool {
+  proved require @is_sound()
+  claim @has_only_written_since(old self), @has_path(path)
+  claim if result { @state.paths.models[path].strings.entries.size > 0 }
+
+  @strings.write(edit @writer, path, edit @state.paths.models[path], text, fingerprint, is_number)
+}
+
+inline fn EventWriter.write_spelled(edit self, path: PathId, op: Op, text: Snippet) {
+  proved require @is_sound()
+  claim @has_only_written_since(old self)
+
+  edit model = @state.paths.models[path]
+  write_op(edit @writer, edit model.ops, op)
+  text.with_bytes(bytes => {
+    speller.write_text(edit @state.speller, edit @writer, edit model.spelling(), bytes)
+  })
+}
+
+inline fn EventWriter.write_numeral(edit self, path: PathId, numeral: Numeral) {
+  proved require @is_sound()
+  claim @has_only_written_since(old self)
+
+  edit model = @state.paths.models[path]
+  model.numbers.write(edit @writer, edit model.ops, numeral)
+}
+
+// Offers the path's string table a value that it didn't have.
+inline fn EventWriter.remember(
+  edit self,
+  path: PathId,
+  text: Snippet,
+  fingerprint: Fingerprint,
+  is_number: Bool,
+) {
+  proved require @is_sound(), text.is_whole()
+  claim @has_only_written_since(old self)
+
+  if @state.paths.models[path].strings.wants(text.size) {
+    @strings.remember(edit @state.paths, path, text, fingerprint, is_number)
   }
 }

@@ -4,13 +4,16 @@ import ./coding/byte_code { WritingCode }
 import ./model/hash_index { HashIndex }
 import ./model/hashing { mixed }
 import ./model/paths { hash_snippet }
-import ./model/shapes { Shape, Shapes, overhead }
+import ./model/shapes { Shape, Shapes, max_shape_bytes, overhead }
 import ./model/state { State }
 import ./string_finder { Fingerprint }
 import ./tape { Tape }
 
 // `indexes` has each shape's index, by the hash of its path and its keys.
 internal type ShapeFinder { indexes: HashIndex = HashIndex() }
+
+// What its shapes have taken from the table's room, at the least.
+internal spec fn ShapeFinder.bytes_used(self) -> Int { overhead * @indexes.size }
 
 internal fn ShapeFinder.new() -> ShapeFinder { ShapeFinder {} }
 
@@ -22,6 +25,10 @@ internal inline fn ShapeFinder.choose(
   tape: Tape,
   object: Size,
 ) -> Size? {
+  proved require @bytes_used() <= max_shape_bytes
+  claim @bytes_used()
+    == (old self).bytes_used() + if result == state.shapes.count(state.path) { overhead } else { 0 }
+
   // An object that runs on into the next frame has keys that aren't known yet.
   if not tape.is_closed(object) { return none }
   path = state.path

@@ -5,7 +5,7 @@ import ./model/hashing { mixed }
 import ./model/ops { write_op }
 import ./model/paths { PathId, PathModel, Paths }
 import ./model/snippet { Snippet }
-import ./model/strings { Entry, max_entry_size }
+import ./model/strings { Entry, max_entries, max_entry_size }
 
 // An encoder marks each entry with its text's fingerprint.
 internal type Fingerprint = u64
@@ -13,6 +13,9 @@ internal type Fingerprint = u64
 // A hash table of the first `hashed` entries of one path. A slot is an index plus one, below a few
 // bits of the entry's hash, which rule out most entries without a look at them.
 type Slots { slots: List<u32> = [], hashed: Size = 0 }
+
+// A table never has more than this many slots for each entry.
+const max_slots_per_entry = 8
 
 const index_mask: u32 = (1 << 20) - 1
 
@@ -23,7 +26,39 @@ const max_probes = 8
 // `long_texts` has the entries that their fingerprints don't settle.
 internal type StringFinder { paths: List<Slots> = [], long_texts: List<u8> = [] }
 
-internal fn StringFinder.new() -> StringFinder { StringFinder {} }
+// Whether all that it holds is in proportion to the string tables, which have a capacity.
+internal spec fn StringFinder.fits(self, paths: Paths<Fingerprint>) -> Bool {
+  opaque
+
+  @long_texts.size <= paths.text_bytes()
+    and @paths.size <= paths.models.size
+    and every path, table in @paths {
+      table.slots.size <= max_slots_per_entry * paths.models[path].strings.entries.size
+    }
+}
+
+// Whether it has only made slots for one path, which has this many entries.
+internal spec fn StringFinder.has_only_hashed(
+  self,
+  earlier: StringFinder,
+  path: PathId,
+  entries: Int,
+) -> Bool {
+  @long_texts.size == earlier.long_texts.size
+    and @paths.size == earlier.paths.size
+    and every other, table in @paths {
+      table.slots.size == earlier.paths[other].slots.size
+        or (other == path and table.slots.size <= max_slots_per_entry * entries)
+    }
+}
+
+internal fn StringFinder.new() -> StringFinder {
+  claim every paths: Paths<Fingerprint> {
+    if paths.text_bytes() == 0 { result.fits(paths) }
+  }
+
+  StringFinder {}
+}
 
 // Writes the value and returns true if the path's table has it.
 internal inline fn StringFinder.write(
@@ -35,6 +70,11 @@ internal inline fn StringFinder.write(
   fingerprint: Fingerprint,
   is_number: Bool,
 ) -> Bool {
+  claim @has_only_hashed(old self, path, model.strings.entries.size)
+  claim model.strings.keeps(old model.strings)
+  claim model.strings.entries.size == old model.strings.entries.size
+  claim if result { model.strings.entries.size > 0 }
+
   edit table = model.strings
   if table.entries.is_empty() or text.size > max_entry_size { return false }
   var index = table.successor()
@@ -67,6 +107,14 @@ internal fn StringFinder.remember(
   fingerprint: Fingerprint,
   is_number: Bool,
 ) {
+  proved require paths.is_sound(), @fits(paths), path < paths.models.size
+  proved require text.is_whole(), paths.models[path].strings.wants(text.size)
+  claim never panics
+  claim paths.is_sound(), @fits(paths), paths.models.size == old paths.models.size
+  claim every i, model in paths.models {
+    identical(model.text_model, (old paths.models)[i].text_model)
+  }
+
   if paths.make_room_for_string(text.size) { self = StringFinder {} }
   if path >= @paths.size { @paths.grow_to(Int(path) + 1, Slots {}) }
   paths.models[path].strings.add(fingerprint, @long_texts.size, text.size, is_number)
@@ -95,6 +143,8 @@ inline fn StringFinder.find(
   fingerprint: Fingerprint,
   is_number: Bool,
 ) -> Size? {
+  claim @has_only_hashed(old self, path, entries.size)
+
   if @paths[path].hashed < entries.size { @paths[path].catch_up(entries) }
   slots = @paths[path].slots[..]
   home = home_of(fingerprint)
@@ -111,6 +161,8 @@ inline fn StringFinder.find(
 
 // Which entries are out of reach depends on when the table grows, and so do the bytes of a stream.
 fn Slots.catch_up(edit self, entries: [Entry<Fingerprint>]) {
+  claim @slots.size == old @slots.size or @slots.size <= max_slots_per_entry * entries.size
+
   if 3 * entries.size > @slots.size {
     @slots = List.filled(4 << u64(entries.size).bit_width(), u32(0))
     @hashed = 0
@@ -122,6 +174,10 @@ fn Slots.catch_up(edit self, entries: [Entry<Fingerprint>]) {
 // Hashes a new entry at once if the table doesn't have to grow, since its slot is still in the
 // cache.
 inline fn Slots.keep_up(edit self, entries: [Entry<Fingerprint>]) {
+  proved require entries.size <= max_entries
+  claim never panics
+  claim @slots.size == old @slots.size
+
   if @hashed == entries.size - 1 and 3 * entries.size <= @slots.size {
     @insert(entries[@hashed].mark, @hashed)
   }
