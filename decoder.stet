@@ -24,7 +24,7 @@ type ReadingState = State<Unmarked, ReadingCode>
 
 // `strings` has the texts of all the string tables. `is_key_due` says whether a key or the end of
 // an object comes next. `key` and `slate` are the last of each that was spelled, and `pieces` is
-// a long text whose event hasn't come yet.
+// a long text whose event hasn't come yet. `text_room` is how many more bytes this frame may spell.
 type EventReader {
   limits: Limits,
   capacities: Capacities,
@@ -34,6 +34,7 @@ type EventReader {
   key: Text = "",
   slate: Slate = blank_slate,
   pieces: List<u8> = [],
+  text_room: Int = 0,
 }
   claim @is_sound()
 
@@ -173,6 +174,10 @@ inline fn EventReader.read_count(edit self, edit reader: Reader) -> Magnitude fa
 
   count = @state.event_counts.read(edit reader)
   if count > @capacities.frame_weight { fail :malformed }
+
+  // An encoder's frame ends with the text that fills it. Without this limit, a few hundred bytes
+  // could have the decoder spell 2 GB.
+  @text_room = @capacities.frame_weight + @capacities.piece_size
   count
 }
 
@@ -552,6 +557,8 @@ simd fn EventReader.read_spelled(edit self, edit reader: Reader, path: PathId) -
   size =
     speller.read_text(edit @state.speller, edit reader, edit @state.paths.models[path].spelling())
   @check_size(size)
+  if size > @text_room { fail :malformed }
+  @text_room -= size
   size
 }
 

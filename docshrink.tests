@@ -73,6 +73,12 @@ test "long texts come back whole" {
   ) fails :text_too_long
 }
 
+test "a frame can hold the most text that an encoder puts in one" {
+  (a, b, c) = ("a".repeat(32_768), "b".repeat(32_765), "c".repeat(32_768))
+  frame: List<Event> = [:string(a), :string(b), :string(c)]
+  _ = round_trip(frame.repeat(3))
+}
+
 test "a stream that's cut short or has a flipped bit only yields true events, and then fails" {
   sent = events_of(`{ id: #1 tags: [ a b ] } { id: #2 tags: [ ] } { id: #3 tags: [ a ] }`)
   var stream = Encoder.new(), bytes = List<u8>()

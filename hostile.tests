@@ -2,11 +2,16 @@
 // the checksums, as an attacker would, so that the damage reaches the decoder's models.
 
 import random
+import ./coding/byte_code { WritingCode }
+import ./coding/coder { Writer }
 import ./coding/frames { FrameKind, FrameReader, FrameWriter }
 import ./decoder { Decoder }
 import ./encoder { Encoder }
 import ./events { Limits }
-import ./model/state { Capacities }
+import ./model/ops { write_op }
+import ./model/paths { root }
+import ./model/speller { max_piece_size, write_text }
+import ./model/state { Capacities, State }
 import ./samples { events_of, is_well_nested, outline_of, plain_capacities, script_of }
 import ./test/plain/decoder as plain
 
@@ -105,4 +110,22 @@ test "a stream can't end inside a document, or between a long text and its event
   }
 
   expect not is_accepted(frames[..piece + 1] + [frames[frames.size - 1]])
+}
+
+// Each text is a copy of the last, so it costs a fraction of a byte.
+test "a short frame can't make the decoder spell more text than an encoder's frame holds" {
+  var state = State<u8, WritingCode>.new(Capacities {}, WritingCode()), writer = Writer()
+  text = "é".repeat(max_piece_size / 2)
+  state.event_counts.write(edit writer, 50)
+  edit model = state.paths.models[root]
+  for _ in 0..50 {
+    write_op(edit writer, edit model.ops, :string)
+    write_text(edit state.speller, edit writer, edit model.spelling(), text)
+  }
+
+  var frames = FrameWriter(), stream = List<u8>(), decoder = Decoder.new(), count = 0
+  frames.write(:last_events, edit stream, (edit bytes) => writer.finish(edit bytes))
+  expect stream.size < 100
+  expect decoder.read(stream, _ => count += 1) fails :malformed
+  expect count == 3
 }

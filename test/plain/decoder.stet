@@ -19,6 +19,7 @@ type EventReader {
   key: Text = "",
   numeral: Text = "",
   pieces: List<u8> = [],
+  spelled_bytes: Int = 0,
 }
 
 pub fn Decoder.new(limits: Limits = Limits {}) -> Decoder { Decoder.sized(limits, Capacities {}) }
@@ -81,6 +82,7 @@ simd fn EventReader.read_events<E>(
   var reader = Reader(payload)
   count = @state.event_counts.read(edit reader)
   if count > @capacities.frame_weight or (is_one and count != 1) { fail DecodeError.malformed }
+  @spelled_bytes = 0
   for _ in 0..count {
     if @is_key_due { @read_key(edit reader, visit) } else { @read_value(edit reader, visit) }
   }
@@ -220,6 +222,8 @@ simd fn EventReader.read_spelled(edit self, edit reader: Reader, path: PathId) -
     fails DecodeError {
   size = @state.speller.read(edit reader, edit @state.paths.models[path].spelling)
   @check_size(size)
+  @spelled_bytes += size
+  if @spelled_bytes > @capacities.frame_weight + @capacities.piece_size { fail :malformed }
   size
 }
 
