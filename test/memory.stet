@@ -1,0 +1,42 @@
+// Runs each end at its real size, on a stream that fills every table again and again, and fails if
+// its heap ever passes what README.md promises. An argument sets another limit, in bytes.
+
+import docshrink { Decoder, Encoder }
+import tasks
+import ./loads/crowded { crowded_round }
+
+const max_bytes = 30_000_000
+const rounds = 8
+
+fn encode(send: fn([u8])) {
+  var encoder = Encoder.new(), bytes = List<u8>()
+  for round in 0..rounds {
+    crowded_round(round, event => {
+      encoder.add(event, edit bytes)
+      send(bytes)
+      bytes.clear()
+    })
+  }
+
+  encoder.finish(edit bytes)
+  send(bytes)
+}
+
+fn decode(stream: [u8]) {
+  var decoder = Decoder.new()
+  for chunk in stream.chunks(1000) {
+    decoder.read(chunk, _ => {})
+  }
+
+  decoder.finish()
+}
+
+fn main() {
+  var stream = List<u8>()
+  encode(bytes => stream.extend(bytes))
+  limits = tasks.Limits { memory: Env.args().first()?.to_int() else max_bytes }
+  tasks.isolated(limits, () => decode(stream))
+  Log.line("the decoder stayed within the limit")
+  tasks.isolated(limits, () => encode(_ => {}))
+  Log.line("the encoder stayed within the limit")
+}
