@@ -1,0 +1,113 @@
+// Attacks a decoder that has its real tables and limits, as they fill and once they're full. Each
+// attack changes a few frames and mends the checksums. Whatever the decoder yields has to be well
+// nested and within its limits, and the plain decoder has to yield and fail the same. An argument
+// sets the number of attacks at each point, for a longer run by hand.
+
+import crc
+import docshrink { Decoder, Encoder, Event, Limits }
+import random
+import ../bench/traffic { Batch, Traffic }
+import ../coding/frames { FrameKind, FrameReader, FrameWriter }
+import ./loads/crowded { crowded_round }
+import ./plain/decoder as plain
+
+data Frame { kind: FrameKind, payload: List<u8> }
+
+// Ordinary traffic comes before and after the tables have been filled. Some frames are short, since
+// a decoder only looks ahead at the start of one.
+fn honest_frames() -> List<Frame> {
+  var encoder = Encoder.new(), stream = List<u8>(), rng = random.new(1)
+  add_traffic(edit encoder, edit stream)
+  crowded_round(0, event => {
+    encoder.add(event, edit stream)
+    if rng.below(5000) == 0 { encoder.flush(edit stream) }
+  })
+
+  add_traffic(edit encoder, edit stream)
+  encoder.finish(edit stream)
+  var reader = FrameReader(), frames = List<Frame>()
+  reader.read(stream, (kind, payload) => frames.push(Frame { kind, payload }))
+  frames
+}
+
+fn add_traffic(edit encoder: Encoder, edit stream: List<u8>) {
+  var traffic = Traffic(1), batch = Batch()
+  for _ in 0..200 {
+    batch.clear()
+    traffic.add_document(edit batch)
+    for event in batch.events() { encoder.add(event, edit stream) }
+    encoder.flush(edit stream)
+  }
+}
+
+// What a decoder has yielded. `open` says whether each open container is an object.
+type Seen { open: List<Bool> = [], has_key: Bool = false, count: Int = 0, digest: u32 = 0 }
+
+fn Seen.add(edit self, event: Event) {
+  is_key_due = @open.last() == true and not @has_key
+  if is_key_due != (event is :key(_) | :end_object) { panic("an event is misplaced") }
+  if event is :end_array and @open.last() != false { panic("no array is open") }
+  @has_key = event is :key(_)
+  if event is :begin_object | :begin_array { @open.push(event is :begin_object) }
+  if event is :end_object | :end_array { _ = @open.pop() }
+  if @open.size > Limits {}.max_depth { panic("a document is too deep") }
+  @count += 1
+  @digest = crc.crc32c(@digest, "{event}")
+}
+
+type Victim {
+  frames: FrameWriter = FrameWriter(),
+  decoder: Decoder = Decoder.new(),
+  plain_decoder: plain.Decoder = plain.Decoder.new(),
+  seen: Seen = Seen {},
+}
+
+// Returns whether the decoders accepted the frame.
+fn Victim.receive(edit self, frame: Frame) -> Bool {
+  var bytes = List<u8>(), plain_seen = copy @seen, failure = "", plain_failure = ""
+  @frames.write(frame.kind, edit bytes, (edit out) => out.extend(frame.payload))
+  @decoder.read(bytes, event => @seen.add(event)) catch e { failure = "{e}" }
+  @plain_decoder.read(bytes, event => plain_seen.add(event)) catch e { plain_failure = "{e}" }
+  if @seen != plain_seen or failure != plain_failure { panic("the plain decoder disagrees") }
+  if failure == "" and frame.kind is :last_events and not @seen.open.is_empty() {
+    panic("a stream has ended inside a document")
+  }
+
+  failure == ""
+}
+
+fn changed(take frame: Frame, others: [Frame], edit rng: random.Rng) -> Frame {
+  at = rng.below(frame.payload.size)
+  match rng.below(7) {
+    0 => frame.payload.truncate(at)
+    1 => frame.payload.replace_range(at, frame.payload.size, rng.bytes(2000))
+    2 => frame.kind = FrameKind.all[rng.below(3)]
+    3 => return others[rng.below(others.size)]
+    // The plain bits come last. A change to those may go unnoticed, and so reach further.
+    4 | 5 => frame.payload[max(at, frame.payload.size * 3 / 4)] ^= u8(1) << rng.below(8)
+    else => frame.payload[at] ^= u8(1) << rng.below(8)
+  }
+
+  frame
+}
+
+fn main() {
+  attacks = Env.args().first()?.to_int() else 25
+  honest = honest_frames()
+  var victim = Victim {}, rng = random.new(1), accepted = 0, refused = 0
+  for at, frame in honest {
+    if at % 40 == 0 or frame.kind is :text_piece {
+      for _ in 0..attacks {
+        var attacked = copy victim
+        is_accepted = attacked.receive(changed(frame, honest, edit rng))
+          and honest[at + 1..].first_items(3).all(next => attacked.receive(next))
+        if is_accepted { accepted += 1 } else { refused += 1 }
+      }
+    }
+
+    if not victim.receive(frame) { panic("the honest stream was refused") }
+  }
+
+  Log.line("{accepted} attacks were accepted, and {refused} refused")
+  if accepted == 0 or refused == 0 { panic("the attacks should end in both ways") }
+}
