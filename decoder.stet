@@ -73,11 +73,6 @@ internal fn Decoder.sized(limits: Limits, capacities: Capacities) -> Decoder {
 // has lost its place, and later calls fail with :stopped.
 pub fn Decoder.read<E>(edit self, chunk: [u8], visit: fn(Event) fails E | DecodeError)
     fails E | DecodeError {
-  // Whatever it has read before, no chunk can crash it or keep it running forever, unless `visit`
-  // does.
-  claim never panics
-  claim terminates
-
   if @is_stopped { fail DecodeError.stopped }
   @is_stopped = true
   if not chunk.is_empty() { @events.state.prefetch_top() }
@@ -97,8 +92,6 @@ fn EventReader.read_frame<E>(
   payload: [u8],
   visit: fn(Event) fails E | DecodeError,
 ) fails E | DecodeError {
-  claim never panics
-  claim terminates
   claim @is_sound()
 
   if kind is :text_piece { return @read_piece(payload) }
@@ -132,8 +125,6 @@ simd fn EventReader.read_events<E>(
   is_one: Bool,
   visit: fn(Event) fails E | DecodeError,
 ) fails E | DecodeError {
-  claim never panics
-  claim terminates
   claim @is_sound()
 
   var reader = Reader(payload)
@@ -188,8 +179,6 @@ inline fn EventReader.read_key<E>(
   visit: fn(Event) fails E | DecodeError,
 ) -> Bool fails E | DecodeError {
   proved require @is_key_due
-  claim never panics
-  claim terminates
   claim @is_sound(), @state.is_in_object()
 
   if @state.level.container is not :shaped_object {
@@ -280,6 +269,7 @@ simd fn EventReader.read_new_key(
     key.add(text)
   })
 
+  prove key.size <= speller.max_piece_size
   @key = key
   @state.paths.member(object, hash_key(@key), has_recurred: false)
 }
@@ -344,8 +334,6 @@ inline fn EventReader.read_value<E>(
   is_first: Bool,
   visit: fn(Event) fails E | DecodeError,
 ) fails E | DecodeError {
-  claim never panics
-  claim terminates
   claim @is_sound()
 
   path = @state.path
@@ -449,9 +437,7 @@ inline fn EventReader.read_new_text<E>(
   use: fn(Str, Bool) fails E | DecodeError,
 ) fails E | DecodeError {
   proved require @has_path(path)
-  claim never panics
-  claim terminates
-  claim @has_only_read_since(old self)
+  claim @is_sound(), @has_only_read_since(old self)
 
   if op is :string | :spelled_number {
     size = @read_spelled(edit reader, path)

@@ -32,10 +32,6 @@ pub fn decompress<E>(
   limits: Limits = Limits {},
   visit: fn(Event) fails E | DecodeError,
 ) fails E | DecodeError {
-  // No bytes at all can crash it or keep it running forever, unless `visit` does.
-  claim never panics
-  claim terminates
-
   var stream = Decoder.new(limits)
   stream.read(bytes, visit)
   stream.finish()

@@ -264,6 +264,7 @@ simd fn EventWriter.write_unexpected_object(
   prediction: PredictionId,
 ) {
   proved require @is_sound(), @has_paid_for_shapes(), at < tape.tokens.size
+  proved require @state.shapes.has_prediction(prediction)
   claim @is_sound(), @has_paid_for_shapes()
 
   path = @state.path
@@ -293,6 +294,7 @@ simd fn EventWriter.write_shape(edit self, tape: Tape, at: Size) {
   proved require @is_sound(), at < tape.tokens.size
   claim @is_sound(), @state.path == old @state.path, identical(@shapes, old @shapes)
   claim @state.shapes.room <= old @state.shapes.room - overhead
+  claim @state.shapes.has_grown_from(old @state.shapes)
 
   path = @state.path
   if not @state.shapes.add_shape(path) { panic("the finder checked the room") }
@@ -301,6 +303,7 @@ simd fn EventWriter.write_shape(edit self, tape: Tape, at: Size) {
   for key in tape.keys(at) {
     invariant @is_sound() and @state.path == path and identical(@shapes, old @shapes)
     invariant @state.shapes.room <= old @state.shapes.room - overhead
+    invariant @state.shapes.has_grown_from(old @state.shapes)
 
     member = @write_key(path, tape, key)
     if not @state.shapes.add_member(path, tape.text(key), member) {

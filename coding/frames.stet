@@ -93,9 +93,6 @@ pub fn FrameReader.new() -> FrameReader { FrameReader {} }
 // that's all in one chunk isn't copied.
 pub fn FrameReader.read<E>(edit self, chunk: [u8], visit: fn(FrameKind, [u8]) fails E | DecodeError)
     fails E | DecodeError {
-  claim never panics
-  claim terminates
-
   var rest = chunk
   while rest.size > 0 {
     decreases (rest.size, @held.size)

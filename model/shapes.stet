@@ -243,6 +243,8 @@ fn Shapes.add_prediction(edit self, path: PathId, parent: MemberId) -> Predictio
 
 // Returns the shape that came last, if it's one of this path's.
 pub inline fn Shapes.expected(self, prediction: PredictionId, path: PathId) -> Shape? {
+  proved require @has_prediction(prediction)
+  claim never panics
   claim if result is some(shape) { @has(shape) }
 
   known = @predictions[prediction - 1]
@@ -341,6 +343,9 @@ pub inline fn Shapes.adopt(
   path: PathId,
   index: Size,
 ) -> Shape {
+  require index < @count(path)
+  proved require @has_prediction(prediction)
+  claim never panics
   claim @extends(old self, path), @has(result)
 
   shape = @get(path, index)

@@ -119,10 +119,12 @@ inline fn State.open(edit self, level: Level) {
 }
 
 pub inline fn State.close(edit self) {
+  require @depth() > 0
   proved require @is_sound()
+  claim never panics
   claim @is_sound(), @depth() == (old self).depth() - 1
 
-  @level = @outer.pop() else panic("only an open container is closed")
+  @level = @outer.pop() else never
   @path = @level.path
   @parent = @level.parent
 }
