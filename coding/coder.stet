@@ -88,14 +88,63 @@ fn code_shares(edit shares: [u32]) -> (u64, Size) {
       state >>= 32
     }
 
-    // Each step waits for the last, so the slow division is kept apart from the state. Its result
-    // is rounded down, which now and then leaves the quotient one short.
-    var quotient = state.mul_high(u64.max_value() / size)
-    while state -% quotient *% size >= size { quotient +%= 1 }
-    state = state +% start +% quotient *% (u64(whole) -% size)
+    state = with_share(state, start, size)
   }
 
   (state, first_word)
+}
+
+// One step of rANS, which `without_share` undoes.
+inline fn with_share(state: u64, start: u64, size: u64) -> u64 {
+  claim if can_add(state, start, size) { result == state / size * whole + state % size + start }
+
+  // Each step waits for the last, so the slow division is kept apart from the state. Its result is
+  // rounded down, which now and then leaves the quotient one short.
+  var quotient = state.mul_high(u64.max_value() / size)
+  proof guess_is_low(state, size, u64.max_value() / size, quotient)
+  while state -% quotient *% size >= size {
+    invariant quotient * size <= state
+
+    quotient +%= 1
+  }
+
+  prove quotient == state / size and state % size == state - quotient * size
+  prove if can_add(state, start, size) { quotient < 1 << 49 }
+  prove if can_add(state, start, size) {
+    quotient *% (u64(whole) -% size) == quotient * whole - quotient * size
+  }
+
+  state +% start +% quotient *% (u64(whole) -% size)
+}
+
+inline fn without_share(state: u64, start: u64, size: u64) -> u64 {
+  (state >> share_bits) *% size +% ((state & (whole - 1)) -% start)
+}
+
+// Whether it's a share, and the state is small enough to take it.
+spec fn can_add(state: u64, start: u64, size: u64) -> Bool {
+  0 < size and start + size <= whole and state >> (64 - share_bits) < size
+}
+
+proof fn guess_is_low(state: Int, size: Int, inverse: Int, guess: Int) {
+  require state >= 0, size > 0, 0 <= inverse, inverse * size < 1 << 64
+  require 0 <= guess, guess * (1 << 64) <= state * inverse
+  claim guess * size <= state
+
+  prove guess * (1 << 64) * size <= state * inverse * size
+  prove state * (inverse * size) <= state * (1 << 64)
+}
+
+// A step leaves a slot in its share, and a reader that finds that share gets the state back.
+pub proof fn step_is_undone(state: u64, start: u64, size: u64) {
+  require can_add(state, start, size)
+  claim if with_share(state, start, size) returns next {
+    start <= next & (whole - 1) < start + size and without_share(next, start, size) == state
+  }
+
+  if with_share(state, start, size) returns next {
+    prove next >> share_bits == state / size and next & (whole - 1) == state % size + start
+  }
 }
 
 // Reading never fails. Past the end it gives arbitrary symbols and bits, and `finish` then fails.
@@ -127,9 +176,8 @@ pub inline fn Reader.symbol(edit self, edit odds: Odds) -> Symbol {
   claim never panics
   claim terminates
 
-  slot = @state & (whole - 1)
-  (symbol, share) = odds.redeem(u32(slot))
-  @state = (@state >> share_bits) *% share.size +% (slot -% share.start)
+  (symbol, share) = odds.redeem(u32(@state & (whole - 1)))
+  @state = without_share(@state, share.start, share.size)
   if @state < low_state and @words.size >= 4 {
     @state = (@state <<% 32) | u64(@words.load_le32(@words.size - 4))
     @words = @words[..@words.size - 4]

@@ -87,6 +87,12 @@ const spans = List.filled_by(bucket_count, bucket => span_of(bucket))
 inline fn bucket_of(n: Magnitude) -> Bucket {
   require n >= same_as_last
 
+  // Its place in the bucket fits the bits that a reader takes.
+  claim never panics
+  claim spans[result].start <= n < spans[result].start + (1 << spans[result].bits) by {
+    cases u64(n).bit_width()
+  }
+
   top = u64(n).bit_width() - 1
   if n < 32 {
     n - same_as_last

@@ -21,6 +21,7 @@ pub data Share { start: u32, size: u32 }
 pub type Odds { starts: [i16; 16] = even_starts }
   claim has_every_share(@starts)
   claim has_fitting_pace(@starts)
+  claim if @starts[0] >= 0 { size_at(@starts, Int(@starts[0]) % 16) > settled_size }
 
 // No share is ever empty, so any symbol can be written.
 spec fn has_every_share(starts: [i16; 16]) -> Bool {
@@ -90,9 +91,30 @@ inline fn Odds.share(self, symbol: Symbol) -> Share {
   Share { start: u32.wrap(start), size: u32.wrap((end -% start) & (whole - 1)) }
 }
 
+// If the two ends have the same odds, any slot in the share that one spends gives the other that
+// symbol and that share, and they still have the same odds.
+pub fn symbol_comes_back(
+  edit written: Odds,
+  edit read: Odds,
+  symbol: Symbol,
+  slot: u32,
+) -> ProofOnly<Bool> {
+  claim if are_alike(old written.starts, old read.starts) { result }
+
+  spec before = written.starts
+  share = written.spend(symbol)
+  if not (share.start <= slot < share.start + share.size) { return proof_only(true) }
+  (found, found_share) = read.redeem(slot)
+  proof edges_rise(before, symbol + 1, found)
+  proof edges_rise(before, found + 1, symbol)
+  proof_only(found == symbol and found_share == share and are_alike(written.starts, read.starts))
+}
+
 // For a writer. Returns the symbol's share, and learns from it.
 pub inline fn Odds.spend(edit self, symbol: Symbol) -> Share {
-  claim result.size > 0
+  claim result.start == edge(old @starts, symbol), result.size == size_at(old @starts, symbol)
+  claim result.size > 0, result.start + result.size <= whole
+  claim has_learned(old @starts, @starts, symbol)
 
   share = @share(symbol)
   if share.size <= settled_size { @learn(symbol) }
@@ -103,6 +125,10 @@ pub inline fn Odds.spend(edit self, symbol: Symbol) -> Share {
 pub inline fn Odds.redeem(edit self, slot: u32) -> (Symbol, Share) {
   claim never panics
   claim terminates
+  claim result.1.start == edge(old @starts, result.0),
+    result.1.size == size_at(old @starts, result.0)
+  claim if slot < whole { result.1.start <= slot < result.1.start + result.1.size }
+  claim has_learned(old @starts, @starts, result.0)
 
   note = Int(@starts[0])
   if note >= 0 {
@@ -124,6 +150,8 @@ pub inline fn Odds.redeem(edit self, slot: u32) -> (Symbol, Share) {
 }
 
 inline fn Odds.find(self, slot: i16) -> Symbol {
+  claim if slot >= 0 { edge(@starts, result) <= slot < edge(@starts, result + 1) }
+
   var later: u32 = 0
   for k in 0..16 {
     later |= if @starts[k] > slot { u32(1) << k } else { 0 }
@@ -137,6 +165,7 @@ inline fn Odds.find(self, slot: i16) -> Symbol {
 inline fn Odds.learn(edit self, symbol: Symbol) {
   require @starts[0] < 0
   claim never panics
+  claim @starts[0] < 0, every k in 0..16 { @starts[k] == learned(old @starts, symbol, k) }
 
   spec before = @starts
   pace = 0 -% @starts[0]

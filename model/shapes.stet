@@ -92,6 +92,13 @@ spec fn has_key_at(keys: Str, start: Int, size: Int) -> Bool {
     and keys.is_boundary(start + size)
 }
 
+pub spec fn Shapes.key_of(self, member: Int) -> [u8] {
+  require 0 <= member < @members.size
+
+  start = Int(@members[member].key_start)
+  @keys.bytes[start..start + @members[member].key_size]
+}
+
 pub spec fn Shapes.member_count(self) -> Int { @members.size }
 
 pub spec fn Shapes.has(self, shape: Shape) -> Bool { shape.start <= shape.end <= @members.size }
@@ -131,11 +138,15 @@ pub fn Shapes.new(capacity: Size) -> Shapes {
 }
 
 pub inline fn Shapes.key(self, member: MemberId) -> Str {
+  claim result == @key_of(member)
+
   start = Int(@members[member].key_start)
   @keys[start..start + @members[member].key_size]
 }
 
 pub inline fn Shapes.has_key(self, member: MemberId, key: Snippet) -> Bool {
+  claim if result { key.is_whole() and @key_of(member) == key.bytes() }
+
   @members[member].key_size == key.size and key.is_at(@keys, @members[member].key_start)
 }
 
@@ -172,9 +183,11 @@ pub inline fn Shapes.add_member(
   claim @extends(old self, member_path), @count(path) == (old self).count(path)
   claim result == (old @room >= overhead + key.size)
   claim if result { @room == old @room - overhead - key.size }
-  claim if result {
-    @members.last() is some(member) and member.key_size == key.size
-  }
+
+  // The new member has just this key, and the others keep theirs.
+  claim @members.size == old @members.size + Int(result)
+  claim if result { key.is_whole() and @key_of(old @members.size) == key.bytes() }
+  claim every member in 0..old @members.size { @key_of(member) == (old self).key_of(member) }
 
   if @room < overhead + key.size { return false }
   @room -= overhead + key.size
@@ -195,6 +208,8 @@ fn add_key(edit keys: Text, key: Snippet) -> KeyPlace {
   proved require has_key_at(keys, keys.size - padding.size, 0)
   claim keys.size == old keys.size + key.size, has_key_at(keys, keys.size - padding.size, 0)
   claim result.size == key.size, has_key_at(keys, result.start, result.size)
+  claim key.is_whole() and keys.bytes[result.start..result.start + result.size] == key.bytes()
+  claim every at in 0..old keys.size - padding.size { keys[at] == (old keys)[at] }
   claim every at in 0..=old keys.size - padding.size {
     if (old keys).is_boundary(at) { keys.is_boundary(at) }
   }

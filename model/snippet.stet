@@ -42,17 +42,48 @@ pub inline fn Snippet.fingerprint(self) -> u64 {
 
 // Whether `bytes` begins with this text, which can't be short.
 pub inline fn Snippet.is_long_prefix_of(self, bytes: [u8]) -> Bool {
+  claim if result and @size > head_size { @texts[@start..@start + @size] == bytes[..@size] }
+
   text = @long_bytes()
   other = bytes[..text.size]
   var difference = text.load_le64(text.size - 8) ^ other.load_le64(text.size - 8)
-  for at in 0..text.size - 8 by 8 { difference |= text.load_le64(at) ^ other.load_le64(at) }
+  spec last = text.size - 8
+  proof words_are_equal(text, other, last)
+  for at in 0..text.size - 8 by 8 {
+    invariant if difference == 0 {
+      every i in 0..text.size { at <= i < last or text[i] == other[i] }
+    }
+
+    proof words_are_equal(text, other, at)
+    difference |= text.load_le64(at) ^ other.load_le64(at)
+  }
+
   difference == 0
 }
 
 // Whether `bytes` has this text at `start`. It needs eight bytes there, however short the text is.
 pub inline fn Snippet.is_at(self, bytes: [u8], start: Size) -> Bool {
+  claim if result {
+    @is_whole() and start + @size <= bytes.size and @bytes() == bytes[start..start + @size]
+  }
+
   if not @is_short() { return @is_long_prefix_of(bytes[start..]) }
   bytes.load_le64(start) & low_bytes[@size] == @head
+}
+
+proof fn words_are_equal(a: [u8], b: [u8], at: Int) {
+  require 0 <= at, at + 8 <= a.size, at + 8 <= b.size
+  claim if a.load_le64(at) ^ b.load_le64(at) == 0 {
+    every i in at..at + 8 { a[i] == b[i] }
+  }
+
+  prove every k in 0..8 { a[at + k] == a.load_le64(at).le_bytes()[k] }
+  prove every k in 0..8 { b[at + k] == b.load_le64(at).le_bytes()[k] }
+  prove every i in at..at + 8 {
+    if a.load_le64(at) == b.load_le64(at) { a[i] == b[i] }
+  } by {
+    cases i - at
+  }
 }
 
 // Masks that keep the first 0 to 8 bytes of a word.

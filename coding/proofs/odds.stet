@@ -15,8 +15,33 @@ spec fn certain_edge(symbol: Int, k: Int) -> Int {
 spec fn learned(starts: [i16; 16], symbol: Int, k: Int) -> Int {
   require 0 <= k < 16
 
-  next = moved(starts[k], certain_edge(symbol, k), -Int(starts[0]))
-  if k == 0 { min(next, -last_pace) } else { next }
+  pace = pace_in(starts[0])
+  if k == 0 {
+    min(moved(-pace, 0, pace), -last_pace)
+  } else {
+    moved(starts[k], certain_edge(symbol, k), pace)
+  }
+}
+
+// Whether they're the same but for a reader's note.
+spec fn are_alike(a: [i16; 16], b: [i16; 16]) -> Bool {
+  pace_in(a[0]) == pace_in(b[0]) and every k in 1..16 { a[k] == b[k] }
+}
+
+spec fn has_learned(before: [i16; 16], after: [i16; 16], symbol: Int) -> Bool {
+  if size_at(before, symbol) > settled_size {
+    are_alike(before, after)
+  } else {
+    every k in 0..16 { after[k] == learned(before, symbol, k) }
+  }
+}
+
+proof fn edges_rise(starts: [i16; 16], i: Int, j: Int) {
+  require has_every_share(starts), 0 <= i, j <= 16
+  claim if i <= j { edge(starts, i) <= edge(starts, j) }
+  decreases 16 - min(i, 16)
+
+  if i < j { edges_rise(starts, i + 1, j) }
 }
 
 proof fn moves_between(start: Int, target: Int, pace: Int) {
