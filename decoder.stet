@@ -73,6 +73,8 @@ internal fn Decoder.sized(limits: Limits, capacities: Capacities) -> Decoder {
 // has lost its place, and later calls fail with :stopped.
 pub fn Decoder.read<E>(edit self, chunk: [u8], visit: fn(Event) fails E | DecodeError)
     fails E | DecodeError {
+  claim @is_stopped == fails, if old @is_stopped { fails }
+
   if @is_stopped { fail DecodeError.stopped }
   @is_stopped = true
   if not chunk.is_empty() { @events.state.prefetch_top() }
@@ -82,6 +84,8 @@ pub fn Decoder.read<E>(edit self, chunk: [u8], visit: fn(Event) fails E | Decode
 
 // Call this when the input has run out. It fails unless that was the end of the stream.
 pub fn Decoder.finish(self) fails DecodeError {
+  claim succeeds == (not @is_stopped and @frames.has_ended())
+
   if @is_stopped { fail :stopped }
   if not @frames.has_ended() { fail :truncated }
 }

@@ -26,6 +26,7 @@ pub type Encoder {
   is_finished: Bool = false,
 }
   claim @max_short_size <= @piece_size <= speller.max_piece_size, @tape.has_room()
+  claim @max_short_size <= @nesting.max_text_size()
   claim @events.is_sound(), @events.has_paid_for_shapes()
 
 // Codes the events of each frame.
@@ -74,6 +75,9 @@ internal fn Encoder.sized(limits: Limits, capacities: Capacities) -> Encoder {
 pub inline fn Encoder.add(edit self, event: Event, edit out: List<u8>) fails EncodeError {
   claim if fails { identical(self, old self) and out == old out }
 
+  // Only the event's place and the limits decide, and never how full a table is.
+  claim succeeds == (not old @is_finished and (old @nesting).allows(event))
+
   if @is_finished { fail :finished }
   match event {
     :key(text) => {
@@ -120,12 +124,16 @@ pub inline fn Encoder.add(edit self, event: Event, edit out: List<u8>) fails Enc
 // Writes all the events that are held back, so that the other end can read them now. What has been
 // learned is kept. It costs about ten bytes, and is best done between documents.
 pub fn Encoder.flush(edit self, edit out: List<u8>) {
+  claim @tape.tokens.is_empty()
+
   if @tape.tokens.size > 0 { @events.write_frame(:events, edit @tape, edit out) }
 }
 
 // Ends the stream. Without this, a decoder reports that it was cut short.
 pub fn Encoder.finish(edit self, edit out: List<u8>) fails EncodeError {
   claim if fails { identical(self, old self) and out == old out }
+  claim succeeds == (not old @is_finished and (old @nesting).is_between_documents())
+  claim if succeeds { @is_finished and @tape.tokens.is_empty() }
 
   if @is_finished { fail :finished }
   if not @nesting.is_between_documents() { fail :unfinished_document }
@@ -137,6 +145,7 @@ pub fn Encoder.finish(edit self, edit out: List<u8>) fails EncodeError {
 // frame small, and so the memory that's needed to write or read one.
 fn Encoder.add_long(edit self, kind: Kind, text: Str, edit out: List<u8>) fails EncodeError {
   claim if fails { identical(self, old self) and out == old out }
+  claim succeeds == (old @nesting).allows(if kind is :key { :key(text) } else { :string(text) })
 
   @nesting.pass_long(is_key: kind is :key, text.size)
   @flush(edit out)

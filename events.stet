@@ -48,6 +48,20 @@ internal type Nesting { limits: Limits, due: Due = :document, outer: List<Due> =
   claim (@due is :document) == (@outer.size == 0)
   claim every depth, due in @outer { (due is :document) == (depth == 0) }
 
+// Whether the event can come next, and keeps to the limits.
+internal spec fn Nesting.allows(self, event: Event) -> Bool {
+  match event {
+    :key(text) => @due is :key and text.size <= @limits.max_text_size
+    :string(text) | :number(text) => @due is not :key and text.size <= @limits.max_text_size
+    :bool(_) | :null => @due is not :key
+    :begin_object | :begin_array => @due is not :key and @outer.size < @limits.max_depth
+    :end_object => @due is :key
+    :end_array => @due is :item
+  }
+}
+
+internal spec fn Nesting.max_text_size(self) -> Int { @limits.max_text_size }
+
 internal fn Nesting.new(limits: Limits) -> Nesting { Nesting { limits } }
 
 internal fn Nesting.is_between_documents(self) -> Bool { @due is :document }

@@ -71,6 +71,8 @@ internal inline fn Tape.is_full(self) -> Bool {
 }
 
 internal inline fn Tape.text(self, at: Size) -> Snippet {
+  require at < @tokens.size
+  claim never panics
   claim result.is_whole(), result.size < 1 << 16
 
   Snippet {
