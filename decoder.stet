@@ -207,6 +207,7 @@ inline fn EventReader.read_spelled_key<E>(
   use: fn(edit ReadingState, Str, PathId) fails E | DecodeError,
 ) -> Bool fails E | DecodeError {
   proved require @has_path(object)
+  claim @is_sound(), @has_only_learned_since(old self)
 
   keys = @keys_of(object)
   op = @read_op_at(edit reader, keys)
@@ -552,12 +553,11 @@ simd fn EventReader.read_spelled(edit self, edit reader: Reader, path: PathId) -
   size
 }
 
-// Whether it's at the same place in the document, and its tables have lost no path or prediction.
+// Whether it's in the same container, and its tables have lost no path or prediction.
 spec fn EventReader.has_only_learned_since(self, earlier: EventReader) -> Bool {
   @state.paths.models.size >= earlier.state.paths.models.size
     and @state.shapes.has_grown_from(earlier.state.shapes)
     and @state.level == earlier.state.level
-    and @state.path == earlier.state.path
     and @state.depth() == earlier.state.depth()
     and @is_key_due == earlier.is_key_due
     and @limits == earlier.limits
