@@ -136,8 +136,8 @@ simd fn EventReader.read_events<E>(
   if is_one and count != 1 { fail DecodeError.malformed }
   var left = count
   while left > 0 {
-    invariant 0 <= left <= count
-    invariant @is_sound()
+    // Each event leaves the decoder as sound as it found it.
+    invariant 0 <= left <= count and @is_sound()
     decreases left
 
     // A key is taken together with its value, which halves the jumps that have to be guessed.
@@ -301,14 +301,15 @@ simd fn EventReader.read_new_shape(edit self, edit reader: Reader, path: PathId)
   proved require @has_path(path), @state.shapes.reaches(path)
   claim never panics
   claim terminates
-  claim @has_only_learned_since(old self)
+  claim @is_sound(), @has_only_learned_since(old self)
   claim if succeeds { @state.shapes.count(path) > (old @state.shapes).count(path) }
 
   if not @state.shapes.add_shape(path) { fail :malformed }
   keys = @keys_of(path)
   warm_keys(@state, keys)
   loop {
-    invariant @has_only_learned_since(old self)
+    // The shape stays in the table, and each key takes some of the room that's left.
+    invariant @is_sound() and @has_only_learned_since(old self)
     invariant @state.shapes.count(path) > (old @state.shapes).count(path)
     decreases @state.shapes.room
 

@@ -61,24 +61,14 @@ inline fn add_expected_paths<Mark: Plain>(
 
   // Each pass goes one level deeper, so that its objects wait for memory together.
   while done < object_count {
-    invariant 0 <= done <= object_count <= max_objects
-    invariant forecast.is_below(state.paths.models.size)
     invariant every object in objects { state.shapes.has(object) }
     invariant every parent in parents { parent < state.shapes.member_count() }
     decreases max_objects - done
 
     var parent_count = 0
     for object in objects[done..object_count] {
-      invariant 0 <= parent_count <= max_objects - object_count
-      invariant forecast.is_below(state.paths.models.size)
-      invariant every parent in parents { parent < state.shapes.member_count() }
-
       state.shapes.prefetch_keys(object)
       for member in object.start..min(Int(object.end), Int(object.start) + max_values) {
-        invariant 0 <= parent_count <= max_objects - object_count
-        invariant forecast.is_below(state.paths.models.size)
-        invariant every parent in parents { parent < state.shapes.member_count() }
-
         forecast.add(state.paths, state.shapes.path(u32(member)))
         if state.shapes.prefetch_children(u32(member))
             and object_count + parent_count < max_objects {
@@ -89,11 +79,7 @@ inline fn add_expected_paths<Mark: Plain>(
     }
 
     done = object_count
-    for at, parent in parents[..parent_count] {
-      invariant done <= object_count <= done + at
-      invariant forecast.is_below(state.paths.models.size)
-      invariant every object in objects { state.shapes.has(object) }
-
+    for parent in parents[..parent_count] {
       (path, expected) = state.shapes.last_child(parent) else continue
       state.shapes.prefetch_members(expected)
 

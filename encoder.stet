@@ -310,9 +310,7 @@ simd fn EventWriter.write_shape(edit self, tape: Tape, at: Size) {
   keys = @state.paths.follow(path, :keys)
   warm_keys(@state, @strings, tape, at, keys)
   for key in tape.keys(at) {
-    invariant @is_sound() and @state.path == path and identical(@shapes, old @shapes)
     invariant @state.shapes.room <= old @state.shapes.room - overhead
-    invariant @state.shapes.has_grown_from(old @state.shapes)
 
     member = @write_key(path, tape, key)
     if not @state.shapes.add_member(path, tape.text(key), member) {

@@ -56,11 +56,7 @@ internal simd fn warm_encoder(
     decreases max_objects - done
 
     end = survey.object_count
-    for i in done..end {
-      invariant survey.is_within(state, tape) and survey.object_count >= end
-
-      survey.add_members(state, strings, tape, survey.objects[i])
-    }
+    for i in done..end { survey.add_members(state, strings, tape, survey.objects[i]) }
 
     done = end
     for i in done..survey.object_count {
@@ -93,7 +89,6 @@ inline fn Survey.add_members(
   state.shapes.prefetch_keys(object.shape)
   var member = object.shape.start
   for key in tape.keys(object.at) {
-    invariant @is_within(state, tape) and @object_count >= old @object_count
     invariant member <= object.shape.end
 
     if member == object.shape.end or @forecast.size == max_values { return }

@@ -105,10 +105,7 @@ inline fn write_part(
   claim if bytes.size > 0 { letters[bytes[0]].count > 0 }
 
   var bits = u64(0), length = 0
-  for at, byte in bytes {
-    invariant every other in 0..256 { letters[other].count <= (old letters)[other].count + at }
-    invariant at == 0 or letters[bytes[0]].count > 0
-
+  for byte in bytes {
     var word = u64(letters[byte].word)
     if word == 0 {
       bits |= u64(escape_word >> 4) <<% (length & 63)
@@ -197,9 +194,6 @@ pub inline fn ReadingCode.read(edit self, edit reader: Reader, edit bytes: [u8])
 
   var start = 0
   while start < bytes.size {
-    invariant start >= 0
-    invariant every count in @counts { count + @schedule.until_rebuild <= max_count }
-
     end = min(start + @schedule.until_rebuild, bytes.size)
     @tables.read(edit @counts, edit reader, edit bytes[start..end])
     if @schedule.pass(end - start) { @tables.rebuild(edit @counts) }
@@ -217,9 +211,7 @@ inline fn Tables.read(self, edit counts: [u16; 256], edit reader: Reader, edit b
   mask = u64(@first_mask & ((1 << first_bits) - 1))
   var bits = reader.peek(), used = 0
   for at in 0..bytes.size {
-    invariant 0 <= used < 512
     invariant every byte in 0..256 { counts[byte] <= (old counts)[byte] + at }
-    invariant at == 0 or counts[bytes[0]] > 0
 
     if used > max_bits - max_length - 8 {
       reader.skip(used)

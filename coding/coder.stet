@@ -108,11 +108,7 @@ inline fn with_share(state: u64, start: u64, size: u64) -> u64 {
     quotient +%= 1
   }
 
-  prove quotient == state / size and state % size == state - quotient * size
   prove if can_add(state, start, size) { quotient < 1 << 49 }
-  prove if can_add(state, start, size) {
-    quotient *% (u64(whole) -% size) == quotient * whole - quotient * size
-  }
 
   state +% start +% quotient *% (u64(whole) -% size)
 }
@@ -132,7 +128,6 @@ proof fn guess_is_low(state: Int, size: Int, inverse: Int, guess: Int) {
   claim guess * size <= state
 
   prove guess * (1 << 64) * size <= state * inverse * size
-  prove state * (inverse * size) <= state * (1 << 64)
 }
 
 // A step leaves a slot in its share, and a reader that finds that share gets the state back.
@@ -140,10 +135,6 @@ pub proof fn step_is_undone(state: u64, start: u64, size: u64) {
   require can_add(state, start, size)
   claim if with_share(state, start, size) returns next {
     start <= next & (whole - 1) < start + size and without_share(next, start, size) == state
-  }
-
-  if with_share(state, start, size) returns next {
-    prove next >> share_bits == state / size and next & (whole - 1) == state % size + start
   }
 }
 

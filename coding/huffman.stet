@@ -140,7 +140,6 @@ inline fn join_lightest(leaves: [Int]) -> Tree {
     spec n = leaves.size
     spec made = n + step / 2
 
-    invariant weights.size == node_count and parents.size == node_count
     invariant 0 <= next_leaf <= n <= next_join <= made and next_leaf + next_join == n + step
     invariant every node in 0..n { weights[node] == leaves[node] }
     invariant every node in 0..node_count { weights[node] >= 0 }
@@ -154,8 +153,9 @@ inline fn join_lightest(leaves: [Int]) -> Tree {
     }
 
     invariant is_in_order(parents, 0, next_leaf) and is_in_order(parents, n, next_join)
-    invariant step == 0 or (next_leaf > 0 and parents[0] == n)
     invariant steps.size == step + 1 and steps[step] == next_leaf
+
+    // This is what shows that each node has two children, and so that the code is whole.
     invariant follows_steps(parents, steps, n)
     invariant if are_equal(leaves) {
       next_leaf == min(step, n)
@@ -183,13 +183,7 @@ inline fn depths_in(parents: [Int]) -> List<Int> {
   claim are_depths(parents, result)
 
   var depths = List.filled(parents.size, 0)
-  for node in reverse 0..parents.size - 1 {
-    invariant depths.size == parents.size and depths[parents.size - 1] == 0
-    invariant every later in node..parents.size { 0 <= depths[later] < parents.size - later }
-    invariant every later in node..parents.size - 1 { depths[later] == depths[parents[later]] + 1 }
-
-    depths[node] = depths[parents[node]] + 1
-  }
+  for node in reverse 0..parents.size - 1 { depths[node] = depths[parents[node]] + 1 }
 
   depths
 }

@@ -89,9 +89,7 @@ inline fn bucket_of(n: Magnitude) -> Bucket {
 
   // Its place in the bucket fits the bits that a reader takes.
   claim never panics
-  claim spans[result].start <= n < spans[result].start + (1 << spans[result].bits) by {
-    cases u64(n).bit_width()
-  }
+  claim spans[result].start <= n < spans[result].start + (1 << spans[result].bits)
 
   top = u64(n).bit_width() - 1
   if n < 32 {

@@ -106,7 +106,6 @@ pub fn symbol_comes_back(
   if not (share.start <= slot < share.start + share.size) { return proof_only(true) }
   (found, found_share) = read.redeem(slot)
   proof edges_rise(before, symbol + 1, found)
-  proof edges_rise(before, found + 1, symbol)
   proof_only(found == symbol and found_share == share and are_alike(written.starts, read.starts))
 }
 
@@ -170,9 +169,6 @@ inline fn Odds.learn(edit self, symbol: Symbol) {
   spec before = @starts
   pace = 0 -% @starts[0]
   for k in 0..16 {
-    invariant every j in 0..k { @starts[j] == learned(before, symbol, j) }
-    invariant every j in k..16 { @starts[j] == before[j] }
-
     proof lane_is_exact(before, symbol, k)
     next = toward(@starts[k], lessons[symbol].certain_starts[k], pace)
     @starts[k] = min(next, highest_starts[k])
@@ -184,7 +180,6 @@ inline fn Odds.learn(edit self, symbol: Symbol) {
 inline fn toward(start: i16, target: i16, pace: i16) -> i16 {
   claim if pace >= 0 and -whole < target - start < whole { result == moved(start, target, pace) }
 
-  proof if pace >= 0 { moves_between(start, target, pace) }
   start +% i16.wrap((i32(target -% start) * i32(pace)) >> 16)
 }
 

@@ -82,19 +82,12 @@ fn HashIndex.grow(edit self) {
   overflow = replace(edit @overflow, Map())
   for hash, number in overflow {
     invariant @size == old @size and @slots.size > 0 and @stored() + _rest.size() <= overflow.size
-    invariant every limit: Size {
-      if (old self).is_below(limit) { @is_below(limit) }
-    }
 
     @place(hash, number)
   }
 
   for at, slot in slots {
-    invariant @size == old @size and @slots.size > 0
     invariant @stored() <= overflow.size + used(slots[..at])
-    invariant every limit: Size {
-      if (old self).is_below(limit) { @is_below(limit) }
-    }
 
     if slot.number > 0 { @place(slot.hash, slot.number - 1) }
   }

@@ -70,7 +70,6 @@ pub inline fn Numeral.parse(text: Snippet) -> Numeral? {
   body = text.head >> (8 * sign)
   size = text.size - sign
   if size <= 0 { return none }
-  prove every k in 0..7 { byte_of(body, k) == byte_of(text.head, k + sign) } by { cases sign }
   prove body.le_bytes()[..size] == text.bytes()[sign..]
   checked(try Run.of(body, size), size, u8.wrap(body), sign > 0, proof_only(text.bytes()))
 }
@@ -92,12 +91,8 @@ simd fn parse_long(text: [u8]) -> Numeral? {
   }
 
   spec body = text[sign..]
-  prove text.load_le64(sign).le_bytes()[..size - 8] == body[..size - 8]
-  prove text.load_le64(text.size - 8).le_bytes()[..8] == body[size - 8..]
   proof values_join(body, size - 8)
   proof scale_is_power(body[size - 8..], back.point)
-  prove joined.value == value_of(body)
-  prove is_run(body, joined.point)
   checked(joined, size, text[sign], sign > 0, proof_only(text))
 }
 
@@ -115,7 +110,6 @@ inline fn Run.of(word: u64, size: Int) -> Run? {
 
   (digits, point) = try digits_in(word, size)
   prove every k in 0..size { text[k] == byte_of(word, k) }
-  prove is_run(text, point)
   proof word_agrees(text, point, digits)
   Run { value: value_of_eight(digits), point }
 }
@@ -207,7 +201,6 @@ fn parse_by_bytes(text: [u8]) -> Numeral? {
 
     proof scale_is_power(body[..at], min(point, at))
     prove at - Int(point < at) > 18 or value < 1_000_000_000_000_000_000 by { cases at }
-    prove body[..at + 1][..at] == body[..at]
     if byte -% '0' < 10 {
       value = value *% 10 +% u64(byte -% '0')
     } else if byte == '.' and point == body.size {
@@ -243,9 +236,7 @@ pub inline fn Numeral.spell(self, edit slate: Slate) -> Size {
     spell_long(magnitude, @places, edit slate)
   }
 
-  spec body = slate[start..]
   slate[start - 1] = '-'
-  prove slate[start..] == body and slate[start - 1..][1..] == body
   start - Int(@digits < 0)
 }
 
@@ -265,10 +256,7 @@ inline fn spell_short(magnitude: u64, places: Places, edit slate: Slate) -> Size
   }
 
   spec point = slate_size - start - if places > 0 { places + 1 } else { 0 }
-  prove is_body(slate[start..], point) by { cases places }
-  prove every k in 0..8 { byte_of(digits, k) == digit_at(slate[start..], point, 7 - k) } by {
-    cases places
-  }
+  prove is_body(slate[start..], point)
 
   proof word_agrees(slate[start..], point, digits)
   start
@@ -325,7 +313,6 @@ simd fn spell_long(magnitude: u64, places: Places, edit slate: Slate) -> Size {
   point = slate_size - 1 - places
   slate.copy_items(start, start - 1, point + 1 - start)
   slate[point] = '.'
-  prove is_body(slate[start - 1..], point + 1 - start)
   proof digits_agree(slate[start - 1..], point + 1 - start, padded)
   start - 1
 }

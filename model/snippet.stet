@@ -48,7 +48,6 @@ pub inline fn Snippet.is_long_prefix_of(self, bytes: [u8]) -> Bool {
   other = bytes[..text.size]
   var difference = text.load_le64(text.size - 8) ^ other.load_le64(text.size - 8)
   spec last = text.size - 8
-  proof words_are_equal(text, other, last)
   for at in 0..text.size - 8 by 8 {
     invariant if difference == 0 {
       every i in 0..text.size { at <= i < last or text[i] == other[i] }
@@ -77,13 +76,7 @@ proof fn words_are_equal(a: [u8], b: [u8], at: Int) {
     every i in at..at + 8 { a[i] == b[i] }
   }
 
-  prove every k in 0..8 { a[at + k] == a.load_le64(at).le_bytes()[k] }
   prove every k in 0..8 { b[at + k] == b.load_le64(at).le_bytes()[k] }
-  prove every i in at..at + 8 {
-    if a.load_le64(at) == b.load_le64(at) { a[i] == b[i] }
-  } by {
-    cases i - at
-  }
 }
 
 // Masks that keep the first 0 to 8 bytes of a word.

@@ -177,8 +177,8 @@ pub inline fn read_text(
 
   var at = start
   while at < speller.end {
-    invariant start <= at <= speller.end and speller.end == start + size and distance >= 0
-    invariant speller.end + slack <= speller.history.size
+    // A copy can run over the text's end, into the slack.
+    invariant start <= at <= speller.end and speller.end + slack <= speller.history.size
     decreases speller.end - at
 
     edit runs = if at == start { spelling.first_runs } else { spelling.later_runs }

@@ -92,8 +92,6 @@ proof fn shares_are_aligned(lengths: [Int], longest: Int) {
   if lengths.size > 0 {
     shares_are_aligned(lengths[1..], longest)
     prove shares_of(lengths) == share_of(lengths[0]) + shares_of(lengths[1..])
-    prove is_multiple_of_share(share_of(lengths[0]), longest) by { cases longest }
-    cases longest
   }
 }
 
@@ -137,21 +135,6 @@ proof fn steps_keep_shares(parents: [Int], steps: [Int], depths: [Int], n: Int, 
   if step == 0 { return }
   last = step - 1
   steps_keep_shares(parents, steps, depths, n, last)
-  prove is_step(parents, steps, n, last)
-  child = if steps[step] == steps[last] { n + last - steps[last] } else { steps[last] }
-  prove depths[child] == depths[n + last / 2] + 1
-  prove 2 * share_of(depths[child]) == share_of(depths[n + last / 2]) by { cases depths[child] }
-  one_more_share(depths, n, n + last / 2)
-  if steps[step] == steps[last] {
-    one_more_share(depths, n, child)
-  } else {
-    one_more_share(depths, 0, child)
-  }
-}
-
-proof fn one_more_share(depths: [Int], start: Int, end: Int) {
-  require 0 <= start <= end < depths.size
-  claim shares_of(depths[start..end + 1]) == shares_of(depths[start..end]) + share_of(depths[end])
 }
 
 proof fn leaves_share_all(parents: [Int], steps: [Int], depths: [Int], n: Int) {
@@ -161,7 +144,6 @@ proof fn leaves_share_all(parents: [Int], steps: [Int], depths: [Int], n: Int) {
   claim shares_of(depths[..n]) == all_codes
 
   steps_keep_shares(parents, steps, depths, n, 2 * n - 2)
-  one_more_share(depths, n, 2 * n - 2)
 }
 
 // Each level of an even tree has twice the nodes of the one above.
@@ -171,8 +153,5 @@ proof fn even_tree_is_shallow(parents: [Int], depths: [Int], n: Int, node: Int) 
   claim depths[node] < max_length, 1 << depths[node] <= parents.size - node
   decreases parents.size - node
 
-  if node < parents.size - 1 {
-    even_tree_is_shallow(parents, depths, n, parents[node])
-    cases depths[parents[node]]
-  }
+  if node < parents.size - 1 { even_tree_is_shallow(parents, depths, n, parents[node]) }
 }

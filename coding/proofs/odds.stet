@@ -58,16 +58,6 @@ proof fn lane_is_exact(starts: [i16; 16], symbol: Symbol, k: Int) {
   claim min(Int(starts[k]), certain_edge(symbol, k))
     <= moved(starts[k], certain_edge(symbol, k), -Int(starts[0]))
     <= max(Int(starts[k]), certain_edge(symbol, k))
-
-  moves_between(starts[k], certain_edge(symbol, k), -Int(starts[0]))
-}
-
-proof fn keeps_order(start: Int, end: Int, start_target: Int, end_target: Int, pace: Int) {
-  require start < end, start_target < end_target, 0 <= pace <= 65_536
-  claim moved(start, start_target, pace) < moved(end, end_target, pace)
-
-  prove (end - start - 1) * (65_536 - pace) >= 0
-  prove (end_target - start_target - 1) * pace >= 0
 }
 
 // What a share leaves for the others shrinks no faster than the pace does, but for rounding.
@@ -76,9 +66,6 @@ proof fn grows_slowly(start: Int, end: Int, start_target: Int, end_target: Int, 
   require max_noted_pace < pace <= first_pace
   claim moved(end, end_target, pace) - moved(start, start_target, pace)
     <= whole + 64 + moved(-pace, 0, pace)
-
-  prove (whole + 64 - pace - (end - start)) * (65_536 - pace) >= 0
-  prove (whole - (end_target - start_target)) * pace >= 0
 }
 
 proof fn share_is_sound(before: [i16; 16], after: [i16; 16], symbol: Symbol, k: Int) {
@@ -92,11 +79,8 @@ proof fn share_is_sound(before: [i16; 16], after: [i16; 16], symbol: Symbol, k: 
   (start_target, end_target) = (certain_edge(symbol, k), certain_edge(symbol, k + 1))
   prove edge(after, k) == moved(start, start_target, pace)
   prove edge(after, k + 1) == moved(end, end_target, pace)
-  prove after[0] == min(moved(-pace, 0, pace), -last_pace)
   moves_between(start, start_target, pace)
   moves_between(end, end_target, pace)
-  moves_between(-pace, 0, pace)
-  keeps_order(start, end, start_target, end_target, pace)
   if pace > max_noted_pace { grows_slowly(start, end, start_target, end_target, pace) }
 }
 
@@ -105,8 +89,6 @@ proof fn learning_is_sound(before: [i16; 16], after: [i16; 16], symbol: Symbol) 
   require every k in 0..16 { after[k] == learned(before, symbol, k) }
   claim has_every_share(after), has_fitting_pace(after), after[0] < 0
 
-  moves_between(before[0], 0, -Int(before[0]))
-  prove -first_pace <= after[0] <= -last_pace
   prove every k in 0..16 { k <= edge(after, k) < edge(after, k + 1) <= whole - 15 + k } by {
     share_is_sound(before, after, symbol, k)
   }

@@ -75,15 +75,6 @@ proof fn values_join(text: [u8], at: Int) {
   if at == text.size { return }
   front = text[..text.size - 1]
   values_join(front, at)
-  prove front[..at] == text[..at] and front[at..] == text[at..][..text.size - at - 1]
-}
-
-proof fn zeros_have_no_value(text: [u8]) {
-  require every byte in text { byte == '0' }
-  claim value_of(text) == 0
-  decreases text.size
-
-  if text.size > 0 { zeros_have_no_value(text[..text.size - 1]) }
 }
 
 proof fn first_digits_agree(text: [u8], point: Int, word: u64, count: Int) {
@@ -108,7 +99,6 @@ proof fn word_agrees(text: [u8], point: Int, word: u64) {
   claim value_of(text) == value_of_word(word)
 
   first_digits_agree(text, point, word, 8)
-  prove value_of_first(word, 8) == value_of_word(word) by { unfold value_of_first(word, 8) 9 }
 }
 
 // What the digits before this place on a slate are multiplied by.
@@ -142,9 +132,8 @@ proof fn digits_agree(text: [u8], point: Int, digits: [u8]) {
   claim value_of(text) == value_of(digits)
   decreases text.size
 
-  if text.size == 0 {
-    zeros_have_no_value(digits)
-  } else if point == text.size - 1 {
+  if text.size == 0 { return }
+  if point == text.size - 1 {
     digits_agree(text[..point], point, digits)
   } else {
     digits_agree(text[..text.size - 1], min(point, text.size - 1), digits[..digits.size - 1])
@@ -172,10 +161,7 @@ proof fn bodies_are_equal(a: [u8], b: [u8], tail: Int) {
   if tail == 0 and (a.size == 1 or b.size == 1) {
     if a.size > 1 { has_a_value(a) }
     if b.size > 1 { has_a_value(b) }
-    prove a.size == 1 and b.size == 1
-    prove value_of(a_front) == 0 and value_of(b_front) == 0
   } else {
-    prove a[a.size - 1] == b[b.size - 1] and value_of(a_front) == value_of(b_front)
     bodies_are_equal(a_front, b_front, max(tail - 1, 0))
   }
 }
@@ -186,5 +172,4 @@ proof fn spellings_are_equal(a: [u8], b: [u8], numeral: Numeral) {
 
   sign = Int(numeral.digits < 0)
   bodies_are_equal(a[sign..], b[sign..], if numeral.places > 0 { numeral.places + 1 } else { 0 })
-  prove a == a[..sign] + a[sign..] and b == b[..sign] + b[sign..]
 }
