@@ -25,7 +25,9 @@ internal inline fn ShapeFinder.choose(
   tape: Tape,
   object: Size,
 ) -> Size? {
-  proved require @bytes_used() <= max_shape_bytes
+  proved require @bytes_used() <= max_shape_bytes, state.is_sound(), object < tape.tokens.size
+  claim never panics
+  claim terminates
   claim @bytes_used()
     == (old self).bytes_used() + if result == state.shapes.count(state.path) { overhead } else { 0 }
 
@@ -34,6 +36,8 @@ internal inline fn ShapeFinder.choose(
   path = state.path
   var hash = mixed(path), size = overhead
   for at in tape.keys(object) {
+    invariant 0 <= size <= _rest.at * (1 << 17)
+
     key = tape.text(at)
     hash = mixed(hash ^ u64(hash_snippet(key)))
     size += overhead + key.size
@@ -69,6 +73,10 @@ internal inline fn ShapeFinder.choose(
 
 // Whether the object that begins at `object` ends on the tape, and has just these keys.
 internal inline fn has_shape(tape: Tape, object: Size, shapes: Shapes, shape: Shape) -> Bool {
+  proved require object < tape.tokens.size, shapes.has(shape)
+  claim never panics
+  claim terminates
+
   var member = shape.start
   for at in tape.keys(object) {
     if member == shape.end or not shapes.has_key(member, tape.text(at)) { return false }

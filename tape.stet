@@ -161,7 +161,7 @@ internal inline fn Tape.keys(self, object: Size) -> Keys {
   Keys { tokens: @tokens[..object + @tokens[object].extent], at: object + 1 }
 }
 
-internal type Keys { tokens: [Token], at: Int }
+internal type Keys { tokens: [Token], internal readonly at: Int }
 
 pub Keys is Iterator {
   inline fn next(edit self) -> Size? {

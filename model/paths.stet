@@ -140,7 +140,11 @@ pub type KeyHash = distinct u64
 
 pub inline fn hash_key(key: Str) -> KeyHash { KeyHash(hash_of(key)) }
 
-pub inline fn hash_snippet(key: Snippet) -> KeyHash { KeyHash(mixed(key.fingerprint())) }
+pub inline fn hash_snippet(key: Snippet) -> KeyHash {
+  proved require key.is_whole()
+
+  KeyHash(mixed(key.fingerprint()))
+}
 
 // Returns the path of the member with this key, in an object at `path`.
 pub inline fn Paths.member(edit self, path: PathId, key: KeyHash, has_recurred: Bool) -> PathId {

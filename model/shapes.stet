@@ -145,7 +145,10 @@ pub inline fn Shapes.key(self, member: MemberId) -> Str {
 }
 
 pub inline fn Shapes.has_key(self, member: MemberId, key: Snippet) -> Bool {
-  claim if result { key.is_whole() and @key_of(member) == key.bytes() }
+  proved require member < @member_count(), key.is_whole()
+  claim never panics
+  claim terminates
+  claim if result { @key_of(member) == key.bytes() }
 
   @members[member].key_size == key.size and key.is_at(@keys, @members[member].key_start)
 }

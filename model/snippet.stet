@@ -37,6 +37,10 @@ pub inline fn Snippet.with_bytes(self, use: fn([u8])) {
 
 // Short texts of one size are equal just if their fingerprints are.
 pub inline fn Snippet.fingerprint(self) -> u64 {
+  proved require @is_whole()
+  claim never panics
+  claim terminates
+
   if @is_short() { short_fingerprint(@size, @head) } else { long_fingerprint(@long_bytes()) }
 }
 
