@@ -3,7 +3,7 @@
 ## Open questions
 - SPEC.md doesn't say which spellings count as numbers. Any text is accepted and comes back as it was, including `NaN`, `0x1F` and `+1`. Checking a format's syntax is left to its parser.
 - SPEC.md asks for bounded memory, but an event holds a whole string and each open container needs some state. So both ends have two limits that the caller can change: `max_depth` and `max_text_size`.
-- TICKET.md asks for all the speed there is, and doesn't say whether the format may change. It hasn't, since the two ends of a stream may run different releases. A second version with fewer models for each path could be much faster with many streams open, but older decoders would refuse it.
+- SPEC.md doesn't say whether the format may change for the sake of speed. It hasn't, since the two ends of a stream may run different releases. A second version with fewer models for each path could be much faster with many streams open, but older decoders would refuse it.
 
 ## Rules that must always hold
 1. I get back exactly the events that I put in, with the same key order, repeated keys and spelling of numbers.
@@ -18,6 +18,7 @@
 - A document can be any value, including a lone string or number. Keys and strings have to be UTF-8.
 - A refused event doesn't end the stream, but a decoder that has failed stays stopped.
 - Bytes after the end of a stream are an error, so two streams can't simply be joined.
+- A frame that spells more than 96 KiB of text is malformed. No encoder writes one, and a few hundred bytes could otherwise stand for 2 GB.
 - A path stops adding to its string table after 256 values that haven't recurred, and each one that does recur lets it add 8 more. When the tables hold 4 MiB between them, all are emptied and every path starts again.
 - The shape table holds 4 MiB and never forgets a shape. An object that's split by a flush or by the end of a frame is spelled out.
 - Past 4,096 paths, new ones share models by their last key. Past 32 members of one path, a key only gets its own model once it recurs, so maps that are keyed by ids share one.

@@ -88,16 +88,36 @@ The encoder holds about 64 KB of events, so that it knows an object's keys befor
 | With many streams open, most of the time goes in waiting for memory. So each end fetches a document's models before it codes it. | model/forecast.stet |
 
 ## What's proved, and what's tested
-**Proved:** when `add` or `finish` refuses a call, the encoder and its output are exactly as they were. That it refuses the right calls is only tested, against a plain grammar on every short series of events.
+### Proved
+**No input crashes the decoder, or keeps it running forever** (proved.stet). That's for any limits, any chunks and whatever came before, and it includes the code that fetches in advance. It takes for granted that `visit` doesn't panic or hang, and that memory doesn't run out. It doesn't say how long a call takes.
 
-**Tested, and not proved:**
+**The tables and buffers have bounds that don't depend on the stream.** At both ends that covers the paths, the shapes, the string tables, the recent text and the byte codes. It also covers the encoder's indexes and the events that it holds back, and the decoder's held frame, open containers and longest text. The claims count items and not bytes, and they leave out the encoder's buffers for one frame and its models' list of open containers. The totals are only tested.
+
+**Packed values fit their bits:** a string entry's start, size, successor and member, a key's place and size in a shape, a token's places on the tape, the pace of the odds, and the counts of a byte code. The encoder's code that fetches in advance can't panic either. The rest of the encoder isn't proved free of panics.
+
+**The encoder refuses a call just when** the stream has ended, the event isn't the kind that's due, it passes a limit, or `finish` comes inside a document. So a full table never makes it refuse. A refused call leaves the encoder and its output exactly as they were, and a flush leaves no event held back. That it keeps track of what's due correctly is only tested, against a plain grammar on every short series of events.
+
+**A decoder that has failed** fails every later call.
+
+**These pieces of the round trip are exact.** That they add up to the whole is only tested.
+
+| Piece | Where |
+|-|-|
+| A number that's parsed as digits and places is spelled the same again. | model/numerals.stet |
+| Every symbol has a share. With the same odds, a reader finds the symbol that was written, and both learn the same. | coding/odds.stet |
+| One step of rANS is undone by the reader's. | coding/coder.stet |
+| A magnitude is within its bucket. | coding/magnitudes.stet |
+| A token on the tape has the text that was added. | tape.stet |
+| A shape keeps the keys that it was given, and a key only matches one that's the same. | model/shapes.stet |
+
+### Tested, and not proved
 - The decoder yields exactly the events that were added, and all of them after a flush. This runs on generated streams, with tables so small that they fill, and on one huge document at the real sizes (test/large.stet).
 - A stream with any one bit flipped, or cut short anywhere, yields only true events and then fails.
-- Hostile streams with good checksums don't crash the decoder, pass its limits or make it yield badly nested events.
+- Hostile streams with good checksums don't make the decoder yield badly nested events, or texts that pass its limit. That runs with tiny tables, and at the real sizes as they fill (test/hostile.stet). A frame can't make it spell more text than an encoder's frame holds.
+- Neither end grows once its tables are full, on seven kinds of stream (memory.tests). At the real sizes, each stays under 30 MB of heap on a stream that fills every table again and again (test/memory.stet).
 - Shapes are predicted from their parents, and a path whose values rarely recur stops adding to its table.
 - The bytes of the format don't change between releases (format.tests).
 - The package writes the same bytes as its untuned version in test/plain, on generated streams and at the real sizes (test/same_bytes.stet). On hostile streams both yield the same events and fail in the same way.
 
-**Checked at run time:** each frame's checksum, before any of its events are yielded, and every index and sum that the compiler couldn't prove safe.
-
-**Measured by hand:** the two ends together took 26 MB for a document of 600,000 rows, 33 MB for one of 10 million, and 30 MB for one of 25 million.
+### Checked at run time
+The decoder checks each frame's checksum before it yields any of its events. The encoder panics if one of its other indexes or sums is out of range, if its models lose step with the events, or if a frame would be too large. Only a bug could cause that.
