@@ -166,6 +166,7 @@ simd fn EventReader.read_events<E>(
 inline fn EventReader.read_count(edit self, edit reader: Reader) -> Magnitude fails DecodeError {
   claim never panics
   claim terminates
+  claim @is_sound()
 
   count = @state.event_counts.read(edit reader)
   if count > @capacities.frame_weight { fail :malformed }
@@ -228,7 +229,7 @@ inline fn EventReader.keys_of(edit self, object: PathId) -> PathId {
   proved require @has_path(object)
   claim never panics
   claim terminates
-  claim @has_only_read_since(old self), @has_path(result)
+  claim @is_sound(), @has_only_read_since(old self), @has_path(result)
 
   @state.paths.follow(object, :keys)
 }
@@ -244,7 +245,7 @@ inline fn EventReader.recall_key(
   proved require @has_path(object), @has_path(keys)
   claim never panics
   claim terminates
-  claim @has_only_read_since(old self)
+  claim @is_sound(), @has_only_read_since(old self)
   claim if succeeds { is_in(result.0, @strings) and @has_path(result.1) }
 
   entry = @recall(edit reader, keys, op)
@@ -264,7 +265,7 @@ simd fn EventReader.read_new_key(
   proved require @has_path(object), @has_path(keys)
   claim never panics
   claim terminates
-  claim @has_only_read_since(old self)
+  claim @is_sound(), @has_only_read_since(old self)
   claim if succeeds { @has_path(result) }
 
   var key = replace(edit @key, "")
@@ -385,7 +386,7 @@ inline fn EventReader.read_op_at(edit self, edit reader: Reader, path: PathId) -
   proved require @has_path(path)
   claim never panics
   claim terminates
-  claim @has_only_read_since(old self)
+  claim @is_sound(), @has_only_read_since(old self)
 
   read_op(edit reader, edit @state.paths.models[path].ops)
 }
@@ -400,7 +401,7 @@ inline fn EventReader.recall(
   proved require @has_path(path)
   claim never panics
   claim terminates
-  claim @has_only_read_since(old self)
+  claim @is_sound(), @has_only_read_since(old self)
   claim if succeeds {
     is_in(result, @strings) and result.noted() < @state.paths.models.size
   }
@@ -464,7 +465,7 @@ inline fn EventReader.read_numeral(edit self, edit reader: Reader, path: PathId,
   proved require @has_path(path)
   claim never panics
   claim terminates
-  claim @has_only_read_since(old self)
+  claim @is_sound(), @has_only_read_since(old self)
 
   edit model = @state.paths.models[path]
   model.numbers.read(edit reader, edit model.ops, op)
@@ -495,6 +496,7 @@ inline fn remember(
 inline fn EventReader.open_array(edit self) fails DecodeError {
   claim never panics
   claim terminates
+  claim @is_sound()
 
   @check_depth()
   @state.open_array()
@@ -505,6 +507,7 @@ inline fn EventReader.open_shaped_object(edit self, edit reader: Reader, is_firs
     fails DecodeError {
   claim never panics
   claim terminates
+  claim @is_sound()
 
   @check_depth()
   shape = @read_shape(edit reader, @state.path)
@@ -515,6 +518,7 @@ inline fn EventReader.open_shaped_object(edit self, edit reader: Reader, is_firs
 
 inline fn EventReader.open_spelled_object(edit self) fails DecodeError {
   claim never panics
+  claim @is_sound()
 
   @check_depth()
   @state.open_spelled_object()
@@ -524,6 +528,7 @@ inline fn EventReader.open_spelled_object(edit self) fails DecodeError {
 inline fn EventReader.close(edit self) {
   proved require @state.level.container is not :top
   claim never panics
+  claim @is_sound()
 
   @state.close()
   @is_key_due = @state.is_in_object()
@@ -532,6 +537,7 @@ inline fn EventReader.close(edit self) {
 inline fn EventReader.pass_number(edit self) {
   claim never panics
   claim terminates
+  claim @is_sound()
 
   @state.pass_number()
 }
@@ -541,7 +547,7 @@ simd fn EventReader.read_spelled(edit self, edit reader: Reader, path: PathId) -
   proved require @has_path(path)
   claim never panics
   claim terminates
-  claim @has_only_read_since(old self)
+  claim @is_sound(), @has_only_read_since(old self)
   claim if succeeds {
     result <= speller.max_piece_size and @state.speller.has_last_text(result)
   }
