@@ -63,6 +63,11 @@ test "a record with many keys is learned" {
   expect round_trip(document.repeat(30)) - round_trip(document.repeat(20)) < 10 * 50
 }
 
+test "a shape that only differs from another by an empty first key is learned" {
+  (first, document) = (events_of(`{ a: #1 b: #2 }`), events_of(`{ : #0 a: #1 b: #2 }`))
+  expect round_trip(first + document.repeat(2000)) < 150
+}
+
 test "long texts come back whole" {
   text = "é".repeat(16_384) + each("", "x", "€".repeat(30_000))
   _ = round_trip([:begin_object, :key(text), :string(text), :key("n"), :number(text), :end_object])
