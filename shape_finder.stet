@@ -34,7 +34,9 @@ internal inline fn ShapeFinder.choose(
   // An object that runs on into the next frame has keys that aren't known yet.
   if not tape.is_closed(object) { return none }
   path = state.path
-  var hash = mixed(path), size = overhead
+
+  // The empty key's hash is 0, so it would leave no trace in a hash that began as 0.
+  var hash = mixed(u64(path) + 1), size = overhead
   for at in tape.keys(object) {
     invariant 0 <= size <= _rest.at * (1 << 17)
 

@@ -22,7 +22,7 @@ internal inline fn ShapeFinder.choose(edit self, state: State, tape: Tape, objec
 
 fn ShapeFinder.search(edit self, state: State, tape: Tape, object: Size) -> Size? {
   path = state.path
-  var hash = mixed(path), size = overhead
+  var hash = mixed(u64(path) + 1), size = overhead
   for key in tape.keys(object) {
     hash = mixed(hash ^ u64(hash_key(key)))
     size += overhead + key.size
