@@ -68,6 +68,12 @@ test "a shape that only differs from another by an empty first key is learned" {
   expect round_trip(first + document.repeat(2000)) < 150
 }
 
+test "a record is learned though a large map came before it" {
+  map = events_of("\{ {List.filled_by(300, i => "user{i}: null").join(" ")} }")
+  document = events_of(`{ created: null status: null customer: null currency: null }`)
+  expect round_trip(map + document.repeat(2000)) - round_trip(map) < 500
+}
+
 test "long texts come back whole" {
   text = "é".repeat(16_384) + each("", "x", "€".repeat(30_000))
   _ = round_trip([:begin_object, :key(text), :string(text), :key("n"), :number(text), :end_object])
