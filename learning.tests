@@ -2,6 +2,7 @@
 // object which keeps coming stops paying for its keys, whatever came before it.
 
 import ./docshrink { Decoder, Encoder, Event }
+import ./model/strings { max_entry_size }
 
 // Its objects are all at one path, which is `depth` members down from the top of a document.
 type Stream { depth: Int, encoder: Encoder = Encoder.new(), decoder: Decoder = Decoder.new() }
@@ -43,4 +44,34 @@ test "every short list of keys is learned, however like the others it is" {
 
   var stream = Stream { depth: each(0..3) }
   for keys in shapes { expect stream.learns(keys) }
+}
+
+// The counts go past the 32 members and the 256 keys that a path takes on trust.
+type Fifties = Int where 0 <= it <= 12
+type Earlier = large_map(Fifties) | small_maps(Fifties) | wide_records(Fifties)
+type History = List<Earlier> where it.size <= 4
+
+fn numbered(prefix: Str, count: Int) -> List<Text> { List.filled_by(count, i => "{prefix} {i}") }
+
+fn Stream.send_history(edit self, history: History) {
+  for at, earlier in history {
+    match earlier {
+      :large_map(size) => _ = @send(numbered("map {at}", 50 * size), copies: 1)
+      :small_maps(count) => for id in numbered("id {at}", 50 * count) { _ = @send([id], copies: 1) }
+      :wide_records(size) => _ = @send(numbered("wide {at}", 50 * size), copies: 4)
+    }
+  }
+}
+
+test "a record that keeps coming is learned, whatever came before" (
+  history: History,
+  is_nested: Bool,
+  is_wide: Bool,
+  has_long_key: Bool,
+) {
+  var stream = Stream { depth: Int(is_nested) }
+  var keys = numbered("field", if is_wide { 40 } else { 2 })
+  if has_long_key { keys.push("k".repeat(max_entry_size + 1)) }
+  stream.send_history(history)
+  expect stream.learns(keys)
 }
