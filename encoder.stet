@@ -11,7 +11,7 @@ import ./model/shapes { PredictionId, Shape, max_shape_bytes, overhead }
 import ./model/snippet { Snippet }
 import ./model/speller
 import ./model/state { Capacities, State }
-import ./shape_finder { ShapeFinder, has_shape }
+import ./shape_finder { Choice, ShapeFinder, has_shape }
 import ./string_finder { Fingerprint, StringFinder }
 import ./tape { Kind, Tape }
 
@@ -277,7 +277,7 @@ simd fn EventWriter.write_unexpected_object(
   claim @is_sound(), @has_paid_for_shapes()
 
   path = @state.path
-  index = @shapes.choose(@state, tape, at) else {
+  Choice { index, is_stopgap } = @shapes.choose(@state, tape, at) else {
     @write_op_at(path, :spelled_object)
     return @state.open_spelled_object()
   }
@@ -285,7 +285,11 @@ simd fn EventWriter.write_unexpected_object(
   @write_op_at(path, :shaped_object)
   @state.shapes.write_index(edit @writer, prediction, path, index)
   if index == @state.shapes.count(path) { @write_shape(tape, at) }
-  @open_shaped_object(tape, at, @state.shapes.adopt(prediction, path, index))
+  shape = @state.shapes.adopt(prediction, path, index)
+
+  // The finder has to see each use of a stopgap, or it would never replace it.
+  if is_stopgap { @state.shapes.expect_nothing(prediction) }
+  @open_shaped_object(tape, at, shape)
 }
 
 // A frame's first object may follow a long wait.

@@ -2,28 +2,46 @@
 // object which keeps coming stops paying for its keys, whatever came before it.
 
 import ./docshrink { Decoder, Encoder, Event }
-import ./model/strings { max_entry_size }
+import ./model/strings { max_entry_size, max_string_bytes }
+import ./samples { events_of }
+import ./test/plain/encoder as plain
 
-// Its objects are all at one path, which is `depth` members down from the top of a document.
-type Stream { depth: Int, encoder: Encoder = Encoder.new(), decoder: Decoder = Decoder.new() }
+// `send` puts all its objects at one path, which is `depth` members down from the top of a
+// document.
+type Stream {
+  depth: Int,
+  encoder: Encoder = Encoder.new(),
+  plain_encoder: plain.Encoder = plain.Encoder.new(),
+  decoder: Decoder = Decoder.new(),
+}
 
-// Sends copies of an object whose values are null. Returns their size, having checked what arrives.
+// Returns the size of the events, having checked their bytes and what arrives.
+fn Stream.send_events(edit self, events: [Event]) -> Size {
+  var bytes = List<u8>(), plain_bytes = List<u8>(), count = 0
+  for event in events {
+    @encoder.add(event, edit bytes)
+    @plain_encoder.add(event, edit plain_bytes)
+  }
+
+  @encoder.flush(edit bytes)
+  @plain_encoder.flush(edit plain_bytes)
+  @decoder.read(bytes, event => {
+    expect event == events[count]
+    count += 1
+  })
+
+  expect bytes == plain_bytes and count == events.size
+  bytes.size
+}
+
+// Sends copies of an object whose values are null, and returns their size.
 fn Stream.send(edit self, keys: [Text], copies: Int) -> Size {
-  var document = List<Event>(), bytes = List<u8>(), count = 0
+  var document = List<Event>()
   for _ in 0..@depth { document.extend([:begin_object, :key("inner")]) }
   document.push(:begin_object)
   for key in keys { document.extend([:key(key), :null]) }
   for _ in 0..=@depth { document.push(:end_object) }
-
-  for event in document.repeat(copies) { @encoder.add(event, edit bytes) }
-  @encoder.flush(edit bytes)
-  @decoder.read(bytes, event => {
-    expect event == document[count % document.size]
-    count += 1
-  })
-
-  expect count == copies * document.size
-  bytes.size
+  @send_events(document.repeat(copies))
 }
 
 // Whether a batch of these objects comes to cost no more than a flush, which is about ten bytes.
@@ -74,4 +92,21 @@ test "a record that keeps coming is learned, whatever came before" (
   if has_long_key { keys.push("k".repeat(max_entry_size + 1)) }
   stream.send_history(history)
   expect stream.learns(keys)
+}
+
+test "a record that followed a map gets its own models once the string tables have been emptied" {
+  set_time_limit(120s)
+  var stream = Stream { depth: 0 }
+  records = events_of(`{ a: true b: false c: null }`).repeat(5000)
+  _ = stream.send(numbered("user", 300), copies: 1)
+
+  // Its keys are free, but its values share a model, and so take over a bit each.
+  expect 5000 * 3 / 8 < stream.send_events(records) < 5000 * 6 / 8
+
+  for text in numbered("x".repeat(500), max_string_bytes / 500) {
+    _ = stream.send_events([:begin_array, :string(text), :string(text), :end_array])
+  }
+
+  _ = stream.send_events(records)
+  expect stream.send_events(records) < 100
 }

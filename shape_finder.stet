@@ -9,27 +9,49 @@ import ./model/state { State }
 import ./string_finder { Fingerprint }
 import ./tape { Tape }
 
-// `indexes` has each shape's index, by the hash of its path and its keys.
-internal type ShapeFinder { indexes: HashIndex = HashIndex() }
+// A map's shape is unlikely to come again, and would only fill the table. So a shape with many new
+// keys is refused, and spelled out until they've recurred and so have paths of their own.
+//
+// They may never get them, as when a map has used up the credit of the table that keys come from.
+// So after this many refusals with no progress, the shape is learned as a *stopgap*, whose new keys
+// share a path.
+const patience = 3
+
+// The refusals are forgotten after this many. Each stopgap is then spelled out again, in case its
+// keys can have their own paths by now.
+const max_refusals = 4096
+
+// `indexes` has each shape's index, by the hash of its path and its keys, which is inverted for a
+// stopgap. `refusals` counts them by that hash plus the number of new keys.
+internal type ShapeFinder {
+  indexes: HashIndex = HashIndex(),
+  refusals: Map<u64, Int> = Map(),
+  refusal_count: Int = 0,
+}
+  claim @refusals.size <= @refusal_count <= max_refusals
 
 // What its shapes have taken from the table's room, at the least.
 internal spec fn ShapeFinder.bytes_used(self) -> Int { overhead * @indexes.size }
 
 internal fn ShapeFinder.new() -> ShapeFinder { ShapeFinder {} }
 
-// Returns the index to write for the object that begins at `object` on the tape, which is a new one
-// if its shape should be learned now. Returns none if its keys have to be spelled out.
+// The index is a new one if the shape should be learned now.
+internal data Choice { index: Size, is_stopgap: Bool }
+
+// Returns the shape to write for the object that begins at `object` on the tape, or none if its
+// keys have to be spelled out.
 internal inline fn ShapeFinder.choose(
   edit self,
   state: State<Fingerprint, WritingCode>,
   tape: Tape,
   object: Size,
-) -> Size? {
+) -> Choice? {
   proved require @bytes_used() <= max_shape_bytes, state.is_sound(), object < tape.tokens.size
   claim never panics
   claim terminates
   claim @bytes_used()
-    == (old self).bytes_used() + if result == state.shapes.count(state.path) { overhead } else { 0 }
+    == (old self).bytes_used()
+      + if result?.index == state.shapes.count(state.path) { overhead } else { 0 }
 
   // An object that runs on into the next frame has keys that aren't known yet.
   if not tape.is_closed(object) { return none }
@@ -45,32 +67,60 @@ internal inline fn ShapeFinder.choose(
     size += overhead + key.size
   }
 
-  if @indexes.get(hash) is some(index) {
+  has_room = size <= state.shapes.room
+  var known = @indexes.get(hash), is_stopgap = known is none
+  if known is none and has_room {
+    new_keys = count_new_keys(state, tape, object)
+    is_stopgap = not state.paths.welcomes(path, new_keys)
+    if is_stopgap and @refuse(hash +% u64(new_keys)) { return none }
+  }
+
+  if is_stopgap {
+    hash = ~hash
+    known = @indexes.get(hash)
+  }
+
+  if known is some(index) {
     if index >= state.shapes.count(path) { return none }
-    return if has_shape(tape, object, state.shapes, state.shapes.get(path, index)) {
-      index
-    } else {
-      none
-    }
+    if not has_shape(tape, object, state.shapes, state.shapes.get(path, index)) { return none }
+    return Choice { index, is_stopgap }
   }
 
-  if size > state.shapes.room { return none }
+  if not has_room { return none }
+  @indexes.put(hash, state.shapes.count(path))
+  Choice { index: state.shapes.count(path), is_stopgap }
+}
 
-  // A map's shape is unlikely to come again, and would only fill the table.
+// Counts a refusal. Returns false if there have been too many like it.
+fn ShapeFinder.refuse(edit self, hash: u64) -> Bool {
+  claim never panics
+  claim terminates
+  claim @indexes.size == old @indexes.size
+
+  if @refusal_count == max_refusals { (@refusals, @refusal_count) = (Map(), 0) }
+  @refusal_count += 1
+  earlier = @refusals.get(hash) else 0
+  if earlier >= patience { return false }
+  @refusals[hash] = earlier + 1
+  true
+}
+
+// How many of the object's keys aren't yet members of its path.
+inline fn count_new_keys(state: State<Fingerprint, WritingCode>, tape: Tape, object: Size) -> Size {
+  proved require object < tape.tokens.size
+  claim never panics
+  claim terminates
+
   for at in tape.keys(object) {
-    state.paths.prefetch_member(path, hash_snippet(tape.text(at)))
+    state.paths.prefetch_member(state.path, hash_snippet(tape.text(at)))
   }
 
-  var new_keys = 0
+  var count = 0
   for at in tape.keys(object) {
-    new_keys += Int(not state.paths.has_member(path, hash_snippet(tape.text(at))))
+    count += Int(not state.paths.has_member(state.path, hash_snippet(tape.text(at))))
   }
 
-  if not state.paths.welcomes(path, new_keys) { return none }
-
-  index = state.shapes.count(path)
-  @indexes.put(hash, index)
-  index
+  count
 }
 
 // Whether the object that begins at `object` ends on the tape, and has just these keys.

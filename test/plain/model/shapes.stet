@@ -75,15 +75,6 @@ const same_as_last = 13
 const far_index = 14
 const new_shape = 15
 
-// The index of the shape that came last under this parent. It may not be one of this path's.
-pub inline fn Shapes.guess(self, path: PathId, parent: MemberId?) -> Size {
-  if parent is some(member) {
-    @members[member].children.last
-  } else {
-    @paths.get(path)?.orphans.last else 0
-  }
-}
-
 // An index of `count(path)` means that a new shape follows.
 pub inline fn Shapes.write_index(
   edit self,
