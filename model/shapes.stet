@@ -159,6 +159,9 @@ pub inline fn Shapes.get(self, path: PathId, index: Size) -> Shape { @paths[path
 
 pub inline fn Shapes.count(self, path: PathId) -> Size { @paths.get(path)?.shapes.size else 0 }
 
+// The shape that the path began last.
+spec fn Shapes.newest(self, path: PathId) -> Shape? { @paths.get(path)?.shapes.last() }
+
 // Begins the path's next shape, with no members. Returns false if there's no room.
 pub fn Shapes.add_shape(edit self, path: PathId) -> Bool {
   require path < @paths.size
@@ -166,6 +169,10 @@ pub fn Shapes.add_shape(edit self, path: PathId) -> Bool {
   claim @extends(old self, path), result == (old @room >= overhead)
   claim if result {
     @count(path) == (old self).count(path) + 1 and @room == old @room - overhead
+  }
+
+  claim if result {
+    @newest(path) is some(shape) and shape.start == shape.end == @members.size
   }
 
   if @room < overhead { return false }
@@ -191,6 +198,11 @@ pub inline fn Shapes.add_member(
   claim @members.size == old @members.size + Int(result)
   claim if result { key.is_whole() and @key_of(old @members.size) == key.bytes() }
   claim every member in 0..old @members.size { @key_of(member) == (old self).key_of(member) }
+
+  // The shape gains it, and keeps those that it had.
+  claim if result and (old self).newest(path) is some(before) and before.end == old @members.size {
+    @newest(path) is some(shape) and shape.start == before.start and shape.end == @members.size
+  }
 
   if @room < overhead + key.size { return false }
   @room -= overhead + key.size
