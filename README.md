@@ -38,8 +38,9 @@ The events are `begin_object`, `key(text)`, `end_object`, `begin_array`, `end_ar
 | `compress(events)`, `decompress(bytes, visit)` | Do all of that for a stream that's in memory. |
 
 - **Keep one stream open** for as long as you can. The savings come from what earlier documents taught it, so the bytes have to arrive in order.
+- **Give a large map a path of its own,** as in `{"users": {…}}`. Once some 256 keys that never recur have come at one path, new keys there share one model, and records that follow compress much worse.
 - **Memory** is about 1.3 MB for the two ends of a stream after 1,000 documents. It levels off under 30 MB at each end when every table is full, plus the longest text. `Encoder.new` and `Decoder.new` take `Limits { max_depth, max_text_size }`, which default to 10,000 levels and 64 MiB.
-- **With a sender that you don't trust,** lower those limits, and count what `visit` gets, since a few bytes can stand for a great many events. As with any compressor, the size of a stream can give away a secret that's mixed with an attacker's text.
+- **With a sender that you don't trust,** lower those limits, and count what `visit` gets, since a few bytes can stand for a great many events. A number can be any text, so check its spelling before you print it as JSON. As with any compressor, the size of a stream can give away a secret that's mixed with an attacker's text.
 
 ## The demo
 demo/ packs and unpacks JSON Lines. Its JSON parser doesn't keep spaces or the way that a string was escaped.
@@ -91,13 +92,13 @@ The encoder holds about 64 KB of events, so that it knows an object's keys befor
 ### Proved
 **No input crashes the decoder, or keeps it running forever** (proved.stet). That's for any limits, any chunks and whatever came before, and it includes the code that fetches in advance. It takes for granted that `visit` doesn't panic or hang, and that memory doesn't run out. It doesn't say how long a call takes.
 
-**The tables and buffers have bounds that don't depend on the stream.** At both ends that covers the paths, the shapes, the string tables, the recent text and the byte codes. It also covers the encoder's indexes and the events that it holds back, and the decoder's held frame, open containers and longest text. The claims count items and not bytes, and they leave out the encoder's buffers for one frame and its models' list of open containers. The totals are only tested.
+**The tables and buffers have bounds that don't depend on the stream.** At both ends that covers the paths, the shapes, the string tables, the recent text and the byte codes. It also covers the encoder's indexes, its counts of shapes that it hasn't learned and the events that it holds back, and the decoder's held frame, open containers and longest text. The claims count items and not bytes, and they leave out the encoder's buffers for one frame and its models' list of open containers. The totals are only tested.
 
 **Packed values fit their bits:** a string entry's start, size, successor and member, a key's place and size in a shape, a token's places on the tape, the pace of the odds, and the counts of a byte code. The encoder's code that fetches in advance can't panic either. The rest of the encoder isn't proved free of panics.
 
 **The encoder refuses a call just when** the stream has ended, the event isn't the kind that's due, it passes a limit, or `finish` comes inside a document. So a full table never makes it refuse. A refused call leaves the encoder and its output exactly as they were, and a flush leaves no event held back. That it keeps track of what's due correctly is only tested, against a plain grammar on every short series of events.
 
-**A decoder that has failed** fails every later call.
+**Once a decoder's `read` has failed,** every later call fails. A `finish` that comes too early doesn't stop it.
 
 **These pieces of the round trip are exact.** That they add up to the whole is only tested.
 
@@ -115,8 +116,9 @@ The encoder holds about 64 KB of events, so that it knows an object's keys befor
 - A stream with any one bit flipped, or cut short anywhere, yields only true events and then fails.
 - Hostile streams with good checksums don't make the decoder yield badly nested events, or texts that pass its limit. That runs with tiny tables, and at the real sizes as they fill (test/hostile.stet). A frame can't make it spell more text than an encoder's frame holds.
 - Neither end grows once its tables are full, on seven kinds of stream (memory.tests). At the real sizes, each stays under 30 MB of heap on a stream that fills every table again and again (test/memory.stet).
+- A record that keeps coming stops paying for its keys, whatever maps and shapes came before it (learning.tests).
 - Shapes are predicted from their parents, and a path whose values rarely recur stops adding to its table.
-- The bytes of the format don't change between releases (format.tests).
+- The format doesn't change between releases. Two sample streams pin its bytes (format.tests).
 - The package writes the same bytes as its untuned version in test/plain, on generated streams and at the real sizes (test/same_bytes.stet). On hostile streams both yield the same events and fail in the same way.
 
 ### Checked at run time
