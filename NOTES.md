@@ -1,11 +1,5 @@
 # Notes
 
-## Open questions
-- May the format change, so that a map can't spoil the records that follow it? SPEC.md asks for a model for each path. But once a path's table of keys has stopped, new keys there share one model until the string tables are emptied, which may be never. After one map of 300 keys, the benchmark's orders take 2.6 MB and not 1.7, and its sparse records 3.6 MB and not 1.5. Values that only begin to recur after their table has stopped aren't added either. A second version could let a stopped table take a text now and then, but older decoders would refuse it, so the format is as it was.
-- SPEC.md doesn't say which spellings count as numbers. Any text is accepted and comes back as it was, including `NaN`, `0x1F` and `+1`. Checking a format's syntax is left to its parser.
-- SPEC.md asks for bounded memory, but an event holds a whole string and each open container needs some state. So both ends have two limits that the caller can change: `max_depth` and `max_text_size`.
-- SPEC.md doesn't say whether the format may change for the sake of speed. It hasn't, since the two ends of a stream may run different releases. A second version with fewer models for each path could be much faster with many streams open, but older decoders would refuse it.
-
 ## Rules that must always hold
 1. I get back exactly the events that I put in, with the same key order, repeated keys and spelling of numbers.
 2. Nothing is dropped or refused because a table is full.
@@ -14,8 +8,15 @@
 5. A stream that's damaged or cut short is reported, and never passes for different data.
 6. No input, however hostile, crashes or hangs the decoder, or makes it yield badly nested events.
 7. An event that the encoder refuses changes nothing, so the stream is still good.
+8. Keys and values that keep coming are learned while there's room for them, whatever came before.
+9. A stream that any release wrote gives back exactly its events in every later release.
+10. A path whose values never recur doesn't crowd out what other paths have learned.
 
 ## Other rules
+- Encoders write only version 2 of the format. Decoders read versions 1 and 2, and tell them apart by themselves.
+- The format doesn't change for speed alone.
+- The package takes any text as a number's spelling, including `NaN`, `0x1F` and `+1`. The demo's `unpack` prints none of a spelling that isn't a JSON number, reports an error and exits with 1.
+- An event holds a whole string, and each open container needs some state. So both ends have two limits that the caller can change: `max_depth` and `max_text_size`.
 - A document can be any value, including a lone string or number. Keys and strings have to be UTF-8.
 - A refused event doesn't end the stream, but a decoder whose `read` has failed stays stopped.
 - Damage to a frame's size isn't reported until that many bytes have come, which can be 2 MiB, or until `finish`. Meanwhile the decoder yields nothing.
