@@ -43,7 +43,7 @@ The events are `begin_object`, `key(text)`, `end_object`, `begin_array`, `end_ar
 - **With a sender that you don't trust,** lower those limits, and count what `visit` gets, since a few bytes can stand for a great many events. A number can be any text, so check its spelling before you print it as JSON. As with any compressor, the size of a stream can give away a secret that's mixed with an attacker's text.
 
 ## The demo
-demo/ packs and unpacks JSON Lines. Its JSON parser doesn't keep spaces or the way that a string was escaped.
+demo/ packs and unpacks JSON Lines. Its JSON parser doesn't keep spaces or the way that a string was escaped. `unpack` stops with an error at a number whose spelling isn't JSON, and prints none of it.
 
     stet build demo/main.stet -o tmp/demo
     python3 bench/make_data.py orders 100000 > tmp/orders.jsonl

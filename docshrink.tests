@@ -20,6 +20,7 @@ test "documents come back as they were" {
     `null true false text #1 [ ] { }`,
     `{ b: #1 a: #2 } { a: #2 b: #1 } { a: #1 a: #1 a: [ ] } { : { : é } }`,
     `[ #1 #1.0 #1.00 #1e0 #1E+0 #-0 #0 #-0.0 #01 #NaN # #123456789012345678901234567890 1 ]`,
+    `{ a: #1,"admin":true b: #-0.0e+10 c: #1e999 }`,
     `{ at: [ [ #1.5 #-2 ] [ #1.25 #-3 #4 #5 #6 #7 { at: null } ] ] }`,
   )
 

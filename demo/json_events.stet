@@ -43,12 +43,21 @@ fn walk<E>(node: json.Node, visit: fn(Event) fails E) fails E {
   }
 }
 
+// The spelling is left out, since the sender chose it.
+pub data NotJsonNumber {}
+
+NotJsonNumber is Shown {
+  fn text(self) -> Text { "the stream has a number that JSON can't spell" }
+}
+
 // Writes events as JSON, with one document on each line.
 pub type Printer { depth: Int = 0, is_comma_due: Bool = false }
 
 pub fn Printer.new() -> Printer { Printer {} }
 
-pub fn Printer.print(edit self, event: Event, edit out: Text) {
+pub fn Printer.print(edit self, event: Event, edit out: Text) fails NotJsonNumber {
+  // A stream can hold any text as a number, even one that would read as more members.
+  if event is :number(spelling) and json.Number.of(spelling) is none { fail NotJsonNumber {} }
   if @is_comma_due and event is not :end_object | :end_array { out.push(',') }
   match event {
     :begin_object => out.push('{')

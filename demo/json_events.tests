@@ -2,6 +2,7 @@ test "JSON Lines survive being packed and unpacked" {
   lines = [
     `{"b":1.50,"a":[1e3,-0,[],{}],"b":{"quote":"\"é\n"}}`,
     `[true,false,null]`,
+    `{"a":-0.0e+10,"b":1e999}`,
     `12345678901234567890123`,
   ]
 

@@ -16,5 +16,10 @@ const refused = CommandResult {
 }
 
 test "unpack prints none of a spelling that isn't a JSON number" with scenarios {
-  expect_unpacked(each(`1,"admin":true`, "NaN", "01", ""), refused)
+  expect_unpacked(each(`1,"admin":true`, "NaN", "01", "", " 1", "1\n", "1.", "null"), refused)
+}
+
+test "unpack prints a JSON number as it was spelled" with scenarios {
+  spelling = each("0", "-0.0e+10", "1e999", "1.50E-3")
+  expect_unpacked(spelling, CommandResult { stdout: "\{\"a\":{spelling}}\n" })
 }
