@@ -38,6 +38,7 @@ The events are `begin_object`, `key(text)`, `end_object`, `begin_array`, `end_ar
 | `compress(events)`, `decompress(bytes, visit)` | Do all of that for a stream that's in memory. |
 
 - **Keep one stream open** for as long as you can. The savings come from what earlier documents taught it, so the bytes have to arrive in order.
+- **Upgrade readers first.** Encoders write version 2 of the format, which an older release refuses at its start, as `not_a_stream`. Decoders read versions 1 and 2, and tell them apart by themselves.
 - **Give a large map a path of its own,** as in `{"users": {…}}`. Once some 256 keys that never recur have come at one path, new keys there share one model, and records that follow compress much worse.
 - **Memory** is about 1.3 MB for the two ends of a stream after 1,000 documents. It levels off under 30 MB at each end when every table is full, plus the longest text. `Encoder.new` and `Decoder.new` take `Limits { max_depth, max_text_size }`, which default to 10,000 levels and 64 MiB.
 - **With a sender that you don't trust,** lower those limits, and count what `visit` gets, since a few bytes can stand for a great many events. A number can be any text, so check its spelling before you print it as JSON. As with any compressor, the size of a stream can give away a secret that's mixed with an attacker's text.

@@ -78,7 +78,7 @@ pub fn Decoder.read<E>(edit self, chunk: [u8], visit: fn(Event) fails E | Decode
   if @is_stopped { fail DecodeError.stopped }
   @is_stopped = true
   if not chunk.is_empty() { @events.state.prefetch_top() }
-  @frames.read(chunk, (kind, payload) => @events.read_frame(kind, payload, visit))
+  @frames.read(chunk, (_, kind, payload) => @events.read_frame(kind, payload, visit))
   @is_stopped = false
 }
 

@@ -20,7 +20,7 @@ EncodeError is Shown {
 
 // Why a stream can't be decoded.
 pub type DecodeError =
-  | not_a_stream    // It doesn't begin as this version of the format does.
+  | not_a_stream    // It doesn't begin as any version that this release knows.
   | bad_checksum    // Bytes were changed, lost or reordered.
   | malformed       // It holds something that no encoder writes.
   | truncated       // It stops before its end.
@@ -32,7 +32,7 @@ pub type DecodeError =
 DecodeError is Shown {
   fn text(self) -> Text {
     match self {
-      :not_a_stream => "the data isn't a docshrink stream of this version"
+      :not_a_stream => "the data isn't a docshrink stream of a version that this release reads"
       :bad_checksum => "the stream is damaged: a checksum doesn't match"
       :malformed => "the stream is damaged: it holds something that no encoder writes"
       :truncated => "the stream stops before its end"

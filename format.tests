@@ -1,30 +1,71 @@
 // The two ends of a stream may run different releases. A change to any model still passes every
-// round trip, so these pin the bytes. If they have to change, so does the version in the signature.
+// round trip, so these pin the bytes. If they have to change, so does the version in the signature,
+// and the old streams stay here as tests of reading.
 
 import codec
 import crc
 import random
-import ./docshrink { compress, decompress }
+import ./docshrink { Decoder, Event, compress, decompress }
 import ./samples { events_of, script_of }
+import ./test/plain/encoder as plain
 
-test "a stream of version 1 is still read" {
-  sent =
-    events_of(`{ id: #7 at: [ #1.50 #-2e3 ] id: tea ok: true } { id: #8 at: [ ] id: tea ok: null }`)
+const short_script =
+  `{ id: #7 at: [ #1.50 #-2e3 ] id: tea ok: true } { id: #8 at: [ ] id: tea ok: null }`
 
-  pinned = "6453017913fe7d2b019b9815d7b4fce3ae8dcaa04fd13b59cb1afff8b616a6f8e7009a90607f"
-  expect codec.hex(compress(sent)) == pinned
-
-  var arrived = ""
-  decompress(try codec.from_hex(pinned), event => arrived.add(script_of([event])))
-  expect arrived == script_of(sent)
-}
-
-test "a stream that's long enough for the models to adapt is still written the same" {
+// It's long enough for the models to adapt.
+fn long_script() -> Text {
   var rng = random.new(1), script = ""
   for i in 0..3000 {
     script.add("\{ n: #{i * 3} k{rng.below(50)}: #{rng.below(5000)}.5 ok: true")
     script.add(" url: /users/{rng.below(400)}/posts/{rng.below(2)} } ")
   }
 
-  expect crc.crc32(0, compress(events_of(script))) == 3_679_959_859
+  script
+}
+
+fn in_version_1(events: [Event]) -> List<u8> {
+  var encoder = plain.Encoder.new(version: 1), stream = List<u8>()
+  for event in events { encoder.add(event, edit stream) }
+  encoder.finish(edit stream)
+  stream
+}
+
+// The bytes come one at a time, so that the signature is split too.
+fn expect_read(stream: [u8], script: Str) {
+  var decoder = Decoder.new(), arrived = ""
+  for byte in stream.chunks(1) { decoder.read(byte, event => arrived.add(script_of([event]))) }
+
+  expect decoder.finish() succeeds
+  expect arrived == script_of(events_of(script))
+}
+
+test "a stream of version 1 is still read" {
+  pinned = "6453017913fe7d2b019b9815d7b4fce3ae8dcaa04fd13b59cb1afff8b616a6f8e7009a90607f"
+  expect codec.hex(in_version_1(events_of(short_script))) == pinned
+  expect_read(try codec.from_hex(pinned), short_script)
+}
+
+test "a long stream of version 1 is still read" {
+  script = long_script()
+  stream = in_version_1(events_of(script))
+  expect crc.crc32(0, stream) == 3_679_959_859
+  expect_read(stream, script)
+}
+
+test "a stream whose version has been changed yields nothing" {
+  script = each("", short_script)
+  for honest in [in_version_1(events_of(script)), compress(events_of(script))] {
+    for version in 0..256 {
+      if version == honest[2] { continue }
+      var stream = copy honest, count = 0
+      stream[2] = u8(version)
+      if version is 1 | 2 {
+        expect decompress(stream, _ => count += 1) fails :bad_checksum
+      } else {
+        expect decompress(stream, _ => count += 1) fails :not_a_stream
+      }
+
+      expect count == 0
+    }
+  }
 }

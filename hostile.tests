@@ -39,7 +39,7 @@ fn honest_frames() -> List<Frame> {
 
   encoder.finish(edit stream)
   var reader = FrameReader(), frames = List<Frame>()
-  reader.read(stream, (kind, payload) => frames.push(Frame { kind, payload }))
+  reader.read(stream, (_, kind, payload) => frames.push(Frame { kind, payload }))
   frames
 }
 

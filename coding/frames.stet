@@ -2,16 +2,21 @@
 //
 //   varint   the payload's size times four, plus the frame's kind
 //   payload
-//   4 bytes  the CRC-32C of the headers and payloads so far, lowest byte first
+//   4 bytes  the CRC-32C of the signature, headers and payloads so far, lowest byte first
 //
 // Each checksum continues the one before, so it also shows a frame that's lost or out of order.
+// Those of version 1 leave out the signature. So no frame of one version passes for the other's.
 
 import crc
 import leb128
 import ../errors { DecodeError }
 
-// The last byte is the version of the format.
-const signature: [u8] = ['d', 'S', 1]
+// The versions of the format that can be read. Only the last is written.
+pub type Version = Int where 1 <= it <= 2
+
+// The last byte is the version.
+const signature: [u8] = ['d', 'S', 2]
+const signature_checksum = crc.crc32c(0, signature)
 
 pub const max_payload_size = 1 << 21
 const max_header_size = 4
@@ -19,7 +24,7 @@ const checksum_size = 4
 
 pub type FrameKind = events | last_events | text_piece
 
-pub type FrameWriter { has_begun: Bool = false, checksum: u32 = 0 }
+pub type FrameWriter { has_begun: Bool = false, checksum: u32 = signature_checksum }
 
 pub fn FrameWriter.new() -> FrameWriter { FrameWriter {} }
 
@@ -55,8 +60,14 @@ type Stage = signature | frames | ended
 // A frame's payload is `start..end` of its bytes.
 data Header { kind: FrameKind, start: Size, end: Size }
 
-// `held` is the start of a signature or a frame that the last chunk ended in.
-pub type FrameReader { stage: Stage = :signature, held: List<u8> = [], checksum: u32 = 0 }
+// `held` is the start of a signature or a frame that the last chunk ended in. `version` isn't
+// set until the signature has come.
+pub type FrameReader {
+  stage: Stage = :signature,
+  version: Version = 1,
+  held: List<u8> = [],
+  checksum: u32 = 0,
+}
   claim @held.size <= max_header_size + max_payload_size + checksum_size
   claim if @stage is :signature { @held.size < signature.size }
   claim if @stage is :frames { is_within_frame(@held) }
@@ -91,8 +102,11 @@ pub fn FrameReader.new() -> FrameReader { FrameReader {} }
 
 // Calls `visit` with each frame that `chunk` completes, once its checksum has been checked. A frame
 // that's all in one chunk isn't copied.
-pub fn FrameReader.read<E>(edit self, chunk: [u8], visit: fn(FrameKind, [u8]) fails E | DecodeError)
-    fails E | DecodeError {
+pub fn FrameReader.read<E>(
+  edit self,
+  chunk: [u8],
+  visit: fn(Version, FrameKind, [u8]) fails E | DecodeError,
+) fails E | DecodeError {
   var rest = chunk
   while rest.size > 0 {
     decreases (rest.size, @held.size)
@@ -110,7 +124,7 @@ pub fn FrameReader.read<E>(edit self, chunk: [u8], visit: fn(FrameKind, [u8]) fa
     header = read_header(frame) else panic("the frame is whole")
     @checksum = crc.crc32c(@checksum, frame[..header.end])
     if @checksum != frame.load_le32(header.end) { fail DecodeError.bad_checksum }
-    visit(header.kind, frame[header.start..header.end])
+    visit(@version, header.kind, frame[header.start..header.end])
     @held.clear()
     if header.kind is :last_events { @stage = :ended }
   }
@@ -132,9 +146,12 @@ fn FrameReader.hold(edit self, bytes: [u8]) -> Size fails DecodeError {
     return min(wanted, bytes.size)
   }
 
-  if bytes[0] != signature[@held.size] { fail :not_a_stream }
-  @held.push(bytes[0])
-  if @held.size == signature.size {
+  if @held.size < signature.size - 1 {
+    if bytes[0] != signature[@held.size] { fail :not_a_stream }
+    @held.push(bytes[0])
+  } else {
+    @version = Version.of(bytes[0]) else fail :not_a_stream
+    if @version > 1 { @checksum = signature_checksum }
     @held.clear()
     @stage = :frames
   }

@@ -14,7 +14,7 @@ fn written(frames: [Frame]) -> List<List<u8>> {
 fn frames_in(stream: [u8], chunk_size: Int = 1000) -> List<Frame> {
   var reader = FrameReader(), frames = List<Frame>()
   for chunk in stream.chunks(chunk_size) {
-    reader.read(chunk, (kind, payload) => frames.push(Frame { kind, payload }))
+    reader.read(chunk, (_, kind, payload) => frames.push(Frame { kind, payload }))
   }
 
   if not reader.has_ended() { fail DecodeError.truncated }
@@ -74,7 +74,7 @@ test "a frame that's lost, repeated or out of order is noticed" {
 fn outcome(stream: [u8], chunk_size: Int) -> Text {
   var reader = FrameReader(), outcome = ""
   for chunk in stream.chunks(chunk_size) {
-    reader.read(chunk, (_, payload) => outcome.add("{payload.size} ")) catch e {
+    reader.read(chunk, (_, _, payload) => outcome.add("{payload.size} ")) catch e {
       return "{outcome}{e}"
     }
   }
@@ -84,7 +84,7 @@ fn outcome(stream: [u8], chunk_size: Int) -> Text {
 
 fn plain_outcome(stream: [u8]) -> Text {
   var reader = plain.FrameReader(), outcome = ""
-  reader.read(stream, (_, payload) => outcome.add("{payload.size} ")) catch e {
+  reader.read(stream, (_, _, payload) => outcome.add("{payload.size} ")) catch e {
     return "{outcome}{e}"
   }
 

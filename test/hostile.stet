@@ -26,7 +26,7 @@ fn honest_frames() -> List<Frame> {
   add_traffic(edit encoder, edit stream)
   encoder.finish(edit stream)
   var reader = FrameReader(), frames = List<Frame>()
-  reader.read(stream, (kind, payload) => frames.push(Frame { kind, payload }))
+  reader.read(stream, (_, kind, payload) => frames.push(Frame { kind, payload }))
   frames
 }
 

@@ -8,7 +8,7 @@ import ./loads/json_lines { benchmark_set, expect_documents, late_numbers, lines
 import ./plain/encoder as plain
 
 fn expect_read(documents: Str, checksum: u32) {
-  var encoder = plain.Encoder.new(), stream = List<u8>()
+  var encoder = plain.Encoder.new(version: 1), stream = List<u8>()
   for line in documents.lines() { each_event(line, event => encoder.add(event, edit stream)) }
   encoder.finish(edit stream)
   if crc.crc32(0, stream) != checksum { panic("that isn't the stream that version 1 wrote") }

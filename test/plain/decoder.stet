@@ -36,7 +36,7 @@ pub fn Decoder.read<E>(edit self, chunk: [u8], visit: fn(Event) fails E | Decode
     fails E | DecodeError {
   if @is_stopped { fail DecodeError.stopped }
   @is_stopped = true
-  @frames.read(chunk, (kind, payload) => @events.read_frame(kind, payload, visit))
+  @frames.read(chunk, (_, kind, payload) => @events.read_frame(kind, payload, visit))
   @is_stopped = false
 }
 

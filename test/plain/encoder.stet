@@ -1,9 +1,9 @@
 // This folder is the package as it was before it was tuned, and so defines the format. Tests expect
 // the package to write the same bytes, and to read any bytes in the same way. Don't tune it, or
-// share code with it.
+// share code with it. It can also write version 1, exactly as the releases of that version did.
 
 import ./coding/coder { Writer }
-import ./coding/frames { FrameKind, FrameWriter }
+import ./coding/frames { FrameKind, FrameWriter, Version }
 import /errors { EncodeError }
 import /events { Event, Limits }
 import ./nesting { Nesting }
@@ -24,14 +24,21 @@ pub type Encoder {
   finder: ShapeFinder = ShapeFinder(),
   writer: Writer = Writer(),
   payload: List<u8> = [],
-  frames: FrameWriter = FrameWriter(),
+  frames: FrameWriter,
   is_finished: Bool = false,
 }
 
-pub fn Encoder.new(limits: Limits = Limits {}) -> Encoder { Encoder.sized(limits, Capacities {}) }
+pub fn Encoder.new(version: Version = 2) -> Encoder {
+  Encoder.sized(Limits {}, Capacities {}, version)
+}
 
-pub fn Encoder.sized(limits: Limits, capacities: Capacities) -> Encoder {
-  Encoder { capacities, nesting: Nesting(limits), state: State(capacities) }
+pub fn Encoder.sized(limits: Limits, capacities: Capacities, version: Version = 2) -> Encoder {
+  Encoder {
+    capacities,
+    nesting: Nesting(limits),
+    state: State(capacities),
+    frames: FrameWriter(version),
+  }
 }
 
 // Adds the next event. Events are held back until there are enough for a frame, or until `flush`.

@@ -1,17 +1,23 @@
-// A stream is `signature` and then a series of frames, each of which is:
+// A stream is a signature and then a series of frames, each of which is:
 //
 //   varint   the payload's size times four, plus the frame's kind
 //   payload
 //   4 bytes  the CRC-32C of the headers and payloads so far, lowest byte first
 //
 // Each checksum continues the one before, so it also shows a frame that's lost or out of order.
+// From version 2 on, the first one continues that of the signature.
 
 import crc
 import leb128
 import /errors { DecodeError }
 
-// The last byte is the version of the format.
-const signature: [u8] = ['d', 'S', 1]
+pub type Version = Int where 1 <= it <= 2
+
+fn signature(version: Version) -> List<u8> { ['d', 'S', u8(version)] }
+
+fn first_checksum(version: Version) -> u32 {
+  if version == 1 { 0 } else { crc.crc32c(0, signature(version)) }
+}
 
 pub const max_payload_size = 1 << 21
 const max_header_size = 4
@@ -19,14 +25,16 @@ const checksum_size = 4
 
 pub type FrameKind = events | last_events | text_piece
 
-pub type FrameWriter { has_begun: Bool = false, checksum: u32 = 0 }
+pub type FrameWriter { version: Version, has_begun: Bool = false, checksum: u32 }
 
-pub fn FrameWriter.new() -> FrameWriter { FrameWriter {} }
+pub fn FrameWriter.new(version: Version = 2) -> FrameWriter {
+  FrameWriter { version, checksum: first_checksum(version) }
+}
 
 pub fn FrameWriter.write(edit self, kind: FrameKind, payload: [u8], edit out: List<u8>) {
   require payload.size <= max_payload_size
 
-  if not @has_begun { out.extend(signature) }
+  if not @has_begun { out.extend(signature(@version)) }
   @has_begun = true
 
   start = out.size
@@ -39,13 +47,21 @@ pub fn FrameWriter.write(edit self, kind: FrameKind, payload: [u8], edit out: Li
 type Stage = signature | header | payload(FrameKind, start: Size, end: Size) | ended
 
 // `held` is the part of the signature or the frame that has arrived so far.
-pub type FrameReader { stage: Stage = :signature, held: List<u8> = [], checksum: u32 = 0 }
+pub type FrameReader {
+  stage: Stage = :signature,
+  version: Version = 1,
+  held: List<u8> = [],
+  checksum: u32 = 0,
+}
 
 pub fn FrameReader.new() -> FrameReader { FrameReader {} }
 
 // Calls `visit` with each frame that `chunk` completes, once its checksum has been checked.
-pub fn FrameReader.read<E>(edit self, chunk: [u8], visit: fn(FrameKind, [u8]) fails E | DecodeError)
-    fails E | DecodeError {
+pub fn FrameReader.read<E>(
+  edit self,
+  chunk: [u8],
+  visit: fn(Version, FrameKind, [u8]) fails E | DecodeError,
+) fails E | DecodeError {
   var rest = chunk
   while rest.size > 0 {
     wanted = match @stage {
@@ -62,7 +78,7 @@ pub fn FrameReader.read<E>(edit self, chunk: [u8], visit: fn(FrameKind, [u8]) fa
     if @stage is :payload(kind, start, end) {
       @checksum = crc.crc32c(@checksum, @held[..end])
       if @checksum != @held.load_le32(end) { fail DecodeError.bad_checksum }
-      visit(kind, @held[start..end])
+      visit(@version, kind, @held[start..end])
       @held.clear()
       @stage = if kind is :last_events { :ended } else { :header }
     } else if @stage is :signature {
@@ -74,8 +90,10 @@ pub fn FrameReader.read<E>(edit self, chunk: [u8], visit: fn(FrameKind, [u8]) fa
 }
 
 fn FrameReader.read_signature(edit self) fails DecodeError {
-  if not signature.starts_with(@held) { fail :not_a_stream }
-  if @held.size == signature.size {
+  @version = if signature(1).starts_with(@held) { 1 } else { 2 }
+  if not signature(@version).starts_with(@held) { fail :not_a_stream }
+  if @held == signature(@version) {
+    @checksum = first_checksum(@version)
     @held.clear()
     @stage = :header
   }
