@@ -4,16 +4,16 @@
 import random
 import ./coding/byte_code { WritingCode }
 import ./coding/coder { Writer }
-import ./coding/frames { FrameKind, FrameReader, FrameWriter }
 import ./decoder { Decoder }
-import ./encoder { Encoder }
 import ./events { Limits }
 import ./model/ops { write_op }
 import ./model/paths { root }
 import ./model/speller { max_piece_size, write_text }
 import ./model/state { Capacities, State }
 import ./samples { events_of, is_well_nested, outline_of, plain_capacities, script_of }
+import ./test/plain/coding/frames { FrameKind, FrameReader, FrameWriter, Version }
 import ./test/plain/decoder as plain
+import ./test/plain/encoder { Encoder }
 
 data Frame { kind: FrameKind, payload: List<u8> }
 
@@ -29,8 +29,8 @@ const capacities = Capacities {
 }
 
 // It has every kind of value, and fills every table.
-fn honest_frames() -> List<Frame> {
-  var encoder = Encoder.sized(limits, capacities), stream = List<u8>()
+fn honest_frames(version: Version) -> List<Frame> {
+  var encoder = Encoder.sized(limits, plain_capacities(capacities), version), stream = List<u8>()
   for i in 0..12 {
     script = "\{ id: #{1000 + i} at: [ #1.5 #-{i}.25 #1e{i} ] url: /päth/{i % 3}/päth/päth"
       + " k{i % 5}: \{ ok: true no: false gone: null } note: {"long".repeat(i)}. }"
@@ -45,11 +45,9 @@ fn honest_frames() -> List<Frame> {
 
 // Returns whether the decoder accepted the stream. Whatever it yields has to be well nested and
 // within its limits, even if it goes on to fail. The plain decoder has to yield and fail the same.
-fn is_accepted(frames: [Frame]) -> Bool {
-  var writer = FrameWriter(), stream = List<u8>()
-  for frame in frames {
-    writer.write(frame.kind, edit stream, (edit bytes) => bytes.extend(frame.payload))
-  }
+fn is_accepted(version: Version, frames: [Frame]) -> Bool {
+  var writer = FrameWriter(version), stream = List<u8>()
+  for frame in frames { writer.write(frame.kind, frame.payload, edit stream) }
 
   var decoder = Decoder.sized(limits, capacities), seen = "", depth = 0, transcript = ""
   decoder.read(stream, event => {
@@ -77,11 +75,15 @@ fn plain_transcript(stream: [u8]) -> Text {
   transcript
 }
 
-test "the honest stream is accepted" { expect is_accepted(honest_frames()) }
+test "the honest stream is accepted" {
+  version = each(1, 2)
+  expect is_accepted(version, honest_frames(version))
+}
 
 test "changed payloads can't crash the decoder or break its promises" (seed: u32) {
   var rng = random.new(seed)
-  honest = honest_frames()
+  version = each(1, 2)
+  honest = honest_frames(version)
   for _ in 0..30 {
     var frames = copy honest
     edit frame = frames[rng.below(frames.size)]
@@ -94,22 +96,25 @@ test "changed payloads can't crash the decoder or break its promises" (seed: u32
       else => frame.payload[at] ^= u8(1) << rng.below(8)
     }
 
-    _ = is_accepted(frames)
+    _ = is_accepted(version, frames)
   }
 }
 
 test "nor can a payload that's made up" (payload: List<u8>, after: u8) {
-  _ = is_accepted(honest_frames().first_items(after) + [Frame { kind: :events, payload }])
+  version = each(1, 2)
+  honest = honest_frames(version)
+  _ = is_accepted(version, honest.first_items(after) + [Frame { kind: :events, payload }])
 }
 
 test "a stream can't end inside a document, or between a long text and its event" {
-  frames = honest_frames()
+  version = each(1, 2)
+  frames = honest_frames(version)
   piece = frames.find_where(frame => frame.kind is :text_piece) else panic("there's a long text")
   for last in [0, piece - 1] {
-    expect not is_accepted(frames[..last] + [Frame { ..frames[last], kind: :last_events }])
+    expect not is_accepted(version, frames[..last] + [Frame { ..frames[last], kind: :last_events }])
   }
 
-  expect not is_accepted(frames[..piece + 1] + [frames[frames.size - 1]])
+  expect not is_accepted(version, frames[..piece + 1] + [frames[frames.size - 1]])
 }
 
 // Each text is a copy of the last, so it costs a fraction of a byte.
@@ -123,8 +128,10 @@ test "a short frame can't make the decoder spell more text than an encoder's fra
     write_text(edit state.speller, edit writer, edit model.spelling(), text)
   }
 
-  var frames = FrameWriter(), stream = List<u8>(), decoder = Decoder.new(), count = 0
-  frames.write(:last_events, edit stream, (edit bytes) => writer.finish(edit bytes))
+  var frames = FrameWriter(each(1, 2)), payload = List<u8>(), stream = List<u8>()
+  writer.finish(edit payload)
+  frames.write(:last_events, payload, edit stream)
+  var decoder = Decoder.new(), count = 0
   expect stream.size < 100
   expect decoder.read(stream, _ => count += 1) fails :malformed
   expect count == 3

@@ -141,6 +141,22 @@ fn expect_faithful(seed: u32, capacities: Capacities) {
   link.deliver(link.in_transit.size)
   expect link.decoder.finish() succeeds
   expect link.arrived == script_of(sent) and is_well_nested(outline_of(sent))
+  expect through_version_1(sent, capacities, edit rng) == script_of(sent)
+}
+
+// Returns what arrives if an older release sends the events.
+fn through_version_1(events: [Event], capacities: Capacities, edit rng: random.Rng) -> Text {
+  var encoder = plain.Encoder.sized(Limits {}, plain_capacities(capacities), version: 1)
+  var decoder = Decoder.sized(Limits {}, capacities), stream = List<u8>(), arrived = ""
+  for event in events {
+    encoder.add(event, edit stream)
+    if rng.chance(0.01) { encoder.flush(edit stream) }
+  }
+
+  encoder.finish(edit stream)
+  decoder.read(stream, event => arrived.add(script_of([event])))
+  expect decoder.finish() succeeds
+  arrived
 }
 
 test "what arrives is what was sent, with tiny tables" (seed: u32, sizes: Sizes) {

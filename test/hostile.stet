@@ -4,19 +4,20 @@
 // sets the number of attacks at each point, for a longer run by hand.
 
 import crc
-import docshrink { Decoder, Encoder, Event, Limits }
+import docshrink { Decoder, Event, Limits }
 import random
 import ../bench/traffic { Batch, Traffic }
-import ../coding/frames { FrameKind, FrameReader, FrameWriter }
 import ./loads/crowded { crowded_round }
+import ./plain/coding/frames { FrameKind, FrameReader, FrameWriter, Version }
 import ./plain/decoder as plain
+import ./plain/encoder { Encoder }
 
 data Frame { kind: FrameKind, payload: List<u8> }
 
 // Ordinary traffic comes before and after the tables have been filled. Some frames are short, since
 // a decoder only looks ahead at the start of one.
-fn honest_frames() -> List<Frame> {
-  var encoder = Encoder.new(), stream = List<u8>(), rng = random.new(1)
+fn honest_frames(version: Version) -> List<Frame> {
+  var encoder = Encoder.new(version), stream = List<u8>(), rng = random.new(1)
   add_traffic(edit encoder, edit stream)
   crowded_round(0, event => {
     encoder.add(event, edit stream)
@@ -56,7 +57,7 @@ fn Seen.add(edit self, event: Event) {
 }
 
 type Victim {
-  frames: FrameWriter = FrameWriter(),
+  frames: FrameWriter,
   decoder: Decoder = Decoder.new(),
   plain_decoder: plain.Decoder = plain.Decoder.new(),
   seen: Seen = Seen {},
@@ -65,7 +66,7 @@ type Victim {
 // Returns whether the decoders accepted the frame.
 fn Victim.receive(edit self, frame: Frame) -> Bool {
   var bytes = List<u8>(), plain_seen = copy @seen, failure = "", plain_failure = ""
-  @frames.write(frame.kind, edit bytes, (edit out) => out.extend(frame.payload))
+  @frames.write(frame.kind, frame.payload, edit bytes)
   @decoder.read(bytes, event => @seen.add(event)) catch e { failure = "{e}" }
   @plain_decoder.read(bytes, event => plain_seen.add(event)) catch e { plain_failure = "{e}" }
   if @seen != plain_seen or failure != plain_failure { panic("the plain decoder disagrees") }
@@ -91,10 +92,10 @@ fn changed(take frame: Frame, others: [Frame], edit rng: random.Rng) -> Frame {
   frame
 }
 
-fn main() {
-  attacks = Env.args().first()?.to_int() else 25
-  honest = honest_frames()
-  var victim = Victim {}, rng = random.new(1), accepted = 0, refused = 0
+fn attack(version: Version, attacks: Int) {
+  honest = honest_frames(version)
+  var victim = Victim { frames: FrameWriter(version) }
+  var rng = random.new(1), accepted = 0, refused = 0
   for at, frame in honest {
     if at % 40 == 0 or frame.kind is :text_piece {
       for _ in 0..attacks {
@@ -108,6 +109,10 @@ fn main() {
     if not victim.receive(frame) { panic("the honest stream was refused") }
   }
 
-  Log.line("{accepted} attacks were accepted, and {refused} refused")
+  Log.line("version {version}: {accepted} attacks were accepted, and {refused} refused")
   if accepted == 0 or refused == 0 { panic("the attacks should end in both ways") }
+}
+
+fn main() {
+  for version in 1..=2 { attack(version, Env.args().first()?.to_int() else 25) }
 }

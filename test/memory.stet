@@ -4,6 +4,7 @@
 import docshrink { Decoder, Encoder }
 import tasks
 import ./loads/crowded { crowded_round }
+import ./plain/encoder as plain
 
 const max_bytes = 30_000_000
 const rounds = 8
@@ -22,6 +23,16 @@ fn encode(send: fn([u8])) {
   send(bytes)
 }
 
+fn in_version_1() -> List<u8> {
+  var encoder = plain.Encoder.new(version: 1), stream = List<u8>()
+  for round in 0..rounds {
+    crowded_round(round, event => encoder.add(event, edit stream))
+  }
+
+  encoder.finish(edit stream)
+  stream
+}
+
 fn decode(stream: [u8]) {
   var decoder = Decoder.new()
   for chunk in stream.chunks(1000) {
@@ -35,7 +46,7 @@ fn main() {
   var stream = List<u8>()
   encode(bytes => stream.extend(bytes))
   limits = tasks.Limits { memory: Env.args().first()?.to_int() else max_bytes }
-  tasks.isolated(limits, () => decode(stream))
+  for either in [stream, in_version_1()] { tasks.isolated(limits, () => decode(either)) }
   Log.line("the decoder stayed within the limit")
   tasks.isolated(limits, () => encode(_ => {}))
   Log.line("the encoder stayed within the limit")
