@@ -1,0 +1,83 @@
+// Measures long streams that begin with keys or values that never recur. What follows those has to
+// cost about what it does on a fresh stream.
+
+import docshrink { Encoder }
+import random
+import ../demo/json_events { each_event }
+import ./loads/json_lines { benchmark_set, expect_documents, late_numbers, lines, user_map, with_u }
+
+// Returns the stream's size, having checked that it gives the documents back.
+fn size_of(documents: Str, is_flushed: Bool = false) -> Size {
+  var encoder = Encoder.new(), stream = List<u8>()
+  for line in documents.lines() {
+    each_event(line, event => encoder.add(event, edit stream))
+    if is_flushed { encoder.flush(edit stream) }
+  }
+
+  encoder.finish(edit stream)
+  expect_documents(stream, documents)
+  stream.size
+}
+
+type Report { has_failed: Bool = false }
+
+fn Report.compare(edit self, name: Str, size: Int, usual: Int, percent_more: Int) {
+  is_within = 100 * size <= (100 + percent_more) * usual
+  Console.print("{name}: {size} bytes against {usual}{if is_within { "" } else { ", too many" }}")
+  if not is_within { @has_failed = true }
+}
+
+// Compares what the later documents add to a stream with what they take alone.
+fn Report.compare_later(edit self, name: Str, earlier: Str, later: Str, percent_more: Int) {
+  @compare(name, size_of(earlier + later) - size_of(earlier), size_of(later), percent_more)
+}
+
+fn Report.check_keys(edit self) {
+  snapshot = user_map(300) + "\n"
+  for (name, in_version_1) in [
+    ("orders", 1_715_293),
+    ("logs", 2_949_055),
+    ("metrics", 435_540),
+    ("sparse", 1_466_464),
+  ] {
+    documents = benchmark_set(name)
+    alone = size_of(documents)
+    @compare("{name} alone", alone, in_version_1, percent_more: 1)
+    @compare("{name} after a map", size_of(snapshot + documents), alone, percent_more: 5)
+  }
+
+  orders = benchmark_set("orders")
+  flushed = size_of(snapshot + orders, is_flushed: true)
+  @compare("flushed orders", flushed, size_of(orders, is_flushed: true), percent_more: 5)
+
+  wrapped_map = "\{\"type\":\"snapshot\",\"data\":{user_map(100_000)}}\n"
+  wrapped_orders = orders.lines().map(order => "\{\"type\":\"order\",\"data\":{order}}\n").join("")
+  @compare_later("orders in an envelope", wrapped_map, wrapped_orders, percent_more: 5)
+}
+
+fn random_id(edit rng: random.Rng) -> Text { "\"{rng.next().hex(16)}\"" }
+
+fn Report.check_values(edit self) {
+  (one_offs, recurring) = late_numbers()
+  @compare_later("late numbers", one_offs, recurring, percent_more: 25)
+
+  var rng = random.new(1)
+  statuses = [`"pending"`, `"shipped"`, `"cancelled"`]
+  ids = lines(100_000, _ => with_u(random_id(edit rng)))
+  late_strings = lines(100_000, _ => with_u(statuses[rng.below(3)]))
+  @compare_later("late strings", ids, late_strings, percent_more: 25)
+
+  users = List.filled_by(2000, _ => random_id(edit rng))
+  requests = lines(1_000_000, _ => {
+    "\{\"id\":{random_id(edit rng)},\"user\":{users[rng.below(users.size)]}}"
+  })
+
+  @compare("users beside ids", size_of(requests), 9_542_000, percent_more: 1)
+}
+
+fn main() -> u8 {
+  var report = Report {}
+  report.check_keys()
+  report.check_values()
+  if report.has_failed { 1 } else { 0 }
+}
