@@ -1,8 +1,10 @@
-// An encoder that never learned a shape would still pass every round trip. So these check that an
-// object which keeps coming stops paying for its keys, whatever came before it.
+// An encoder that never learned anything would still pass every round trip. So these check that the
+// shapes, keys and values which keep coming are learned, whatever came before them.
 
-import ./docshrink { Decoder, Encoder, Event }
-import ./model/strings { max_entry_size, max_string_bytes }
+import random
+import ./docshrink { Decoder, Encoder, Event, Limits }
+import ./model/state { Capacities }
+import ./model/strings { max_credit, max_entry_size, max_string_bytes }
 import ./samples { events_of }
 import ./test/plain/encoder as plain
 
@@ -42,6 +44,12 @@ fn Stream.send(edit self, keys: [Text], copies: Int) -> Size {
   for key in keys { document.extend([:key(key), :null]) }
   for _ in 0..=@depth { document.push(:end_object) }
   @send_events(document.repeat(copies))
+}
+
+// Sends an object with each of these lists of members, and returns their size.
+fn Stream.send_objects(edit self, objects: [Text]) -> Size {
+  (opening, closing) = (`{ inner: `.repeat(@depth), " }".repeat(@depth))
+  @send_events(events_of(objects.map(members => "{opening}\{ {members} }{closing}").join(" ")))
 }
 
 // Whether a batch of these objects comes to cost no more than a flush, which is about ten bytes.
@@ -109,4 +117,87 @@ test "a record that followed a map gets its own models once the string tables ha
 
   _ = stream.send_events(records)
   expect stream.send_events(records) < 100
+}
+
+// Whether the objects that `make` gives come to cost at most a quarter more than on a fresh stream.
+// Each stream first gets `count` of them to learn from. Ten bytes are allowed for rounding.
+fn Stream.recovers(edit self, count: Size, make: fn(Int) -> Text) -> Bool {
+  (first, later) = (List.filled_by(count, make), List.filled_by(count / 2, i => make(count + i)))
+  var fresh = Stream { depth: @depth }
+  _ = fresh.send_objects(first)
+  _ = @send_objects(first)
+  @send_objects(later) <= fresh.send_objects(later) * 5 / 4 + 10
+}
+
+// Each key always has the same value, so the values are free just if each key has its own model.
+test "keys that keep coming get their own models, whatever came before" (
+  history: History,
+  is_nested: Bool,
+  is_sparse: Bool,
+  has_long_keys: Bool,
+) {
+  set_time_limit(120s)
+  var stream = Stream { depth: Int(is_nested) }, rng = random.new(1)
+  padding = "k".repeat(if has_long_keys { max_entry_size } else { 0 })
+  members = List.filled_by(if is_sparse { 12 } else { 4 }, i => {
+    "{if i < 2 { padding } else { "" }}field{i}: {["true", "false", "null"][i % 3]}"
+  })
+
+  stream.send_history(history)
+  expect stream.recovers(200, _ => members.filter(_ => not is_sparse or rng.chance(0.5)).join(" "))
+}
+
+// A path's earlier values: some that recurred, and then some that didn't.
+data Stretch { recurring: Fifties, one_offs: Fifties }
+type Stretches = List<Stretch> where it.size <= 2
+
+table Pool    | size: Int {
+  few         | 3
+  some_dozens | 40
+  many        | 150
+}
+
+test "values that keep coming cost what they would on a fresh stream, after any one-offs" (
+  stretches: Stretches,
+  pool: Pool,
+  is_number: Bool,
+  is_in_turn: Bool,
+  has_common_value: Bool,
+) {
+  set_time_limit(120s)
+  var stream = Stream { depth: 0 }, rng = random.new(1)
+  mark = if is_number { "#" } else { "" }
+  for stretch in stretches {
+    // Values that have recurred earn a table more credit, so it takes more one-offs to stop it.
+    count = 50 * stretch.one_offs + if stretch.recurring > 0 { max_credit } else { 0 }
+    recurring = List.filled_by(50 * stretch.recurring, _ => "u: {mark}{rng.below(1 << 40)}")
+    one_offs = List.filled_by(count, _ => "u: {mark}{rng.below(1 << 40)}")
+    _ = stream.send_objects(recurring.flat_map(value => [value, value]))
+    _ = stream.send_objects(one_offs.flat_map(value => {
+      if has_common_value { [value, "u: none"] } else { List.filled(1, value) }
+    }))
+  }
+
+  values = List.filled_by(pool.size, _ => "u: {mark}{rng.below(1 << 40)}")
+  expect stream.recovers(2000, i => {
+    if has_common_value and i % 2 == 0 { return "u: none" }
+    values[(if is_in_turn { i / 2 } else { rng.below(values.size) }) % values.size]
+  })
+}
+
+// The tables have little room to spare, and the window is too short to copy a user from.
+test "a path whose values never recur doesn't crowd out what another has learned" {
+  capacities = Capacities { string_bytes: 20_000, window: 64 }
+  var encoder = Encoder.sized(Limits {}, capacities), rng = random.new(1)
+  users = List.filled_by(100, _ => "\{ user: {rng.next().hex(16)} }").join(" ")
+  mark = each("", "#")
+  ids = List.filled_by(50_000, _ => "\{ id: {mark}{rng.below(1 << 50)} }").join(" ")
+  var bytes = List<u8>()
+  for script in [users, users, ids, users] {
+    bytes.clear()
+    for event in events_of(script) { encoder.add(event, edit bytes) }
+    encoder.flush(edit bytes)
+  }
+
+  expect bytes.size < 100
 }
