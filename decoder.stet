@@ -1,6 +1,6 @@
 import ./coding/byte_code { ReadingCode }
 import ./coding/coder { Reader }
-import ./coding/frames { FrameKind, FrameReader }
+import ./coding/frames { FrameKind, FrameReader, Version }
 import ./coding/magnitudes { Magnitude }
 import ./decoder_warmup { warm_decoder, warm_keys }
 import ./errors { DecodeError }
@@ -28,6 +28,7 @@ type ReadingState = State<Unmarked, ReadingCode>
 type EventReader {
   limits: Limits,
   capacities: Capacities,
+  version: Version = 1,
   state: ReadingState,
   strings: Text = "",
   is_key_due: Bool = false,
@@ -78,7 +79,11 @@ pub fn Decoder.read<E>(edit self, chunk: [u8], visit: fn(Event) fails E | Decode
   if @is_stopped { fail DecodeError.stopped }
   @is_stopped = true
   if not chunk.is_empty() { @events.state.prefetch_top() }
-  @frames.read(chunk, (_, kind, payload) => @events.read_frame(kind, payload, visit))
+  @frames.read(chunk, (version, kind, payload) => {
+    @events.version = version
+    @events.read_frame(kind, payload, visit)
+  })
+
   @is_stopped = false
 }
 
@@ -408,13 +413,14 @@ inline fn EventReader.recall(
 
   claim if succeeds { @state.paths.models[path].strings.ends_at(result) }
 
-  read_entry(edit reader, edit @state.paths.models[path], op)
+  read_entry(edit reader, edit @state.paths.models[path], op, @version)
 }
 
 inline fn read_entry(
   edit reader: Reader,
   edit model: PathModel<Unmarked>,
   op: Op,
+  version: Version,
 ) -> Entry<Unmarked> fails DecodeError {
   claim never panics
   claim terminates
@@ -422,12 +428,17 @@ inline fn read_entry(
   claim model.strings.entries.size == old model.strings.entries.size
   claim if succeeds { model.strings.ends_at(result) }
 
-  edit table = model.strings
-  if table.entries.is_empty() { fail :malformed }
-  index = if op is :successor { table.successor() } else { model.indexes.read(edit reader) }
-  if index >= table.entries.size { fail :malformed }
-  table.reuse(index)
-  table.entries[index]
+  if model.strings.entries.is_empty() { fail :malformed }
+  var index = if op is :successor {
+    model.strings.successor()
+  } else {
+    model.indexes.read(edit reader)
+  }
+
+  if index >= model.strings.entries.size { fail :malformed }
+  if op is :recalled and version > 1 { index = model.promote(index) }
+  model.strings.reuse(index)
+  model.strings.entries[index]
 }
 
 inline fn text_of(entry: Entry<Unmarked>, strings: Str) -> Str {

@@ -35,6 +35,13 @@ test "values that recur cost less than a byte" {
   expect round_trip(events_of("Lisbon #404 Oslo #1e3 Oslo Quito ").repeat(1000)) < 2000
 }
 
+test "values that recur cost no more for coming after some that didn't" {
+  var rng = random.new(1)
+  one_offs = events_of(List.filled_by(200, i => "id{i}").join(" "))
+  later = events_of(List.filled_by(4000, _ => ["red", "green", "blue"][rng.below(3)]).join(" "))
+  expect round_trip(one_offs + later) - round_trip(one_offs) < round_trip(later) + 50
+}
+
 test "a document that has been seen before is almost free" {
   // Each path only ever has one value, though a model that they shared would see three.
   document = events_of(`{ a: red b: green c: { a: blue } }`)

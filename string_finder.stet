@@ -85,7 +85,6 @@ internal inline fn StringFinder.write(
 
   trust = table.trust
   table.trust = trust -% (trust >> 4) +% (if is_guessed { 16 } else { 0 })
-  table.reuse(index)
 
   // A guess that's right by chance would only blur the odds of a small index.
   if is_guessed and (trust > 208 or index >= 8) {
@@ -93,8 +92,16 @@ internal inline fn StringFinder.write(
   } else {
     write_op(edit writer, edit model.ops, :recalled)
     model.indexes.write(edit writer, index)
+    if @paths[path].hashed < table.entries.size { @paths[path].catch_up(table.entries) }
+    place = model.promote(index)
+    if place != index {
+      @paths[path].follow_swap(model.strings.entries, place, index)
+    }
+
+    index = place
   }
 
+  model.strings.reuse(index)
   true
 }
 
@@ -193,6 +200,26 @@ inline fn Slots.insert(edit self, fingerprint: Fingerprint, index: Size) {
       return
     }
   }
+}
+
+// Mends the slots of two entries that have just changed places.
+fn Slots.follow_swap(edit self, entries: [Entry<Fingerprint>], a: Size, b: Size) {
+  claim @slots.size == old @slots.size
+
+  (slot_for_a, slot_for_b) = (@slot_of(entries[a].mark, b), @slot_of(entries[b].mark, a))
+  if slot_for_a is some(at) { @slots[at] = (@slots[at] & ~index_mask) | u32(a + 1) }
+  if slot_for_b is some(at) { @slots[at] = (@slots[at] & ~index_mask) | u32(b + 1) }
+}
+
+// Returns none if the entry was out of reach.
+inline fn Slots.slot_of(self, fingerprint: Fingerprint, index: Size) -> Size? {
+  home = home_of(fingerprint)
+  for probe in home..home + max_probes {
+    at = probe & (@slots.size - 1)
+    if @slots[at] & index_mask == index + 1 { return at }
+  }
+
+  none
 }
 
 inline fn home_of(fingerprint: Fingerprint) -> Int { Int(mixed(fingerprint) >> 32) }

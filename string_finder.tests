@@ -63,3 +63,10 @@ test "texts with the same fingerprint are told apart" {
     table.finder.remember(edit table.paths, root, text, 7, false)
   }
 }
+
+test "values are still found once some have moved to the front" (picks: List<u8>) {
+  var table = Table {}
+  values = List.filled_by(40, i => "value {i}")
+  _ = table.offer(values)
+  expect table.offer(picks.map(pick => values[pick % 40]) + values) == picks.size + values.size
+}

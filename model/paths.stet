@@ -32,15 +32,17 @@ pub type Link =
   | stray_keys    // The members whose keys don't have paths of their own.
 
 // A link is `root` until it's first followed.
-type Routes { member_count: Int = 0, links: [PathId; 4] = [root; 4] }
+type Routes { member_count: u32 = 0, links: [PathId; 4] = [root; 4] }
 
 // When many streams are open, each cache line that a value needs has to come from memory. So this
 // fills four lines exactly, in an order that keeps what's used together in one: the last has `ops`
-// and `strings`, which every value needs. `indexes` codes the places in `strings`.
+// and `strings`, which every value needs. `indexes` codes the places in `strings`, and the entries
+// below `front` have been promoted.
 pub type PathModel<Mark: Plain> {
   pub readonly text_model: Box<Spelling>? = none,
   pub numbers: Numbers = Numbers(),
   pub indexes: Magnitudes = Magnitudes(),
+  front: u32 = 0,
   routes: Routes = Routes {},
   pub strings: StringTable<Mark> = StringTable(),
   pub ops: Odds = Odds(),
@@ -53,6 +55,19 @@ pub inline fn PathModel.spelling(edit self) -> edit Spelling {
 }
 
 fn PathModel.add_spelling(edit self) { @text_model = Box.of(Spelling()) }
+
+// A small index costs less, so values that recur mustn't stay behind those that never did. From
+// version 2 on, an entry whose index has been sent moves to the end of the table's *front*, unless
+// it's there already. Returns its index after that.
+pub inline fn PathModel.promote(edit self, index: Size) -> Size {
+  require index < @strings.entries.size
+
+  place = Int(@front)
+  if index < place { return index }
+  @strings.swap(place, index)
+  @front += 1
+  place
+}
 
 // `members` finds a path by the hash of its parent and its key. Two with the same hash would share
 // a model, at both ends alike, which is harmless.
@@ -256,6 +271,7 @@ fn Paths.forget_strings(edit self) {
   for edit model in @models {
     model.strings = StringTable()
     model.indexes = Magnitudes()
+    model.front = 0
   }
 
   @string_bytes = 0

@@ -151,6 +151,19 @@ pub inline fn StringTable.reuse(edit self, index: Size) {
   @move_to(index)
 }
 
+// Any successor that names one of the two is left, so it makes one wrong guess.
+pub fn StringTable.swap(edit self, a: Size, b: Size) {
+  require a < @entries.size, b < @entries.size
+  claim never panics
+  claim @entries.size == old @entries.size
+  claim every i, entry in @entries {
+    identical(entry, (old @entries)[if i == a { b } else if i == b { a } else { i }])
+  }
+
+  @entries.swap(a, b)
+  if @last == a { @last = u32(b) } else if @last == b { @last = u32(a) }
+}
+
 pub inline fn StringTable.last_member(self) -> u16? { @entries[@last].member() }
 
 // Notes the path of a key's value in the entry that was used last, if there are bits enough.

@@ -25,7 +25,7 @@ type EventReader {
 pub fn Decoder.new(limits: Limits = Limits {}) -> Decoder { Decoder.sized(limits, Capacities {}) }
 
 pub fn Decoder.sized(limits: Limits, capacities: Capacities) -> Decoder {
-  events = EventReader { limits, capacities, state: State(capacities) }
+  events = EventReader { limits, capacities, state: State(capacities, version: 1) }
   Decoder { frames: FrameReader(), events }
 }
 
@@ -36,7 +36,11 @@ pub fn Decoder.read<E>(edit self, chunk: [u8], visit: fn(Event) fails E | Decode
     fails E | DecodeError {
   if @is_stopped { fail DecodeError.stopped }
   @is_stopped = true
-  @frames.read(chunk, (_, kind, payload) => @events.read_frame(kind, payload, visit))
+  @frames.read(chunk, (version, kind, payload) => {
+    @events.state.version = version
+    @events.read_frame(kind, payload, visit)
+  })
+
   @is_stopped = false
 }
 
@@ -195,7 +199,7 @@ inline fn EventReader.read_text<T: Owned, E>(
   edit model = @state.paths.models[path]
   match op {
     :successor | :recalled => {
-      index = model.strings.read(edit reader, op)
+      index = model.strings.read(edit reader, op, @state.version)
       use(model.strings.text(index), model.strings.is_number(index))
     }
     :string | :spelled_number => {

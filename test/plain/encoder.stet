@@ -36,7 +36,7 @@ pub fn Encoder.sized(limits: Limits, capacities: Capacities, version: Version = 
   Encoder {
     capacities,
     nesting: Nesting(limits),
-    state: State(capacities),
+    state: State(capacities, version),
     frames: FrameWriter(version),
   }
 }
@@ -179,7 +179,10 @@ fn end_keys(edit state: State, edit writer: Writer, object: PathId) {
 // Returns whether the path's table had the string.
 inline fn write_string(edit state: State, edit writer: Writer, path: PathId, text: Str) -> Bool {
   edit model = state.paths.models[path]
-  if model.strings.write(edit writer, edit model.ops, text, is_number: false) { return true }
+  if model.strings.write(edit writer, edit model.ops, text, is_number: false, state.version) {
+    return true
+  }
+
   write_op(edit writer, edit model.ops, :string)
   state.speller.write(edit writer, edit model.spelling, text)
   state.paths.remember(path, text, is_number: false)
@@ -189,7 +192,7 @@ inline fn write_string(edit state: State, edit writer: Writer, path: PathId, tex
 inline fn write_number(edit state: State, edit writer: Writer, path: PathId, text: Str) {
   edit model = state.paths.models[path]
   if not model.numbers.has_small_steps()
-      and model.strings.write(edit writer, edit model.ops, text, is_number: true) {
+      and model.strings.write(edit writer, edit model.ops, text, is_number: true, state.version) {
     return
   }
 

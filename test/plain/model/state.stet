@@ -1,6 +1,7 @@
 // All that the two ends of a stream have to agree on: what has been learned, and where in a
 // document they are. Both change it by the same calls, in the same order.
 
+import ../coding/frames { Version }
 import ../coding/magnitudes { Magnitudes }
 import ./paths { PathId, Paths, root }
 import ./shapes { MemberId, Shapes }
@@ -34,6 +35,7 @@ const max_tuple_size = 4
 // `path` is that of the next value, and `parent` is the member that it's in, if that's part of a
 // shape. In an object, they aren't set until the value's key has come.
 pub type State {
+  pub version: Version,
   pub paths: Paths,
   pub shapes: Shapes,
   pub speller: Speller,
@@ -45,8 +47,9 @@ pub type State {
   outer: List<Level> = [],
 }
 
-pub fn State.new(capacities: Capacities) -> State {
+pub fn State.new(capacities: Capacities, version: Version) -> State {
   State {
+    version,
     paths: Paths(capacities.paths, capacities.string_bytes),
     shapes: Shapes(capacities.shape_bytes),
     speller: Speller(capacities.window),

@@ -2,8 +2,11 @@
 //
 // Adding a value spends one credit, and the first time that one comes back earns several. So a path
 // whose values rarely recur runs out and stops adding, and starts again if they do come back.
+//
+// In version 2, each entry whose index is sent joins the first `front` entries, which cost least.
 
 import ../coding/coder { Reader, Writer }
+import ../coding/frames { Version }
 import ../coding/magnitudes { Magnitudes }
 import ../coding/odds { Odds }
 import /errors { DecodeError }
@@ -29,6 +32,7 @@ pub type StringTable {
   last: u32 = 0,
   credit: Int = first_credit,
   indexes: Magnitudes = Magnitudes(),
+  front: Size = 0,
 
   // Only an encoder keeps the rest. `slots` is a hash table of the first `hashed` entries, each as
   // its index plus one, below a few bits of its hash. `trust` says how often the successor has been
@@ -75,6 +79,16 @@ inline fn StringTable.reuse(edit self, index: Size) {
   }
 }
 
+// Returns the entry's new index. The one that was there takes its old one.
+fn StringTable.promote(edit self, index: Size) -> Size {
+  if index < @front { return index }
+  place = @front
+  @front += 1
+  @entries.swap(place, index)
+  if @last == place or @last == index { @last = u32(place + index - @last) }
+  place
+}
+
 // Writes the value and returns true if the table has it.
 pub inline fn StringTable.write(
   edit self,
@@ -82,11 +96,12 @@ pub inline fn StringTable.write(
   edit ops: Odds,
   text: Str,
   is_number: Bool,
+  version: Version,
 ) -> Bool {
   if @entries.is_empty() { return false }
   guess = Int(@entries[@last].successor)
   is_guessed = @holds(guess, text, is_number)
-  index = if is_guessed { guess } else { @find(text, is_number) else return false }
+  var index = if is_guessed { guess } else { @find(text, is_number) else return false }
 
   // A guess that's right by chance would only blur the odds of a small index.
   if is_guessed and (@trust > 208 or index >= 8) {
@@ -94,6 +109,7 @@ pub inline fn StringTable.write(
   } else {
     write_op(edit writer, edit ops, :recalled)
     @indexes.write(edit writer, index)
+    if version == 2 { index = @promote_with_slots(index) }
   }
 
   @trust += 16 * Int(is_guessed) - (@trust >> 4)
@@ -102,10 +118,17 @@ pub inline fn StringTable.write(
 }
 
 // Returns the index of the entry that :successor or :recalled stands for.
-pub inline fn StringTable.read(edit self, edit reader: Reader, op: Op) -> Size fails DecodeError {
+pub inline fn StringTable.read(edit self, edit reader: Reader, op: Op, version: Version) -> Size
+    fails DecodeError {
   if @entries.is_empty() { fail :malformed }
-  index = if op is :successor { Int(@entries[@last].successor) } else { @indexes.read(edit reader) }
+  var index = if op is :successor {
+    Int(@entries[@last].successor)
+  } else {
+    @indexes.read(edit reader)
+  }
+
   if index >= @entries.size { fail :malformed }
+  if version == 2 and op is :recalled { index = @promote(index) }
   @reuse(index)
   index
 }
@@ -135,6 +158,27 @@ fn StringTable.find(edit self, text: Str, is_number: Bool) -> Size? {
   }
 
   none
+}
+
+fn StringTable.promote_with_slots(edit self, index: Size) -> Size {
+  if @hashed < @entries.size { @hash_new_entries() }
+  if index < @front { return index }
+  place = @promote(index)
+  var nearby = Set<Int>()
+  for moved in [place, index] {
+    for probe in 0..max_probes {
+      nearby.add((home_of(@text(moved)) + probe) & (@slots.size - 1))
+    }
+  }
+
+  for at in nearby {
+    named = Int(@slots[at] & index_mask) - 1
+    if named == place or named == index {
+      @slots[at] = (@slots[at] & ~index_mask) | u32(place + index - named + 1)
+    }
+  }
+
+  place
 }
 
 fn StringTable.hash_new_entries(edit self) {
