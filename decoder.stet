@@ -216,16 +216,20 @@ inline fn EventReader.read_spelled_key<E>(
   claim @is_sound(), @has_only_learned_since(old self)
 
   keys = @keys_of(object)
-  op = @read_op_at(edit reader, keys)
+  var op = @read_op_at(edit reader, keys)
   if op is :end { return false }
-  if op is not :successor | :recalled {
-    path = @read_new_key(edit reader, object, keys, op)
-    use(edit @state, @key, path)
-    return true
+  has_recurred = op is :successor | :recalled
+  if has_recurred {
+    if @recall_key(edit reader, object, keys, op) is some((entry, path)) {
+      use(edit @state, text_of(entry, @strings), path)
+      return true
+    }
+
+    op = @read_op_at(edit reader, keys)
   }
 
-  (entry, path) = @recall_key(edit reader, object, keys, op)
-  use(edit @state, text_of(entry, @strings), path)
+  path = @read_new_key(edit reader, object, keys, op, has_recurred)
+  use(edit @state, @key, path)
   true
 }
 
@@ -239,21 +243,22 @@ inline fn EventReader.keys_of(edit self, object: PathId) -> PathId {
   @state.paths.follow(object, :keys)
 }
 
-// Returns the entry of a key that the table at `keys` has, and the path of its value.
+// Returns the entry of a key that the table at `keys` has, and the path of its value. Returns none
+// if it woke the table, which says that the key that follows has recurred.
 inline fn EventReader.recall_key(
   edit self,
   edit reader: Reader,
   object: PathId,
   keys: PathId,
   op: Op,
-) -> (Entry<Unmarked>, PathId) fails DecodeError {
+) -> (Entry<Unmarked>, PathId)? fails DecodeError {
   proved require @has_path(object), @has_path(keys)
   claim never panics
   claim terminates
   claim @is_sound(), @has_only_read_since(old self)
-  claim if succeeds { is_in(result.0, @strings) and @has_path(result.1) }
+  claim if succeeds and result is some((entry, path)) { is_in(entry, @strings) and @has_path(path) }
 
-  entry = @recall(edit reader, keys, op)
+  entry = try @recall(edit reader, keys, op)
   if entry.is_number() { fail :malformed }
   if entry.member() is some(path) { return (entry, path) }
   (entry, @state.paths.recalled_member(object, keys, hash_key(text_of(entry, @strings))))
@@ -266,6 +271,7 @@ simd fn EventReader.read_new_key(
   object: PathId,
   keys: PathId,
   op: Op,
+  has_recurred: Bool,
 ) -> PathId fails DecodeError {
   proved require @has_path(object), @has_path(keys)
   claim never panics
@@ -282,7 +288,7 @@ simd fn EventReader.read_new_key(
 
   prove key.size <= speller.max_piece_size
   @key = key
-  @state.paths.member(object, hash_key(@key), has_recurred: false)
+  @state.paths.member(object, hash_key(@key), has_recurred)
 }
 
 inline fn EventReader.read_shape(edit self, edit reader: Reader, path: PathId) -> Shape
@@ -350,7 +356,19 @@ inline fn EventReader.read_value<E>(
 
   path = @state.path
   @is_key_due = @state.is_in_object()
-  op = @read_op_at(edit reader, path)
+  var op = @read_op_at(edit reader, path)
+  if op is :successor | :recalled {
+    if @recall(edit reader, path, op) is some(entry) {
+      text = text_of(entry, @strings)
+      visit(if entry.is_number() { :number(text) } else { :string(text) })
+      if not @is_key_due and entry.is_number() { @pass_number() }
+      return
+    }
+
+    op = @read_op_at(edit reader, path)
+    if not op.begins_new_text() { fail DecodeError.malformed }
+  }
+
   match op {
     :null => visit(:null)
     :is_false | :is_true => visit(:bool(op is :is_true))
@@ -371,12 +389,6 @@ inline fn EventReader.read_value<E>(
       @open_spelled_object()
       visit(:begin_object)
     }
-    :successor | :recalled => {
-      entry = @recall(edit reader, path, op)
-      text = text_of(entry, @strings)
-      visit(if entry.is_number() { :number(text) } else { :string(text) })
-      if not @is_key_due and entry.is_number() { @pass_number() }
-    }
     else => {
       @read_new_text(edit reader, path, op, (text, is_number) => {
         visit(if is_number { :number(text) } else { :string(text) })
@@ -396,22 +408,22 @@ inline fn EventReader.read_op_at(edit self, edit reader: Reader, path: PathId) -
   read_op(edit reader, edit @state.paths.models[path].ops)
 }
 
-// Returns the entry that :successor or :recalled stands for.
+// Returns the entry that :successor or :recalled stands for, or none if it woke the table.
 inline fn EventReader.recall(
   edit self,
   edit reader: Reader,
   path: PathId,
   op: Op,
-) -> Entry<Unmarked> fails DecodeError {
+) -> Entry<Unmarked>? fails DecodeError {
   proved require @has_path(path)
   claim never panics
   claim terminates
   claim @is_sound(), @has_only_read_since(old self)
-  claim if succeeds {
-    is_in(result, @strings) and result.noted() < @state.paths.models.size
+  claim if succeeds and result is some(entry) {
+    is_in(entry, @strings) and entry.noted() < @state.paths.models.size
   }
 
-  claim if succeeds { @state.paths.models[path].strings.ends_at(result) }
+  claim if succeeds and result is some(entry) { @state.paths.models[path].strings.ends_at(entry) }
 
   read_entry(edit reader, edit @state.paths.models[path], op, @version)
 }
@@ -421,18 +433,23 @@ inline fn read_entry(
   edit model: PathModel<Unmarked>,
   op: Op,
   version: Version,
-) -> Entry<Unmarked> fails DecodeError {
+) -> Entry<Unmarked>? fails DecodeError {
   claim never panics
   claim terminates
   claim model.strings.keeps(old model.strings)
   claim model.strings.entries.size == old model.strings.entries.size
-  claim if succeeds { model.strings.ends_at(result) }
+  claim if succeeds and result is some(entry) { model.strings.ends_at(entry) }
 
-  if model.strings.entries.is_empty() { fail :malformed }
+  if op is :successor and model.strings.entries.is_empty() { fail :malformed }
   var index = if op is :successor {
     model.strings.successor()
   } else {
     model.indexes.read(edit reader)
+  }
+
+  if index == model.strings.entries.size and version > 1 {
+    model.wake()
+    return none
   }
 
   if index >= model.strings.entries.size { fail :malformed }

@@ -11,6 +11,7 @@ import ./model/shapes { PredictionId, Shape, max_shape_bytes, overhead }
 import ./model/snippet { Snippet }
 import ./model/speller
 import ./model/state { Capacities, State }
+import ./model/strings { max_entry_size }
 import ./shape_finder { Choice, ShapeFinder, has_shape }
 import ./string_finder { Fingerprint, StringFinder }
 import ./tape { Kind, Tape }
@@ -228,7 +229,7 @@ inline fn EventWriter.write_event(edit self, tape: Tape, at: Size) {
   kind = tape.tokens[at].kind
   match kind {
     :key => panic("a key can't follow a key")
-    :string => _ = @write_string(@state.path, tape.text(at))
+    :string => @write_string(@state.path, tape.text(at))
     :number => {
       @write_number(@state.path, tape.text(at))
       @state.pass_number()
@@ -339,7 +340,10 @@ simd fn EventWriter.write_key(edit self, object: PathId, tape: Tape, at: Size) -
 
   key = tape.text(at)
   keys = @state.paths.follow(object, :keys)
-  if not @write_string(keys, key) {
+  fingerprint = key.fingerprint()
+  if not @write_known(keys, key, fingerprint, is_number: false) {
+    @write_spelled(keys, :string, key)
+    @remember(keys, key, fingerprint, is_number: false)
     return @state.paths.member(object, hash_snippet(key), has_recurred: false)
   }
 
@@ -354,17 +358,15 @@ simd fn EventWriter.end_keys(edit self, object: PathId) {
   @write_op_at(@state.paths.follow(object, :keys), :end)
 }
 
-// Returns whether the path's table had the string.
-inline fn EventWriter.write_string(edit self, path: PathId, text: Snippet) -> Bool {
+inline fn EventWriter.write_string(edit self, path: PathId, text: Snippet) {
   proved require @is_sound(), text.is_whole()
-  claim @has_only_written_since(old self), @has_path(path)
-  claim if result { @state.paths.models[path].strings.entries.size > 0 }
+  claim @has_only_written_since(old self)
 
   fingerprint = text.fingerprint()
-  if @write_known(path, text, fingerprint, is_number: false) { return true }
+  if @write_known(path, text, fingerprint, is_number: false) { return }
+  @watch(path, text, fingerprint)
   @write_spelled(path, :string, text)
   @remember(path, text, fingerprint, is_number: false)
-  false
 }
 
 inline fn EventWriter.write_number(edit self, path: PathId, text: Snippet) {
@@ -372,9 +374,9 @@ inline fn EventWriter.write_number(edit self, path: PathId, text: Snippet) {
   claim @has_only_written_since(old self)
 
   fingerprint = text.fingerprint()
-  if not @state.paths.models[path].numbers.has_small_steps()
-      and @write_known(path, text, fingerprint, is_number: true) {
-    return
+  if not @state.paths.models[path].numbers.has_small_steps() {
+    if @write_known(path, text, fingerprint, is_number: true) { return }
+    @watch(path, text, fingerprint)
   }
 
   if Numeral.parse(text) is some(numeral) {
@@ -399,6 +401,29 @@ inline fn EventWriter.write_known(
   claim if result { @state.paths.models[path].strings.entries.size > 0 }
 
   @strings.write(edit @writer, path, edit @state.paths.models[path], text, fingerprint, is_number)
+}
+
+// Takes a value that the path's table didn't have. If that has stopped, and the value is seen to
+// recur, it wakes the table.
+inline fn EventWriter.watch(edit self, path: PathId, text: Snippet, fingerprint: Fingerprint) {
+  proved require @is_sound()
+  claim @has_only_written_since(old self)
+
+  if @state.paths.models[path].strings.has_stopped()
+      and text.size <= max_entry_size
+      and @strings.sees_again(path, fingerprint) {
+    @wake(path)
+  }
+}
+
+simd fn EventWriter.wake(edit self, path: PathId) {
+  proved require @is_sound()
+  claim @has_only_written_since(old self)
+
+  edit model = @state.paths.models[path]
+  write_op(edit @writer, edit model.ops, :recalled)
+  model.indexes.write(edit @writer, model.strings.entries.size)
+  model.wake()
 }
 
 inline fn EventWriter.write_spelled(edit self, path: PathId, op: Op, text: Snippet) {

@@ -4,9 +4,10 @@
 import random
 import ./coding/byte_code { WritingCode }
 import ./coding/coder { Writer }
+import ./coding/magnitudes { Magnitudes }
 import ./decoder { Decoder }
 import ./events { Limits }
-import ./model/ops { write_op }
+import ./model/ops { Op, write_op }
 import ./model/paths { root }
 import ./model/speller { max_piece_size, write_text }
 import ./model/state { Capacities, State }
@@ -135,4 +136,27 @@ test "a short frame can't make the decoder spell more text than an encoder's fra
   expect stream.size < 100
   expect decoder.read(stream, _ => count += 1) fails :malformed
   expect count == 3
+}
+
+test "only version 2 can wake a table, and only a new text can follow that" {
+  (version, next) = (each(1, 2), each(Op.all))
+  var state = State<u8, WritingCode>.new(capacities, WritingCode()), writer = Writer()
+  state.event_counts.write(edit writer, 1)
+  edit model = state.paths.models[root]
+  write_op(edit writer, edit model.ops, :recalled)
+  model.indexes.write(edit writer, 0)
+  write_op(edit writer, edit model.ops, next)
+  var digits = Magnitudes()
+  is_spelled = next is :string | :spelled_number
+  is_numeral = next is :positive | :negative | :rise | :fall
+  if is_spelled {
+    write_text(edit state.speller, edit writer, edit model.spelling(), "1e3")
+  }
+
+  if is_numeral { digits.write(edit writer, 5) }
+
+  var payload = List<u8>()
+  writer.finish(edit payload)
+  frame = Frame { kind: :last_events, payload }
+  expect is_accepted(version, [frame]) == (version == 2 and (is_spelled or is_numeral))
 }

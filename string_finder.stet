@@ -6,13 +6,15 @@ import ./model/ops { write_op }
 import ./model/paths { PathId, PathModel, Paths }
 import ./model/snippet { Snippet }
 import ./model/strings { Entry, max_entries, max_entry_size }
+import ./watch { Watch }
 
 // An encoder marks each entry with its text's fingerprint.
 internal type Fingerprint = u64
 
 // A hash table of the first `hashed` entries of one path. A slot is an index plus one, below a few
-// bits of the entry's hash, which rule out most entries without a look at them.
-type Slots { slots: List<u32> = [], hashed: Size = 0 }
+// bits of the entry's hash, which rule out most entries without a look at them. `watch` is for the
+// values that the path's table leaves out.
+type Slots { slots: List<u32> = [], hashed: Size = 0, watch: Box<Watch>? = none }
 
 // A table never has more than this many slots for each entry.
 const max_slots_per_entry = 8
@@ -103,6 +105,22 @@ internal inline fn StringFinder.write(
 
   model.strings.reuse(index)
   true
+}
+
+// Takes a value that the path's table doesn't have or want, and returns whether it's seen to recur.
+internal inline fn StringFinder.sees_again(
+  edit self,
+  path: PathId,
+  fingerprint: Fingerprint,
+) -> Bool {
+  if path >= @paths.size or @paths[path].watch is none { @add_watch(path) }
+  edit watch = @paths[path].watch else panic("it was just added")
+  watch.value.sees_again(fingerprint)
+}
+
+fn StringFinder.add_watch(edit self, path: PathId) {
+  @paths.grow_to(Int(path) + 1, Slots {})
+  @paths[path].watch = Box.of(Watch())
 }
 
 // Adds a value that the path's table wants.
@@ -226,10 +244,15 @@ inline fn home_of(fingerprint: Fingerprint) -> Int { Int(mixed(fingerprint) >> 3
 
 internal inline fn StringFinder.prefetch_path(self, path: PathId) { @paths.prefetch(path) }
 
-// Fetches the first slot that a search would look at, and returns what `likely_index` needs.
+// Fetches the first slot that a search would look at, and any watch. Returns what `likely_index`
+// needs.
 internal inline fn StringFinder.prefetch_slot(self, path: PathId, fingerprint: Fingerprint) -> u32 {
   home = home_of(fingerprint)
-  if @paths.get(path) is some(table) { table.slots.prefetch(home & (table.slots.size - 1)) }
+  if @paths.get(path) is some(table) {
+    table.slots.prefetch(home & (table.slots.size - 1))
+    if table.watch is some(watch) { watch.value.prefetch() }
+  }
+
   u32(home)
 }
 

@@ -12,7 +12,7 @@ pub type Op =
   | spelled_object  // Each key comes before its value.
   | end             // There are no more items, or no more keys.
   | successor       // The table's entry that followed its last one before.
-  | recalled        // An index in the table follows.
+  | recalled        // An index in the table follows. The one past its end wakes it instead.
   | string          // Its text follows, spelled out.
   | spelled_number
   | places    // The path's numerals change their decimal places, and another Op follows.
@@ -20,6 +20,9 @@ pub type Op =
   | negative
   | rise  // The step from the path's last numeral follows.
   | fall
+
+// Whether it begins a string or a number that isn't from the table.
+pub inline fn Op.begins_new_text(self) -> Bool { Int(self) >= Int(Op.string) }
 
 pub inline fn write_op(edit writer: Writer, edit odds: Odds, op: Op) {
   writer.symbol(edit odds, Int(op))

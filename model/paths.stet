@@ -8,7 +8,9 @@ import ./hashing { hash_of, mixed }
 import ./numbers { Numbers }
 import ./snippet { Snippet }
 import ./speller { Spelling }
-import ./strings { StringTable, bytes_to_keep, entry_overhead, max_entry_size, max_string_bytes }
+import ./strings {
+  StringTable, bytes_to_keep, credit_for_reuse, entry_overhead, max_entry_size, max_string_bytes,
+}
 
 pub type PathId = u16
 
@@ -67,6 +69,12 @@ pub inline fn PathModel.promote(edit self, index: Size) -> Size {
   @strings.swap(place, index)
   @front += 1
   place
+}
+
+// Has the table add values again. Its front starts over, since those may be the common ones now.
+pub fn PathModel.wake(edit self) {
+  @strings.earn(credit_for_reuse)
+  @front = 0
 }
 
 // `members` finds a path by the hash of its parent and its key. Two with the same hash would share

@@ -2,6 +2,8 @@
 //
 // Adding a value spends one credit, and the first time that one comes back earns several. So a path
 // whose values rarely recur runs out and stops adding, and starts again if they do come back.
+// From version 2 on, an encoder can also *wake* a table, by saying that a value which it left out
+// has come back. That earns as much.
 
 pub const first_credit = 256
 pub const credit_for_reuse = 8
@@ -116,6 +118,14 @@ pub fn StringTable.new() -> StringTable<Mark> { StringTable {} }
 
 pub inline fn StringTable.wants(self, size: Size) -> Bool { @credit > 0 and size <= max_entry_size }
 
+pub inline fn StringTable.has_stopped(self) -> Bool { @credit == 0 }
+
+pub inline fn StringTable.earn(edit self, credit: u32) {
+  require credit <= credit_for_reuse
+
+  @credit = u16(min(credit + @credit, max_credit))
+}
+
 pub fn bytes_to_keep(size: Size) -> Int { size + entry_overhead }
 
 pub inline fn StringTable.add(edit self, mark: Mark, start: Size, size: Size, is_number: Bool) {
@@ -147,7 +157,7 @@ pub inline fn StringTable.reuse(edit self, index: Size) {
   edit entry = @entries[index]
   earned = (entry.link & unused_flag) * (credit_for_reuse / unused_flag)
   entry.set_used()
-  @credit = u16(min(earned + @credit, max_credit))
+  @earn(earned)
   @move_to(index)
 }
 

@@ -188,20 +188,26 @@ inline fn EventReader.read_value<E>(
   }
 }
 
-// Reads the string or number that `op` begins. Calls `use` with it and whether it's a number.
+// Reads the string or number that `first` begins. Calls `use` with it and whether it's a number.
 inline fn EventReader.read_text<T: Owned, E>(
   edit self,
   edit reader: Reader,
   path: PathId,
-  op: Op,
+  first: Op,
   use: fn(Str, Bool) -> T fails E | DecodeError,
 ) -> T fails E | DecodeError {
   edit model = @state.paths.models[path]
-  match op {
-    :successor | :recalled => {
-      index = model.strings.read(edit reader, op, @state.version)
-      use(model.strings.text(index), model.strings.is_number(index))
+  var op = first
+  if op is :successor | :recalled {
+    if model.strings.read(edit reader, op, @state.version) is some(index) {
+      return use(model.strings.text(index), model.strings.is_number(index))
     }
+
+    // It woke the table, and a new text has to follow.
+    op = read_op(edit reader, edit model.ops)
+  }
+
+  match op {
     :string | :spelled_number => {
       size = @read_spelled(edit reader, path)
       text = @state.speller.last_text(size).utf8() else fail DecodeError.malformed

@@ -167,7 +167,7 @@ inline fn write_op_at(edit state: State, edit writer: Writer, path: PathId, op: 
 // Writes a key of the object at `object`, and returns the path of its value.
 simd fn write_key(edit state: State, edit writer: Writer, object: PathId, key: Str) -> PathId {
   keys = state.paths.follow(object, :keys)
-  has_recurred = write_string(edit state, edit writer, keys, key)
+  has_recurred = write_string(edit state, edit writer, keys, key, is_key: true)
   state.paths.member(object, hash_key(key), has_recurred)
 }
 
@@ -177,12 +177,19 @@ fn end_keys(edit state: State, edit writer: Writer, object: PathId) {
 }
 
 // Returns whether the path's table had the string.
-inline fn write_string(edit state: State, edit writer: Writer, path: PathId, text: Str) -> Bool {
+inline fn write_string(
+  edit state: State,
+  edit writer: Writer,
+  path: PathId,
+  text: Str,
+  is_key: Bool = false,
+) -> Bool {
   edit model = state.paths.models[path]
   if model.strings.write(edit writer, edit model.ops, text, is_number: false, state.version) {
     return true
   }
 
+  if state.version == 2 and not is_key { model.strings.watch(edit writer, edit model.ops, text) }
   write_op(edit writer, edit model.ops, :string)
   state.speller.write(edit writer, edit model.spelling, text)
   state.paths.remember(path, text, is_number: false)
@@ -191,9 +198,12 @@ inline fn write_string(edit state: State, edit writer: Writer, path: PathId, tex
 
 inline fn write_number(edit state: State, edit writer: Writer, path: PathId, text: Str) {
   edit model = state.paths.models[path]
-  if not model.numbers.has_small_steps()
-      and model.strings.write(edit writer, edit model.ops, text, is_number: true, state.version) {
-    return
+  if not model.numbers.has_small_steps() {
+    if model.strings.write(edit writer, edit model.ops, text, is_number: true, state.version) {
+      return
+    }
+
+    if state.version == 2 { model.strings.watch(edit writer, edit model.ops, text) }
   }
 
   if Numeral.parse(text) is some(numeral) {

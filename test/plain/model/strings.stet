@@ -4,13 +4,15 @@
 // whose values rarely recur runs out and stops adding, and starts again if they do come back.
 //
 // In version 2, each entry whose index is sent joins the first `front` entries, which cost least.
+// And the index past the last entry wakes the table, which an encoder sends if it sees that a value
+// which was left out has come back.
 
 import ../coding/coder { Reader, Writer }
 import ../coding/frames { Version }
 import ../coding/magnitudes { Magnitudes }
 import ../coding/odds { Odds }
 import /errors { DecodeError }
-import ./hashing { hash_of }
+import ./hashing { hash_of, mixed }
 import ./ops { Op, write_op }
 
 const first_credit = 256
@@ -40,6 +42,12 @@ pub type StringTable {
   slots: List<u32> = [],
   hashed: Size = 0,
   trust: Int = 256,
+
+  // The hashes of some values that were left out, and the place in that series of the next to keep.
+  watched: Map<Int, u64> = Map(),
+  watched_count: u64 = 0,
+  left_out: u64 = 0,
+  next_watched: u64 = 0,
 }
 
 pub fn StringTable.new() -> StringTable { StringTable {} }
@@ -117,14 +125,50 @@ pub inline fn StringTable.write(
   true
 }
 
-// Returns the index of the entry that :successor or :recalled stands for.
-pub inline fn StringTable.read(edit self, edit reader: Reader, op: Op, version: Version) -> Size
+// Takes a value that the table doesn't have, and wakes it if it has stopped and the value recurs.
+pub fn StringTable.watch(edit self, edit writer: Writer, edit ops: Odds, text: Str) {
+  if @credit == 0 and text.size <= max_entry_size and @has_come_back(text) {
+    write_op(edit writer, edit ops, :recalled)
+    @indexes.write(edit writer, @entries.size)
+    @wake()
+  }
+}
+
+fn StringTable.has_come_back(edit self, text: Str) -> Bool {
+  hash = hash_of(text) >> 33
+  if @watched.any((_, kept) => kept == hash) {
+    @watched.retain((_, kept) => kept != hash)
+    return true
+  }
+
+  if @left_out == @next_watched {
+    @watched_count += 1
+    @watched[min(@watched_count.trailing_zeros(), 13)] = hash
+    @next_watched += 24 + mixed(@watched_count) % 16
+  }
+
+  @left_out += 1
+  false
+}
+
+fn StringTable.wake(edit self) {
+  @credit = min(@credit + credit_for_reuse, max_credit)
+  @front = 0
+}
+
+// Returns the index of the entry that :successor or :recalled stands for, or none if it's woken.
+pub inline fn StringTable.read(edit self, edit reader: Reader, op: Op, version: Version) -> Size?
     fails DecodeError {
-  if @entries.is_empty() { fail :malformed }
+  if op is :successor and @entries.is_empty() { fail :malformed }
   var index = if op is :successor {
     Int(@entries[@last].successor)
   } else {
     @indexes.read(edit reader)
+  }
+
+  if version == 2 and index == @entries.size {
+    @wake()
+    return none
   }
 
   if index >= @entries.size { fail :malformed }
