@@ -12,7 +12,7 @@ import ./model/snippet { Snippet }
 import ./model/speller
 import ./model/state { Capacities, State }
 import ./model/strings { max_entry_size }
-import ./shape_finder { Choice, ShapeFinder, has_shape }
+import ./shape_finder { ShapeFinder, has_shape }
 import ./string_finder { Fingerprint, StringFinder }
 import ./tape { Kind, Tape }
 
@@ -218,7 +218,7 @@ inline fn EventWriter.enter_member(edit self, tape: Tape, at: Size) {
   if @state.level.container is :shaped_object {
     _ = @state.enter_shaped_member()
   } else {
-    @state.enter_spelled_member(@write_key(@state.level.path, tape, at))
+    @state.enter_spelled_member(@write_key(@state.level.path, tape, at, is_in_shape: false))
   }
 }
 
@@ -278,7 +278,7 @@ simd fn EventWriter.write_unexpected_object(
   claim @is_sound(), @has_paid_for_shapes()
 
   path = @state.path
-  Choice { index, is_stopgap } = @shapes.choose(@state, tape, at) else {
+  index = @shapes.choose(@state, tape, at) else {
     @write_op_at(path, :spelled_object)
     return @state.open_spelled_object()
   }
@@ -287,9 +287,6 @@ simd fn EventWriter.write_unexpected_object(
   @state.shapes.write_index(edit @writer, prediction, path, index)
   if index == @state.shapes.count(path) { @write_shape(tape, at) }
   shape = @state.shapes.adopt(prediction, path, index)
-
-  // The finder has to see each use of a stopgap, or it would never replace it.
-  if is_stopgap { @state.shapes.expect_nothing(prediction) }
   @open_shaped_object(tape, at, shape)
 }
 
@@ -317,7 +314,7 @@ simd fn EventWriter.write_shape(edit self, tape: Tape, at: Size) {
   for key in tape.keys(at) {
     invariant @state.shapes.room <= old @state.shapes.room - overhead
 
-    member = @write_key(path, tape, key)
+    member = @write_key(path, tape, key, is_in_shape: true)
     if not @state.shapes.add_member(path, tape.text(key), member) {
       panic("the finder checked the room")
     }
@@ -334,21 +331,49 @@ inline fn EventWriter.write_op_at(edit self, path: PathId, op: Op) {
 }
 
 // Writes a key of the object at `object`, and returns the path of its value.
-simd fn EventWriter.write_key(edit self, object: PathId, tape: Tape, at: Size) -> PathId {
+simd fn EventWriter.write_key(
+  edit self,
+  object: PathId,
+  tape: Tape,
+  at: Size,
+  is_in_shape: Bool,
+) -> PathId {
   proved require @is_sound(), @has_path(object)
   claim @has_only_written_since(old self), @has_path(result)
 
   key = tape.text(at)
   keys = @state.paths.follow(object, :keys)
-  fingerprint = key.fingerprint()
-  if not @write_known(keys, key, fingerprint, is_number: false) {
-    @write_spelled(keys, :string, key)
-    @remember(keys, key, fingerprint, is_number: false)
-    return @state.paths.member(object, hash_snippet(key), has_recurred: false)
+  if not @write_known(keys, key, key.fingerprint(), is_number: false) {
+    return @write_new_key(object, keys, key, is_in_shape)
   }
 
   @state.paths.models[keys].strings.last_member()
     else @state.paths.recalled_member(object, keys, hash_snippet(key))
+}
+
+// Does the same for a key that the table at `keys` doesn't have.
+simd fn EventWriter.write_new_key(
+  edit self,
+  object: PathId,
+  keys: PathId,
+  key: Snippet,
+  is_in_shape: Bool,
+) -> PathId {
+  proved require @is_sound(), @has_path(object), key.is_whole()
+  claim @has_only_written_since(old self), @has_path(result)
+
+  // A shape with strays is only learned once it has kept coming, so they've recurred. And a long
+  // stray is always watched, since no table would ever take it.
+  (fingerprint, hash) = (key.fingerprint(), hash_snippet(key))
+  is_stray = @state.paths.is_stray(object, hash)
+  has_recurred = (is_stray and is_in_shape)
+    or (is_stray and key.size > max_entry_size and @strings.sees_again(keys, fingerprint))
+    or @has_come_back(keys, key, fingerprint)
+
+  if has_recurred { @wake(keys) }
+  @write_spelled(keys, :string, key)
+  @remember(keys, key, fingerprint, is_number: false)
+  @state.paths.member(object, hash, has_recurred)
 }
 
 simd fn EventWriter.end_keys(edit self, object: PathId) {
@@ -364,7 +389,7 @@ inline fn EventWriter.write_string(edit self, path: PathId, text: Snippet) {
 
   fingerprint = text.fingerprint()
   if @write_known(path, text, fingerprint, is_number: false) { return }
-  @watch(path, text, fingerprint)
+  if @has_come_back(path, text, fingerprint) { @wake(path) }
   @write_spelled(path, :string, text)
   @remember(path, text, fingerprint, is_number: false)
 }
@@ -376,7 +401,7 @@ inline fn EventWriter.write_number(edit self, path: PathId, text: Snippet) {
   fingerprint = text.fingerprint()
   if not @state.paths.models[path].numbers.has_small_steps() {
     if @write_known(path, text, fingerprint, is_number: true) { return }
-    @watch(path, text, fingerprint)
+    if @has_come_back(path, text, fingerprint) { @wake(path) }
   }
 
   if Numeral.parse(text) is some(numeral) {
@@ -403,19 +428,23 @@ inline fn EventWriter.write_known(
   @strings.write(edit @writer, path, edit @state.paths.models[path], text, fingerprint, is_number)
 }
 
-// Takes a value that the path's table didn't have. If that has stopped, and the value is seen to
-// recur, it wakes the table.
-inline fn EventWriter.watch(edit self, path: PathId, text: Snippet, fingerprint: Fingerprint) {
+// Takes a text that the path's table didn't have. Returns true if the table has stopped, and the
+// text is seen to recur.
+inline fn EventWriter.has_come_back(
+  edit self,
+  path: PathId,
+  text: Snippet,
+  fingerprint: Fingerprint,
+) -> Bool {
   proved require @is_sound()
   claim @has_only_written_since(old self)
 
-  if @state.paths.models[path].strings.has_stopped()
-      and text.size <= max_entry_size
-      and @strings.sees_again(path, fingerprint) {
-    @wake(path)
-  }
+  @state.paths.models[path].strings.has_stopped()
+    and text.size <= max_entry_size
+    and @strings.sees_again(path, fingerprint)
 }
 
+// Says that the next text has recurred, though the path's table doesn't have it.
 simd fn EventWriter.wake(edit self, path: PathId) {
   proved require @is_sound()
   claim @has_only_written_since(old self)

@@ -4,7 +4,7 @@
 import random
 import ./docshrink { Decoder, Encoder, Event, Limits }
 import ./model/state { Capacities }
-import ./model/strings { max_credit, max_entry_size, max_string_bytes }
+import ./model/strings { credit_for_reuse, max_credit, max_entry_size, max_string_bytes }
 import ./samples { events_of }
 import ./test/plain/encoder as plain
 
@@ -102,34 +102,34 @@ test "a record that keeps coming is learned, whatever came before" (
   expect stream.learns(keys)
 }
 
-test "a record that followed a map gets its own models once the string tables have been emptied" {
+test "a record that follows a map gets its own models, and keeps them when the tables are emptied" {
   set_time_limit(120s)
   var stream = Stream { depth: 0 }
   records = events_of(`{ a: true b: false c: null }`).repeat(5000)
   _ = stream.send(numbered("user", 300), copies: 1)
-
-  // Its keys are free, but its values share a model, and so take over a bit each.
-  expect 5000 * 3 / 8 < stream.send_events(records) < 5000 * 6 / 8
+  expect stream.send_events(records) < 200
 
   for text in numbered("x".repeat(500), max_string_bytes / 500) {
     _ = stream.send_events([:begin_array, :string(text), :string(text), :end_array])
   }
 
-  _ = stream.send_events(records)
   expect stream.send_events(records) < 100
 }
 
-// Whether the objects that `make` gives come to cost at most a quarter more than on a fresh stream.
-// Each stream first gets `count` of them to learn from. Ten bytes are allowed for rounding.
-fn Stream.recovers(edit self, count: Size, make: fn(Int) -> Text) -> Bool {
-  (first, later) = (List.filled_by(count, make), List.filled_by(count / 2, i => make(count + i)))
-  var fresh = Stream { depth: @depth }
-  _ = fresh.send_objects(first)
-  _ = @send_objects(first)
-  @send_objects(later) <= fresh.send_objects(later) * 5 / 4 + 10
+// Learns from two thirds of the objects, and returns the size of the rest.
+fn Stream.settled_size(edit self, objects: [Text]) -> Size {
+  _ = @send_objects(objects[..objects.size * 2 / 3])
+  @send_objects(objects[objects.size * 2 / 3..])
 }
 
-// Each key always has the same value, so the values are free just if each key has its own model.
+// Whether that's at most a quarter more than on a fresh stream. Ten bytes are allowed for rounding.
+fn is_like_fresh(size: Size, objects: [Text], depth: Int) -> Bool {
+  var fresh = Stream { depth }
+  size <= fresh.settled_size(objects) * 5 / 4 + 10
+}
+
+// Each key always has the same value. So they cost no more than nulls just if each has its own
+// model.
 test "keys that keep coming get their own models, whatever came before" (
   history: History,
   is_nested: Bool,
@@ -143,8 +143,18 @@ test "keys that keep coming get their own models, whatever came before" (
     "{if i < 2 { padding } else { "" }}field{i}: {["true", "false", "null"][i % 3]}"
   })
 
+  records =
+    List.filled_by(300, _ => members.filter(_ => not is_sparse or rng.chance(0.5)).join(" "))
+  nulls = records.map(record => record.replace("true", "null").replace("false", "null"))
   stream.send_history(history)
-  expect stream.recovers(200, _ => members.filter(_ => not is_sparse or rng.chance(0.5)).join(" "))
+  var twin = copy stream
+  size = stream.settled_size(records)
+  expect size <= twin.settled_size(nulls) + 5
+
+  // Keys that did recur keep their places in the table, so later ones cost more to name.
+  if not history.any(earlier => earlier is :wide_records(_)) {
+    expect is_like_fresh(size, records, stream.depth)
+  }
 }
 
 // A path's earlier values: some that recurred, and then some that didn't.
@@ -168,8 +178,10 @@ test "values that keep coming cost what they would on a fresh stream, after any 
   var stream = Stream { depth: 0 }, rng = random.new(1)
   mark = if is_number { "#" } else { "" }
   for stretch in stretches {
-    // Values that have recurred earn a table more credit, so it takes more one-offs to stop it.
-    count = 50 * stretch.one_offs + if stretch.recurring > 0 { max_credit } else { 0 }
+    // It takes more one-offs to stop a table whose values have recurred, as the common one will
+    // too.
+    earned = if stretch.recurring > 0 { max_credit + credit_for_reuse } else { 0 }
+    count = 50 * stretch.one_offs + earned
     recurring = List.filled_by(50 * stretch.recurring, _ => "u: {mark}{rng.below(1 << 40)}")
     one_offs = List.filled_by(count, _ => "u: {mark}{rng.below(1 << 40)}")
     _ = stream.send_objects(recurring.flat_map(value => [value, value]))
@@ -179,10 +191,12 @@ test "values that keep coming cost what they would on a fresh stream, after any 
   }
 
   values = List.filled_by(pool.size, _ => "u: {mark}{rng.below(1 << 40)}")
-  expect stream.recovers(2000, i => {
+  later = List.filled_by(3000, i => {
     if has_common_value and i % 2 == 0 { return "u: none" }
     values[(if is_in_turn { i / 2 } else { rng.below(values.size) }) % values.size]
   })
+
+  expect is_like_fresh(stream.settled_size(later), later, stream.depth)
 }
 
 // The tables have little room to spare, and the window is too short to copy a user from.

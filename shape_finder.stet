@@ -12,17 +12,15 @@ import ./tape { Tape }
 // A map's shape is unlikely to come again, and would only fill the table. So a shape with many new
 // keys is refused, and spelled out until they've recurred and so have paths of their own.
 //
-// They may never get them, as when a map has used up the credit of the table that keys come from.
-// So after this many refusals with no progress, the shape is learned as a *stopgap*, whose new keys
-// share a path.
+// The table that keys come from can be slow to see that, as when a map has used up its credit. So
+// after this many refusals with no progress, the shape is learned, and its keys count as recurring.
 const patience = 3
 
-// The refusals are forgotten after this many. Each stopgap is then spelled out again, in case its
-// keys can have their own paths by now.
+// The refusals are forgotten after this many.
 const max_refusals = 4096
 
-// `indexes` has each shape's index, by the hash of its path and its keys, which is inverted for a
-// stopgap. `refusals` counts them by that hash plus the number of new keys.
+// `indexes` has each shape's index, by the hash of its path and its keys. `refusals` counts them by
+// that hash plus the number of new keys.
 internal type ShapeFinder {
   indexes: HashIndex = HashIndex(),
   refusals: Map<u64, Int> = Map(),
@@ -35,23 +33,19 @@ internal spec fn ShapeFinder.bytes_used(self) -> Int { overhead * @indexes.size 
 
 internal fn ShapeFinder.new() -> ShapeFinder { ShapeFinder {} }
 
-// The index is a new one if the shape should be learned now.
-internal data Choice { index: Size, is_stopgap: Bool }
-
-// Returns the shape to write for the object that begins at `object` on the tape, or none if its
-// keys have to be spelled out.
+// Returns the index to write for the object that begins at `object` on the tape, which is a new one
+// if its shape should be learned now. Returns none if its keys have to be spelled out.
 internal inline fn ShapeFinder.choose(
   edit self,
   state: State<Fingerprint, WritingCode>,
   tape: Tape,
   object: Size,
-) -> Choice? {
+) -> Size? {
   proved require @bytes_used() <= max_shape_bytes, state.is_sound(), object < tape.tokens.size
   claim never panics
   claim terminates
   claim @bytes_used()
-    == (old self).bytes_used()
-      + if result?.index == state.shapes.count(state.path) { overhead } else { 0 }
+    == (old self).bytes_used() + if result == state.shapes.count(state.path) { overhead } else { 0 }
 
   // An object that runs on into the next frame has keys that aren't known yet.
   if not tape.is_closed(object) { return none }
@@ -67,28 +61,17 @@ internal inline fn ShapeFinder.choose(
     size += overhead + key.size
   }
 
-  has_room = size <= state.shapes.room
-  var known = @indexes.get(hash), is_stopgap = known is none
-  if known is none and has_room {
-    new_keys = count_new_keys(state, tape, object)
-    is_stopgap = not state.paths.welcomes(path, new_keys)
-    if is_stopgap and @refuse(hash +% u64(new_keys)) { return none }
-  }
-
-  if is_stopgap {
-    hash = ~hash
-    known = @indexes.get(hash)
-  }
-
-  if known is some(index) {
+  if @indexes.get(hash) is some(index) {
     if index >= state.shapes.count(path) { return none }
     if not has_shape(tape, object, state.shapes, state.shapes.get(path, index)) { return none }
-    return Choice { index, is_stopgap }
+    return index
   }
 
-  if not has_room { return none }
+  if size > state.shapes.room { return none }
+  new_keys = count_new_keys(state, tape, object)
+  if not state.paths.welcomes(path, new_keys) and @refuse(hash +% u64(new_keys)) { return none }
   @indexes.put(hash, state.shapes.count(path))
-  Choice { index: state.shapes.count(path), is_stopgap }
+  state.shapes.count(path)
 }
 
 // Counts a refusal. Returns false if there have been too many like it.

@@ -238,6 +238,11 @@ pub fn Paths.welcomes(self, path: PathId, key_count: Size) -> Bool {
   key_count == 0 or @models[path].routes.member_count + key_count <= max_unproven_members
 }
 
+// Whether the key has to recur before it can have a path of its own.
+pub inline fn Paths.is_stray(self, path: PathId, key: KeyHash) -> Bool {
+  not @welcomes(path, 1) and not @has_member(path, key)
+}
+
 fn member_hash(path: PathId, key: KeyHash) -> u64 { u64(key) ^ mixed(path) }
 
 // Counts a text that's about to join a string table. When the tables have used all their room

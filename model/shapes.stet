@@ -387,16 +387,6 @@ pub inline fn Shapes.adopt(
   shape
 }
 
-// Has `expected` return none until the next `adopt`. That changes no bytes, so one end can do it
-// alone.
-pub inline fn Shapes.expect_nothing(edit self, prediction: PredictionId) {
-  proved require @has_prediction(prediction)
-  claim never panics
-  claim @extends(old self, 0)
-
-  @predictions[prediction - 1].path = -1
-}
-
 inline fn Shapes.reach(edit self, path: PathId) {
   claim never panics
   claim @extends(old self, path), @reaches(path), @count(path) == (old self).count(path)

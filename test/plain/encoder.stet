@@ -98,7 +98,8 @@ simd fn write_events(edit state: State, edit writer: Writer, edit finder: ShapeF
       :key => if state.level.container is :shaped_object {
         _ = state.enter_shaped_member()
       } else {
-        member = write_key(edit state, edit writer, state.level.path, tape.text(token))
+        member =
+          write_key(edit state, edit writer, state.level.path, tape.text(token), is_in_shape: false)
         state.enter_spelled_member(member)
       }
       :string => _ = write_string(edit state, edit writer, state.path, tape.text(token))
@@ -153,7 +154,7 @@ fn write_shape(edit state: State, edit writer: Writer, tape: Tape, at: Size) {
   path = state.path
   if not state.shapes.add_shape(path) { panic("the finder checked the room") }
   for key in tape.keys(at) {
-    member = write_key(edit state, edit writer, path, key)
+    member = write_key(edit state, edit writer, path, key, is_in_shape: true)
     if not state.shapes.add_member(path, key, member) { panic("the finder checked the room") }
   }
 
@@ -165,9 +166,17 @@ inline fn write_op_at(edit state: State, edit writer: Writer, path: PathId, op: 
 }
 
 // Writes a key of the object at `object`, and returns the path of its value.
-simd fn write_key(edit state: State, edit writer: Writer, object: PathId, key: Str) -> PathId {
+simd fn write_key(
+  edit state: State,
+  edit writer: Writer,
+  object: PathId,
+  key: Str,
+  is_in_shape: Bool,
+) -> PathId {
   keys = state.paths.follow(object, :keys)
-  has_recurred = write_string(edit state, edit writer, keys, key, is_key: true)
+  lacks_path =
+    not state.paths.has_member(object, hash_key(key)) and not state.paths.welcomes(object, 1)
+  has_recurred = write_string(edit state, edit writer, keys, key, lacks_path, is_in_shape)
   state.paths.member(object, hash_key(key), has_recurred)
 }
 
@@ -176,24 +185,27 @@ fn end_keys(edit state: State, edit writer: Writer, object: PathId) {
   write_op_at(edit state, edit writer, keys, :end)
 }
 
-// Returns whether the path's table had the string.
+// Returns whether the stream says that the string has recurred. The last two are for a key.
 inline fn write_string(
   edit state: State,
   edit writer: Writer,
   path: PathId,
   text: Str,
-  is_key: Bool = false,
+  lacks_path: Bool = false,
+  is_in_shape: Bool = false,
 ) -> Bool {
   edit model = state.paths.models[path]
   if model.strings.write(edit writer, edit model.ops, text, is_number: false, state.version) {
     return true
   }
 
-  if state.version == 2 and not is_key { model.strings.watch(edit writer, edit model.ops, text) }
+  has_recurred =
+    state.version == 2 and ((lacks_path and is_in_shape) or model.strings.notices(text, lacks_path))
+  if has_recurred { model.strings.write_waking(edit writer, edit model.ops) }
   write_op(edit writer, edit model.ops, :string)
   state.speller.write(edit writer, edit model.spelling, text)
   state.paths.remember(path, text, is_number: false)
-  false
+  has_recurred
 }
 
 inline fn write_number(edit state: State, edit writer: Writer, path: PathId, text: Str) {
@@ -203,7 +215,9 @@ inline fn write_number(edit state: State, edit writer: Writer, path: PathId, tex
       return
     }
 
-    if state.version == 2 { model.strings.watch(edit writer, edit model.ops, text) }
+    if state.version == 2 and model.strings.notices(text, lacks_path: false) {
+      model.strings.write_waking(edit writer, edit model.ops)
+    }
   }
 
   if Numeral.parse(text) is some(numeral) {

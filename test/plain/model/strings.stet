@@ -125,13 +125,17 @@ pub inline fn StringTable.write(
   true
 }
 
-// Takes a value that the table doesn't have, and wakes it if it has stopped and the value recurs.
-pub fn StringTable.watch(edit self, edit writer: Writer, edit ops: Odds, text: Str) {
-  if @credit == 0 and text.size <= max_entry_size and @has_come_back(text) {
-    write_op(edit writer, edit ops, :recalled)
-    @indexes.write(edit writer, @entries.size)
-    @wake()
-  }
+// Says that the next text has recurred, though the table doesn't have it.
+pub fn StringTable.write_waking(edit self, edit writer: Writer, edit ops: Odds) {
+  write_op(edit writer, edit ops, :recalled)
+  @indexes.write(edit writer, @entries.size)
+  @wake()
+}
+
+// Whether a text that the table doesn't have is seen to recur. `lacks_path` is for a key.
+pub fn StringTable.notices(edit self, text: Str, lacks_path: Bool) -> Bool {
+  is_watched = if text.size > max_entry_size { lacks_path } else { @credit == 0 }
+  is_watched and @has_come_back(text)
 }
 
 fn StringTable.has_come_back(edit self, text: Str) -> Bool {
