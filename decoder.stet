@@ -436,8 +436,7 @@ inline fn read_entry(
 ) -> Entry<Unmarked>? fails DecodeError {
   claim never panics
   claim terminates
-  claim model.strings.keeps(old model.strings)
-  claim model.strings.entries.size == old model.strings.entries.size
+  claim model.strings.has_entries_of(old model.strings)
   claim if succeeds and result is some(entry) { model.strings.ends_at(entry) }
 
   if op is :successor and model.strings.entries.is_empty() { fail :malformed }
@@ -453,7 +452,7 @@ inline fn read_entry(
   }
 
   if index >= model.strings.entries.size { fail :malformed }
-  if op is :recalled and version > 1 { index = model.promote(index) }
+  if op is :recalled and index >= model.front and version > 1 { index = model.promote(index) }
   model.strings.reuse(index)
   model.strings.entries[index]
 }

@@ -359,7 +359,7 @@ simd fn EventWriter.write_new_key(
   key: Snippet,
   is_in_shape: Bool,
 ) -> PathId {
-  proved require @is_sound(), @has_path(object), key.is_whole()
+  proved require @is_sound(), @has_path(object), @has_path(keys), key.is_whole()
   claim @has_only_written_since(old self), @has_path(result)
 
   // A shape with strays is only learned once it has kept coming, so they've recurred. And a long

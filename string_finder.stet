@@ -73,8 +73,7 @@ internal inline fn StringFinder.write(
   is_number: Bool,
 ) -> Bool {
   claim @has_only_hashed(old self, path, model.strings.entries.size)
-  claim model.strings.keeps(old model.strings)
-  claim model.strings.entries.size == old model.strings.entries.size
+  claim model.strings.has_entries_of(old model.strings)
   claim if result { model.strings.entries.size > 0 }
 
   edit table = model.strings
@@ -94,13 +93,7 @@ internal inline fn StringFinder.write(
   } else {
     write_op(edit writer, edit model.ops, :recalled)
     model.indexes.write(edit writer, index)
-    if @paths[path].hashed < table.entries.size { @paths[path].catch_up(table.entries) }
-    place = model.promote(index)
-    if place != index {
-      @paths[path].follow_swap(model.strings.entries, place, index)
-    }
-
-    index = place
+    if index >= model.front { index = @paths[path].promote(edit model, index) }
   }
 
   model.strings.reuse(index)
@@ -113,6 +106,10 @@ internal inline fn StringFinder.sees_again(
   path: PathId,
   fingerprint: Fingerprint,
 ) -> Bool {
+  claim every paths: Paths<Fingerprint> {
+    if (old self).fits(paths) and path < paths.models.size { @fits(paths) }
+  }
+
   if path >= @paths.size or @paths[path].watch is none { @add_watch(path) }
   edit watch = @paths[path].watch else panic("it was just added")
   watch.value.sees_again(fingerprint)
@@ -220,18 +217,23 @@ inline fn Slots.insert(edit self, fingerprint: Fingerprint, index: Size) {
   }
 }
 
-// Mends the slots of two entries that have just changed places.
-fn Slots.follow_swap(edit self, entries: [Entry<Fingerprint>], a: Size, b: Size) {
+// Has the model promote an entry, and mends the slots of the two that change places.
+fn Slots.promote(edit self, edit model: PathModel<Fingerprint>, index: Size) -> Size {
   claim @slots.size == old @slots.size
+    or @slots.size <= max_slots_per_entry * model.strings.entries.size
 
-  (slot_for_a, slot_for_b) = (@slot_of(entries[a].mark, b), @slot_of(entries[b].mark, a))
-  if slot_for_a is some(at) { @slots[at] = (@slots[at] & ~index_mask) | u32(a + 1) }
-  if slot_for_b is some(at) { @slots[at] = (@slots[at] & ~index_mask) | u32(b + 1) }
+  if @hashed < model.strings.entries.size { @catch_up(model.strings.entries) }
+  (promoted, displaced) =
+    (@slot_of(model.strings.entries, index), @slot_of(model.strings.entries, model.front))
+  place = model.promote(index)
+  if promoted is some(at) { @slots[at] = (@slots[at] & ~index_mask) | u32(place + 1) }
+  if displaced is some(at) { @slots[at] = (@slots[at] & ~index_mask) | u32(index + 1) }
+  place
 }
 
 // Returns none if the entry was out of reach.
-inline fn Slots.slot_of(self, fingerprint: Fingerprint, index: Size) -> Size? {
-  home = home_of(fingerprint)
+inline fn Slots.slot_of(self, entries: [Entry<Fingerprint>], index: Size) -> Size? {
+  home = home_of(entries[index].mark)
   for probe in home..home + max_probes {
     at = probe & (@slots.size - 1)
     if @slots[at] & index_mask == index + 1 { return at }

@@ -44,7 +44,7 @@ pub type PathModel<Mark: Plain> {
   pub readonly text_model: Box<Spelling>? = none,
   pub numbers: Numbers = Numbers(),
   pub indexes: Magnitudes = Magnitudes(),
-  front: u32 = 0,
+  pub readonly front: u32 = 0,
   routes: Routes = Routes {},
   pub strings: StringTable<Mark> = StringTable(),
   pub ops: Odds = Odds(),
@@ -59,13 +59,12 @@ pub inline fn PathModel.spelling(edit self) -> edit Spelling {
 fn PathModel.add_spelling(edit self) { @text_model = Box.of(Spelling()) }
 
 // A small index costs less, so values that recur mustn't stay behind those that never did. From
-// version 2 on, an entry whose index has been sent moves to the end of the table's *front*, unless
-// it's there already. Returns its index after that.
-pub inline fn PathModel.promote(edit self, index: Size) -> Size {
-  require index < @strings.entries.size
+// version 2 on, an entry that's behind the table's *front* joins it once its index has been sent.
+// Returns its new index.
+pub fn PathModel.promote(edit self, index: Size) -> Size {
+  require @front <= index < @strings.entries.size
 
   place = Int(@front)
-  if index < place { return index }
   @strings.swap(place, index)
   @front += 1
   place

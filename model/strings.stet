@@ -107,6 +107,21 @@ pub spec fn StringTable.keeps(self, earlier: StringTable<Mark>) -> Bool {
   }
 }
 
+// Whether it has just the values of `earlier`, each with the same note. The one that was used last
+// may have changed places with another.
+pub spec fn StringTable.has_entries_of(self, earlier: StringTable<Mark>) -> Bool {
+  @entries.size == earlier.entries.size and any other in 0..max(@entries.size, 1) {
+    every i, entry in @entries {
+      before = earlier.entries[swapped(i, @last, other)]
+      entry.is_like(before) and entry.noted() == before.noted()
+    }
+  }
+}
+
+spec fn swapped(i: Int, a: Int, b: Int) -> Int {
+  if i == a { b } else if i == b { a } else { i }
+}
+
 // Whether this is the entry that was used last.
 pub spec fn StringTable.ends_at(self, entry: Entry<Mark>) -> Bool {
   @last < @entries.size and identical(@entries[@last], entry)
@@ -166,9 +181,7 @@ pub fn StringTable.swap(edit self, a: Size, b: Size) {
   require a < @entries.size, b < @entries.size
   claim never panics
   claim @entries.size == old @entries.size
-  claim every i, entry in @entries {
-    identical(entry, (old @entries)[if i == a { b } else if i == b { a } else { i }])
-  }
+  claim every i, entry in @entries { identical(entry, (old @entries)[swapped(i, a, b)]) }
 
   @entries.swap(a, b)
   if @last == a { @last = u32(b) } else if @last == b { @last = u32(a) }

@@ -209,8 +209,8 @@ fn StringTable.find(edit self, text: Str, is_number: Bool) -> Size? {
 }
 
 fn StringTable.promote_with_slots(edit self, index: Size) -> Size {
-  if @hashed < @entries.size { @hash_new_entries() }
   if index < @front { return index }
+  if @hashed < @entries.size { @hash_new_entries() }
   place = @promote(index)
   var nearby = Set<Int>()
   for moved in [place, index] {
