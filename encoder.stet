@@ -453,6 +453,7 @@ simd fn EventWriter.wake(edit self, path: PathId) {
   write_op(edit @writer, edit model.ops, :recalled)
   model.indexes.write(edit @writer, model.strings.entries.size)
   model.wake()
+  model.numbers.doubt_steps()
 }
 
 inline fn EventWriter.write_spelled(edit self, path: PathId, op: Op, text: Snippet) {

@@ -199,6 +199,14 @@ test "values that keep coming cost what they would on a fresh stream, after any 
   expect is_like_fresh(stream.settled_size(later), later, stream.depth)
 }
 
+test "so do numbers that are so close together that they could be sent as steps" {
+  var stream = Stream { depth: 0 }, rng = random.new(1)
+  (bits, pool_size) = (each(24, 40), each(2, 3, 10, 30))
+  _ = stream.send_objects(List.filled_by(300, _ => "u: #{rng.below(1 << bits)}"))
+  later = List.filled_by(3000, _ => "u: #{1000 + rng.below(pool_size)}")
+  expect is_like_fresh(stream.settled_size(later), later, stream.depth)
+}
+
 // The tables have little room to spare, and the window is too short to copy a user from.
 test "a path whose values never recur doesn't crowd out what another has learned" {
   capacities = Capacities { string_bytes: 20_000, window: 64 }

@@ -8,7 +8,7 @@ import ../errors { DecodeError }
 import ./numerals { Digits, Numeral, Places, max_places }
 import ./ops { Op, read_op, write_op }
 
-// The last two fields are running averages of a width in bits, times 64. Only an encoder keeps
+// The last three fields are running averages of a width in bits, times 64. Only an encoder keeps
 // them.
 pub type Numbers {
   places: Box<Magnitudes>? = none,
@@ -18,6 +18,7 @@ pub type Numbers {
   last_places: u8 = 0,
   digits_width: u16 = 32 * 64,
   step_width: u16 = 32 * 64,
+  slow_step_width: u16 = 0,
 }
   claim @last_places <= max_places
 
@@ -27,8 +28,17 @@ pub fn Numbers.new() -> Numbers { Numbers {} }
 // they need a sign. So steps have to win by a margin.
 fn Numbers.prefers_steps(self) -> Bool { Int(@step_width) + 2 * 64 < @digits_width }
 
-// Whether a step has been costing less than an index in a table would.
-pub fn Numbers.has_small_steps(self) -> Bool { @prefers_steps() and @step_width < 6 * 64 }
+// Whether a step has been costing less than an index in a table would. A few values that a stopped
+// table leaves out can have small steps too, so the slow average gives them time to be noticed.
+pub fn Numbers.has_small_steps(self) -> Bool {
+  @prefers_steps() and @step_width < 6 * 64 and @slow_step_width < 7 * 64
+}
+
+// For when the path's table is woken. As on a fresh stream, the table is then used until a series
+// of new values has had small steps.
+pub fn Numbers.doubt_steps(edit self) {
+  (@step_width, @slow_step_width) = (max(@step_width, @slow_step_width), 0)
+}
 
 pub inline fn Numbers.write(edit self, edit writer: Writer, edit ops: Odds, numeral: Numeral) {
   if numeral.places != @last_places { @write_places(edit writer, edit ops, numeral.places) }
@@ -36,6 +46,7 @@ pub inline fn Numbers.write(edit self, edit writer: Writer, edit ops: Odds, nume
   @last_digits = numeral.digits
   @digits_width = averaged(@digits_width, numeral.digits)
   @step_width = averaged(@step_width, step else Int.max_value())
+  @slow_step_width = averaged(@slow_step_width, step else Int.max_value(), shift: 6)
   if step is some(by) and @prefers_steps() {
     write_op(edit writer, edit ops, if by < 0 { :fall } else { :rise })
     @steps.write(edit writer, by.abs())
@@ -64,8 +75,9 @@ fn Numbers.set_places(edit self, places: Places) {
 
 fn step_between(from: Digits, to: Digits) -> Digits? { Digits.of(try to.checked_sub(from)) }
 
-inline fn averaged(width: u16, n: Digits) -> u16 {
-  u16(Int(width - (width >> 3)) + 8 * u64(n.abs()).bit_width())
+// The new width counts for one part in 2^shift.
+inline fn averaged(width: u16, n: Digits, shift: Int = 3) -> u16 {
+  u16(Int(width - (width >> shift)) + (64 >> shift) * u64(n.abs()).bit_width())
 }
 
 // Reads the rest of the numeral that `first` begins.

@@ -9,7 +9,7 @@ import /events { Event, Limits }
 import ./nesting { Nesting }
 import ./model/numerals { Numeral }
 import ./model/ops { Op, write_op }
-import ./model/paths { PathId, hash_key }
+import ./model/paths { PathId, PathModel, hash_key }
 import ./model/state { Capacities, State }
 import ./shape_finder { ShapeFinder }
 import ./tape { Tape }
@@ -201,7 +201,7 @@ inline fn write_string(
 
   has_recurred =
     state.version == 2 and ((lacks_path and is_in_shape) or model.strings.notices(text, lacks_path))
-  if has_recurred { model.strings.write_waking(edit writer, edit model.ops) }
+  if has_recurred { wake(edit writer, edit model) }
   write_op(edit writer, edit model.ops, :string)
   state.speller.write(edit writer, edit model.spelling, text)
   state.paths.remember(path, text, is_number: false)
@@ -210,13 +210,13 @@ inline fn write_string(
 
 inline fn write_number(edit state: State, edit writer: Writer, path: PathId, text: Str) {
   edit model = state.paths.models[path]
-  if not model.numbers.has_small_steps() {
+  if not model.numbers.has_small_steps(state.version) {
     if model.strings.write(edit writer, edit model.ops, text, is_number: true, state.version) {
       return
     }
 
     if state.version == 2 and model.strings.notices(text, lacks_path: false) {
-      model.strings.write_waking(edit writer, edit model.ops)
+      wake(edit writer, edit model)
     }
   }
 
@@ -228,4 +228,9 @@ inline fn write_number(edit state: State, edit writer: Writer, path: PathId, tex
   }
 
   state.paths.remember(path, text, is_number: true)
+}
+
+fn wake(edit writer: Writer, edit model: PathModel) {
+  model.strings.write_waking(edit writer, edit model.ops)
+  model.numbers.doubt_steps()
 }

@@ -2,13 +2,14 @@
 // one before if that has been shorter lately, as it is for counters, times and readings.
 
 import ../coding/coder { Reader, Writer }
+import ../coding/frames { Version }
 import ../coding/magnitudes { Magnitudes }
 import ../coding/odds { Odds }
 import /errors { DecodeError }
 import ./numerals { Digits, Numeral, Places }
 import ./ops { Op, read_op, write_op }
 
-// The last two fields are running averages of a width in bits, times 64. Only an encoder keeps
+// The last three fields are running averages of a width in bits, times 64. Only an encoder keeps
 // them.
 pub type Numbers {
   last: Numeral = Numeral { digits: 0, places: 0 },
@@ -17,6 +18,7 @@ pub type Numbers {
   steps: Magnitudes = Magnitudes(),
   digits_width: Int = 32 * 64,
   step_width: Int = 32 * 64,
+  slow_step_width: Int = 0,
 }
 
 pub fn Numbers.new() -> Numbers { Numbers {} }
@@ -26,7 +28,14 @@ pub fn Numbers.new() -> Numbers { Numbers {} }
 fn Numbers.prefers_steps(self) -> Bool { @step_width + 2 * 64 < @digits_width }
 
 // Whether a step has been costing less than an index in a table would.
-pub fn Numbers.has_small_steps(self) -> Bool { @prefers_steps() and @step_width < 6 * 64 }
+pub fn Numbers.has_small_steps(self, version: Version) -> Bool {
+  @prefers_steps() and @step_width < 6 * 64 and (version == 1 or @slow_step_width < 7 * 64)
+}
+
+pub fn Numbers.doubt_steps(edit self) {
+  @step_width = max(@step_width, @slow_step_width)
+  @slow_step_width = 0
+}
 
 pub inline fn Numbers.write(edit self, edit writer: Writer, edit ops: Odds, numeral: Numeral) {
   if numeral.places != @last.places {
@@ -39,6 +48,7 @@ pub inline fn Numbers.write(edit self, edit writer: Writer, edit ops: Odds, nume
   @last = numeral
   @digits_width = averaged(@digits_width, numeral.digits)
   @step_width = averaged(@step_width, step else Int.max_value())
+  @slow_step_width += u64((step else Int.max_value()).abs()).bit_width() - @slow_step_width / 64
   if step is some(by) and @prefers_steps() {
     write_op(edit writer, edit ops, if by < 0 { :fall } else { :rise })
     @steps.write(edit writer, by.abs())
