@@ -23,8 +23,23 @@ fn long_script() -> Text {
   script
 }
 
-fn in_version_1(events: [Event]) -> List<u8> {
-  var encoder = plain.Encoder.new(version: 1), stream = List<u8>()
+// It has each way for a table to start again: by a shape, a key, a long key, a string and a number.
+// Then the string tables are emptied, and it all comes again.
+fn recovering_script() -> Text {
+  var rng = random.new(1)
+  long_key = "k".repeat(600)
+  var script = "\{ {List.filled_by(300, i => "user{i}: null").join(" ")} }"
+  for i in 0..2000 {
+    n = if i < 1000 { rng.below(1 << 40) } else { 12_345_678_901 * rng.below(20) }
+    script.add(" \{ n: #{n} text: t{n} } \{ id{i}: null kind: true {long_key}: false }")
+  }
+
+  padding = "x".repeat(500)
+  script + List.filled_by(8000, i => " [ {padding}{i} {padding}{i} ] ").join("") + script
+}
+
+fn in_version(version: Int, events: [Event]) -> List<u8> {
+  var encoder = plain.Encoder.new(version), stream = List<u8>()
   for event in events { encoder.add(event, edit stream) }
   encoder.finish(edit stream)
   stream
@@ -41,20 +56,33 @@ fn expect_read(stream: [u8], script: Str) {
 
 test "a stream of version 1 is still read" {
   pinned = "6453017913fe7d2b019b9815d7b4fce3ae8dcaa04fd13b59cb1afff8b616a6f8e7009a90607f"
-  expect codec.hex(in_version_1(events_of(short_script))) == pinned
+  expect codec.hex(in_version(1, events_of(short_script))) == pinned
   expect_read(try codec.from_hex(pinned), short_script)
 }
 
 test "a long stream of version 1 is still read" {
   script = long_script()
-  stream = in_version_1(events_of(script))
+  stream = in_version(1, events_of(script))
   expect crc.crc32(0, stream) == 3_679_959_859
+  expect_read(stream, script)
+}
+
+test "a stream of version 2 is still written and read" {
+  pinned = "6453027913fe7d2b019b9815d7b4fce3ae8dcaa04fd13b59cb1afff8b616a6f8e70077bcee93"
+  expect codec.hex(compress(events_of(short_script))) == pinned
+  expect_read(try codec.from_hex(pinned), short_script)
+}
+
+test "long streams of version 2 are still written and read" {
+  (script, checksum) = each((long_script(), 2_128_232_501), (recovering_script(), 1_445_427_008))
+  stream = compress(events_of(script))
+  expect crc.crc32(0, stream) == checksum and stream == in_version(2, events_of(script))
   expect_read(stream, script)
 }
 
 test "a stream whose version has been changed yields nothing" {
   script = each("", short_script)
-  for honest in [in_version_1(events_of(script)), compress(events_of(script))] {
+  for honest in [in_version(1, events_of(script)), compress(events_of(script))] {
     for version in 0..256 {
       if version == honest[2] { continue }
       var stream = copy honest, count = 0

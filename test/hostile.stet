@@ -19,6 +19,7 @@ data Frame { kind: FrameKind, payload: List<u8> }
 fn honest_frames(version: Version) -> List<Frame> {
   var encoder = Encoder.new(version), stream = List<u8>(), rng = random.new(1)
   add_traffic(edit encoder, edit stream)
+  add_late_values(edit encoder, edit stream)
   crowded_round(0, event => {
     encoder.add(event, edit stream)
     if rng.below(5000) == 0 { encoder.flush(edit stream) }
@@ -38,6 +39,26 @@ fn add_traffic(edit encoder: Encoder, edit stream: List<u8>) {
     traffic.add_document(edit batch)
     for event in batch.events() { encoder.add(event, edit stream) }
     encoder.flush(edit stream)
+  }
+}
+
+// Most keys and values never recur, so their tables stop, and in version 2 are woken again and
+// again.
+fn add_late_values(edit encoder: Encoder, edit stream: List<u8>) {
+  var rng = random.new(1)
+  for i in 0..10_000 {
+    text = "{if rng.chance(0.1) { i / 100 * 1_234_567 } else { rng.below(1 << 40) }}"
+    document: List<Event> = [
+      :begin_object,
+      :key(text),
+      :begin_array,
+      :string(text),
+      :number(text),
+      :end_array,
+      :end_object,
+    ]
+    for event in document { encoder.add(event, edit stream) }
+    if i % 50 == 0 { encoder.flush(edit stream) }
   }
 }
 
