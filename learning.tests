@@ -223,3 +223,27 @@ test "a path whose values never recur doesn't crowd out what another has learned
 
   expect bytes.size < 100
 }
+
+// Between them, these paths take more on trust than the tables can hold.
+test "nor do many such paths, once they've had their chance" {
+  capacities = Capacities { string_bytes: 20_000, window: 64 }
+  var encoder = Encoder.sized(Limits {}, capacities), rng = random.new(1)
+  users = List.filled_by(100, _ => "\{ user: {rng.next().hex(16)} }").join(" ")
+  (path_count, mark) = (each(2, 30, 300), each("", "#"))
+  var bytes = List<u8>()
+  for is_of_users in [false, true, true, true, true, true, false, true] {
+    script = if is_of_users {
+      users
+    } else {
+      List
+        .filled_by(300 * path_count, i => "\{ id{i % path_count}: {mark}{rng.below(1 << 50)} }")
+        .join(" ")
+    }
+
+    bytes.clear()
+    for event in events_of(script) { encoder.add(event, edit bytes) }
+    encoder.flush(edit bytes)
+  }
+
+  expect bytes.size < 100
+}
