@@ -476,13 +476,13 @@ inline fn EventReader.read_new_text<E>(
   if op is :string | :spelled_number {
     size = @read_spelled(edit reader, path)
     text = @state.speller.last_text(size).utf8() else fail DecodeError.malformed
-    remember(edit @state.paths, edit @strings, path, text, op is :spelled_number)
+    remember(edit @state.paths, edit @strings, path, text, op is :spelled_number, @version)
     use(text, op is :spelled_number)
   } else {
     start = @read_numeral(edit reader, path, op).spell(edit @slate)
     numeral = @slate[start..].as_str()
     @check_size(numeral.size)
-    remember(edit @state.paths, edit @strings, path, numeral, is_number: true)
+    remember(edit @state.paths, edit @strings, path, numeral, is_number: true, @version)
     use(numeral, true)
   }
 }
@@ -505,6 +505,7 @@ inline fn remember(
   path: PathId,
   text: Str,
   is_number: Bool,
+  version: Version,
 ) {
   proved require paths.is_sound(), holds_texts(paths, strings), path < paths.models.size
   claim never panics
@@ -515,7 +516,7 @@ inline fn remember(
   }
 
   if not paths.models[path].strings.wants(text.size) { return }
-  if paths.make_room_for_string(text.size) { strings.clear() }
+  if paths.make_room_for_string(text.size, version) { strings.clear() }
   paths.models[path].strings.add(Unmarked {}, strings.size, text.size, is_number)
   strings.add(text)
 }

@@ -74,7 +74,7 @@ test "a stream of version 2 is still written and read" {
 }
 
 test "long streams of version 2 are still written and read" {
-  (script, checksum) = each((long_script(), 2_128_232_501), (recovering_script(), 1_445_427_008))
+  (script, checksum) = each((long_script(), 2_128_232_501), (recovering_script(), 62_964_211))
   stream = compress(events_of(script))
   expect crc.crc32(0, stream) == checksum and stream == in_version(2, events_of(script))
   expect_read(stream, script)

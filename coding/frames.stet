@@ -14,8 +14,9 @@ import ../errors { DecodeError }
 // The versions of the format that can be read. Only the last is written.
 pub type Version = Int where 1 <= it <= 2
 
-// The last byte is the version.
-const signature: [u8] = ['d', 'S', 2]
+pub const latest_version: Version = 2
+
+const signature: [u8] = ['d', 'S', u8(latest_version)]
 const signature_checksum = crc.crc32c(0, signature)
 
 pub const max_payload_size = 1 << 21

@@ -1,6 +1,7 @@
 // The paths that a stream has used, and the value model of each. A path is the route from the top
 // of a document to a value, such as orders[].price. Both ends add the same paths in the same order.
 
+import ../coding/frames { Version }
 import ../coding/magnitudes { Magnitudes }
 import ../coding/odds { Odds }
 import ./hash_index { HashIndex }
@@ -247,7 +248,7 @@ fn member_hash(path: PathId, key: KeyHash) -> u64 { u64(key) ^ mixed(path) }
 // Counts a text that's about to join a string table. When the tables have used all their room
 // between them, they're emptied first, which lets a long stream follow values that drift. Returns
 // whether they were.
-pub inline fn Paths.make_room_for_string(edit self, size: Size) -> Bool {
+pub inline fn Paths.make_room_for_string(edit self, size: Size, version: Version) -> Bool {
   proved require @is_sound(), size <= max_entry_size
   claim never panics
   claim terminates
@@ -257,7 +258,7 @@ pub inline fn Paths.make_room_for_string(edit self, size: Size) -> Bool {
   }
 
   claim if result {
-    every model in @models { model.strings.is_new() }
+    every path, model in @models { model.strings.is_cleared_from((old @models)[path].strings) }
   }
 
   claim result or identical(@models, old @models)
@@ -265,23 +266,24 @@ pub inline fn Paths.make_room_for_string(edit self, size: Size) -> Bool {
   claim every path, model in @models { identical(model.text_model, (old @models)[path].text_model) }
 
   is_full = @string_bytes + bytes_to_keep(size) > @string_capacity
-  if is_full { @forget_strings() }
+  if is_full { @forget_strings(version) }
   @string_bytes += bytes_to_keep(size)
   is_full
 }
 
-fn Paths.forget_strings(edit self) {
+fn Paths.forget_strings(edit self, version: Version) {
   proved require @is_sound()
   claim never panics
   claim terminates
   claim @is_sound(), @models.size == old @models.size, @string_bytes == 0
   claim @string_capacity == old @string_capacity
   claim every path, model in @models {
-    model.strings.is_new() and identical(model.text_model, (old @models)[path].text_model)
+    model.strings.is_cleared_from((old @models)[path].strings)
+      and identical(model.text_model, (old @models)[path].text_model)
   }
 
   for edit model in @models {
-    model.strings = StringTable()
+    model.strings.clear(version)
     model.indexes = Magnitudes()
     model.front = 0
   }

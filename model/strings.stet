@@ -5,6 +5,8 @@
 // From version 2 on, an encoder can also *wake* a table, by saying that a value which it left out
 // has come back. That earns as much.
 
+import ../coding/frames { Version }
+
 pub const first_credit = 256
 pub const credit_for_reuse = 8
 pub const max_credit = 1024
@@ -127,9 +129,20 @@ pub spec fn StringTable.ends_at(self, entry: Entry<Mark>) -> Bool {
   @last < @entries.size and identical(@entries[@last], entry)
 }
 
-pub spec fn StringTable.is_new(self) -> Bool { @entries.is_empty() and @credit == first_credit }
+// Whether it's empty, and has only stopped if `earlier` had.
+pub spec fn StringTable.is_cleared_from(self, earlier: StringTable<Mark>) -> Bool {
+  @entries.is_empty() and (@credit > 0 or earlier.credit == 0)
+}
 
 pub fn StringTable.new() -> StringTable<Mark> { StringTable {} }
+
+// From version 2 on it keeps its credit. Otherwise enough paths whose values never recur could fill
+// the tables again each time that they were emptied.
+pub fn StringTable.clear(edit self, version: Version) {
+  claim @is_cleared_from(old self)
+
+  self = StringTable { credit: if version > 1 { @credit } else { first_credit } }
+}
 
 pub inline fn StringTable.wants(self, size: Size) -> Bool { @credit > 0 and size <= max_entry_size }
 

@@ -211,13 +211,13 @@ inline fn EventReader.read_text<T: Owned, E>(
     :string | :spelled_number => {
       size = @read_spelled(edit reader, path)
       text = @state.speller.last_text(size).utf8() else fail DecodeError.malformed
-      @state.paths.remember(path, text, op is :spelled_number)
+      @state.paths.remember(path, text, op is :spelled_number, @state.version)
       use(text, op is :spelled_number)
     }
     else => {
       model.numbers.read(edit reader, edit model.ops, op).spell(edit @numeral)
       @check_size(@numeral.size)
-      @state.paths.remember(path, @numeral, is_number: true)
+      @state.paths.remember(path, @numeral, is_number: true, @state.version)
       use(@numeral, true)
     }
   }

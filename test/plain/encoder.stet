@@ -204,7 +204,7 @@ inline fn write_string(
   if has_recurred { wake(edit writer, edit model) }
   write_op(edit writer, edit model.ops, :string)
   state.speller.write(edit writer, edit model.spelling, text)
-  state.paths.remember(path, text, is_number: false)
+  state.paths.remember(path, text, is_number: false, state.version)
   has_recurred
 }
 
@@ -227,7 +227,7 @@ inline fn write_number(edit state: State, edit writer: Writer, path: PathId, tex
     state.speller.write(edit writer, edit model.spelling, text)
   }
 
-  state.paths.remember(path, text, is_number: true)
+  state.paths.remember(path, text, is_number: true, state.version)
 }
 
 fn wake(edit writer: Writer, edit model: PathModel) {

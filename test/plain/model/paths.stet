@@ -1,6 +1,7 @@
 // The paths that a stream has used, and the value model of each. A path is the route from the top
 // of a document to a value, such as orders[].price. Both ends add the same paths in the same order.
 
+import ../coding/frames { Version }
 import ../coding/odds { Odds }
 import ./hashing { hash_of, mixed }
 import ./numbers { Numbers }
@@ -96,15 +97,21 @@ fn member_hash(path: PathId, key: KeyHash) -> u64 { u64(key) ^ mixed(path) }
 
 // Offers the path's string table a value that it didn't have. When the tables have used all their
 // room between them, they're emptied, which lets a long stream follow values that drift.
-pub inline fn Paths.remember(edit self, path: PathId, text: Str, is_number: Bool) {
+pub inline fn Paths.remember(
+  edit self,
+  path: PathId,
+  text: Str,
+  is_number: Bool,
+  version: Version,
+) {
   if not @models[path].strings.wants(text) { return }
-  if @string_bytes + bytes_to_keep(text) > @string_capacity { @forget_strings() }
+  if @string_bytes + bytes_to_keep(text) > @string_capacity { @forget_strings(version) }
   @string_bytes += bytes_to_keep(text)
   @models[path].strings.add(text, is_number)
 }
 
-fn Paths.forget_strings(edit self) {
-  for edit model in @models { model.strings = StringTable() }
+fn Paths.forget_strings(edit self, version: Version) {
+  for edit model in @models { model.strings = model.strings.emptied(version) }
   @string_bytes = 0
 }
 

@@ -52,6 +52,11 @@ pub type StringTable {
 
 pub fn StringTable.new() -> StringTable { StringTable {} }
 
+// Version 2 doesn't give an emptied table its first credit again.
+pub fn StringTable.emptied(self, version: Version) -> StringTable {
+  if version == 1 { StringTable {} } else { StringTable { credit: @credit } }
+}
+
 pub fn StringTable.size(self) -> Size { @entries.size }
 
 pub fn StringTable.wants(self, text: Str) -> Bool { @credit > 0 and text.size <= max_entry_size }
