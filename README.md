@@ -39,7 +39,7 @@ The events are `begin_object`, `key(text)`, `end_object`, `begin_array`, `end_ar
 
 - **Keep one stream open** for as long as you can. The savings come from what earlier documents taught it, so the bytes have to arrive in order.
 - **Upgrade readers first.** Encoders write version 2 of the format, which an older release refuses at its start, as `not_a_stream`. Decoders read versions 1 and 2, and tell them apart by themselves.
-- **Give a large map a path of its own,** as in `{"users": {…}}`. Once some 256 keys that never recur have come at one path, new keys there share one model, and records that follow compress much worse.
+- **A stream recovers from keys or values that never recur,** such as a large map or a run of ids. Their path stops adding them, but watches about one in 32, and starts again when one that it's watching comes back. If n values then come in turn, that takes at most 3n + 40 of them, and learning all n takes a few more turns. One value among one-offs has to come about 30 times, or about as many times as there are one-offs between its turns, if that's more. A record whose keys stay the same only has to come four times, or a few more if its keys are noticed one by one.
 - **Memory** is about 1.3 MB for the two ends of a stream after 1,000 documents. It levels off under 30 MB at each end when every table is full, plus the longest text. `Encoder.new` and `Decoder.new` take `Limits { max_depth, max_text_size }`, which default to 10,000 levels and 64 MiB.
 - **With a sender that you don't trust,** lower those limits, and count what `visit` gets, since a few bytes can stand for a great many events. A number can be any text, so check its spelling before you print it as JSON. As with any compressor, the size of a stream can give away a secret that's mixed with an attacker's text.
 
@@ -56,7 +56,7 @@ Each row is 100,000 made-up documents from bench/make_data.py. Speeds are in byt
 
 | Data | JSON | zstd | xz | docshrink | Flushing each one | Encoding | Decoding |
 |-|-:|-:|-:|-:|-:|-:|-:|
-| orders | 33.4 MB | 3.24 MB | 2.12 MB | 1.72 MB | 2.64 MB | 160 MB/s | 340 MB/s |
+| orders | 33.4 MB | 3.24 MB | 2.12 MB | 1.67 MB | 2.59 MB | 160 MB/s | 340 MB/s |
 | logs | 20.3 MB | 4.18 MB | 3.26 MB | 2.95 MB | 3.84 MB | 160 MB/s | 320 MB/s |
 | metrics | 8.7 MB | 1.61 MB | 0.84 MB | 0.44 MB | 1.24 MB | 160 MB/s | 200 MB/s |
 | sparse, whose shapes overflow the table | 17.2 MB | 2.84 MB | 1.32 MB | 1.47 MB | 2.30 MB | 90 MB/s | 130 MB/s |
@@ -84,6 +84,7 @@ The encoder holds about 64 KB of events, so that it knows an object's keys befor
 | An object is its shape's index, predicted from its parent's shape. Once the table is full, new shapes are spelled key by key. | model/shapes.stet |
 | Each path has its own models, for up to 4,096 paths. | model/paths.stet |
 | A value that a path has seen is an index in its string table, which stops growing if values rarely recur. | model/strings.stet, string_finder.stet |
+| Values that recur move to the front of their table. If one that a stopped table left out comes back, the encoder wakes the table. | model/paths.stet, watch.stet |
 | A new number is its digits, or a step from the last one. | model/numbers.stet |
 | A new string is literal bytes and copies of recent text. | model/speller.stet |
 | Adaptive rANS and Huffman codes turn all that into bytes. | coding/ |
@@ -91,7 +92,7 @@ The encoder holds about 64 KB of events, so that it knows an object's keys befor
 
 ## What's proved, and what's tested
 ### Proved
-**No input crashes the decoder, or keeps it running forever** (proved.stet). That's for any limits, any chunks and whatever came before, and it includes the code that fetches in advance. It takes for granted that `visit` doesn't panic or hang, and that memory doesn't run out. It doesn't say how long a call takes.
+**No input crashes the decoder, or keeps it running forever** (proved.stet). That's for both versions, any limits, any chunks and whatever came before, and it includes the code that fetches in advance. It takes for granted that `visit` doesn't panic or hang, and that memory doesn't run out. It doesn't say how long a call takes.
 
 **The tables and buffers have bounds that don't depend on the stream.** At both ends that covers the paths, the shapes, the string tables, the recent text and the byte codes. It also covers the encoder's indexes, its counts of shapes that it hasn't learned and the events that it holds back, and the decoder's held frame, open containers and longest text. The claims count items and not bytes, and they leave out the encoder's buffers for one frame and its models' list of open containers. The totals are only tested.
 
@@ -114,12 +115,14 @@ The encoder holds about 64 KB of events, so that it knows an object's keys befor
 
 ### Tested, and not proved
 - The decoder yields exactly the events that were added, and all of them after a flush. This runs on generated streams, with tables so small that they fill, and on one huge document at the real sizes (test/large.stet).
+- Streams of version 1 give back their events: generated ones, and eight whose bytes are pinned (format.tests, test/version_1.stet). A stream whose version byte has been changed yields nothing.
 - A stream with any one bit flipped, or cut short anywhere, yields only true events and then fails.
-- Hostile streams with good checksums don't make the decoder yield badly nested events, or texts that pass its limit. That runs with tiny tables, and at the real sizes as they fill (test/hostile.stet). A frame can't make it spell more text than an encoder's frame holds.
-- Neither end grows once its tables are full, on seven kinds of stream (memory.tests). At the real sizes, each stays under 30 MB of heap on a stream that fills every table again and again (test/memory.stet).
-- A record that keeps coming stops paying for its keys, whatever maps and shapes came before it (learning.tests).
+- Hostile streams with good checksums don't make the decoder yield badly nested events, or texts that pass its limit. That runs for both versions, with tiny tables, and at the real sizes as they fill (test/hostile.stet). A frame can't make it spell more text than an encoder's frame holds.
+- Neither end grows once its tables are full, on seven kinds of stream (memory.tests). At the real sizes, each stays under 30 MB of heap on a stream that fills every table again and again, as does a decoder of version 1 (test/memory.stet).
+- A record that keeps coming stops paying for its keys, and they get their own models, whatever maps and shapes came before it. Values that begin to recur after a path has stopped cost about what they do on a fresh stream (learning.tests, test/recovery.stet). The limit of 3n + 40 is tested in watch.tests.
+- Paths whose values never recur don't keep emptying the string tables (learning.tests).
 - Shapes are predicted from their parents, and a path whose values rarely recur stops adding to its table.
-- The format doesn't change between releases. Two sample streams pin its bytes (format.tests).
+- Version 2 doesn't change between releases. Three sample streams pin its bytes (format.tests).
 - The package writes the same bytes as its untuned version in test/plain, on generated streams and at the real sizes (test/same_bytes.stet). On hostile streams both yield the same events and fail in the same way.
 
 ### Checked at run time
