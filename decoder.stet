@@ -437,6 +437,12 @@ inline fn read_entry(
   claim never panics
   claim terminates
   claim model.strings.has_entries_of(old model.strings)
+  claim every strings: Text {
+    if (every entry in old model.strings.entries { is_in(entry, strings) }) {
+      every entry in model.strings.entries { is_in(entry, strings) }
+    }
+  }
+
   claim if succeeds and result is some(entry) { model.strings.ends_at(entry) }
 
   if op is :successor and model.strings.entries.is_empty() { fail :malformed }
