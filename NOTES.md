@@ -11,9 +11,13 @@
 8. Keys and values that keep coming are learned while there's room for them, whatever came before.
 9. A stream that any release wrote gives back exactly its events in every later release.
 10. A path whose values never recur doesn't crowd out what other paths have learned.
+11. A primed stream is only ever read with the primer that it was written with. Without that one, it fails and yields nothing.
+12. A message's bytes and events never depend on which other messages used the primer, or in what order.
+13. A primer that I've saved keeps its id, and it and its messages stay readable, in every later release.
+14. No bytes make the loading of a primer crash, or take unbounded time or memory.
 
 ## Other rules
-- Encoders write only version 2 of the format. Decoders read versions 1 and 2, and tell them apart by themselves.
+- Encoders write version 2 of the format, or version 3 if they start from a primer. Decoders read all three, and tell them apart by themselves.
 - The format doesn't change for speed alone.
 - The package takes any text as a number's spelling, including `NaN`, `0x1F` and `+1`. The demo's `unpack` prints none of a spelling that isn't a JSON number, reports an error and exits with 1.
 - An event holds a whole string, and each open container needs some state. So both ends have two limits that the caller can change: `max_depth` and `max_text_size`.
@@ -29,3 +33,7 @@
 - Past 4,096 paths, new ones share models by their last key. Past 32 members of one path, a key only gets its own model once it recurs, so maps that are keyed by ids share one. A path's table of keys stops and starts again as a string table does. It takes no key of over 512 bytes, but one that keeps coming still gets its own model.
 - A shape that keeps coming is learned while the shape table has room, and its keys then count as recurring. It's first spelled out up to three times since any of them last got a model.
 - The table sizes are part of the format, so callers can't change them.
+- A primed stream goes on from where a stream of the samples would be. So the samples use some of each table's room, and if they fill the shape table, its new shapes are spelled out.
+- Each end's limits apply to a primed stream's own events, including a key or a value that comes from the primer. The limits that a primer was made with only decide which events it refused, and aren't saved.
+- Damage to the id in a primed stream is reported as a missing primer, unless it names another one that the decoder has.
+- A saved primer is only loaded if it's exactly what its samples would be saved as. So every later release has to be able to encode samples just as this one does.
