@@ -9,13 +9,19 @@ import ./decoder
 import ./encoder
 import ./errors
 import ./events
+import ./primer
+import ./primer_id
 
 pub type Event = events.Event
 pub type Limits = events.Limits
 pub type Encoder = encoder.Encoder
 pub type Decoder = decoder.Decoder
+pub type Primer = primer.Primer
+pub type PrimerBuilder = primer.PrimerBuilder
+pub type PrimerId = primer_id.PrimerId
 pub type EncodeError = errors.EncodeError
 pub type DecodeError = errors.DecodeError
+pub type PrimerError = errors.PrimerError
 
 // Returns a whole stream that holds these events.
 pub fn compress(source: [Event], limits: Limits = Limits {}) -> List<u8> fails EncodeError {

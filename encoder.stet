@@ -142,6 +142,8 @@ pub fn Encoder.finish(edit self, edit out: List<u8>) fails EncodeError {
   @is_finished = true
 }
 
+internal fn Encoder.is_between_documents(self) -> Bool { @nesting.is_between_documents() }
+
 // Sends the text in pieces, and then its event with no text, alone in a frame. That keeps every
 // frame small, and so the memory that's needed to write or read one.
 fn Encoder.add_long(edit self, kind: Kind, text: Str, edit out: List<u8>) fails EncodeError {

@@ -43,3 +43,17 @@ DecodeError is Shown {
     }
   }
 }
+
+// Why bytes can't be loaded as a primer.
+pub type PrimerError =
+  | not_a_primer  // They don't begin as any primer that this release knows.
+  | damaged       // They were changed, cut short or added to.
+
+PrimerError is Shown {
+  fn text(self) -> Text {
+    match self {
+      :not_a_primer => "the data isn't a docshrink primer of a version that this release loads"
+      :damaged => "the primer is damaged: it was changed, cut short or added to"
+    }
+  }
+}

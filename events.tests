@@ -7,7 +7,7 @@ fn accept_all(script: Str, limits: Limits = Limits {}) -> Encoder {
   encoder
 }
 
-fn Encoder.is_between_documents(self) -> Bool {
+fn Encoder.can_finish(self) -> Bool {
   var encoder = copy self, out = List<u8>()
   encoder.finish(edit out) catch :unfinished_document { return false }
   true
@@ -33,9 +33,9 @@ test "every short series of events is accepted just when the grammar allows it" 
 }
 
 test "a document is over when its outermost value is" {
-  expect accept_all("").is_between_documents()
-  expect accept_all(`true { a: [ ] } #1`).is_between_documents()
-  expect not accept_all(`{ a: [ ]`).is_between_documents()
+  expect accept_all("").can_finish()
+  expect accept_all(`true { a: [ ] } #1`).can_finish()
+  expect not accept_all(`{ a: [ ]`).can_finish()
 }
 
 test "each limit can be reached but not passed" {

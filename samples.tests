@@ -1,7 +1,8 @@
 // What the tests share: a short way to write events, and a plain version of their grammar.
 
-import ./events { Event }
+import ./events { Event, Limits }
 import ./model/state { Capacities }
+import ./primer { Primer, PrimerBuilder }
 import ./test/plain/model/state as plain_state
 
 // Reads words such as `{ a: [ #1 text true null ] }`. Any other word is a string.
@@ -24,6 +25,16 @@ fn event_of(word: Str) -> Event {
     "null" => :null
     else => :string(word)
   }
+}
+
+pub fn primer_of(
+  samples: [Event],
+  limits: Limits = Limits {},
+  capacities: Capacities = Capacities {},
+) -> Primer {
+  var builder = PrimerBuilder.sized(limits, capacities)
+  for event in samples { builder.add(event) }
+  builder.finish()
 }
 
 // Writes each event on a line, so that no two lists of events look the same.

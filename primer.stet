@@ -1,0 +1,118 @@
+// What the two ends of a stream learn from some samples, so that many streams can start from it.
+//
+// A saved primer is:
+//
+//   3 bytes   `signature`
+//   samples   a stream of version 2 that's flushed after each sample, and has no end
+//   32 bytes  the SHA-256 of all that, which is the primer's digest
+//
+// So it doesn't depend on how either end lays out its tables. Loading learns them again, once.
+
+import sha256
+import ./decoder { Decoder }
+import ./encoder { Encoder }
+import ./errors { EncodeError, PrimerError }
+import ./events { Event, Limits }
+import ./model/state { Capacities }
+import ./primer_id { Digest, PrimerId, id_of }
+
+const signature: [u8] = ['d', 'P', 1]
+const digest_size = 32
+
+pub const max_saved_size = 4 << 20
+
+// The samples' events and the bytes of their texts can add up to this. A few saved bytes can stand
+// for a great many events, so it's what bounds the work of loading.
+const max_weight = 4 << 20
+
+// It never changes, and its copies share their memory.
+pub type Primer { internal readonly digest: Digest, saved: Frozen<List<u8>> }
+  claim @saved.value.size <= max_saved_size
+
+pub fn Primer.id(self) -> PrimerId { id_of(@digest) }
+
+// Returns the bytes for `load`.
+pub fn Primer.save(self) -> List<u8> {
+  claim result.size <= max_saved_size
+
+  @saved.value
+}
+
+pub fn Primer.load(saved: [u8]) -> Primer fails PrimerError {
+  Primer.load_sized(saved, Capacities {})
+}
+
+fn Primer.load_sized(saved: [u8], capacities: Capacities) -> Primer fails PrimerError {
+  if not saved.starts_with(signature) { fail :not_a_primer }
+  if not (signature.size + digest_size <= saved.size <= max_saved_size) { fail :damaged }
+  content = saved[..saved.size - digest_size]
+  digest = sha256.sha256(content)
+  if saved[content.size..] != digest[..] { fail :damaged }
+
+  // Any sample that fits is within these limits, whatever the primer was made with.
+  limits = Limits { max_depth: max_weight / 2, max_text_size: max_weight }
+  var decoder = Decoder.sized(limits, capacities), again = PrimerBuilder.sized(limits, capacities)
+  decoder.read(content[signature.size..], event => {
+    again.add(event)
+    if again.is_full() { fail PrimerError.damaged }
+  }) catch _ {
+    fail :damaged
+  }
+
+  // The two ends have only learned the same if one wrote just what the other read.
+  if again.content != content or not again.encoder.is_between_documents() { fail :damaged }
+  Primer { digest, saved: Frozen.of(copy saved) }
+}
+
+// Makes a primer from samples. `content` is what will be saved before the digest, and is only sure
+// to be kept up to `whole_size`, where the last whole sample ends. `room` is the weight that's
+// left.
+pub type PrimerBuilder {
+  capacities: Capacities,
+  encoder: Encoder,
+  content: List<u8> = copy signature,
+  whole_size: Size = signature.size,
+  room: Size? = max_weight,
+}
+  claim @whole_size <= @content.size <= max_saved_size - digest_size
+
+pub fn PrimerBuilder.new(limits: Limits = Limits {}) -> PrimerBuilder {
+  PrimerBuilder.sized(limits, Capacities {})
+}
+
+internal fn PrimerBuilder.sized(limits: Limits, capacities: Capacities) -> PrimerBuilder {
+  PrimerBuilder { capacities, encoder: Encoder.sized(limits, capacities) }
+}
+
+// Adds the next event of a sample. It refuses what an encoder would, even once it's full.
+pub fn PrimerBuilder.add(edit self, event: Event) fails EncodeError {
+  claim if fails { identical(self, old self) }
+
+  @encoder.add(event, edit @content)
+  is_whole = @encoder.is_between_documents()
+  if is_whole { @encoder.flush(edit @content) }
+
+  if @room is some(room) { @room = Size.of(room - 1 - (event.text()?.size else 0)) }
+  if @content.size > max_saved_size - digest_size { @room = none }
+  if @room is none {
+    @content.truncate(@whole_size)
+  } else if is_whole {
+    @whole_size = @content.size
+  }
+}
+
+// Whether a sample didn't fit. That one and all those after it are left out.
+pub fn PrimerBuilder.is_full(self) -> Bool { @room is none }
+
+// Ends the samples, and returns their primer.
+pub fn PrimerBuilder.finish(edit self) -> Primer fails EncodeError {
+  claim if fails { identical(self, old self) }
+
+  var ending = List<u8>()
+  @encoder.finish(edit ending)
+
+  // It's made by loading, so a primer that's loaded later can't differ from it.
+  Primer.load_sized(concat([@content, sha256.sha256(@content)]), @capacities) catch _ {
+    panic("the samples were just encoded")
+  }
+}

@@ -1,0 +1,121 @@
+import ./docshrink { compress, decompress }
+import ./samples { events_of, primer_of }
+import ./test/plain/encoder as plain
+
+fn saved_from(script: Str) -> List<u8> { primer_of(events_of(script)).save() }
+
+test "a primer is loaded as it was saved, and its id comes from its samples" {
+  scripts = ["", `{ role: admin }`, `{ role: guest }`, `{ role: admin } null`]
+  for script in scripts {
+    primer = primer_of(events_of(script))
+    loaded = Primer.load(primer.save())
+    expect loaded.id() == primer.id() and loaded.save() == primer.save()
+    for other in scripts {
+      expect (primer_of(events_of(other)).id() == primer.id()) == (other == script)
+    }
+  }
+}
+
+test "a primer that has a flipped bit, is cut short or goes on is refused" {
+  saved = saved_from(each("", `{ role: admin }`, `{ role: admin } [ #1 ]`))
+  for bit in 0..saved.size * 8 {
+    var flipped = copy saved
+    flipped[bit / 8] ^= u8(1) << (bit % 8)
+    for damaged in [flipped[..], saved[..bit / 8]] {
+      if bit / 8 < 3 {
+        expect Primer.load(damaged) fails :not_a_primer
+      } else {
+        expect Primer.load(damaged) fails :damaged
+      }
+    }
+  }
+
+  for byte in u8(0)..=255 { expect Primer.load(saved + [byte]) fails :damaged }
+}
+
+test "a stream isn't a primer, and a primer isn't a stream" {
+  expect Primer.load(compress(events_of(`{ role: admin }`))) fails :not_a_primer
+  expect decompress(saved_from(`{ role: admin }`), _ => {}) fails :not_a_stream
+}
+
+test "a refused call leaves no trace in the primer" {
+  var builder = PrimerBuilder.new(Limits { max_depth: 2, max_text_size: 3 })
+  for event in events_of(`{ a: [`) { builder.add(event) }
+  expect builder.add(:key("b")) fails :misplaced_event
+  expect builder.add(:begin_array) fails :too_deep
+  expect builder.add(:string("long")) fails :text_too_long
+  builder.add(:end_array)
+  expect builder.finish() fails :unfinished_document
+  builder.add(:end_object)
+  expect builder.finish().save() == saved_from(`{ a: [ ] }`)
+  expect builder.add(:null) fails :finished
+  expect builder.finish() fails :finished
+}
+
+test "samples count up to the first that doesn't fit, and refusals still apply after it" {
+  // Each event weighs one, and so does each byte of its text.
+  text = "x".repeat(max_weight - 4)
+  fitting = events_of("null [ {text} ]")
+  var builder = PrimerBuilder.new()
+  for event in fitting { builder.add(event) }
+  expect not builder.is_full()
+  builder.add(:begin_array)
+  expect builder.is_full()
+  expect builder.add(:key("a")) fails :misplaced_event
+  expect builder.finish() fails :unfinished_document
+  builder.add(:end_array)
+  saved = builder.finish().save()
+  expect saved == primer_of(fitting).save() and saved != saved_from("null")
+  expect saved_from("null [ {text} null ] true") == saved_from("null")
+}
+
+test "a primer that was made with higher limits than the usual ones is loaded" {
+  samples = events_of("[ ".repeat(20_000) + "] ".repeat(20_000))
+  primer = primer_of(samples, Limits { max_depth: 20_000 })
+  expect Primer.load(primer.save()).id() == primer.id() and primer.id() != primer_of([]).id()
+}
+
+// A digest only stops accidents, so this makes a good one for any stream.
+fn forged(stream: [u8]) -> List<u8> {
+  content = concat([signature, stream])
+  concat([content, sha256.sha256(content)])
+}
+
+// Returns a stream with no end, which is flushed after each part.
+fn flushed(parts: [Str], version: Int = 2) -> List<u8> {
+  var encoder = plain.Encoder.new(version), stream = List<u8>()
+  for part in parts {
+    for event in events_of(part) { encoder.add(event, edit stream) }
+    encoder.flush(edit stream)
+  }
+
+  stream
+}
+
+test "a stream that a builder wouldn't have written is refused, though its digest is good" {
+  honest = flushed([`{ a: #1 }`, `{ a: #2 }`])
+  expect forged(honest) == saved_from(`{ a: #1 } { a: #2 }`)
+  stream = each(
+    flushed([`{ a: #1 } { a: #2 }`]),
+    flushed([`{ a: #1`, `}`]),
+    flushed([`{ a: #1 }`, `{ a: #2`]),
+    flushed(["[ {"x".repeat(40_000)}"]),
+    flushed([`{ a: #1 }`], version: 1),
+    flushed(["x".repeat(max_weight)]),
+    compress(events_of(`{ a: #1 }`)),
+    copy honest[..honest.size - 1],
+    honest + [0],
+  )
+
+  expect Primer.load(forged(stream)) fails :damaged
+}
+
+test "made-up bytes with a good digest are refused" (ending: List<u8>, kept: u8) {
+  honest = flushed([`{ a: #1 }`, `{ a: #2 }`])
+  stream = concat([honest.first_items(kept % 50), ending])
+  if stream == [] or stream == flushed([`{ a: #1 }`]) or stream == honest {
+    expect Primer.load(forged(stream)) succeeds
+  } else {
+    expect Primer.load(forged(stream)) fails :damaged
+  }
+}
