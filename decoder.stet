@@ -13,9 +13,15 @@ import ./model/snippet { Snippet }
 import ./model/speller
 import ./model/state { Capacities, State }
 import ./model/strings { Entry }
+import ./primer { Primer }
 
 // Turns one stream back into its events. It holds one frame of input, and never a whole document.
-pub type Decoder { frames: FrameReader, events: EventReader, is_stopped: Bool = false }
+pub type Decoder {
+  frames: FrameReader,
+  events: EventReader,
+  primers: List<Primer> = [],
+  is_stopped: Bool = false,
+}
 
 // A decoder needs nothing more in a string table's entries.
 data Unmarked {}
@@ -62,11 +68,32 @@ spec fn is_in(entry: Entry<Unmarked>, strings: Str) -> Bool {
   strings.is_boundary(entry.start()) and strings.is_boundary(entry.start() + entry.size())
 }
 
-pub fn Decoder.new(limits: Limits = Limits {}) -> Decoder { Decoder.sized(limits, Capacities {}) }
+// If the stream was written with a primer, that has to be among `primers`.
+pub fn Decoder.new(limits: Limits = Limits {}, primers: [Primer] = []) -> Decoder {
+  Decoder { ..Decoder.sized(limits, Capacities {}), primers: copy primers }
+}
 
 internal fn Decoder.sized(limits: Limits, capacities: Capacities) -> Decoder {
   events = EventReader { limits, capacities, state: State(capacities, ReadingCode()) }
   Decoder { frames: FrameReader(), events }
+}
+
+// What a decoder has learned, for others to start from.
+internal type ReadingTables { capacities: Capacities, state: ReadingState, strings: Text }
+  claim @state.is_sound(), holds_texts(@state.paths, @strings), @state.depth() == 0
+
+// Returns none inside a document.
+internal fn Decoder.tables(self) -> ReadingTables? {
+  if @events.state.depth() > 0 { return none }
+  ReadingTables { capacities: @events.capacities, state: @events.state, strings: @events.strings }
+}
+
+fn EventReader.start_from(edit self, tables: ReadingTables) {
+  claim never panics
+  claim terminates
+
+  ReadingTables { capacities, state, strings } = tables
+  self = EventReader { limits: @limits, capacities, state, strings }
 }
 
 // Takes the next bytes of the stream, split in any way, and calls `visit` with each event that they
@@ -79,7 +106,13 @@ pub fn Decoder.read<E>(edit self, chunk: [u8], visit: fn(Event) fails E | Decode
   if @is_stopped { fail DecodeError.stopped }
   @is_stopped = true
   if not chunk.is_empty() { @events.state.prefetch_top() }
-  @frames.read(chunk, (version, kind, payload) => {
+  start = @frames.begin(chunk, id => {
+    primer = @primers.first_where(one => one.id() == id) else fail DecodeError.missing_primer(id)
+    @events.start_from(primer.reading.value)
+    primer.digest
+  })
+
+  @frames.read(chunk[start..], (version, kind, payload) => {
     @events.version = version
     @events.read_frame(kind, payload, visit)
   })

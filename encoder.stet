@@ -12,6 +12,7 @@ import ./model/snippet { Snippet }
 import ./model/speller
 import ./model/state { Capacities, State }
 import ./model/strings { max_entry_size }
+import ./primer { Primer }
 import ./shape_finder { ShapeFinder, has_shape }
 import ./string_finder { Fingerprint, StringFinder }
 import ./tape { Kind, Tape }
@@ -58,17 +59,54 @@ spec fn EventWriter.has_only_written_since(self, earlier: EventWriter) -> Bool {
 
 spec fn EventWriter.has_path(self, path: PathId) -> Bool { path < @state.paths.models.size }
 
-pub fn Encoder.new(limits: Limits = Limits {}) -> Encoder { Encoder.sized(limits, Capacities {}) }
+// With a primer, the stream starts from what that has learned, and can only be read with it.
+pub fn Encoder.new(limits: Limits = Limits {}, primer: Primer? = none) -> Encoder {
+  known = primer else return Encoder.sized(limits, Capacities {})
+  WritingTables { capacities, state, shapes, strings } = known.writing.value
+  frames = FrameWriter.primed(known.digest)
+  Encoder.with_writer(limits, capacities, EventWriter { state, shapes, strings, frames })
+}
 
 internal fn Encoder.sized(limits: Limits, capacities: Capacities) -> Encoder {
+  Encoder.with_writer(limits, capacities, EventWriter { state: State(capacities, WritingCode()) })
+}
+
+fn Encoder.with_writer(
+  limits: Limits,
+  capacities: Capacities,
+  take events: EventWriter,
+) -> Encoder {
   require capacities.piece_size <= speller.max_piece_size
+  proved require events.is_sound(), events.has_paid_for_shapes()
 
   Encoder {
     piece_size: capacities.piece_size,
     max_short_size: min(limits.max_text_size, capacities.piece_size),
     nesting: Nesting(limits),
     tape: Tape(capacities.frame_weight),
-    events: EventWriter { state: State(capacities, WritingCode()) },
+    events,
+  }
+}
+
+// What an encoder has learned, for others to start from.
+internal type WritingTables {
+  capacities: Capacities,
+  state: State<Fingerprint, WritingCode>,
+  shapes: ShapeFinder,
+  strings: StringFinder,
+}
+  claim @state.is_sound(), @strings.fits(@state.paths)
+  claim @shapes.bytes_used() + @state.shapes.room <= max_shape_bytes
+
+// It has to have been flushed between documents, and `capacities` have to be its own.
+internal fn Encoder.tables(self, capacities: Capacities) -> WritingTables {
+  require @is_between_documents(), @tape.tokens.is_empty()
+
+  WritingTables {
+    capacities,
+    state: @events.state,
+    shapes: @events.shapes,
+    strings: @events.strings,
   }
 }
 

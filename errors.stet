@@ -1,3 +1,5 @@
+import ./primer_id { PrimerId }
+
 // Why an encoder refused a call. The call has changed nothing.
 pub type EncodeError =
   | misplaced_event      // It can't come here, as with a key in an array.
@@ -20,14 +22,15 @@ EncodeError is Shown {
 
 // Why a stream can't be decoded.
 pub type DecodeError =
-  | not_a_stream    // It doesn't begin as any version that this release knows.
-  | bad_checksum    // Bytes were changed, lost or reordered.
-  | malformed       // It holds something that no encoder writes.
-  | truncated       // It stops before its end.
-  | trailing_bytes  // It goes on after its end.
-  | too_deep        // It passes `Limits.max_depth`.
-  | text_too_long   // It passes `Limits.max_text_size`.
-  | stopped         // An earlier call failed.
+  | not_a_stream              // It doesn't begin as any version that this release knows.
+  | bad_checksum              // Bytes were changed, lost or reordered.
+  | malformed                 // It holds something that no encoder writes.
+  | truncated                 // It stops before its end.
+  | trailing_bytes            // It goes on after its end.
+  | too_deep                  // It passes `Limits.max_depth`.
+  | text_too_long             // It passes `Limits.max_text_size`.
+  | stopped                   // An earlier call failed.
+  | missing_primer(PrimerId)  // It needs this primer, which the decoder wasn't given.
 
 DecodeError is Shown {
   fn text(self) -> Text {
@@ -40,6 +43,7 @@ DecodeError is Shown {
       :too_deep => "a document is nested deeper than max_depth"
       :text_too_long => "a key, string or number is longer than max_text_size"
       :stopped => "the decoder can't go on, because an earlier call failed"
+      :missing_primer(id) => "the stream needs the primer {id}, which the decoder wasn't given"
     }
   }
 }

@@ -5,8 +5,8 @@
 import codec
 import crc
 import random
-import ./docshrink { Decoder, Event, compress, decompress }
-import ./samples { events_of, script_of }
+import ./docshrink { Decoder, Event, Primer, compress, decompress }
+import ./samples { events_of, primer_of, script_of }
 import ./test/plain/encoder as plain
 
 const short_script =
@@ -47,7 +47,13 @@ fn in_version(version: Int, events: [Event]) -> List<u8> {
 
 // The bytes come one at a time, so that the signature is split too.
 fn expect_read(stream: [u8], script: Str) {
-  var decoder = Decoder.new(), arrived = ""
+  for primers in [List<Primer>(), [primer_of(events_of(short_script)), primer_of([])]] {
+    expect_read_with(primers, stream, script)
+  }
+}
+
+fn expect_read_with(primers: [Primer], stream: [u8], script: Str) {
+  var decoder = Decoder.new(primers: primers), arrived = ""
   for byte in stream.chunks(1) { decoder.read(byte, event => arrived.add(script_of([event]))) }
 
   expect decoder.finish() succeeds
@@ -89,6 +95,13 @@ test "a stream whose version has been changed yields nothing" {
       stream[2] = u8(version)
       if version is 1 | 2 {
         expect decompress(stream, _ => count += 1) fails :bad_checksum
+      } else if version == 3 {
+        // The next eight bytes are taken for a primer's id.
+        if stream.size < 11 {
+          expect decompress(stream, _ => count += 1) fails :truncated
+        } else {
+          expect decompress(stream, _ => count += 1) fails :missing_primer(_)
+        }
       } else {
         expect decompress(stream, _ => count += 1) fails :not_a_stream
       }

@@ -9,8 +9,8 @@
 // So it doesn't depend on how either end lays out its tables. Loading learns them again, once.
 
 import sha256
-import ./decoder { Decoder }
-import ./encoder { Encoder }
+import ./decoder { Decoder, ReadingTables }
+import ./encoder { Encoder, WritingTables }
 import ./errors { EncodeError, PrimerError }
 import ./events { Event, Limits }
 import ./model/state { Capacities }
@@ -25,8 +25,13 @@ pub const max_saved_size = 4 << 20
 // for a great many events, so it's what bounds the work of loading.
 const max_weight = 4 << 20
 
-// It never changes, and its copies share their memory.
-pub type Primer { internal readonly digest: Digest, saved: Frozen<List<u8>> }
+// It never changes, and its copies share their memory. Each end of a stream copies its own tables.
+pub type Primer {
+  internal readonly digest: Digest,
+  internal readonly writing: Frozen<WritingTables>,
+  internal readonly reading: Frozen<ReadingTables>,
+  saved: Frozen<List<u8>>,
+}
   claim @saved.value.size <= max_saved_size
 
 pub fn Primer.id(self) -> PrimerId { id_of(@digest) }
@@ -60,8 +65,10 @@ fn Primer.load_sized(saved: [u8], capacities: Capacities) -> Primer fails Primer
   }
 
   // The two ends have only learned the same if one wrote just what the other read.
-  if again.content != content or not again.encoder.is_between_documents() { fail :damaged }
-  Primer { digest, saved: Frozen.of(copy saved) }
+  if again.content != content { fail :damaged }
+  reading = Frozen.of(decoder.tables() else fail :damaged)
+  writing = Frozen.of(again.encoder.tables(capacities))
+  Primer { digest, writing, reading, saved: Frozen.of(copy saved) }
 }
 
 // Makes a primer from samples. `content` is what will be saved before the digest, and is only sure

@@ -119,3 +119,13 @@ test "made-up bytes with a good digest are refused" (ending: List<u8>, kept: u8)
     expect Primer.load(forged(stream)) fails :damaged
   }
 }
+
+test "a message isn't read with another primer that has the same id" {
+  (a, b) = (primer_of(events_of("admin")), primer_of(events_of("guest")))
+  var digest = b.digest
+  digest[..8].copy_from(a.digest[..8])
+  twin = Primer { ..b, digest }
+  expect twin.id() == a.id()
+  stream = compress(events_of("admin"), primer: a)
+  expect decompress(stream, primers: [twin], _ => panic("it was read")) fails :bad_checksum
+}

@@ -3,13 +3,13 @@
 // On `Decoder.read` itself these claims would also cover each caller's `visit`, and so refuse a
 // program whose own visitor can panic or wait. Here `visit` is any function that does neither.
 
-import ./docshrink { DecodeError, Decoder, Event, Limits }
+import ./docshrink { DecodeError, Decoder, Event, Limits, Primer }
 
-pub fn start_any_stream(limits: Limits) -> Decoder {
+pub fn start_any_stream(limits: Limits, primers: [Primer]) -> Decoder {
   claim never panics
   claim terminates
 
-  Decoder.new(limits)
+  Decoder.new(limits, primers)
 }
 
 // The decoder may have read anything before, and may have failed.

@@ -6,18 +6,25 @@
 //
 // Each checksum continues the one before, so it also shows a frame that's lost or out of order.
 // Those of version 1 leave out the signature. So no frame of one version passes for the other's.
+//
+// Version 3 is version 2 with a primer, whose id follows the signature. Its checksums take in the
+// primer's whole digest there, so a stream doesn't even pass with another primer of the same id.
 
 import crc
 import leb128
 import ../errors { DecodeError }
+import ../primer_id { Digest, PrimerId, id_of, id_size }
 
-// The versions of the format that can be read. Only the last is written.
-pub type Version = Int where 1 <= it <= 2
+// The versions of the format that can be read. The first is no longer written.
+pub type Version = Int where 1 <= it <= 3
 
-pub const latest_version: Version = 2
+pub const latest_version: Version = 3
 
-const signature: [u8] = ['d', 'S', u8(latest_version)]
+const signature: [u8] = ['d', 'S', 2]
 const signature_checksum = crc.crc32c(0, signature)
+const primed_signature: [u8] = ['d', 'S', 3]
+
+fn primed_checksum(digest: Digest) -> u32 { crc.crc32c(crc.crc32c(0, primed_signature), digest) }
 
 pub const max_payload_size = 1 << 21
 const max_header_size = 4
@@ -25,14 +32,28 @@ const checksum_size = 4
 
 pub type FrameKind = events | last_events | text_piece
 
-pub type FrameWriter { has_begun: Bool = false, checksum: u32 = signature_checksum }
+pub type FrameWriter {
+  has_begun: Bool = false,
+  checksum: u32 = signature_checksum,
+  primer: PrimerId? = none,
+}
 
 pub fn FrameWriter.new() -> FrameWriter { FrameWriter {} }
 
+pub fn FrameWriter.primed(digest: Digest) -> FrameWriter {
+  FrameWriter { checksum: primed_checksum(digest), primer: id_of(digest) }
+}
+
+fn FrameWriter.begin(edit self, edit out: List<u8>) {
+  @has_begun = true
+  id = @primer else return out.extend(signature)
+  out.extend(primed_signature)
+  out.put_be64(id.number)
+}
+
 // Appends a frame, whose payload is what `fill` appends.
 pub fn FrameWriter.write(edit self, kind: FrameKind, edit out: List<u8>, fill: fn(edit List<u8>)) {
-  if not @has_begun { out.extend(signature) }
-  @has_begun = true
+  if not @has_begun { @begin(edit out) }
 
   // The payload goes straight to its place if the header takes one byte, and otherwise moves up.
   start = out.size
@@ -56,13 +77,13 @@ pub fn FrameWriter.write(edit self, kind: FrameKind, edit out: List<u8>, fill: f
   out.put_le32(@checksum)
 }
 
-type Stage = signature | frames | ended
+type Stage = signature | primer_id | frames | ended
 
 // A frame's payload is `start..end` of its bytes.
 data Header { kind: FrameKind, start: Size, end: Size }
 
-// `held` is the start of a signature or a frame that the last chunk ended in. `version` isn't
-// set until the signature has come.
+// `held` is the start of a signature, an id or a frame that the last chunk ended in. `version`
+// isn't set until the signature has come.
 pub type FrameReader {
   stage: Stage = :signature,
   version: Version = 1,
@@ -71,6 +92,7 @@ pub type FrameReader {
 }
   claim @held.size <= max_header_size + max_payload_size + checksum_size
   claim if @stage is :signature { @held.size < signature.size }
+  claim if @stage is :primer_id { @held.size < id_size }
   claim if @stage is :frames { is_within_frame(@held) }
 
 // Whether the bytes stop by the end of the frame that they begin, or of the longest header.
@@ -101,24 +123,74 @@ spec fn header_value(bytes: [u8]) -> Int {
 
 pub fn FrameReader.new() -> FrameReader { FrameReader {} }
 
-// Calls `visit` with each frame that `chunk` completes, once its checksum has been checked. A frame
-// that's all in one chunk isn't copied.
+// Whether all that comes before the first frame has been read.
+pub fn FrameReader.has_begun(self) -> Bool { @stage is :frames | :ended }
+
+// Takes any bytes of `chunk` that come before the first frame, and returns how many those are. If
+// they complete a primer's id, it calls `prime` with that, which returns the primer's digest.
+pub inline fn FrameReader.begin(
+  edit self,
+  chunk: [u8],
+  prime: fn(PrimerId) -> Digest fails DecodeError,
+) -> Size fails DecodeError {
+  claim if succeeds {
+    result == chunk.size or (result < chunk.size and @has_begun())
+  }
+
+  for at, byte in chunk {
+    if @has_begun() { return at }
+    if @hold_opening(byte) is some(id) { @checksum = primed_checksum(prime(id)) }
+  }
+
+  chunk.size
+}
+
+// Takes a byte of the signature or of a primer's id. Returns the id if it's the last of that.
+fn FrameReader.hold_opening(edit self, byte: u8) -> PrimerId? fails DecodeError {
+  proved require not @has_begun()
+  claim never panics
+
+  if @stage is :primer_id {
+    @held.push(byte)
+    id = PrimerId { number: try @held.be64(0) }
+    @held.clear()
+    @stage = :frames
+    return id
+  }
+
+  if @held.size < signature.size - 1 {
+    if byte != signature[@held.size] { fail :not_a_stream }
+    @held.push(byte)
+  } else {
+    @version = Version.of(byte) else fail :not_a_stream
+    if @version == 2 { @checksum = signature_checksum }
+    @held.clear()
+    @stage = if @version == 3 { :primer_id } else { :frames }
+  }
+
+  none
+}
+
+// Takes the bytes that `begin` left. Calls `visit` with each frame that they complete, once its
+// checksum has been checked. A frame that's all in one chunk isn't copied.
 pub fn FrameReader.read<E>(
   edit self,
   chunk: [u8],
   visit: fn(Version, FrameKind, [u8]) fails E | DecodeError,
 ) fails E | DecodeError {
+  require chunk.is_empty() or @has_begun()
+
   var rest = chunk
   while rest.size > 0 {
     decreases (rest.size, @held.size)
 
     if @stage is :ended { fail DecodeError.trailing_bytes }
     var frame = rest
-    if @stage is :frames and @held.is_empty() and whole_size(rest) is some(size) {
+    if @held.is_empty() and whole_size(rest) is some(size) {
       rest = rest[size..]
     } else {
       rest = rest[@hold(rest)..]
-      if @stage is :signature or whole_size(@held) is none { continue }
+      if whole_size(@held) is none { continue }
       frame = @held[..]
     }
 
@@ -131,33 +203,18 @@ pub fn FrameReader.read<E>(
   }
 }
 
-// Holds as many of the bytes as are known to belong to the signature or the frame, and returns how
-// many that is.
+// Holds as many of the bytes as are known to belong to the frame, and returns how many that is.
 fn FrameReader.hold(edit self, bytes: [u8]) -> Size fails DecodeError {
-  proved require bytes.size > 0, @stage is not :ended
+  proved require bytes.size > 0, @stage is :frames
   claim never panics
   claim if succeeds { result <= bytes.size }
   claim if succeeds and result == 0 {
     @stage is :frames and @held == old @held and 0 < @held.size == frame_size(@held)
   }
 
-  if @stage is :frames {
-    wanted = read_header(@held).map(header => header.end + checksum_size - @held.size) else 1
-    @held.extend(bytes.first_items(wanted))
-    return min(wanted, bytes.size)
-  }
-
-  if @held.size < signature.size - 1 {
-    if bytes[0] != signature[@held.size] { fail :not_a_stream }
-    @held.push(bytes[0])
-  } else {
-    @version = Version.of(bytes[0]) else fail :not_a_stream
-    if @version > 1 { @checksum = signature_checksum }
-    @held.clear()
-    @stage = :frames
-  }
-
-  1
+  wanted = read_header(@held).map(header => header.end + checksum_size - @held.size) else 1
+  @held.extend(bytes.first_items(wanted))
+  min(wanted, bytes.size)
 }
 
 // Returns the size of the frame that the bytes begin with, if all of it is there.

@@ -11,10 +11,15 @@ fn written(frames: [Frame]) -> List<List<u8>> {
   })
 }
 
+fn FrameReader.read_unprimed(edit self, chunk: [u8], visit: fn(Version, FrameKind, [u8])) {
+  start = @begin(chunk, id => fail DecodeError.missing_primer(id))
+  @read(chunk[start..], visit)
+}
+
 fn frames_in(stream: [u8], chunk_size: Int = 1000) -> List<Frame> {
   var reader = FrameReader(), frames = List<Frame>()
   for chunk in stream.chunks(chunk_size) {
-    reader.read(chunk, (_, kind, payload) => frames.push(Frame { kind, payload }))
+    reader.read_unprimed(chunk, (_, kind, payload) => frames.push(Frame { kind, payload }))
   }
 
   if not reader.has_ended() { fail DecodeError.truncated }
@@ -74,7 +79,7 @@ test "a frame that's lost, repeated or out of order is noticed" {
 fn outcome(stream: [u8], chunk_size: Int) -> Text {
   var reader = FrameReader(), outcome = ""
   for chunk in stream.chunks(chunk_size) {
-    reader.read(chunk, (_, _, payload) => outcome.add("{payload.size} ")) catch e {
+    reader.read_unprimed(chunk, (_, _, payload) => outcome.add("{payload.size} ")) catch e {
       return "{outcome}{e}"
     }
   }
