@@ -31,6 +31,7 @@ type ReadingState = State<Unmarked, ReadingCode>
 // `strings` has the texts of all the string tables. `is_key_due` says whether a key or the end of
 // an object comes next. `key` and `slate` are the last of each that was spelled, and `pieces` is
 // a long text whose event hasn't come yet. `text_room` is how many more bytes this frame may spell.
+// `may_have_long_keys` says that a shape from a primer may have a key that passes the limit.
 type EventReader {
   limits: Limits,
   capacities: Capacities,
@@ -42,6 +43,7 @@ type EventReader {
   slate: Slate = blank_slate,
   pieces: List<u8> = [],
   text_room: Int = 0,
+  may_have_long_keys: Bool = false,
 }
   claim @is_sound()
 
@@ -93,7 +95,8 @@ fn EventReader.start_from(edit self, tables: ReadingTables) {
   claim terminates
 
   ReadingTables { capacities, state, strings } = tables
-  self = EventReader { limits: @limits, capacities, state, strings }
+  may_have_long_keys = @limits.max_text_size < max_key_size
+  self = EventReader { limits: @limits, capacities, state, strings, may_have_long_keys }
 }
 
 // Takes the next bytes of the stream, split in any way, and calls `visit` with each event that they
@@ -458,7 +461,9 @@ inline fn EventReader.recall(
 
   claim if succeeds and result is some(entry) { @state.paths.models[path].strings.ends_at(entry) }
 
-  read_entry(edit reader, edit @state.paths.models[path], op, @version)
+  entry = try read_entry(edit reader, edit @state.paths.models[path], op, @version)
+  @check_size(entry.size())  // It may be a primer's, and so not have been spelled here.
+  entry
 }
 
 inline fn read_entry(
@@ -578,6 +583,7 @@ inline fn EventReader.open_shaped_object(edit self, edit reader: Reader, is_firs
 
   @check_depth()
   shape = @read_shape(edit reader, @state.path)
+  if @may_have_long_keys { @check_keys(shape) }
   if is_first { warm_decoder(@state, @strings, shape) }
   @state.open_shaped_object(shape)
   @is_key_due = true
@@ -650,4 +656,12 @@ fn EventReader.check_depth(self) fails DecodeError {
 
 fn EventReader.check_size(self, size: Size) fails DecodeError {
   if size > @limits.max_text_size { fail :text_too_long }
+}
+
+fn EventReader.check_keys(self, shape: Shape) fails DecodeError {
+  proved require @state.shapes.has(shape)
+  claim never panics
+  claim terminates
+
+  for member in shape.start..shape.end { @check_size(@state.shapes.key(member).size) }
 }

@@ -93,3 +93,60 @@ test "messages don't depend on each other, though they use one primer at once" {
 
   expect together.reversed() == alone
 }
+
+// Returns what a decoder with these limits yields, and then how it fails.
+fn outcome(stream: [u8], limits: Limits, primers: [Primer]) -> Text {
+  var arrived = ""
+  decompress(stream, limits, primers, event => arrived.add(script_of([event]))) catch e {
+    arrived.add("{e}")
+  }
+
+  arrived
+}
+
+const deep_and_long = `{ a: [ [ [ #1 ] ] ] s: 0123456789abcdef } `
+const low_limits = Limits { max_depth: 1, max_text_size: 8 }
+
+test "a decoder's limits apply to a message, and not to the samples" {
+  primer = primer_for(deep_and_long.repeat(50))
+  short = message(`{ s: ok }`, primer)
+  expect outcome(short, low_limits, [primer]) == script_of(events_of(`{ s: ok }`))
+
+  var arrived = ""
+  expect decompress(message(`{ s: 0123456789abcdef }`, primer), low_limits, [primer], event => {
+    arrived.add(script_of([event]))
+  }) fails :text_too_long
+
+  expect arrived == script_of(events_of(`{ s:`))
+}
+
+test "so do an encoder's" {
+  primer = primer_for(deep_and_long.repeat(50))
+  expect compress(events_of(`{ s: ok }`), low_limits, primer) == message(`{ s: ok }`, primer)
+  expect compress(events_of(`{ s: 0123456789abcdef }`), low_limits, primer) fails :text_too_long
+  expect compress(events_of(`{ a: [ ] }`), low_limits, primer) fails :too_deep
+}
+
+test "the limits that a primer was made with don't hold back its messages" {
+  primer = primer_of(events_of(`{ s: ok }`), low_limits)
+  expect read_back(message(deep_and_long, primer), [primer]) == script_of(events_of(deep_and_long))
+}
+
+test "a key or a value that comes from the primer meets the limits just as it would without one" {
+  primer = primer_for(`{ a: [ { } ] long: #12345 } { a: text } #1e+100 string `.repeat(each(1, 20)))
+  script = each(
+    `{ a: [ { } ] long: #12345 }`,  // The shape is the primer's.
+    `{ long: null }`,               // The key is, in a new shape.
+    `{ a: text }`,
+    "#1e+100 string",
+    "string",
+  )
+
+  (primed, unprimed) = (message(script, primer), compress(events_of(script)))
+  for max_depth in 0..=3 {
+    for max_text_size in 0..=6 {
+      limits = Limits { max_depth, max_text_size }
+      expect outcome(primed, limits, [primer]) == outcome(unprimed, limits, [])
+    }
+  }
+}
