@@ -4,6 +4,7 @@
 import random
 import ./coding/byte_code { WritingCode }
 import ./coding/coder { Writer }
+import ./coding/frames as real_frames { Version }
 import ./coding/magnitudes { Magnitudes }
 import ./decoder { Decoder }
 import ./events { Limits }
@@ -11,14 +12,15 @@ import ./model/ops { Op, write_op }
 import ./model/paths { root }
 import ./model/speller { max_piece_size, write_text }
 import ./model/state { Capacities, State }
-import ./samples { events_of, is_well_nested, outline_of, plain_capacities, script_of }
-import ./test/plain/coding/frames { FrameKind, FrameReader, FrameWriter, Version }
+import ./samples { events_of, is_well_nested, outline_of, plain_capacities, primer_of, script_of }
+import ./test/plain/coding/frames { FrameKind, FrameReader, FrameWriter }
 import ./test/plain/decoder as plain
 import ./test/plain/encoder { Encoder }
+import ./test/plain/primer { Primer }
 
 data Frame { kind: FrameKind, payload: List<u8> }
 
-const limits = Limits { max_depth: 4, max_text_size: 60 }
+const usual_limits = Limits { max_depth: 4, max_text_size: 60 }
 
 const capacities = Capacities {
   paths: 12,
@@ -29,9 +31,23 @@ const capacities = Capacities {
   piece_size: 24,
 }
 
+// Version 3 starts from these. They're deeper than the limit, and have texts that pass a low one.
+const sample_script = `{ id: #7 at: [ [ [ [ [ ] ] ] ] ] } { id: #8 url: /päth/1/päth/päth } `
+  + "\{ {"key".repeat(7)}: {"text".repeat(6)} } lone lone lone"
+
+fn plain_primer() -> Primer {
+  Primer(events_of(sample_script), plain_capacities(capacities))
+}
+
 // It has every kind of value, and fills every table.
 fn honest_frames(version: Version) -> List<Frame> {
-  var encoder = Encoder.sized(limits, plain_capacities(capacities), version), stream = List<u8>()
+  var stream = List<u8>()
+  var encoder = if version == 3 {
+    plain_primer().start_encoder()
+  } else {
+    Encoder.sized(usual_limits, plain_capacities(capacities), version)
+  }
+
   for i in 0..12 {
     script = "\{ id: #{1000 + i} at: [ #1.5 #-{i}.25 #1e{i} ] url: /päth/{i % 3}/päth/päth"
       + " k{i % 5}: \{ ok: true no: false gone: null } note: {"long".repeat(i)}. }"
@@ -39,18 +55,31 @@ fn honest_frames(version: Version) -> List<Frame> {
   }
 
   encoder.finish(edit stream)
-  var reader = FrameReader(), frames = List<Frame>()
+  var frames = List<Frame>()
+  var reader = if version == 3 {
+    FrameReader.primed(plain_primer().digest())
+  } else {
+    FrameReader()
+  }
+
   reader.read(stream, (_, kind, payload) => frames.push(Frame { kind, payload }))
   frames
 }
 
 // Returns whether the decoder accepted the stream. Whatever it yields has to be well nested and
 // within its limits, even if it goes on to fail. The plain decoder has to yield and fail the same.
-fn is_accepted(version: Version, frames: [Frame]) -> Bool {
-  var writer = FrameWriter(version), stream = List<u8>()
+fn is_accepted(version: Version, frames: [Frame], limits: Limits = usual_limits) -> Bool {
+  var stream = List<u8>()
+  var writer = if version == 3 { plain_primer().frame_writer() } else { FrameWriter(version) }
   for frame in frames { writer.write(frame.kind, frame.payload, edit stream) }
 
-  var decoder = Decoder.sized(limits, capacities), seen = "", depth = 0, transcript = ""
+  var decoder = if version == 3 {
+    Decoder.new(limits, [primer_of(events_of(sample_script), capacities: capacities)])
+  } else {
+    Decoder.sized(limits, capacities)
+  }
+
+  var seen = "", depth = 0, transcript = ""
   decoder.read(stream, event => {
     seen.add(outline_of([event]))
     transcript.add(script_of([event]))
@@ -60,15 +89,21 @@ fn is_accepted(version: Version, frames: [Frame]) -> Bool {
     transcript.add("{e}")
   }
 
-  expect transcript == plain_transcript(stream)
+  expect transcript == plain_transcript(version, stream, limits)
   expect is_well_nested(seen)
   decoder.finish() catch _ { return false }
   expect depth == 0
   true
 }
 
-fn plain_transcript(stream: [u8]) -> Text {
-  var decoder = plain.Decoder.sized(limits, plain_capacities(capacities)), transcript = ""
+fn plain_transcript(version: Version, stream: [u8], limits: Limits) -> Text {
+  var transcript = ""
+  var decoder = if version == 3 {
+    plain_primer().start_decoder(limits)
+  } else {
+    plain.Decoder.sized(limits, plain_capacities(capacities))
+  }
+
   decoder.read(stream, event => transcript.add(script_of([event]))) catch e {
     transcript.add("{e}")
   }
@@ -77,13 +112,13 @@ fn plain_transcript(stream: [u8]) -> Text {
 }
 
 test "the honest stream is accepted" {
-  version = each(1, 2)
+  version = each(1, 2, 3)
   expect is_accepted(version, honest_frames(version))
 }
 
 test "changed payloads can't crash the decoder or break its promises" (seed: u32) {
   var rng = random.new(seed)
-  version = each(1, 2)
+  version = each(1, 2, 3)
   honest = honest_frames(version)
   for _ in 0..30 {
     var frames = copy honest
@@ -102,13 +137,18 @@ test "changed payloads can't crash the decoder or break its promises" (seed: u32
 }
 
 test "nor can a payload that's made up" (payload: List<u8>, after: u8) {
-  version = each(1, 2)
+  version = each(1, 2, 3)
   honest = honest_frames(version)
   _ = is_accepted(version, honest.first_items(after) + [Frame { kind: :events, payload }])
 }
 
+test "nor can one that reaches for a primer's texts that pass the limit" (payload: List<u8>) {
+  frame = Frame { kind: :events, payload }
+  _ = is_accepted(3, [frame], Limits { max_depth: 2, max_text_size: each(0, 2, 20) })
+}
+
 test "a stream can't end inside a document, or between a long text and its event" {
-  version = each(1, 2)
+  version = each(1, 2, 3)
   frames = honest_frames(version)
   piece = frames.find_where(frame => frame.kind is :text_piece) else panic("there's a long text")
   for last in [0, piece - 1] {

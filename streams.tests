@@ -1,14 +1,15 @@
 // Drives the two ends of a stream with generated calls, and compares what arrives with a plain list
 // of what was sent, and the bytes with the plain encoder's. The tables are tiny, so that they fill
-// and the frames end anywhere.
+// and the frames end anywhere. Each stream then becomes the samples for a primed one.
 
 import random
 import ./decoder { Decoder }
 import ./encoder { Encoder }
 import ./events { Event, Limits }
 import ./model/state { Capacities }
-import ./samples { events_of, is_well_nested, outline_of, plain_capacities, script_of }
+import ./samples { events_of, is_well_nested, outline_of, plain_capacities, primer_of, script_of }
 import ./test/plain/encoder as plain
+import ./test/plain/primer as plain_primer
 
 type Small = Int where 1 <= it <= 40
 
@@ -84,6 +85,17 @@ fn Link.sized(capacities: Capacities) -> Link {
   }
 }
 
+fn Link.primed(samples: [Event], capacities: Capacities) -> Link {
+  primer = primer_of(samples, capacities: capacities)
+  plain_one = plain_primer.Primer(samples, plain_capacities(capacities))
+  expect primer.save() == plain_one.save()
+  Link {
+    encoder: Encoder.new(primer: primer),
+    plain_encoder: plain_one.start_encoder(),
+    decoder: Decoder.new(primers: [primer_of([]), primer]),
+  }
+}
+
 fn Link.deliver(edit self, size: Size) {
   expect @in_transit == @plain_bytes
   count = min(size, @in_transit.size)
@@ -115,8 +127,15 @@ fn Link.finish(edit self) {
 }
 
 fn expect_faithful(seed: u32, capacities: Capacities) {
-  var rng = random.new(seed), sent = List<Event>()
-  var link = Link.sized(capacities)
+  var rng = random.new(seed)
+  sent = send_any(Link.sized(capacities), edit rng)
+  expect through_version_1(sent, capacities, edit rng) == script_of(sent)
+  _ = send_any(Link.primed(sent, capacities), edit rng)
+}
+
+// Sends a whole stream, and returns its events, having checked what arrives.
+fn send_any(take link: Link, edit rng: random.Rng) -> List<Event> {
+  var sent = List<Event>()
   for _ in 0..1500 {
     event = any_event(edit rng)
     if link.offer(event) { sent.push(event) }
@@ -141,7 +160,7 @@ fn expect_faithful(seed: u32, capacities: Capacities) {
   link.deliver(link.in_transit.size)
   expect link.decoder.finish() succeeds
   expect link.arrived == script_of(sent) and is_well_nested(outline_of(sent))
-  expect through_version_1(sent, capacities, edit rng) == script_of(sent)
+  sent
 }
 
 // Returns what arrives if an older release sends the events.

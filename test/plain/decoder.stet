@@ -29,6 +29,12 @@ pub fn Decoder.sized(limits: Limits, capacities: Capacities) -> Decoder {
   Decoder { frames: FrameReader(), events }
 }
 
+// Starts on a stream that has the primer with this digest, and keeps what has been learned.
+pub fn Decoder.begin_again(edit self, limits: Limits, digest: [u8; 32]) {
+  @frames = FrameReader.primed(digest)
+  @events.limits = limits
+}
+
 // Takes the next bytes of the stream, split in any way, and calls `visit` with each event that they
 // complete. An event's text only lasts for that call. If this fails, or `visit` does, the decoder
 // has lost its place, and later calls fail with :stopped.
@@ -168,6 +174,10 @@ inline fn EventReader.read_value<E>(
       index = @state.shapes.read_index(edit reader, path, @state.parent)
       if index == @state.shapes.count(path) { @read_shape(edit reader, path) }
       @state.open_shaped_object(index)
+      for member in @state.level.position..@state.level.end {
+        @check_size(@state.shapes.key(member).size)
+      }
+
       @is_key_due = true
       visit(:begin_object)
     }
@@ -200,6 +210,7 @@ inline fn EventReader.read_text<T: Owned, E>(
   var op = first
   if op is :successor | :recalled {
     if model.strings.read(edit reader, op, @state.version) is some(index) {
+      if model.strings.text(index).size > @limits.max_text_size { fail DecodeError.text_too_long }
       return use(model.strings.text(index), model.strings.is_number(index))
     }
 

@@ -41,6 +41,9 @@ pub fn Encoder.sized(limits: Limits, capacities: Capacities, version: Version = 
   }
 }
 
+// Starts another stream, and keeps what has been learned.
+pub fn Encoder.begin_again(edit self, take frames: FrameWriter) { @frames = frames }
+
 // Adds the next event. Events are held back until there are enough for a frame, or until `flush`.
 pub inline fn Encoder.add(edit self, event: Event, edit out: List<u8>) fails EncodeError {
   if @is_finished { fail :finished }

@@ -6,6 +6,9 @@
 //
 // Each checksum continues the one before, so it also shows a frame that's lost or out of order.
 // From version 2 on, the first one continues that of the signature.
+//
+// A primed stream is coded as in version 2. Its signature has a 3, and then the first eight bytes
+// of the primer's digest. Its first checksum continues that of a signature with the whole digest.
 
 import crc
 import leb128
@@ -19,22 +22,29 @@ fn first_checksum(version: Version) -> u32 {
   if version == 1 { 0 } else { crc.crc32c(0, signature(version)) }
 }
 
+fn primed_signature(digest: [u8]) -> List<u8> { concat(["dS", [3], digest]) }
+
 pub const max_payload_size = 1 << 21
 const max_header_size = 4
 const checksum_size = 4
 
 pub type FrameKind = events | last_events | text_piece
 
-pub type FrameWriter { version: Version, has_begun: Bool = false, checksum: u32 }
+pub type FrameWriter { signature: List<u8>, has_begun: Bool = false, checksum: u32 }
 
 pub fn FrameWriter.new(version: Version = 2) -> FrameWriter {
-  FrameWriter { version, checksum: first_checksum(version) }
+  FrameWriter { signature: signature(version), checksum: first_checksum(version) }
+}
+
+pub fn FrameWriter.primed(digest: [u8; 32]) -> FrameWriter {
+  checksum = crc.crc32c(0, primed_signature(digest))
+  FrameWriter { signature: primed_signature(digest[..8]), checksum }
 }
 
 pub fn FrameWriter.write(edit self, kind: FrameKind, payload: [u8], edit out: List<u8>) {
   require payload.size <= max_payload_size
 
-  if not @has_begun { out.extend(signature(@version)) }
+  if not @has_begun { out.extend(@signature) }
   @has_begun = true
 
   start = out.size
@@ -52,9 +62,16 @@ pub type FrameReader {
   version: Version = 1,
   held: List<u8> = [],
   checksum: u32 = 0,
+  primed_signature: List<u8>? = none,
 }
 
 pub fn FrameReader.new() -> FrameReader { FrameReader {} }
+
+// It only reads streams that have the primer with this digest.
+pub fn FrameReader.primed(digest: [u8; 32]) -> FrameReader {
+  checksum = crc.crc32c(0, primed_signature(digest))
+  FrameReader { version: 2, checksum, primed_signature: primed_signature(digest[..8]) }
+}
 
 // Calls `visit` with each frame that `chunk` completes, once its checksum has been checked.
 pub fn FrameReader.read<E>(
@@ -90,10 +107,14 @@ pub fn FrameReader.read<E>(
 }
 
 fn FrameReader.read_signature(edit self) fails DecodeError {
-  @version = if signature(1).starts_with(@held) { 1 } else { 2 }
-  if not signature(@version).starts_with(@held) { fail :not_a_stream }
-  if @held == signature(@version) {
+  if @primed_signature is none {
+    @version = if signature(1).starts_with(@held) { 1 } else { 2 }
     @checksum = first_checksum(@version)
+  }
+
+  expected = @primed_signature else signature(@version)
+  if not expected.starts_with(@held) { fail :not_a_stream }
+  if @held == expected {
     @held.clear()
     @stage = :header
   }
