@@ -24,6 +24,9 @@ pub type EncodeError = errors.EncodeError
 pub type DecodeError = errors.DecodeError
 pub type PrimerError = errors.PrimerError
 
+// The most bytes that a saved primer can have.
+pub const max_primer_size = primer_module.max_saved_size
+
 // Returns a whole stream that holds these events.
 pub fn compress(source: [Event], limits: Limits = Limits {}, primer: Primer? = none) -> List<u8>
     fails EncodeError {
