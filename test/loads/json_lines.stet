@@ -1,6 +1,6 @@
 // Makes up JSON Lines for the scripts that measure whole streams.
 
-import docshrink { decompress }
+import docshrink { Primer, decompress }
 import exec { any_argument }
 import random
 import ../../demo/json_events { Printer }
@@ -31,8 +31,8 @@ pub fn late_numbers() -> (Text, Text) {
   (one_offs, lines(100_000, _ => with_u(twenty[rng.below(20)])))
 }
 
-pub fn expect_documents(stream: [u8], documents: Str) {
+pub fn expect_documents(stream: [u8], documents: Str, primers: [Primer] = []) {
   var printer = Printer(), printed = ""
-  decompress(stream, event => printer.print(event, edit printed))
+  decompress(stream, primers: primers, event => printer.print(event, edit printed))
   if printed != documents { panic("the events that arrived aren't those that were sent") }
 }
