@@ -8,11 +8,12 @@ import ./events { Event, Limits }
 import ./model/numerals { Numeral, Slate, blank_slate }
 import ./model/ops { Op, read_op }
 import ./model/paths { PathId, PathModel, Paths, hash_key }
+import ./model/room { round_text_room }
 import ./model/shapes { Shape, max_key_size }
 import ./model/snippet { Snippet }
 import ./model/speller
 import ./model/state { Capacities, State }
-import ./model/strings { Entry }
+import ./model/strings { Entry, max_string_bytes }
 import ./primer { Primer }
 
 // Turns one stream back into its events. It holds one frame of input, and never a whole document.
@@ -97,6 +98,8 @@ fn EventReader.start_from(edit self, tables: ReadingTables) {
   ReadingTables { capacities, state, strings } = tables
   may_have_long_keys = @limits.max_text_size < max_key_size
   self = EventReader { limits: @limits, capacities, state, strings, may_have_long_keys }
+  @state.round_room()
+  round_text_room(edit @strings, max_string_bytes)
 }
 
 // Takes the next bytes of the stream, split in any way, and calls `visit` with each event that they

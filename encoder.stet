@@ -63,8 +63,10 @@ spec fn EventWriter.has_path(self, path: PathId) -> Bool { path < @state.paths.m
 pub fn Encoder.new(limits: Limits = Limits {}, primer: Primer? = none) -> Encoder {
   known = primer else return Encoder.sized(limits, Capacities {})
   WritingTables { capacities, state, shapes, strings } = known.writing.value
-  frames = FrameWriter.primed(known.digest)
-  Encoder.with_writer(limits, capacities, EventWriter { state, shapes, strings, frames })
+  var events = EventWriter { state, shapes, strings, frames: FrameWriter.primed(known.digest) }
+  events.state.round_room()
+  events.strings.round_room()
+  Encoder.with_writer(limits, capacities, events)
 }
 
 internal fn Encoder.sized(limits: Limits, capacities: Capacities) -> Encoder {

@@ -5,8 +5,9 @@ import ./coding/frames { latest_version }
 import ./model/hashing { mixed }
 import ./model/ops { write_op }
 import ./model/paths { PathId, PathModel, Paths }
+import ./model/room { round_room }
 import ./model/snippet { Snippet }
-import ./model/strings { Entry, max_entries, max_entry_size }
+import ./model/strings { Entry, max_entries, max_entry_size, max_string_bytes }
 import ./watch { Watch }
 
 // An encoder marks each entry with its text's fingerprint.
@@ -61,6 +62,13 @@ internal fn StringFinder.new() -> StringFinder {
   }
 
   StringFinder {}
+}
+
+// For a copy that will go on growing.
+internal fn StringFinder.round_room(edit self) {
+  claim identical(self, old self)
+
+  round_room(edit @long_texts, max_string_bytes)
 }
 
 // Writes the value and returns true if the path's table has it.

@@ -6,6 +6,7 @@ import ../coding/magnitudes { Magnitudes }
 import ../coding/odds { Odds, Symbol }
 import ../errors { DecodeError }
 import ./paths { PathId }
+import ./room { round_room, round_text_room }
 import ./snippet { Snippet }
 
 pub type MemberId = u32
@@ -135,6 +136,16 @@ pub fn Shapes.new(capacity: Size) -> Shapes {
   claim result.leads_below(1)
 
   Shapes { room: capacity, capacity: proof_only(capacity) }
+}
+
+// For a copy that will go on growing.
+pub fn Shapes.round_room(edit self) {
+  claim never panics
+  claim identical(self, old self)
+
+  round_text_room(edit @keys, max_shape_bytes)
+  round_room(edit @members, max_shape_bytes / overhead)
+  round_room(edit @predictions, max_shape_bytes / overhead)
 }
 
 pub inline fn Shapes.key(self, member: MemberId) -> Str {

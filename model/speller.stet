@@ -6,6 +6,7 @@ import ../coding/coder { Reader, Writer }
 import ../coding/magnitudes { Magnitudes }
 import ../coding/odds { Odds, Symbol }
 import ../errors { DecodeError }
+import ./room { round_room }
 import ./snippet { Snippet }
 
 pub const max_piece_size = 1 << 15
@@ -63,6 +64,14 @@ pub fn Speller.new(window: Size, take code: Code) -> Speller<Code> {
   require 1 <= window <= max_window
 
   Speller { window, codes: [code] }
+}
+
+// For a copy that will go on growing.
+pub fn Speller.round_room(edit self) {
+  claim never panics
+  claim identical(self, old self)
+
+  round_room(edit @history, 2 * @window + max_piece_size + slack + growth)
 }
 
 // Makes room for a text at the end of the history. Returns how far back the path's last text began,

@@ -82,6 +82,15 @@ pub fn State.new(capacities: Capacities, take code: Code) -> State<Mark, Code> {
   }
 }
 
+// For a copy that will go on growing.
+pub fn State.round_room(edit self) {
+  claim never panics
+  claim identical(self, old self)
+
+  @shapes.round_room()
+  @speller.round_room()
+}
+
 pub fn State.depth(self) -> Size { @outer.size }
 
 pub fn State.is_in_object(self) -> Bool { @level.container is :shaped_object | :spelled_object }

@@ -1,16 +1,20 @@
 // Runs each end at its real size, on a stream that fills every table again and again, and fails if
 // its heap ever passes what README.md promises. An argument sets another limit, in bytes.
 
-import docshrink { Decoder, Encoder }
+import docshrink { Decoder, Encoder, Primer, PrimerBuilder }
 import tasks
-import ./loads/crowded { crowded_round }
+import ./loads/crowded { crowded_round, crowded_samples }
 import ./plain/encoder as plain
 
 const max_bytes = 30_000_000
+
+// A stream of the samples and then the rounds needs less than this, so a primed one has to as well.
+const max_primed_bytes = 26_000_000
+
 const rounds = 8
 
-fn encode(send: fn([u8])) {
-  var encoder = Encoder.new(), bytes = List<u8>()
+fn encode(primer: Primer? = none, send: fn([u8])) {
+  var encoder = Encoder.new(primer: primer), bytes = List<u8>()
   for round in 0..rounds {
     crowded_round(round, event => {
       encoder.add(event, edit bytes)
@@ -33,13 +37,24 @@ fn in_version_1() -> List<u8> {
   stream
 }
 
-fn decode(stream: [u8]) {
-  var decoder = Decoder.new()
+fn decode(stream: [u8], primers: [Primer] = []) {
+  var decoder = Decoder.new(primers: primers)
   for chunk in stream.chunks(1000) {
     decoder.read(chunk, _ => {})
   }
 
   decoder.finish()
+}
+
+fn check_primed() {
+  var builder = PrimerBuilder.new(), stream = List<u8>()
+  crowded_samples(event => builder.add(event))
+  primer = builder.finish()
+  encode(primer, bytes => stream.extend(bytes))
+  limits = tasks.Limits { memory: Env.args().first()?.to_int() else max_primed_bytes }
+  tasks.isolated(limits, () => decode(stream, [primer]))
+  tasks.isolated(limits, () => encode(primer, _ => {}))
+  Log.line("both primed ends stayed within the limit")
 }
 
 fn main() {
@@ -50,4 +65,5 @@ fn main() {
   Log.line("the decoder stayed within the limit")
   tasks.isolated(limits, () => encode(_ => {}))
   Log.line("the encoder stayed within the limit")
+  check_primed()
 }

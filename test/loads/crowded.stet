@@ -31,6 +31,26 @@ pub fn crowded_round<E>(round: Int, emit: fn(Event) fails E) fails E {
   for _ in 0..10_000 { emit(:end_array) }
 }
 
+// Samples that leave the shapes, the string tables and the recent text at sizes from which
+// doubling would take them far past their largest.
+pub fn crowded_samples<E>(emit: fn(Event) fails E) fails E {
+  for n in 0..2000 {
+    emit(:begin_object)
+    for k in 0..30 {
+      for event in [Event.key("{(n >> (k % 3 * 4)) % 16}"), :begin_object, :end_object] {
+        emit(event)
+      }
+    }
+
+    emit(:end_object)
+  }
+
+  var rng = random.new(1)
+  for n in 0..4100 {
+    member(0, n % 30, [:string(rng.next().hex(20).repeat(25))], emit)
+  }
+}
+
 fn member<E>(group: Int, key: Int, value: [Event], emit: fn(Event) fails E) fails E {
   emit(:begin_object)
   emit(:key("group {group}"))
