@@ -1,5 +1,7 @@
+import random
 import ./docshrink { compress, decompress }
-import ./samples { events_of, primer_of }
+import ./samples { events_of, primer_of, script_of }
+import ./test/plain/coding/frames { FrameKind, FrameReader, FrameWriter }
 import ./test/plain/encoder as plain
 
 fn saved_from(script: Str) -> List<u8> { primer_of(events_of(script)).save() }
@@ -114,6 +116,77 @@ test "made-up bytes with a good digest are refused" (ending: List<u8>, kept: u8)
   honest = flushed([`{ a: #1 }`, `{ a: #2 }`])
   stream = concat([honest.first_items(kept % 50), ending])
   if stream == [] or stream == flushed([`{ a: #1 }`]) or stream == honest {
+    expect Primer.load(forged(stream)) succeeds
+  } else {
+    expect Primer.load(forged(stream)) fails :damaged
+  }
+}
+
+data Frame { kind: FrameKind, payload: List<u8> }
+
+fn frames_of(stream: [u8]) -> List<Frame> {
+  var reader = FrameReader(), frames = List<Frame>()
+  reader.read(stream, (_, kind, payload) => frames.push(Frame { kind, payload }))
+  frames
+}
+
+fn forged_from(frames: [Frame]) -> List<u8> {
+  var writer = FrameWriter(), stream = List<u8>()
+  for frame in frames { writer.write(frame.kind, frame.payload, edit stream) }
+  forged(stream)
+}
+
+test "changed samples with good checksums are refused, or else make a primer that works" (
+  seed: u32,
+) {
+  parts = List.filled_by(4, i => "\{ id: #{i}.5 at: [ #1e{i} päth{i % 2} ] k{i % 3}: true }")
+  honest = frames_of(flushed(parts.map(part => part[..])))
+  sent = events_of(parts.join(" "))
+  var rng = random.new(seed)
+  for _ in 0..10 {
+    var frames = copy honest
+    edit frame = frames[rng.below(frames.size)]
+    at = rng.below(frame.payload.size)
+    match rng.below(5) {
+      0 => frame.payload.replace_range(at, frame.payload.size, rng.bytes(rng.below(50)))
+      1 => frame.kind = FrameKind.all[rng.below(3)]
+      2 => frames.swap(rng.below(frames.size), rng.below(frames.size))
+      else => frame.payload[at] ^= u8(1) << rng.below(8)
+    }
+
+    primer = Primer.load(forged_from(frames)) catch :damaged { continue }
+    var arrived = ""
+    decompress(compress(sent, primer: primer), primers: [primer], event => {
+      arrived.add(script_of([event]))
+    })
+
+    expect arrived == script_of(sent)
+  }
+}
+
+test "a primer whose few bytes stand for billions of events is soon refused" {
+  var encoder = Encoder.new(), stream = List<u8>()
+  encoder.add(:begin_array, edit stream)
+  for _ in 0..40_000_000 { encoder.add(:null, edit stream) }
+
+  // By the last frame the odds have settled, so it can be repeated.
+  frames = frames_of(stream)
+  last = frames[frames.size - 1]
+  expect last == frames[frames.size - 2]
+  saved = forged_from(frames + List.filled(250_000, last))
+  expect saved.size <= max_saved_size
+  expect Primer.load(saved) fails :damaged
+}
+
+test "the deepest sample that fits is loaded, and a deeper one is refused" {
+  depth = max_weight / 2 + each(0, 1)
+  var encoder = Encoder.new(Limits { max_depth: depth }), stream = List<u8>()
+  for at in 0..2 * depth {
+    encoder.add(if at < depth { :begin_array } else { :end_array }, edit stream)
+  }
+
+  encoder.flush(edit stream)
+  if 2 * depth <= max_weight {
     expect Primer.load(forged(stream)) succeeds
   } else {
     expect Primer.load(forged(stream)) fails :damaged
