@@ -8,6 +8,7 @@ import random
 import ./docshrink { Decoder, Event, Primer, compress, decompress }
 import ./samples { events_of, primer_of, script_of }
 import ./test/plain/encoder as plain
+import ./test/plain/primer as plain_primer
 
 const short_script =
   `{ id: #7 at: [ #1.50 #-2e3 ] id: tea ok: true } { id: #8 at: [ ] id: tea ok: null }`
@@ -26,6 +27,11 @@ fn long_script() -> Text {
 // It has each way for a table to start again: by a shape, a key, a long key, a string and a number.
 // Then the string tables are emptied, and it all comes again.
 fn recovering_script() -> Text {
+  (script, padding) = (waking_script(), "x".repeat(500))
+  script + List.filled_by(8000, i => " [ {padding}{i} {padding}{i} ] ").join("") + script
+}
+
+fn waking_script() -> Text {
   var rng = random.new(1)
   long_key = "k".repeat(600)
   var script = "\{ {List.filled_by(300, i => "user{i}: null").join(" ")} }"
@@ -34,8 +40,7 @@ fn recovering_script() -> Text {
     script.add(" \{ n: #{n} text: t{n} } \{ id{i}: null kind: true {long_key}: false }")
   }
 
-  padding = "x".repeat(500)
-  script + List.filled_by(8000, i => " [ {padding}{i} {padding}{i} ] ").join("") + script
+  script
 }
 
 fn in_version(version: Int, events: [Event]) -> List<u8> {
@@ -109,4 +114,74 @@ test "a stream whose version has been changed yields nothing" {
       expect count == 0
     }
   }
+}
+
+// Users keep saved primers and their messages, so none of the pins below may ever be changed.
+data PinnedPrimer { samples: Str, id: Str, saved: Str, script: Str, message: Str }
+
+const pinned_primers = [
+  PinnedPrimer {
+    samples: "",
+    id: "f80778f723084248",
+    saved: "645001f80778f7230842480421a26a234a6da2c2e50aa5425f167c743c298c4e4d7ff8",
+    script: "null",
+    message: "645303f80778f7230842480d020008d2df3b6b",
+  },
+  PinnedPrimer {
+    samples: `{ role: admin }`,
+    id: "cc829d4e00138aec",
+    saved: """
+      6450016453023807df25faa41fb70cf7047358e1da9f35fae0
+      cc829d4e00138aec46c87961e29a99eeaac8eeda141165d8474800306cd5ab2a
+      """,
+    script: `{ role: admin }`,
+    message: "645303cc829d4e00138aec110396a4124600eef3",
+  },
+  PinnedPrimer {
+    samples: short_script,
+    id: "5d57fb6eda63665b",
+    saved: """
+      6450016453026c10fb5ee9f9a8ba170bb746a34f79eeb608cb1afff8b616a6f8e700866616421c069d375f1a9a
+      034273d05f5d57fb6eda63665b694a674be5204b08ccd3baa061abb5134a198b6d0d56d434
+      """,
+    script: `{ id: #9 at: [ #1.75 ] id: tea ok: true } { new: tea }`,
+    message: "6453035d57fb6eda63665b410a4e65103ea8c415d77d016fcfeccf0160db0cda",
+  },
+]
+
+fn bytes_of(hex: Str) -> List<u8> {
+  codec.from_hex(hex.replace("\n", "")) else panic("it isn't hex")
+}
+
+test "saved primers are still loaded, with the same ids, and their messages are read" {
+  primers = pinned_primers.map(pinned => Primer.load(bytes_of(pinned.saved)))
+  for at, pinned in pinned_primers {
+    expect "{primers[at].id()}" == pinned.id
+    expect_read_with(primers, bytes_of(pinned.message), pinned.script)
+  }
+}
+
+test "primers and their messages are still written the same" {
+  for pinned in pinned_primers {
+    primer = primer_of(events_of(pinned.samples))
+    expect primer.save() == bytes_of(pinned.saved)
+    expect compress(events_of(pinned.script), primer: primer) == bytes_of(pinned.message)
+  }
+}
+
+// These are too large to keep, so the plain version writes them again. An id pins all of a primer.
+test "large primers and long primed streams are still written and read" {
+  (samples, id, script, checksum) = each(
+    (long_script(), "3f7178f34cef29c7", recovering_script(), 2_786_234_004),
+    (waking_script(), "314747b2ec1615a6", long_script() + recovering_script(), 2_323_629_471),
+  )
+
+  plain_one = plain_primer.Primer(events_of(samples))
+  var encoder = plain_one.start_encoder(), stream = List<u8>()
+  for event in events_of(script) { encoder.add(event, edit stream) }
+  encoder.finish(edit stream)
+  primer = Primer.load(plain_one.save())
+  expect "{primer.id()}" == id and crc.crc32(0, stream) == checksum
+  expect_read_with([primer], stream, script)
+  expect compress(events_of(script), primer: primer) == stream
 }

@@ -10,6 +10,11 @@ fn expect_at_most(name: Str, found: Int, most: Int) {
   if found > most { panic("that's too many") }
 }
 
+// An id pins all of a primer's bytes. Users have saved such primers, so none may ever be changed.
+fn expect_id(primer: Primer, id: Str) {
+  if "{primer.id()}" != id { panic("the primer {id} is now {primer.id()}") }
+}
+
 fn builder_of(samples: [Str], repeats: Int = 1) -> PrimerBuilder {
   var builder = PrimerBuilder.new()
   for _ in 0..repeats {
@@ -107,6 +112,7 @@ fn check_other_documents(documents: Str, primer: Primer) {
 fn check_room(orders: [Str]) {
   if builder_of(orders[..10_000]).is_full() { panic("10,000 orders should fit") }
   primer = primer_of(orders, repeats: 10)
+  expect_id(primer, "89ae9a667086218d")
   saved = primer.save()
   expect_at_most("bytes for the primer of a million orders", saved.size, 4 << 20)
   expect_at_most("ms to load it", time_of(() => _ = Primer.load(saved)).ms(), 1999)
@@ -120,10 +126,16 @@ fn check_room(orders: [Str]) {
 }
 
 fn main() {
-  for (name, most) in [("orders", 52), ("logs", 59), ("metrics", 41), ("sparse", 37)] {
+  for (name, most, id) in [
+    ("orders", 52, "e713fb797b2baae8"),
+    ("logs", 59, "68807c7ffb2e40b5"),
+    ("metrics", 41, "d4924b03cf77ff49"),
+    ("sparse", 37, "4f2b5198c70a353b"),
+  ] {
     documents = benchmark_set(name)
     lines = documents.lines()
     primer = primer_of(lines[..1000])
+    expect_id(primer, id)
     expect_at_most("bytes for {name}", check_messages(lines[99_000..], primer), 1000 * most)
     if name == "orders" {
       check_speed(lines[99_000..], primer)
