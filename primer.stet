@@ -95,17 +95,20 @@ internal fn PrimerBuilder.sized(limits: Limits, capacities: Capacities) -> Prime
 pub fn PrimerBuilder.add(edit self, event: Event) fails EncodeError {
   claim if fails { identical(self, old self) }
 
-  @encoder.add(event, edit @content)
+  var bytes = List<u8>()
+  @encoder.add(event, edit bytes)
   is_whole = @encoder.is_between_documents()
-  if is_whole { @encoder.flush(edit @content) }
+  if is_whole { @encoder.flush(edit bytes) }
 
-  if @room is some(room) { @room = Size.of(room - 1 - (event.text()?.size else 0)) }
-  if @content.size > max_saved_size - digest_size { @room = none }
-  if @room is none {
-    @content.truncate(@whole_size)
-  } else if is_whole {
-    @whole_size = @content.size
+  room = @room else return
+  @room = Size.of(room - 1 - (event.text()?.size else 0))
+  if @room is none or @content.size + bytes.size > max_saved_size - digest_size {
+    @room = none
+    return @content.truncate(@whole_size)
   }
+
+  @content.extend(bytes)
+  if is_whole { @whole_size = @content.size }
 }
 
 // Whether a sample didn't fit. That one and all those after it are left out.
