@@ -37,11 +37,67 @@ The events are `begin_object`, `key(text)`, `end_object`, `begin_array`, `end_ar
 | `decoder.finish()` | Fails unless the stream has ended. |
 | `compress(events)`, `decompress(bytes, visit)` | Do all of that for a stream that's in memory. |
 
-- **Keep one stream open** for as long as you can. The savings come from what earlier documents taught it, so the bytes have to arrive in order.
-- **Upgrade readers first.** Encoders write version 2 of the format, which an older release refuses at its start, as `not_a_stream`. Decoders read versions 1 and 2, and tell them apart by themselves.
+- **Keep one stream open** for as long as you can. The savings come from what earlier documents taught it, so the bytes have to arrive in order. If messages have to be readable alone, use a [primer](#primers).
+- **Upgrade readers first.** Encoders write version 2 of the format, or version 3 with a primer. A release that's older than the version refuses it at its start, as `not_a_stream`. Decoders read all three versions, and tell them apart by themselves.
 - **A stream recovers from keys or values that never recur,** such as a large map or a run of ids. Their path stops adding them, but watches about one in 32, and starts again when one that it's watching comes back. If n values then come in turn, that takes at most 3n + 40 of them, and learning all n takes a few more turns. One value among one-offs has to come about 30 times, or about as many times as there are one-offs between its turns, if that's more. A record whose keys stay the same only has to come four times, or a few more if its keys are noticed one by one.
 - **Memory** is about 1.3 MB for the two ends of a stream after 1,000 documents. It levels off under 30 MB at each end when every table is full, plus the longest text. `Encoder.new` and `Decoder.new` take `Limits { max_depth, max_text_size }`, which default to 10,000 levels and 64 MiB.
 - **With a sender that you don't trust,** lower those limits, and count what `visit` gets, since a few bytes can stand for a great many events. A number can be any text, so check its spelling before you print it as JSON. As with any compressor, the size of a stream can give away a secret that's mixed with an attacker's text.
+
+## Primers
+A primer is what the package learns from sample documents. Make it once, save it, and give it to both ends. Each message is then a short stream of its own, which can be read alone and in any order, and still gets most of the saving.
+
+```stet
+import io
+import you/docshrink { Event, Primer, PrimerBuilder, compress, decompress, max_primer_size }
+
+fn order(status: Str) -> List<Event> { [:begin_object, :key("status"), :string(status), :end_object] }
+
+fn main() {
+  // Once, from samples.
+  var builder = PrimerBuilder.new()
+  for status in ["paid", "paid", "pending"] {
+    for event in order(status) { builder.add(event) }
+  }
+
+  io.save("orders.primer", builder.finish().save())
+
+  // In each process, as it starts.
+  primer = Primer.load(io.read("orders.primer", max_primer_size))
+  Console.print("using the primer {primer.id()}")
+
+  // For each message. Give the reader every primer that a queued message may need.
+  message = compress(order("paid"), primer: primer)
+  decompress(message, primers: [primer], event => {
+    if event is :string(status) { Console.print(status) }
+  })
+}
+```
+
+| Call | What it does |
+|-|-|
+| `builder.add(event)` | Takes the next event of a sample. It refuses what an encoder would, by the `Limits` given to `PrimerBuilder.new`. |
+| `builder.is_full()` | Says whether samples are being left out. |
+| `builder.finish()` | Ends the samples, and returns the primer. There may be no samples. |
+| `primer.save()`, `Primer.load(bytes)` | Turn it into at most 4 MiB and back. Loading fails with `not_a_primer` or `damaged`. |
+| `primer.id()` | Returns the start of its SHA-256, which prints as 16 hex digits. The same samples give the same id. |
+| `Encoder.new(primer: primer)` | Starts a stream that carries that id, and is otherwise ordinary. |
+| `Decoder.new(primers: [a, b])` | Picks the primer that the stream names, if it names one. If that isn't there, `read` fails with `missing_primer(id)` before any event. |
+
+- **A primer holds its samples' text.** Anyone who has it can read all the samples that counted, so keep secrets and personal data out of them, or guard it as you do them. A hostile message can also make a decoder yield the primer's keys and values.
+- **Its messages are lost without it.** Keep a saved primer for as long as any of them may be read. Every later release will load it, and give it the same id.
+- **The first samples count,** up to the first one that doesn't fit. That one and all that follow are left out, so put the typical ones first. There's room for 4,194,304 events and bytes of text together, which is about 15,000 benchmark orders. The saved size can run out first, as it does after half a million tiny samples.
+- **A loaded primer takes** 0.3 to 0.7 MB for 1,000 benchmark documents, and 1 to 5 MB when it's full of them. Samples that were made to crowd every table took 18 MB. Its copies share that memory, and it never changes, so any number of streams can use it at once.
+- **Load it once.** That learns the samples again, which takes 3 ms for 1,000 orders and 50 ms for a full primer. The worst that we made took 0.2 s, and one that's two million levels deep needed 75 MB meanwhile.
+- **Starting a stream copies that end's tables,** and those count toward its 30 MB. So a smaller primer is quicker. Writing and reading an order takes 12 µs with no primer, 18 µs with 1,000 samples and about 80 µs with a full one, which only saves two more bytes.
+
+Here the samples are a benchmark set's first 1,000 documents, and each of its last 1,000 is a message. The sizes are averages, and include the id and the checksum.
+
+| Data | Saved primer | Message with no primer | With it |
+|-|-:|-:|-:|
+| orders | 30 KB | 179 bytes | 49 bytes |
+| logs | 39 KB | 146 bytes | 55 bytes |
+| metrics | 13 KB | 59 bytes | 38 bytes |
+| sparse | 24 KB | 99 bytes | 34 bytes |
 
 ## The demo
 demo/ packs and unpacks JSON Lines. Its JSON parser doesn't keep spaces or the way that a string was escaped. `unpack` stops with an error at a number whose spelling isn't JSON, and prints none of it.
@@ -50,6 +106,12 @@ demo/ packs and unpacks JSON Lines. Its JSON parser doesn't keep spaces or the w
     python3 bench/make_data.py orders 100000 > tmp/orders.jsonl
     tmp/demo pack < tmp/orders.jsonl > tmp/orders.packed
     tmp/demo unpack < tmp/orders.packed | cmp - tmp/orders.jsonl
+
+`prime` makes a primer. `pack` can be given one, and `unpack` any number.
+
+    head -n 1000 tmp/orders.jsonl | tmp/demo prime > tmp/orders.primer
+    tail -n 1 tmp/orders.jsonl | tmp/demo pack tmp/orders.primer > tmp/message
+    tmp/demo unpack tmp/orders.primer < tmp/message
 
 ## Size and speed
 Each row is 100,000 made-up documents from bench/make_data.py. Speeds are in bytes of JSON on one core of a busy Xeon server, and leave out parsing and printing it. On the same machine, zstd's default level is up to three times as fast to compress, and three to five times to decompress.
@@ -88,17 +150,20 @@ The encoder holds about 64 KB of events, so that it knows an object's keys befor
 | A new number is its digits, or a step from the last one. | model/numbers.stet |
 | A new string is literal bytes and copies of recent text. | model/speller.stet |
 | Adaptive rANS and Huffman codes turn all that into bytes. | coding/ |
+| A saved primer is a stream of its samples. Loading runs that through both ends, and keeps their tables. | primer.stet |
 | With many streams open, most of the time goes in waiting for memory. So each end fetches a document's models before it codes it. | model/forecast.stet |
 
 ## What's proved, and what's tested
 ### Proved
-**No input crashes the decoder, or keeps it running forever** (proved.stet). That's for both versions, any limits, any chunks and whatever came before, and it includes the code that fetches in advance. It takes for granted that `visit` doesn't panic or hang, and that memory doesn't run out. It doesn't say how long a call takes.
+**No input crashes the decoder, or keeps it running forever** (proved.stet). That's for every version, any primers, any limits, any chunks and whatever came before, and it includes the code that fetches in advance. It takes for granted that `visit` doesn't panic or hang, and that memory doesn't run out. It doesn't say how long a call takes.
 
 **The tables and buffers have bounds that don't depend on the stream.** At both ends that covers the paths, the shapes, the string tables, the recent text and the byte codes. It also covers the encoder's indexes, its counts of shapes that it hasn't learned and the events that it holds back, and the decoder's held frame, open containers and longest text. The claims count items and not bytes, and they leave out the encoder's buffers for one frame and its models' list of open containers. The totals are only tested.
 
 **Packed values fit their bits:** a string entry's start, size, successor and member, a key's place and size in a shape, a token's places on the tape, the pace of the odds, and the counts of a byte code. The encoder's code that fetches in advance can't panic either. The rest of the encoder isn't proved free of panics.
 
 **The encoder refuses a call just when** the stream has ended, the event isn't the kind that's due, it passes a limit, or `finish` comes inside a document. So a full table never makes it refuse. A refused call leaves the encoder and its output exactly as they were, and a flush leaves no event held back. That it keeps track of what's due correctly is only tested, against a plain grammar on every short series of events.
+
+**A saved primer is at most 4 MiB,** and a call that a `PrimerBuilder` refuses leaves it exactly as it was. Which calls it refuses, and that loading doesn't crash, are only tested.
 
 **Once a decoder's `read` has failed,** every later call fails. A `finish` that comes too early doesn't stop it.
 
@@ -117,13 +182,16 @@ The encoder holds about 64 KB of events, so that it knows an object's keys befor
 - The decoder yields exactly the events that were added, and all of them after a flush. This runs on generated streams, with tables so small that they fill, and on one huge document at the real sizes (test/large.stet).
 - Streams of version 1 give back their events: generated ones, and eight whose bytes are pinned (format.tests, test/version_1.stet). A stream whose version byte has been changed yields nothing.
 - A stream with any one bit flipped, or cut short anywhere, yields only true events and then fails.
-- Hostile streams with good checksums don't make the decoder yield badly nested events, or texts that pass its limit. That runs for both versions, with tiny tables, and at the real sizes as they fill (test/hostile.stet). A frame can't make it spell more text than an encoder's frame holds.
-- Neither end grows once its tables are full, on seven kinds of stream (memory.tests). At the real sizes, each stays under 30 MB of heap on a stream that fills every table again and again, as does a decoder of version 1 (test/memory.stet).
+- Hostile streams with good checksums don't make the decoder yield badly nested events, or texts that pass its limit. That runs for all three versions with tiny tables, and for the first two at the real sizes as they fill (test/hostile.stet). A frame can't make it spell more text than an encoder's frame holds.
+- Neither end grows once its tables are full, on seven kinds of stream (memory.tests). At the real sizes, each stays under 30 MB of heap on a stream that fills every table again and again, as do a decoder of version 1 and both ends with a crowded primer (test/memory.stet).
 - A record that keeps coming stops paying for its keys, and they get their own models, whatever maps and shapes came before it. Values that begin to recur after a path has stopped cost about what they do on a fresh stream (learning.tests, test/recovery.stet). The limit of 3n + 40 is tested in watch.tests.
 - Paths whose values never recur don't keep emptying the string tables (learning.tests).
 - Shapes are predicted from their parents, and a path whose values rarely recur stops adding to its table.
 - Version 2 doesn't change between releases. Three sample streams pin its bytes (format.tests).
+- Primed streams give back exactly their events, only with their own primer, and within each end's own limits, whatever other streams use that primer (messages.tests, streams.tests). A stream names its primer by 64 bits of a SHA-256, and its 32-bit checksums depend on the rest.
+- A saved primer with any one bit flipped, cut short anywhere or added to is refused. One that's forged with good checksums is refused or works, and one that stands for billions of events is soon refused (primer.tests).
+- Saved primers, their ids and their messages don't change between releases. Five are pinned with their streams (format.tests), and five more by their ids. test/primers.stet also checks the sizes and the time of the benchmark's messages.
 - The package writes the same bytes as its untuned version in test/plain, on generated streams and at the real sizes (test/same_bytes.stet). On hostile streams both yield the same events and fail in the same way.
 
 ### Checked at run time
-The decoder checks each frame's checksum before it yields any of its events. The encoder panics if one of its other indexes or sums is out of range, if its models lose step with the events, or if a frame would be too large. Only a bug could cause that.
+The decoder checks each frame's checksum before it yields any of its events. Loading checks a primer's SHA-256, and that encoding its samples again gives the same bytes, so that both ends start from the same tables. The encoder panics if one of its other indexes or sums is out of range, if its models lose step with the events, or if a frame would be too large. A builder panics if it can't load what it has made. Only a bug could cause that.
