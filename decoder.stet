@@ -359,8 +359,10 @@ simd fn EventReader.read_new_shape(edit self, edit reader: Reader, path: PathId)
   keys = @keys_of(path)
   warm_keys(@state, keys)
   loop {
-    // The shape stays in the table, and each key takes some of the room that's left.
+    // Each key leaves the decoder sound, and takes some of the room that's left.
     invariant @is_sound() and @has_only_learned_since(old self)
+
+    // The shape stays in the table.
     invariant @state.shapes.count(path) > (old @state.shapes).count(path)
     decreases @state.shapes.room
 

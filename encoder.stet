@@ -239,6 +239,7 @@ simd fn EventWriter.write_events(edit self, tape: Tape) {
   @state.event_counts.write(edit @writer, tape.tokens.size)
   var at = 0
   while at < tape.tokens.size {
+    // Each event leaves the encoder as sound as it found it.
     invariant @is_sound() and @has_paid_for_shapes()
 
     // A key is taken together with its value, which halves the jumps that have to be guessed.

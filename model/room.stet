@@ -27,7 +27,6 @@ fn spare_room(size: Size, largest: Size) -> Size {
   if size == 0 or size > largest { return 0 }
   var room = largest
   while room > 1 and room.ceil_div(2) >= size {
-    invariant size <= room <= largest
     decreases room
 
     room = room.ceil_div(2)

@@ -57,6 +57,7 @@ pub inline fn Snippet.is_long_prefix_of(self, bytes: [u8]) -> Bool {
       every i in 0..text.size { at <= i < last or text[i] == other[i] }
     }
 
+    // Words with no difference have the same eight bytes.
     proof words_are_equal(text, other, at)
     difference |= text.load_le64(at) ^ other.load_le64(at)
   }
