@@ -101,6 +101,11 @@ test "any ending is read as the plain reader does" (kept: u8, ending: List<u8>, 
   expect outcome(stream, Int(size) + 1) == plain_outcome(stream)
 }
 
+test "so is a primed stream's opening, by a reader that has no primer" {
+  stream = concat(["dS", [3], "12345678 and more".first_bytes(each(0..12))])
+  expect outcome(stream, each(1, 100)) == plain_outcome(stream)
+}
+
 test "each size of header is written as the plain writer does" {
   payload = List.filled_by(each(0, 31, 32, 4095, 4096, 524_287, 524_288), i => u8.wrap(i))
   var writer = plain.FrameWriter(), out = List<u8>()

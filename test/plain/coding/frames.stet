@@ -13,6 +13,7 @@
 import crc
 import leb128
 import /errors { DecodeError }
+import /primer_id { PrimerId }
 
 pub type Version = Int where 1 <= it <= 2
 
@@ -108,6 +109,10 @@ pub fn FrameReader.read<E>(
 
 fn FrameReader.read_signature(edit self) fails DecodeError {
   if @primed_signature is none {
+    if @held.starts_with(primed_signature([])) {
+      fail :missing_primer(PrimerId { number: @held.be64(3) else return })
+    }
+
     @version = if signature(1).starts_with(@held) { 1 } else { 2 }
     @checksum = first_checksum(@version)
   }
