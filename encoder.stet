@@ -170,6 +170,21 @@ pub fn Encoder.flush(edit self, edit out: List<u8>) {
   if @tape.tokens.size > 0 { @events.write_frame(:events, edit @tape, edit out) }
 }
 
+// Discards the document in hand, as if it had never been begun. Between documents it does nothing.
+// It's refused if part of the document has been written.
+pub fn Encoder.abandon(edit self) fails EncodeError {
+  claim if fails { identical(self, old self) }
+
+  if @is_finished { fail :finished }
+  if @nesting.is_between_documents() { return }
+  if not @is_document_on_tape() { fail :partly_written }
+  @tape.drop_open()
+  @nesting.leave_document()
+}
+
+// Whether the tape has the beginning of every container that's open.
+fn Encoder.is_document_on_tape(self) -> Bool { @tape.open_count == @nesting.depth() }
+
 // Ends the stream. Without this, a decoder reports that it was cut short.
 pub fn Encoder.finish(edit self, edit out: List<u8>) fails EncodeError {
   claim if fails { identical(self, old self) and out == old out }

@@ -7,6 +7,7 @@ pub type EncodeError =
   | text_too_long        // It would pass `Limits.max_text_size`.
   | unfinished_document  // The stream can't end while a container is open.
   | finished             // The stream has already ended.
+  | partly_written       // The document can't be abandoned, since a reader may have its start.
 
 EncodeError is Shown {
   fn text(self) -> Text {
@@ -16,6 +17,7 @@ EncodeError is Shown {
       :text_too_long => "a key, string or number is longer than max_text_size"
       :unfinished_document => "the stream can't end inside an object or an array"
       :finished => "the stream has already been finished"
+      :partly_written => "the document can't be abandoned, because part of it has been written"
     }
   }
 }

@@ -66,6 +66,13 @@ internal fn Nesting.new(limits: Limits) -> Nesting { Nesting { limits } }
 
 internal fn Nesting.is_between_documents(self) -> Bool { @due is :document }
 
+internal fn Nesting.depth(self) -> Size { @outer.size }
+
+internal fn Nesting.leave_document(edit self) {
+  @outer.clear()
+  @due = :document
+}
+
 // Each of these moves past one kind of event, if it's allowed here.
 internal inline fn Nesting.pass_key(edit self) fails EncodeError {
   claim if fails { identical(self, old self) }

@@ -26,14 +26,18 @@ const max_weight = 1 << 16
 // come. Its `start` is the beginning of the container that it's in.
 internal data Token { kind: Kind, head: u64 = 0, size: u16 = 0, start: u16 = 0, extent: u16 = 0 }
 
+// How much a tape held at some point.
+data Mark { token_count: Size = 0, text_size: Size = 0, room: Int = 0 }
+
 // `texts` has those that don't fit in a token. `open_count` containers have begun on the tape and
-// not ended, and the last of them begins at `innermost`.
+// not ended. The first of them begins at `outermost`, and the last at `innermost`.
 internal type Tape {
   capacity: Size,
   room: Int,
   internal readonly tokens: List<Token> = [],
   texts: List<u8> = [],
-  open_count: Int = 0,
+  internal readonly open_count: Int = 0,
+  outermost: Mark = Mark {},
   innermost: u16 = 0,
   beginnings: ProofOnly<List<Size>> = proof_only([]),
 }
@@ -116,6 +120,10 @@ internal inline fn Tape.open(edit self, kind: Kind) {
   claim never panics
   claim @innermost == old @tokens.size
 
+  if @open_count == 0 {
+    @outermost = Mark { token_count: @tokens.size, text_size: @texts.size, room: @room }
+  }
+
   @beginnings = proof_only(@beginnings + [@tokens.size])
   start = replace(edit @innermost, u16(@tokens.size))
   @open_count += 1
@@ -142,6 +150,17 @@ internal inline fn Tape.close(edit self, kind: Kind) {
 
   @room -= 1
   @tokens.push(Token { kind })
+}
+
+// Goes back to just before the outermost open container.
+internal fn Tape.drop_open(edit self) {
+  proved require @open_count > 0
+
+  @tokens.truncate(@outermost.token_count)
+  @texts.truncate(@outermost.text_size)
+  @room = @outermost.room
+  @open_count = 0
+  @beginnings = proof_only([])
 }
 
 internal fn Tape.clear(edit self) {
