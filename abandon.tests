@@ -110,3 +110,49 @@ test "a document that's partly written can't be abandoned, and can still be comp
   untouched.add(`[ [ ] ] ] }`)
   expect stream.finish() == untouched.finish()
 }
+
+// Returns a stream whose frame will be full after this many more events and bytes of text, and the
+// documents that it has.
+fn nearly_full(room: Int) -> (Stream, Text) {
+  script = "{"a".repeat(32_767)} {"b".repeat(32_767 - room)} "
+  var stream = Stream {}
+  stream.add(script)
+  expect stream.bytes.is_empty()
+  (stream, script)
+}
+
+test "a small document can be abandoned wherever a frame ends" {
+  events = events_of(`{ a: [ #1 { b: null } ] a: longer-than-8`)
+  (start, earlier) = nearly_full(each(1..30))
+  for count in 1..=events.size {
+    var stream = copy start
+    stream.add_all(events[..count])
+    stream.encoder.abandon()
+    stream.add(`{ a: another-long-one }`)
+    stream.expect_only(earlier + `{ a: another-long-one }`)
+  }
+}
+
+test "the largest document that's promised can be abandoned wherever it begins" {
+  (start, earlier) = each((Stream {}, ""), nearly_full(1), nearly_full(30_000))
+  var stream = copy start
+  stream.add("[ " + each("null ".repeat(65_534), "{"c".repeat(32_768)} {"d".repeat(32_764)}"))
+  stream.encoder.abandon()
+  stream.expect_only(earlier)
+}
+
+test "a frame that waits is written by its document's last event, or by a flush" {
+  (start, earlier) = nearly_full(2)
+  (opening, closing) = each((`{ a: [ ]`, `}`), (`[ { }`, "]"))
+  var stream = copy start, flushed = copy start, arrived = ""
+  stream.add(opening)
+  expect stream.bytes.is_empty()
+  stream.add(closing)
+  expect stream.bytes.size > 0
+
+  flushed.add(opening)
+  flushed.flush()
+  expect flushed.encoder.abandon() fails :partly_written
+  expect decompress(flushed.bytes, event => arrived.add(script_of([event]))) fails :truncated
+  expect arrived == script_of(events_of(earlier + opening))
+}

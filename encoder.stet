@@ -19,11 +19,15 @@ import ./tape { Kind, Tape }
 
 // Compresses one stream. Each call appends whatever bytes are ready to `out`, which the caller can
 // send and clear at any time.
+//
+// If the tape fills inside a document, it waits as `held` until the document ends, so that a small
+// one can be abandoned wherever it falls. Otherwise `held` is empty.
 pub type Encoder {
   piece_size: Size,
   max_short_size: Size,  // A text up to this size is within the limit, and needs no pieces.
   nesting: Nesting,
   tape: Tape,
+  held: Tape,
   events: EventWriter,
   is_finished: Bool = false,
 }
@@ -86,6 +90,7 @@ fn Encoder.with_writer(
     max_short_size: min(limits.max_text_size, capacities.piece_size),
     nesting: Nesting(limits),
     tape: Tape(capacities.frame_weight),
+    held: Tape(capacities.frame_weight),
     events,
   }
 }
@@ -148,6 +153,7 @@ pub inline fn Encoder.add(edit self, event: Event, edit out: List<u8>) fails Enc
     :end_object => {
       @nesting.close(is_object: true)
       @tape.close(:end_object)
+      if @is_holding() and @is_between_documents() { @write_held(edit out) }
     }
     :begin_array => {
       @nesting.open(is_object: false)
@@ -156,28 +162,52 @@ pub inline fn Encoder.add(edit self, event: Event, edit out: List<u8>) fails Enc
     :end_array => {
       @nesting.close(is_object: false)
       @tape.close(:end_array)
+      if @is_holding() and @is_between_documents() { @write_held(edit out) }
     }
   }
 
-  if @tape.is_full() { @events.write_frame(:events, edit @tape, edit out) }
+  if @tape.is_full() { @hold_or_flush(edit out) }
+}
+
+// Deals with a full tape. A document that has filled one by itself is too large to wait for.
+fn Encoder.hold_or_flush(edit self, edit out: List<u8>) {
+  if @is_document_on_tape() and @tape.has_events_before_open() {
+    swap(edit @tape, edit @held)
+  } else {
+    @flush(edit out)
+  }
+}
+
+fn Encoder.is_holding(self) -> Bool { @held.tokens.size > 0 }
+
+fn Encoder.write_held(edit self, edit out: List<u8>) {
+  @events.write_frame(:events, edit @held, edit out)
 }
 
 // Writes all the events that are held back, so that the other end can read them now. What has been
 // learned is kept. It costs about ten bytes, and is best done between documents.
 pub fn Encoder.flush(edit self, edit out: List<u8>) {
-  claim @tape.tokens.is_empty()
+  claim @tape.tokens.is_empty(), @held.tokens.is_empty()
 
+  if @is_holding() { @write_held(edit out) }
   if @tape.tokens.size > 0 { @events.write_frame(:events, edit @tape, edit out) }
 }
 
 // Discards the document in hand, as if it had never been begun. Between documents it does nothing.
-// It's refused if part of the document has been written.
+// It's refused if part of the document has been written. A flush does that, as does a text of over
+// 32 KiB, and it may happen once the document's events and their bytes of text add up to 65,536.
 pub fn Encoder.abandon(edit self) fails EncodeError {
   claim if fails { identical(self, old self) }
 
   if @is_finished { fail :finished }
   if @nesting.is_between_documents() { return }
-  if not @is_document_on_tape() { fail :partly_written }
+  if @is_holding() {
+    @tape.clear()
+    swap(edit @tape, edit @held)
+  } else if not @is_document_on_tape() {
+    fail :partly_written
+  }
+
   @tape.drop_open()
   @nesting.leave_document()
 }

@@ -8,6 +8,7 @@ import ./encoder { Encoder }
 import ./events { Event, Limits }
 import ./model/state { Capacities }
 import ./samples { events_of, is_well_nested, outline_of, plain_capacities, primer_of, script_of }
+import ./test/plain/abandoning { AbandoningEncoder }
 import ./test/plain/encoder as plain
 import ./test/plain/primer as plain_primer
 
@@ -70,7 +71,7 @@ fn any_event(edit rng: random.Rng) -> Event {
 // The plain encoder gets the same calls, and `plain_bytes` is what it has in transit.
 type Link {
   encoder: Encoder,
-  plain_encoder: plain.Encoder,
+  plain_encoder: AbandoningEncoder,
   decoder: Decoder,
   in_transit: List<u8> = [],
   plain_bytes: List<u8> = [],
@@ -80,7 +81,7 @@ type Link {
 fn Link.sized(capacities: Capacities) -> Link {
   Link {
     encoder: Encoder.sized(Limits {}, capacities),
-    plain_encoder: plain.Encoder.sized(Limits {}, plain_capacities(capacities)),
+    plain_encoder: AbandoningEncoder(plain.Encoder.sized(Limits {}, plain_capacities(capacities))),
     decoder: Decoder.sized(Limits {}, capacities),
   }
 }
@@ -91,7 +92,7 @@ fn Link.primed(samples: [Event], capacities: Capacities) -> Link {
   expect primer.save() == plain_one.save()
   Link {
     encoder: Encoder.new(primer: primer),
-    plain_encoder: plain_one.start_encoder(),
+    plain_encoder: AbandoningEncoder(plain_one.start_encoder()),
     decoder: Decoder.new(primers: [primer_of([]), primer]),
   }
 }
@@ -121,6 +122,17 @@ fn Link.flush(edit self) {
   @plain_encoder.flush(edit @plain_bytes)
 }
 
+// Returns whether the encoder accepted the call.
+fn Link.abandon(edit self) -> Bool {
+  @encoder.abandon() catch :partly_written {
+    expect @plain_encoder.abandon() fails :partly_written
+    return false
+  }
+
+  @plain_encoder.abandon()
+  true
+}
+
 fn Link.finish(edit self) {
   @encoder.finish(edit @in_transit)
   @plain_encoder.finish(edit @plain_bytes)
@@ -135,10 +147,13 @@ fn expect_faithful(seed: u32, capacities: Capacities) {
 
 // Sends a whole stream, and returns its events, having checked what arrives.
 fn send_any(take link: Link, edit rng: random.Rng) -> List<Event> {
-  var sent = List<Event>()
+  var sent = List<Event>(), whole_size = 0
+  abandon_chance = [0.0, 0.01, 0.1][rng.below(3)]
   for _ in 0..1500 {
     event = any_event(edit rng)
     if link.offer(event) { sent.push(event) }
+    if link.plain_encoder.is_between_documents() { whole_size = sent.size }
+    if rng.chance(abandon_chance) and link.abandon() { sent.truncate(whole_size) }
     if rng.chance(0.05) { link.deliver(rng.below(30)) }
     if rng.chance(0.005) {
       link.flush()

@@ -152,6 +152,11 @@ internal inline fn Tape.close(edit self, kind: Kind) {
   @tokens.push(Token { kind })
 }
 
+// Whether a container is open, and the outermost one isn't the tape's first event.
+internal fn Tape.has_events_before_open(self) -> Bool {
+  @open_count > 0 and @outermost.token_count > 0
+}
+
 // Goes back to just before the outermost open container.
 internal fn Tape.drop_open(edit self) {
   proved require @open_count > 0

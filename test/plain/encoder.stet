@@ -41,6 +41,12 @@ pub fn Encoder.sized(limits: Limits, capacities: Capacities, version: Version = 
   }
 }
 
+pub fn Encoder.is_between_documents(self) -> Bool { @nesting.is_between_documents() }
+
+pub fn Encoder.has_unwritten_events(self) -> Bool { @tape.tokens.size > 0 }
+
+pub fn Encoder.is_long(self, text: Str) -> Bool { text.size > @capacities.piece_size }
+
 // Starts another stream, and keeps what has been learned.
 pub fn Encoder.begin_again(edit self, take frames: FrameWriter) { @frames = frames }
 
