@@ -182,6 +182,9 @@ fn Encoder.is_holding(self) -> Bool { @held.tokens.size > 0 }
 
 fn Encoder.write_held(edit self, edit out: List<u8>) {
   @events.write_frame(:events, edit @held, edit out)
+
+  // If the two took turns, both would grow to the size of a frame.
+  @tape.trade_memory(edit @held)
 }
 
 // Writes all the events that are held back, so that the other end can read them now. What has been

@@ -72,3 +72,18 @@ test "neither end grows with the length of a stream, or the size of a document" 
   expect weight(link.encoder) < encoder_weight + tolerance
   expect weight(link.decoder) < decoder_weight + tolerance
 }
+
+test "an encoder doesn't grow with the documents that it abandons" {
+  var link = Link {}, weights = List<Int>()
+  for _ in 0..2 {
+    for n in 0..rounds {
+      link.send(`[ ] { rows: [ ` + "a-new-text-{n} ".repeat(n % 10), is_flushed: false)
+      link.encoder.abandon()
+    }
+
+    link.send("", is_flushed: true)
+    weights.push(weight(link.encoder))
+  }
+
+  expect weights[1] < weights[0] + tolerance
+}

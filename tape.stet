@@ -178,6 +178,15 @@ internal fn Tape.clear(edit self) {
   @beginnings = proof_only([])
 }
 
+// Moves its events into the memory of an empty tape, which gets its own.
+internal fn Tape.trade_memory(edit self, edit empty: Tape) {
+  swap(edit @tokens, edit empty.tokens)
+  swap(edit @texts, edit empty.texts)
+  @tokens.extend(empty.tokens)
+  @texts.extend(empty.texts)
+  empty.clear()
+}
+
 internal inline fn Tape.is_closed(self, beginning: Size) -> Bool { @tokens[beginning].extent > 0 }
 
 // The positions of the keys of the object that begins at `object`, or none if it isn't closed.
