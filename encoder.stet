@@ -15,7 +15,7 @@ import ./model/strings { max_entry_size }
 import ./primer { Primer }
 import ./shape_finder { ShapeFinder, has_shape }
 import ./string_finder { Fingerprint, StringFinder }
-import ./tape { Kind, Tape }
+import ./tape { Contents, Kind, Tape }
 
 // Compresses one stream. Each call appends whatever bytes are ready to `out`, which the caller can
 // send and clear at any time.
@@ -34,6 +34,21 @@ pub type Encoder {
   claim @max_short_size <= @piece_size <= speller.max_piece_size, @tape.has_room()
   claim @max_short_size <= @nesting.max_text_size()
   claim @events.is_sound(), @events.has_paid_for_shapes()
+  claim @tape.open_count <= @nesting.depth()
+  claim @held.is_clear() or (@held.open_count > 0 and @tape.open_count < @nesting.depth())
+
+// Whether none of the document in hand has been written, or there's no such document.
+spec fn Encoder.can_abandon(self) -> Bool { @is_holding() or @tape.has_all_open(@nesting.depth()) }
+
+// The events that are held back from before the document in hand.
+spec fn Encoder.earlier_events(self) -> Contents {
+  if @is_holding() { @held.before_open() } else { @tape.before_open() }
+}
+
+// Whether it has learned, coded and kept just what the other had, apart from the document in hand.
+spec fn Encoder.has_same_past(self, other: Encoder) -> Bool {
+  identical(@events, other.events) and @earlier_events() == other.earlier_events()
+}
 
 // Codes the events of each frame.
 type EventWriter {
@@ -124,6 +139,11 @@ pub inline fn Encoder.add(edit self, event: Event, edit out: List<u8>) fails Enc
   // Only the event's place and the limits decide, and never how full a table is.
   claim succeeds == (not old @is_finished and (old @nesting).allows(event))
 
+  // A document has no effect while it can still be abandoned.
+  claim if not @is_between_documents() and @can_abandon() {
+    (old self).can_abandon() and @has_same_past(old self) and out == old out
+  }
+
   if @is_finished { fail :finished }
   match event {
     :key(text) => {
@@ -153,7 +173,7 @@ pub inline fn Encoder.add(edit self, event: Event, edit out: List<u8>) fails Enc
     :end_object => {
       @nesting.close(is_object: true)
       @tape.close(:end_object)
-      if @is_holding() and @is_between_documents() { @write_held(edit out) }
+      if @nesting.is_between_documents() { @events.write_held(edit @held, edit @tape, edit out) }
     }
     :begin_array => {
       @nesting.open(is_object: false)
@@ -162,29 +182,18 @@ pub inline fn Encoder.add(edit self, event: Event, edit out: List<u8>) fails Enc
     :end_array => {
       @nesting.close(is_object: false)
       @tape.close(:end_array)
-      if @is_holding() and @is_between_documents() { @write_held(edit out) }
+      if @nesting.is_between_documents() { @events.write_held(edit @held, edit @tape, edit out) }
     }
   }
 
-  if @tape.is_full() { @hold_or_flush(edit out) }
-}
+  if not @tape.is_full() { return }
 
-// Deals with a full tape. A document that has filled one by itself is too large to wait for.
-fn Encoder.hold_or_flush(edit self, edit out: List<u8>) {
-  if @is_document_on_tape() and @tape.has_events_before_open() {
+  // A document that has filled a tape by itself is too large to wait for.
+  if @tape.has_all_open(@nesting.depth()) and @tape.has_events_before_open() {
     swap(edit @tape, edit @held)
   } else {
-    @flush(edit out)
+    @events.write_both(edit @held, edit @tape, edit out)
   }
-}
-
-fn Encoder.is_holding(self) -> Bool { @held.tokens.size > 0 }
-
-fn Encoder.write_held(edit self, edit out: List<u8>) {
-  @events.write_frame(:events, edit @held, edit out)
-
-  // If the two took turns, both would grow to the size of a frame.
-  @tape.trade_memory(edit @held)
 }
 
 // Writes all the events that are held back, so that the other end can read them now. What has been
@@ -192,22 +201,26 @@ fn Encoder.write_held(edit self, edit out: List<u8>) {
 pub fn Encoder.flush(edit self, edit out: List<u8>) {
   claim @tape.tokens.is_empty(), @held.tokens.is_empty()
 
-  if @is_holding() { @write_held(edit out) }
-  if @tape.tokens.size > 0 { @events.write_frame(:events, edit @tape, edit out) }
+  @events.write_both(edit @held, edit @tape, edit out)
 }
 
 // Discards the document in hand, as if it had never been begun. Between documents it does nothing.
 // It's refused if part of the document has been written. A flush does that, as does a text of over
 // 32 KiB, and it may happen once the document's events and their bytes of text add up to 65,536.
 pub fn Encoder.abandon(edit self) fails EncodeError {
-  claim if fails { identical(self, old self) }
+  claim never panics
+  claim succeeds == (not old @is_finished and (old self).can_abandon())
+  claim if fails or (old self).is_between_documents() { identical(self, old self) }
+  claim if succeeds {
+    @is_between_documents() and not @is_finished and @has_same_past(old self)
+  }
 
   if @is_finished { fail :finished }
   if @nesting.is_between_documents() { return }
   if @is_holding() {
     @tape.clear()
     swap(edit @tape, edit @held)
-  } else if not @is_document_on_tape() {
+  } else if not @tape.has_all_open(@nesting.depth()) {
     fail :partly_written
   }
 
@@ -215,8 +228,7 @@ pub fn Encoder.abandon(edit self) fails EncodeError {
   @nesting.leave_document()
 }
 
-// Whether the tape has the beginning of every container that's open.
-fn Encoder.is_document_on_tape(self) -> Bool { @tape.open_count == @nesting.depth() }
+fn Encoder.is_holding(self) -> Bool { @held.tokens.size > 0 }
 
 // Ends the stream. Without this, a decoder reports that it was cut short.
 pub fn Encoder.finish(edit self, edit out: List<u8>) fails EncodeError {
@@ -259,9 +271,30 @@ fn Encoder.prefetch_top(self) {
   @events.writer.prefetch()
 }
 
+// Writes a frame for each tape that has any events.
+fn EventWriter.write_both(edit self, edit held: Tape, edit tape: Tape, edit out: List<u8>) {
+  proved require @is_sound(), @has_paid_for_shapes(), held.is_clear() or held.open_count > 0
+  claim @is_sound(), @has_paid_for_shapes(), held.is_clear(), tape.tokens.is_empty()
+  claim if old tape.tokens.is_empty() { identical(tape, old tape) } else { tape.has_room() }
+
+  @write_held(edit held, edit tape, edit out)
+  if tape.tokens.size > 0 { @write_frame(:events, edit tape, edit out) }
+}
+
+inline fn EventWriter.write_held(edit self, edit held: Tape, edit tape: Tape, edit out: List<u8>) {
+  proved require @is_sound(), @has_paid_for_shapes(), held.is_clear() or held.open_count > 0
+  claim @is_sound(), @has_paid_for_shapes(), held.is_clear(), identical(tape, old tape)
+
+  if held.tokens.is_empty() { return }
+  @write_frame(:events, edit held, edit out)
+
+  // If the two took turns, both would grow to the size of a frame.
+  tape.trade_memory(edit held)
+}
+
 fn EventWriter.write_frame(edit self, kind: FrameKind, edit tape: Tape, edit out: List<u8>) {
   proved require @is_sound(), @has_paid_for_shapes()
-  claim @is_sound(), @has_paid_for_shapes(), tape.has_room(), tape.tokens.is_empty()
+  claim @is_sound(), @has_paid_for_shapes(), tape.has_room(), tape.is_clear()
 
   @write_events(tape)
   tape.clear()

@@ -55,15 +55,49 @@ internal type Tape {
     @tokens[@beginnings[depth]].start == @beginnings[depth - 1]
   }
   claim @room >= -2 * max_weight
+  // What comes before the outermost open container would be a good tape by itself.
+  claim if @open_count > 0 {
+    Mark { token_count, text_size, room } = @outermost
+    token_count == @beginnings[0]
+      and text_size <= @texts.size
+      and token_count + text_size <= @capacity - room < max_weight
+      and (every at in @beginnings { at >= token_count })
+      and every at in 0..token_count {
+        token = @tokens[at]
+        at + token.extent < token_count
+          and (token.size <= head_size or token.start + token.size <= text_size)
+      }
+  }
+
+// All of a tape that decides what's written, and when, if no container is open on it.
+internal spec data Contents { tokens: [Token], texts: [u8], capacity: Int, room: Int }
+
+// What it had just before its outermost open container, or all that it has if there's none.
+internal spec fn Tape.before_open(self) -> Contents {
+  if @open_count == 0 {
+    return Contents { tokens: @tokens, texts: @texts, capacity: @capacity, room: @room }
+  }
+
+  Contents {
+    tokens: @tokens[..@outermost.token_count],
+    texts: @texts[..@outermost.text_size],
+    capacity: @capacity,
+    room: @outermost.room,
+  }
+}
 
 spec fn Tape.weight(self) -> Int { @tokens.size + @texts.size }
 
 // Whether the next token's place, and that of its text, would fit in 16 bits.
 internal spec fn Tape.has_room(self) -> Bool { @capacity - @room < max_weight }
 
+internal spec fn Tape.is_clear(self) -> Bool {
+  @tokens.is_empty() and @texts.is_empty() and @room == @capacity
+}
+
 internal fn Tape.new(capacity: Size) -> Tape {
   require capacity <= max_weight
-  claim result.has_room()
+  claim result.has_room(), result.is_clear()
 
   Tape { capacity, room: capacity }
 }
@@ -91,6 +125,7 @@ internal inline fn Tape.add(edit self, kind: Kind) {
   proved require @has_room()
   claim never panics
   claim @tokens == old @tokens + [Token { kind }]
+  claim if old @open_count > 0 { @before_open() == (old self).before_open() }
 
   @room -= 1
   @tokens.push(Token { kind })
@@ -104,6 +139,7 @@ internal inline fn Tape.add_text(edit self, kind: Kind, text: [u8]) {
   claim @tokens.size == old @tokens.size + 1, @tokens[..old @tokens.size] == old @tokens
   claim @tokens[old @tokens.size].kind == kind, @text(old @tokens.size).bytes() == text
   claim (old @texts).is_prefix_of(@texts), @room == old @room - 1 - text.size
+  claim if old @open_count > 0 { @before_open() == (old self).before_open() }
 
   @room -= 1 + text.size
   if text.size <= head_size {
@@ -118,7 +154,7 @@ internal inline fn Tape.add_text(edit self, kind: Kind, text: [u8]) {
 internal inline fn Tape.open(edit self, kind: Kind) {
   proved require @has_room()
   claim never panics
-  claim @innermost == old @tokens.size
+  claim @innermost == old @tokens.size, @before_open() == (old self).before_open()
 
   if @open_count == 0 {
     @outermost = Mark { token_count: @tokens.size, text_size: @texts.size, room: @room }
@@ -139,6 +175,8 @@ internal inline fn Tape.close(edit self, kind: Kind) {
     old @innermost + @tokens[old @innermost].extent == old @tokens.size
   }
 
+  claim if @open_count > 0 { @before_open() == (old self).before_open() }
+
   if @open_count > 0 {
     extent = u16(@tokens.size - @innermost)
     edit beginning = @tokens[@innermost]
@@ -152,6 +190,9 @@ internal inline fn Tape.close(edit self, kind: Kind) {
   @tokens.push(Token { kind })
 }
 
+// Whether it has the beginning of each of a document's `depth` open containers.
+internal fn Tape.has_all_open(self, depth: Size) -> Bool { @open_count == depth }
+
 // Whether a container is open, and the outermost one isn't the tape's first event.
 internal fn Tape.has_events_before_open(self) -> Bool {
   @open_count > 0 and @outermost.token_count > 0
@@ -160,6 +201,8 @@ internal fn Tape.has_events_before_open(self) -> Bool {
 // Goes back to just before the outermost open container.
 internal fn Tape.drop_open(edit self) {
   proved require @open_count > 0
+  claim never panics
+  claim @open_count == 0, @before_open() == (old self).before_open(), @has_room()
 
   @tokens.truncate(@outermost.token_count)
   @texts.truncate(@outermost.text_size)
@@ -169,7 +212,7 @@ internal fn Tape.drop_open(edit self) {
 }
 
 internal fn Tape.clear(edit self) {
-  claim @has_room(), @tokens.is_empty(), @room == @capacity
+  claim @has_room(), @is_clear()
 
   @tokens.clear()
   @texts.clear()
@@ -180,11 +223,16 @@ internal fn Tape.clear(edit self) {
 
 // Moves its events into the memory of an empty tape, which gets its own.
 internal fn Tape.trade_memory(edit self, edit empty: Tape) {
+  proved require empty.is_clear()
+  claim never panics
+  claim identical(self, old self), identical(empty, old empty)
+
   swap(edit @tokens, edit empty.tokens)
   swap(edit @texts, edit empty.texts)
   @tokens.extend(empty.tokens)
   @texts.extend(empty.texts)
-  empty.clear()
+  empty.tokens.clear()
+  empty.texts.clear()
 }
 
 internal inline fn Tape.is_closed(self, beginning: Size) -> Bool { @tokens[beginning].extent > 0 }
