@@ -32,6 +32,7 @@ The events are `begin_object`, `key(text)`, `end_object`, `begin_array`, `end_ar
 |-|-|
 | `encoder.add(event, edit out)` | Takes an event, and appends any bytes that are ready. It refuses one that can't come next. |
 | `encoder.flush(edit out)` | Makes everything so far readable, for about ten bytes. What was learned is kept. |
+| `encoder.abandon()` | [Discards the document in hand](#abandoning-a-document), unless part of it has been written. |
 | `encoder.finish(edit out)` | Ends the stream. |
 | `decoder.read(chunk, visit)` | Takes bytes, split in any way, and calls `visit` with each event. To stop early, fail from `visit`. |
 | `decoder.finish()` | Fails unless the stream has ended. |
@@ -42,6 +43,40 @@ The events are `begin_object`, `key(text)`, `end_object`, `begin_array`, `end_ar
 - **A stream recovers from keys or values that never recur,** such as a large map or a run of ids. Their path stops adding them, but watches about one in 32, and starts again when one that it's watching comes back. If n values then come in turn, that takes at most 3n + 40 of them, and learning all n takes a few more turns. One value among one-offs has to come about 30 times, or about as many times as there are one-offs between its turns, if that's more. A record whose keys stay the same only has to come four times, or a few more if its keys are noticed one by one.
 - **Memory** is about 1.3 MB for the two ends of a stream after 1,000 documents. It levels off under 30 MB at each end when every table is full, plus the longest text. `Encoder.new` and `Decoder.new` take `Limits { max_depth, max_text_size }`, which default to 10,000 levels and 64 MiB.
 - **With a sender that you don't trust,** lower those limits, and count what `visit` gets, since a few bytes can stand for a great many events. A number can be any text, so check its spelling before you print it as JSON. As with any compressor, the size of a stream can give away a secret that's mixed with an attacker's text.
+
+## Abandoning a document
+If your source fails partway through a document, abandon it and go on. The stream then has the bytes that it would have had if you'd never begun it, so readers need no upgrade. Earlier documents are kept, flushed or not. Between documents the call does nothing.
+
+```stet
+import you/docshrink { Encoder }
+
+data BadRow {}
+
+fn add_row(edit encoder: Encoder, row: Str, edit bytes: List<u8>) {
+  encoder.add(:begin_array, edit bytes)
+  for cell in row.split(',') {
+    if cell.to_int() is none { fail BadRow {} }
+    encoder.add(:number(cell), edit bytes)
+  }
+
+  encoder.add(:end_array, edit bytes)
+}
+
+fn main() {
+  var encoder = Encoder.new(), bytes = List<u8>()
+  for row in ["1,2", "3,oops", "5,6"] {
+    add_row(edit encoder, row, edit bytes) catch _ { encoder.abandon() }
+  }
+
+  encoder.finish(edit bytes)  // The stream has [1,2] and [5,6].
+}
+```
+
+Bytes that have been written can't be taken back, so `abandon` fails with `partly_written`, and changes nothing, in these cases. You can then complete the document, or drop the stream, which its reader reports as cut short.
+
+- You flushed after the document began.
+- It has a key, a string or a number of over 32 KiB.
+- It's too large to hold back. That's never so while its events and their bytes of text add up to less than 65,536, and always from 163,840 on. In between, it depends on where the document falls in the stream.
 
 ## Primers
 A primer is what the package learns from sample documents. Make it once, save it, and give it to both ends. Each message is then a short stream of its own, which can be read alone and in any order, and still gets most of the saving.
@@ -139,7 +174,7 @@ bench/services.stet mixes orders, logs, readings and sparse records, of 240 byte
     tmp/services many 2000000
 
 ## How it works
-The encoder holds about 64 KB of events, so that it knows an object's keys before it writes its values. Each batch becomes a frame with a checksum. Both ends learn the same things from what has been sent, so no table is ever transmitted.
+The encoder holds about 64 KB of events, so that it knows an object's keys before it writes its values. Each batch becomes a frame with a checksum. One that fills inside a document, and has earlier events too, waits for that document's end, in case it's abandoned. Both ends learn the same things from what has been sent, so no table is ever transmitted.
 
 | Part | Where |
 |-|-|
@@ -161,7 +196,9 @@ The encoder holds about 64 KB of events, so that it knows an object's keys befor
 
 **Packed values fit their bits:** a string entry's start, size, successor and member, a key's place and size in a shape, a token's places on the tape, the pace of the odds, and the counts of a byte code. The encoder's code that fetches in advance can't panic either. The rest of the encoder isn't proved free of panics.
 
-**The encoder refuses a call just when** the stream has ended, the event isn't the kind that's due, it passes a limit, or `finish` comes inside a document. So a full table never makes it refuse. A refused call leaves the encoder and its output exactly as they were, and a flush leaves no event held back. That it keeps track of what's due correctly is only tested, against a plain grammar on every short series of events.
+**The encoder refuses a call just when** the stream has ended, the event isn't the kind that's due, it passes a limit, `finish` comes inside a document, or `abandon` comes when it no longer holds the document's beginning. So a full table never makes it refuse. A refused call leaves the encoder and its output exactly as they were, and a flush leaves no event held back. That it keeps track of what's due correctly is only tested, against a plain grammar on every short series of events.
+
+**Abandoning goes back to before the document.** While a document can still be abandoned, adding its events writes nothing, teaches the encoder nothing and leaves the earlier events that it holds as they were. `abandon` keeps just those, and can't panic. Between documents it changes nothing. Which documents can be abandoned, and that the later bytes are then the same, are only tested.
 
 **A saved primer is at most 4 MiB,** and a call that a `PrimerBuilder` refuses leaves it exactly as it was. Which calls it refuses, and that loading doesn't crash, are only tested.
 
@@ -180,6 +217,7 @@ The encoder holds about 64 KB of events, so that it knows an object's keys befor
 
 ### Tested, and not proved
 - The decoder yields exactly the events that were added, and all of them after a flush. This runs on generated streams, with tables so small that they fill, and on one huge document at the real sizes (test/large.stet).
+- A stream with abandoned documents has the bytes of one without them, with a primer or not, and a document within the sizes above can be abandoned wherever a frame ends (abandon.tests). That also runs on generated streams against an encoder that goes back to a copy of itself (streams.tests), and on 100,000 orders (test/abandon.stet).
 - Streams of version 1 give back their events: generated ones, and eight whose bytes are pinned (format.tests, test/version_1.stet). A stream whose version byte has been changed yields nothing.
 - A stream with any one bit flipped, or cut short anywhere, yields only true events and then fails.
 - Hostile streams with good checksums don't make the decoder yield badly nested events, or texts that pass its limit. That runs for all three versions with tiny tables, and for the first two at the real sizes as they fill (test/hostile.stet). A frame can't make it spell more text than an encoder's frame holds.

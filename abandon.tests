@@ -156,3 +156,12 @@ test "a frame that waits is written by its document's last event, or by a flush"
   expect decompress(flushed.bytes, event => arrived.add(script_of([event]))) fails :truncated
   expect arrived == script_of(events_of(earlier + opening))
 }
+
+test "no document is held back once its events and their text add up to 163,840" {
+  // Its first frame is as large as one can be, and the second is one event short of full.
+  var stream = Stream {}
+  stream.add("null [ {"null ".repeat(65_533)} {"x".repeat(32_768)} {"null ".repeat(65_535)}")
+  expect stream.bytes.is_empty()
+  stream.add("null")
+  expect stream.encoder.abandon() fails :partly_written
+}
