@@ -190,30 +190,36 @@ The encoder holds about 64 KB of events, so that it knows an object's keys befor
 
 ## What's proved, and what's tested
 ### Proved
-**No input crashes the decoder, or keeps it running forever** (proved.stet). That's for every version, any primers, any limits, any chunks and whatever came before, and it includes the code that fetches in advance. It takes for granted that `visit` doesn't panic or hang, and that memory doesn't run out. It doesn't say how long a call takes.
+**That you get your events back is only tested.** So is that the encoder, a primer's builder and `Primer.load` never crash, and that each end keeps to the `Limits` that you gave it. Where a rule below says what a call does, that's for a call that doesn't crash.
 
-**The tables and buffers have bounds that don't depend on the stream.** At both ends that covers the paths, the shapes, the string tables, the recent text and the byte codes. It also covers the encoder's indexes, its counts of shapes that it hasn't learned and the events that it holds back, and the decoder's held frame, open containers and longest text. The claims count items and not bytes, and they leave out the encoder's buffers for one frame and its models' list of open containers. The totals are only tested.
-
-**Packed values fit their bits:** a string entry's start, size, successor and member, a key's place and size in a shape, a token's places on the tape, the pace of the odds, and the counts of a byte code. The encoder's code that fetches in advance can't panic either. The rest of the encoder isn't proved free of panics.
-
-**The encoder refuses a call just when** the stream has ended, the event isn't the kind that's due, it passes a limit, `finish` comes inside a document, or `abandon` comes when it no longer holds the document's beginning. So a full table never makes it refuse. A refused call leaves the encoder and its output exactly as they were, and a flush leaves no event held back. That it keeps track of what's due correctly is only tested, against a plain grammar on every short series of events.
-
-**Abandoning goes back to before the document.** While a document can still be abandoned, adding its events writes nothing, teaches the encoder nothing and leaves the earlier events that it holds as they were. `abandon` keeps just those, and can't panic. Between documents it changes nothing. Which documents can be abandoned, and that the later bytes are then the same, are only tested.
-
-**A saved primer is at most 4 MiB,** and a call that a `PrimerBuilder` refuses leaves it exactly as it was. Which calls it refuses, and that loading doesn't crash, are only tested.
+**No input crashes the decoder, or keeps it running forever** (proved.stet). That's for every version, any loaded primers, any limits, any chunks and whatever came before. It takes for granted that `visit` doesn't panic or hang, and that memory doesn't run out. It doesn't say how long a call takes.
 
 **Once a decoder's `read` has failed,** every later call fails. A `finish` that comes too early doesn't stop it.
 
-**These pieces of the round trip are exact.** That they add up to the whole is only tested.
+**What each end learns has a largest size, however long the stream is.** That covers the paths, the shapes, the string tables, the recent text, the byte codes and what the encoder uses to look things up. The events that the encoder holds back are bounded too, as are the decoder's unfinished frame, open containers and longest text. These bounds count items and not bytes, and leave out the encoder's buffers for one frame and one of its lists of open containers. So the 30 MB is only tested.
 
-| Piece | Where |
+**A full table never makes the encoder refuse a call.** `add`, `finish` and `abandon` are refused just when the stream has ended, the event can't come next or passes a limit, `finish` comes inside a document, or `abandon` comes when the encoder no longer holds the document's beginning. That it keeps track of which events can come next is only tested, on every short series of events.
+
+**A refused call changes nothing.** An encoder and its output stay exactly as they were, and so does a `PrimerBuilder`. Which calls a builder refuses is only tested.
+
+**After a flush, the encoder holds no event back.** That the other end can then read them all is only tested.
+
+**Abandoning goes back to before the document.** While a document can still be abandoned, its events write nothing, teach the encoder nothing and leave earlier events alone. `abandon` discards just that document's events, and can't crash. Between documents it changes nothing. Which documents can be abandoned, and that the stream's later bytes are then the same, are only tested.
+
+**A saved primer is at most 4 MiB.**
+
+**Numbers that are packed into a few bits always fit.** That covers the places and sizes in the string tables, the shapes and the held events, how fast the odds adapt, and the counts of a byte code. The code that fetches models in advance can't crash at either end.
+
+**Some steps of getting your events back are exact,** each taken alone.
+
+| Step | Where |
 |-|-|
 | A number that's parsed as digits and places is spelled the same again. | model/numerals.stet |
-| Every symbol has a share. With the same odds, a reader finds the symbol that was written, and both learn the same. | coding/odds.stet |
-| One step of rANS is undone by the reader's. | coding/coder.stet |
-| A magnitude is within its bucket. | coding/magnitudes.stet |
-| A token on the tape has the text that was added. | tape.stet |
-| A shape keeps the keys that it was given, and a key only matches one that's the same. | model/shapes.stet |
+| Any symbol can be written, however unlikely. If both ends have the same odds, the reader finds that symbol, and both learn the same. | coding/odds.stet |
+| The reader undoes each single step of the writer's rANS coding. | coding/coder.stet |
+| A size, an index or a number's digits fit the range that's chosen to send them. | coding/magnitudes.stet |
+| An event that's held back has the text that was added. | tape.stet |
+| A shape keeps the keys that it was given, and each of them only matches the same key. | model/shapes.stet |
 
 ### Tested, and not proved
 - The decoder yields exactly the events that were added, and all of them after a flush. This runs on generated streams, with tables so small that they fill, and on one huge document at the real sizes (test/large.stet).
