@@ -1,8 +1,5 @@
 # Notes
 
-## Open question
-Is it enough that only a document of modest size, which hasn't been flushed partway, can be abandoned? The ticket gives no limit. But bytes that have been written can't be taken back from today's readers, rule 4 makes a flush write them, and rule 3 forbids holding back a document of any size. So `abandon` is refused once part of the document has been written, and the first of the other rules says when that is. Its sizes are those of the format's frames and pieces. Larger ones would cost memory and delay on every stream with large documents, even if it abandons none.
-
 ## Rules that must always hold
 1. I get back exactly the events that I put in, with the same key order, repeated keys and spelling of numbers.
 2. Nothing is dropped or refused because a table is full.
@@ -18,8 +15,7 @@ Is it enough that only a document of modest size, which hasn't been flushed part
 12. A message's bytes and events never depend on which other messages used the primer, or in what order.
 13. A primer that I've saved keeps its id, and it and its messages stay readable, in every later release.
 14. No bytes make the loading of a primer crash, or take unbounded time or memory.
-15. A document that I've abandoned leaves no trace. The stream has the bytes that it would have had if I'd never begun it.
-16. A stream in which I abandon nothing keeps the bytes and the speed that it had before documents could be abandoned.
+15. When `abandon` succeeds, the document leaves no trace. The stream has the bytes that it would have had if I'd never begun it.
 
 ## Other rules
 - A document can always be abandoned, wherever it falls in the stream, unless it has been flushed partway, has a text of over 32 KiB, or its events and their bytes of text add up to 65,536 or more. The first two always have it refused as `partly_written`. The third may, and does from 163,840 on.
