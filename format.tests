@@ -6,7 +6,7 @@ import codec
 import crc
 import random
 import ./docshrink { Decoder, Event, Primer, compress, decompress }
-import ./samples { events_of, primer_of, script_of }
+import ./samples { events_of, nested_map, primer_of, random_text, script_of }
 import ./test/plain/encoder as plain
 import ./test/plain/primer as plain_primer
 
@@ -41,6 +41,26 @@ fn waking_script() -> Text {
   }
 
   script
+}
+
+// Versions 2 and 3 learn each of the next three badly.
+fn tokens_script() -> Text {
+  var rng = random.new(1)
+  List.filled_by(20, _ => "\{ token: {random_text(800, edit rng)} } ").join("").repeat(10)
+}
+
+fn map_script() -> Text {
+  var rng = random.new(1)
+  records = List.filled_by(100, i => {
+    " \{ time: \{ value: #{1_799_280_000 + 15 * i} } sent: \{ value: #{7 * i} } } "
+  })
+
+  nested_map([16, 16, 16], "#1", edit rng) + records.join("")
+}
+
+fn exponents_script() -> Text {
+  List.filled_by(20, i => "\{ v: #{i} } ").join("")
+    + `{ v: #6.02e23 } { v: #1.6e-19 } { v: #3e8 } { v: #9.1e-31 } `.repeat(25)
 }
 
 fn in_version(version: Int, events: [Event]) -> List<u8> {
@@ -85,7 +105,12 @@ test "a stream of version 2 is still written and read" {
 }
 
 test "long streams of version 2 are still written and read" {
-  (script, checksum) = each((long_script(), 2_128_232_501), (recovering_script(), 62_964_211))
+  (script, checksum) = each(
+    (long_script(), 2_128_232_501),
+    (recovering_script(), 62_964_211),
+    (tokens_script() + map_script() + exponents_script(), 4_169_965_024),
+  )
+
   stream = compress(events_of(script))
   expect crc.crc32(0, stream) == checksum and stream == in_version(2, events_of(script))
   expect_read(stream, script)
@@ -174,6 +199,9 @@ test "large primers and long primed streams are still written and read" {
   (samples, id, script, checksum) = each(
     (long_script(), "3f7178f34cef29c7", recovering_script(), 2_786_234_004),
     (waking_script(), "314747b2ec1615a6", long_script() + recovering_script(), 2_323_629_471),
+    (tokens_script(), "9cddddef9fc030ff", tokens_script(), 1_757_774_294),
+    (map_script(), "ec67299d4fd0dcc5", map_script(), 1_483_602_749),
+    (exponents_script(), "8b3968dafcfb2a66", exponents_script(), 2_560_596_788),
   )
 
   plain_one = plain_primer.Primer(events_of(samples))

@@ -1,5 +1,7 @@
 // What the tests share: a short way to write events, and a plain version of their grammar.
 
+import codec
+import random
 import ./events { Event, Limits }
 import ./model/state { Capacities }
 import ./primer { Primer, PrimerBuilder }
@@ -25,6 +27,18 @@ fn event_of(word: Str) -> Event {
     "null" => :null
     else => :string(word)
   }
+}
+
+// Returns the script of a map of maps, with these sizes from the top down, whose keys never recur.
+pub fn nested_map(sizes: [Int], leaf: Str, edit rng: random.Rng) -> Text {
+  size = sizes.first() else return leaf
+  members =
+    List.filled_by(size, _ => "{rng.next().hex(16)}: {nested_map(sizes[1..], leaf, edit rng)}")
+  "\{ {members.join(" ")} }"
+}
+
+pub fn random_text(size: Size, edit rng: random.Rng) -> Text {
+  codec.base64(rng.bytes(size)).first_bytes(size)
 }
 
 pub fn primer_of(
