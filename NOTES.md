@@ -20,7 +20,7 @@
 ## Other rules
 - A document can always be abandoned, wherever it falls in the stream, unless it has been flushed partway, has a text of over 32 KiB, or its events and their bytes of text add up to 65,536 or more. The first two always have it refused as `partly_written`. The third may, and does from 163,840 on.
 - A frame that fills inside a document, and has events from before it, isn't written until that document ends or has to be written itself. So its bytes come a few calls later, and are the same.
-- Encoders write version 2 of the format, or version 3 if they start from a primer. Decoders read all three, and tell them apart by themselves.
+- Encoders write version 4 of the format, or version 5 if they start from a primer. With an older primer, whose samples are in version 2, they write version 3, exactly as they always did. Decoders read all five, and tell them apart by themselves. The rules below are those of versions 4 and 5, and test/plain defines the others.
 - The format doesn't change for speed alone.
 - The package takes any text as a number's spelling, including `NaN`, `0x1F` and `+1`. The demo's `unpack` prints none of a spelling that isn't a JSON number, reports an error and exits with 1.
 - An event holds a whole string, and each open container needs some state. So both ends have two limits that the caller can change: `max_depth` and `max_text_size`.
@@ -39,4 +39,4 @@
 - A primed stream goes on from where a stream of the samples would be. So the samples use some of each table's room, and if they fill the shape table, its new shapes are spelled out.
 - Each end's limits apply to a primed stream's own events, including a key or a value that comes from the primer. The limits that a primer was made with only decide which events it refused, and aren't saved.
 - Damage to the id in a primed stream is reported as a missing primer, unless it names another one that the decoder has.
-- A saved primer is only loaded if it's exactly what its samples would be saved as. So every later release has to be able to encode samples just as this one does.
+- A saved primer is only loaded if it's exactly what its samples would be saved as. So every later release has to be able to encode samples just as each earlier one did.

@@ -1,6 +1,6 @@
 import ./coding/byte_code { WritingCode }
 import ./coding/coder { Writer }
-import ./coding/frames { FrameKind, FrameWriter }
+import ./coding/frames { FrameKind, FrameWriter, Version, current_version }
 import ./encoder_warmup { warm_encoder, warm_keys }
 import ./errors { EncodeError }
 import ./events { Event, Limits, Nesting }
@@ -56,7 +56,7 @@ type EventWriter {
   shapes: ShapeFinder = ShapeFinder(),
   strings: StringFinder = StringFinder(),
   writer: Writer = Writer(),
-  frames: FrameWriter = FrameWriter(),
+  frames: FrameWriter,
 }
 
 spec fn EventWriter.is_sound(self) -> Bool { @state.is_sound() and @strings.fits(@state.paths) }
@@ -81,15 +81,21 @@ spec fn EventWriter.has_path(self, path: PathId) -> Bool { path < @state.paths.m
 // With a primer, the stream starts from what that has learned, and can only be read with it.
 pub fn Encoder.new(limits: Limits = Limits {}, primer: Primer? = none) -> Encoder {
   known = primer else return Encoder.sized(limits, Capacities {})
-  WritingTables { capacities, state, shapes, strings } = known.writing.value
-  var events = EventWriter { state, shapes, strings, frames: FrameWriter.primed(known.digest) }
+  WritingTables { version, capacities, state, shapes, strings } = known.writing.value
+  frames = FrameWriter.primed(version, known.digest)
+  var events = EventWriter { state, shapes, strings, frames }
   events.state.round_room()
   events.strings.round_room()
   Encoder.with_writer(limits, capacities, events)
 }
 
-internal fn Encoder.sized(limits: Limits, capacities: Capacities) -> Encoder {
-  Encoder.with_writer(limits, capacities, EventWriter { state: State(capacities, WritingCode()) })
+internal fn Encoder.sized(
+  limits: Limits,
+  capacities: Capacities,
+  version: Version = current_version,
+) -> Encoder {
+  events = EventWriter { state: State(capacities, WritingCode()), frames: FrameWriter(version) }
+  Encoder.with_writer(limits, capacities, events)
 }
 
 fn Encoder.with_writer(
@@ -112,6 +118,7 @@ fn Encoder.with_writer(
 
 // What an encoder has learned, for others to start from.
 internal type WritingTables {
+  version: Version,
   capacities: Capacities,
   state: State<Fingerprint, WritingCode>,
   shapes: ShapeFinder,
@@ -125,6 +132,7 @@ internal fn Encoder.tables(self, capacities: Capacities) -> WritingTables {
   require @is_between_documents(), @tape.tokens.is_empty()
 
   WritingTables {
+    version: @events.frames.version,
     capacities,
     state: @events.state,
     shapes: @events.shapes,
@@ -611,6 +619,6 @@ inline fn EventWriter.remember(
   claim @has_only_written_since(old self)
 
   if @state.paths.models[path].strings.wants(text.size) {
-    @strings.remember(edit @state.paths, path, text, fingerprint, is_number)
+    @strings.remember(edit @state.paths, path, text, fingerprint, is_number, @frames.version)
   }
 }

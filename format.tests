@@ -98,34 +98,34 @@ test "a long stream of version 1 is still read" {
   expect_read(stream, script)
 }
 
-test "a stream of version 2 is still written and read" {
+test "a stream of version 2 is still read" {
   pinned = "6453027913fe7d2b019b9815d7b4fce3ae8dcaa04fd13b59cb1afff8b616a6f8e70077bcee93"
-  expect codec.hex(compress(events_of(short_script))) == pinned
+  expect codec.hex(in_version(2, events_of(short_script))) == pinned
   expect_read(try codec.from_hex(pinned), short_script)
 }
 
-test "long streams of version 2 are still written and read" {
+test "long streams of version 2 are still read" {
   (script, checksum) = each(
     (long_script(), 2_128_232_501),
     (recovering_script(), 62_964_211),
     (tokens_script() + map_script() + exponents_script(), 4_169_965_024),
   )
 
-  stream = compress(events_of(script))
-  expect crc.crc32(0, stream) == checksum and stream == in_version(2, events_of(script))
+  stream = in_version(2, events_of(script))
+  expect crc.crc32(0, stream) == checksum
   expect_read(stream, script)
 }
 
 test "a stream whose version has been changed yields nothing" {
-  script = each("", short_script)
-  for honest in [in_version(1, events_of(script)), compress(events_of(script))] {
+  events = events_of(each("", short_script))
+  for honest in [in_version(1, events), in_version(2, events), compress(events)] {
     for version in 0..256 {
       if version == honest[2] { continue }
       var stream = copy honest, count = 0
       stream[2] = u8(version)
-      if version is 1 | 2 {
+      if version is 1 | 2 | 4 {
         expect decompress(stream, _ => count += 1) fails :bad_checksum
-      } else if version == 3 {
+      } else if version is 3 | 5 {
         // The next eight bytes are taken for a primer's id.
         if stream.size < 11 {
           expect decompress(stream, _ => count += 1) fails :truncated
@@ -142,10 +142,11 @@ test "a stream whose version has been changed yields nothing" {
 }
 
 // Users keep saved primers and their messages, so none of the pins below may ever be changed.
-data PinnedPrimer { samples: Str, id: Str, saved: Str, script: Str, message: Str }
+data PinnedPrimer { version: Int, samples: Str, id: Str, saved: Str, script: Str, message: Str }
 
 const pinned_primers = [
   PinnedPrimer {
+    version: 2,
     samples: "",
     id: "f80778f723084248",
     saved: "645001f80778f7230842480421a26a234a6da2c2e50aa5425f167c743c298c4e4d7ff8",
@@ -153,6 +154,7 @@ const pinned_primers = [
     message: "645303f80778f7230842480d020008d2df3b6b",
   },
   PinnedPrimer {
+    version: 2,
     samples: `{ role: admin }`,
     id: "cc829d4e00138aec",
     saved: """
@@ -163,6 +165,7 @@ const pinned_primers = [
     message: "645303cc829d4e00138aec110396a4124600eef3",
   },
   PinnedPrimer {
+    version: 2,
     samples: short_script,
     id: "5d57fb6eda63665b",
     saved: """
@@ -188,7 +191,7 @@ test "saved primers are still loaded, with the same ids, and their messages are 
 
 test "primers and their messages are still written the same" {
   for pinned in pinned_primers {
-    primer = primer_of(events_of(pinned.samples))
+    primer = primer_of(events_of(pinned.samples), version: pinned.version)
     expect primer.save() == bytes_of(pinned.saved)
     expect compress(events_of(pinned.script), primer: primer) == bytes_of(pinned.message)
   }
@@ -196,15 +199,15 @@ test "primers and their messages are still written the same" {
 
 // These are too large to keep, so the plain version writes them again. An id pins all of a primer.
 test "large primers and long primed streams are still written and read" {
-  (samples, id, script, checksum) = each(
-    (long_script(), "3f7178f34cef29c7", recovering_script(), 2_786_234_004),
-    (waking_script(), "314747b2ec1615a6", long_script() + recovering_script(), 2_323_629_471),
-    (tokens_script(), "9cddddef9fc030ff", tokens_script(), 1_757_774_294),
-    (map_script(), "ec67299d4fd0dcc5", map_script(), 1_483_602_749),
-    (exponents_script(), "8b3968dafcfb2a66", exponents_script(), 2_560_596_788),
+  (version, samples, id, script, checksum) = each(
+    (2, long_script(), "3f7178f34cef29c7", recovering_script(), 2_786_234_004),
+    (2, waking_script(), "314747b2ec1615a6", long_script() + recovering_script(), 2_323_629_471),
+    (2, tokens_script(), "9cddddef9fc030ff", tokens_script(), 1_757_774_294),
+    (2, map_script(), "ec67299d4fd0dcc5", map_script(), 1_483_602_749),
+    (2, exponents_script(), "8b3968dafcfb2a66", exponents_script(), 2_560_596_788),
   )
 
-  plain_one = plain_primer.Primer(events_of(samples))
+  plain_one = plain_primer.Primer(events_of(samples), version: version)
   var encoder = plain_one.start_encoder(), stream = List<u8>()
   for event in events_of(script) { encoder.add(event, edit stream) }
   encoder.finish(edit stream)

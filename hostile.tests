@@ -31,19 +31,19 @@ const capacities = Capacities {
   piece_size: 24,
 }
 
-// Version 3 starts from these. They're deeper than the limit, and have texts that pass a low one.
+// A primer's samples. They're deeper than the limit, and have texts that pass a low one.
 const sample_script = `{ id: #7 at: [ [ [ [ [ ] ] ] ] ] } { id: #8 url: /päth/1/päth/päth } `
   + "\{ {"key".repeat(7)}: {"text".repeat(6)} } lone lone lone"
 
-fn plain_primer() -> Primer {
-  Primer(events_of(sample_script), plain_capacities(capacities))
+fn plain_primer(version: Version) -> Primer {
+  Primer(events_of(sample_script), plain_capacities(capacities), version - 1)
 }
 
 // It has every kind of value, and fills every table.
 fn honest_frames(version: Version) -> List<Frame> {
   var stream = List<u8>()
-  var encoder = if version == 3 {
-    plain_primer().start_encoder()
+  var encoder = if version is 3 | 5 {
+    plain_primer(version).start_encoder()
   } else {
     Encoder.sized(usual_limits, plain_capacities(capacities), version)
   }
@@ -56,8 +56,8 @@ fn honest_frames(version: Version) -> List<Frame> {
 
   encoder.finish(edit stream)
   var frames = List<Frame>()
-  var reader = if version == 3 {
-    FrameReader.primed(plain_primer().digest())
+  var reader = if version is 3 | 5 {
+    FrameReader.primed(version - 1, plain_primer(version).digest())
   } else {
     FrameReader()
   }
@@ -70,11 +70,18 @@ fn honest_frames(version: Version) -> List<Frame> {
 // within its limits, even if it goes on to fail. The plain decoder has to yield and fail the same.
 fn is_accepted(version: Version, frames: [Frame], limits: Limits = usual_limits) -> Bool {
   var stream = List<u8>()
-  var writer = if version == 3 { plain_primer().frame_writer() } else { FrameWriter(version) }
+  var writer = if version is 3 | 5 {
+    plain_primer(version).frame_writer()
+  } else {
+    FrameWriter(version)
+  }
+
   for frame in frames { writer.write(frame.kind, frame.payload, edit stream) }
 
-  var decoder = if version == 3 {
-    Decoder.new(limits, [primer_of(events_of(sample_script), capacities: capacities)])
+  var decoder = if version is 3 | 5 {
+    Decoder.new(limits, [
+      primer_of(events_of(sample_script), capacities: capacities, version: version - 1),
+    ])
   } else {
     Decoder.sized(limits, capacities)
   }
@@ -98,8 +105,8 @@ fn is_accepted(version: Version, frames: [Frame], limits: Limits = usual_limits)
 
 fn plain_transcript(version: Version, stream: [u8], limits: Limits) -> Text {
   var transcript = ""
-  var decoder = if version == 3 {
-    plain_primer().start_decoder(limits)
+  var decoder = if version is 3 | 5 {
+    plain_primer(version).start_decoder(limits)
   } else {
     plain.Decoder.sized(limits, plain_capacities(capacities))
   }
@@ -112,13 +119,13 @@ fn plain_transcript(version: Version, stream: [u8], limits: Limits) -> Text {
 }
 
 test "the honest stream is accepted" {
-  version = each(1, 2, 3)
+  version = each(1..=5)
   expect is_accepted(version, honest_frames(version))
 }
 
 test "changed payloads can't crash the decoder or break its promises" (seed: u32) {
   var rng = random.new(seed)
-  version = each(1, 2, 3)
+  version = each(1..=5)
   honest = honest_frames(version)
   for _ in 0..30 {
     var frames = copy honest
@@ -137,18 +144,18 @@ test "changed payloads can't crash the decoder or break its promises" (seed: u32
 }
 
 test "nor can a payload that's made up" (payload: List<u8>, after: u8) {
-  version = each(1, 2, 3)
+  version = each(1..=5)
   honest = honest_frames(version)
   _ = is_accepted(version, honest.first_items(after) + [Frame { kind: :events, payload }])
 }
 
 test "nor can one that reaches for a primer's texts that pass the limit" (payload: List<u8>) {
   frame = Frame { kind: :events, payload }
-  _ = is_accepted(3, [frame], Limits { max_depth: 2, max_text_size: each(0, 2, 20) })
+  _ = is_accepted(each(3, 5), [frame], Limits { max_depth: 2, max_text_size: each(0, 2, 20) })
 }
 
 test "a stream can't end inside a document, or between a long text and its event" {
-  version = each(1, 2, 3)
+  version = each(1..=5)
   frames = honest_frames(version)
   piece = frames.find_where(frame => frame.kind is :text_piece) else panic("there's a long text")
   for last in [0, piece - 1] {
@@ -169,7 +176,7 @@ test "a short frame can't make the decoder spell more text than an encoder's fra
     write_text(edit state.speller, edit writer, edit model.spelling(), text)
   }
 
-  var frames = FrameWriter(each(1, 2)), payload = List<u8>(), stream = List<u8>()
+  var frames = FrameWriter(each(1, 2, 4)), payload = List<u8>(), stream = List<u8>()
   writer.finish(edit payload)
   frames.write(:last_events, payload, edit stream)
   var decoder = Decoder.new(), count = 0
@@ -178,8 +185,8 @@ test "a short frame can't make the decoder spell more text than an encoder's fra
   expect count == 3
 }
 
-test "only version 2 can wake a table, and only a new text can follow that" {
-  (version, next) = (each(1, 2), each(Op.all))
+test "version 1 can't wake a table, and only a new text can follow that" {
+  (version, next) = (each(1, 2, 4), each(Op.all))
   var state = State<u8, WritingCode>.new(capacities, WritingCode()), writer = Writer()
   state.event_counts.write(edit writer, 1)
   edit model = state.paths.models[root]
@@ -198,5 +205,5 @@ test "only version 2 can wake a table, and only a new text can follow that" {
   var payload = List<u8>()
   writer.finish(edit payload)
   frame = Frame { kind: :last_events, payload }
-  expect is_accepted(version, [frame]) == (version == 2 and (is_spelled or is_numeral))
+  expect is_accepted(version, [frame]) == (version > 1 and (is_spelled or is_numeral))
 }

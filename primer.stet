@@ -3,12 +3,13 @@
 // A saved primer is:
 //
 //   3 bytes   `signature`
-//   samples   a stream of version 2 that's flushed after each sample, and has no end
+//   samples   a stream of version 2 or 4 that's flushed after each sample, and has no end
 //   32 bytes  the SHA-256 of all that, which is the primer's digest
 //
 // So it doesn't depend on how either end lays out its tables. Loading learns them again, once.
 
 import sha256
+import ./coding/frames { Version, current_version }
 import ./decoder { Decoder, ReadingTables }
 import ./encoder { Encoder, WritingTables }
 import ./errors { EncodeError, PrimerError }
@@ -16,7 +17,12 @@ import ./events { Event, Limits }
 import ./model/state { Capacities }
 import ./primer_id { Digest, PrimerId, id_of }
 
-const signature: [u8] = ['d', 'P', 1]
+// The versions that samples have been saved in. A primer's streams go on by its version's rules.
+const versions: [Version] = [2, current_version]
+
+fn signature(version: Version) -> [u8; signature_size] { ['d', 'P', u8(version / 2)] }
+
+const signature_size = 3
 const digest_size = 32
 
 pub const max_saved_size = 4 << 20
@@ -48,16 +54,17 @@ pub fn Primer.load(saved: [u8]) -> Primer fails PrimerError {
 }
 
 fn Primer.load_sized(saved: [u8], capacities: Capacities) -> Primer fails PrimerError {
-  if not saved.starts_with(signature) { fail :not_a_primer }
-  if not (signature.size + digest_size <= saved.size <= max_saved_size) { fail :damaged }
+  version = versions.first_where(one => saved.starts_with(signature(one))) else fail :not_a_primer
+  if not (signature_size + digest_size <= saved.size <= max_saved_size) { fail :damaged }
   content = saved[..saved.size - digest_size]
   digest = sha256.sha256(content)
   if saved[content.size..] != digest[..] { fail :damaged }
 
   // Any sample that fits is within these limits, whatever the primer was made with.
   limits = Limits { max_depth: max_weight / 2, max_text_size: max_weight }
-  var decoder = Decoder.sized(limits, capacities), again = PrimerBuilder.sized(limits, capacities)
-  decoder.read(content[signature.size..], event => {
+  var decoder = Decoder.sized(limits, capacities)
+  var again = PrimerBuilder.sized(limits, capacities, version)
+  decoder.read(content[signature_size..], event => {
     again.add(event)
     if again.is_full() { fail PrimerError.damaged }
   }) catch _ {
@@ -77,8 +84,8 @@ fn Primer.load_sized(saved: [u8], capacities: Capacities) -> Primer fails Primer
 pub type PrimerBuilder {
   capacities: Capacities,
   encoder: Encoder,
-  content: List<u8> = copy signature,
-  whole_size: Size = signature.size,
+  content: List<u8>,
+  whole_size: Size = signature_size,
   room: Size? = max_weight,
 }
   claim @whole_size <= @content.size <= max_saved_size - digest_size
@@ -87,8 +94,13 @@ pub fn PrimerBuilder.new(limits: Limits = Limits {}) -> PrimerBuilder {
   PrimerBuilder.sized(limits, Capacities {})
 }
 
-internal fn PrimerBuilder.sized(limits: Limits, capacities: Capacities) -> PrimerBuilder {
-  PrimerBuilder { capacities, encoder: Encoder.sized(limits, capacities) }
+internal fn PrimerBuilder.sized(
+  limits: Limits,
+  capacities: Capacities,
+  version: Version = current_version,
+) -> PrimerBuilder {
+  encoder = Encoder.sized(limits, capacities, version)
+  PrimerBuilder { capacities, encoder, content: signature(version).list() }
 }
 
 // Adds the next event of a sample. It refuses what an encoder would, even once it's full.

@@ -1,7 +1,7 @@
 import random
 import ./docshrink { compress, decompress }
 import ./samples { events_of, primer_of, script_of }
-import ./test/plain/coding/frames { FrameKind, FrameReader, FrameWriter }
+import ./test/plain/coding/frames as plain_frames { FrameKind, FrameReader, FrameWriter }
 import ./test/plain/encoder as plain
 
 fn saved_from(script: Str) -> List<u8> { primer_of(events_of(script)).save() }
@@ -19,7 +19,8 @@ test "a primer is loaded as it was saved, and its id comes from its samples" {
 }
 
 test "a primer that has a flipped bit, is cut short or goes on is refused" {
-  saved = saved_from(each("", `{ role: admin }`, `{ role: admin } [ #1 ]`))
+  samples = events_of(each("", `{ role: admin }`, `{ role: admin } [ #1 ]`))
+  saved = primer_of(samples, version: each(2, 4)).save()
   for bit in 0..saved.size * 8 {
     var flipped = copy saved
     flipped[bit / 8] ^= u8(1) << (bit % 8)
@@ -78,13 +79,13 @@ test "a primer that was made with higher limits than the usual ones is loaded" {
 }
 
 // A digest only stops accidents, so this makes a good one for any stream.
-fn forged(stream: [u8]) -> List<u8> {
-  content = concat([signature, stream])
+fn forged(stream: [u8], version: Version = current_version) -> List<u8> {
+  content = concat([signature(version), stream])
   concat([content, sha256.sha256(content)])
 }
 
 // Returns a stream with no end, which is flushed after each part.
-fn flushed(parts: [Str], version: Int = 2) -> List<u8> {
+fn flushed(parts: [Str], version: Int = current_version) -> List<u8> {
   var encoder = plain.Encoder.new(version), stream = List<u8>()
   for part in parts {
     for event in events_of(part) { encoder.add(event, edit stream) }
@@ -110,6 +111,16 @@ test "a stream that a builder wouldn't have written is refused, though its diges
   )
 
   expect Primer.load(forged(stream)) fails :damaged
+}
+
+test "a primer's samples have to be in the version that its signature names" {
+  (named, used) = (each(2, 4), each(1, 2, 4))
+  saved = forged(flushed([`{ a: #1 }`], used), named)
+  if named == used {
+    expect Primer.load(saved) succeeds
+  } else {
+    expect Primer.load(saved) fails :damaged
+  }
 }
 
 test "made-up bytes with a good digest are refused" (ending: List<u8>, kept: u8) {

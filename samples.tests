@@ -2,6 +2,7 @@
 
 import codec
 import random
+import ./coding/frames { Version, current_version }
 import ./events { Event, Limits }
 import ./model/state { Capacities }
 import ./primer { Primer, PrimerBuilder }
@@ -45,8 +46,9 @@ pub fn primer_of(
   samples: [Event],
   limits: Limits = Limits {},
   capacities: Capacities = Capacities {},
+  version: Version = current_version,
 ) -> Primer {
-  var builder = PrimerBuilder.sized(limits, capacities)
+  var builder = PrimerBuilder.sized(limits, capacities, version)
   for event in samples { builder.add(event) }
   builder.finish()
 }

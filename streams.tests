@@ -86,9 +86,9 @@ fn Link.sized(capacities: Capacities) -> Link {
   }
 }
 
-fn Link.primed(samples: [Event], capacities: Capacities) -> Link {
-  primer = primer_of(samples, capacities: capacities)
-  plain_one = plain_primer.Primer(samples, plain_capacities(capacities))
+fn Link.primed(samples: [Event], capacities: Capacities, version: Int) -> Link {
+  primer = primer_of(samples, capacities: capacities, version: version)
+  plain_one = plain_primer.Primer(samples, plain_capacities(capacities), version)
   expect primer.save() == plain_one.save()
   Link {
     encoder: Encoder.new(primer: primer),
@@ -141,8 +141,13 @@ fn Link.finish(edit self) {
 fn expect_faithful(seed: u32, capacities: Capacities) {
   var rng = random.new(seed)
   sent = send_any(Link.sized(capacities), edit rng)
-  expect through_version_1(sent, capacities, edit rng) == script_of(sent)
-  _ = send_any(Link.primed(sent, capacities), edit rng)
+  for version in [1, 2] {
+    expect through_version(version, sent, capacities, edit rng) == script_of(sent)
+  }
+
+  for version in [2, 4] {
+    _ = send_any(Link.primed(sent, capacities, version), edit rng)
+  }
 }
 
 // Sends a whole stream, and returns its events, having checked what arrives.
@@ -179,8 +184,13 @@ fn send_any(take link: Link, edit rng: random.Rng) -> List<Event> {
 }
 
 // Returns what arrives if an older release sends the events.
-fn through_version_1(events: [Event], capacities: Capacities, edit rng: random.Rng) -> Text {
-  var encoder = plain.Encoder.sized(Limits {}, plain_capacities(capacities), version: 1)
+fn through_version(
+  version: Int,
+  events: [Event],
+  capacities: Capacities,
+  edit rng: random.Rng,
+) -> Text {
+  var encoder = plain.Encoder.sized(Limits {}, plain_capacities(capacities), version)
   var decoder = Decoder.sized(Limits {}, capacities), stream = List<u8>(), arrived = ""
   for event in events {
     encoder.add(event, edit stream)

@@ -1,7 +1,7 @@
 // Lets an encoder find a value in its path's string table, and write it as an index.
 
 import ./coding/coder { Writer }
-import ./coding/frames { latest_version }
+import ./coding/frames { Version }
 import ./model/hashing { mixed }
 import ./model/ops { write_op }
 import ./model/paths { PathId, PathModel, Paths }
@@ -137,6 +137,7 @@ internal fn StringFinder.remember(
   text: Snippet,
   fingerprint: Fingerprint,
   is_number: Bool,
+  version: Version,
 ) {
   proved require paths.is_sound(), @fits(paths), path < paths.models.size
   proved require text.is_whole(), paths.models[path].strings.wants(text.size)
@@ -146,7 +147,7 @@ internal fn StringFinder.remember(
     identical(model.text_model, (old paths.models)[i].text_model)
   }
 
-  if paths.make_room_for_string(text.size, latest_version) { self = StringFinder {} }
+  if paths.make_room_for_string(text.size, version) { self = StringFinder {} }
   if path >= @paths.size { @paths.grow_to(Int(path) + 1, Slots {}) }
   paths.models[path].strings.add(fingerprint, @long_texts.size, text.size, is_number)
   @paths[path].keep_up(paths.models[path].strings.entries)

@@ -1,4 +1,5 @@
 import random
+import ./coding/frames { current_version }
 import ./model/paths { root }
 import ./model/strings { credit_for_reuse, first_credit, max_credit }
 
@@ -16,7 +17,7 @@ fn Table.offer(edit self, values: [Text], is_number: Bool = false) -> Int {
     if @finder.write(edit writer, root, edit model, text, text.fingerprint(), is_number) {
       hits += 1
     } else if model.strings.wants(text.size) {
-      @finder.remember(edit @paths, root, text, text.fingerprint(), is_number)
+      @finder.remember(edit @paths, root, text, text.fingerprint(), is_number, current_version)
     }
   }
 
@@ -60,7 +61,7 @@ test "texts with the same fingerprint are told apart" {
   texts = ["a", "a\0", "the first long text", "the other long text"].map(text => Snippet.of(text))
   for text in texts {
     expect not table.finder.write(edit writer, root, edit table.paths.models[root], text, 7, false)
-    table.finder.remember(edit table.paths, root, text, 7, false)
+    table.finder.remember(edit table.paths, root, text, 7, false, current_version)
   }
 }
 

@@ -7,24 +7,27 @@
 // Each checksum continues the one before, so it also shows a frame that's lost or out of order.
 // Those of version 1 leave out the signature. So no frame of one version passes for the other's.
 //
-// Version 3 is version 2 with a primer, whose id follows the signature. Its checksums take in the
-// primer's whole digest there, so a stream doesn't even pass with another primer of the same id.
+// Versions 3 and 5 are versions 2 and 4 with a primer, whose id follows the signature. Their
+// checksums take in the primer's whole digest there, so a stream doesn't even pass with another
+// primer of the same id.
 
 import crc
 import leb128
 import ../errors { DecodeError }
 import ../primer_id { Digest, PrimerId, id_of, id_size }
 
-// The versions of the format that can be read. The first is no longer written.
-pub type Version = Int where 1 <= it <= 3
+// The versions of the format that can be read. The first is no longer written, and the next two
+// only for a primer that an older release made.
+pub type Version = Int where 1 <= it <= 5
 
-pub const latest_version: Version = 3
+// What's written without a primer, and for a new primer's samples.
+pub const current_version: Version = 4
 
-const signature: [u8] = ['d', 'S', 2]
-const signature_checksum = crc.crc32c(0, signature)
-const primed_signature: [u8] = ['d', 'S', 3]
+const magic: [u8] = ['d', 'S']
 
-fn primed_checksum(digest: Digest) -> u32 { crc.crc32c(crc.crc32c(0, primed_signature), digest) }
+fn signature(version: Version) -> [u8; 3] { [magic[0], magic[1], u8(version)] }
+
+fn signature_checksum(version: Version) -> u32 { crc.crc32c(0, signature(version)) }
 
 pub const max_payload_size = 1 << 21
 const max_header_size = 4
@@ -33,22 +36,26 @@ const checksum_size = 4
 pub type FrameKind = events | last_events | text_piece
 
 pub type FrameWriter {
+  pub readonly version: Version,
   has_begun: Bool = false,
-  checksum: u32 = signature_checksum,
+  checksum: u32,
   primer: PrimerId? = none,
 }
 
-pub fn FrameWriter.new() -> FrameWriter { FrameWriter {} }
+pub fn FrameWriter.new(version: Version = current_version) -> FrameWriter {
+  FrameWriter { version, checksum: signature_checksum(version) }
+}
 
-pub fn FrameWriter.primed(digest: Digest) -> FrameWriter {
-  FrameWriter { checksum: primed_checksum(digest), primer: id_of(digest) }
+pub fn FrameWriter.primed(samples_version: Version, digest: Digest) -> FrameWriter {
+  version: Version = samples_version + 1
+  checksum = crc.crc32c(signature_checksum(version), digest)
+  FrameWriter { version, checksum, primer: id_of(digest) }
 }
 
 fn FrameWriter.begin(edit self, edit out: List<u8>) {
   @has_begun = true
-  id = @primer else return out.extend(signature)
-  out.extend(primed_signature)
-  out.put_be64(id.number)
+  out.extend(signature(@version))
+  if @primer is some(id) { out.put_be64(id.number) }
 }
 
 // Appends a frame, whose payload is what `fill` appends.
@@ -91,7 +98,7 @@ pub type FrameReader {
   checksum: u32 = 0,
 }
   claim @held.size <= max_header_size + max_payload_size + checksum_size
-  claim if @stage is :signature { @held.size < signature.size }
+  claim if @stage is :signature { @held.size <= magic.size }
   claim if @stage is :primer_id { @held.size < id_size }
   claim if @stage is :frames { is_within_frame(@held) }
 
@@ -139,7 +146,7 @@ pub inline fn FrameReader.begin(
 
   for at, byte in chunk {
     if @has_begun() { return at }
-    if @hold_opening(byte) is some(id) { @checksum = primed_checksum(prime(id)) }
+    if @hold_opening(byte) is some(id) { @checksum = crc.crc32c(@checksum, prime(id)) }
   }
 
   chunk.size
@@ -158,14 +165,14 @@ fn FrameReader.hold_opening(edit self, byte: u8) -> PrimerId? fails DecodeError 
     return id
   }
 
-  if @held.size < signature.size - 1 {
-    if byte != signature[@held.size] { fail :not_a_stream }
+  if @held.size < magic.size {
+    if byte != magic[@held.size] { fail :not_a_stream }
     @held.push(byte)
   } else {
     @version = Version.of(byte) else fail :not_a_stream
-    if @version == 2 { @checksum = signature_checksum }
+    if @version > 1 { @checksum = signature_checksum(@version) }
     @held.clear()
-    @stage = if @version == 3 { :primer_id } else { :frames }
+    @stage = if @version is 3 | 5 { :primer_id } else { :frames }
   }
 
   none

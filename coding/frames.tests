@@ -45,11 +45,11 @@ test "the largest frame is read, and a header for a larger one is refused at onc
   ]
   expect frames_in(written(frames).flatten(), 100_000) == frames
 
-  var stream = copy signature
+  var stream = signature(current_version).list()
   leb128.put(edit stream, (max_payload_size + 1) * 4)
   expect frames_in(stream) fails :malformed
-  expect frames_in(concat([signature, [0x80, 0x80, 0x80, 0x80]])) fails :malformed
-  expect frames_in(concat([signature, [3]])) fails :malformed
+  expect frames_in(concat([signature(current_version), [0x80, 0x80, 0x80, 0x80]])) fails :malformed
+  expect frames_in(concat([signature(current_version), [3]])) fails :malformed
 }
 
 test "a stream that's cut short or goes on is refused" {
@@ -102,7 +102,7 @@ test "any ending is read as the plain reader does" (kept: u8, ending: List<u8>, 
 }
 
 test "so is a primed stream's opening, by a reader that has no primer" {
-  stream = concat(["dS", [3], "12345678 and more".first_bytes(each(0..12))])
+  stream = concat(["dS", [each(3, 5)], "12345678 and more".first_bytes(each(0..12))])
   expect outcome(stream, each(1, 100)) == plain_outcome(stream)
 }
 

@@ -42,8 +42,8 @@ fn add_traffic(edit encoder: Encoder, edit stream: List<u8>) {
   }
 }
 
-// Most keys and values never recur, so their tables stop, and in version 2 are woken again and
-// again.
+// Most keys and values never recur, so their tables stop, and from version 2 on are woken again
+// and again.
 fn add_late_values(edit encoder: Encoder, edit stream: List<u8>) {
   var rng = random.new(1)
   for i in 0..10_000 {
@@ -135,5 +135,5 @@ fn attack(version: Version, attacks: Int) {
 }
 
 fn main() {
-  for version in 1..=2 { attack(version, Env.args().first()?.to_int() else 25) }
+  for version in [1, 2, 4] { attack(version, Env.args().first()?.to_int() else 25) }
 }

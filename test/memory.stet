@@ -1,10 +1,11 @@
 // Runs each end at its real size, on a stream that fills every table again and again, and fails if
 // its heap ever passes what README.md promises. An argument sets another limit, in bytes.
 
-import docshrink { Decoder, Encoder, Primer, PrimerBuilder }
+import docshrink { Decoder, Encoder, Primer }
 import tasks
 import ./loads/crowded { crowded_round, crowded_samples }
 import ./plain/encoder as plain
+import ./plain/primer as plain_primer
 
 const max_bytes = 30_000_000
 
@@ -27,8 +28,8 @@ fn encode(primer: Primer? = none, send: fn([u8])) {
   send(bytes)
 }
 
-fn in_version_1() -> List<u8> {
-  var encoder = plain.Encoder.new(version: 1), stream = List<u8>()
+fn in_version(version: Int) -> List<u8> {
+  var encoder = plain.Encoder.new(version), stream = List<u8>()
   for round in 0..rounds {
     crowded_round(round, event => encoder.add(event, edit stream))
   }
@@ -46,10 +47,10 @@ fn decode(stream: [u8], primers: [Primer] = []) {
   decoder.finish()
 }
 
-fn check_primed() {
-  var builder = PrimerBuilder.new(), stream = List<u8>()
+fn check_primed(version: Int) {
+  var builder = plain_primer.Primer([], version: version), stream = List<u8>()
   crowded_samples(event => builder.add(event))
-  primer = builder.finish()
+  primer = Primer.load(builder.save())
   encode(primer, bytes => stream.extend(bytes))
   limits = tasks.Limits { memory: Env.args().first()?.to_int() else max_primed_bytes }
   tasks.isolated(limits, () => decode(stream, [primer]))
@@ -61,9 +62,9 @@ fn main() {
   var stream = List<u8>()
   encode(bytes => stream.extend(bytes))
   limits = tasks.Limits { memory: Env.args().first()?.to_int() else max_bytes }
-  for either in [stream, in_version_1()] { tasks.isolated(limits, () => decode(either)) }
+  for one in [stream, in_version(1), in_version(2)] { tasks.isolated(limits, () => decode(one)) }
   Log.line("the decoder stayed within the limit")
   tasks.isolated(limits, () => encode(_ => {}))
   Log.line("the encoder stayed within the limit")
-  check_primed()
+  for version in [2, 4] { check_primed(version) }
 }

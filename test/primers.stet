@@ -4,6 +4,7 @@
 import docshrink { Decoder, Encoder, Primer, PrimerBuilder, compress, decompress }
 import ../demo/json_events { Printer, each_event }
 import ./loads/json_lines { benchmark_set, expect_documents }
+import ./plain/primer as plain_primer
 
 fn expect_at_most(name: Str, found: Int, most: Int) {
   Console.print("{name}: {found}, and at most {most} is allowed")
@@ -27,6 +28,24 @@ fn builder_of(samples: [Str], repeats: Int = 1) -> PrimerBuilder {
 fn primer_of(samples: [Str], repeats: Int = 1) -> Primer {
   var builder = builder_of(samples, repeats)
   builder.finish()
+}
+
+// Loads what an older release would have saved. All the samples have to fit.
+fn older_primer_of(samples: [Str]) -> Primer {
+  var primer = plain_primer.Primer([], version: 2)
+  for line in samples { each_event(line, event => primer.add(event)) }
+  Primer.load(primer.save())
+}
+
+// Returns how many of the samples a primer has room for.
+fn count_fitting(samples: [Str]) -> Size {
+  var builder = PrimerBuilder.new()
+  for count, line in samples {
+    each_event(line, event => builder.add(event))
+    if builder.is_full() { return count }
+  }
+
+  samples.size
 }
 
 fn message(line: Str, primer: Primer?) -> List<u8> {
@@ -111,8 +130,8 @@ fn check_other_documents(documents: Str, primer: Primer) {
 
 fn check_room(orders: [Str]) {
   if builder_of(orders[..10_000]).is_full() { panic("10,000 orders should fit") }
+  expect_id(older_primer_of(orders[..count_fitting(orders)]), "89ae9a667086218d")
   primer = primer_of(orders, repeats: 10)
-  expect_id(primer, "89ae9a667086218d")
   saved = primer.save()
   expect_at_most("bytes for the primer of a million orders", saved.size, 4 << 20)
   expect_at_most("ms to load it", time_of(() => _ = Primer.load(saved)).ms(), 1999)
@@ -126,7 +145,7 @@ fn check_room(orders: [Str]) {
 }
 
 fn main() {
-  for (name, most, id) in [
+  for (name, most, older_id) in [
     ("orders", 52, "e713fb797b2baae8"),
     ("logs", 59, "68807c7ffb2e40b5"),
     ("metrics", 41, "d4924b03cf77ff49"),
@@ -134,9 +153,12 @@ fn main() {
   ] {
     documents = benchmark_set(name)
     lines = documents.lines()
-    primer = primer_of(lines[..1000])
-    expect_id(primer, id)
-    expect_at_most("bytes for {name}", check_messages(lines[99_000..], primer), 1000 * most)
+    (older, primer) = (older_primer_of(lines[..1000]), primer_of(lines[..1000]))
+    expect_id(older, older_id)
+    older_size = check_messages(lines[99_000..], older)
+    expect_at_most("bytes for {name} with an older primer", older_size, 1000 * most)
+    size = check_messages(lines[99_000..], primer)
+    expect_at_most("bytes for {name}", size, min(1000 * most, older_size * 101 / 100))
     if name == "orders" {
       check_speed(lines[99_000..], primer)
       check_other_documents(benchmark_set("logs"), primer)

@@ -1,5 +1,5 @@
 import ./coding/coder { Reader }
-import ./coding/frames { FrameKind, FrameReader }
+import ./coding/frames { FrameKind, FrameReader, Version }
 import /errors { DecodeError }
 import /events { Event, Limits }
 import ./model/ops { Op, read_op }
@@ -30,8 +30,8 @@ pub fn Decoder.sized(limits: Limits, capacities: Capacities) -> Decoder {
 }
 
 // Starts on a stream that has the primer with this digest, and keeps what has been learned.
-pub fn Decoder.begin_again(edit self, limits: Limits, digest: [u8; 32]) {
-  @frames = FrameReader.primed(digest)
+pub fn Decoder.begin_again(edit self, limits: Limits, version: Version, digest: [u8; 32]) {
+  @frames = FrameReader.primed(version, digest)
   @events.limits = limits
 }
 

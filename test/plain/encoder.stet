@@ -1,6 +1,6 @@
 // This folder is the package as it was before it was tuned, and so defines the format. Tests expect
 // the package to write the same bytes, and to read any bytes in the same way. Don't tune it, or
-// share code with it. It can also write version 1, exactly as the releases of that version did.
+// share code with it. It can also write each older version, exactly as its releases did.
 
 import ./coding/coder { Writer }
 import ./coding/frames { FrameKind, FrameWriter, Version }
@@ -28,11 +28,11 @@ pub type Encoder {
   is_finished: Bool = false,
 }
 
-pub fn Encoder.new(version: Version = 2) -> Encoder {
+pub fn Encoder.new(version: Version = 4) -> Encoder {
   Encoder.sized(Limits {}, Capacities {}, version)
 }
 
-pub fn Encoder.sized(limits: Limits, capacities: Capacities, version: Version = 2) -> Encoder {
+pub fn Encoder.sized(limits: Limits, capacities: Capacities, version: Version = 4) -> Encoder {
   Encoder {
     capacities,
     nesting: Nesting(limits),
@@ -209,7 +209,7 @@ inline fn write_string(
   }
 
   has_recurred =
-    state.version == 2 and ((lacks_path and is_in_shape) or model.strings.notices(text, lacks_path))
+    state.version >= 2 and ((lacks_path and is_in_shape) or model.strings.notices(text, lacks_path))
   if has_recurred { wake(edit writer, edit model) }
   write_op(edit writer, edit model.ops, :string)
   state.speller.write(edit writer, edit model.spelling, text)
@@ -224,7 +224,7 @@ inline fn write_number(edit state: State, edit writer: Writer, path: PathId, tex
       return
     }
 
-    if state.version == 2 and model.strings.notices(text, lacks_path: false) {
+    if state.version >= 2 and model.strings.notices(text, lacks_path: false) {
       wake(edit writer, edit model)
     }
   }

@@ -41,7 +41,7 @@ internal fn ShapeFinder.choose(edit self, state: State, tape: Tape, object: Size
   new_keys = tape.keys(object).filter(key => not state.paths.has_member(path, hash_key(key))).size
   if state.paths.welcomes(path, new_keys) { return @add(hash, state) }
   if @count_refusal(hash, new_keys) <= patience { return none }
-  if state.version == 2 { return @add(hash, state) }
+  if state.version >= 2 { return @add(hash, state) }
   if @indexes.has(stopgap_hash) { return @find(stopgap_hash, state, tape, object) }
   @add(stopgap_hash, state)
 }

@@ -7,15 +7,16 @@
 // Each checksum continues the one before, so it also shows a frame that's lost or out of order.
 // From version 2 on, the first one continues that of the signature.
 //
-// A primed stream is coded as in version 2. Its signature has a 3, and then the first eight bytes
-// of the primer's digest. Its first checksum continues that of a signature with the whole digest.
+// A primed stream is coded as its samples were, in version 2 or 4. Its signature has the next
+// number, and then the first eight bytes of the primer's digest. Its first checksum continues that
+// of a signature with the whole digest.
 
 import crc
 import leb128
 import /errors { DecodeError }
 import /primer_id { PrimerId }
 
-pub type Version = Int where 1 <= it <= 2
+pub type Version = Int where it == 1 or it == 2 or it == 4
 
 fn signature(version: Version) -> List<u8> { ['d', 'S', u8(version)] }
 
@@ -23,7 +24,9 @@ fn first_checksum(version: Version) -> u32 {
   if version == 1 { 0 } else { crc.crc32c(0, signature(version)) }
 }
 
-fn primed_signature(digest: [u8]) -> List<u8> { concat(["dS", [3], digest]) }
+fn primed_signature(version: Version, digest: [u8]) -> List<u8> {
+  concat(["dS", [u8(version + 1)], digest])
+}
 
 pub const max_payload_size = 1 << 21
 const max_header_size = 4
@@ -33,13 +36,13 @@ pub type FrameKind = events | last_events | text_piece
 
 pub type FrameWriter { signature: List<u8>, has_begun: Bool = false, checksum: u32 }
 
-pub fn FrameWriter.new(version: Version = 2) -> FrameWriter {
+pub fn FrameWriter.new(version: Version = 4) -> FrameWriter {
   FrameWriter { signature: signature(version), checksum: first_checksum(version) }
 }
 
-pub fn FrameWriter.primed(digest: [u8; 32]) -> FrameWriter {
-  checksum = crc.crc32c(0, primed_signature(digest))
-  FrameWriter { signature: primed_signature(digest[..8]), checksum }
+pub fn FrameWriter.primed(version: Version, digest: [u8; 32]) -> FrameWriter {
+  checksum = crc.crc32c(0, primed_signature(version, digest))
+  FrameWriter { signature: primed_signature(version, digest[..8]), checksum }
 }
 
 pub fn FrameWriter.write(edit self, kind: FrameKind, payload: [u8], edit out: List<u8>) {
@@ -69,9 +72,9 @@ pub type FrameReader {
 pub fn FrameReader.new() -> FrameReader { FrameReader {} }
 
 // It only reads streams that have the primer with this digest.
-pub fn FrameReader.primed(digest: [u8; 32]) -> FrameReader {
-  checksum = crc.crc32c(0, primed_signature(digest))
-  FrameReader { version: 2, checksum, primed_signature: primed_signature(digest[..8]) }
+pub fn FrameReader.primed(version: Version, digest: [u8; 32]) -> FrameReader {
+  checksum = crc.crc32c(0, primed_signature(version, digest))
+  FrameReader { version, checksum, primed_signature: primed_signature(version, digest[..8]) }
 }
 
 // Calls `visit` with each frame that `chunk` completes, once its checksum has been checked.
@@ -109,11 +112,11 @@ pub fn FrameReader.read<E>(
 
 fn FrameReader.read_signature(edit self) fails DecodeError {
   if @primed_signature is none {
-    if @held.starts_with(primed_signature([])) {
+    if [2, 4].any(version => @held.starts_with(primed_signature(version, []))) {
       fail :missing_primer(PrimerId { number: @held.be64(3) else return })
     }
 
-    @version = if signature(1).starts_with(@held) { 1 } else { 2 }
+    @version = [1, 2].first_where(version => signature(version).starts_with(@held)) else 4
     @checksum = first_checksum(@version)
   }
 

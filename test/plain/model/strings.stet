@@ -3,9 +3,9 @@
 // Adding a value spends one credit, and the first time that one comes back earns several. So a path
 // whose values rarely recur runs out and stops adding, and starts again if they do come back.
 //
-// In version 2, each entry whose index is sent joins the first `front` entries, which cost least.
-// And the index past the last entry wakes the table, which an encoder sends if it sees that a value
-// which was left out has come back.
+// From version 2 on, each entry whose index is sent joins the first `front` entries, which cost
+// least. And the index past the last entry wakes the table, which an encoder sends if it sees that
+// a value which was left out has come back.
 
 import ../coding/coder { Reader, Writer }
 import ../coding/frames { Version }
@@ -122,7 +122,7 @@ pub inline fn StringTable.write(
   } else {
     write_op(edit writer, edit ops, :recalled)
     @indexes.write(edit writer, index)
-    if version == 2 { index = @promote_with_slots(index) }
+    if version >= 2 { index = @promote_with_slots(index) }
   }
 
   @trust += 16 * Int(is_guessed) - (@trust >> 4)
@@ -175,13 +175,13 @@ pub inline fn StringTable.read(edit self, edit reader: Reader, op: Op, version: 
     @indexes.read(edit reader)
   }
 
-  if version == 2 and index == @entries.size {
+  if version >= 2 and index == @entries.size {
     @wake()
     return none
   }
 
   if index >= @entries.size { fail :malformed }
-  if version == 2 and op is :recalled { index = @promote(index) }
+  if version >= 2 and op is :recalled { index = @promote(index) }
   @reuse(index)
   index
 }
