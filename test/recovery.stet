@@ -1,27 +1,32 @@
 // Measures long streams that begin with keys or values that never recur. What follows those has to
 // cost about what it does on a fresh stream.
 
-import docshrink { Encoder }
+import docshrink { Encoder, Primer, PrimerBuilder }
 import random
 import ../demo/json_events { each_event }
 import ./loads/json_lines { benchmark_set, expect_documents, late_numbers, lines, user_map, with_u }
 
 // Returns the stream's size, having checked that it gives the documents back.
-fn size_of(documents: Str, is_flushed: Bool = false) -> Size {
-  var encoder = Encoder.new(), stream = List<u8>()
+fn size_of(documents: Str, is_flushed: Bool = false, primers: [Primer] = []) -> Size {
+  var encoder = Encoder.new(primer: primers.first()), stream = List<u8>()
   for line in documents.lines() {
     each_event(line, event => encoder.add(event, edit stream))
     if is_flushed { encoder.flush(edit stream) }
   }
 
   encoder.finish(edit stream)
-  expect_documents(stream, documents)
+  expect_documents(stream, documents, primers)
   stream.size
+}
+
+// What the later documents add to a stream.
+fn added_by(later: Str, earlier: Str, primers: [Primer] = []) -> Int {
+  size_of(earlier + later, primers: primers) - size_of(earlier, primers: primers)
 }
 
 type Report { has_failed: Bool = false }
 
-fn Report.compare(edit self, name: Str, size: Int, usual: Int, percent_more: Int) {
+fn Report.compare(edit self, name: Str, size: Int, usual: Int, percent_more: Int = 0) {
   is_within = 100 * size <= (100 + percent_more) * usual
   Console.print("{name}: {size} bytes against {usual}{if is_within { "" } else { ", too many" }}")
   if not is_within { @has_failed = true }
@@ -29,7 +34,7 @@ fn Report.compare(edit self, name: Str, size: Int, usual: Int, percent_more: Int
 
 // Compares what the later documents add to a stream with what they take alone.
 fn Report.compare_later(edit self, name: Str, earlier: Str, later: Str, percent_more: Int) {
-  @compare(name, size_of(earlier + later) - size_of(earlier), size_of(later), percent_more)
+  @compare(name, added_by(later, earlier), size_of(later), percent_more)
 }
 
 fn Report.check_keys(edit self) {
@@ -75,9 +80,31 @@ fn Report.check_values(edit self) {
   @compare("users beside ids", size_of(requests), 9_542_000, percent_more: 1)
 }
 
+fn Report.check_numbers_after_counter(edit self, primers: [Primer]) {
+  var rng = random.new(1)
+  counter = lines(20, i => "\{\"v\":{i}}")
+  exponents: List<Text> = ["6.02e23", "1.6e-19", "3e8", "9.1e-31"]
+  for numbers in [exponents, List.filled_by(200, _ => "{rng.next() | (1 << 63)}")] {
+    later = lines(100_000, i => "\{\"v\":{numbers[i % numbers.size]}}")
+    most = size_of(later, primers: primers) + 1000
+    @compare("{numbers.size} numbers after a counter", added_by(later, counter, primers), most)
+  }
+}
+
+fn orders_primer() -> Primer {
+  var builder = PrimerBuilder.new()
+  for line in benchmark_set("orders").lines()[..1000] {
+    each_event(line, event => builder.add(event))
+  }
+
+  builder.finish()
+}
+
 fn main() -> u8 {
   var report = Report {}
   report.check_keys()
   report.check_values()
+  for primers in [List<Primer>(), [orders_primer()]] { report.check_numbers_after_counter(primers) }
+
   if report.has_failed { 1 } else { 0 }
 }
