@@ -207,6 +207,49 @@ test "so do numbers that are so close together that they could be sent as steps"
   expect is_like_fresh(stream.settled_size(later), later, stream.depth)
 }
 
+type Notation = digits | decimals | exponent | past_an_int | leading_zero | hex
+
+fn Notation.spell(self, n: Size) -> Text {
+  match self {
+    :digits => "{n}"
+    :decimals => "-{n}.25"
+    :exponent => "1.{n}e-7"
+    :past_an_int => "{u64(n) + (1 << 63)}"
+    :leading_zero => "0{n}"
+    :hex => "0x{n.hex(10)}"
+  }
+}
+
+type Order = in_turn | at_random | in_runs
+
+fn Order.pick(self, count: Size, i: Size, edit rng: random.Rng) -> Size {
+  match self {
+    :in_turn => i % count
+    :at_random => rng.below(count)
+    :in_runs => i / 30 % count
+  }
+}
+
+data Counter { start: u32, step: u8, length: u8 }
+
+test "numbers that aren't close are learned after any counter, however they're spelled" (
+  counter: Counter,
+  notation: Notation,
+  pool: Pool,
+  order: Order,
+) {
+  set_time_limit(120s)
+  var stream = Stream { depth: 0 }, rng = random.new(1)
+  _ = stream.send_objects(List.filled_by(20 + 4 * Int(counter.length), i => {
+    "u: #{counter.start + i * (counter.step % 32)}"
+  }))
+
+  values = List.filled_by(pool.size, _ => "u: #{notation.spell(rng.below(1 << 40))}")
+  count = if order is :in_runs { 15_000 } else { 3000 }
+  later = List.filled_by(count, i => values[order.pick(values.size, i, edit rng)])
+  expect is_like_fresh(stream.settled_size(later), later, stream.depth)
+}
+
 // The tables have little room to spare, and the window is too short to copy a user from.
 test "a path whose values never recur doesn't crowd out what another has learned" {
   capacities = Capacities { string_bytes: 20_000, window: 64 }
