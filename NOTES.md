@@ -31,7 +31,7 @@
 - A frame that spells more than 96 KiB of text is malformed. No encoder writes one, and a few hundred bytes could otherwise stand for 2 GB.
 - A path stops adding to its string table after 256 values that haven't recurred, and each one that does recur lets it add 8 more. That includes one that it had left out, once it's noticed, as README.md describes. When the tables hold 4 MiB between them, all are emptied. Each path may then add as many values as it could before, so one that has stopped stays stopped until a value recurs. In version 1, every path started again.
 - A path that starts again gives its cheapest indexes to the values that recur from then on. One that never stopped doesn't, so after hundreds of values that did recur, each new one costs a few bits more than on a fresh stream.
-- Numbers that stay within about six bits of the one before, as a counter's do, are sent as steps, and aren't looked up or watched. So a few close values that follow a counter at its path aren't learned.
+- Numbers that stay within about six bits of the one before, as a counter's do, are sent as steps, and aren't looked up or watched. So a few close values that follow a counter at its path aren't learned. A number is always looked up if it's 2^17 or more of its last digit from the one before, or can't be sent as a step, as with an exponent or from 2^63 up.
 - The shape table holds 4 MiB and never forgets a shape. An object that's split by a flush or by the end of a frame is spelled out.
 - Past 4,096 paths, new ones share models by their last key. Past 32 members of one path, a key only gets its own model once it recurs, so maps that are keyed by ids share one. A path's table of keys stops and starts again as a string table does. It takes no key of over 512 bytes, but one that keeps coming still gets its own model.
 - A shape that keeps coming is learned while the shape table has room, and its keys then count as recurring. It's first spelled out up to three times since any of them last got a model.

@@ -526,17 +526,27 @@ inline fn EventWriter.write_string(edit self, path: PathId, text: Snippet) {
   @remember(path, text, fingerprint, is_number: false)
 }
 
+// A path whose steps are small doesn't look up a number that's another such step. Before version 4
+// it looked up none.
 inline fn EventWriter.write_number(edit self, path: PathId, text: Snippet) {
   proved require @is_sound(), text.is_whole()
   claim @has_only_written_since(old self)
 
   fingerprint = text.fingerprint()
-  if not @state.paths.models[path].numbers.has_small_steps() {
-    if @write_known(path, text, fingerprint, is_number: true) { return }
-    if @has_come_back(path, text, fingerprint) { @wake(path) }
+  edit numbers = @state.paths.models[path].numbers
+  var skips_table = numbers.has_small_steps(), parsed: Numeral? = none
+  if skips_table {
+    parsed = Numeral.parse(text)
+    skips_table = @frames.version < 4 or (parsed is some(next) and not numbers.sees_jump(next))
   }
 
-  if Numeral.parse(text) is some(numeral) {
+  if not skips_table {
+    if @write_known(path, text, fingerprint, is_number: true) { return }
+    if @has_come_back(path, text, fingerprint) { @wake(path) }
+    parsed = Numeral.parse(text)
+  }
+
+  if parsed is some(numeral) {
     @write_numeral(path, numeral)
   } else {
     @write_spelled(path, :spelled_number, text)

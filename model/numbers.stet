@@ -7,6 +7,7 @@ import ../coding/odds { Odds }
 import ../errors { DecodeError }
 import ./numerals { Digits, Numeral, Places, max_places }
 import ./ops { Op, read_op, write_op }
+import ./strings { max_entries }
 
 // The last three fields are running averages of a width in bits, times 64. Only an encoder keeps
 // them.
@@ -32,6 +33,16 @@ fn Numbers.prefers_steps(self) -> Bool { Int(@step_width) + 2 * 64 < @digits_wid
 // table leaves out can have small steps too, so the slow average gives them time to be noticed.
 pub fn Numbers.has_small_steps(self) -> Bool {
   @prefers_steps() and @step_width < 6 * 64 and @slow_step_width < 7 * 64
+}
+
+// Whether the step to this numeral is wider than any index. Such a step counts even if the table
+// then has the numeral, or the path could go on as if all its steps were small.
+pub inline fn Numbers.sees_jump(edit self, numeral: Numeral) -> Bool {
+  last = if numeral.places == @last_places { @last_digits } else { @last_with(numeral.places) }
+  step = step_between(last, numeral.digits) else Int.max_value()
+  if step.abs() < max_entries { return false }
+  @step_width = averaged(@step_width, step)
+  true
 }
 
 // For when the path's table is woken. As on a fresh stream, the table is then used until a series
@@ -69,8 +80,12 @@ fn Numbers.places_model(edit self) -> edit Magnitudes {
 }
 
 fn Numbers.set_places(edit self, places: Places) {
-  @last_digits = Numeral { digits: @last_digits, places: @last_places }.with_places(places).digits
+  @last_digits = @last_with(places)
   @last_places = u8(places)
+}
+
+fn Numbers.last_with(self, places: Places) -> Digits {
+  Numeral { digits: @last_digits, places: @last_places }.with_places(places).digits
 }
 
 fn step_between(from: Digits, to: Digits) -> Digits? { Digits.of(try to.checked_sub(from)) }

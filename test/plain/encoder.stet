@@ -219,7 +219,8 @@ inline fn write_string(
 
 inline fn write_number(edit state: State, edit writer: Writer, path: PathId, text: Str) {
   edit model = state.paths.models[path]
-  if not model.numbers.has_small_steps(state.version) {
+  if not model.numbers.has_small_steps(state.version)
+      or (state.version >= 4 and model.numbers.breaks_off(Numeral.parse(text))) {
     if model.strings.write(edit writer, edit model.ops, text, is_number: true, state.version) {
       return
     }

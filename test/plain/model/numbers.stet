@@ -32,6 +32,15 @@ pub fn Numbers.has_small_steps(self, version: Version) -> Bool {
   @prefers_steps() and @step_width < 6 * 64 and (version == 1 or @slow_step_width < 7 * 64)
 }
 
+// Whether the next number isn't a numeral, or is over 17 bits from the last. That step is counted.
+pub fn Numbers.breaks_off(edit self, next: Numeral?) -> Bool {
+  numeral = next else return true
+  step = step_between(@last.with_places(numeral.places).digits, numeral.digits) else Int.max_value()
+  is_far = u64(step.abs()).bit_width() > 17
+  if is_far { @step_width = averaged(@step_width, step) }
+  is_far
+}
+
 pub fn Numbers.doubt_steps(edit self) {
   @step_width = max(@step_width, @slow_step_width)
   @slow_step_width = 0
