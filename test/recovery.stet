@@ -91,6 +91,34 @@ fn Report.check_numbers_after_counter(edit self, primers: [Primer]) {
   }
 }
 
+// A map of maps with these sizes, from the top down.
+fn nested_map(sizes: [Int], leaf: Str, edit rng: random.Rng) -> Text {
+  max_depth 8
+
+  size = sizes.first() else return leaf
+  var members = List<Text>()
+  for _ in 0..size {
+    members.push("{random_id(edit rng)}:{nested_map(sizes[1..], leaf, edit rng)}")
+  }
+
+  "\{{members.join(",")}}"
+}
+
+fn Report.check_nested_maps(edit self, primers: [Primer]) {
+  var rng = random.new(1)
+  records = lines(100_000, i => {
+    "\{\"time\":\{\"value\":{1_799_280_000 + 15 * i}},\"sent\":\{\"value\":{7 * i}}}"
+  })
+
+  for map in [
+    nested_map([16; 3], "1", edit rng),
+    nested_map([4; 7], "1", edit rng),
+    nested_map([32; 2], `{"a":1,"b":2,"c":3}`, edit rng),
+  ] {
+    @compare("records after a nested map", added_by(records, "{map}\n", primers), 4000)
+  }
+}
+
 fn orders_primer() -> Primer {
   var builder = PrimerBuilder.new()
   for line in benchmark_set("orders").lines()[..1000] {
@@ -104,7 +132,10 @@ fn main() -> u8 {
   var report = Report {}
   report.check_keys()
   report.check_values()
-  for primers in [List<Primer>(), [orders_primer()]] { report.check_numbers_after_counter(primers) }
+  for primers in [List<Primer>(), [orders_primer()]] {
+    report.check_numbers_after_counter(primers)
+    report.check_nested_maps(primers)
+  }
 
   if report.has_failed { 1 } else { 0 }
 }
