@@ -5,7 +5,7 @@ import random
 import ./docshrink { Decoder, Encoder, Event, Limits }
 import ./model/state { Capacities }
 import ./model/strings { credit_for_reuse, max_credit, max_entry_size, max_string_bytes }
-import ./samples { events_of }
+import ./samples { events_of, nested_map }
 import ./test/plain/encoder as plain
 
 // `send` puts all its objects at one path, which is `depth` members down from the top of a
@@ -155,6 +155,52 @@ test "keys that keep coming get their own models, whatever came before" (
   if not history.any(earlier => earlier is :wide_records(_)) {
     expect is_like_fresh(size, records, stream.depth)
   }
+}
+
+type Width = Int where 2 <= it <= 40
+type Leaf = number | tuple | record | records
+
+fn Leaf.script(self) -> Str {
+  match self {
+    :number => "#1"
+    :tuple => "[ #1 #2 #3 ]"
+    :record => `{ a: #1 b: { value: true } c: text }`
+    :records => `[ { value: #1 } { value: #2 } ]`
+  }
+}
+
+// Its levels have these widths in turn, until it has more keys than there's room for paths.
+data NestedMap { widths: [Width; 3], leaf: Leaf }
+
+fn NestedMap.script(self, edit rng: random.Rng) -> Text {
+  var sizes = List<Int>(), left = Capacities {}.paths
+  while left > 1 {
+    size = min(@widths[sizes.size % 3], left)
+    sizes.push(size)
+    left = left.ceil_div(size)
+  }
+
+  nested_map(sizes, @leaf.script(), edit rng)
+}
+
+// The three values have the same keys, apart from the first. So they cost no more than nulls just
+// if each path has its own model.
+test "a record's paths get their own models after any nested maps" (
+  first: NestedMap,
+  second: NestedMap?,
+  depth: Fifties,
+) {
+  set_time_limit(120s)
+  var stream = Stream { depth: 0 }, rng = random.new(1)
+  _ = stream.send_events(events_of(first.script(edit rng)))
+  if second is some(map) { _ = stream.send_events(events_of(map.script(edit rng))) }
+  record = ["true", "false", "null"]
+    .map(value => "{value.first_bytes(1)}: {`{ value: `.repeat(depth)}{value}{" }".repeat(depth)}")
+    .join(" ")
+  nulls = record.replace("true", "null").replace("false", "null")
+  var twin = copy stream
+  expect stream.settled_size(List.filled(600, record))
+    <= twin.settled_size(List.filled(600, nulls)) + 5
 }
 
 // A path's earlier values: some that recurred, and then some that didn't.
