@@ -33,7 +33,7 @@
 - A path that starts again gives its cheapest indexes to the values that recur from then on. One that never stopped doesn't, so after hundreds of values that did recur, each new one costs a few bits more than on a fresh stream.
 - Numbers that stay within about six bits of the one before, as a counter's do, are sent as steps, and aren't looked up or watched. So a few close values that follow a counter at its path aren't learned. A number is always looked up if it's 2^17 or more of its last digit from the one before, or can't be sent as a step, as with an exponent or from 2^63 up.
 - The shape table holds 4 MiB and never forgets a shape. An object that's split by a flush or by the end of a frame is spelled out.
-- Past 4,096 paths, new ones share models by their last key. Past 32 members of one path, a key only gets its own model once it recurs, so maps that are keyed by ids share one. A path's table of keys stops and starts again as a string table does. It takes no key of over 512 bytes, but one that keeps coming still gets its own model.
+- Past 4,096 paths, new ones share models by their last key. Past 32 members of one path, a key only gets its own model once it recurs, so maps that are keyed by ids share one. Past 2,048 paths that's so for every key, which keeps the rest for keys that recur. A path's table of keys stops and starts again as a string table does. It takes no key of over 512 bytes, but one that keeps coming still gets its own model.
 - A shape that keeps coming is learned while the shape table has room, and its keys then count as recurring. It's first spelled out up to three times since any of them last got a model.
 - The table sizes are part of the format, so callers can't change them.
 - A primed stream goes on from where a stream of the samples would be. So the samples use some of each table's room, and if they fill the shape table, its new shapes are spelled out.

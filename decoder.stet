@@ -300,7 +300,7 @@ inline fn EventReader.recall_key(
   entry = try @recall(edit reader, keys, op)
   if entry.is_number() { fail :malformed }
   if entry.member() is some(path) { return (entry, path) }
-  (entry, @state.paths.recalled_member(object, keys, hash_key(text_of(entry, @strings))))
+  (entry, @state.paths.recalled_member(object, keys, hash_key(text_of(entry, @strings)), @version))
 }
 
 // Reads into `key` one that the table at `keys` doesn't have, and returns the path of its value.
@@ -327,7 +327,7 @@ simd fn EventReader.read_new_key(
 
   prove key.size <= speller.max_piece_size
   @key = key
-  @state.paths.member(object, hash_key(@key), has_recurred)
+  @state.paths.member(object, hash_key(@key), has_recurred, @version)
 }
 
 inline fn EventReader.read_shape(edit self, edit reader: Reader, path: PathId) -> Shape

@@ -410,7 +410,7 @@ simd fn EventWriter.write_unexpected_object(
   claim @is_sound(), @has_paid_for_shapes()
 
   path = @state.path
-  index = @shapes.choose(@state, tape, at) else {
+  index = @shapes.choose(@state, tape, at, @frames.version) else {
     @write_op_at(path, :spelled_object)
     return @state.open_spelled_object()
   }
@@ -480,7 +480,7 @@ simd fn EventWriter.write_key(
   }
 
   @state.paths.models[keys].strings.last_member()
-    else @state.paths.recalled_member(object, keys, hash_snippet(key))
+    else @state.paths.recalled_member(object, keys, hash_snippet(key), @frames.version)
 }
 
 // Does the same for a key that the table at `keys` doesn't have.
@@ -497,7 +497,7 @@ simd fn EventWriter.write_new_key(
   // A shape with strays is only learned once it has kept coming, so they've recurred. And a long
   // stray is always watched, since no table would ever take it.
   (fingerprint, hash) = (key.fingerprint(), hash_snippet(key))
-  is_stray = @state.paths.is_stray(object, hash)
+  is_stray = @state.paths.is_stray(object, hash, @frames.version)
   has_recurred = (is_stray and is_in_shape)
     or (is_stray and key.size > max_entry_size and @strings.sees_again(keys, fingerprint))
     or @has_come_back(keys, key, fingerprint)
@@ -505,7 +505,7 @@ simd fn EventWriter.write_new_key(
   if has_recurred { @wake(keys) }
   @write_spelled(keys, :string, key)
   @remember(keys, key, fingerprint, is_number: false)
-  @state.paths.member(object, hash, has_recurred)
+  @state.paths.member(object, hash, has_recurred, @frames.version)
 }
 
 simd fn EventWriter.end_keys(edit self, object: PathId) {

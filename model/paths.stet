@@ -24,7 +24,9 @@ const shared_count = 251
 const members_per_path = 16
 
 // An object may be a map, whose keys are ids that never come again. So once a path has this many
-// members, a key has to recur to get a path of its own, and the others share one.
+// members, a key has to recur to get a path of its own, and the others share one. A map of maps
+// stays below this at each path, so from version 4 on that's so everywhere once half the paths are
+// taken.
 const max_unproven_members = 32
 
 // The steps from a path that aren't a key.
@@ -170,26 +172,38 @@ pub inline fn hash_snippet(key: Snippet) -> KeyHash {
 }
 
 // Returns the path of the member with this key, in an object at `path`.
-pub inline fn Paths.member(edit self, path: PathId, key: KeyHash, has_recurred: Bool) -> PathId {
+pub inline fn Paths.member(
+  edit self,
+  path: PathId,
+  key: KeyHash,
+  has_recurred: Bool,
+  version: Version,
+) -> PathId {
   proved require @is_sound(), path < @models.size
   claim never panics
   claim terminates
   claim @is_sound(), @extends(old self), result < @models.size
 
   if @members.get(member_hash(path, key)) is some(known) { return u16(known) }
-  @add_member(path, key, has_recurred)
+  @add_member(path, key, has_recurred, version)
 }
 
 // Does the same for the key that was just recalled from the table at `keys`, and has its entry
 // remember the answer if that can't change. A shared table's keys can be those of several paths.
-pub fn Paths.recalled_member(edit self, path: PathId, keys: PathId, key: KeyHash) -> PathId {
+pub fn Paths.recalled_member(
+  edit self,
+  path: PathId,
+  keys: PathId,
+  key: KeyHash,
+  version: Version,
+) -> PathId {
   proved require @is_sound(), path < @models.size, keys < @models.size
   proved require @models[keys].strings.entries.size > 0, @models[keys].strings.last_member() is none
   claim never panics
   claim terminates
   claim @is_sound(), @has_values_of(old self), result < @models.size
 
-  member = @member(path, key, has_recurred: true)
+  member = @member(path, key, has_recurred: true, version)
   if keys < @capacity and @has_member(path, key) { @models[keys].strings.note_member(member) }
   member
 }
@@ -211,13 +225,19 @@ pub spec fn Paths.has_values_of(self, earlier: Paths<Mark>) -> Bool {
     }
 }
 
-fn Paths.add_member(edit self, path: PathId, key: KeyHash, has_recurred: Bool) -> PathId {
+fn Paths.add_member(
+  edit self,
+  path: PathId,
+  key: KeyHash,
+  has_recurred: Bool,
+  version: Version,
+) -> PathId {
   proved require @is_sound(), path < @models.size
   claim never panics
   claim terminates
   claim @is_sound(), @extends(old self), result < @models.size
 
-  if not has_recurred and not @welcomes(path, 1) { return @follow(path, :stray_keys) }
+  if not has_recurred and not @welcomes(path, 1, version) { return @follow(path, :stray_keys) }
 
   // A member that has to share a path is remembered too, so that its shape can still be learned.
   added = @add(u64(key))
@@ -234,13 +254,15 @@ pub inline fn Paths.has_member(self, path: PathId, key: KeyHash) -> Bool {
 }
 
 // Whether this many keys that have never been seen at `path` could join it without being strays.
-pub fn Paths.welcomes(self, path: PathId, key_count: Size) -> Bool {
-  key_count == 0 or @models[path].routes.member_count + key_count <= max_unproven_members
+pub fn Paths.welcomes(self, path: PathId, key_count: Size, version: Version) -> Bool {
+  if key_count == 0 { return true }
+  @models[path].routes.member_count + key_count <= max_unproven_members
+    and (version < 4 or @models.size + key_count <= @capacity / 2)
 }
 
 // Whether the key has to recur before it can have a path of its own.
-pub inline fn Paths.is_stray(self, path: PathId, key: KeyHash) -> Bool {
-  not @welcomes(path, 1) and not @has_member(path, key)
+pub inline fn Paths.is_stray(self, path: PathId, key: KeyHash, version: Version) -> Bool {
+  not @welcomes(path, 1, version) and not @has_member(path, key)
 }
 
 fn member_hash(path: PathId, key: KeyHash) -> u64 { u64(key) ^ mixed(path) }

@@ -136,7 +136,12 @@ simd fn EventReader.read_spelled_key(edit self, edit reader: Reader, object: Pat
   })
 
   @key = key
-  @state.paths.member(object, hash_key(@key), has_recurred: op is :successor | :recalled)
+  @state.paths.member(
+    object,
+    hash_key(@key),
+    has_recurred: op is :successor | :recalled,
+    @state.version,
+  )
 }
 
 // Reads the keys of a new shape, and learns it.

@@ -183,10 +183,10 @@ simd fn write_key(
   is_in_shape: Bool,
 ) -> PathId {
   keys = state.paths.follow(object, :keys)
-  lacks_path =
-    not state.paths.has_member(object, hash_key(key)) and not state.paths.welcomes(object, 1)
+  lacks_path = not state.paths.has_member(object, hash_key(key))
+    and not state.paths.welcomes(object, 1, state.version)
   has_recurred = write_string(edit state, edit writer, keys, key, lacks_path, is_in_shape)
-  state.paths.member(object, hash_key(key), has_recurred)
+  state.paths.member(object, hash_key(key), has_recurred, state.version)
 }
 
 fn end_keys(edit state: State, edit writer: Writer, object: PathId) {

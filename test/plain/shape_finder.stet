@@ -39,7 +39,7 @@ internal fn ShapeFinder.choose(edit self, state: State, tape: Tape, object: Size
   // though its keys get no paths, is learned anyway. Version 1 can't give them paths then, so it
   // only learns a stopgap.
   new_keys = tape.keys(object).filter(key => not state.paths.has_member(path, hash_key(key))).size
-  if state.paths.welcomes(path, new_keys) { return @add(hash, state) }
+  if state.paths.welcomes(path, new_keys, state.version) { return @add(hash, state) }
   if @count_refusal(hash, new_keys) <= patience { return none }
   if state.version >= 2 { return @add(hash, state) }
   if @indexes.has(stopgap_hash) { return @find(stopgap_hash, state, tape, object) }

@@ -69,10 +69,16 @@ pub type KeyHash = distinct u64
 pub fn hash_key(key: Str) -> KeyHash { KeyHash(hash_of(key)) }
 
 // Returns the path of the member with this key, in an object at `path`.
-pub fn Paths.member(edit self, path: PathId, key: KeyHash, has_recurred: Bool) -> PathId {
+pub fn Paths.member(
+  edit self,
+  path: PathId,
+  key: KeyHash,
+  has_recurred: Bool,
+  version: Version,
+) -> PathId {
   hash = member_hash(path, key)
   if @members.get(hash) is some(known) { return known }
-  if not has_recurred and not @welcomes(path, 1) { return @follow(path, :stray_keys) }
+  if not has_recurred and not @welcomes(path, 1, version) { return @follow(path, :stray_keys) }
 
   // A member that has to share a path is remembered too, so that its shape can still be learned.
   added = @add(u64(key))
@@ -89,8 +95,12 @@ pub fn Paths.has_member(self, path: PathId, key: KeyHash) -> Bool {
 }
 
 // Whether this many keys that have never been seen at `path` could join it without being strays.
-pub fn Paths.welcomes(self, path: PathId, key_count: Size) -> Bool {
-  key_count == 0 or @models[path].member_count + key_count <= max_unproven_members
+pub fn Paths.welcomes(self, path: PathId, key_count: Size, version: Version) -> Bool {
+  if key_count == 0 { return true }
+
+  // Version 4 keeps half of the paths for keys that recur.
+  if version >= 4 and 2 * (@models.size + key_count) > @capacity { return false }
+  @models[path].member_count + key_count <= max_unproven_members
 }
 
 fn member_hash(path: PathId, key: KeyHash) -> u64 { u64(key) ^ mixed(path) }
