@@ -80,6 +80,28 @@ fn Report.check_values(edit self) {
   @compare("users beside ids", size_of(requests), 9_542_000, percent_more: 1)
 }
 
+fn long_id(edit rng: random.Rng) -> Text { "\"{rng.next().hex(16)}{rng.next().hex(16)}\"" }
+
+// Each size is what the two fields took as separate streams of version 2.
+fn Report.check_seldom_recurring(edit self) {
+  var rng = random.new(1), x = long_id(edit rng)
+  users = List.filled_by(20_000, _ => long_id(edit rng))
+  cases: List<(F64?, Int)> = [(0.12, 30_900_000), (0.5, 19_400_000), (none, 6_600_000)]
+  for (retry_chance, apart) in cases {
+    requests = lines(2_000_000, i => {
+      if retry_chance is some(chance) {
+        if not rng.chance(chance) { x = long_id(edit rng) }
+      } else {
+        x = "{rng.below(300_000)}"
+      }
+
+      "\{\"u\":{users[i % users.size]},\"x\":{x}}"
+    })
+
+    @compare("users beside values that seldom recur", size_of(requests), apart, percent_more: 25)
+  }
+}
+
 fn Report.check_numbers_after_counter(edit self, primers: [Primer]) {
   var rng = random.new(1)
   counter = lines(20, i => "\{\"v\":{i}}")
@@ -132,6 +154,7 @@ fn main() -> u8 {
   var report = Report {}
   report.check_keys()
   report.check_values()
+  report.check_seldom_recurring()
   for primers in [List<Primer>(), [orders_primer()]] {
     report.check_numbers_after_counter(primers)
     report.check_nested_maps(primers)
