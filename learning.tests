@@ -3,9 +3,12 @@
 
 import random
 import ./docshrink { Decoder, Encoder, Event, Limits }
+import ./model/hashing { mixed }
 import ./model/state { Capacities }
-import ./model/strings { credit_for_reuse, max_credit, max_entry_size, max_string_bytes }
-import ./samples { events_of, nested_map }
+import ./model/strings {
+  bytes_to_keep, credit_for_reuse, max_credit, max_entry_size, max_string_bytes,
+}
+import ./samples { events_of, nested_map, plain_capacities }
 import ./test/plain/encoder as plain
 
 // `send` puts all its objects at one path, which is `depth` members down from the top of a
@@ -15,6 +18,19 @@ type Stream {
   encoder: Encoder = Encoder.new(),
   plain_encoder: plain.Encoder = plain.Encoder.new(),
   decoder: Decoder = Decoder.new(),
+}
+
+const cramped_bytes = 150_000
+
+// Its string tables soon fill, and its window is too short to copy a value from.
+fn Stream.cramped(string_bytes: Size = cramped_bytes) -> Stream {
+  capacities = Capacities { string_bytes, window: 64 }
+  Stream {
+    depth: 0,
+    encoder: Encoder.sized(Limits {}, capacities),
+    plain_encoder: plain.Encoder.sized(Limits {}, plain_capacities(capacities)),
+    decoder: Decoder.sized(Limits {}, capacities),
+  }
 }
 
 // Returns the size of the events, having checked their bytes and what arrives.
@@ -335,4 +351,68 @@ test "nor do many such paths, once they've had their chance" {
   }
 
   expect bytes.size < 100
+}
+
+// Ways for a field to go on having new values, enough of which recur to keep its table adding.
+type Churn = retries(Percent) | large_pool(Percent) | drift(Percent)
+type Percent = Int where 10 <= it <= 70
+
+fn Churn.series(self, count: Size, edit rng: random.Rng) -> List<Int> {
+  var newest = 0
+  List.filled_by(count, i => match self {
+    :retries(percent) => {
+      newest += Int(rng.below(100) >= percent)
+      newest
+    }
+    :large_pool(percent) => rng.below(200 * percent)
+    :drift(percent) => i * percent / 100 + rng.below(20)
+  })
+}
+
+// An id of up to 13 digits, which is nothing like its neighbors.
+fn id_for(n: Int) -> Text { "{mixed(u64(n + 1)) >> 24}" }
+
+test "a field whose values keep changing doesn't spoil a steady one" (
+  churn: Churn,
+  is_number: Bool,
+  is_doubled: Bool,
+  users: Fifties,
+  is_in_turn: Bool,
+) {
+  set_time_limit(120s)
+  var rng = random.new(1)
+  (mark, order) =
+    (if is_number { "#" } else { "" }, if is_in_turn { Order.in_turn } else { :at_random })
+  user_count = 200 + 50 * users
+  steady = List.filled_by(15_000, i => "u: {id_for(order.pick(user_count, i, edit rng))}")
+  changing = churn.series(steady.size, edit rng).map(n => {
+    "x: {mark}{id_for(n)}" + if is_doubled { " y: {id_for(n)}" } else { "" }
+  })
+
+  both = List.filled_by(steady.size, i => "{steady[i]} {changing[i]}")
+
+  // Apart, the two have as much room between them as they do together.
+  steady_bytes = user_count * bytes_to_keep(13)
+  var together = Stream.cramped(), first = Stream.cramped(steady_bytes)
+  var second = Stream.cramped(cramped_bytes - steady_bytes)
+  apart = first.settled_size(steady) + second.settled_size(changing)
+  expect together.settled_size(both) <= apart * 5 / 4
+}
+
+// Keeping some tables has its own danger. Here they're nearly full of values that no longer come.
+test "values that need most of the room are learned, whatever held it before" {
+  set_time_limit(120s)
+  (path_count, keep_one_value) = (each(1, 5, 70), each(false, true))
+  var stream = Stream.cramped(), rng = random.new(1)
+  _ = stream.send_objects(List.filled_by(6000, i => "k{i / 2 % path_count}: {id_for(i / 2)}"))
+  order = each(Order.in_turn, :at_random)
+  later = List.filled_by(60_000, i => {
+    old_one = i / 20 % path_count
+    if keep_one_value and i % 20 == 0 { return "k{old_one}: {id_for(old_one)}" }
+    "u: {id_for(order.pick(2500, i, edit rng))}"
+  })
+
+  // This allows one bit for each of the last 20,000, where spelling one takes over 40.
+  var fresh = Stream.cramped()
+  expect stream.settled_size(later) <= fresh.settled_size(later) + 2500
 }
