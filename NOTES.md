@@ -29,7 +29,8 @@
 - Damage to a frame's size isn't reported until that many bytes have come, which can be 2 MiB, or until `finish`. Meanwhile the decoder yields nothing.
 - Bytes after the end of a stream are an error, so two streams can't simply be joined.
 - A frame that spells more than 96 KiB of text is malformed. No encoder writes one, and a few hundred bytes could otherwise stand for 2 GB.
-- A path stops adding to its string table after 256 values that haven't recurred, and each one that does recur lets it add 8 more. That includes one that it had left out, once it's noticed, as README.md describes. When the tables hold 4 MiB between them, all are emptied. Each path may then add as many values as it could before, so one that has stopped stays stopped until a value recurs. In version 1, every path started again.
+- A path stops adding to its string table after 256 values that haven't recurred, and each one that does recur lets it add 8 more. That includes one that it had left out, once it's noticed, as README.md describes.
+- When the string tables hold 4 MiB between them, enough are emptied to free an eighth of that, in the order that README.md gives. A table's values count as having recurred if those that did hold a sixteenth of its bytes. An emptied table may add as many values as it could before, so one that has stopped stays stopped until a value recurs.
 - A path that starts again gives its cheapest indexes to the values that recur from then on. One that never stopped doesn't, so after hundreds of values that did recur, each new one costs a few bits more than on a fresh stream.
 - Numbers that stay within about six bits of the one before, as a counter's do, are sent as steps, and aren't looked up or watched. So a few close values that follow a counter at its path aren't learned. A number is always looked up if it's 2^17 or more of its last digit from the one before, or can't be sent as a step, as with an exponent or from 2^63 up.
 - The shape table holds 4 MiB and never forgets a shape. An object that's split by a flush or by the end of a frame is spelled out.

@@ -13,7 +13,7 @@ import ./model/shapes { Shape, max_key_size }
 import ./model/snippet { Snippet }
 import ./model/speller
 import ./model/state { Capacities, State }
-import ./model/strings { Entry, max_string_bytes }
+import ./model/strings { Entry, StringTable, max_string_bytes }
 import ./primer { Primer }
 
 // Turns one stream back into its events. It holds one frame of input, and never a whole document.
@@ -565,9 +565,25 @@ inline fn remember(
   }
 
   if not paths.models[path].strings.wants(text.size) { return }
-  if paths.make_room_for_string(text.size, version) { strings.clear() }
+  if paths.make_room_for_string(text.size, version) { carry_over(edit paths, edit strings) }
   paths.models[path].strings.add(Unmarked {}, strings.size, text.size, is_number)
   strings.add(text)
+}
+
+// Drops the texts of the tables that have been emptied.
+fn carry_over(edit paths: Paths<Unmarked>, edit strings: Text) {
+  var kept = ""
+  kept.reserve(paths.text_bytes())
+  for edit model in paths.models { carry_table(edit model.strings, strings, edit kept) }
+  strings = kept
+}
+
+fn carry_table(edit table: StringTable<Unmarked>, strings: Str, edit kept: Text) {
+  for index in 0..table.entries.size {
+    text = text_of(table.entries[index], strings)
+    table.carry_over(index, kept.size)
+    kept.add(text)
+  }
 }
 
 inline fn EventReader.open_array(edit self) fails DecodeError {

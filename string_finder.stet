@@ -6,8 +6,8 @@ import ./model/hashing { mixed }
 import ./model/ops { write_op }
 import ./model/paths { PathId, PathModel, Paths }
 import ./model/room { round_room }
-import ./model/snippet { Snippet }
-import ./model/strings { Entry, max_entries, max_entry_size, max_string_bytes }
+import ./model/snippet { Snippet, head_size }
+import ./model/strings { Entry, StringTable, max_entries, max_entry_size, max_string_bytes }
 import ./watch { Watch }
 
 // An encoder marks each entry with its text's fingerprint.
@@ -147,11 +147,34 @@ internal fn StringFinder.remember(
     identical(model.text_model, (old paths.models)[i].text_model)
   }
 
-  if paths.make_room_for_string(text.size, version) { self = StringFinder {} }
+  if paths.make_room_for_string(text.size, version) {
+    if version < 4 { self = StringFinder {} } else { @carry_over(edit paths) }
+  }
+
   if path >= @paths.size { @paths.grow_to(Int(path) + 1, Slots {}) }
   paths.models[path].strings.add(fingerprint, @long_texts.size, text.size, is_number)
   @paths[path].keep_up(paths.models[path].strings.entries)
   if not text.is_short() { @long_texts.extend(text.long_bytes()) }
+}
+
+// Drops the slots and texts of the tables that have been emptied. What it's watching for is kept.
+fn StringFinder.carry_over(edit self, edit paths: Paths<Fingerprint>) {
+  for path, edit table in @paths {
+    if paths.models[path].strings.entries.is_empty() { table = Slots { watch: table.watch.take() } }
+  }
+
+  var kept = List<u8>()
+  kept.reserve_exact(paths.text_bytes())
+  for edit model in paths.models { carry_table(edit model.strings, @long_texts, edit kept) }
+  @long_texts = kept
+}
+
+fn carry_table(edit table: StringTable<Fingerprint>, long_texts: [u8], edit kept: List<u8>) {
+  for index in 0..table.entries.size {
+    (start, size) = (table.entries[index].start(), table.entries[index].size())
+    table.carry_over(index, kept.size)
+    if size > head_size { kept.extend(long_texts[start..start + size]) }
+  }
 }
 
 inline fn StringFinder.holds(

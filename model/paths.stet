@@ -79,6 +79,12 @@ pub fn PathModel.wake(edit self) {
   @front = 0
 }
 
+fn PathModel.forget_strings(edit self, version: Version) {
+  @strings.clear(version)
+  @indexes = Magnitudes()
+  @front = 0
+}
+
 // `members` finds a path by the hash of its parent and its key. Two with the same hash would share
 // a model, at both ends alike, which is harmless.
 pub type Paths<Mark: Plain> {
@@ -112,10 +118,12 @@ pub spec fn PathModel.has_code_in(self, count: Int) -> Bool {
   @text_model is not some(spelling) or spelling.has_code_in(count)
 }
 
-pub spec fn Paths.entry_count(self) -> Int { @models.sum(model => model.strings.entries.size) }
+pub fn Paths.entry_count(self) -> Int { @models.sum(model => model.strings.entries.size) }
 
 // What the string tables have left to spend on their texts, of the bytes that have been counted.
-pub spec fn Paths.text_bytes(self) -> Int { @string_bytes - entry_overhead * @entry_count() }
+pub fn Paths.text_bytes(self) -> Int { @string_bytes - entry_overhead * @entry_count() }
+
+pub spec fn Paths.text_size(self) -> Int { @models.sum(model => model.strings.text_size()) }
 
 // Whether all that has changed since `earlier` is the routes, and new paths that have no values.
 pub spec fn Paths.extends(self, earlier: Paths<Mark>) -> Bool {
@@ -268,49 +276,71 @@ pub inline fn Paths.is_stray(self, path: PathId, key: KeyHash, version: Version)
 fn member_hash(path: PathId, key: KeyHash) -> u64 { u64(key) ^ mixed(path) }
 
 // Counts a text that's about to join a string table. When the tables have used all their room
-// between them, they're emptied first, which lets a long stream follow values that drift. Returns
-// whether they were.
+// between them, some are emptied first, which lets a long stream follow values that drift. Returns
+// whether that happened. The caller then has to carry over each entry that's left.
 pub inline fn Paths.make_room_for_string(edit self, size: Size, version: Version) -> Bool {
   proved require @is_sound(), size <= max_entry_size
   claim never panics
   claim terminates
   claim @is_sound(), @models.size == old @models.size
-  claim if result {
-    @entry_count() == 0 and @text_bytes() == size + entry_overhead
-  }
-
-  claim if result {
-    every path, model in @models { model.strings.is_cleared_from((old @models)[path].strings) }
-  }
-
+  claim if result { @text_bytes() == @text_size() + size + entry_overhead }
+  claim if result { @has_only_emptied(old self) }
   claim result or identical(@models, old @models)
   claim result or @text_bytes() == (old self).text_bytes() + size + entry_overhead
   claim every path, model in @models { identical(model.text_model, (old @models)[path].text_model) }
 
   is_full = @string_bytes + bytes_to_keep(size) > @string_capacity
-  if is_full { @forget_strings(version) }
+  if is_full { @forget_strings(size, version) }
   @string_bytes += bytes_to_keep(size)
   is_full
 }
 
-fn Paths.forget_strings(edit self, version: Version) {
-  proved require @is_sound()
+// Whether each string table is as it was, or has been cleared.
+pub spec fn Paths.has_only_emptied(self, earlier: Paths<Mark>) -> Bool {
+  @models.size == earlier.models.size and every path, model in @models {
+    before = earlier.models[path]
+    (identical(model.strings, before.strings) or model.strings.is_cleared_from(before.strings))
+      and identical(model.text_model, before.text_model)
+  }
+}
+
+// Empties enough tables that an eighth of the room is free once a text of this size has been added.
+// Before version 4, it empties them all.
+fn Paths.forget_strings(edit self, size: Size, version: Version) {
+  proved require @is_sound(), size <= max_entry_size
   claim never panics
   claim terminates
-  claim @is_sound(), @models.size == old @models.size, @string_bytes == 0
-  claim @string_capacity == old @string_capacity
-  claim every path, model in @models {
-    model.strings.is_cleared_from((old @models)[path].strings)
-      and identical(model.text_model, (old @models)[path].text_model)
+  claim @is_sound(), @has_only_emptied(old self), @string_capacity == old @string_capacity
+  claim @text_bytes() == @text_size()
+  claim @string_bytes <= max(@string_capacity - bytes_to_keep(size), 0)
+
+  room = max(@string_capacity * 7 / 8 - bytes_to_keep(size), 0)
+  kept = if version < 4 { List.filled(@models.size, 0) } else { @choose_tables(room) }
+  for path, edit model in @models {
+    if kept[path] == 0 { model.forget_strings(version) }
   }
 
-  for edit model in @models {
-    model.strings.clear(version)
-    model.indexes = Magnitudes()
-    model.front = 0
+  @string_bytes = kept.sum()
+}
+
+// Chooses the tables to keep in this much room, by their standing and then the smallest first.
+// Returns each one's bytes if it's kept, and otherwise 0.
+fn Paths.choose_tables(self, room: Size) -> List<Int> {
+  claim never panics
+  claim terminates
+  claim result.size == @models.size, result.sum() <= room
+  claim every path, bytes in result { bytes == 0 or bytes == @models[path].strings.weigh().1 }
+
+  weights = @models.map(model => model.strings.weigh())
+  var kept = List.filled(@models.size, 0), left = room
+  for path in weights.sorted_indexes((a, b) => (Int(a.0), a.1) < (Int(b.0), b.1)) {
+    (_, bytes) = weights[path]
+    if bytes > left { break }
+    kept[path] = bytes
+    left -= bytes
   }
 
-  @string_bytes = 0
+  kept
 }
 
 // Returns a new path, or if there's no room, the shared one that `hash` picks.

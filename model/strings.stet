@@ -25,14 +25,15 @@ pub const max_entries = max_string_bytes / entry_overhead
 
 // Each end keeps the texts of all its tables together, and `place` is this one's start there, times
 // 1,024, plus its size. `link` is the entry that came after this one last time, its *successor*,
-// times 4, plus two flags. In a table of keys, its top bits may have the path of the key's value,
+// times 8, plus three flags. In a table of keys, its top bits may have the path of the key's value,
 // which saves looking that up. `mark` is whatever else an end needs.
 pub type Entry<Mark: Plain> { pub readonly mark: Mark, place: u32, link: u32 }
 
 const number_flag: u32 = 1
-const unused_flag: u32 = 2
-const member_shift = 19
-const successor_mask: u32 = (1 << member_shift) - 4
+const unused_flag: u32 = 2  // It has never recurred.
+const idle_flag: u32 = 4    // It hasn't since the tables were last full.
+const member_shift = 20
+const successor_mask: u32 = (1 << member_shift) - 8
 
 pub inline fn Entry.start(self) -> Size { @place >> 10 }
 
@@ -44,7 +45,7 @@ pub inline fn Entry.member(self) -> u16? {
   if @link >> member_shift > 0 { u16(@link >> member_shift) } else { none }
 }
 
-inline fn Entry.successor(self) -> Size { (@link & successor_mask) >> 2 }
+inline fn Entry.successor(self) -> Size { (@link & successor_mask) >> 3 }
 
 // Whether they stand for the same value.
 pub spec fn Entry.is_like(self, other: Entry<Mark>) -> Bool {
@@ -64,13 +65,27 @@ inline fn Entry.new(mark: Mark, start: Size, size: Size, is_number: Bool) -> Ent
   claim identical(result.mark, mark), result.start() == start, result.size() == size
   claim result.is_number() == is_number, result.noted() == 0, result.successor() == 0
 
-  Entry { mark, place: u32(start * 1024 + size), link: unused_flag | u32(Int(is_number)) }
+  Entry {
+    mark,
+    place: u32(start * 1024 + size),
+    link: unused_flag | idle_flag | u32(Int(is_number)),
+  }
 }
 
 inline fn Entry.set_used(edit self) {
   claim @is_like(old self), @noted() == (old self).noted(), @successor() == (old self).successor()
 
-  @link &= ~unused_flag
+  @link &= ~(unused_flag | idle_flag)
+}
+
+inline fn Entry.carry_over(edit self, start: Size) {
+  proved require start < max_string_bytes
+  claim never panics
+  claim @start() == start, @size() == (old self).size(), @is_number() == (old self).is_number()
+  claim @noted() == (old self).noted(), @successor() == (old self).successor()
+
+  @place = u32(start * 1024) | (@place & 1023)
+  @link |= idle_flag
 }
 
 inline fn Entry.set_successor(edit self, index: Size) {
@@ -78,7 +93,7 @@ inline fn Entry.set_successor(edit self, index: Size) {
   claim never panics
   claim @is_like(old self), @noted() == (old self).noted(), @successor() == index
 
-  @link = u32(index * 4) | (@link & ~successor_mask)
+  @link = u32(index * 8) | (@link & ~successor_mask)
 }
 
 // It does nothing if there aren't bits enough.
@@ -155,6 +170,46 @@ pub inline fn StringTable.earn(edit self, credit: u32) {
 }
 
 pub fn bytes_to_keep(size: Size) -> Int { size + entry_overhead }
+
+pub spec fn StringTable.text_size(self) -> Int { @entries.sum(entry => entry.size()) }
+
+// Whether a table's values have recurred since the tables were last full, only before that, or
+// never. They count if they hold a sixteenth of its bytes, which is half of what keeps it adding.
+pub type Standing = busy | idle | unused
+
+// Returns its standing, and the bytes that it counts for.
+pub fn StringTable.weigh(self) -> (Standing, Size) {
+  claim never panics
+  claim terminates
+  claim result.1 == @text_size() + entry_overhead * @entries.size
+
+  var bytes = 0, used = 0, busy = 0
+  for at, entry in @entries {
+    invariant bytes == @entries[..at].sum(done => done.size()) + entry_overhead * at
+
+    weight = bytes_to_keep(entry.size())
+    bytes += weight
+    if entry.link & unused_flag == 0 { used += weight }
+    if entry.link & idle_flag == 0 { busy += weight }
+  }
+
+  (if 16 * busy >= bytes { :busy } else if 16 * used >= bytes { :idle } else { :unused }, bytes)
+}
+
+// Keeps an entry when the tables have been full. Its text is now at `start`.
+pub inline fn StringTable.carry_over(edit self, index: Size, start: Size) {
+  proved require index < @entries.size, start < max_string_bytes
+  claim never panics
+  claim @entries.size == old @entries.size
+  claim every i, entry in @entries {
+    before = (old @entries)[i]
+    entry.size() == before.size()
+      and entry.noted() == before.noted()
+      and entry.start() == if i == index { start } else { before.start() }
+  }
+
+  @entries[index].carry_over(start)
+}
 
 pub inline fn StringTable.add(edit self, mark: Mark, start: Size, size: Size, is_number: Bool) {
   require @wants(size), start < max_string_bytes

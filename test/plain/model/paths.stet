@@ -106,7 +106,7 @@ pub fn Paths.welcomes(self, path: PathId, key_count: Size, version: Version) -> 
 fn member_hash(path: PathId, key: KeyHash) -> u64 { u64(key) ^ mixed(path) }
 
 // Offers the path's string table a value that it didn't have. When the tables have used all their
-// room between them, they're emptied, which lets a long stream follow values that drift.
+// room between them, some or all are emptied, which lets a long stream follow values that drift.
 pub inline fn Paths.remember(
   edit self,
   path: PathId,
@@ -115,7 +115,10 @@ pub inline fn Paths.remember(
   version: Version,
 ) {
   if not @models[path].strings.wants(text) { return }
-  if @string_bytes + bytes_to_keep(text) > @string_capacity { @forget_strings(version) }
+  if @string_bytes + bytes_to_keep(text) > @string_capacity {
+    if version >= 4 { @forget_some_strings(bytes_to_keep(text)) } else { @forget_strings(version) }
+  }
+
   @string_bytes += bytes_to_keep(text)
   @models[path].strings.add(text, is_number)
 }
@@ -123,6 +126,20 @@ pub inline fn Paths.remember(
 fn Paths.forget_strings(edit self, version: Version) {
   for edit model in @models { model.strings = model.strings.emptied(version) }
   @string_bytes = 0
+}
+
+fn Paths.forget_some_strings(edit self, needed: Int) {
+  var blamed = List.filled_by(@models.size, path => (@models[path].strings.blame(), path)).sorted()
+  while 8 * (@string_bytes + needed) > 7 * @string_capacity {
+    (_, path) = blamed.pop() else break
+    @string_bytes -= @models[path].strings.bytes()
+    @models[path].strings = @models[path].strings.emptied_but_watching()
+  }
+
+  for edit model in @models {
+    if model.strings.size() == 0 { model.strings = model.strings.emptied_but_watching() }
+    model.strings.age()
+  }
 }
 
 // Returns a new path, or if there's no room, the shared one that `hash` picks.

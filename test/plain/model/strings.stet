@@ -26,7 +26,14 @@ const max_entry_size = 512
 const entry_overhead = 32
 
 // `successor` is the entry that came after this one last time.
-data Entry { start: u32, size: u16, is_number: Bool, was_reused: Bool = false, successor: u32 = 0 }
+data Entry {
+  start: u32,
+  size: u16,
+  is_number: Bool,
+  was_reused: Bool = false,
+  was_reused_lately: Bool = false,
+  successor: u32 = 0,
+}
 
 pub type StringTable {
   texts: Text = "",
@@ -55,6 +62,34 @@ pub fn StringTable.new() -> StringTable { StringTable {} }
 // Version 2 doesn't give an emptied table its first credit again.
 pub fn StringTable.emptied(self, version: Version) -> StringTable {
   if version == 1 { StringTable {} } else { StringTable { credit: @credit } }
+}
+
+// Version 4 goes on watching for the same values too.
+pub fn StringTable.emptied_but_watching(self) -> StringTable {
+  StringTable {
+    credit: @credit,
+    watched: @watched,
+    watched_count: @watched_count,
+    left_out: @left_out,
+    next_watched: @next_watched,
+  }
+}
+
+pub fn StringTable.bytes(self) -> Int { @bytes_where(_ => true) }
+
+fn StringTable.bytes_where(self, counts: fn(Entry) -> Bool) -> Int {
+  @entries.filter(counts).sum(entry => Int(entry.size) + entry_overhead)
+}
+
+// Version 4 empties the table with the greatest first.
+pub fn StringTable.blame(self) -> (Bool, Bool, Int) {
+  is_unused = 16 * @bytes_where(entry => entry.was_reused) < @bytes()
+  is_idle = 16 * @bytes_where(entry => entry.was_reused_lately) < @bytes()
+  (is_unused, is_idle, @bytes())
+}
+
+pub fn StringTable.age(edit self) {
+  for edit entry in @entries { entry.was_reused_lately = false }
 }
 
 pub fn StringTable.size(self) -> Size { @entries.size }
@@ -86,6 +121,7 @@ inline fn StringTable.move_to(edit self, index: Size) {
 
 inline fn StringTable.reuse(edit self, index: Size) {
   @move_to(index)
+  @entries[index].was_reused_lately = true
   if not @entries[index].was_reused {
     @entries[index].was_reused = true
     @credit = min(@credit + credit_for_reuse, max_credit)
