@@ -1,6 +1,7 @@
 // Measures long streams that begin with keys or values that never recur. What follows those has to
 // cost about what it does on a fresh stream.
 
+import codec
 import docshrink { Encoder, Primer, PrimerBuilder }
 import random
 import ../demo/json_events { each_event }
@@ -78,6 +79,25 @@ fn Report.check_values(edit self) {
   })
 
   @compare("users beside ids", size_of(requests), 9_542_000, percent_more: 1)
+}
+
+// Looks at what the last tenth of each stream adds.
+fn Report.check_long_values(edit self, primers: [Primer]) {
+  var rng = random.new(1)
+  for (size, token_count, count, most_for_each) in [
+    (513, 2000, 100_000, 3),
+    (800, 2000, 100_000, 3),
+    (32_768, 50, 5000, 20),
+  ] {
+    documents = List.filled_by(token_count, _ => {
+      "\{\"token\":\"{codec.base64(rng.bytes(size)).first_bytes(size)}\"}"
+    })
+
+    earlier = lines(count - count / 10, _ => documents[rng.below(token_count)])
+    later = lines(count / 10, _ => documents[rng.below(token_count)])
+    most = count / 10 * most_for_each
+    @compare("tokens of {size} bytes", added_by(later, earlier, primers), most)
+  }
 }
 
 fn long_id(edit rng: random.Rng) -> Text { "\"{rng.next().hex(16)}{rng.next().hex(16)}\"" }
@@ -158,6 +178,7 @@ fn main() -> u8 {
   for primers in [List<Primer>(), [orders_primer()]] {
     report.check_numbers_after_counter(primers)
     report.check_nested_maps(primers)
+    report.check_long_values(primers)
   }
 
   if report.has_failed { 1 } else { 0 }
