@@ -8,7 +8,7 @@ import ./model/state { Capacities }
 import ./model/strings {
   bytes_to_keep, credit_for_reuse, max_credit, max_entry_size, max_string_bytes,
 }
-import ./samples { events_of, nested_map, plain_capacities }
+import ./samples { events_of, nested_map, plain_capacities, random_text }
 import ./test/plain/encoder as plain
 
 // `send` puts all its objects at one path, which is `depth` members down from the top of a
@@ -415,4 +415,48 @@ test "values that need most of the room are learned, whatever held it before" {
   // This allows one bit for each of the last 20,000, where spelling one takes over 40.
   var fresh = Stream.cramped()
   expect stream.settled_size(later) <= fresh.settled_size(later) + 2500
+}
+
+// Any size from 8 bytes to 32 KiB, with each doubling as likely as the next.
+data TextSize { doublings: Fifties, less: u16 }
+
+fn TextSize.bytes(self) -> Size { max(8, (8 << @doublings) - @less % (4 << @doublings)) }
+
+type Role = string | number | key
+
+fn Role.member(self, text: Str) -> Text {
+  match self {
+    :string => "u: {text}"
+    :number => "u: #{text}"
+    :key => "{text}: null"
+  }
+}
+
+test "texts of any size up to 32 KiB are learned, even after one-offs like them" (
+  size: TextSize,
+  role: Role,
+  has_one_offs: Bool,
+) {
+  set_time_limit(120s)
+  var stream = Stream.cramped(max_string_bytes), rng = random.new(1)
+  count = if has_one_offs { min(300, 300_000 / size.bytes()) } else { 0 }
+  members = List.filled_by(3 + count, _ => role.member(random_text(size.bytes(), edit rng)))
+  _ = stream.send_objects(members[3..])
+
+  // That's three bytes for each of the last 30.
+  expect stream.settled_size(members[..3].repeat(30)) <= 90
+}
+
+// The users aren't sent meanwhile, and hold three quarters of the room.
+test "values of any size that never recur crowd out nothing, at any number of paths" {
+  set_time_limit(120s)
+  (size, path_count) = (each(100, 512, 513, 5000, 32_768), each(1, 40))
+  var stream = Stream.cramped(400_000), rng = random.new(1)
+  users = List.filled_by(600, _ => "user: {random_text(468, edit rng)}")
+  _ = stream.send_objects(users.repeat(4))
+  for _ in 0..200_000 / size {
+    _ = stream.send_objects(List.filled_by(path_count, i => "id{i}: {random_text(size, edit rng)}"))
+  }
+
+  expect stream.send_objects(users) < 300
 }
