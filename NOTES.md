@@ -8,7 +8,7 @@
 5. A stream that's damaged or cut short is reported, and never passes for different data.
 6. No input, however hostile, crashes or hangs the decoder, or makes it yield badly nested events.
 7. An event that the encoder refuses changes nothing, so the stream is still good.
-8. Keys and values that keep coming are learned while there's room for them, whatever came before.
+8. Keys, and values of up to 32 KiB, that keep coming are learned while there's room for them, whatever came before.
 9. A stream that any release wrote gives back exactly its events in every later release.
 10. A path whose values never recur doesn't crowd out what other paths have learned.
 11. A primed stream is only ever read with the primer that it was written with. Without that one, it fails and yields nothing.
@@ -29,12 +29,12 @@
 - Damage to a frame's size isn't reported until that many bytes have come, which can be 2 MiB, or until `finish`. Meanwhile the decoder yields nothing.
 - Bytes after the end of a stream are an error, so two streams can't simply be joined.
 - A frame that spells more than 96 KiB of text is malformed. No encoder writes one, and a few hundred bytes could otherwise stand for 2 GB.
-- A path stops adding to its string table after 256 values that haven't recurred, and each one that does recur lets it add 8 more. That includes one that it had left out, once it's noticed, as README.md describes.
+- A path stops adding to its string table after 256 values that haven't recurred, and each one that does recur lets it add 8 more. That includes one that it had left out, once it's noticed, as README.md describes. A value counts once for each 512 bytes or part of that, so a path takes at most 168 KiB on trust.
 - When the string tables hold 4 MiB between them, enough are emptied to free an eighth of that, in the order that README.md gives. A table's values count as having recurred if those that did hold a sixteenth of its bytes. An emptied table may add as many values as it could before, so one that has stopped stays stopped until a value recurs.
 - A path that starts again gives its cheapest indexes to the values that recur from then on. One that never stopped doesn't, so after hundreds of values that did recur, each new one costs a few bits more than on a fresh stream.
 - Numbers that stay within about six bits of the one before, as a counter's do, are sent as steps, and aren't looked up or watched. So a few close values that follow a counter at its path aren't learned. A number is always looked up if it's 2^17 or more of its last digit from the one before, or can't be sent as a step, as with an exponent or from 2^63 up.
 - The shape table holds 4 MiB and never forgets a shape. An object that's split by a flush or by the end of a frame is spelled out.
-- Past 4,096 paths, new ones share models by their last key. Past 32 members of one path, a key only gets its own model once it recurs, so maps that are keyed by ids share one. Past 2,048 paths that's so for every key, which keeps the rest for keys that recur. A path's table of keys stops and starts again as a string table does. It takes no key of over 512 bytes, but one that keeps coming still gets its own model.
+- Past 4,096 paths, new ones share models by their last key. Past 32 members of one path, a key only gets its own model once it recurs, so maps that are keyed by ids share one. Past 2,048 paths that's so for every key, which keeps the rest for keys that recur. A path's table of keys stops and starts again as a string table does.
 - A shape that keeps coming is learned while the shape table has room, and its keys then count as recurring. It's first spelled out up to three times since any of them last got a model.
 - The table sizes are part of the format, so callers can't change them.
 - A primed stream goes on from where a stream of the samples would be. So the samples use some of each table's room, and if they fill the shape table, its new shapes are spelled out.

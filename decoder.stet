@@ -564,7 +564,7 @@ inline fn remember(
     identical(model.text_model, (old paths.models)[i].text_model)
   }
 
-  if not paths.models[path].strings.wants(text.size) { return }
+  if not paths.models[path].strings.wants(text.size, version) { return }
   if paths.make_room_for_string(text.size, version) { carry_over(edit paths, edit strings) }
   paths.models[path].strings.add(Unmarked {}, strings.size, text.size, is_number)
   strings.add(text)

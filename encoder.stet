@@ -11,7 +11,7 @@ import ./model/shapes { PredictionId, Shape, max_shape_bytes, overhead }
 import ./model/snippet { Snippet }
 import ./model/speller
 import ./model/state { Capacities, State }
-import ./model/strings { max_entry_size }
+import ./model/strings { can_be_entry }
 import ./primer { Primer }
 import ./shape_finder { ShapeFinder, has_shape }
 import ./string_finder { Fingerprint, StringFinder }
@@ -494,12 +494,14 @@ simd fn EventWriter.write_new_key(
   proved require @is_sound(), @has_path(object), @has_path(keys), key.is_whole()
   claim @has_only_written_since(old self), @has_path(result)
 
-  // A shape with strays is only learned once it has kept coming, so they've recurred. And a long
-  // stray is always watched, since no table would ever take it.
+  // A shape with strays is only learned once it has kept coming, so they've recurred. And a stray
+  // that's too long for its version's tables is always watched.
   (fingerprint, hash) = (key.fingerprint(), hash_snippet(key))
   is_stray = @state.paths.is_stray(object, hash, @frames.version)
   has_recurred = (is_stray and is_in_shape)
-    or (is_stray and key.size > max_entry_size and @strings.sees_again(keys, fingerprint))
+    or (is_stray
+      and not can_be_entry(key.size, @frames.version)
+      and @strings.sees_again(keys, fingerprint))
     or @has_come_back(keys, key, fingerprint)
 
   if has_recurred { @wake(keys) }
@@ -567,6 +569,8 @@ inline fn EventWriter.write_known(
   claim @has_only_written_since(old self), @has_path(path)
   claim if result { @state.paths.models[path].strings.entries.size > 0 }
 
+  // Even a search that fails can grow the table's slots, and so change what's found later.
+  if not can_be_entry(text.size, @frames.version) { return false }
   @strings.write(edit @writer, path, edit @state.paths.models[path], text, fingerprint, is_number)
 }
 
@@ -582,7 +586,7 @@ inline fn EventWriter.has_come_back(
   claim @has_only_written_since(old self)
 
   @state.paths.models[path].strings.has_stopped()
-    and text.size <= max_entry_size
+    and can_be_entry(text.size, @frames.version)
     and @strings.sees_again(path, fingerprint)
 }
 
@@ -628,7 +632,7 @@ inline fn EventWriter.remember(
   proved require @is_sound(), text.is_whole()
   claim @has_only_written_since(old self)
 
-  if @state.paths.models[path].strings.wants(text.size) {
+  if @state.paths.models[path].strings.wants(text.size, @frames.version) {
     @strings.remember(edit @state.paths, path, text, fingerprint, is_number, @frames.version)
   }
 }

@@ -6,7 +6,7 @@ import ./docshrink { Decoder, Encoder, Event, Limits }
 import ./model/hashing { mixed }
 import ./model/state { Capacities }
 import ./model/strings {
-  bytes_to_keep, credit_for_reuse, max_credit, max_entry_size, max_string_bytes,
+  bytes_to_keep, credit_for_reuse, max_credit, bytes_per_credit, max_string_bytes,
 }
 import ./samples { events_of, nested_map, plain_capacities, random_text }
 import ./test/plain/encoder as plain
@@ -113,7 +113,7 @@ test "a record that keeps coming is learned, whatever came before" (
 ) {
   var stream = Stream { depth: Int(is_nested) }
   var keys = numbered("field", if is_wide { 40 } else { 2 })
-  if has_long_key { keys.push("k".repeat(max_entry_size + 1)) }
+  if has_long_key { keys.push("k".repeat(bytes_per_credit + 1)) }
   stream.send_history(history)
   expect stream.learns(keys)
 }
@@ -154,7 +154,7 @@ test "keys that keep coming get their own models, whatever came before" (
 ) {
   set_time_limit(120s)
   var stream = Stream { depth: Int(is_nested) }, rng = random.new(1)
-  padding = "k".repeat(if has_long_keys { max_entry_size } else { 0 })
+  padding = "k".repeat(if has_long_keys { bytes_per_credit } else { 0 })
   members = List.filled_by(if is_sparse { 12 } else { 4 }, i => {
     "{if i < 2 { padding } else { "" }}field{i}: {["true", "false", "null"][i % 3]}"
   })
@@ -443,8 +443,15 @@ test "texts of any size up to 32 KiB are learned, even after one-offs like them"
   members = List.filled_by(3 + count, _ => role.member(random_text(size.bytes(), edit rng)))
   _ = stream.send_objects(members[3..])
 
-  // That's three bytes for each of the last 30.
-  expect stream.settled_size(members[..3].repeat(30)) <= 90
+  // That's three bytes for each of these 30, and up to 16 more for the frames that they fill.
+  (batch, most) = (members[..3].repeat(10), 30 * (3 + size.bytes() / 2048))
+  var batches = 1
+  while stream.send_objects(batch) > most {
+    batches += 1
+
+    // A table only sees a key when a frame ends in its object, which may be once in a batch.
+    expect batches <= if role is :key { 50 } else { 4 }
+  }
 }
 
 // The users aren't sent meanwhile, and hold three quarters of the room.

@@ -7,7 +7,7 @@ import ./model/ops { write_op }
 import ./model/paths { PathId, PathModel, Paths }
 import ./model/room { round_room }
 import ./model/snippet { Snippet, head_size }
-import ./model/strings { Entry, StringTable, max_entries, max_entry_size, max_string_bytes }
+import ./model/strings { Entry, StringTable, max_entries, max_string_bytes }
 import ./watch { Watch }
 
 // An encoder marks each entry with its text's fingerprint.
@@ -86,7 +86,7 @@ internal inline fn StringFinder.write(
   claim if result { model.strings.entries.size > 0 }
 
   edit table = model.strings
-  if table.entries.is_empty() or text.size > max_entry_size { return false }
+  if table.entries.is_empty() { return false }
   var index = table.successor()
   is_guessed = @holds(table.entries[index], text, fingerprint, is_number)
   if not is_guessed {
@@ -140,7 +140,7 @@ internal fn StringFinder.remember(
   version: Version,
 ) {
   proved require paths.is_sound(), @fits(paths), path < paths.models.size
-  proved require text.is_whole(), paths.models[path].strings.wants(text.size)
+  proved require text.is_whole(), paths.models[path].strings.wants(text.size, version)
   claim never panics
   claim paths.is_sound(), @fits(paths), paths.models.size == old paths.models.size
   claim every i, model in paths.models {

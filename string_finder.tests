@@ -16,7 +16,7 @@ fn Table.offer(edit self, values: [Text], is_number: Bool = false) -> Int {
     edit model = @paths.models[root]
     if @finder.write(edit writer, root, edit model, text, text.fingerprint(), is_number) {
       hits += 1
-    } else if model.strings.wants(text.size) {
+    } else if model.strings.wants(text.size, current_version) {
       @finder.remember(edit @paths, root, text, text.fingerprint(), is_number, current_version)
     }
   }

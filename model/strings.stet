@@ -1,18 +1,27 @@
 // One path's table of the strings and numbers that it has seen, so that a repeat costs an index.
 //
-// Adding a value spends one credit, and the first time that one comes back earns several. So a path
-// whose values rarely recur runs out and stops adding, and starts again if they do come back.
-// From version 2 on, an encoder can also *wake* a table, by saying that a value which it left out
-// has come back. That earns as much.
+// Adding a value spends credit, and the first time that it comes back earns several times as much.
+// So a path whose values rarely recur runs out and stops adding, and starts again if they do come
+// back. From version 2 on, an encoder can also *wake* a table, by saying that a value which it left
+// out has come back. That earns as much as a short value does.
 
 import ../coding/frames { Version }
+import ./speller { max_piece_size }
 
 pub const first_credit = 256
 pub const credit_for_reuse = 8
 pub const max_credit = 1024
 
-// A longer text is left to the speller, which finds repeats too.
-pub const max_entry_size = 512
+// A longer text is sent in pieces, and never reaches a table.
+pub const max_entry_size = max_piece_size
+
+// A value costs a credit for each this many bytes, so long ones get no more room on trust than
+// short ones. Before version 4, no table took a longer one.
+pub const bytes_per_credit = 512
+
+pub inline fn can_be_entry(size: Size, version: Version) -> Bool {
+  size <= bytes_per_credit or (version >= 4 and size <= max_entry_size)
+}
 
 // The most that the tables can be allowed between them, since an entry has 22 bits for a start, and
 // 17 for an index.
@@ -27,8 +36,12 @@ pub const max_entries = max_string_bytes / entry_overhead
 // 1,024, plus its size. `link` is the entry that came after this one last time, its *successor*,
 // times 8, plus three flags. In a table of keys, its top bits may have the path of the key's value,
 // which saves looking that up. `mark` is whatever else an end needs.
+//
+// A size from `long_size` up doesn't fit. So `place` has `long_size` plus the remainder by that,
+// and the top bits of `link` have the quotient in place of a path.
 pub type Entry<Mark: Plain> { pub readonly mark: Mark, place: u32, link: u32 }
 
+const long_size = 512
 const number_flag: u32 = 1
 const unused_flag: u32 = 2  // It has never recurred.
 const idle_flag: u32 = 4    // It hasn't since the tables were last full.
@@ -37,12 +50,21 @@ const successor_mask: u32 = (1 << member_shift) - 8
 
 pub inline fn Entry.start(self) -> Size { @place >> 10 }
 
-pub inline fn Entry.size(self) -> Size { @place & 1023 }
+pub inline fn Entry.size(self) -> Size {
+  if not @is_long() { return @place & 1023 }
+  Int(@link >> member_shift) * long_size + Int(@place % long_size)
+}
+
+inline fn Entry.is_long(self) -> Bool { @place & long_size != 0 }
+
+inline fn Entry.cost(self) -> Size {
+  if @is_long() { @size().ceil_div(bytes_per_credit) } else { 1 }
+}
 
 pub inline fn Entry.is_number(self) -> Bool { @link & number_flag != 0 }
 
 pub inline fn Entry.member(self) -> u16? {
-  if @link >> member_shift > 0 { u16(@link >> member_shift) } else { none }
+  if @link >> member_shift > 0 and not @is_long() { u16(@link >> member_shift) } else { none }
 }
 
 inline fn Entry.successor(self) -> Size { (@link & successor_mask) >> 3 }
@@ -56,7 +78,9 @@ pub spec fn Entry.is_like(self, other: Entry<Mark>) -> Bool {
 }
 
 // The path that's noted in it, or 0.
-pub spec fn Entry.noted(self) -> Int { @link >> member_shift }
+pub spec fn Entry.noted(self) -> Int {
+  if @is_long() { 0 } else { @link >> member_shift }
+}
 
 // Each of these sets some of an entry's bits, and is proved to leave the others alone.
 inline fn Entry.new(mark: Mark, start: Size, size: Size, is_number: Bool) -> Entry<Mark> {
@@ -65,11 +89,13 @@ inline fn Entry.new(mark: Mark, start: Size, size: Size, is_number: Bool) -> Ent
   claim identical(result.mark, mark), result.start() == start, result.size() == size
   claim result.is_number() == is_number, result.noted() == 0, result.successor() == 0
 
-  Entry {
-    mark,
-    place: u32(start * 1024 + size),
-    link: unused_flag | idle_flag | u32(Int(is_number)),
+  flags = unused_flag | idle_flag | u32(Int(is_number))
+  if size < long_size {
+    return Entry { mark, place: u32(start * 1024 + size), link: flags }
   }
+
+  place = u32(start * 1024 + long_size + size % long_size)
+  Entry { mark, place, link: (u32(size / long_size) << member_shift) | flags }
 }
 
 inline fn Entry.set_used(edit self) {
@@ -103,7 +129,7 @@ inline fn Entry.set_member(edit self, member: u16) {
   claim @is_like(old self), @successor() == (old self).successor()
   claim @member() is none or @member() == member, @noted() <= member
 
-  if member < 1 << (32 - member_shift) { @link |= u32(member) << member_shift }
+  if member < 1 << (32 - member_shift) and not @is_long() { @link |= u32(member) << member_shift }
 }
 
 // Only an encoder keeps `trust`, which is how often the successor has been right lately, out
@@ -159,13 +185,13 @@ pub fn StringTable.clear(edit self, version: Version) {
   self = StringTable { credit: if version > 1 { @credit } else { first_credit } }
 }
 
-pub inline fn StringTable.wants(self, size: Size) -> Bool { @credit > 0 and size <= max_entry_size }
+pub inline fn StringTable.wants(self, size: Size, version: Version) -> Bool {
+  @credit > 0 and can_be_entry(size, version)
+}
 
 pub inline fn StringTable.has_stopped(self) -> Bool { @credit == 0 }
 
-pub inline fn StringTable.earn(edit self, credit: u32) {
-  require credit <= credit_for_reuse
-
+pub inline fn StringTable.earn(edit self, credit: Size) {
   @credit = u16(min(credit + @credit, max_credit))
 }
 
@@ -212,7 +238,7 @@ pub inline fn StringTable.carry_over(edit self, index: Size, start: Size) {
 }
 
 pub inline fn StringTable.add(edit self, mark: Mark, start: Size, size: Size, is_number: Bool) {
-  require @wants(size), start < max_string_bytes
+  require size <= max_entry_size, start < max_string_bytes
   proved require @entries.size < max_entries
   claim never panics
   claim @entries.size == old @entries.size + 1, @keeps(old self)
@@ -223,22 +249,24 @@ pub inline fn StringTable.add(edit self, mark: Mark, start: Size, size: Size, is
     and entry.is_number() == is_number
     and entry.noted() == 0
 
-  @credit -= 1
-  @entries.push(Entry(mark, start, size, is_number))
+  // Its last credit buys a value of any size, or waking it couldn't add a long one.
+  added = Entry(mark, start, size, is_number)
+  @credit = u16(max(@credit - added.cost(), 0))
+  @entries.push(added)
   @move_to(@entries.size - 1)
 }
 
 // The table can't be empty.
 pub inline fn StringTable.successor(self) -> Size { @entries[@last].successor() }
 
-// This has no branch on the entry, which may still be on its way from memory.
+// This has no branch that's hard to guess, since the entry may still be on its way from memory.
 pub inline fn StringTable.reuse(edit self, index: Size) {
   require index < @entries.size
   claim never panics
   claim @entries.size == old @entries.size, @keeps(old self), @ends_at(@entries[index])
 
   edit entry = @entries[index]
-  earned = (entry.link & unused_flag) * (credit_for_reuse / unused_flag)
+  earned = Int(entry.link & unused_flag != 0) * credit_for_reuse * entry.cost()
   entry.set_used()
   @earn(earned)
   @move_to(index)

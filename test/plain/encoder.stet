@@ -208,8 +208,8 @@ inline fn write_string(
     return true
   }
 
-  has_recurred =
-    state.version >= 2 and ((lacks_path and is_in_shape) or model.strings.notices(text, lacks_path))
+  has_recurred = state.version >= 2
+    and ((lacks_path and is_in_shape) or model.strings.notices(text, lacks_path, state.version))
   if has_recurred { wake(edit writer, edit model) }
   write_op(edit writer, edit model.ops, :string)
   state.speller.write(edit writer, edit model.spelling, text)
@@ -225,7 +225,7 @@ inline fn write_number(edit state: State, edit writer: Writer, path: PathId, tex
       return
     }
 
-    if state.version >= 2 and model.strings.notices(text, lacks_path: false) {
+    if state.version >= 2 and model.strings.notices(text, lacks_path: false, state.version) {
       wake(edit writer, edit model)
     }
   }

@@ -114,7 +114,7 @@ pub inline fn Paths.remember(
   is_number: Bool,
   version: Version,
 ) {
-  if not @models[path].strings.wants(text) { return }
+  if not @models[path].strings.wants(text, version) { return }
   if @string_bytes + bytes_to_keep(text) > @string_capacity {
     if version >= 4 { @forget_some_strings(bytes_to_keep(text)) } else { @forget_strings(version) }
   }
@@ -137,6 +137,7 @@ fn Paths.forget_some_strings(edit self, needed: Int) {
   }
 
   for edit model in @models {
+    // An empty table's indexes start again too. Only waking it can have used them.
     if model.strings.size() == 0 { model.strings = model.strings.emptied_but_watching() }
     model.strings.age()
   }

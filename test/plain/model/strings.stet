@@ -20,7 +20,12 @@ const credit_for_reuse = 8
 const max_credit = 1024
 
 // A longer text is left to the speller, which finds repeats too.
-const max_entry_size = 512
+fn max_entry_size(version: Version) -> Size {
+  if version >= 4 { 32_768 } else { 512 }
+}
+
+// A long text counts as several values, in what it spends and in what it earns.
+fn cost_of(size: Size) -> Int { max(size.ceil_div(512), 1) }
 
 // About what an entry takes beside its text.
 const entry_overhead = 32
@@ -94,14 +99,14 @@ pub fn StringTable.age(edit self) {
 
 pub fn StringTable.size(self) -> Size { @entries.size }
 
-pub fn StringTable.wants(self, text: Str) -> Bool { @credit > 0 and text.size <= max_entry_size }
+pub fn StringTable.wants(self, text: Str, version: Version) -> Bool {
+  @credit > 0 and text.size <= max_entry_size(version)
+}
 
 pub fn bytes_to_keep(text: Str) -> Int { text.size + entry_overhead }
 
 pub fn StringTable.add(edit self, text: Str, is_number: Bool) {
-  require @wants(text)
-
-  @credit -= 1
+  @credit = max(@credit - cost_of(text.size), 0)
   @entries.push(Entry { start: u32(@texts.size), size: u16(text.size), is_number })
   @texts.add(text)
   @move_to(@entries.size - 1)
@@ -124,7 +129,7 @@ inline fn StringTable.reuse(edit self, index: Size) {
   @entries[index].was_reused_lately = true
   if not @entries[index].was_reused {
     @entries[index].was_reused = true
-    @credit = min(@credit + credit_for_reuse, max_credit)
+    @credit = min(@credit + credit_for_reuse * cost_of(@entries[index].size), max_credit)
   }
 }
 
@@ -147,7 +152,7 @@ pub inline fn StringTable.write(
   is_number: Bool,
   version: Version,
 ) -> Bool {
-  if @entries.is_empty() { return false }
+  if @entries.is_empty() or text.size > max_entry_size(version) { return false }
   guess = Int(@entries[@last].successor)
   is_guessed = @holds(guess, text, is_number)
   var index = if is_guessed { guess } else { @find(text, is_number) else return false }
@@ -174,8 +179,8 @@ pub fn StringTable.write_waking(edit self, edit writer: Writer, edit ops: Odds) 
 }
 
 // Whether a text that the table doesn't have is seen to recur. `lacks_path` is for a key.
-pub fn StringTable.notices(edit self, text: Str, lacks_path: Bool) -> Bool {
-  is_watched = if text.size > max_entry_size { lacks_path } else { @credit == 0 }
+pub fn StringTable.notices(edit self, text: Str, lacks_path: Bool, version: Version) -> Bool {
+  is_watched = if text.size > max_entry_size(version) { lacks_path } else { @credit == 0 }
   is_watched and @has_come_back(text)
 }
 
@@ -236,7 +241,6 @@ const max_probes = 8
 const index_mask: u32 = (1 << 20) - 1
 
 fn StringTable.find(edit self, text: Str, is_number: Bool) -> Size? {
-  if text.size > max_entry_size { return none }
   if @hashed < @entries.size { @hash_new_entries() }
   home = home_of(text)
   for probe in 0..max_probes {
