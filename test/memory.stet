@@ -3,7 +3,7 @@
 
 import docshrink { Decoder, Encoder, Primer }
 import tasks
-import ./loads/crowded { crowded_round, crowded_samples }
+import ./loads/crowded { crafted, crowded_round, crowded_samples }
 import ./plain/encoder as plain
 import ./plain/primer as plain_primer
 
@@ -58,6 +58,26 @@ fn check_primed(version: Int) {
   Log.line("both primed ends stayed within the limit")
 }
 
+fn encode_crafted(send: fn([u8])) {
+  var encoder = Encoder.new(), bytes = List<u8>()
+  crafted(event => {
+    encoder.add(event, edit bytes)
+    send(bytes)
+    bytes.clear()
+  })
+
+  encoder.finish(edit bytes)
+  send(bytes)
+}
+
+fn check_crafted(limits: tasks.Limits) {
+  var stream = List<u8>()
+  encode_crafted(bytes => stream.extend(bytes))
+  tasks.isolated(limits, () => decode(stream))
+  tasks.isolated(limits, () => encode_crafted(_ => {}))
+  Log.line("both ends of the crafted stream stayed within the limit")
+}
+
 fn main() {
   var stream = List<u8>()
   encode(bytes => stream.extend(bytes))
@@ -66,5 +86,6 @@ fn main() {
   Log.line("the decoder stayed within the limit")
   tasks.isolated(limits, () => encode(_ => {}))
   Log.line("the encoder stayed within the limit")
+  check_crafted(limits)
   for version in [2, 4] { check_primed(version) }
 }

@@ -1,6 +1,7 @@
 // Makes up a stream that's as hard on memory as we know how. Each round fills every table at its
 // real size, and has each path use every kind of model.
 
+import codec
 import docshrink { Event }
 import random
 
@@ -51,12 +52,62 @@ pub fn crowded_samples<E>(emit: fn(Event) fails E) fails E {
   }
 }
 
+// The second review's stream, which leaves several lists just past a doubling.
+pub fn crafted<E>(emit: fn(Event) fails E) fails E {
+  var rng = random.new(1)
+  for _ in 0..1100 {
+    emit(:begin_object)
+    for _ in 0..30 {
+      for event in [Event.key(["a", "b"][rng.below(2)]), :begin_object, :end_object] { emit(event) }
+    }
+
+    emit(:end_object)
+  }
+
+  for _ in 0..70 {
+    key = hex_text(30_000, edit rng)
+    for _ in 0..12 { object(key, [:number("1")], emit) }
+  }
+
+  for n in 0..140_000 {
+    member(n / 2 % 64, n / 128, [:begin_object, :end_object], emit)
+  }
+
+  for _ in 0..9 { array(60_000, :null, emit) }
+  for _ in 0..5000 { emit(:string(hex_text(600, edit rng))) }
+  for n in 0..4400 {
+    for i in 0..12 {
+      member(n % 64, n / 64, [:number("1000000.{(i * 1000 + rng.below(99)).zero_pad(9)}")], emit)
+    }
+
+    texts = List.filled_by(5, _ => hex_text(8, edit rng))
+    for i in 0..6 { member(n % 64, n / 64, [:string(texts[min(i, 4)])], emit) }
+  }
+
+  for _ in 0..300_000 {
+    text = hex_text(10, edit rng)
+    for _ in 0..2 { emit(:string(text)) }
+  }
+}
+
+pub fn hex_text(size: Size, edit rng: random.Rng) -> Text { codec.hex(rng.bytes(size / 2)) }
+
+pub fn array<E>(size: Size, item: Event, emit: fn(Event) fails E) fails E {
+  emit(:begin_array)
+  for _ in 0..size { emit(item) }
+  emit(:end_array)
+}
+
+pub fn object<E>(key: Str, value: [Event], emit: fn(Event) fails E) fails E {
+  emit(:begin_object)
+  emit(:key(key))
+  for event in value { emit(event) }
+  emit(:end_object)
+}
+
 fn member<E>(group: Int, key: Int, value: [Event], emit: fn(Event) fails E) fails E {
   emit(:begin_object)
   emit(:key("group {group}"))
-  emit(:begin_object)
-  emit(:key("key {key}"))
-  for event in value { emit(event) }
-  emit(:end_object)
+  object("key {key}", value, emit)
   emit(:end_object)
 }
