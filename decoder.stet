@@ -8,12 +8,12 @@ import ./events { Event, Limits }
 import ./model/numerals { Numeral, Slate, blank_slate }
 import ./model/ops { Op, read_op }
 import ./model/paths { PathId, PathModel, Paths, hash_key }
-import ./model/room { round_text_room }
+import ./model/room { make_room, make_text_room, round_text_room }
 import ./model/shapes { Shape, max_key_size }
 import ./model/snippet { Snippet }
 import ./model/speller
 import ./model/state { Capacities, State }
-import ./model/strings { Entry, StringTable, max_string_bytes }
+import ./model/strings { Entry, StringTable }
 import ./primer { Primer }
 
 // Turns one stream back into its events. It holds one frame of input, and never a whole document.
@@ -99,7 +99,7 @@ fn EventReader.start_from(edit self, tables: ReadingTables) {
   may_have_long_keys = @limits.max_text_size < max_key_size
   self = EventReader { limits: @limits, capacities, state, strings, may_have_long_keys }
   @state.round_room()
-  round_text_room(edit @strings, max_string_bytes)
+  round_text_room(edit @strings)
 }
 
 // Takes the next bytes of the stream, split in any way, and calls `visit` with each event that they
@@ -164,6 +164,7 @@ fn EventReader.read_piece(edit self, payload: [u8]) fails DecodeError {
   size = speller.read_text(edit @state.speller, edit reader, edit @state.pieces)
   reader.finish()
   @check_size(@pieces.size + size)
+  make_room(edit @pieces, size)
   @pieces.extend(@state.speller.last_text(size))
 }
 
@@ -567,6 +568,7 @@ inline fn remember(
   if not paths.models[path].strings.wants(text.size, version) { return }
   if paths.make_room_for_string(text.size, version) { carry_over(edit paths, edit strings) }
   paths.models[path].strings.add(Unmarked {}, strings.size, text.size, is_number)
+  make_text_room(edit strings, text.size)
   strings.add(text)
 }
 
@@ -576,6 +578,7 @@ fn carry_over(edit paths: Paths<Unmarked>, edit strings: Text) {
   kept.reserve(paths.text_bytes())
   for edit model in paths.models { carry_table(edit model.strings, strings, edit kept) }
   strings = kept
+  round_text_room(edit strings)
 }
 
 fn carry_table(edit table: StringTable<Unmarked>, strings: Str, edit kept: Text) {

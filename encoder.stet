@@ -85,7 +85,6 @@ pub fn Encoder.new(limits: Limits = Limits {}, primer: Primer? = none) -> Encode
   frames = FrameWriter.primed(version, known.digest)
   var events = EventWriter { state, shapes, strings, frames }
   events.state.round_room()
-  events.strings.round_room()
   Encoder.with_writer(limits, capacities, events)
 }
 

@@ -5,9 +5,9 @@ import ./coding/frames { Version }
 import ./model/hashing { mixed }
 import ./model/ops { write_op }
 import ./model/paths { PathId, PathModel, Paths }
-import ./model/room { round_room }
+import ./model/room { make_room }
 import ./model/snippet { Snippet, head_size }
-import ./model/strings { Entry, StringTable, max_entries, max_string_bytes }
+import ./model/strings { Entry, StringTable, max_entries }
 import ./watch { Watch }
 
 // An encoder marks each entry with its text's fingerprint.
@@ -62,13 +62,6 @@ internal fn StringFinder.new() -> StringFinder {
   }
 
   StringFinder {}
-}
-
-// For a copy that will go on growing.
-internal fn StringFinder.round_room(edit self) {
-  claim identical(self, old self)
-
-  round_room(edit @long_texts, max_string_bytes)
 }
 
 // Writes the value and returns true if the path's table has it.
@@ -154,7 +147,9 @@ internal fn StringFinder.remember(
   if path >= @paths.size { @paths.grow_to(Int(path) + 1, Slots {}) }
   paths.models[path].strings.add(fingerprint, @long_texts.size, text.size, is_number)
   @paths[path].keep_up(paths.models[path].strings.entries)
-  if not text.is_short() { @long_texts.extend(text.long_bytes()) }
+  if text.is_short() { return }
+  make_room(edit @long_texts, text.size)
+  @long_texts.extend(text.long_bytes())
 }
 
 // Drops the slots and texts of the tables that have been emptied. What it's watching for is kept.

@@ -14,6 +14,7 @@
 import crc
 import leb128
 import ../errors { DecodeError }
+import ../model/room { make_room }
 import ../primer_id { Digest, PrimerId, id_of, id_size }
 
 // The versions of the format that can be read. The first is no longer written, and the next two
@@ -220,8 +221,10 @@ fn FrameReader.hold(edit self, bytes: [u8]) -> Size fails DecodeError {
   }
 
   wanted = read_header(@held).map(header => header.end + checksum_size - @held.size) else 1
-  @held.extend(bytes.first_items(wanted))
-  min(wanted, bytes.size)
+  part = bytes.first_items(wanted)
+  make_room(edit @held, part.size)
+  @held.extend(part)
+  part.size
 }
 
 // Returns the size of the frame that the bytes begin with, if all of it is there.

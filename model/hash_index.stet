@@ -64,8 +64,9 @@ pub fn HashIndex.put(edit self, hash: u64, number: Size) {
     if (old self).is_below(limit) and number < limit { @is_below(limit) }
   }
 
+  // Those in `overflow` need no slots, and would otherwise take memory twice.
   @size += 1
-  if 2 * @size > @slots.size { @grow() }
+  if 2 * (@size - @overflow.size) > @slots.size { @grow() }
   @place(hash, number)
 }
 

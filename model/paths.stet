@@ -7,6 +7,7 @@ import ../coding/odds { Odds }
 import ./hash_index { HashIndex }
 import ./hashing { hash_of, mixed }
 import ./numbers { Numbers }
+import ./room { make_room }
 import ./snippet { Snippet }
 import ./speller { Spelling }
 import ./strings {
@@ -19,6 +20,9 @@ pub const root: PathId = 0
 
 // Once the table is full, new paths share this many more, by their last step.
 const shared_count = 251
+
+// The table grows by this many models at a time.
+const model_step = 256
 
 // The table remembers this many members for each path that it has room for.
 const members_per_path = 16
@@ -351,11 +355,13 @@ fn Paths.add(edit self, hash: u64) -> PathId {
   claim @is_sound(), @extends(old self), result < @models.size
 
   if @models.size < @capacity {
+    make_room(edit @models, 1, step: model_step)
     @models.push(PathModel {})
     return u16(@models.size - 1)
   }
 
   shared = @capacity + Int(hash % shared_count)
+  make_room(edit @models, @capacity + shared_count - @models.size, step: model_step)
   @models.grow_to(shared + 1, PathModel {})
   u16(shared)
 }

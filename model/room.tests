@@ -1,8 +1,15 @@
-test "doubling a copy's room arrives at the largest size, or just past it" (size: u16, more: u16) {
-  largest = Int(size) + more
-  if size == 0 { return }
-  var room = size + spare_room(size, largest), doublings = 1
-  expect room < 2 * Int(size)
-  while room < largest { (room, doublings) = (2 * room, 2 * doublings) }
-  expect room < largest + doublings
+import sim
+
+test "a text that's been given room doesn't double, from any copy and by any steps" (
+  start: u16,
+  sizes: List<u16>,
+) {
+  var text = "é".repeat(byte_step + start)
+  round_text_room(edit text)
+  for size in sizes.first_items(10) {
+    more = "x".repeat(size)
+    asked = sim.bytes_allocated(() => make_text_room(edit text, size))
+    expect sim.bytes_allocated(() => text.add(more)) == 0
+    expect asked < text.size + byte_step
+  }
 }

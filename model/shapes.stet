@@ -6,7 +6,7 @@ import ../coding/magnitudes { Magnitudes }
 import ../coding/odds { Odds, Symbol }
 import ../errors { DecodeError }
 import ./paths { PathId }
-import ./room { round_room, round_text_room }
+import ./room { make_room, make_text_room, round_text_room }
 import ./snippet { Snippet }
 
 pub type MemberId = u32
@@ -143,9 +143,7 @@ pub fn Shapes.round_room(edit self) {
   claim never panics
   claim identical(self, old self)
 
-  round_text_room(edit @keys, max_shape_bytes)
-  round_room(edit @members, max_shape_bytes / overhead)
-  round_room(edit @predictions, max_shape_bytes / overhead)
+  round_text_room(edit @keys)
 }
 
 pub inline fn Shapes.key(self, member: MemberId) -> Str {
@@ -224,6 +222,7 @@ pub inline fn Shapes.add_member(
     @last_keys[member_path] = place
   }
 
+  make_room(edit @members, 1, step: 4096)
   @members.push(Member { key_start: place.start, key_size: place.size, path: member_path })
   edit shapes = @paths[path].shapes
   shapes[shapes.size - 1].end += 1
@@ -240,6 +239,7 @@ fn add_key(edit keys: Text, key: Snippet) -> KeyPlace {
     if (old keys).is_boundary(at) { keys.is_boundary(at) }
   }
 
+  make_text_room(edit keys, key.size)
   keys.truncate(keys.size - padding.size)
   place = KeyPlace { start: u32(keys.size), size: u16(key.size) }
   key.with_bytes(bytes => keys.add(bytes.utf8() else panic("a key is text")))
@@ -276,6 +276,7 @@ fn Shapes.add_prediction(edit self, path: PathId, parent: MemberId) -> Predictio
   claim @extends(old self, path), @has_prediction(result)
 
   @reach(path)
+  make_room(edit @predictions, 1, step: 1024)
   @predictions.push(Prediction {})
   id = u32(@predictions.size)
   if parent != no_parent { @members[parent].children = id } else { @paths[path].orphans = id }
@@ -404,7 +405,9 @@ inline fn Shapes.reach(edit self, path: PathId) {
   claim identical(self, Shapes { ..old self, paths: @paths })
   claim @paths[path].orphans == if path < old @paths.size { (old @paths)[path].orphans } else { 0 }
 
-  if path >= @paths.size { @paths.grow_to(Int(path) + 1, PathShapes {}) }
+  if path < @paths.size { return }
+  make_room(edit @paths, Int(path) + 1 - @paths.size, step: 512)
+  @paths.grow_to(Int(path) + 1, PathShapes {})
 }
 
 pub inline fn Shapes.prefetch_members(self, shape: Shape) {

@@ -6,7 +6,7 @@ import ../coding/coder { Reader, Writer }
 import ../coding/magnitudes { Magnitudes }
 import ../coding/odds { Odds, Symbol }
 import ../errors { DecodeError }
-import ./room { round_room }
+import ./room { make_room }
 import ./snippet { Snippet }
 
 pub const max_piece_size = 1 << 15
@@ -66,14 +66,6 @@ pub fn Speller.new(window: Size, take code: Code) -> Speller<Code> {
   Speller { window, codes: [code] }
 }
 
-// For a copy that will go on growing.
-pub fn Speller.round_room(edit self) {
-  claim never panics
-  claim identical(self, old self)
-
-  round_room(edit @history, 2 * @window + max_piece_size + slack + growth)
-}
-
 // Makes room for a text at the end of the history. Returns how far back the path's last text began,
 // which is the first guess at a copy's distance, since a path's texts often line up.
 inline fn Speller.begin(edit self, edit spelling: Spelling, size: Size) -> Size {
@@ -107,9 +99,11 @@ inline fn Speller.distance_to_last(self, spelling: Spelling) -> Size {
 }
 
 fn Speller.grow(edit self, size: Size) {
-  proved require @end <= 2 * @window, size <= max_piece_size
+  proved require @end <= 2 * @window, size <= max_piece_size, @end + size + slack > @history.size
 
-  @history.grow_to(@end + size + slack + growth, 0)
+  wanted = @end + size + slack + growth
+  make_room(edit @history, wanted - @history.size)
+  @history.grow_to(wanted, 0)
 }
 
 fn Speller.add_code(edit self) -> u32 {

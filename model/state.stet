@@ -88,7 +88,6 @@ pub fn State.round_room(edit self) {
   claim identical(self, old self)
 
   @shapes.round_room()
-  @speller.round_room()
 }
 
 pub fn State.depth(self) -> Size { @outer.size }

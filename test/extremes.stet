@@ -22,7 +22,8 @@ fn heap_size() -> Int {
 }
 
 // `work` returns the largest `heap_size` that it saw.
-fn expect_within<E: Copy>(name: Str, most: Int, work: fn() -> Int fails E) fails E | tasks.StopReport {
+fn expect_within<E: Copy>(name: Str, most: Int, work: fn() -> Int fails E)
+    fails E | tasks.StopReport {
   peak = tasks.isolated(tasks.Limits { memory: far_limit }, () => work())
   Console.print("{name}: {peak} bytes between calls, and at most {most} are allowed")
   if peak > most { panic("that's too many") }

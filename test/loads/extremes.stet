@@ -1,4 +1,4 @@
-// Makes up streams that have every part of an end at its largest at once. A table's room can be
+// Makes up streams that fill every table and buffer of an end at once. A table's room can be
 // spent in several ways, each of which is the worst for a different list, so a Load picks among
 // them.
 
@@ -35,12 +35,15 @@ pub fn Load.send<E>(self, keys: [Int], emit: fn(Event) fails E) fails E {
   // From here, doubling would take the recent text to nearly twice its size.
   emit(:string(hex_text(960, edit rng)))
   fill_shapes(@shapes, edit rng, emit)
+
+  // These come before the objects, whose tables of keys would take paths and use few of their
+  // models.
+  paths = keys[..path_count].map(key => "{key}")
+  for key in paths { use_every_model(key, edit rng, emit) }
   for key in keys {
     for _ in 0..2 { object("{key}", [:begin_object, :end_object], emit) }
   }
 
-  paths = keys[..path_count].map(key => "{key}")
-  for key in paths { use_every_model(key, edit rng, emit) }
   fill_frames(edit rng, emit)
   (rounds, size) = if @strings is :most_entries { (90, 2) } else { (4, 900) }
   for _ in 0..rounds {
