@@ -5,6 +5,7 @@
 // back. From version 2 on, an encoder can also *wake* a table, by saying that a value which it left
 // out has come back. That earns as much as a short value does.
 
+import hint
 import ../coding/frames { Version }
 import ./speller { max_piece_size }
 
@@ -52,6 +53,7 @@ pub inline fn Entry.start(self) -> Size { @place >> 10 }
 
 pub inline fn Entry.size(self) -> Size {
   if not @is_long() { return @place & 1023 }
+  hint.cold_path()
   Int(@link >> member_shift) * long_size + Int(@place % long_size)
 }
 
@@ -266,7 +268,7 @@ pub inline fn StringTable.reuse(edit self, index: Size) {
   claim @entries.size == old @entries.size, @keeps(old self), @ends_at(@entries[index])
 
   edit entry = @entries[index]
-  earned = Int(entry.link & unused_flag != 0) * credit_for_reuse * entry.cost()
+  earned = Int(entry.link & unused_flag) * (credit_for_reuse / unused_flag) * entry.cost()
   entry.set_used()
   @earn(earned)
   @move_to(index)
