@@ -517,7 +517,7 @@ simd fn EventWriter.end_keys(edit self, object: PathId) {
 }
 
 inline fn EventWriter.write_string(edit self, path: PathId, text: Snippet) {
-  proved require @is_sound(), text.is_whole()
+  proved require @is_sound(), @has_path(path), text.is_whole()
   claim @has_only_written_since(old self)
 
   fingerprint = text.fingerprint()
@@ -530,7 +530,7 @@ inline fn EventWriter.write_string(edit self, path: PathId, text: Snippet) {
 // A path whose steps are small doesn't look up a number that's another such step. Before version 4
 // it looked up none.
 inline fn EventWriter.write_number(edit self, path: PathId, text: Snippet) {
-  proved require @is_sound(), text.is_whole()
+  proved require @is_sound(), @has_path(path), text.is_whole()
   claim @has_only_written_since(old self)
 
   fingerprint = text.fingerprint()
@@ -564,7 +564,7 @@ inline fn EventWriter.write_known(
   fingerprint: Fingerprint,
   is_number: Bool,
 ) -> Bool {
-  proved require @is_sound()
+  proved require @is_sound(), @has_path(path)
   claim @has_only_written_since(old self), @has_path(path)
   claim if result { @state.paths.models[path].strings.entries.size > 0 }
 

@@ -4,10 +4,10 @@ import ./coding/coder { Writer }
 import ./coding/frames { Version }
 import ./model/hashing { mixed }
 import ./model/ops { write_op }
-import ./model/paths { PathId, PathModel, Paths }
+import ./model/paths { PathId, PathModel, Paths, text_size_of }
 import ./model/room { make_room }
 import ./model/snippet { Snippet, head_size }
-import ./model/strings { Entry, StringTable, max_entries }
+import ./model/strings { Entry, StringTable, max_entries, max_string_bytes, size_of }
 import ./watch { Watch }
 
 // An encoder marks each entry with its text's fingerprint.
@@ -30,15 +30,25 @@ const max_probes = 8
 // `long_texts` has the entries that their fingerprints don't settle.
 internal type StringFinder { paths: List<Slots> = [], long_texts: List<u8> = [] }
 
-// Whether all that it holds is in proportion to the string tables, which have a capacity.
+// Whether it has the string tables' texts, and all that it holds is in proportion to those tables,
+// which have a capacity.
 internal spec fn StringFinder.fits(self, paths: Paths<Fingerprint>) -> Bool {
   opaque
 
   @long_texts.size <= paths.text_bytes()
+    and (every model in paths.models { has_texts_in(model.strings, @long_texts.size) })
     and @paths.size <= paths.models.size
     and every path, table in @paths {
       table.slots.size <= max_slots_per_entry * paths.models[path].strings.entries.size
     }
+}
+
+spec fn has_texts_in(table: StringTable<Fingerprint>, size: Int) -> Bool {
+  every entry in table.entries { is_in(entry, size) }
+}
+
+spec fn is_in(entry: Entry<Fingerprint>, size: Int) -> Bool {
+  entry.size() <= head_size or entry.start() + entry.size() <= size
 }
 
 // Whether it has only made slots for one path, which has this many entries.
@@ -58,7 +68,9 @@ internal spec fn StringFinder.has_only_hashed(
 
 internal fn StringFinder.new() -> StringFinder {
   claim every paths: Paths<Fingerprint> {
-    if paths.text_bytes() == 0 { result.fits(paths) }
+    if paths.text_bytes() == 0 and paths.models.all(model => model.strings.entries.is_empty()) {
+      result.fits(paths)
+    }
   }
 
   StringFinder {}
@@ -140,8 +152,10 @@ internal fn StringFinder.remember(
     identical(model.text_model, (old paths.models)[i].text_model)
   }
 
-  if paths.make_room_for_string(text.size, version) {
-    if version < 4 { self = StringFinder {} } else { @carry_over(edit paths) }
+  if paths.make_room_for_string(text.size, version) is some(size) {
+    // Older versions forget what they were watching for too.
+    if version < 4 { @paths.clear() }
+    @carry_over(edit paths, size)
   }
 
   if path >= @paths.size { @paths.grow_to(Int(path) + 1, Slots {}) }
@@ -152,20 +166,59 @@ internal fn StringFinder.remember(
   @long_texts.extend(text.long_bytes())
 }
 
-// Drops the slots and texts of the tables that have been emptied. What it's watching for is kept.
-fn StringFinder.carry_over(edit self, edit paths: Paths<Fingerprint>) {
+// Drops the slots and texts of the tables that have been emptied, which leaves at most `size` bytes
+// of text.
+fn StringFinder.carry_over(edit self, edit paths: Paths<Fingerprint>, size: Size) {
+  proved require paths.is_sound(), size == paths.text_size(), size < max_string_bytes
+  proved require @paths.size <= paths.models.size
+  proved require every model in paths.models { has_texts_in(model.strings, @long_texts.size) }
+  claim never panics
+  claim every model in paths.models { has_texts_in(model.strings, @long_texts.size) }
+  claim paths.is_sound(), paths.has_counts_of(old paths), @long_texts.size <= size
+  claim @paths.size == old @paths.size
+  claim every path, table in @paths {
+    table.slots.size
+      == if paths.models[path].strings.entries.is_empty() {
+        0
+      } else {
+        (old @paths)[path].slots.size
+      }
+  }
+
   for path, edit table in @paths {
     if paths.models[path].strings.entries.is_empty() { table = Slots { watch: table.watch.take() } }
   }
 
   var kept = List<u8>()
-  kept.reserve_exact(paths.text_bytes())
-  for edit model in paths.models { carry_table(edit model.strings, @long_texts, edit kept) }
+  kept.reserve_exact(size)
+  for path in 0..paths.models.size {
+    invariant paths.is_sound() and paths.has_counts_of(old paths)
+    invariant kept.size <= text_size_of((old paths.models)[..path])
+    invariant every i in 0..path { has_texts_in(paths.models[i].strings, kept.size) }
+    invariant every i in path..paths.models.size {
+      identical(paths.models[i].strings, (old paths.models)[i].strings)
+    }
+
+    carry_table(edit paths.models[path].strings, @long_texts, edit kept)
+  }
+
   @long_texts = kept
 }
 
 fn carry_table(edit table: StringTable<Fingerprint>, long_texts: [u8], edit kept: List<u8>) {
+  proved require has_texts_in(table, long_texts.size)
+  proved require kept.size + table.text_size() < max_string_bytes
+  claim never panics
+  claim has_texts_in(table, kept.size), table.has_notes_of(old table)
+  claim old kept.size <= kept.size <= old kept.size + (old table).text_size()
+
   for index in 0..table.entries.size {
+    invariant table.has_notes_of(old table)
+    invariant old kept.size <= kept.size <= old kept.size + size_of((old table.entries)[..index])
+    invariant every i, entry in table.entries {
+      is_in(entry, if i < index { kept.size } else { long_texts.size })
+    }
+
     (start, size) = (table.entries[index].start(), table.entries[index].size())
     table.carry_over(index, kept.size)
     if size > head_size { kept.extend(long_texts[start..start + size]) }

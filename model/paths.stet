@@ -122,12 +122,21 @@ pub spec fn PathModel.has_code_in(self, count: Int) -> Bool {
   @text_model is not some(spelling) or spelling.has_code_in(count)
 }
 
-pub fn Paths.entry_count(self) -> Int { @models.sum(model => model.strings.entries.size) }
+pub spec fn Paths.entry_count(self) -> Int { entry_count_of(@models) }
+
+spec fn entry_count_of<Mark: Plain>(models: [PathModel<Mark>]) -> Int {
+  models.sum(model => model.strings.entries.size)
+}
 
 // What the string tables have left to spend on their texts, of the bytes that have been counted.
-pub fn Paths.text_bytes(self) -> Int { @string_bytes - entry_overhead * @entry_count() }
+pub spec fn Paths.text_bytes(self) -> Int { @string_bytes - entry_overhead * @entry_count() }
 
-pub spec fn Paths.text_size(self) -> Int { @models.sum(model => model.strings.text_size()) }
+// The size of all the entries' texts.
+pub spec fn Paths.text_size(self) -> Int { text_size_of(@models) }
+
+pub spec fn text_size_of<Mark: Plain>(models: [PathModel<Mark>]) -> Int {
+  models.sum(model => model.strings.text_size())
+}
 
 // Whether all that has changed since `earlier` is the routes, and new paths that have no values.
 pub spec fn Paths.extends(self, earlier: Paths<Mark>) -> Bool {
@@ -280,64 +289,87 @@ pub inline fn Paths.is_stray(self, path: PathId, key: KeyHash, version: Version)
 fn member_hash(path: PathId, key: KeyHash) -> u64 { u64(key) ^ mixed(path) }
 
 // Counts a text that's about to join a string table. When the tables have used all their room
-// between them, some are emptied first, which lets a long stream follow values that drift. Returns
-// whether that happened. The caller then has to carry over each entry that's left.
-pub inline fn Paths.make_room_for_string(edit self, size: Size, version: Version) -> Bool {
+// between them, some are emptied first, which lets a long stream follow values that drift. If so,
+// it returns the size of the texts that are left, and the caller has to carry over each of their
+// entries.
+pub inline fn Paths.make_room_for_string(edit self, size: Size, version: Version) -> Size? {
   proved require @is_sound(), size <= max_entry_size
   claim never panics
   claim terminates
   claim @is_sound(), @models.size == old @models.size
-  claim if result { @text_bytes() == @text_size() + size + entry_overhead }
-  claim if result { @has_only_emptied(old self) }
-  claim result or identical(@models, old @models)
-  claim result or @text_bytes() == (old self).text_bytes() + size + entry_overhead
+  claim if result is some(left) {
+    @has_only_emptied(old self)
+      and left == @text_size()
+      and @text_bytes() == left + size + entry_overhead
+  }
+
+  claim result is not none or identical(@models, old @models)
+  claim result is not none or @text_bytes() == (old self).text_bytes() + size + entry_overhead
   claim every path, model in @models { identical(model.text_model, (old @models)[path].text_model) }
 
   is_full = @string_bytes + bytes_to_keep(size) > @string_capacity
-  if is_full { @forget_strings(size, version) }
+  kept: Size? = if is_full { @forget_strings(size, version) } else { none }
   @string_bytes += bytes_to_keep(size)
-  is_full
+  kept
+}
+
+// Whether each path has as many entries as it had, and the same model of its text.
+pub spec fn Paths.has_counts_of(self, earlier: Paths<Mark>) -> Bool {
+  @models.size == earlier.models.size
+    and @text_bytes() == earlier.text_bytes()
+    and every path, model in @models {
+      model.strings.entries.size == earlier.models[path].strings.entries.size
+        and identical(model.text_model, earlier.models[path].text_model)
+    }
 }
 
 // Whether each string table is as it was, or has been cleared.
 pub spec fn Paths.has_only_emptied(self, earlier: Paths<Mark>) -> Bool {
-  @models.size == earlier.models.size and every path, model in @models {
-    before = earlier.models[path]
-    (identical(model.strings, before.strings) or model.strings.is_cleared_from(before.strings))
-      and identical(model.text_model, before.text_model)
-  }
+  @models.size == earlier.models.size
+    and every path, model in @models { model.is_kept_or_emptied(earlier.models[path]) }
+}
+
+spec fn PathModel.is_kept_or_emptied(self, earlier: PathModel<Mark>) -> Bool {
+  (identical(@strings, earlier.strings) or @strings.is_cleared_from(earlier.strings))
+    and identical(@text_model, earlier.text_model)
+    and identical(@routes, earlier.routes)
 }
 
 // Empties enough tables that an eighth of the room is free once a text of this size has been added.
-// Before version 4, it empties them all.
-fn Paths.forget_strings(edit self, size: Size, version: Version) {
+// Before version 4, it empties them all. Returns the size of the texts that are left.
+fn Paths.forget_strings(edit self, size: Size, version: Version) -> Size {
   proved require @is_sound(), size <= max_entry_size
   claim never panics
   claim terminates
   claim @is_sound(), @has_only_emptied(old self), @string_capacity == old @string_capacity
-  claim @text_bytes() == @text_size()
+  claim result == @text_size(), result == @text_bytes()
   claim @string_bytes <= max(@string_capacity - bytes_to_keep(size), 0)
 
   room = max(@string_capacity * 7 / 8 - bytes_to_keep(size), 0)
-  kept = if version < 4 { List.filled(@models.size, 0) } else { @choose_tables(room) }
-  for path, edit model in @models {
-    if kept[path] == 0 { model.forget_strings(version) }
-  }
+  kept = if version < 4 { List.filled(@models.size, 0) } else { choose_tables(@models, room) }
+  (bytes, text_size) = keep_tables(edit @models, kept, version)
+  @string_bytes = bytes
+  text_size
+}
 
-  @string_bytes = kept.sum()
+// Whether it has each table's bytes, or 0 for one that isn't kept.
+spec fn is_choice_of<Mark: Plain>(kept: [Int], models: [PathModel<Mark>]) -> Bool {
+  kept.size == models.size and every path, bytes in kept {
+    bytes >= 0 and (bytes == 0 or bytes == models[path].strings.bytes())
+  }
 }
 
 // Chooses the tables to keep in this much room, by their standing and then the smallest first.
-// Returns each one's bytes if it's kept, and otherwise 0.
-fn Paths.choose_tables(self, room: Size) -> List<Int> {
+fn choose_tables<Mark: Plain>(models: [PathModel<Mark>], room: Size) -> List<Int> {
   claim never panics
   claim terminates
-  claim result.size == @models.size, result.sum() <= room
-  claim every path, bytes in result { bytes == 0 or bytes == @models[path].strings.weigh().1 }
+  claim is_choice_of(result, models), result.sum() <= room
 
-  weights = @models.map(model => model.strings.weigh())
-  var kept = List.filled(@models.size, 0), left = room
+  weights = models.map(model => model.strings.weigh())
+  var kept = List.filled(models.size, 0), left = room
   for path in weights.sorted_indexes((a, b) => (Int(a.0), a.1) < (Int(b.0), b.1)) {
+    invariant is_choice_of(kept, models) and left >= 0 and kept.sum() + left <= room
+
     (_, bytes) = weights[path]
     if bytes > left { break }
     kept[path] = bytes
@@ -345,6 +377,41 @@ fn Paths.choose_tables(self, room: Size) -> List<Int> {
   }
 
   kept
+}
+
+// Empties the other tables. Returns the bytes that are left, and how many of those are text.
+fn keep_tables<Mark: Plain>(
+  edit models: [PathModel<Mark>],
+  kept: [Int],
+  version: Version,
+) -> (Size, Size) {
+  proved require is_choice_of(kept, models), kept.sum() <= max_string_bytes
+  claim never panics
+  claim terminates
+  claim every path, model in models { model.is_kept_or_emptied((old models)[path]) }
+  claim result.0 == kept.sum(), result.1 == text_size_of(models)
+  claim result.0 == result.1 + entry_overhead * entry_count_of(models)
+
+  var bytes = 0, entries = 0
+  for path in 0..models.size {
+    invariant every i, model in models {
+      if i < path {
+        model.is_kept_or_emptied((old models)[i])
+      } else {
+        identical(model, (old models)[i])
+      }
+    }
+
+    invariant bytes == kept[..path].sum() and entries == entry_count_of(models[..path])
+    invariant bytes == text_size_of(models[..path]) + entry_overhead * entries
+    invariant 0 <= entry_overhead * entries <= bytes
+
+    if kept[path] == 0 { models[path].forget_strings(version) }
+    bytes += kept[path]
+    entries += models[path].strings.entries.size
+  }
+
+  (bytes, bytes - entry_overhead * entries)
 }
 
 // Returns a new path, or if there's no room, the shared one that `hash` picks.

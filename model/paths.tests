@@ -31,12 +31,12 @@ test "the string tables are emptied when they've used their room" {
   var paths = Paths<u8>.new(10, 3 * bytes_to_keep(3))
   items = paths.follow(root, :items)
   for i in 0..3 {
-    expect not paths.make_room_for_string(3, version: 2)
+    expect paths.make_room_for_string(3, version: 2) is none
     paths.models[root].strings.add(0, 3 * i, 3, false)
   }
 
   expect paths.models[root].strings.entries.size == 3
-  expect paths.make_room_for_string(3, version: 2)
+  expect paths.make_room_for_string(3, version: 2) == 0
   paths.models[items].strings.add(0, 0, 3, false)
   expect paths.models.map(model => model.strings.entries.size) == [0, 1]
 }

@@ -41,6 +41,7 @@ pub const max_entries = max_string_bytes / entry_overhead
 // A size from `long_size` up doesn't fit. So `place` has `long_size` plus the remainder by that,
 // and the top bits of `link` have the quotient in place of a path.
 pub type Entry<Mark: Plain> { pub readonly mark: Mark, place: u32, link: u32 }
+  claim @size() <= max_entry_size
 
 const long_size = 512
 const number_flag: u32 = 1
@@ -199,7 +200,17 @@ pub inline fn StringTable.earn(edit self, credit: Size) {
 
 pub fn bytes_to_keep(size: Size) -> Int { size + entry_overhead }
 
-pub spec fn StringTable.text_size(self) -> Int { @entries.sum(entry => entry.size()) }
+pub spec fn StringTable.text_size(self) -> Int {
+  claim result >= 0
+
+  size_of(@entries)
+}
+
+pub spec fn size_of<Mark: Plain>(entries: [Entry<Mark>]) -> Int {
+  entries.sum(entry => entry.size())
+}
+
+pub spec fn StringTable.bytes(self) -> Int { @text_size() + entry_overhead * @entries.size }
 
 // Whether a table's values have recurred since the tables were last full, only before that, or
 // never. They count if they hold a sixteenth of its bytes, which is half of what keeps it adding.
@@ -209,11 +220,12 @@ pub type Standing = busy | idle | unused
 pub fn StringTable.weigh(self) -> (Standing, Size) {
   claim never panics
   claim terminates
-  claim result.1 == @text_size() + entry_overhead * @entries.size
+  claim result.1 == @bytes()
 
   var bytes = 0, used = 0, busy = 0
   for at, entry in @entries {
-    invariant bytes == @entries[..at].sum(done => done.size()) + entry_overhead * at
+    invariant bytes == size_of(@entries[..at]) + entry_overhead * at
+    invariant 0 <= used <= bytes and 0 <= busy <= bytes <= at * bytes_to_keep(max_entry_size)
 
     weight = bytes_to_keep(entry.size())
     bytes += weight
@@ -224,16 +236,20 @@ pub fn StringTable.weigh(self) -> (Standing, Size) {
   (if 16 * busy >= bytes { :busy } else if 16 * used >= bytes { :idle } else { :unused }, bytes)
 }
 
+// Whether each of its entries has the size and the note that it had in `earlier`.
+pub spec fn StringTable.has_notes_of(self, earlier: StringTable<Mark>) -> Bool {
+  @entries.size == earlier.entries.size and every i, entry in @entries {
+    entry.size() == earlier.entries[i].size() and entry.noted() == earlier.entries[i].noted()
+  }
+}
+
 // Keeps an entry when the tables have been full. Its text is now at `start`.
 pub inline fn StringTable.carry_over(edit self, index: Size, start: Size) {
   proved require index < @entries.size, start < max_string_bytes
   claim never panics
-  claim @entries.size == old @entries.size
+  claim @has_notes_of(old self)
   claim every i, entry in @entries {
-    before = (old @entries)[i]
-    entry.size() == before.size()
-      and entry.noted() == before.noted()
-      and entry.start() == if i == index { start } else { before.start() }
+    entry.start() == if i == index { start } else { (old @entries)[i].start() }
   }
 
   @entries[index].carry_over(start)

@@ -73,7 +73,7 @@ pub fn StringTable.emptied(self, version: Version) -> StringTable {
 pub fn StringTable.emptied_but_watching(self) -> StringTable {
   StringTable {
     credit: @credit,
-    watched: @watched,
+    watched: copy @watched,
     watched_count: @watched_count,
     left_out: @left_out,
     next_watched: @next_watched,
