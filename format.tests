@@ -63,6 +63,22 @@ fn exponents_script() -> Text {
     + `{ v: #6.02e23 } { v: #1.6e-19 } { v: #3e8 } { v: #9.1e-31 } `.repeat(25)
 }
 
+// The string tables fill several times, while they hold values that recur, that used to, and that
+// never have. Then come numbers that jump after a counter.
+fn crowding_script() -> Text {
+  var rng = random.new(1), script = tokens_script()
+  for i in 0..3000 {
+    (retried, id) = (random_text(300 + 2 * i, edit rng), random_text(2000, edit rng))
+    script.add("\{ user: u{i % 200} retried: [ {retried} {retried} ] id{i / 500}: {id} } ")
+  }
+
+  for i in 0..3000 {
+    script.add("\{ n: #{if i < 30 { i } else { (i / 30 % 7) << 18 }} } ")
+  }
+
+  script + tokens_script()
+}
+
 fn in_version(version: Int, events: [Event]) -> List<u8> {
   var encoder = plain.Encoder.new(version), stream = List<u8>()
   for event in events { encoder.add(event, edit stream) }
@@ -113,6 +129,26 @@ test "long streams of version 2 are still read" {
 
   stream = in_version(2, events_of(script))
   expect crc.crc32(0, stream) == checksum
+  expect_read(stream, script)
+}
+
+test "a stream of version 4 is still written and read" {
+  pinned = "6453047913fe7d2b019b9815d7b4fce3ae8dcaa04fd13b59cb1afff8b616a6f8e700cd5e381e"
+  expect codec.hex(compress(events_of(short_script))) == pinned
+  expect_read(try codec.from_hex(pinned), short_script)
+}
+
+test "long streams of version 4 are still written and read" {
+  set_time_limit(120s)
+  (script, checksum) = each(
+    (long_script(), 3_035_836_566),
+    (recovering_script(), 2_404_234_458),
+    (tokens_script() + map_script() + exponents_script(), 1_228_922_212),
+    (crowding_script(), 3_020_761_129),
+  )
+
+  stream = compress(events_of(script))
+  expect crc.crc32(0, stream) == checksum and stream == in_version(4, events_of(script))
   expect_read(stream, script)
 }
 
@@ -175,6 +211,25 @@ const pinned_primers = [
     script: `{ id: #9 at: [ #1.75 ] id: tea ok: true } { new: tea }`,
     message: "6453035d57fb6eda63665b410a4e65103ea8c415d77d016fcfeccf0160db0cda",
   },
+  PinnedPrimer {
+    version: 4,
+    samples: "",
+    id: "942d577f83e00d25",
+    saved: "645002942d577f83e00d257d3b086c13354f7a2faa010d78e8825f9de4a449829e0855",
+    script: "null",
+    message: "645305942d577f83e00d250d02000847a31375",
+  },
+  PinnedPrimer {
+    version: 4,
+    samples: short_script,
+    id: "0c8b32d6aad15061",
+    saved: """
+      6450026453046c10fb5ee9f9a8ba170bb746a34f79eeb608cb1afff8b616a6f8e700ba3116791c069d375f1a9a
+      036cbb57570c8b32d6aad15061da55f2b1c3615dfec77998faac51a0de23c997cc83b01bf3
+      """,
+    script: `{ id: #9 at: [ #1.75 ] id: tea ok: true } { new: tea }`,
+    message: "6453050c8b32d6aad15061410a4e65103ea8c415d77d016fcfeccf0196fa6020",
+  },
 ]
 
 fn bytes_of(hex: Str) -> List<u8> {
@@ -199,12 +254,21 @@ test "primers and their messages are still written the same" {
 
 // These are too large to keep, so the plain version writes them again. An id pins all of a primer.
 test "large primers and long primed streams are still written and read" {
+  set_time_limit(120s)
   (version, samples, id, script, checksum) = each(
     (2, long_script(), "3f7178f34cef29c7", recovering_script(), 2_786_234_004),
     (2, waking_script(), "314747b2ec1615a6", long_script() + recovering_script(), 2_323_629_471),
     (2, tokens_script(), "9cddddef9fc030ff", tokens_script(), 1_757_774_294),
     (2, map_script(), "ec67299d4fd0dcc5", map_script(), 1_483_602_749),
     (2, exponents_script(), "8b3968dafcfb2a66", exponents_script(), 2_560_596_788),
+    (4, long_script(), "465b32dad4c5a7e5", recovering_script(), 691_073_230),
+    (
+      4,
+      tokens_script() + map_script(),
+      "5af26fdfcbd27a86",
+      exponents_script() + crowding_script(),
+      3_616_953_930,
+    ),
   )
 
   plain_one = plain_primer.Primer(events_of(samples), version: version)

@@ -132,6 +132,7 @@ fn check_room(orders: [Str]) {
   if builder_of(orders[..10_000]).is_full() { panic("10,000 orders should fit") }
   expect_id(older_primer_of(orders[..count_fitting(orders)]), "89ae9a667086218d")
   primer = primer_of(orders, repeats: 10)
+  expect_id(primer, "d7eebcbeef420314")
   saved = primer.save()
   expect_at_most("bytes for the primer of a million orders", saved.size, 4 << 20)
   expect_at_most("ms to load it", time_of(() => _ = Primer.load(saved)).ms(), 1999)
@@ -145,16 +146,17 @@ fn check_room(orders: [Str]) {
 }
 
 fn main() {
-  for (name, most, older_id) in [
-    ("orders", 52, "e713fb797b2baae8"),
-    ("logs", 59, "68807c7ffb2e40b5"),
-    ("metrics", 41, "d4924b03cf77ff49"),
-    ("sparse", 37, "4f2b5198c70a353b"),
+  for (name, most, older_id, id) in [
+    ("orders", 52, "e713fb797b2baae8", "bfcfaaae1250d4b5"),
+    ("logs", 59, "68807c7ffb2e40b5", "53ff6344537ac6cd"),
+    ("metrics", 41, "d4924b03cf77ff49", "5beeb1ec131178d4"),
+    ("sparse", 37, "4f2b5198c70a353b", "e1d4f64c087a07d7"),
   ] {
     documents = benchmark_set(name)
     lines = documents.lines()
     (older, primer) = (older_primer_of(lines[..1000]), primer_of(lines[..1000]))
     expect_id(older, older_id)
+    expect_id(primer, id)
     older_size = check_messages(lines[99_000..], older)
     expect_at_most("bytes for {name} with an older primer", older_size, 1000 * most)
     size = check_messages(lines[99_000..], primer)
