@@ -1,5 +1,9 @@
 # Notes
 
+## Open questions
+- Does rule 8 cover keys of over 32 KiB? The ticket only gives that limit for values. Such a key is sent in pieces, as a value is, and has never been learned. So the limit is taken to be for both.
+- Is rule 10 meant to hold when the useful tables are nearly full? If they hold over 3.5 of their 4 MiB, the values that a new path takes on trust can fill the rest, and a useful table is then emptied too. Freeing less than an eighth at a time would let a short hostile stream keep a decoder packing its tables.
+
 ## Rules that must always hold
 1. I get back exactly the events that I put in, with the same key order, repeated keys and spelling of numbers.
 2. Nothing is dropped or refused because a table is full.

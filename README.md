@@ -39,10 +39,23 @@ The events are `begin_object`, `key(text)`, `end_object`, `begin_array`, `end_ar
 | `compress(events)`, `decompress(bytes, visit)` | Do all of that for a stream that's in memory. |
 
 - **Keep one stream open** for as long as you can. The savings come from what earlier documents taught it, so the bytes have to arrive in order. If messages have to be readable alone, use a [primer](#primers).
-- **Upgrade readers first.** Encoders write version 2 of the format, or version 3 with a primer. A release that's older than the version refuses it at its start, as `not_a_stream`. Decoders read all three versions, and tell them apart by themselves.
+- **Upgrade readers first.** Encoders write version 4 of the format, or version 5 with a primer, or version 3 with an [older primer](#older-primers). A release that's older than the version refuses it at its start, as `not_a_stream`. Decoders read all five versions, and tell them apart by themselves.
+- **Keys and values of up to 32 KiB are learned.** A longer one is only ever copied from the last 1 MiB of text.
 - **A stream recovers from keys or values that never recur,** such as a large map or a run of ids. Their path stops adding them, but watches about one in 32, and starts again when one that it's watching comes back. If n values then come in turn, that takes at most 3n + 40 of them, and learning all n takes a few more turns. One value among one-offs has to come about 30 times, or about as many times as there are one-offs between its turns, if that's more. A record whose keys stay the same only has to come four times, or a few more if its keys are noticed one by one.
-- **Memory** is about 1.3 MB for the two ends of a stream after 1,000 documents. It levels off under 30 MB at each end when every table is full, plus the longest text. `Encoder.new` and `Decoder.new` take `Limits { max_depth, max_text_size }`, which default to 10,000 levels and 64 MiB.
+- **Memory** is about 1.3 MB for the two ends of a stream after 1,000 documents. On any stream, an encoder's heap stays under 35 MB and a decoder's under 30 MB, plus the longest text. `Encoder.new` and `Decoder.new` take `Limits { max_depth, max_text_size }`, which default to 10,000 levels and 64 MiB. Each level past 10,000 adds up to 32 bytes.
 - **With a sender that you don't trust,** lower those limits, and count what `visit` gets, since a few bytes can stand for a great many events. A number can be any text, so check its spelling before you print it as JSON. As with any compressor, the size of a stream can give away a secret that's mixed with an attacker's text.
+
+## When room runs short
+No rule can know what will recur, so each of these has cases where it stops helping. Those only cost bytes.
+
+**When the string tables hold 4 MiB, just enough of them are emptied to free an eighth.** Tables whose values have never recurred go first, then those whose values haven't since the room last ran out, and then the rest. Among each of those, the largest goes first. A value counts for its size plus 32 bytes. So a field whose values seldom recur, such as a request id with some retries, loses its own table and leaves the others alone. It stops helping in these cases:
+
+- The steady field has the largest table. Beside one field that keeps growing, that's from about 2 MiB, or 32,000 ids of 32 characters. Beside several, it's sooner.
+- Under a sixteenth of the steady field's values come back in the time that the others take to fill the room. That can be so if it comes in bursts, or their values are long.
+- The tables that have been of use hold over 3.5 MiB. Then even a field whose values never recur can have one of them emptied.
+- A table that's kept is kept whole. So while a sixteenth of its values go on coming, the rest hold room that a larger table could have used.
+
+**Once half of the 4,096 paths are taken, a key has to recur to get one.** So maps of one-off ids, even nested ones, leave the rest for the records that follow. It stops helping when the other half is taken too, by keys that did recur or by thousands of levels of nesting. A large map that's sent several times can do that. Paths are never given back, so later ones then share their models by their last key.
 
 ## Abandoning a document
 If your source fails partway through a document, abandon it and go on. The stream then has the bytes that it would have had if you'd never begun it, so readers need no upgrade. Earlier documents are kept, flushed or not. Between documents the call does nothing.
@@ -114,7 +127,7 @@ fn main() {
 | `builder.is_full()` | Says whether samples are being left out. |
 | `builder.finish()` | Ends the samples, and returns the primer. There may be no samples. |
 | `primer.save()`, `Primer.load(bytes)` | Turn it into at most 4 MiB and back. Loading fails with `not_a_primer` or `damaged`. |
-| `primer.id()` | Returns the start of its SHA-256, which prints as 16 hex digits. The same samples give the same id. |
+| `primer.id()` | Returns the start of its SHA-256, which prints as 16 hex digits. In one version of the format, the same samples give the same id. |
 | `Encoder.new(primer: primer)` | Starts a stream that carries that id, and is otherwise ordinary. |
 | `Decoder.new(primers: [a, b])` | Picks the primer that the stream names, if it names one. If that isn't there, `read` fails with `missing_primer(id)` before any event. |
 
@@ -123,7 +136,7 @@ fn main() {
 - **The first samples count,** up to the first one that doesn't fit. That one and all that follow are left out, so put the typical ones first. There's room for 4,194,304 events and bytes of text together, which is about 15,000 benchmark orders. The saved size can run out first, as it does after half a million tiny samples.
 - **A loaded primer takes** 0.3 to 0.7 MB for 1,000 benchmark documents, and 1 to 5 MB when it's full of them. Samples that were made to crowd every table took 18 MB. Its copies share that memory, and it never changes, so any number of streams can use it at once.
 - **Load it once.** That learns the samples again, which takes 3 ms for 1,000 orders and 50 ms for a full primer. The worst that we made took 0.2 s, and one that's two million levels deep needed 75 MB meanwhile.
-- **Starting a stream copies that end's tables,** and those count toward its 30 MB. So a smaller primer is quicker. Writing and reading an order takes 12 µs with no primer, 18 µs with 1,000 samples and about 80 µs with a full one, which only saves two more bytes.
+- **Starting a stream copies that end's tables,** and those count toward its 35 or 30 MB. So a smaller primer is quicker. Writing and reading an order takes 12 µs with no primer, 18 µs with 1,000 samples and about 80 µs with a full one, which only saves two more bytes.
 
 Here the samples are a benchmark set's first 1,000 documents, and each of its last 1,000 is a message. The sizes are averages, and include the id and the checksum.
 
@@ -133,6 +146,13 @@ Here the samples are a benchmark set's first 1,000 documents, and each of its la
 | logs | 39 KB | 146 bytes | 55 bytes |
 | metrics | 13 KB | 59 bytes | 38 bytes |
 | sparse | 24 KB | 99 bytes | 34 bytes |
+
+### Older primers
+A primer that was saved before version 4 still loads, with the same id. Its streams are still written in version 3, so its readers need no upgrade. But they learn as they did then. No value of over 512 bytes is learned, nor are some numbers after a counter, and neither rule for [when room runs short](#when-room-runs-short) applies. To get those:
+
+1. Upgrade the readers. An older release refuses a new primer, as `not_a_primer`.
+2. Make the primer again. The same samples get a new id.
+3. Give the readers both primers, and then give the writers the new one. Keep the older one for as long as its messages may be read.
 
 ## The demo
 demo/ packs and unpacks JSON Lines. Its JSON parser doesn't keep spaces or the way that a string was escaped. `unpack` stops with an error at a number whose spelling isn't JSON, and prints none of it.
@@ -184,6 +204,7 @@ The encoder holds about 64 KB of events, so that it knows an object's keys befor
 | Values that recur move to the front of their table. If one that a stopped table left out comes back, the encoder wakes the table. | model/paths.stet, watch.stet |
 | A new number is its digits, or a step from the last one. | model/numbers.stet |
 | A new string is literal bytes and copies of recent text. | model/speller.stet |
+| A large list grows by small steps, where doubling would waste up to half of it. | model/room.stet |
 | Adaptive rANS and Huffman codes turn all that into bytes. | coding/ |
 | A saved primer is a stream of its samples. Loading runs that through both ends, and keeps their tables. | primer.stet |
 | With many streams open, most of the time goes in waiting for memory. So each end fetches a document's models before it codes it. | model/forecast.stet |
@@ -196,7 +217,7 @@ The encoder holds about 64 KB of events, so that it knows an object's keys befor
 
 **Once a decoder's `read` has failed,** every later call fails. A `finish` that comes too early doesn't stop it.
 
-**What each end learns has a largest size, however long the stream is.** That covers the paths, the shapes, the string tables, the recent text, the byte codes and what the encoder uses to look things up. The events that the encoder holds back are bounded too, as are the decoder's unfinished frame, open containers and longest text. These bounds count items and not bytes, and leave out the encoder's buffers for one frame and one of its lists of open containers. So the 30 MB is only tested.
+**What each end learns has a largest size, however long the stream is.** That covers the paths, the shapes, the string tables, the recent text, the byte codes and what the encoder uses to look things up. The events that the encoder holds back are bounded too, as are the decoder's unfinished frame, open containers and longest text. These bounds count items and not bytes, and leave out the encoder's buffers for one frame and one of its lists of open containers. So the 35 and 30 MB are only tested.
 
 **A full table never makes the encoder refuse a call.** `add`, `finish` and `abandon` are refused just when the stream has ended, the event can't come next or passes a limit, `finish` comes inside a document, or `abandon` comes when the encoder no longer holds the document's beginning. That it keeps track of which events can come next is only tested, on every short series of events.
 
@@ -224,17 +245,18 @@ The encoder holds about 64 KB of events, so that it knows an object's keys befor
 ### Tested, and not proved
 - The decoder yields exactly the events that were added, and all of them after a flush. This runs on generated streams, with tables so small that they fill, and on one huge document at the real sizes (test/large.stet).
 - A stream with abandoned documents has the bytes of one without them, with a primer or not, and a document within the sizes above can be abandoned wherever a frame ends (abandon.tests). That also runs on generated streams against an encoder that goes back to a copy of itself (streams.tests), and on 100,000 orders (test/abandon.stet).
-- Streams of version 1 give back their events: generated ones, and eight whose bytes are pinned (format.tests, test/version_1.stet). A stream whose version byte has been changed yields nothing.
+- Streams of versions 1 and 2 give back their events: generated ones, and twelve whose bytes are pinned (format.tests, test/version_1.stet). A stream whose version byte has been changed yields nothing.
 - A stream with any one bit flipped, or cut short anywhere, yields only true events and then fails.
-- Hostile streams with good checksums don't make the decoder yield badly nested events, or texts that pass its limit. That runs for all three versions with tiny tables, and for the first two at the real sizes as they fill (test/hostile.stet). A frame can't make it spell more text than an encoder's frame holds.
-- Neither end grows once its tables are full, on seven kinds of stream (memory.tests). At the real sizes, each stays under 30 MB of heap on a stream that fills every table again and again, as do a decoder of version 1 and both ends with a crowded primer (test/memory.stet).
+- Hostile streams with good checksums don't make the decoder yield badly nested events, or texts that pass its limit. That runs for all five versions with tiny tables, and for the three unprimed ones at the real sizes as they fill (test/hostile.stet). A frame can't make it spell more text than an encoder's frame holds.
+- Neither end grows once its tables are full, on seven kinds of stream (memory.tests). At the real sizes, each stays under 30 MB of heap on a stream that fills every table again and again, as do decoders of the older versions and both ends with a crowded primer (test/memory.stet). Each keeps to its promise on twelve mixes of the worst loads that we could make, in versions 3 and 4 (test/extremes.stet).
 - A record that keeps coming stops paying for its keys, and they get their own models, whatever maps and shapes came before it. Values that begin to recur after a path has stopped cost about what they do on a fresh stream (learning.tests, test/recovery.stet). The limit of 3n + 40 is tested in watch.tests.
-- Paths whose values never recur don't keep emptying the string tables (learning.tests).
+- Texts of any size up to 32 KiB are learned, as are numbers that aren't close after any counter, and a record's paths after nested maps (learning.tests, test/recovery.stet).
+- Paths whose values never or seldom recur don't empty a steady path's string table, and values that no longer come give up their room (learning.tests, test/recovery.stet).
 - Shapes are predicted from their parents, and a path whose values rarely recur stops adding to its table.
-- Version 2 doesn't change between releases. Three sample streams pin its bytes (format.tests).
+- Version 4 doesn't change between releases. Five sample streams pin its bytes (format.tests).
 - Primed streams give back exactly their events, only with their own primer, and within each end's own limits, whatever other streams use that primer (messages.tests, streams.tests). A stream names its primer by 64 bits of a SHA-256, and its 32-bit checksums depend on the rest.
 - A saved primer with any one bit flipped, cut short anywhere or added to is refused. One that's forged with good checksums is refused or works, and one that stands for billions of events is soon refused (primer.tests).
-- Saved primers, their ids and their messages don't change between releases. Five are pinned with their streams (format.tests), and five more by their ids. test/primers.stet also checks the sizes and the time of the benchmark's messages.
+- Saved primers, their ids and their messages don't change between releases. Twelve are pinned with their streams (format.tests), and ten more by their ids. test/primers.stet also checks the sizes and the time of the benchmark's messages.
 - The package writes the same bytes as its untuned version in test/plain, on generated streams and at the real sizes (test/same_bytes.stet). On hostile streams both yield the same events and fail in the same way.
 
 ### Checked at run time
