@@ -5,7 +5,6 @@
 // back. From version 2 on, an encoder can also *wake* a table, by saying that a value which it left
 // out has come back. That earns as much as a short value does.
 
-import hint
 import ../coding/frames { Version }
 import ./speller { max_piece_size }
 
@@ -54,7 +53,6 @@ pub inline fn Entry.start(self) -> Size { @place >> 10 }
 
 pub inline fn Entry.size(self) -> Size {
   if not @is_long() { return @place & 1023 }
-  hint.cold_path()
   Int(@link >> member_shift) * long_size + Int(@place % long_size)
 }
 
