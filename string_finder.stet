@@ -98,6 +98,7 @@ internal inline fn StringFinder.write(
     index = @find(path, table.entries, text, fingerprint, is_number) else return false
   }
 
+  spec found = index
   trust = table.trust
   table.trust = trust -% (trust >> 4) +% (if is_guessed { 16 } else { 0 })
 
@@ -111,6 +112,9 @@ internal inline fn StringFinder.write(
   }
 
   model.strings.reuse(index)
+
+  // If it was promoted, the entry that gave way is where this one was found.
+  prove model.strings.has_only_swapped(old model.strings, found)
   true
 }
 

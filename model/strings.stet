@@ -154,11 +154,15 @@ pub spec fn StringTable.keeps(self, earlier: StringTable<Mark>) -> Bool {
 // Whether it has just the values of `earlier`, each with the same note. The one that was used last
 // may have changed places with another.
 pub spec fn StringTable.has_entries_of(self, earlier: StringTable<Mark>) -> Bool {
-  @entries.size == earlier.entries.size and any other in 0..max(@entries.size, 1) {
-    every i, entry in @entries {
-      before = earlier.entries[swapped(i, @last, other)]
-      entry.is_like(before) and entry.noted() == before.noted()
-    }
+  @entries.size == earlier.entries.size
+    and (@keeps(earlier) or any other in 0..@entries.size { @has_only_swapped(earlier, other) })
+}
+
+// The same, if the other one is at `other`.
+pub spec fn StringTable.has_only_swapped(self, earlier: StringTable<Mark>, other: Int) -> Bool {
+  every i, entry in @entries {
+    before = earlier.entries[swapped(i, @last, other)]
+    entry.is_like(before) and entry.noted() == before.noted()
   }
 }
 
