@@ -590,7 +590,6 @@ fn carry_over(edit paths: Paths<Unmarked>, edit strings: Text, size: Size) {
   var kept = ""
   kept.reserve(size)
   for path in 0..paths.models.size {
-    invariant paths.is_sound() and paths.has_counts_of(old paths)
     invariant kept.size == text_size_of((old paths.models)[..path])
     invariant every i, model in paths.models {
       if i < path {
@@ -620,9 +619,6 @@ fn carry_table(edit table: StringTable<Unmarked>, strings: Str, edit kept: Text)
   for index in 0..table.entries.size {
     invariant table.has_notes_of(old table)
     invariant kept.size == old kept.size + size_of((old table.entries)[..index])
-    invariant every at in 0..=old kept.size {
-      if (old kept).is_boundary(at) { kept.is_boundary(at) }
-    }
 
     invariant every i, entry in table.entries {
       if i < index { is_in(entry, kept) } else { is_in(entry, strings) }

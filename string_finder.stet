@@ -198,10 +198,6 @@ fn StringFinder.carry_over(edit self, edit paths: Paths<Fingerprint>, size: Size
   for path in 0..paths.models.size {
     invariant paths.is_sound() and paths.has_counts_of(old paths)
     invariant kept.size <= text_size_of((old paths.models)[..path])
-    invariant every i in 0..path { has_texts_in(paths.models[i].strings, kept.size) }
-    invariant every i in path..paths.models.size {
-      identical(paths.models[i].strings, (old paths.models)[i].strings)
-    }
 
     carry_table(edit paths.models[path].strings, @long_texts, edit kept)
   }

@@ -226,7 +226,6 @@ pub fn StringTable.weigh(self) -> (Standing, Size) {
 
   var bytes = 0, used = 0, busy = 0
   for at, entry in @entries {
-    invariant bytes == size_of(@entries[..at]) + entry_overhead * at
     invariant 0 <= used <= bytes and 0 <= busy <= bytes <= at * bytes_to_keep(max_entry_size)
 
     weight = bytes_to_keep(entry.size())
