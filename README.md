@@ -55,7 +55,7 @@ No rule can know what will recur, so each of these has cases where it stops help
 - The tables that have been of use hold over 3.5 MiB. Then even a field whose values never recur can have one of them emptied.
 - A table that's kept is kept whole. So while a sixteenth of its values go on coming, the rest hold room that a larger table could have used.
 
-**Once half of the 4,096 paths are taken, a key has to recur to get one.** So maps of one-off ids, even nested ones, leave the rest for the records that follow. It stops helping when the other half is taken too, by keys that did recur or by thousands of levels of nesting. A large map that's sent several times can do that. Paths are never given back, so later ones then share their models by their last key.
+**Once half of the 4,096 paths are taken, a key has to recur to get one.** So maps of one-off ids, even nested ones, leave the rest for the records that follow, which take a turn or so longer to learn for each level. It stops helping when the other half is taken too, by keys that did recur or by thousands of levels of nesting. A large map that's sent several times can do that. Paths are never given back, so later ones then share their models by their last key.
 
 ## Abandoning a document
 If your source fails partway through a document, abandon it and go on. The stream then has the bytes that it would have had if you'd never begun it, so readers need no upgrade. Earlier documents are kept, flushed or not. Between documents the call does nothing.
