@@ -248,7 +248,7 @@ The encoder holds about 64 KB of events, so that it knows an object's keys befor
 - Streams of versions 1 and 2 give back their events: generated ones, and twelve whose bytes are pinned (format.tests, test/version_1.stet). A stream whose version byte has been changed yields nothing.
 - A stream with any one bit flipped, or cut short anywhere, yields only true events and then fails.
 - Hostile streams with good checksums don't make the decoder yield badly nested events, or texts that pass its limit. That runs for all five versions with tiny tables, and for the three unprimed ones at the real sizes as they fill (test/hostile.stet). A frame can't make it spell more text than an encoder's frame holds.
-- Neither end grows once its tables are full, on seven kinds of stream (memory.tests). At the real sizes, each stays under 30 MB of heap on a stream that fills every table again and again, as do decoders of the older versions and both ends with a crowded primer (test/memory.stet). Each keeps to its promise on twelve mixes of the worst loads that we could make, in versions 3 and 4 (test/extremes.stet).
+- Neither end grows once its tables are full, on seven kinds of stream (memory.tests). At the real sizes, each stays under 30 MB of heap on a stream that fills every table again and again, as do decoders of the older versions and both ends with a crowded primer (test/memory.stet). Each keeps to its promise on twelve mixes of the worst loads that we could make, in versions 3 and 4 (slow/extremes.sh, and test/extremes.stet for the four that take the most).
 - A record that keeps coming stops paying for its keys, and they get their own models, whatever maps and shapes came before it. Values that begin to recur after a path has stopped cost about what they do on a fresh stream (learning.tests, test/recovery.stet). The limit of 3n + 40 is tested in watch.tests.
 - Texts of any size up to 32 KiB are learned, as are numbers that aren't close after any counter, and a record's paths after nested maps (learning.tests, test/recovery.stet).
 - Paths whose values never or seldom recur don't empty a steady path's string table, and values that no longer come give up their room (learning.tests, test/recovery.stet).

@@ -1,4 +1,5 @@
-// Holds each end to what README.md promises for any stream, on every mix of the worst loads.
+// Holds each end to what README.md promises for any stream, on the four mixes of loads that take
+// the most. With the argument `all`, which slow/extremes.sh gives, it tries all twelve.
 //
 // Near a limit on memory, the runtime grows a list by less than usual, and so hides what it would
 // have taken. So each end is run twice: under the limit, which sees what's only held during a call,
@@ -74,10 +75,12 @@ fn check(load: Load, keys: [Int], primers: [Primer]) {
 }
 
 fn main() {
+  tries_all = Env.args() is ["all"]
   older = Primer.load(plain_primer.Primer([], version: 2).save())
   for all_collide in [false, true] {
     keys = find_keys(all_collide)
     for shapes in ShapeLoad.all {
+      if not tries_all and (all_collide or shapes is :most_shapes) { continue }
       for strings in StringLoad.all {
         for primers in [List<Primer>(), [older]] { check(Load { shapes, strings }, keys, primers) }
       }
