@@ -1,5 +1,6 @@
+import codec
 import random
-import ./samples { events_of, script_of }
+import ./samples { events_of, random_text, script_of }
 
 // Returns the stream's size, having checked that it gives the events back.
 fn round_trip(sent: [Event], limits: Limits = Limits {}) -> Size {
@@ -92,6 +93,17 @@ test "long texts come back whole" {
   ) fails :text_too_long
 }
 
+// Fifty such texts are too many to be copied from the recent text.
+test "a key or a string of 32 KiB is learned, and one that's a byte longer isn't" {
+  set_time_limit(120s)
+  (size, is_key) = (each(32_768, 32_769), each(false, true))
+  var rng = random.new(1)
+  texts = List.filled_by(50, _ => random_text(size, edit rng))
+  turn = events_of(texts.map(text => if is_key { "\{ {text}: null }" } else { text }).join(" "))
+  fifth_turn = round_trip(turn.repeat(5)) - round_trip(turn.repeat(4))
+  expect if size == 32_768 { fifth_turn < 50 * 10 } else { fifth_turn > 50 * 24_000 }
+}
+
 test "a frame can hold the most text that an encoder puts in one" {
   (a, b, c) = ("a".repeat(32_768), "b".repeat(32_765), "c".repeat(32_768))
   frame: List<Event> = [:string(a), :string(b), :string(c)]
@@ -130,6 +142,54 @@ test "a stream can't end inside a document, or go on after its end" {
   expect stream.finish(edit out) fails :finished
   stream.flush(edit out)
   expect out == compress(events_of("[ ]"))
+}
+
+test "a flush writes nothing unless an event is held back" {
+  var empty = Encoder.new(), out = List<u8>()
+  for _ in 0..2 { empty.flush(edit out) }
+  expect out.is_empty()
+  empty.finish(edit out)
+  expect codec.hex(out) == "64530405002e2dd86a"
+
+  var stream = Encoder.new(), first = List<u8>(), second = List<u8>()
+  stream.add(:null, edit first)
+  stream.flush(edit first)
+  stream.flush(edit second)
+  expect first.size > 0 and second.is_empty()
+}
+
+test "of two joined streams, a decoder yields the first and then stays stopped" {
+  sent = events_of("[ #1 ]")
+  var stream = Decoder.new(), arrived = ""
+  expect stream.read(compress(sent).repeat(2), event => arrived.add(script_of([
+    event,
+  ]))) fails :trailing_bytes
+  expect arrived == script_of(sent)
+  expect stream.finish() fails :stopped
+  expect stream.read([], _ => {}) fails :stopped
+}
+
+test "limits of zero allow just the lone values that have no text" {
+  limits = Limits { max_depth: 0, max_text_size: 0 }
+  allowed: List<Event> = [:null, :string(""), :number(""), :bool(true)]
+  var stream = Encoder.new(limits), out = List<u8>()
+  for event in allowed { stream.add(event, edit out) }
+  for event in events_of(`[ {`) { expect stream.add(event, edit out) fails :too_deep }
+  for event in events_of("a #1") { expect stream.add(event, edit out) fails :text_too_long }
+  stream.finish(edit out)
+  expect out == compress(allowed, limits)
+  _ = round_trip(allowed, limits)
+}
+
+test "an event that's misplaced or too late is refused for that, though it also passes a limit" {
+  var stream = Encoder.new(Limits { max_depth: 1, max_text_size: 3 }), out = List<u8>()
+  stream.add(:begin_object, edit out)
+  expect stream.add(:begin_array, edit out) fails :misplaced_event
+  stream.add(:key("a"), edit out)
+  expect stream.add(:begin_array, edit out) fails :too_deep
+  for event in events_of(`null }`) { stream.add(event, edit out) }
+  stream.finish(edit out)
+  expect stream.add(:key("abcd"), edit out) fails :finished
 }
 
 test "a decoder keeps to its limits" {

@@ -5,8 +5,9 @@
 import codec
 import crc
 import random
-import ./docshrink { Decoder, Event, Primer, compress, decompress }
+import ./docshrink { Decoder, Encoder, Event, Primer, compress, decompress }
 import ./samples { events_of, nested_map, primer_of, random_text, script_of }
+import ./test/plain/coding/frames as plain_frames
 import ./test/plain/encoder as plain
 import ./test/plain/primer as plain_primer
 
@@ -250,6 +251,48 @@ test "primers and their messages are still written the same" {
     expect primer.save() == bytes_of(pinned.saved)
     expect compress(events_of(pinned.script), primer: primer) == bytes_of(pinned.message)
   }
+}
+
+// An older primer and a new one, of the same sample.
+fn admin_primers() -> [Primer; 2] {
+  samples = events_of(`{ role: admin }`)
+  [primer_of(samples, version: 2), primer_of(samples)]
+}
+
+test "each primer's messages keep its version, even after an abandoned document" {
+  (at, id, message) = each(
+    (0, "cc829d4e00138aec", "645303cc829d4e00138aec110396a4124600eef3"),
+    (1, "165cd478acd988b2", "645305165cd478acd988b2110396a41274bcfb35"),
+  )
+
+  primers = admin_primers()
+  var encoder = Encoder.new(primer: primers[at]), stream = List<u8>()
+  for event in events_of(`{ role: guest`) { encoder.add(event, edit stream) }
+  encoder.abandon()
+  for event in events_of(`{ role: admin }`) { encoder.add(event, edit stream) }
+  encoder.finish(edit stream)
+  expect "{primers[at].id()}" == id and codec.hex(stream) == message
+  expect_read_with(primers, stream, `{ role: admin }`)
+}
+
+test "a message that's changed to the other primed version yields nothing" {
+  (at, other_version) = each((0, 5), (1, 3))
+  primers = admin_primers()
+  var stream = compress(events_of(`{ role: admin }`), primer: primers[at])
+  stream[2] = u8(other_version)
+  expect decompress(stream, primers: primers, _ => panic("it was read")) fails :bad_checksum
+}
+
+// No encoder writes such a stream, so the plain one is given another primer's digest.
+test "a primed stream is read by the rules of its own version, and not those of its primer" {
+  (primer_version, version) = each((2, 4), (4, 2))
+  plain_one = plain_primer.Primer([], version: primer_version)
+  script = tokens_script()
+  var encoder = plain.Encoder.new(version), stream = List<u8>()
+  encoder.begin_again(plain_frames.FrameWriter.primed(version, plain_one.digest()))
+  for event in events_of(script) { encoder.add(event, edit stream) }
+  encoder.finish(edit stream)
+  expect_read_with([Primer.load(plain_one.save())], stream, script)
 }
 
 // These are too large to keep, so the plain version writes them again. An id pins all of a primer.
