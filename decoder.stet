@@ -1,7 +1,8 @@
 import ./coding/byte_code { ReadingCode }
 import ./coding/coder { Reader }
-import ./coding/frames { FrameKind, FrameReader, Version }
+import ./coding/frames { FrameKind, FrameReader }
 import ./coding/magnitudes { Magnitude }
+import ./coding/versions { Rules }
 import ./decoder_warmup { warm_decoder, warm_keys }
 import ./errors { DecodeError }
 import ./events { Event, Limits }
@@ -36,7 +37,7 @@ type ReadingState = State<Unmarked, ReadingCode>
 type EventReader {
   limits: Limits,
   capacities: Capacities,
-  version: Version = 1,
+  rules: Rules = :v1,
   state: ReadingState,
   strings: Text = "",
   is_key_due: Bool = false,
@@ -121,8 +122,8 @@ pub fn Decoder.read<E>(edit self, chunk: [u8], visit: fn(Event) fails E | Decode
     primer.digest
   })
 
-  @frames.read(chunk[start..], (version, kind, payload) => {
-    @events.version = version
+  @frames.read(chunk[start..], (rules, kind, payload) => {
+    @events.rules = rules
     @events.read_frame(kind, payload, visit)
   })
 
@@ -304,7 +305,7 @@ inline fn EventReader.recall_key(
   entry = try @recall(edit reader, keys, op)
   if entry.is_number() { fail :malformed }
   if entry.member() is some(path) { return (entry, path) }
-  (entry, @state.paths.recalled_member(object, keys, hash_key(text_of(entry, @strings)), @version))
+  (entry, @state.paths.recalled_member(object, keys, hash_key(text_of(entry, @strings)), @rules))
 }
 
 // Reads into `key` one that the table at `keys` doesn't have, and returns the path of its value.
@@ -331,7 +332,7 @@ simd fn EventReader.read_new_key(
 
   prove key.size <= speller.max_piece_size
   @key = key
-  @state.paths.member(object, hash_key(@key), has_recurred, @version)
+  @state.paths.member(object, hash_key(@key), has_recurred, @rules)
 }
 
 inline fn EventReader.read_shape(edit self, edit reader: Reader, path: PathId) -> Shape
@@ -470,7 +471,7 @@ inline fn EventReader.recall(
 
   claim if succeeds and result is some(entry) { @state.paths.models[path].strings.ends_at(entry) }
 
-  entry = try read_entry(edit reader, edit @state.paths.models[path], op, @version)
+  entry = try read_entry(edit reader, edit @state.paths.models[path], op, @rules)
   @check_size(entry.size())  // It may be a primer's, and so not have been spelled here.
   entry
 }
@@ -479,7 +480,7 @@ inline fn read_entry(
   edit reader: Reader,
   edit model: PathModel<Unmarked>,
   op: Op,
-  version: Version,
+  rules: Rules,
 ) -> Entry<Unmarked>? fails DecodeError {
   claim never panics
   claim terminates
@@ -499,13 +500,16 @@ inline fn read_entry(
     model.indexes.read(edit reader)
   }
 
-  if index == model.strings.entries.size and version > 1 {
+  if index == model.strings.entries.size and rules.wakes_tables() {
     model.wake()
     return none
   }
 
   if index >= model.strings.entries.size { fail :malformed }
-  if op is :recalled and index >= model.front and version > 1 { index = model.promote(index) }
+  if op is :recalled and index >= model.front and rules.promotes_entries() {
+    index = model.promote(index)
+  }
+
   model.strings.reuse(index)
   model.strings.entries[index]
 }
@@ -529,13 +533,13 @@ inline fn EventReader.read_new_text<E>(
   if op is :string | :spelled_number {
     size = @read_spelled(edit reader, path)
     text = @state.speller.last_text(size).utf8() else fail DecodeError.malformed
-    remember(edit @state.paths, edit @strings, path, text, op is :spelled_number, @version)
+    remember(edit @state.paths, edit @strings, path, text, op is :spelled_number, @rules)
     use(text, op is :spelled_number)
   } else {
     start = @read_numeral(edit reader, path, op).spell(edit @slate)
     numeral = @slate[start..].as_str()
     @check_size(numeral.size)
-    remember(edit @state.paths, edit @strings, path, numeral, is_number: true, @version)
+    remember(edit @state.paths, edit @strings, path, numeral, is_number: true, @rules)
     use(numeral, true)
   }
 }
@@ -558,7 +562,7 @@ inline fn remember(
   path: PathId,
   text: Str,
   is_number: Bool,
-  version: Version,
+  rules: Rules,
 ) {
   proved require paths.is_sound(), holds_texts(paths, strings), path < paths.models.size
   claim never panics
@@ -568,8 +572,8 @@ inline fn remember(
     identical(model.text_model, (old paths.models)[i].text_model)
   }
 
-  if not paths.models[path].strings.wants(text.size, version) { return }
-  if paths.make_room_for_string(text.size, version) is some(size) {
+  if not paths.models[path].strings.wants(text.size, rules) { return }
+  if paths.make_room_for_string(text.size, rules) is some(size) {
     carry_over(edit paths, edit strings, size)
   }
 

@@ -1,6 +1,7 @@
 import ./coding/byte_code { WritingCode }
 import ./coding/coder { Writer }
-import ./coding/frames { FrameKind, FrameWriter, Version, current_version }
+import ./coding/frames { FrameKind, FrameWriter }
+import ./coding/versions { Rules, current_rules }
 import ./encoder_warmup { warm_encoder, warm_keys }
 import ./errors { EncodeError }
 import ./events { Event, Limits, Nesting }
@@ -81,8 +82,8 @@ spec fn EventWriter.has_path(self, path: PathId) -> Bool { path < @state.paths.m
 // With a primer, the stream starts from what that has learned, and can only be read with it.
 pub fn Encoder.new(limits: Limits = Limits {}, primer: Primer? = none) -> Encoder {
   known = primer else return Encoder.sized(limits, Capacities {})
-  WritingTables { version, capacities, state, shapes, strings } = known.writing.value
-  frames = FrameWriter.primed(version, known.digest)
+  WritingTables { rules, capacities, state, shapes, strings } = known.writing.value
+  frames = FrameWriter.primed(rules, known.digest)
   var events = EventWriter { state, shapes, strings, frames }
   events.state.round_room()
   Encoder.with_writer(limits, capacities, events)
@@ -91,9 +92,9 @@ pub fn Encoder.new(limits: Limits = Limits {}, primer: Primer? = none) -> Encode
 internal fn Encoder.sized(
   limits: Limits,
   capacities: Capacities,
-  version: Version = current_version,
+  rules: Rules = current_rules,
 ) -> Encoder {
-  events = EventWriter { state: State(capacities, WritingCode()), frames: FrameWriter(version) }
+  events = EventWriter { state: State(capacities, WritingCode()), frames: FrameWriter(rules) }
   Encoder.with_writer(limits, capacities, events)
 }
 
@@ -117,7 +118,7 @@ fn Encoder.with_writer(
 
 // What an encoder has learned, for others to start from.
 internal type WritingTables {
-  version: Version,
+  rules: Rules,
   capacities: Capacities,
   state: State<Fingerprint, WritingCode>,
   shapes: ShapeFinder,
@@ -131,7 +132,7 @@ internal fn Encoder.tables(self, capacities: Capacities) -> WritingTables {
   require @is_between_documents(), @tape.tokens.is_empty()
 
   WritingTables {
-    version: @events.frames.version,
+    rules: @events.frames.rules,
     capacities,
     state: @events.state,
     shapes: @events.shapes,
@@ -409,7 +410,7 @@ simd fn EventWriter.write_unexpected_object(
   claim @is_sound(), @has_paid_for_shapes()
 
   path = @state.path
-  index = @shapes.choose(@state, tape, at, @frames.version) else {
+  index = @shapes.choose(@state, tape, at, @frames.rules) else {
     @write_op_at(path, :spelled_object)
     return @state.open_spelled_object()
   }
@@ -479,7 +480,7 @@ simd fn EventWriter.write_key(
   }
 
   @state.paths.models[keys].strings.last_member()
-    else @state.paths.recalled_member(object, keys, hash_snippet(key), @frames.version)
+    else @state.paths.recalled_member(object, keys, hash_snippet(key), @frames.rules)
 }
 
 // Does the same for a key that the table at `keys` doesn't have.
@@ -496,17 +497,17 @@ simd fn EventWriter.write_new_key(
   // A shape with strays is only learned once it has kept coming, so they've recurred. And a stray
   // that's too long for its version's tables is always watched.
   (fingerprint, hash) = (key.fingerprint(), hash_snippet(key))
-  is_stray = @state.paths.is_stray(object, hash, @frames.version)
+  is_stray = @state.paths.is_stray(object, hash, @frames.rules)
   has_recurred = (is_stray and is_in_shape)
     or (is_stray
-      and not can_be_entry(key.size, @frames.version)
+      and not can_be_entry(key.size, @frames.rules)
       and @strings.sees_again(keys, fingerprint))
     or @has_come_back(keys, key, fingerprint)
 
   if has_recurred { @wake(keys) }
   @write_spelled(keys, :string, key)
   @remember(keys, key, fingerprint, is_number: false)
-  @state.paths.member(object, hash, has_recurred, @frames.version)
+  @state.paths.member(object, hash, has_recurred, @frames.rules)
 }
 
 simd fn EventWriter.end_keys(edit self, object: PathId) {
@@ -527,8 +528,7 @@ inline fn EventWriter.write_string(edit self, path: PathId, text: Snippet) {
   @remember(path, text, fingerprint, is_number: false)
 }
 
-// A path whose steps are small doesn't look up a number that's another such step. Before version 4
-// it looked up none.
+// A path whose steps are small doesn't look up a number that's another such step.
 inline fn EventWriter.write_number(edit self, path: PathId, text: Snippet) {
   proved require @is_sound(), @has_path(path), text.is_whole()
   claim @has_only_written_since(old self)
@@ -538,7 +538,8 @@ inline fn EventWriter.write_number(edit self, path: PathId, text: Snippet) {
   var skips_table = numbers.has_small_steps(), parsed: Numeral? = none
   if skips_table {
     parsed = Numeral.parse(text)
-    skips_table = @frames.version < 4 or (parsed is some(next) and not numbers.sees_jump(next))
+    skips_table =
+      not @frames.rules.looks_up_jumps() or (parsed is some(next) and not numbers.sees_jump(next))
   }
 
   if not skips_table {
@@ -569,7 +570,7 @@ inline fn EventWriter.write_known(
   claim if result { @state.paths.models[path].strings.entries.size > 0 }
 
   // Even a search that fails can grow the table's slots, and so change what's found later.
-  if not can_be_entry(text.size, @frames.version) { return false }
+  if not can_be_entry(text.size, @frames.rules) { return false }
   @strings.write(edit @writer, path, edit @state.paths.models[path], text, fingerprint, is_number)
 }
 
@@ -585,7 +586,7 @@ inline fn EventWriter.has_come_back(
   claim @has_only_written_since(old self)
 
   @state.paths.models[path].strings.has_stopped()
-    and can_be_entry(text.size, @frames.version)
+    and can_be_entry(text.size, @frames.rules)
     and @strings.sees_again(path, fingerprint)
 }
 
@@ -631,7 +632,7 @@ inline fn EventWriter.remember(
   proved require @is_sound(), text.is_whole()
   claim @has_only_written_since(old self)
 
-  if @state.paths.models[path].strings.wants(text.size, @frames.version) {
-    @strings.remember(edit @state.paths, path, text, fingerprint, is_number, @frames.version)
+  if @state.paths.models[path].strings.wants(text.size, @frames.rules) {
+    @strings.remember(edit @state.paths, path, text, fingerprint, is_number, @frames.rules)
   }
 }

@@ -4,7 +4,6 @@
 import random
 import ./coding/byte_code { WritingCode }
 import ./coding/coder { Writer }
-import ./coding/frames as real_frames { Version }
 import ./coding/magnitudes { Magnitudes }
 import ./decoder { Decoder }
 import ./events { Limits }
@@ -16,7 +15,7 @@ import ./samples { events_of, is_well_nested, outline_of, plain_capacities, prim
 import ./test/plain/coding/frames { FrameKind, FrameReader, FrameWriter }
 import ./test/plain/decoder as plain
 import ./test/plain/encoder { Encoder }
-import ./test/plain/primer { Primer }
+import ./test/plain/primer as plain_primer
 
 data Frame { kind: FrameKind, payload: List<u8> }
 
@@ -35,17 +34,25 @@ const capacities = Capacities {
 const sample_script = `{ id: #7 at: [ [ [ [ [ ] ] ] ] ] } { id: #8 url: /päth/1/päth/päth } `
   + "\{ {"key".repeat(7)}: {"text".repeat(6)} } lone lone lone"
 
-fn plain_primer(version: Version) -> Primer {
-  Primer(events_of(sample_script), plain_capacities(capacities), version - 1)
+// A kind of stream. If it's primed, `version` is that of its primer's samples.
+data Format { version: Int, is_primed: Bool = false }
+
+const unprimed_formats = [1, 2, 4].map(version => Format { version })
+const primed_formats = [2, 4].map(version => Format { version, is_primed: true })
+const formats = unprimed_formats + primed_formats
+
+fn Format.plain_primer(self) -> plain_primer.Primer? {
+  if not @is_primed { return none }
+  plain_primer.Primer(events_of(sample_script), plain_capacities(capacities), @version)
 }
 
 // It has every kind of value, and fills every table.
-fn honest_frames(version: Version) -> List<Frame> {
-  var stream = List<u8>()
-  var encoder = if version is 3 | 5 {
-    plain_primer(version).start_encoder()
-  } else {
-    Encoder.sized(usual_limits, plain_capacities(capacities), version)
+fn honest_frames(format: Format) -> List<Frame> {
+  var encoder = Encoder.sized(usual_limits, plain_capacities(capacities), format.version)
+  var reader = FrameReader(), stream = List<u8>()
+  if format.plain_primer() is some(primer) {
+    encoder = primer.start_encoder()
+    reader = FrameReader.primed(format.version, primer.digest())
   }
 
   for i in 0..12 {
@@ -56,38 +63,36 @@ fn honest_frames(version: Version) -> List<Frame> {
 
   encoder.finish(edit stream)
   var frames = List<Frame>()
-  var reader = if version is 3 | 5 {
-    FrameReader.primed(version - 1, plain_primer(version).digest())
-  } else {
-    FrameReader()
-  }
-
   reader.read(stream, (_, kind, payload) => frames.push(Frame { kind, payload }))
   frames
 }
 
+// The two decoders, and a writer of frames whose checksums they accept.
+data Victim { writer: FrameWriter, decoder: Decoder, plain_decoder: plain.Decoder }
+
+fn Victim.new(format: Format, limits: Limits) -> Victim {
+  plain_one = format.plain_primer() else return Victim {
+    writer: FrameWriter(format.version),
+    decoder: Decoder.sized(limits, capacities),
+    plain_decoder: plain.Decoder.sized(limits, plain_capacities(capacities)),
+  }
+
+  primer = primer_of(events_of(sample_script), capacities: capacities, version: format.version)
+  Victim {
+    writer: plain_one.frame_writer(),
+    decoder: Decoder.new(limits, [primer]),
+    plain_decoder: plain_one.start_decoder(limits),
+  }
+}
+
 // Returns whether the decoder accepted the stream. Whatever it yields has to be well nested and
 // within its limits, even if it goes on to fail. The plain decoder has to yield and fail the same.
-fn is_accepted(version: Version, frames: [Frame], limits: Limits = usual_limits) -> Bool {
-  var stream = List<u8>()
-  var writer = if version is 3 | 5 {
-    plain_primer(version).frame_writer()
-  } else {
-    FrameWriter(version)
-  }
-
-  for frame in frames { writer.write(frame.kind, frame.payload, edit stream) }
-
-  var decoder = if version is 3 | 5 {
-    Decoder.new(limits, [
-      primer_of(events_of(sample_script), capacities: capacities, version: version - 1),
-    ])
-  } else {
-    Decoder.sized(limits, capacities)
-  }
+fn is_accepted(format: Format, frames: [Frame], limits: Limits = usual_limits) -> Bool {
+  var victim = Victim(format, limits), stream = List<u8>()
+  for frame in frames { victim.writer.write(frame.kind, frame.payload, edit stream) }
 
   var seen = "", depth = 0, transcript = ""
-  decoder.read(stream, event => {
+  victim.decoder.read(stream, event => {
     seen.add(outline_of([event]))
     transcript.add(script_of([event]))
     depth += Int(event is :begin_object | :begin_array) - Int(event is :end_object | :end_array)
@@ -96,21 +101,15 @@ fn is_accepted(version: Version, frames: [Frame], limits: Limits = usual_limits)
     transcript.add("{e}")
   }
 
-  expect transcript == plain_transcript(version, stream, limits)
+  expect transcript == plain_transcript(edit victim.plain_decoder, stream)
   expect is_well_nested(seen)
-  decoder.finish() catch _ { return false }
+  victim.decoder.finish() catch _ { return false }
   expect depth == 0
   true
 }
 
-fn plain_transcript(version: Version, stream: [u8], limits: Limits) -> Text {
+fn plain_transcript(edit decoder: plain.Decoder, stream: [u8]) -> Text {
   var transcript = ""
-  var decoder = if version is 3 | 5 {
-    plain_primer(version).start_decoder(limits)
-  } else {
-    plain.Decoder.sized(limits, plain_capacities(capacities))
-  }
-
   decoder.read(stream, event => transcript.add(script_of([event]))) catch e {
     transcript.add("{e}")
   }
@@ -119,14 +118,14 @@ fn plain_transcript(version: Version, stream: [u8], limits: Limits) -> Text {
 }
 
 test "the honest stream is accepted" {
-  version = each(1..=5)
-  expect is_accepted(version, honest_frames(version))
+  format = each(formats)
+  expect is_accepted(format, honest_frames(format))
 }
 
 test "changed payloads can't crash the decoder or break its promises" (seed: u32) {
   var rng = random.new(seed)
-  version = each(1..=5)
-  honest = honest_frames(version)
+  format = each(formats)
+  honest = honest_frames(format)
   for _ in 0..30 {
     var frames = copy honest
     edit frame = frames[rng.below(frames.size)]
@@ -139,30 +138,33 @@ test "changed payloads can't crash the decoder or break its promises" (seed: u32
       else => frame.payload[at] ^= u8(1) << rng.below(8)
     }
 
-    _ = is_accepted(version, frames)
+    _ = is_accepted(format, frames)
   }
 }
 
 test "nor can a payload that's made up" (payload: List<u8>, after: u8) {
-  version = each(1..=5)
-  honest = honest_frames(version)
-  _ = is_accepted(version, honest.first_items(after) + [Frame { kind: :events, payload }])
+  format = each(formats)
+  honest = honest_frames(format)
+  _ = is_accepted(format, honest.first_items(after) + [Frame { kind: :events, payload }])
 }
 
 test "nor can one that reaches for a primer's texts that pass the limit" (payload: List<u8>) {
   frame = Frame { kind: :events, payload }
-  _ = is_accepted(each(3, 5), [frame], Limits { max_depth: 2, max_text_size: each(0, 2, 20) })
+  _ = is_accepted(each(primed_formats), [frame], Limits {
+    max_depth: 2,
+    max_text_size: each(0, 2, 20),
+  })
 }
 
 test "a stream can't end inside a document, or between a long text and its event" {
-  version = each(1..=5)
-  frames = honest_frames(version)
+  format = each(formats)
+  frames = honest_frames(format)
   piece = frames.find_where(frame => frame.kind is :text_piece) else panic("there's a long text")
   for last in [0, piece - 1] {
-    expect not is_accepted(version, frames[..last] + [Frame { ..frames[last], kind: :last_events }])
+    expect not is_accepted(format, frames[..last] + [Frame { ..frames[last], kind: :last_events }])
   }
 
-  expect not is_accepted(version, frames[..piece + 1] + [frames[frames.size - 1]])
+  expect not is_accepted(format, frames[..piece + 1] + [frames[frames.size - 1]])
 }
 
 // Each text is a copy of the last, so it costs a fraction of a byte.
@@ -205,5 +207,5 @@ test "version 1 can't wake a table, and only a new text can follow that" {
   var payload = List<u8>()
   writer.finish(edit payload)
   frame = Frame { kind: :last_events, payload }
-  expect is_accepted(version, [frame]) == (version > 1 and (is_spelled or is_numeral))
+  expect is_accepted(Format { version }, [frame]) == (version > 1 and (is_spelled or is_numeral))
 }

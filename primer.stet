@@ -3,13 +3,13 @@
 // A saved primer is:
 //
 //   3 bytes   `signature`
-//   samples   a stream of version 2 or 4 that's flushed after each sample, and has no end
+//   samples   a stream that's flushed after each sample, and has no end
 //   32 bytes  the SHA-256 of all that, which is the primer's digest
 //
 // So it doesn't depend on how either end lays out its tables. Loading learns them again, once.
 
 import sha256
-import ./coding/frames { Version, current_version }
+import ./coding/versions { Rules, current_rules }
 import ./decoder { Decoder, ReadingTables }
 import ./encoder { Encoder, WritingTables }
 import ./errors { EncodeError, PrimerError }
@@ -17,10 +17,17 @@ import ./events { Event, Limits }
 import ./model/state { Capacities }
 import ./primer_id { Digest, PrimerId, id_of }
 
-// The versions that samples have been saved in. A primer's streams go on by its version's rules.
-const versions: [Version] = [2, current_version]
+const magic: [u8] = ['d', 'P']
 
-fn signature(version: Version) -> [u8; signature_size] { ['d', 'P', u8(version / 2)] }
+fn signature(rules: Rules) -> List<u8> {
+  concat([magic, [rules.primer_version else panic("no primer has these rules")]])
+}
+
+// Returns the rules that a saved primer's signature names. Its streams go on by the same ones.
+fn rules_of(saved: [u8]) -> Rules? {
+  version = try (try saved.strip_prefix(magic)).first()
+  Rules.all.first_where(rules => rules.primer_version == version)
+}
 
 const signature_size = 3
 const digest_size = 32
@@ -54,7 +61,7 @@ pub fn Primer.load(saved: [u8]) -> Primer fails PrimerError {
 }
 
 fn Primer.load_sized(saved: [u8], capacities: Capacities) -> Primer fails PrimerError {
-  version = versions.first_where(one => saved.starts_with(signature(one))) else fail :not_a_primer
+  rules = rules_of(saved) else fail :not_a_primer
   if not (signature_size + digest_size <= saved.size <= max_saved_size) { fail :damaged }
   content = saved[..saved.size - digest_size]
   digest = sha256.sha256(content)
@@ -63,7 +70,7 @@ fn Primer.load_sized(saved: [u8], capacities: Capacities) -> Primer fails Primer
   // Any sample that fits is within these limits, whatever the primer was made with.
   limits = Limits { max_depth: max_weight / 2, max_text_size: max_weight }
   var decoder = Decoder.sized(limits, capacities)
-  var again = PrimerBuilder.sized(limits, capacities, version)
+  var again = PrimerBuilder.sized(limits, capacities, rules)
   decoder.read(content[signature_size..], event => {
     again.add(event)
     if again.is_full() { fail PrimerError.damaged }
@@ -97,10 +104,10 @@ pub fn PrimerBuilder.new(limits: Limits = Limits {}) -> PrimerBuilder {
 internal fn PrimerBuilder.sized(
   limits: Limits,
   capacities: Capacities,
-  version: Version = current_version,
+  rules: Rules = current_rules,
 ) -> PrimerBuilder {
-  encoder = Encoder.sized(limits, capacities, version)
-  PrimerBuilder { capacities, encoder, content: signature(version).list() }
+  encoder = Encoder.sized(limits, capacities, rules)
+  PrimerBuilder { capacities, encoder, content: signature(rules) }
 }
 
 // Adds the next event of a sample. It refuses what an encoder would, even once it's full.

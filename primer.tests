@@ -1,6 +1,6 @@
 import random
 import ./docshrink { compress, decompress }
-import ./samples { events_of, primer_of, script_of }
+import ./samples { events_of, primer_of, rules_for, script_of }
 import ./test/plain/coding/frames as plain_frames { FrameKind, FrameReader, FrameWriter }
 import ./test/plain/encoder as plain
 
@@ -79,13 +79,13 @@ test "a primer that was made with higher limits than the usual ones is loaded" {
 }
 
 // A digest only stops accidents, so this makes a good one for any stream.
-fn forged(stream: [u8], version: Version = current_version) -> List<u8> {
-  content = concat([signature(version), stream])
+fn forged(stream: [u8], version: Int = current_rules.version) -> List<u8> {
+  content = concat([signature(rules_for(version)), stream])
   concat([content, sha256.sha256(content)])
 }
 
 // Returns a stream with no end, which is flushed after each part.
-fn flushed(parts: [Str], version: Int = current_version) -> List<u8> {
+fn flushed(parts: [Str], version: Int = current_rules.version) -> List<u8> {
   var encoder = plain.Encoder.new(version), stream = List<u8>()
   for part in parts {
     for event in events_of(part) { encoder.add(event, edit stream) }

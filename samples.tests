@@ -2,7 +2,7 @@
 
 import codec
 import random
-import ./coding/frames { Version, current_version }
+import ./coding/versions { Rules, current_rules }
 import ./events { Event, Limits }
 import ./model/state { Capacities }
 import ./primer { Primer, PrimerBuilder }
@@ -42,13 +42,18 @@ pub fn random_text(size: Size, edit rng: random.Rng) -> Text {
   codec.base64(rng.bytes(size)).first_bytes(size)
 }
 
+// The tests name versions by their numbers, as test/plain does.
+pub fn rules_for(version: Int) -> Rules {
+  Rules.of_version(u8(version)) else panic("there's no such version")
+}
+
 pub fn primer_of(
   samples: [Event],
   limits: Limits = Limits {},
   capacities: Capacities = Capacities {},
-  version: Version = current_version,
+  version: Int = current_rules.version,
 ) -> Primer {
-  var builder = PrimerBuilder.sized(limits, capacities, version)
+  var builder = PrimerBuilder.sized(limits, capacities, rules_for(version))
   for event in samples { builder.add(event) }
   builder.finish()
 }

@@ -1,5 +1,5 @@
 import random
-import ./coding/frames { current_version }
+import ./coding/versions { current_rules }
 import ./model/paths { root }
 import ./model/strings { credit_for_reuse, first_credit, max_credit }
 
@@ -16,8 +16,8 @@ fn Table.offer(edit self, values: [Text], is_number: Bool = false) -> Int {
     edit model = @paths.models[root]
     if @finder.write(edit writer, root, edit model, text, text.fingerprint(), is_number) {
       hits += 1
-    } else if model.strings.wants(text.size, current_version) {
-      @finder.remember(edit @paths, root, text, text.fingerprint(), is_number, current_version)
+    } else if model.strings.wants(text.size, current_rules) {
+      @finder.remember(edit @paths, root, text, text.fingerprint(), is_number, current_rules)
     }
   }
 
@@ -61,7 +61,7 @@ test "texts with the same fingerprint are told apart" {
   texts = ["a", "a\0", "the first long text", "the other long text"].map(text => Snippet.of(text))
   for text in texts {
     expect not table.finder.write(edit writer, root, edit table.paths.models[root], text, 7, false)
-    table.finder.remember(edit table.paths, root, text, 7, false, current_version)
+    table.finder.remember(edit table.paths, root, text, 7, false, current_rules)
   }
 }
 

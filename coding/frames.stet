@@ -5,30 +5,25 @@
 //   4 bytes  the CRC-32C of the signature, headers and payloads so far, lowest byte first
 //
 // Each checksum continues the one before, so it also shows a frame that's lost or out of order.
-// Those of version 1 leave out the signature. So no frame of one version passes for the other's.
 //
-// Versions 3 and 5 are versions 2 and 4 with a primer, whose id follows the signature. Their
-// checksums take in the primer's whole digest there, so a stream doesn't even pass with another
-// primer of the same id.
+// In a primed stream, the primer's id follows the signature. The checksums take in its whole digest
+// there, so a stream doesn't even pass with another primer of the same id.
 
 import crc
 import leb128
 import ../errors { DecodeError }
 import ../model/room { make_room }
 import ../primer_id { Digest, PrimerId, id_of, id_size }
-
-// The versions of the format that can be read. The first is no longer written, and the next two
-// only for a primer that an older release made.
-pub type Version = Int where 1 <= it <= 5
-
-// What's written without a primer, and for a new primer's samples.
-pub const current_version: Version = 4
+import ./versions { Rules, current_rules }
 
 const magic: [u8] = ['d', 'S']
 
-fn signature(version: Version) -> [u8; 3] { [magic[0], magic[1], u8(version)] }
+fn signature(version: u8) -> [u8; 3] { [magic[0], magic[1], version] }
 
-fn signature_checksum(version: Version) -> u32 { crc.crc32c(0, signature(version)) }
+// What the first frame's checksum continues, or the primer's digest if there is one.
+fn first_checksum(rules: Rules, version: u8) -> u32 {
+  if rules.checksums_signature() { crc.crc32c(0, signature(version)) } else { 0 }
+}
 
 pub const max_payload_size = 1 << 21
 const max_header_size = 4
@@ -37,20 +32,21 @@ const checksum_size = 4
 pub type FrameKind = events | last_events | text_piece
 
 pub type FrameWriter {
-  pub readonly version: Version,
+  pub readonly rules: Rules,
+  version: u8,
   has_begun: Bool = false,
   checksum: u32,
   primer: PrimerId? = none,
 }
 
-pub fn FrameWriter.new(version: Version = current_version) -> FrameWriter {
-  FrameWriter { version, checksum: signature_checksum(version) }
+pub fn FrameWriter.new(rules: Rules = current_rules) -> FrameWriter {
+  FrameWriter { rules, version: rules.version, checksum: first_checksum(rules, rules.version) }
 }
 
-pub fn FrameWriter.primed(samples_version: Version, digest: Digest) -> FrameWriter {
-  version: Version = samples_version + 1
-  checksum = crc.crc32c(signature_checksum(version), digest)
-  FrameWriter { version, checksum, primer: id_of(digest) }
+pub fn FrameWriter.primed(rules: Rules, digest: Digest) -> FrameWriter {
+  version = rules.primed_version else panic("no primer has these rules")
+  checksum = crc.crc32c(first_checksum(rules, version), digest)
+  FrameWriter { rules, version, checksum, primer: id_of(digest) }
 }
 
 fn FrameWriter.begin(edit self, edit out: List<u8>) {
@@ -90,11 +86,11 @@ type Stage = signature | primer_id | frames | ended
 // A frame's payload is `start..end` of its bytes.
 data Header { kind: FrameKind, start: Size, end: Size }
 
-// `held` is the start of a signature, an id or a frame that the last chunk ended in. `version`
+// `held` is the start of a signature, an id or a frame that the last chunk ended in. `rules`
 // isn't set until the signature has come.
 pub type FrameReader {
   stage: Stage = :signature,
-  version: Version = 1,
+  rules: Rules = :v1,
   held: List<u8> = [],
   checksum: u32 = 0,
 }
@@ -170,10 +166,10 @@ fn FrameReader.hold_opening(edit self, byte: u8) -> PrimerId? fails DecodeError 
     if byte != magic[@held.size] { fail :not_a_stream }
     @held.push(byte)
   } else {
-    @version = Version.of(byte) else fail :not_a_stream
-    if @version > 1 { @checksum = signature_checksum(@version) }
+    @rules = Rules.of_version(byte) else fail :not_a_stream
+    @checksum = first_checksum(@rules, byte)
     @held.clear()
-    @stage = if @version is 3 | 5 { :primer_id } else { :frames }
+    @stage = if byte == @rules.primed_version { :primer_id } else { :frames }
   }
 
   none
@@ -184,7 +180,7 @@ fn FrameReader.hold_opening(edit self, byte: u8) -> PrimerId? fails DecodeError 
 pub fn FrameReader.read<E>(
   edit self,
   chunk: [u8],
-  visit: fn(Version, FrameKind, [u8]) fails E | DecodeError,
+  visit: fn(Rules, FrameKind, [u8]) fails E | DecodeError,
 ) fails E | DecodeError {
   require chunk.is_empty() or @has_begun()
 
@@ -205,7 +201,7 @@ pub fn FrameReader.read<E>(
     header = read_header(frame) else panic("the frame is whole")
     @checksum = crc.crc32c(@checksum, frame[..header.end])
     if @checksum != frame.load_le32(header.end) { fail DecodeError.bad_checksum }
-    visit(@version, header.kind, frame[header.start..header.end])
+    visit(@rules, header.kind, frame[header.start..header.end])
     @held.clear()
     if header.kind is :last_events { @stage = :ended }
   }

@@ -11,7 +11,7 @@ fn written(frames: [Frame]) -> List<List<u8>> {
   })
 }
 
-fn FrameReader.read_unprimed(edit self, chunk: [u8], visit: fn(Version, FrameKind, [u8])) {
+fn FrameReader.read_unprimed(edit self, chunk: [u8], visit: fn(Rules, FrameKind, [u8])) {
   start = @begin(chunk, id => fail DecodeError.missing_primer(id))
   @read(chunk[start..], visit)
 }
@@ -45,11 +45,14 @@ test "the largest frame is read, and a header for a larger one is refused at onc
   ]
   expect frames_in(written(frames).flatten(), 100_000) == frames
 
-  var stream = signature(current_version).list()
+  var stream = signature(current_rules.version).list()
   leb128.put(edit stream, (max_payload_size + 1) * 4)
   expect frames_in(stream) fails :malformed
-  expect frames_in(concat([signature(current_version), [0x80, 0x80, 0x80, 0x80]])) fails :malformed
-  expect frames_in(concat([signature(current_version), [3]])) fails :malformed
+  expect frames_in(concat([
+    signature(current_rules.version),
+    [0x80, 0x80, 0x80, 0x80],
+  ])) fails :malformed
+  expect frames_in(concat([signature(current_rules.version), [3]])) fails :malformed
 }
 
 test "a stream that's cut short or goes on is refused" {

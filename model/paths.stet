@@ -1,7 +1,7 @@
 // The paths that a stream has used, and the value model of each. A path is the route from the top
 // of a document to a value, such as orders[].price. Both ends add the same paths in the same order.
 
-import ../coding/frames { Version }
+import ../coding/versions { Rules }
 import ../coding/magnitudes { Magnitudes }
 import ../coding/odds { Odds }
 import ./hash_index { HashIndex }
@@ -29,8 +29,8 @@ const members_per_path = 16
 
 // An object may be a map, whose keys are ids that never come again. So once a path has this many
 // members, a key has to recur to get a path of its own, and the others share one. A map of maps
-// stays below this at each path, so from version 4 on that's so everywhere once half the paths are
-// taken.
+// stays below this at each path, so `Rules.reserves_paths` asks the same of every key once half the
+// paths are taken.
 const max_unproven_members = 32
 
 // The steps from a path that aren't a key.
@@ -65,9 +65,9 @@ pub inline fn PathModel.spelling(edit self) -> edit Spelling {
 
 fn PathModel.add_spelling(edit self) { @text_model = Box.of(Spelling()) }
 
-// A small index costs less, so values that recur mustn't stay behind those that never did. From
-// version 2 on, an entry that's behind the table's *front* joins it once its index has been sent.
-// Returns its new index.
+// A small index costs less, so values that recur mustn't stay behind those that never did. An
+// entry that's behind the table's *front* joins it once its index has been sent. Returns its new
+// index.
 pub fn PathModel.promote(edit self, index: Size) -> Size {
   require @front <= index < @strings.entries.size
 
@@ -83,8 +83,8 @@ pub fn PathModel.wake(edit self) {
   @front = 0
 }
 
-fn PathModel.forget_strings(edit self, version: Version) {
-  @strings.clear(version)
+fn PathModel.forget_strings(edit self, rules: Rules) {
+  @strings.clear(rules)
   @indexes = Magnitudes()
   @front = 0
 }
@@ -198,7 +198,7 @@ pub inline fn Paths.member(
   path: PathId,
   key: KeyHash,
   has_recurred: Bool,
-  version: Version,
+  rules: Rules,
 ) -> PathId {
   proved require @is_sound(), path < @models.size
   claim never panics
@@ -206,7 +206,7 @@ pub inline fn Paths.member(
   claim @is_sound(), @extends(old self), result < @models.size
 
   if @members.get(member_hash(path, key)) is some(known) { return u16(known) }
-  @add_member(path, key, has_recurred, version)
+  @add_member(path, key, has_recurred, rules)
 }
 
 // Does the same for the key that was just recalled from the table at `keys`, and has its entry
@@ -216,7 +216,7 @@ pub fn Paths.recalled_member(
   path: PathId,
   keys: PathId,
   key: KeyHash,
-  version: Version,
+  rules: Rules,
 ) -> PathId {
   proved require @is_sound(), path < @models.size, keys < @models.size
   proved require @models[keys].strings.entries.size > 0, @models[keys].strings.last_member() is none
@@ -224,7 +224,7 @@ pub fn Paths.recalled_member(
   claim terminates
   claim @is_sound(), @has_values_of(old self), result < @models.size
 
-  member = @member(path, key, has_recurred: true, version)
+  member = @member(path, key, has_recurred: true, rules)
   if keys < @capacity and @has_member(path, key) { @models[keys].strings.note_member(member) }
   member
 }
@@ -251,14 +251,14 @@ fn Paths.add_member(
   path: PathId,
   key: KeyHash,
   has_recurred: Bool,
-  version: Version,
+  rules: Rules,
 ) -> PathId {
   proved require @is_sound(), path < @models.size
   claim never panics
   claim terminates
   claim @is_sound(), @extends(old self), result < @models.size
 
-  if not has_recurred and not @welcomes(path, 1, version) { return @follow(path, :stray_keys) }
+  if not has_recurred and not @welcomes(path, 1, rules) { return @follow(path, :stray_keys) }
 
   // A member that has to share a path is remembered too, so that its shape can still be learned.
   added = @add(u64(key))
@@ -275,15 +275,15 @@ pub inline fn Paths.has_member(self, path: PathId, key: KeyHash) -> Bool {
 }
 
 // Whether this many keys that have never been seen at `path` could join it without being strays.
-pub fn Paths.welcomes(self, path: PathId, key_count: Size, version: Version) -> Bool {
+pub fn Paths.welcomes(self, path: PathId, key_count: Size, rules: Rules) -> Bool {
   if key_count == 0 { return true }
   @models[path].routes.member_count + key_count <= max_unproven_members
-    and (version < 4 or @models.size + key_count <= @capacity / 2)
+    and (not rules.reserves_paths() or @models.size + key_count <= @capacity / 2)
 }
 
 // Whether the key has to recur before it can have a path of its own.
-pub inline fn Paths.is_stray(self, path: PathId, key: KeyHash, version: Version) -> Bool {
-  not @welcomes(path, 1, version) and not @has_member(path, key)
+pub inline fn Paths.is_stray(self, path: PathId, key: KeyHash, rules: Rules) -> Bool {
+  not @welcomes(path, 1, rules) and not @has_member(path, key)
 }
 
 fn member_hash(path: PathId, key: KeyHash) -> u64 { u64(key) ^ mixed(path) }
@@ -292,7 +292,7 @@ fn member_hash(path: PathId, key: KeyHash) -> u64 { u64(key) ^ mixed(path) }
 // between them, some are emptied first, which lets a long stream follow values that drift. If so,
 // it returns the size of the texts that are left, and the caller has to carry over each of their
 // entries.
-pub inline fn Paths.make_room_for_string(edit self, size: Size, version: Version) -> Size? {
+pub inline fn Paths.make_room_for_string(edit self, size: Size, rules: Rules) -> Size? {
   proved require @is_sound(), size <= max_entry_size
   claim never panics
   claim terminates
@@ -308,7 +308,7 @@ pub inline fn Paths.make_room_for_string(edit self, size: Size, version: Version
   claim every path, model in @models { identical(model.text_model, (old @models)[path].text_model) }
 
   is_full = @string_bytes + bytes_to_keep(size) > @string_capacity
-  kept: Size? = if is_full { @forget_strings(size, version) } else { none }
+  kept: Size? = if is_full { @forget_strings(size, rules) } else { none }
   @string_bytes += bytes_to_keep(size)
   kept
 }
@@ -336,8 +336,8 @@ spec fn PathModel.is_kept_or_emptied(self, earlier: PathModel<Mark>) -> Bool {
 }
 
 // Empties enough tables that an eighth of the room is free once a text of this size has been added.
-// Before version 4, it empties them all. Returns the size of the texts that are left.
-fn Paths.forget_strings(edit self, size: Size, version: Version) -> Size {
+// Returns the size of the texts that are left.
+fn Paths.forget_strings(edit self, size: Size, rules: Rules) -> Size {
   proved require @is_sound(), size <= max_entry_size
   claim never panics
   claim terminates
@@ -346,8 +346,13 @@ fn Paths.forget_strings(edit self, size: Size, version: Version) -> Size {
   claim @string_bytes <= max(@string_capacity - bytes_to_keep(size), 0)
 
   room = max(@string_capacity * 7 / 8 - bytes_to_keep(size), 0)
-  kept = if version < 4 { List.filled(@models.size, 0) } else { choose_tables(@models, room) }
-  (bytes, text_size) = keep_tables(edit @models, kept, version)
+  kept = if rules.keeps_useful_tables() {
+    choose_tables(@models, room)
+  } else {
+    List.filled(@models.size, 0)
+  }
+
+  (bytes, text_size) = keep_tables(edit @models, kept, rules)
   @string_bytes = bytes
   text_size
 }
@@ -383,7 +388,7 @@ fn choose_tables<Mark: Plain>(models: [PathModel<Mark>], room: Size) -> List<Int
 fn keep_tables<Mark: Plain>(
   edit models: [PathModel<Mark>],
   kept: [Int],
-  version: Version,
+  rules: Rules,
 ) -> (Size, Size) {
   proved require is_choice_of(kept, models), kept.sum() <= max_string_bytes
   claim never panics
@@ -406,7 +411,7 @@ fn keep_tables<Mark: Plain>(
     invariant bytes == text_size_of(models[..path]) + entry_overhead * entries
     invariant 0 <= entry_overhead * entries <= bytes
 
-    if kept[path] == 0 { models[path].forget_strings(version) }
+    if kept[path] == 0 { models[path].forget_strings(rules) }
     bytes += kept[path]
     entries += models[path].strings.entries.size
   }

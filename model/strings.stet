@@ -2,10 +2,10 @@
 //
 // Adding a value spends credit, and the first time that it comes back earns several times as much.
 // So a path whose values rarely recur runs out and stops adding, and starts again if they do come
-// back. From version 2 on, an encoder can also *wake* a table, by saying that a value which it left
-// out has come back. That earns as much as a short value does.
+// back. An encoder can also *wake* a table, by saying that a value which it left out has come back.
+// That earns as much as a short value does.
 
-import ../coding/frames { Version }
+import ../coding/versions { Rules }
 import ./speller { max_piece_size }
 
 pub const first_credit = 256
@@ -16,12 +16,10 @@ pub const max_credit = 1024
 pub const max_entry_size = max_piece_size
 
 // A value costs a credit for each this many bytes, so long ones get no more room on trust than
-// short ones. Before version 4, no table took a longer one.
+// short ones.
 pub const bytes_per_credit = 512
 
-pub inline fn can_be_entry(size: Size, version: Version) -> Bool {
-  size <= bytes_per_credit or (version >= 4 and size <= max_entry_size)
-}
+pub inline fn can_be_entry(size: Size, rules: Rules) -> Bool { size <= rules.entry_limit() }
 
 // The most that the tables can be allowed between them, since an entry has 22 bits for a start, and
 // 17 for an index.
@@ -182,16 +180,14 @@ pub spec fn StringTable.is_cleared_from(self, earlier: StringTable<Mark>) -> Boo
 
 pub fn StringTable.new() -> StringTable<Mark> { StringTable {} }
 
-// From version 2 on it keeps its credit. Otherwise enough paths whose values never recur could fill
-// the tables again each time that they were emptied.
-pub fn StringTable.clear(edit self, version: Version) {
+pub fn StringTable.clear(edit self, rules: Rules) {
   claim @is_cleared_from(old self)
 
-  self = StringTable { credit: if version > 1 { @credit } else { first_credit } }
+  self = StringTable { credit: if rules.keeps_credit() { @credit } else { first_credit } }
 }
 
-pub inline fn StringTable.wants(self, size: Size, version: Version) -> Bool {
-  @credit > 0 and can_be_entry(size, version)
+pub inline fn StringTable.wants(self, size: Size, rules: Rules) -> Bool {
+  @credit > 0 and can_be_entry(size, rules)
 }
 
 pub inline fn StringTable.has_stopped(self) -> Bool { @credit == 0 }
