@@ -18,10 +18,13 @@ import ./model/strings { Entry, StringTable, max_string_bytes, size_of }
 import ./primer { Primer }
 
 // Turns one stream back into its events. It holds one frame of input, and never a whole document.
+// It has no `events` until the stream's opening has said which rules and tables to start from.
 pub type Decoder {
-  frames: FrameReader,
-  events: EventReader,
+  limits: Limits,
+  capacities: Capacities,
   primers: List<Primer> = [],
+  frames: FrameReader = FrameReader(),
+  events: EventReader? = none,
   is_stopped: Bool = false,
 }
 
@@ -37,7 +40,6 @@ type ReadingState = State<Unmarked, ReadingCode>
 type EventReader {
   limits: Limits,
   capacities: Capacities,
-  rules: Rules = :v1,
   state: ReadingState,
   strings: Text = "",
   is_key_due: Bool = false,
@@ -77,33 +79,43 @@ spec fn is_in(entry: Entry<Unmarked>, strings: Str) -> Bool {
 
 // If the stream was written with a primer, that has to be among `primers`.
 pub fn Decoder.new(limits: Limits = Limits {}, primers: [Primer] = []) -> Decoder {
-  Decoder { ..Decoder.sized(limits, Capacities {}), primers: copy primers }
+  Decoder { limits, capacities: Capacities {}, primers: copy primers }
 }
 
 internal fn Decoder.sized(limits: Limits, capacities: Capacities) -> Decoder {
-  events = EventReader { limits, capacities, state: State(capacities, ReadingCode()) }
-  Decoder { frames: FrameReader(), events }
+  Decoder { limits, capacities }
 }
 
 // What a decoder has learned, for others to start from.
 internal type ReadingTables { capacities: Capacities, state: ReadingState, strings: Text }
   claim @state.is_sound(), holds_texts(@state.paths, @strings), @state.depth() == 0
 
-// Returns none inside a document.
-internal fn Decoder.tables(self) -> ReadingTables? {
-  if @events.state.depth() > 0 { return none }
-  ReadingTables { capacities: @events.capacities, state: @events.state, strings: @events.strings }
+// Returns none inside a document. `rules` are for the empty tables of one that has read nothing.
+internal fn Decoder.tables(self, rules: Rules) -> ReadingTables? {
+  events = @events else EventReader(@limits, @capacities, rules)
+  if events.state.depth() > 0 { return none }
+  ReadingTables { capacities: events.capacities, state: events.state, strings: events.strings }
 }
 
-fn EventReader.start_from(edit self, tables: ReadingTables) {
+fn EventReader.new(limits: Limits, capacities: Capacities, rules: Rules) -> EventReader {
+  claim never panics
+  claim terminates
+
+  EventReader { limits, capacities, state: State(capacities, rules, ReadingCode()) }
+}
+
+// A primer supplies the tables, but the stream's own version says which rules apply.
+fn EventReader.primed(limits: Limits, tables: ReadingTables, rules: Rules) -> EventReader {
   claim never panics
   claim terminates
 
   ReadingTables { capacities, state, strings } = tables
-  may_have_long_keys = @limits.max_text_size < max_key_size
-  self = EventReader { limits: @limits, capacities, state, strings, may_have_long_keys }
-  @state.round_room()
-  round_text_room(edit @strings)
+  may_have_long_keys = limits.max_text_size < max_key_size
+  var events = EventReader { limits, capacities, state, strings, may_have_long_keys }
+  events.state.paths.rules = rules
+  events.state.round_room()
+  round_text_room(edit events.strings)
+  events
 }
 
 // Takes the next bytes of the stream, split in any way, and calls `visit` with each event that they
@@ -115,17 +127,21 @@ pub fn Decoder.read<E>(edit self, chunk: [u8], visit: fn(Event) fails E | Decode
 
   if @is_stopped { fail DecodeError.stopped }
   @is_stopped = true
-  if not chunk.is_empty() { @events.state.prefetch_top() }
-  start = @frames.begin(chunk, id => {
+  start = @frames.begin(chunk, opening => {
+    id = opening.primer else {
+      @events = EventReader(@limits, @capacities, opening.rules)
+      return none
+    }
+
     primer = @primers.first_where(one => one.id() == id) else fail DecodeError.missing_primer(id)
-    @events.start_from(primer.reading.value)
+    @events = EventReader.primed(@limits, primer.reading.value, opening.rules)
     primer.digest
   })
 
-  @frames.read(chunk[start..], (rules, kind, payload) => {
-    @events.rules = rules
-    @events.read_frame(kind, payload, visit)
-  })
+  if edit @events is some(events) {
+    if not chunk.is_empty() { events.state.prefetch_top() }
+    @frames.read(chunk[start..], (kind, payload) => events.read_frame(kind, payload, visit))
+  }
 
   @is_stopped = false
 }
@@ -305,7 +321,7 @@ inline fn EventReader.recall_key(
   entry = try @recall(edit reader, keys, op)
   if entry.is_number() { fail :malformed }
   if entry.member() is some(path) { return (entry, path) }
-  (entry, @state.paths.recalled_member(object, keys, hash_key(text_of(entry, @strings)), @rules))
+  (entry, @state.paths.recalled_member(object, keys, hash_key(text_of(entry, @strings))))
 }
 
 // Reads into `key` one that the table at `keys` doesn't have, and returns the path of its value.
@@ -332,7 +348,7 @@ simd fn EventReader.read_new_key(
 
   prove key.size <= speller.max_piece_size
   @key = key
-  @state.paths.member(object, hash_key(@key), has_recurred, @rules)
+  @state.paths.member(object, hash_key(@key), has_recurred)
 }
 
 inline fn EventReader.read_shape(edit self, edit reader: Reader, path: PathId) -> Shape
@@ -471,7 +487,7 @@ inline fn EventReader.recall(
 
   claim if succeeds and result is some(entry) { @state.paths.models[path].strings.ends_at(entry) }
 
-  entry = try read_entry(edit reader, edit @state.paths.models[path], op, @rules)
+  entry = try read_entry(edit reader, edit @state.paths.models[path], op, @state.paths.rules)
   @check_size(entry.size())  // It may be a primer's, and so not have been spelled here.
   entry
 }
@@ -533,13 +549,13 @@ inline fn EventReader.read_new_text<E>(
   if op is :string | :spelled_number {
     size = @read_spelled(edit reader, path)
     text = @state.speller.last_text(size).utf8() else fail DecodeError.malformed
-    remember(edit @state.paths, edit @strings, path, text, op is :spelled_number, @rules)
+    remember(edit @state.paths, edit @strings, path, text, op is :spelled_number)
     use(text, op is :spelled_number)
   } else {
     start = @read_numeral(edit reader, path, op).spell(edit @slate)
     numeral = @slate[start..].as_str()
     @check_size(numeral.size)
-    remember(edit @state.paths, edit @strings, path, numeral, is_number: true, @rules)
+    remember(edit @state.paths, edit @strings, path, numeral, is_number: true)
     use(numeral, true)
   }
 }
@@ -562,7 +578,6 @@ inline fn remember(
   path: PathId,
   text: Str,
   is_number: Bool,
-  rules: Rules,
 ) {
   proved require paths.is_sound(), holds_texts(paths, strings), path < paths.models.size
   claim never panics
@@ -572,8 +587,8 @@ inline fn remember(
     identical(model.text_model, (old paths.models)[i].text_model)
   }
 
-  if not paths.models[path].strings.wants(text.size, rules) { return }
-  if paths.make_room_for_string(text.size, rules) is some(size) {
+  if not paths.models[path].strings.wants(text.size, paths.rules) { return }
+  if paths.make_room_for_string(text.size) is some(size) {
     carry_over(edit paths, edit strings, size)
   }
 

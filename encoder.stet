@@ -12,7 +12,6 @@ import ./model/shapes { PredictionId, Shape, max_shape_bytes, overhead }
 import ./model/snippet { Snippet }
 import ./model/speller
 import ./model/state { Capacities, State }
-import ./model/strings { can_be_entry }
 import ./primer { Primer }
 import ./shape_finder { ShapeFinder, has_shape }
 import ./string_finder { Fingerprint, StringFinder }
@@ -79,11 +78,13 @@ spec fn EventWriter.has_only_written_since(self, earlier: EventWriter) -> Bool {
 
 spec fn EventWriter.has_path(self, path: PathId) -> Bool { path < @state.paths.models.size }
 
+inline fn EventWriter.rules(self) -> Rules { @state.paths.rules }
+
 // With a primer, the stream starts from what that has learned, and can only be read with it.
 pub fn Encoder.new(limits: Limits = Limits {}, primer: Primer? = none) -> Encoder {
   known = primer else return Encoder.sized(limits, Capacities {})
-  WritingTables { rules, capacities, state, shapes, strings } = known.writing.value
-  frames = FrameWriter.primed(rules, known.digest)
+  WritingTables { capacities, state, shapes, strings } = known.writing.value
+  frames = FrameWriter.primed(state.paths.rules, known.digest)
   var events = EventWriter { state, shapes, strings, frames }
   events.state.round_room()
   Encoder.with_writer(limits, capacities, events)
@@ -94,7 +95,11 @@ internal fn Encoder.sized(
   capacities: Capacities,
   rules: Rules = current_rules,
 ) -> Encoder {
-  events = EventWriter { state: State(capacities, WritingCode()), frames: FrameWriter(rules) }
+  events = EventWriter {
+    state: State(capacities, rules, WritingCode()),
+    frames: FrameWriter(rules),
+  }
+
   Encoder.with_writer(limits, capacities, events)
 }
 
@@ -118,7 +123,6 @@ fn Encoder.with_writer(
 
 // What an encoder has learned, for others to start from.
 internal type WritingTables {
-  rules: Rules,
   capacities: Capacities,
   state: State<Fingerprint, WritingCode>,
   shapes: ShapeFinder,
@@ -132,7 +136,6 @@ internal fn Encoder.tables(self, capacities: Capacities) -> WritingTables {
   require @is_between_documents(), @tape.tokens.is_empty()
 
   WritingTables {
-    rules: @events.frames.rules,
     capacities,
     state: @events.state,
     shapes: @events.shapes,
@@ -410,7 +413,7 @@ simd fn EventWriter.write_unexpected_object(
   claim @is_sound(), @has_paid_for_shapes()
 
   path = @state.path
-  index = @shapes.choose(@state, tape, at, @frames.rules) else {
+  index = @shapes.choose(@state, tape, at) else {
     @write_op_at(path, :spelled_object)
     return @state.open_spelled_object()
   }
@@ -480,7 +483,7 @@ simd fn EventWriter.write_key(
   }
 
   @state.paths.models[keys].strings.last_member()
-    else @state.paths.recalled_member(object, keys, hash_snippet(key), @frames.rules)
+    else @state.paths.recalled_member(object, keys, hash_snippet(key))
 }
 
 // Does the same for a key that the table at `keys` doesn't have.
@@ -497,17 +500,15 @@ simd fn EventWriter.write_new_key(
   // A shape with strays is only learned once it has kept coming, so they've recurred. And a stray
   // that's too long for its version's tables is always watched.
   (fingerprint, hash) = (key.fingerprint(), hash_snippet(key))
-  is_stray = @state.paths.is_stray(object, hash, @frames.rules)
+  is_stray = @state.paths.is_stray(object, hash)
   has_recurred = (is_stray and is_in_shape)
-    or (is_stray
-      and not can_be_entry(key.size, @frames.rules)
-      and @strings.sees_again(keys, fingerprint))
+    or (is_stray and not @rules().allows_entry(key.size) and @strings.sees_again(keys, fingerprint))
     or @has_come_back(keys, key, fingerprint)
 
   if has_recurred { @wake(keys) }
   @write_spelled(keys, :string, key)
   @remember(keys, key, fingerprint, is_number: false)
-  @state.paths.member(object, hash, has_recurred, @frames.rules)
+  @state.paths.member(object, hash, has_recurred)
 }
 
 simd fn EventWriter.end_keys(edit self, object: PathId) {
@@ -538,8 +539,8 @@ inline fn EventWriter.write_number(edit self, path: PathId, text: Snippet) {
   var skips_table = numbers.has_small_steps(), parsed: Numeral? = none
   if skips_table {
     parsed = Numeral.parse(text)
-    skips_table =
-      not @frames.rules.looks_up_jumps() or (parsed is some(next) and not numbers.sees_jump(next))
+    skips_table = not @state.paths.rules.looks_up_jumps()
+      or (parsed is some(next) and not numbers.sees_jump(next))
   }
 
   if not skips_table {
@@ -570,7 +571,7 @@ inline fn EventWriter.write_known(
   claim if result { @state.paths.models[path].strings.entries.size > 0 }
 
   // Even a search that fails can grow the table's slots, and so change what's found later.
-  if not can_be_entry(text.size, @frames.rules) { return false }
+  if not @rules().allows_entry(text.size) { return false }
   @strings.write(edit @writer, path, edit @state.paths.models[path], text, fingerprint, is_number)
 }
 
@@ -586,7 +587,7 @@ inline fn EventWriter.has_come_back(
   claim @has_only_written_since(old self)
 
   @state.paths.models[path].strings.has_stopped()
-    and can_be_entry(text.size, @frames.rules)
+    and @rules().allows_entry(text.size)
     and @strings.sees_again(path, fingerprint)
 }
 
@@ -632,7 +633,7 @@ inline fn EventWriter.remember(
   proved require @is_sound(), text.is_whole()
   claim @has_only_written_since(old self)
 
-  if @state.paths.models[path].strings.wants(text.size, @frames.rules) {
-    @strings.remember(edit @state.paths, path, text, fingerprint, is_number, @frames.rules)
+  if @state.paths.models[path].strings.wants(text.size, @rules()) {
+    @strings.remember(edit @state.paths, path, text, fingerprint, is_number)
   }
 }

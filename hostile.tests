@@ -5,6 +5,7 @@ import random
 import ./coding/byte_code { WritingCode }
 import ./coding/coder { Writer }
 import ./coding/magnitudes { Magnitudes }
+import ./coding/versions { current_rules }
 import ./decoder { Decoder }
 import ./events { Limits }
 import ./model/ops { Op, write_op }
@@ -169,7 +170,8 @@ test "a stream can't end inside a document, or between a long text and its event
 
 // Each text is a copy of the last, so it costs a fraction of a byte.
 test "a short frame can't make the decoder spell more text than an encoder's frame holds" {
-  var state = State<u8, WritingCode>.new(Capacities {}, WritingCode()), writer = Writer()
+  var state = State<u8, WritingCode>.new(Capacities {}, current_rules, WritingCode())
+  var writer = Writer()
   text = "é".repeat(max_piece_size / 2)
   state.event_counts.write(edit writer, 50)
   edit model = state.paths.models[root]
@@ -189,7 +191,8 @@ test "a short frame can't make the decoder spell more text than an encoder's fra
 
 test "version 1 can't wake a table, and only a new text can follow that" {
   (version, next) = (each(1, 2, 4), each(Op.all))
-  var state = State<u8, WritingCode>.new(capacities, WritingCode()), writer = Writer()
+  var state = State<u8, WritingCode>.new(capacities, current_rules, WritingCode())
+  var writer = Writer()
   state.event_counts.write(edit writer, 1)
   edit model = state.paths.models[root]
   write_op(edit writer, edit model.ops, :recalled)

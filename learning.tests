@@ -2,12 +2,11 @@
 // shapes, keys and values which keep coming are learned, whatever came before them.
 
 import random
+import ./coding/versions { older_max_entry_size }
 import ./docshrink { Decoder, Encoder, Event, Limits }
 import ./model/hashing { mixed }
 import ./model/state { Capacities }
-import ./model/strings {
-  bytes_to_keep, credit_for_reuse, max_credit, bytes_per_credit, max_string_bytes,
-}
+import ./model/strings { bytes_to_keep, credit_for_reuse, max_credit, max_string_bytes }
 import ./samples { events_of, nested_map, plain_capacities, random_text }
 import ./test/plain/encoder as plain
 
@@ -113,7 +112,7 @@ test "a record that keeps coming is learned, whatever came before" (
 ) {
   var stream = Stream { depth: Int(is_nested) }
   var keys = numbered("field", if is_wide { 40 } else { 2 })
-  if has_long_key { keys.push("k".repeat(bytes_per_credit + 1)) }
+  if has_long_key { keys.push("k".repeat(older_max_entry_size + 1)) }
   stream.send_history(history)
   expect stream.learns(keys)
 }
@@ -154,7 +153,7 @@ test "keys that keep coming get their own models, whatever came before" (
 ) {
   set_time_limit(120s)
   var stream = Stream { depth: Int(is_nested) }, rng = random.new(1)
-  padding = "k".repeat(if has_long_keys { bytes_per_credit } else { 0 })
+  padding = "k".repeat(if has_long_keys { older_max_entry_size } else { 0 })
   members = List.filled_by(if is_sparse { 12 } else { 4 }, i => {
     "{if i < 2 { padding } else { "" }}field{i}: {["true", "false", "null"][i % 3]}"
   })

@@ -80,7 +80,7 @@ fn Primer.load_sized(saved: [u8], capacities: Capacities) -> Primer fails Primer
 
   // The two ends have only learned the same if one wrote just what the other read.
   if again.content != content { fail :damaged }
-  reading = Frozen.of(decoder.tables() else fail :damaged)
+  reading = Frozen.of(decoder.tables(rules) else fail :damaged)
   writing = Frozen.of(again.encoder.tables(capacities))
   Primer { digest, writing, reading, saved: Frozen.of(copy saved) }
 }

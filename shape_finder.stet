@@ -1,7 +1,6 @@
 // Lets an encoder find an object's shape among those that its path has learned.
 
 import ./coding/byte_code { WritingCode }
-import ./coding/versions { Rules }
 import ./model/hash_index { HashIndex }
 import ./model/hashing { mixed }
 import ./model/paths { hash_snippet }
@@ -41,7 +40,6 @@ internal inline fn ShapeFinder.choose(
   state: State<Fingerprint, WritingCode>,
   tape: Tape,
   object: Size,
-  rules: Rules,
 ) -> Size? {
   proved require @bytes_used() <= max_shape_bytes, state.is_sound(), object < tape.tokens.size
   claim never panics
@@ -71,9 +69,7 @@ internal inline fn ShapeFinder.choose(
 
   if size > state.shapes.room { return none }
   new_keys = count_new_keys(state, tape, object)
-  if not state.paths.welcomes(path, new_keys, rules) and @refuse(hash +% u64(new_keys)) {
-    return none
-  }
+  if not state.paths.welcomes(path, new_keys) and @refuse(hash +% u64(new_keys)) { return none }
 
   @indexes.put(hash, state.shapes.count(path))
   state.shapes.count(path)

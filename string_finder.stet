@@ -1,7 +1,6 @@
 // Lets an encoder find a value in its path's string table, and write it as an index.
 
 import ./coding/coder { Writer }
-import ./coding/versions { Rules }
 import ./model/hashing { mixed }
 import ./model/ops { write_op }
 import ./model/paths { PathId, PathModel, Paths, text_size_of }
@@ -146,18 +145,17 @@ internal fn StringFinder.remember(
   text: Snippet,
   fingerprint: Fingerprint,
   is_number: Bool,
-  rules: Rules,
 ) {
   proved require paths.is_sound(), @fits(paths), path < paths.models.size
-  proved require text.is_whole(), paths.models[path].strings.wants(text.size, rules)
+  proved require text.is_whole(), paths.models[path].strings.wants(text.size, paths.rules)
   claim never panics
   claim paths.is_sound(), @fits(paths), paths.models.size == old paths.models.size
   claim every i, model in paths.models {
     identical(model.text_model, (old paths.models)[i].text_model)
   }
 
-  if paths.make_room_for_string(text.size, rules) is some(size) {
-    if not rules.keeps_watches() { @paths.clear() }
+  if paths.make_room_for_string(text.size) is some(size) {
+    if not paths.rules.keeps_watches() { @paths.clear() }
     @carry_over(edit paths, size)
   }
 

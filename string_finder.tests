@@ -4,7 +4,10 @@ import ./model/paths { root }
 import ./model/strings { credit_for_reuse, first_credit, max_credit }
 
 // One path's table, with what an encoder needs to use it.
-type Table { paths: Paths<Fingerprint> = Paths(1, 4 << 20), finder: StringFinder = StringFinder() }
+type Table {
+  paths: Paths<Fingerprint> = Paths(1, 4 << 20, current_rules),
+  finder: StringFinder = StringFinder(),
+}
 
 fn Table.size(self) -> Size { @paths.models[root].strings.entries.size }
 
@@ -17,7 +20,7 @@ fn Table.offer(edit self, values: [Text], is_number: Bool = false) -> Int {
     if @finder.write(edit writer, root, edit model, text, text.fingerprint(), is_number) {
       hits += 1
     } else if model.strings.wants(text.size, current_rules) {
-      @finder.remember(edit @paths, root, text, text.fingerprint(), is_number, current_rules)
+      @finder.remember(edit @paths, root, text, text.fingerprint(), is_number)
     }
   }
 
@@ -61,7 +64,7 @@ test "texts with the same fingerprint are told apart" {
   texts = ["a", "a\0", "the first long text", "the other long text"].map(text => Snippet.of(text))
   for text in texts {
     expect not table.finder.write(edit writer, root, edit table.paths.models[root], text, 7, false)
-    table.finder.remember(edit table.paths, root, text, 7, false, current_rules)
+    table.finder.remember(edit table.paths, root, text, 7, false)
   }
 }
 

@@ -32,7 +32,6 @@ const checksum_size = 4
 pub type FrameKind = events | last_events | text_piece
 
 pub type FrameWriter {
-  pub readonly rules: Rules,
   version: u8,
   has_begun: Bool = false,
   checksum: u32,
@@ -40,13 +39,13 @@ pub type FrameWriter {
 }
 
 pub fn FrameWriter.new(rules: Rules = current_rules) -> FrameWriter {
-  FrameWriter { rules, version: rules.version, checksum: first_checksum(rules, rules.version) }
+  FrameWriter { version: rules.version, checksum: first_checksum(rules, rules.version) }
 }
 
 pub fn FrameWriter.primed(rules: Rules, digest: Digest) -> FrameWriter {
   version = rules.primed_version else panic("no primer has these rules")
   checksum = crc.crc32c(first_checksum(rules, version), digest)
-  FrameWriter { rules, version, checksum, primer: id_of(digest) }
+  FrameWriter { version, checksum, primer: id_of(digest) }
 }
 
 fn FrameWriter.begin(edit self, edit out: List<u8>) {
@@ -81,22 +80,19 @@ pub fn FrameWriter.write(edit self, kind: FrameKind, edit out: List<u8>, fill: f
   out.put_le32(@checksum)
 }
 
-type Stage = signature | primer_id | frames | ended
+// All that a stream says before its first frame.
+pub data Opening { rules: Rules, primer: PrimerId? }
+
+type Stage = signature | primer_id(Rules) | frames | ended
 
 // A frame's payload is `start..end` of its bytes.
 data Header { kind: FrameKind, start: Size, end: Size }
 
-// `held` is the start of a signature, an id or a frame that the last chunk ended in. `rules`
-// isn't set until the signature has come.
-pub type FrameReader {
-  stage: Stage = :signature,
-  rules: Rules = :v1,
-  held: List<u8> = [],
-  checksum: u32 = 0,
-}
+// `held` is the start of a signature, an id or a frame that the last chunk ended in.
+pub type FrameReader { stage: Stage = :signature, held: List<u8> = [], checksum: u32 = 0 }
   claim @held.size <= max_header_size + max_payload_size + checksum_size
   claim if @stage is :signature { @held.size <= magic.size }
-  claim if @stage is :primer_id { @held.size < id_size }
+  claim if @stage is :primer_id(_) { @held.size < id_size }
   claim if @stage is :frames { is_within_frame(@held) }
 
 // Whether the bytes stop by the end of the frame that they begin, or of the longest header.
@@ -131,11 +127,11 @@ pub fn FrameReader.new() -> FrameReader { FrameReader {} }
 pub fn FrameReader.has_begun(self) -> Bool { @stage is :frames | :ended }
 
 // Takes any bytes of `chunk` that come before the first frame, and returns how many those are. If
-// they complete a primer's id, it calls `prime` with that, which returns the primer's digest.
+// they complete the opening, it calls `start` with that, which returns the digest of any primer.
 pub inline fn FrameReader.begin(
   edit self,
   chunk: [u8],
-  prime: fn(PrimerId) -> Digest fails DecodeError,
+  start: fn(Opening) -> Digest? fails DecodeError,
 ) -> Size fails DecodeError {
   claim if succeeds {
     result == chunk.size or (result < chunk.size and @has_begun())
@@ -143,45 +139,48 @@ pub inline fn FrameReader.begin(
 
   for at, byte in chunk {
     if @has_begun() { return at }
-    if @hold_opening(byte) is some(id) { @checksum = crc.crc32c(@checksum, prime(id)) }
+    opening = @hold_opening(byte) else continue
+    if start(opening) is some(digest) { @checksum = crc.crc32c(@checksum, digest) }
   }
 
   chunk.size
 }
 
-// Takes a byte of the signature or of a primer's id. Returns the id if it's the last of that.
-fn FrameReader.hold_opening(edit self, byte: u8) -> PrimerId? fails DecodeError {
+// Takes a byte of the signature or of a primer's id. Returns the opening if that's now whole.
+fn FrameReader.hold_opening(edit self, byte: u8) -> Opening? fails DecodeError {
   proved require not @has_begun()
   claim never panics
 
-  if @stage is :primer_id {
+  if @stage is :primer_id(rules) {
     @held.push(byte)
     id = PrimerId { number: try @held.be64(0) }
     @held.clear()
     @stage = :frames
-    return id
+    return Opening { rules, primer: id }
   }
 
   if @held.size < magic.size {
     if byte != magic[@held.size] { fail :not_a_stream }
     @held.push(byte)
-  } else {
-    @rules = Rules.of_version(byte) else fail :not_a_stream
-    @checksum = first_checksum(@rules, byte)
-    @held.clear()
-    @stage = if byte == @rules.primed_version { :primer_id } else { :frames }
+    return none
   }
 
-  none
+  rules = Rules.of_version(byte) else fail :not_a_stream
+  @checksum = first_checksum(rules, byte)
+  @held.clear()
+  if byte == rules.primed_version {
+    @stage = :primer_id(rules)
+    return none
+  }
+
+  @stage = :frames
+  Opening { rules, primer: none }
 }
 
 // Takes the bytes that `begin` left. Calls `visit` with each frame that they complete, once its
 // checksum has been checked. A frame that's all in one chunk isn't copied.
-pub fn FrameReader.read<E>(
-  edit self,
-  chunk: [u8],
-  visit: fn(Rules, FrameKind, [u8]) fails E | DecodeError,
-) fails E | DecodeError {
+pub fn FrameReader.read<E>(edit self, chunk: [u8], visit: fn(FrameKind, [u8]) fails E | DecodeError)
+    fails E | DecodeError {
   require chunk.is_empty() or @has_begun()
 
   var rest = chunk
@@ -201,7 +200,7 @@ pub fn FrameReader.read<E>(
     header = read_header(frame) else panic("the frame is whole")
     @checksum = crc.crc32c(@checksum, frame[..header.end])
     if @checksum != frame.load_le32(header.end) { fail DecodeError.bad_checksum }
-    visit(@rules, header.kind, frame[header.start..header.end])
+    visit(header.kind, frame[header.start..header.end])
     @held.clear()
     if header.kind is :last_events { @stage = :ended }
   }

@@ -11,15 +11,15 @@ fn written(frames: [Frame]) -> List<List<u8>> {
   })
 }
 
-fn FrameReader.read_unprimed(edit self, chunk: [u8], visit: fn(Rules, FrameKind, [u8])) {
-  start = @begin(chunk, id => fail DecodeError.missing_primer(id))
+fn FrameReader.read_unprimed(edit self, chunk: [u8], visit: fn(FrameKind, [u8])) {
+  start = @begin(chunk, opening => fail DecodeError.missing_primer(try opening.primer))
   @read(chunk[start..], visit)
 }
 
 fn frames_in(stream: [u8], chunk_size: Int = 1000) -> List<Frame> {
   var reader = FrameReader(), frames = List<Frame>()
   for chunk in stream.chunks(chunk_size) {
-    reader.read_unprimed(chunk, (_, kind, payload) => frames.push(Frame { kind, payload }))
+    reader.read_unprimed(chunk, (kind, payload) => frames.push(Frame { kind, payload }))
   }
 
   if not reader.has_ended() { fail DecodeError.truncated }
@@ -82,7 +82,7 @@ test "a frame that's lost, repeated or out of order is noticed" {
 fn outcome(stream: [u8], chunk_size: Int) -> Text {
   var reader = FrameReader(), outcome = ""
   for chunk in stream.chunks(chunk_size) {
-    reader.read_unprimed(chunk, (_, _, payload) => outcome.add("{payload.size} ")) catch e {
+    reader.read_unprimed(chunk, (_, payload) => outcome.add("{payload.size} ")) catch e {
       return "{outcome}{e}"
     }
   }

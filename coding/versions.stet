@@ -3,6 +3,8 @@
 // A stream's version says two things: which rules it's coded by, and whether it starts from a
 // primer. Only the signatures use the numbers. All other code asks the rules what to do.
 
+import ../model/speller { max_piece_size }
+
 // Each set of rules is named for the version that brought it in. `primer_version` is in the
 // signature of a saved primer whose samples follow those rules.
 pub table Rules | version: u8 | primed_version: u8? | primer_version: u8? {
@@ -39,10 +41,15 @@ pub inline fn Rules.keeps_credit(self) -> Bool { @version >= 2 }
 
 // ---- What version 4 changed
 
-// The most bytes of text that an entry of a string table can have.
-pub inline fn Rules.entry_limit(self) -> Size {
-  if @version >= 4 { 32 << 10 } else { 512 }
+// A string table can take a text of up to 32 KiB, and not just 512 bytes.
+pub inline fn Rules.allows_entry(self, size: Size) -> Bool {
+  size <= older_max_entry_size or (@version >= 4 and size <= max_entry_size)
 }
+
+pub const older_max_entry_size = 512
+
+// A larger text is sent in pieces, and never reaches a table.
+pub const max_entry_size = max_piece_size
 
 // Half of the paths are only for keys that have recurred.
 pub inline fn Rules.reserves_paths(self) -> Bool { @version >= 4 }

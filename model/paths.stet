@@ -1,18 +1,16 @@
 // The paths that a stream has used, and the value model of each. A path is the route from the top
 // of a document to a value, such as orders[].price. Both ends add the same paths in the same order.
 
-import ../coding/versions { Rules }
 import ../coding/magnitudes { Magnitudes }
 import ../coding/odds { Odds }
+import ../coding/versions { Rules, max_entry_size }
 import ./hash_index { HashIndex }
 import ./hashing { hash_of, mixed }
 import ./numbers { Numbers }
 import ./room { make_room }
 import ./snippet { Snippet }
 import ./speller { Spelling }
-import ./strings {
-  StringTable, bytes_to_keep, credit_for_reuse, entry_overhead, max_entry_size, max_string_bytes,
-}
+import ./strings { StringTable, bytes_to_keep, credit_for_reuse, entry_overhead, max_string_bytes }
 
 pub type PathId = u16
 
@@ -20,6 +18,9 @@ pub const root: PathId = 0
 
 // Once the table is full, new paths share this many more, by their last step.
 const shared_count = 251
+
+// With any more of its own, the table would run out of ids.
+pub const max_paths = 65_536 - shared_count
 
 // The table grows by this many models at a time.
 const model_step = 256
@@ -90,20 +91,21 @@ fn PathModel.forget_strings(edit self, rules: Rules) {
 }
 
 // `members` finds a path by the hash of its parent and its key. Two with the same hash would share
-// a model, at both ends alike, which is harmless.
+// a model, at both ends alike, which is harmless. `rules` are those of the stream's version.
 pub type Paths<Mark: Plain> {
+  pub rules: Rules,
   capacity: Size,
   string_capacity: Size,
   string_bytes: Int = 0,
   pub models: List<PathModel<Mark>> = [PathModel {}],
   members: HashIndex = HashIndex(),
 }
-  claim 1 <= @capacity <= 65_536 - shared_count, @string_capacity <= max_string_bytes
+  claim 1 <= @capacity <= max_paths, @string_capacity <= max_string_bytes
   claim @members.size <= members_per_path * @capacity
   // The tables only pass their capacity if that's too small for a single entry.
   claim 0 <= @string_bytes <= max(@string_capacity, max_entry_size + entry_overhead)
 
-// Other modules change the models, so these rules can't be claims of the type. The table has no
+// Other modules change the models, so these facts can't be claims of the type. The table has no
 // more than its capacity and the shared paths, and every path that it names is in it.
 pub spec fn Paths.is_sound(self) -> Bool {
   1 <= @models.size <= @capacity + shared_count
@@ -152,13 +154,13 @@ pub spec fn Paths.extends(self, earlier: Paths<Mark>) -> Bool {
     }
 }
 
-pub fn Paths.new(capacity: Size, string_capacity: Size) -> Paths<Mark> {
-  require 1 <= capacity <= 65_536 - shared_count, string_capacity <= max_string_bytes
+pub fn Paths.new(capacity: Size, string_capacity: Size, rules: Rules) -> Paths<Mark> {
+  require 1 <= capacity <= max_paths, string_capacity <= max_string_bytes
 
   claim result.is_sound(), result.text_bytes() == 0, result.models.size == 1
   claim result.models[root].strings.entries.is_empty(), result.models[root].text_model is none
 
-  Paths { capacity, string_capacity }
+  Paths { rules, capacity, string_capacity }
 }
 
 pub inline fn Paths.follow(edit self, path: PathId, link: Link) -> PathId {
@@ -193,38 +195,26 @@ pub inline fn hash_snippet(key: Snippet) -> KeyHash {
 }
 
 // Returns the path of the member with this key, in an object at `path`.
-pub inline fn Paths.member(
-  edit self,
-  path: PathId,
-  key: KeyHash,
-  has_recurred: Bool,
-  rules: Rules,
-) -> PathId {
+pub inline fn Paths.member(edit self, path: PathId, key: KeyHash, has_recurred: Bool) -> PathId {
   proved require @is_sound(), path < @models.size
   claim never panics
   claim terminates
   claim @is_sound(), @extends(old self), result < @models.size
 
   if @members.get(member_hash(path, key)) is some(known) { return u16(known) }
-  @add_member(path, key, has_recurred, rules)
+  @add_member(path, key, has_recurred)
 }
 
 // Does the same for the key that was just recalled from the table at `keys`, and has its entry
 // remember the answer if that can't change. A shared table's keys can be those of several paths.
-pub fn Paths.recalled_member(
-  edit self,
-  path: PathId,
-  keys: PathId,
-  key: KeyHash,
-  rules: Rules,
-) -> PathId {
+pub fn Paths.recalled_member(edit self, path: PathId, keys: PathId, key: KeyHash) -> PathId {
   proved require @is_sound(), path < @models.size, keys < @models.size
   proved require @models[keys].strings.entries.size > 0, @models[keys].strings.last_member() is none
   claim never panics
   claim terminates
   claim @is_sound(), @has_values_of(old self), result < @models.size
 
-  member = @member(path, key, has_recurred: true, rules)
+  member = @member(path, key, has_recurred: true)
   if keys < @capacity and @has_member(path, key) { @models[keys].strings.note_member(member) }
   member
 }
@@ -246,19 +236,13 @@ pub spec fn Paths.has_values_of(self, earlier: Paths<Mark>) -> Bool {
     }
 }
 
-fn Paths.add_member(
-  edit self,
-  path: PathId,
-  key: KeyHash,
-  has_recurred: Bool,
-  rules: Rules,
-) -> PathId {
+fn Paths.add_member(edit self, path: PathId, key: KeyHash, has_recurred: Bool) -> PathId {
   proved require @is_sound(), path < @models.size
   claim never panics
   claim terminates
   claim @is_sound(), @extends(old self), result < @models.size
 
-  if not has_recurred and not @welcomes(path, 1, rules) { return @follow(path, :stray_keys) }
+  if not has_recurred and not @welcomes(path, 1) { return @follow(path, :stray_keys) }
 
   // A member that has to share a path is remembered too, so that its shape can still be learned.
   added = @add(u64(key))
@@ -275,15 +259,15 @@ pub inline fn Paths.has_member(self, path: PathId, key: KeyHash) -> Bool {
 }
 
 // Whether this many keys that have never been seen at `path` could join it without being strays.
-pub fn Paths.welcomes(self, path: PathId, key_count: Size, rules: Rules) -> Bool {
+pub fn Paths.welcomes(self, path: PathId, key_count: Size) -> Bool {
   if key_count == 0 { return true }
   @models[path].routes.member_count + key_count <= max_unproven_members
-    and (not rules.reserves_paths() or @models.size + key_count <= @capacity / 2)
+    and (not @rules.reserves_paths() or @models.size + key_count <= @capacity / 2)
 }
 
 // Whether the key has to recur before it can have a path of its own.
-pub inline fn Paths.is_stray(self, path: PathId, key: KeyHash, rules: Rules) -> Bool {
-  not @welcomes(path, 1, rules) and not @has_member(path, key)
+pub inline fn Paths.is_stray(self, path: PathId, key: KeyHash) -> Bool {
+  not @welcomes(path, 1) and not @has_member(path, key)
 }
 
 fn member_hash(path: PathId, key: KeyHash) -> u64 { u64(key) ^ mixed(path) }
@@ -292,7 +276,7 @@ fn member_hash(path: PathId, key: KeyHash) -> u64 { u64(key) ^ mixed(path) }
 // between them, some are emptied first, which lets a long stream follow values that drift. If so,
 // it returns the size of the texts that are left, and the caller has to carry over each of their
 // entries.
-pub inline fn Paths.make_room_for_string(edit self, size: Size, rules: Rules) -> Size? {
+pub inline fn Paths.make_room_for_string(edit self, size: Size) -> Size? {
   proved require @is_sound(), size <= max_entry_size
   claim never panics
   claim terminates
@@ -308,7 +292,7 @@ pub inline fn Paths.make_room_for_string(edit self, size: Size, rules: Rules) ->
   claim every path, model in @models { identical(model.text_model, (old @models)[path].text_model) }
 
   is_full = @string_bytes + bytes_to_keep(size) > @string_capacity
-  kept: Size? = if is_full { @forget_strings(size, rules) } else { none }
+  kept: Size? = if is_full { @forget_strings(size) } else { none }
   @string_bytes += bytes_to_keep(size)
   kept
 }
@@ -337,7 +321,7 @@ spec fn PathModel.is_kept_or_emptied(self, earlier: PathModel<Mark>) -> Bool {
 
 // Empties enough tables that an eighth of the room is free once a text of this size has been added.
 // Returns the size of the texts that are left.
-fn Paths.forget_strings(edit self, size: Size, rules: Rules) -> Size {
+fn Paths.forget_strings(edit self, size: Size) -> Size {
   proved require @is_sound(), size <= max_entry_size
   claim never panics
   claim terminates
@@ -346,13 +330,13 @@ fn Paths.forget_strings(edit self, size: Size, rules: Rules) -> Size {
   claim @string_bytes <= max(@string_capacity - bytes_to_keep(size), 0)
 
   room = max(@string_capacity * 7 / 8 - bytes_to_keep(size), 0)
-  kept = if rules.keeps_useful_tables() {
+  kept = if @rules.keeps_useful_tables() {
     choose_tables(@models, room)
   } else {
     List.filled(@models.size, 0)
   }
 
-  (bytes, text_size) = keep_tables(edit @models, kept, rules)
+  (bytes, text_size) = keep_tables(edit @models, kept, @rules)
   @string_bytes = bytes
   text_size
 }

@@ -3,7 +3,8 @@
 
 import ../coding/byte_code { ByteCode }
 import ../coding/magnitudes { Magnitudes }
-import ./paths { PathId, Paths, root }
+import ../coding/versions { Rules }
+import ./paths { PathId, Paths, max_paths, root }
 import ./shapes { MemberId, Shape, Shapes, max_shape_bytes, no_parent }
 import ./speller { Speller, Spelling, max_piece_size, max_window }
 import ./strings { max_string_bytes }
@@ -17,6 +18,10 @@ pub data Capacities {
   frame_weight: Size = 1 << 16,  // A frame ends once its events and their bytes add up to this.
   piece_size: Size = max_piece_size,  // A longer text is sent in pieces, each in its own frame.
 }
+  where 1 <= paths <= max_paths
+    and shape_bytes <= max_shape_bytes
+    and string_bytes <= max_string_bytes
+    and 1 <= window <= max_window
 
 pub type Container = top | array | shaped_object | spelled_object
 
@@ -71,12 +76,12 @@ spec fn Level.is_within(self, path_count: Int, member_count: Int) -> Bool {
     and (@container is not :shaped_object or @position <= @end <= member_count)
 }
 
-pub fn State.new(capacities: Capacities, take code: Code) -> State<Mark, Code> {
+pub fn State.new(capacities: Capacities, rules: Rules, take code: Code) -> State<Mark, Code> {
   claim result.is_sound(), result.depth() == 0, result.paths.text_bytes() == 0
   claim every model in result.paths.models { model.strings.entries.is_empty() }
 
   State {
-    paths: Paths(capacities.paths, capacities.string_bytes),
+    paths: Paths(capacities.paths, capacities.string_bytes, rules),
     shapes: Shapes(capacities.shape_bytes),
     speller: Speller(capacities.window, code),
   }

@@ -5,21 +5,15 @@
 // back. An encoder can also *wake* a table, by saying that a value which it left out has come back.
 // That earns as much as a short value does.
 
-import ../coding/versions { Rules }
-import ./speller { max_piece_size }
+import ../coding/versions { Rules, max_entry_size }
 
 pub const first_credit = 256
 pub const credit_for_reuse = 8
 pub const max_credit = 1024
 
-// A longer text is sent in pieces, and never reaches a table.
-pub const max_entry_size = max_piece_size
-
 // A value costs a credit for each this many bytes, so long ones get no more room on trust than
 // short ones.
 pub const bytes_per_credit = 512
-
-pub inline fn can_be_entry(size: Size, rules: Rules) -> Bool { size <= rules.entry_limit() }
 
 // The most that the tables can be allowed between them, since an entry has 22 bits for a start, and
 // 17 for an index.
@@ -187,7 +181,7 @@ pub fn StringTable.clear(edit self, rules: Rules) {
 }
 
 pub inline fn StringTable.wants(self, size: Size, rules: Rules) -> Bool {
-  @credit > 0 and can_be_entry(size, rules)
+  @credit > 0 and rules.allows_entry(size)
 }
 
 pub inline fn StringTable.has_stopped(self) -> Bool { @credit == 0 }
