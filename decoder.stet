@@ -34,9 +34,9 @@ data Unmarked {}
 type ReadingState = State<Unmarked, ReadingCode>
 
 // `strings` has the texts of all the string tables. `is_key_due` says whether a key or the end of
-// an object comes next. `key` and `slate` are the last of each that was spelled, and `pieces` is
-// a long text whose event hasn't come yet. `text_room` is how many more bytes this frame may spell.
-// `may_have_long_keys` says that a shape from a primer may have a key that passes the limit.
+// an object comes next. `key` and `slate` are the last of each that was spelled, and `pieces` are
+// those of a text whose event is yet to come. `text_room` is how many more bytes this frame may
+// spell. `must_check_keys` says that a shape from a primer may have a key that passes the limit.
 type EventReader {
   limits: Limits,
   capacities: Capacities,
@@ -47,7 +47,7 @@ type EventReader {
   slate: Slate = blank_slate,
   pieces: List<u8> = [],
   text_room: Int = 0,
-  may_have_long_keys: Bool = false,
+  must_check_keys: Bool = false,
 }
   claim @is_sound()
 
@@ -110,8 +110,8 @@ fn EventReader.primed(limits: Limits, tables: ReadingTables, rules: Rules) -> Ev
   claim terminates
 
   ReadingTables { capacities, state, strings } = tables
-  may_have_long_keys = limits.max_text_size < max_key_size
-  var events = EventReader { limits, capacities, state, strings, may_have_long_keys }
+  must_check_keys = limits.max_text_size < max_key_size
+  var events = EventReader { limits, capacities, state, strings, must_check_keys }
   events.state.paths.rules = rules
   events.state.round_room()
   round_text_room(edit events.strings)
@@ -667,7 +667,7 @@ inline fn EventReader.open_shaped_object(edit self, edit reader: Reader, is_firs
 
   @check_depth()
   shape = @read_shape(edit reader, @state.path)
-  if @may_have_long_keys { @check_keys(shape) }
+  if @must_check_keys { @check_keys(shape) }
   if is_first { warm_decoder(@state, @strings, shape) }
   @state.open_shaped_object(shape)
   @is_key_due = true

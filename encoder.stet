@@ -24,15 +24,15 @@ import ./tape { Contents, Kind, Tape }
 // one can be abandoned wherever it falls. Otherwise `held` is empty.
 pub type Encoder {
   piece_size: Size,
-  max_short_size: Size,  // A text up to this size is within the limit, and needs no pieces.
+  max_whole_size: Size,  // A text up to this size is within the limit, and needs no pieces.
   nesting: Nesting,
   tape: Tape,
   held: Tape,
   events: EventWriter,
   is_finished: Bool = false,
 }
-  claim @max_short_size <= @piece_size <= speller.max_piece_size, @tape.has_room()
-  claim @max_short_size <= @nesting.max_text_size()
+  claim @max_whole_size <= @piece_size <= speller.max_piece_size, @tape.has_room()
+  claim @max_whole_size <= @nesting.max_text_size()
   claim @events.is_sound(), @events.has_paid_for_shapes()
   claim @tape.open_count <= @nesting.depth()
   claim @held.is_clear() or (@held.open_count > 0 and @tape.open_count < @nesting.depth())
@@ -113,7 +113,7 @@ fn Encoder.with_writer(
 
   Encoder {
     piece_size: capacities.piece_size,
-    max_short_size: min(limits.max_text_size, capacities.piece_size),
+    max_whole_size: min(limits.max_text_size, capacities.piece_size),
     nesting: Nesting(limits),
     tape: Tape(capacities.frame_weight),
     held: Tape(capacities.frame_weight),
@@ -158,13 +158,13 @@ pub inline fn Encoder.add(edit self, event: Event, edit out: List<u8>) fails Enc
   if @is_finished { fail :finished }
   match event {
     :key(text) => {
-      if text.size > @max_short_size { return @add_long(:key, text, edit out) }
+      if text.size > @max_whole_size { return @add_in_pieces(:key, text, edit out) }
       @nesting.pass_key()
       @tape.add_text(:key, text)
     }
     :string(text) | :number(text) => {
       kind: Kind = if event is :string(_) { :string } else { :number }
-      if text.size > @max_short_size { return @add_long(kind, text, edit out) }
+      if text.size > @max_whole_size { return @add_in_pieces(kind, text, edit out) }
       @nesting.pass_value()
       @tape.add_text(kind, text)
     }
@@ -257,11 +257,11 @@ internal fn Encoder.is_between_documents(self) -> Bool { @nesting.is_between_doc
 
 // Sends the text in pieces, and then its event with no text, alone in a frame. That keeps every
 // frame small, and so the memory that's needed to write or read one.
-fn Encoder.add_long(edit self, kind: Kind, text: Str, edit out: List<u8>) fails EncodeError {
+fn Encoder.add_in_pieces(edit self, kind: Kind, text: Str, edit out: List<u8>) fails EncodeError {
   claim if fails { identical(self, old self) and out == old out }
   claim succeeds == (old @nesting).allows(if kind is :key { :key(text) } else { :string(text) })
 
-  @nesting.pass_long(is_key: kind is :key, text.size)
+  @nesting.pass_text(is_key: kind is :key, text.size)
   @flush(edit out)
   for piece in text.bytes.chunks(@piece_size) {
     invariant @events.is_sound() and @events.has_paid_for_shapes()

@@ -103,8 +103,8 @@ internal inline fn Nesting.close(edit self, is_object: Bool) fails EncodeError {
   @due = @outer.pop() else never
 }
 
-// Moves past a key, a string or a number that may be longer than the limit.
-internal fn Nesting.pass_long(edit self, is_key: Bool, size: Size) fails EncodeError {
+// Moves past a key, a string or a number whose size may pass the limit.
+internal fn Nesting.pass_text(edit self, is_key: Bool, size: Size) fails EncodeError {
   claim if fails { identical(self, old self) }
 
   if is_key != (@due is :key) { fail :misplaced_event }

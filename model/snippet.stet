@@ -1,5 +1,6 @@
 // An encoder's view of a key, a string or a number. Most are short enough to be one machine word,
-// and are then compared, hashed and parsed with no loop.
+// and are then compared, hashed and parsed with no loop. In the code's own names, *short*
+// and *long* only ever say which side of that size a text is on.
 
 import ./hashing { long_fingerprint, short_fingerprint }
 

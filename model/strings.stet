@@ -3,7 +3,7 @@
 // Adding a value spends credit, and the first time that it comes back earns several times as much.
 // So a path whose values rarely recur runs out and stops adding, and starts again if they do come
 // back. An encoder can also *wake* a table, by saying that a value which it left out has come back.
-// That earns as much as a short value does.
+// That earns as much as a small value does.
 
 import ../coding/versions { Rules, max_entry_size }
 
@@ -11,8 +11,8 @@ pub const first_credit = 256
 pub const credit_for_reuse = 8
 pub const max_credit = 1024
 
-// A value costs a credit for each this many bytes, so long ones get no more room on trust than
-// short ones.
+// A value costs a credit for each this many bytes, so large ones get no more room on trust than
+// small ones.
 pub const bytes_per_credit = 512
 
 // The most that the tables can be allowed between them, since an entry has 22 bits for a start, and
@@ -24,43 +24,51 @@ pub const entry_overhead = 32
 
 pub const max_entries = max_string_bytes / entry_overhead
 
-// Each end keeps the texts of all its tables together, and `place` is this one's start there, times
-// 1,024, plus its size. `link` is the entry that came after this one last time, its *successor*,
-// times 8, plus three flags. In a table of keys, its top bits may have the path of the key's value,
-// which saves looking that up. `mark` is whatever else an end needs.
+// Each end keeps the texts of all its tables together. From their lowest bits up:
 //
-// A size from `long_size` up doesn't fit. So `place` has `long_size` plus the remainder by that,
-// and the top bits of `link` have the quotient in place of a path.
+//   `place`  the text's size, and then its start among those texts
+//   `link`   three flags, the entry that came after this one last time (its *successor*), and a note
+//
+// In a table of keys, the note may be the path of the key's value, which saves looking that up.
+// `mark` is whatever else an end needs.
+//
+// A size from `size_unit` up is *split*. `place` then has `size_unit` plus the remainder by that,
+// and the note is the quotient.
 pub type Entry<Mark: Plain> { pub readonly mark: Mark, place: u32, link: u32 }
   claim @size() <= max_entry_size
 
-const long_size = 512
+const start_shift = 10
+const size_mask: u32 = (1 << start_shift) - 1
+const size_unit = 1 << (start_shift - 1)
+
 const number_flag: u32 = 1
 const unused_flag: u32 = 2  // It has never recurred.
 const idle_flag: u32 = 4    // It hasn't since the tables were last full.
-const member_shift = 20
-const successor_mask: u32 = (1 << member_shift) - 8
+const successor_shift = 3
+const note_shift = 20
+const successor_mask: u32 = (1 << note_shift) - (1 << successor_shift)
+const max_note = u32.max_value() >> note_shift
 
-pub inline fn Entry.start(self) -> Size { @place >> 10 }
+pub inline fn Entry.start(self) -> Size { @place >> start_shift }
 
 pub inline fn Entry.size(self) -> Size {
-  if not @is_long() { return @place & 1023 }
-  Int(@link >> member_shift) * long_size + Int(@place % long_size)
+  if not @has_split_size() { return @place & size_mask }
+  Int(@link >> note_shift) * size_unit + Int(@place % size_unit)
 }
 
-inline fn Entry.is_long(self) -> Bool { @place & long_size != 0 }
+inline fn Entry.has_split_size(self) -> Bool { @place & size_unit != 0 }
 
 inline fn Entry.cost(self) -> Size {
-  if @is_long() { @size().ceil_div(bytes_per_credit) } else { 1 }
+  if @has_split_size() { @size().ceil_div(bytes_per_credit) } else { 1 }
 }
 
 pub inline fn Entry.is_number(self) -> Bool { @link & number_flag != 0 }
 
 pub inline fn Entry.member(self) -> u16? {
-  if @link >> member_shift > 0 and not @is_long() { u16(@link >> member_shift) } else { none }
+  if @link >> note_shift > 0 and not @has_split_size() { u16(@link >> note_shift) } else { none }
 }
 
-inline fn Entry.successor(self) -> Size { (@link & successor_mask) >> 3 }
+inline fn Entry.successor(self) -> Size { (@link & successor_mask) >> successor_shift }
 
 // Whether they stand for the same value.
 pub spec fn Entry.is_like(self, other: Entry<Mark>) -> Bool {
@@ -72,7 +80,7 @@ pub spec fn Entry.is_like(self, other: Entry<Mark>) -> Bool {
 
 // The path that's noted in it, or 0.
 pub spec fn Entry.noted(self) -> Int {
-  if @is_long() { 0 } else { @link >> member_shift }
+  if @has_split_size() { 0 } else { @link >> note_shift }
 }
 
 // Each of these sets some of an entry's bits, and is proved to leave the others alone.
@@ -83,12 +91,12 @@ inline fn Entry.new(mark: Mark, start: Size, size: Size, is_number: Bool) -> Ent
   claim result.is_number() == is_number, result.noted() == 0, result.successor() == 0
 
   flags = unused_flag | idle_flag | u32(Int(is_number))
-  if size < long_size {
-    return Entry { mark, place: u32(start * 1024 + size), link: flags }
+  if size < size_unit {
+    return Entry { mark, place: u32((start << start_shift) + size), link: flags }
   }
 
-  place = u32(start * 1024 + long_size + size % long_size)
-  Entry { mark, place, link: (u32(size / long_size) << member_shift) | flags }
+  place = u32((start << start_shift) + size_unit + size % size_unit)
+  Entry { mark, place, link: (u32(size / size_unit) << note_shift) | flags }
 }
 
 inline fn Entry.set_used(edit self) {
@@ -103,7 +111,7 @@ inline fn Entry.carry_over(edit self, start: Size) {
   claim @start() == start, @size() == (old self).size(), @is_number() == (old self).is_number()
   claim @noted() == (old self).noted(), @successor() == (old self).successor()
 
-  @place = u32(start * 1024) | (@place & 1023)
+  @place = u32(start << start_shift) | (@place & 1023)
   @link |= idle_flag
 }
 
@@ -112,7 +120,7 @@ inline fn Entry.set_successor(edit self, index: Size) {
   claim never panics
   claim @is_like(old self), @noted() == (old self).noted(), @successor() == index
 
-  @link = u32(index * 8) | (@link & ~successor_mask)
+  @link = u32(index << successor_shift) | (@link & ~successor_mask)
 }
 
 // It does nothing if there aren't bits enough.
@@ -122,7 +130,7 @@ inline fn Entry.set_member(edit self, member: u16) {
   claim @is_like(old self), @successor() == (old self).successor()
   claim @member() is none or @member() == member, @noted() <= member
 
-  if member < 1 << (32 - member_shift) and not @is_long() { @link |= u32(member) << member_shift }
+  if member <= max_note and not @has_split_size() { @link |= u32(member) << note_shift }
 }
 
 // Only an encoder keeps `trust`, which is how often the successor has been right lately, out
