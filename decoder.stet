@@ -14,6 +14,7 @@ import ./model/shapes { Shape, max_key_size }
 import ./model/snippet { Snippet }
 import ./model/speller
 import ./model/state { Capacities, State }
+import ./model/string_budget { free_room }
 import ./model/strings { Entry, StringTable, max_string_bytes, size_of }
 import ./primer { Primer }
 
@@ -588,10 +589,12 @@ inline fn remember(
   }
 
   if not paths.models[path].strings.wants(text.size, paths.rules) { return }
-  if paths.make_room_for_string(text.size) is some(size) {
+  if not paths.budget.can_afford(text.size) {
+    size = free_room(edit paths, text.size)
     carry_over(edit paths, edit strings, size)
   }
 
+  paths.budget.spend(text.size)
   paths.models[path].strings.add(Unmarked {}, strings.size, text.size, is_number)
   make_text_room(edit strings, text.size)
   strings.add(text)

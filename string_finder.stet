@@ -6,6 +6,7 @@ import ./model/ops { write_op }
 import ./model/paths { PathId, PathModel, Paths, text_size_of }
 import ./model/room { make_room }
 import ./model/snippet { Snippet, head_size }
+import ./model/string_budget { free_room }
 import ./model/strings { Entry, StringTable, max_entries, max_string_bytes, size_of }
 import ./watch { Watch }
 
@@ -154,12 +155,14 @@ internal fn StringFinder.remember(
     identical(model.text_model, (old paths.models)[i].text_model)
   }
 
-  if paths.make_room_for_string(text.size) is some(size) {
+  if not paths.budget.can_afford(text.size) {
+    size = free_room(edit paths, text.size)
     if not paths.rules.keeps_watches() { @paths.clear() }
     @carry_over(edit paths, size)
   }
 
   if path >= @paths.size { @paths.grow_to(Int(path) + 1, Slots {}) }
+  paths.budget.spend(text.size)
   paths.models[path].strings.add(fingerprint, @long_texts.size, text.size, is_number)
   @paths[path].keep_up(paths.models[path].strings.entries)
   if text.is_short() { return }

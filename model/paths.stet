@@ -10,7 +10,8 @@ import ./numbers { Numbers }
 import ./room { make_room }
 import ./snippet { Snippet }
 import ./speller { Spelling }
-import ./strings { StringTable, bytes_to_keep, credit_for_reuse, entry_overhead, max_string_bytes }
+import ./string_budget { StringBudget }
+import ./strings { StringTable, credit_for_reuse, entry_overhead, max_string_bytes }
 
 pub type PathId = u16
 
@@ -84,10 +85,16 @@ pub fn PathModel.wake(edit self) {
   @front = 0
 }
 
-fn PathModel.forget_strings(edit self, rules: Rules) {
+pub fn PathModel.empty_table(edit self, rules: Rules) {
   @strings.clear(rules)
   @indexes = Magnitudes()
   @front = 0
+}
+
+pub spec fn PathModel.is_kept_or_emptied(self, earlier: PathModel<Mark>) -> Bool {
+  (identical(@strings, earlier.strings) or @strings.is_cleared_from(earlier.strings))
+    and identical(@text_model, earlier.text_model)
+    and identical(@routes, earlier.routes)
 }
 
 // `members` finds a path by the hash of its parent and its key. Two with the same hash would share
@@ -95,15 +102,12 @@ fn PathModel.forget_strings(edit self, rules: Rules) {
 pub type Paths<Mark: Plain> {
   pub rules: Rules,
   capacity: Size,
-  string_capacity: Size,
-  string_bytes: Int = 0,
+  pub budget: StringBudget,
   pub models: List<PathModel<Mark>> = [PathModel {}],
   members: HashIndex = HashIndex(),
 }
-  claim 1 <= @capacity <= max_paths, @string_capacity <= max_string_bytes
+  claim 1 <= @capacity <= max_paths
   claim @members.size <= members_per_path * @capacity
-  // The tables only pass their capacity if that's too small for a single entry.
-  claim 0 <= @string_bytes <= max(@string_capacity, max_entry_size + entry_overhead)
 
 // Other modules change the models, so these facts can't be claims of the type. The table has no
 // more than its capacity and the shared paths, and every path that it names is in it.
@@ -126,12 +130,12 @@ pub spec fn PathModel.has_code_in(self, count: Int) -> Bool {
 
 pub spec fn Paths.entry_count(self) -> Int { entry_count_of(@models) }
 
-spec fn entry_count_of<Mark: Plain>(models: [PathModel<Mark>]) -> Int {
+pub spec fn entry_count_of<Mark: Plain>(models: [PathModel<Mark>]) -> Int {
   models.sum(model => model.strings.entries.size)
 }
 
 // What the string tables have left to spend on their texts, of the bytes that have been counted.
-pub spec fn Paths.text_bytes(self) -> Int { @string_bytes - entry_overhead * @entry_count() }
+pub spec fn Paths.text_bytes(self) -> Int { @budget.spent - entry_overhead * @entry_count() }
 
 // The size of all the entries' texts.
 pub spec fn Paths.text_size(self) -> Int { text_size_of(@models) }
@@ -160,7 +164,7 @@ pub fn Paths.new(capacity: Size, string_capacity: Size, rules: Rules) -> Paths<M
   claim result.is_sound(), result.text_bytes() == 0, result.models.size == 1
   claim result.models[root].strings.entries.is_empty(), result.models[root].text_model is none
 
-  Paths { rules, capacity, string_capacity }
+  Paths { rules, capacity, budget: StringBudget(string_capacity) }
 }
 
 pub inline fn Paths.follow(edit self, path: PathId, link: Link) -> PathId {
@@ -272,31 +276,6 @@ pub inline fn Paths.is_stray(self, path: PathId, key: KeyHash) -> Bool {
 
 fn member_hash(path: PathId, key: KeyHash) -> u64 { u64(key) ^ mixed(path) }
 
-// Counts a text that's about to join a string table. When the tables have used all their room
-// between them, some are emptied first, which lets a long stream follow values that drift. If so,
-// it returns the size of the texts that are left, and the caller has to carry over each of their
-// entries.
-pub inline fn Paths.make_room_for_string(edit self, size: Size) -> Size? {
-  proved require @is_sound(), size <= max_entry_size
-  claim never panics
-  claim terminates
-  claim @is_sound(), @models.size == old @models.size
-  claim if result is some(left) {
-    @has_only_emptied(old self)
-      and left == @text_size()
-      and @text_bytes() == left + size + entry_overhead
-  }
-
-  claim result is not none or identical(@models, old @models)
-  claim result is not none or @text_bytes() == (old self).text_bytes() + size + entry_overhead
-  claim every path, model in @models { identical(model.text_model, (old @models)[path].text_model) }
-
-  is_full = @string_bytes + bytes_to_keep(size) > @string_capacity
-  kept: Size? = if is_full { @forget_strings(size) } else { none }
-  @string_bytes += bytes_to_keep(size)
-  kept
-}
-
 // Whether each path has as many entries as it had, and the same model of its text.
 pub spec fn Paths.has_counts_of(self, earlier: Paths<Mark>) -> Bool {
   @models.size == earlier.models.size
@@ -305,102 +284,6 @@ pub spec fn Paths.has_counts_of(self, earlier: Paths<Mark>) -> Bool {
       model.strings.entries.size == earlier.models[path].strings.entries.size
         and identical(model.text_model, earlier.models[path].text_model)
     }
-}
-
-// Whether each string table is as it was, or has been cleared.
-pub spec fn Paths.has_only_emptied(self, earlier: Paths<Mark>) -> Bool {
-  @models.size == earlier.models.size
-    and every path, model in @models { model.is_kept_or_emptied(earlier.models[path]) }
-}
-
-spec fn PathModel.is_kept_or_emptied(self, earlier: PathModel<Mark>) -> Bool {
-  (identical(@strings, earlier.strings) or @strings.is_cleared_from(earlier.strings))
-    and identical(@text_model, earlier.text_model)
-    and identical(@routes, earlier.routes)
-}
-
-// Empties enough tables that an eighth of the room is free once a text of this size has been added.
-// Returns the size of the texts that are left.
-fn Paths.forget_strings(edit self, size: Size) -> Size {
-  proved require @is_sound(), size <= max_entry_size
-  claim never panics
-  claim terminates
-  claim @is_sound(), @has_only_emptied(old self), @string_capacity == old @string_capacity
-  claim result == @text_size(), result == @text_bytes()
-  claim @string_bytes <= max(@string_capacity - bytes_to_keep(size), 0)
-
-  room = max(@string_capacity * 7 / 8 - bytes_to_keep(size), 0)
-  kept = if @rules.keeps_useful_tables() {
-    choose_tables(@models, room)
-  } else {
-    List.filled(@models.size, 0)
-  }
-
-  (bytes, text_size) = keep_tables(edit @models, kept, @rules)
-  @string_bytes = bytes
-  text_size
-}
-
-// Whether it has each table's bytes, or 0 for one that isn't kept.
-spec fn is_choice_of<Mark: Plain>(kept: [Int], models: [PathModel<Mark>]) -> Bool {
-  kept.size == models.size and every path, bytes in kept {
-    bytes >= 0 and (bytes == 0 or bytes == models[path].strings.bytes())
-  }
-}
-
-// Chooses the tables to keep in this much room, by their standing and then the smallest first.
-fn choose_tables<Mark: Plain>(models: [PathModel<Mark>], room: Size) -> List<Int> {
-  claim never panics
-  claim terminates
-  claim is_choice_of(result, models), result.sum() <= room
-
-  weights = models.map(model => model.strings.weigh())
-  var kept = List.filled(models.size, 0), left = room
-  for path in weights.sorted_indexes((a, b) => (Int(a.0), a.1) < (Int(b.0), b.1)) {
-    invariant is_choice_of(kept, models) and left >= 0 and kept.sum() + left <= room
-
-    (_, bytes) = weights[path]
-    if bytes > left { break }
-    kept[path] = bytes
-    left -= bytes
-  }
-
-  kept
-}
-
-// Empties the other tables. Returns the bytes that are left, and how many of those are text.
-fn keep_tables<Mark: Plain>(
-  edit models: [PathModel<Mark>],
-  kept: [Int],
-  rules: Rules,
-) -> (Size, Size) {
-  proved require is_choice_of(kept, models), kept.sum() <= max_string_bytes
-  claim never panics
-  claim terminates
-  claim every path, model in models { model.is_kept_or_emptied((old models)[path]) }
-  claim result.0 == kept.sum(), result.1 == text_size_of(models)
-  claim result.0 == result.1 + entry_overhead * entry_count_of(models)
-
-  var bytes = 0, entries = 0
-  for path in 0..models.size {
-    invariant every i, model in models {
-      if i < path {
-        model.is_kept_or_emptied((old models)[i])
-      } else {
-        identical(model, (old models)[i])
-      }
-    }
-
-    invariant bytes == kept[..path].sum() and entries == entry_count_of(models[..path])
-    invariant bytes == text_size_of(models[..path]) + entry_overhead * entries
-    invariant 0 <= entry_overhead * entries <= bytes
-
-    if kept[path] == 0 { models[path].forget_strings(rules) }
-    bytes += kept[path]
-    entries += models[path].strings.entries.size
-  }
-
-  (bytes, bytes - entry_overhead * entries)
 }
 
 // Returns a new path, or if there's no room, the shared one that `hash` picks.

@@ -24,20 +24,6 @@ test "a full table stops growing, and shares paths by their key" {
     and paths.member(root, hash_key("later"), true) != late
 }
 
-test "the string tables are emptied when they've used their room" {
-  var paths = Paths<u8>.new(10, 3 * bytes_to_keep(3), :v2)
-  items = paths.follow(root, :items)
-  for i in 0..3 {
-    expect paths.make_room_for_string(3) is none
-    paths.models[root].strings.add(0, 3 * i, 3, false)
-  }
-
-  expect paths.models[root].strings.entries.size == 3
-  expect paths.make_room_for_string(3) == 0
-  paths.models[items].strings.add(0, 0, 3, false)
-  expect paths.models.map(model => model.strings.entries.size) == [0, 1]
-}
-
 test "a crowded path only takes keys that recur" {
   var paths = Paths<u8>.new(1000, 0, current_rules)
   members = List.filled_by(100, i => paths.member(root, hash_key("user {i}"), false))

@@ -64,6 +64,10 @@ inline fn Entry.cost(self) -> Size {
 
 pub inline fn Entry.is_number(self) -> Bool { @link & number_flag != 0 }
 
+pub inline fn Entry.is_unused(self) -> Bool { @link & unused_flag != 0 }
+
+pub inline fn Entry.is_idle(self) -> Bool { @link & idle_flag != 0 }
+
 pub inline fn Entry.member(self) -> u16? {
   if @link >> note_shift > 0 and not @has_split_size() { u16(@link >> note_shift) } else { none }
 }
@@ -211,29 +215,6 @@ pub spec fn size_of<Mark: Plain>(entries: [Entry<Mark>]) -> Int {
 }
 
 pub spec fn StringTable.bytes(self) -> Int { @text_size() + entry_overhead * @entries.size }
-
-// Whether a table's values have recurred since the tables were last full, only before that, or
-// never. They count if they hold a sixteenth of its bytes, which is half of what keeps it adding.
-pub type Standing = busy | idle | unused
-
-// Returns its standing, and the bytes that it counts for.
-pub fn StringTable.weigh(self) -> (Standing, Size) {
-  claim never panics
-  claim terminates
-  claim result.1 == @bytes()
-
-  var bytes = 0, used = 0, busy = 0
-  for at, entry in @entries {
-    invariant 0 <= used <= bytes and 0 <= busy <= bytes <= at * bytes_to_keep(max_entry_size)
-
-    weight = bytes_to_keep(entry.size())
-    bytes += weight
-    if entry.link & unused_flag == 0 { used += weight }
-    if entry.link & idle_flag == 0 { busy += weight }
-  }
-
-  (if 16 * busy >= bytes { :busy } else if 16 * used >= bytes { :idle } else { :unused }, bytes)
-}
 
 // Whether each of its entries has the size and the note that it had in `earlier`.
 pub spec fn StringTable.has_notes_of(self, earlier: StringTable<Mark>) -> Bool {
