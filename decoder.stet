@@ -8,14 +8,15 @@ import ./errors { DecodeError }
 import ./events { Event, Limits }
 import ./model/numerals { Numeral, Slate, blank_slate }
 import ./model/ops { Op, read_op }
-import ./model/paths { PathId, PathModel, Paths, hash_key, text_size_of }
+import ./model/paths { PathId, PathModel, Paths, hash_key }
 import ./model/room { make_room, make_text_room, round_text_room }
 import ./model/shapes { Shape, max_key_size }
 import ./model/snippet { Snippet }
 import ./model/speller
 import ./model/state { Capacities, State }
 import ./model/string_budget { free_room }
-import ./model/strings { Entry, StringTable, max_string_bytes, size_of }
+import ./model/strings { Entry }
+import ./model/text_store { has_texts_in, is_in, pack_texts }
 import ./primer { Primer }
 
 // Turns one stream back into its events. It holds one frame of input, and never a whole document.
@@ -63,19 +64,11 @@ spec fn EventReader.is_sound(self) -> Bool {
 }
 
 // Whether `strings` has the text of every entry, and nothing that the tables haven't paid for.
-spec fn holds_texts(paths: Paths<Unmarked>, strings: Str) -> Bool {
+spec fn holds_texts(paths: Paths<Unmarked>, strings: Text) -> Bool {
   opaque
 
   strings.size == paths.text_bytes()
     and every model in paths.models { has_texts_in(model.strings, strings) }
-}
-
-spec fn has_texts_in(table: StringTable<Unmarked>, strings: Str) -> Bool {
-  every entry in table.entries { is_in(entry, strings) }
-}
-
-spec fn is_in(entry: Entry<Unmarked>, strings: Str) -> Bool {
-  strings.is_boundary(entry.start()) and strings.is_boundary(entry.start() + entry.size())
 }
 
 // If the stream was written with a primer, that has to be among `primers`.
@@ -591,65 +584,13 @@ inline fn remember(
   if not paths.models[path].strings.wants(text.size, paths.rules) { return }
   if not paths.budget.can_afford(text.size) {
     size = free_room(edit paths, text.size)
-    carry_over(edit paths, edit strings, size)
+    pack_texts(edit paths, edit strings, size)
   }
 
   paths.budget.spend(text.size)
   paths.models[path].strings.add(Unmarked {}, strings.size, text.size, is_number)
   make_text_room(edit strings, text.size)
   strings.add(text)
-}
-
-// Drops the texts of the tables that have been emptied, which leaves `size` bytes.
-fn carry_over(edit paths: Paths<Unmarked>, edit strings: Text, size: Size) {
-  proved require paths.is_sound(), size == paths.text_size(), size < max_string_bytes
-  proved require every model in paths.models { has_texts_in(model.strings, strings) }
-  claim never panics
-  claim terminates
-  claim paths.is_sound(), paths.has_counts_of(old paths), strings.size == size
-  claim every model in paths.models { has_texts_in(model.strings, strings) }
-
-  var kept = ""
-  kept.reserve(size)
-  for path in 0..paths.models.size {
-    invariant kept.size == text_size_of((old paths.models)[..path])
-    invariant every i, model in paths.models {
-      if i < path {
-        has_texts_in(model.strings, kept)
-      } else {
-        identical(model.strings, (old paths.models)[i].strings)
-      }
-    }
-
-    carry_table(edit paths.models[path].strings, strings, edit kept)
-  }
-
-  strings = kept
-  round_text_room(edit strings)
-}
-
-fn carry_table(edit table: StringTable<Unmarked>, strings: Str, edit kept: Text) {
-  proved require has_texts_in(table, strings), kept.size + table.text_size() < max_string_bytes
-  claim never panics
-  claim terminates
-  claim has_texts_in(table, kept), table.has_notes_of(old table)
-  claim kept.size == old kept.size + (old table).text_size()
-  claim every at in 0..=old kept.size {
-    if (old kept).is_boundary(at) { kept.is_boundary(at) }
-  }
-
-  for index in 0..table.entries.size {
-    invariant table.has_notes_of(old table)
-    invariant kept.size == old kept.size + size_of((old table.entries)[..index])
-
-    invariant every i, entry in table.entries {
-      if i < index { is_in(entry, kept) } else { is_in(entry, strings) }
-    }
-
-    text = text_of(table.entries[index], strings)
-    table.carry_over(index, kept.size)
-    kept.add(text)
-  }
 }
 
 inline fn EventReader.open_array(edit self) fails DecodeError {

@@ -3,11 +3,12 @@
 import ./coding/coder { Writer }
 import ./model/hashing { mixed }
 import ./model/ops { write_op }
-import ./model/paths { PathId, PathModel, Paths, text_size_of }
+import ./model/paths { PathId, PathModel, Paths }
 import ./model/room { make_room }
-import ./model/snippet { Snippet, head_size }
+import ./model/snippet { Snippet }
 import ./model/string_budget { free_room }
-import ./model/strings { Entry, StringTable, max_entries, max_string_bytes, size_of }
+import ./model/strings { Entry, max_entries }
+import ./model/text_store { LongTexts, has_texts_in, pack_texts }
 import ./watch { Watch }
 
 // An encoder marks each entry with its text's fingerprint.
@@ -27,28 +28,19 @@ const index_mask: u32 = (1 << 20) - 1
 // collide cost some space, and no time.
 const max_probes = 8
 
-// `long_texts` has the entries that their fingerprints don't settle.
-internal type StringFinder { paths: List<Slots> = [], long_texts: List<u8> = [] }
+internal type StringFinder { paths: List<Slots> = [], long_texts: LongTexts = LongTexts {} }
 
 // Whether it has the string tables' texts, and all that it holds is in proportion to those tables,
 // which have a capacity.
 internal spec fn StringFinder.fits(self, paths: Paths<Fingerprint>) -> Bool {
   opaque
 
-  @long_texts.size <= paths.text_bytes()
-    and (every model in paths.models { has_texts_in(model.strings, @long_texts.size) })
+  @long_texts.bytes.size <= paths.text_bytes()
+    and (every model in paths.models { has_texts_in(model.strings, @long_texts) })
     and @paths.size <= paths.models.size
     and every path, table in @paths {
       table.slots.size <= max_slots_per_entry * paths.models[path].strings.entries.size
     }
-}
-
-spec fn has_texts_in(table: StringTable<Fingerprint>, size: Int) -> Bool {
-  every entry in table.entries { is_in(entry, size) }
-}
-
-spec fn is_in(entry: Entry<Fingerprint>, size: Int) -> Bool {
-  entry.size() <= head_size or entry.start() + entry.size() <= size
 }
 
 // Whether it has only made slots for one path, which has this many entries.
@@ -58,7 +50,7 @@ internal spec fn StringFinder.has_only_hashed(
   path: PathId,
   entries: Int,
 ) -> Bool {
-  @long_texts.size == earlier.long_texts.size
+  @long_texts.bytes.size == earlier.long_texts.bytes.size
     and @paths.size == earlier.paths.size
     and every other, table in @paths {
       table.slots.size == earlier.paths[other].slots.size
@@ -158,27 +150,23 @@ internal fn StringFinder.remember(
   if not paths.budget.can_afford(text.size) {
     size = free_room(edit paths, text.size)
     if not paths.rules.keeps_watches() { @paths.clear() }
-    @carry_over(edit paths, size)
+    @drop_slots(paths)
+    pack_texts(edit paths, edit @long_texts, size)
   }
 
   if path >= @paths.size { @paths.grow_to(Int(path) + 1, Slots {}) }
   paths.budget.spend(text.size)
-  paths.models[path].strings.add(fingerprint, @long_texts.size, text.size, is_number)
+  paths.models[path].strings.add(fingerprint, @long_texts.bytes.size, text.size, is_number)
   @paths[path].keep_up(paths.models[path].strings.entries)
   if text.is_short() { return }
-  make_room(edit @long_texts, text.size)
-  @long_texts.extend(text.long_bytes())
+  make_room(edit @long_texts.bytes, text.size)
+  @long_texts.bytes.extend(text.long_bytes())
 }
 
-// Drops the slots and texts of the tables that have been emptied, which leaves at most `size` bytes
-// of text.
-fn StringFinder.carry_over(edit self, edit paths: Paths<Fingerprint>, size: Size) {
-  proved require paths.is_sound(), size == paths.text_size(), size < max_string_bytes
+// Drops the slots of the tables that have been emptied.
+fn StringFinder.drop_slots(edit self, paths: Paths<Fingerprint>) {
   proved require @paths.size <= paths.models.size
-  proved require every model in paths.models { has_texts_in(model.strings, @long_texts.size) }
   claim never panics
-  claim every model in paths.models { has_texts_in(model.strings, @long_texts.size) }
-  claim paths.is_sound(), paths.has_counts_of(old paths), @long_texts.size <= size
   claim @paths.size == old @paths.size
   claim every path, table in @paths {
     table.slots.size
@@ -192,37 +180,6 @@ fn StringFinder.carry_over(edit self, edit paths: Paths<Fingerprint>, size: Size
   for path, edit table in @paths {
     if paths.models[path].strings.entries.is_empty() { table = Slots { watch: table.watch.take() } }
   }
-
-  var kept = List<u8>()
-  kept.reserve_exact(size)
-  for path in 0..paths.models.size {
-    invariant paths.is_sound() and paths.has_counts_of(old paths)
-    invariant kept.size <= text_size_of((old paths.models)[..path])
-
-    carry_table(edit paths.models[path].strings, @long_texts, edit kept)
-  }
-
-  @long_texts = kept
-}
-
-fn carry_table(edit table: StringTable<Fingerprint>, long_texts: [u8], edit kept: List<u8>) {
-  proved require has_texts_in(table, long_texts.size)
-  proved require kept.size + table.text_size() < max_string_bytes
-  claim never panics
-  claim has_texts_in(table, kept.size), table.has_notes_of(old table)
-  claim old kept.size <= kept.size <= old kept.size + (old table).text_size()
-
-  for index in 0..table.entries.size {
-    invariant table.has_notes_of(old table)
-    invariant old kept.size <= kept.size <= old kept.size + size_of((old table.entries)[..index])
-    invariant every i, entry in table.entries {
-      is_in(entry, if i < index { kept.size } else { long_texts.size })
-    }
-
-    (start, size) = (table.entries[index].start(), table.entries[index].size())
-    table.carry_over(index, kept.size)
-    if size > head_size { kept.extend(long_texts[start..start + size]) }
-  }
 }
 
 inline fn StringFinder.holds(
@@ -235,7 +192,7 @@ inline fn StringFinder.holds(
   entry.mark == fingerprint
     and entry.size() == text.size
     and entry.is_number() == is_number
-    and (text.is_short() or text.is_long_prefix_of(@long_texts[entry.start()..]))
+    and (text.is_short() or text.is_long_prefix_of(@long_texts.bytes[entry.start()..]))
 }
 
 inline fn StringFinder.find(
@@ -347,7 +304,9 @@ internal inline fn StringFinder.likely_index(self, path: PathId, home: u32) -> I
 }
 
 internal inline fn StringFinder.prefetch_text(self, entry: Entry<Fingerprint>) {
-  @long_texts.prefetch(entry.start())
+  @long_texts.bytes.prefetch(entry.start())
 }
 
-internal inline fn StringFinder.prefetch_end(self) { @long_texts.prefetch(@long_texts.size) }
+internal inline fn StringFinder.prefetch_end(self) {
+  @long_texts.bytes.prefetch(@long_texts.bytes.size)
+}

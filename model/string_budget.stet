@@ -1,7 +1,7 @@
 // The room that the string tables share, and what happens when it runs out.
 //
 // Each end pays for an entry with `spend`. If it can't afford one, it first calls `free_room`,
-// which empties some tables, and then packs the texts of the rest. That lets a long stream follow
+// which empties some tables, and then `pack_texts` for the rest. That lets a long stream follow
 // values that drift.
 
 import ../coding/versions { Rules, max_entry_size }

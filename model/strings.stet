@@ -109,14 +109,19 @@ inline fn Entry.set_used(edit self) {
   @link &= ~(unused_flag | idle_flag)
 }
 
-inline fn Entry.carry_over(edit self, start: Size) {
+inline fn Entry.set_idle(edit self) {
+  claim @is_like(old self), @noted() == (old self).noted(), @successor() == (old self).successor()
+
+  @link |= idle_flag
+}
+
+inline fn Entry.set_start(edit self, start: Size) {
   proved require start < max_string_bytes
   claim never panics
   claim @start() == start, @size() == (old self).size(), @is_number() == (old self).is_number()
   claim @noted() == (old self).noted(), @successor() == (old self).successor()
 
-  @place = u32(start << start_shift) | (@place & 1023)
-  @link |= idle_flag
+  @place = u32(start << start_shift) | (@place & size_mask)
 }
 
 inline fn Entry.set_successor(edit self, index: Size) {
@@ -223,7 +228,8 @@ pub spec fn StringTable.has_notes_of(self, earlier: StringTable<Mark>) -> Bool {
   }
 }
 
-// Keeps an entry when the tables have been full. Its text is now at `start`.
+// Keeps an entry when the tables have been full. Its text is now at `start`, and it's idle until it
+// next recurs.
 pub inline fn StringTable.carry_over(edit self, index: Size, start: Size) {
   proved require index < @entries.size, start < max_string_bytes
   claim never panics
@@ -232,7 +238,8 @@ pub inline fn StringTable.carry_over(edit self, index: Size, start: Size) {
     entry.start() == if i == index { start } else { (old @entries)[i].start() }
   }
 
-  @entries[index].carry_over(start)
+  @entries[index].set_start(start)
+  @entries[index].set_idle()
 }
 
 pub inline fn StringTable.add(edit self, mark: Mark, start: Size, size: Size, is_number: Bool) {
