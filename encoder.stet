@@ -1,3 +1,4 @@
+import ./backlog { Backlog }
 import ./coding/byte_code { WritingCode }
 import ./coding/coder { Writer }
 import ./coding/frames { FrameKind, FrameWriter }
@@ -15,43 +16,32 @@ import ./model/state { Capacities, State }
 import ./primer { Primer }
 import ./shape_finder { ShapeFinder, has_shape }
 import ./string_finder { Fingerprint, StringFinder }
-import ./tape { Contents, Kind, Tape }
+import ./tape { Kind, Tape }
 
 // Compresses one stream. Each call appends whatever bytes are ready to `out`, which the caller can
 // send and clear at any time.
-//
-// If the tape fills inside a document, it waits as `held` until the document ends, so that a small
-// one can be abandoned wherever it falls. Otherwise `held` is empty.
 pub type Encoder {
   piece_size: Size,
   max_whole_size: Size,  // A text up to this size is within the limit, and needs no pieces.
   nesting: Nesting,
-  tape: Tape,
-  held: Tape,
+  backlog: Backlog,
   events: EventWriter,
   is_finished: Bool = false,
 }
-  claim @max_whole_size <= @piece_size <= speller.max_piece_size, @tape.has_room()
+  claim @max_whole_size <= @piece_size <= speller.max_piece_size
   claim @max_whole_size <= @nesting.max_text_size()
   claim @events.is_sound(), @events.has_paid_for_shapes()
-  claim @tape.open_count <= @nesting.depth()
-  claim @held.is_clear() or (@held.open_count > 0 and @tape.open_count < @nesting.depth())
+  claim @backlog.tape.has_room(), @backlog.fits(@nesting.depth())
 
-// Whether none of the document in hand has been written, or there's no such document.
-spec fn Encoder.can_abandon(self) -> Bool { @is_holding() or @tape.has_all_open(@nesting.depth()) }
-
-// The events that are held back from before the document in hand.
-spec fn Encoder.earlier_events(self) -> Contents {
-  if @is_holding() { @held.before_open() } else { @tape.before_open() }
-}
+spec fn Encoder.can_abandon(self) -> Bool { @backlog.can_abandon(@nesting.depth()) }
 
 // Whether it has learned, coded and kept just what the other had, apart from the document in hand.
 spec fn Encoder.has_same_past(self, other: Encoder) -> Bool {
-  identical(@events, other.events) and @earlier_events() == other.earlier_events()
+  identical(@events, other.events) and @backlog.earlier_events() == other.backlog.earlier_events()
 }
 
 // Codes the events of each frame.
-type EventWriter {
+internal type EventWriter {
   state: State<Fingerprint, WritingCode>,
   shapes: ShapeFinder = ShapeFinder(),
   strings: StringFinder = StringFinder(),
@@ -59,10 +49,12 @@ type EventWriter {
   frames: FrameWriter,
 }
 
-spec fn EventWriter.is_sound(self) -> Bool { @state.is_sound() and @strings.fits(@state.paths) }
+internal spec fn EventWriter.is_sound(self) -> Bool {
+  @state.is_sound() and @strings.fits(@state.paths)
+}
 
 // The finder only has the shapes that the table had room for.
-spec fn EventWriter.has_paid_for_shapes(self) -> Bool {
+internal spec fn EventWriter.has_paid_for_shapes(self) -> Bool {
   @shapes.bytes_used() + @state.shapes.room <= max_shape_bytes
 }
 
@@ -115,8 +107,7 @@ fn Encoder.with_writer(
     piece_size: capacities.piece_size,
     max_whole_size: min(limits.max_text_size, capacities.piece_size),
     nesting: Nesting(limits),
-    tape: Tape(capacities.frame_weight),
-    held: Tape(capacities.frame_weight),
+    backlog: Backlog(capacities.frame_weight),
     events,
   }
 }
@@ -133,7 +124,7 @@ internal type WritingTables {
 
 // It has to have been flushed between documents, and `capacities` have to be its own.
 internal fn Encoder.tables(self, capacities: Capacities) -> WritingTables {
-  require @is_between_documents(), @tape.tokens.is_empty()
+  require @is_between_documents(), @backlog.tape.tokens.is_empty()
 
   WritingTables {
     capacities,
@@ -160,59 +151,50 @@ pub inline fn Encoder.add(edit self, event: Event, edit out: List<u8>) fails Enc
     :key(text) => {
       if text.size > @max_whole_size { return @add_in_pieces(:key, text, edit out) }
       @nesting.pass_key()
-      @tape.add_text(:key, text)
+      @backlog.tape.add_text(:key, text)
     }
     :string(text) | :number(text) => {
       kind: Kind = if event is :string(_) { :string } else { :number }
       if text.size > @max_whole_size { return @add_in_pieces(kind, text, edit out) }
       @nesting.pass_value()
-      @tape.add_text(kind, text)
+      @backlog.tape.add_text(kind, text)
     }
     :bool(is_true) => {
       @nesting.pass_value()
-      @tape.add(if is_true { :is_true } else { :is_false })
+      @backlog.tape.add(if is_true { :is_true } else { :is_false })
     }
     :null => {
       @nesting.pass_value()
-      @tape.add(:null)
+      @backlog.tape.add(:null)
     }
     :begin_object => {
       @nesting.open(is_object: true)
-      if @tape.tokens.is_empty() { @prefetch_top() }
-      @tape.open(:begin_object)
+      if @backlog.tape.tokens.is_empty() { @prefetch_top() }
+      @backlog.tape.open(:begin_object)
     }
     :end_object => {
       @nesting.close(is_object: true)
-      @tape.close(:end_object)
-      if @nesting.is_between_documents() { @events.write_held(edit @held, edit @tape, edit out) }
+      @backlog.tape.close(:end_object)
     }
     :begin_array => {
       @nesting.open(is_object: false)
-      @tape.open(:begin_array)
+      @backlog.tape.open(:begin_array)
     }
     :end_array => {
       @nesting.close(is_object: false)
-      @tape.close(:end_array)
-      if @nesting.is_between_documents() { @events.write_held(edit @held, edit @tape, edit out) }
+      @backlog.tape.close(:end_array)
     }
   }
 
-  if not @tape.is_full() { return }
-
-  // A document that has filled a tape by itself is too large to wait for.
-  if @tape.has_all_open(@nesting.depth()) and @tape.has_events_before_open() {
-    swap(edit @tape, edit @held)
-  } else {
-    @events.write_both(edit @held, edit @tape, edit out)
-  }
+  @backlog.write_due(@nesting.depth(), edit @events, edit out)
 }
 
 // Writes all the events that are held back, so that the other end can read them now. What has been
 // learned is kept. It costs about ten bytes, and is best done between documents.
 pub fn Encoder.flush(edit self, edit out: List<u8>) {
-  claim @tape.tokens.is_empty(), @held.tokens.is_empty()
+  claim @backlog.is_empty()
 
-  @events.write_both(edit @held, edit @tape, edit out)
+  @backlog.write_all(edit @events, edit out)
 }
 
 // Discards the document in hand, as if it had never been begun. Between documents it does nothing.
@@ -228,28 +210,19 @@ pub fn Encoder.abandon(edit self) fails EncodeError {
 
   if @is_finished { fail :finished }
   if @nesting.is_between_documents() { return }
-  if @is_holding() {
-    @tape.clear()
-    swap(edit @tape, edit @held)
-  } else if not @tape.has_all_open(@nesting.depth()) {
-    fail :partly_written
-  }
-
-  @tape.drop_open()
+  @backlog.abandon(@nesting.depth())
   @nesting.leave_document()
 }
-
-fn Encoder.is_holding(self) -> Bool { @held.tokens.size > 0 }
 
 // Ends the stream. Without this, a decoder reports that it was cut short.
 pub fn Encoder.finish(edit self, edit out: List<u8>) fails EncodeError {
   claim if fails { identical(self, old self) and out == old out }
   claim succeeds == (not old @is_finished and (old @nesting).is_between_documents())
-  claim if succeeds { @is_finished and @tape.tokens.is_empty() }
+  claim if succeeds { @is_finished and @backlog.is_empty() }
 
   if @is_finished { fail :finished }
   if not @nesting.is_between_documents() { fail :unfinished_document }
-  @events.write_frame(:last_events, edit @tape, edit out)
+  @events.write_frame(:last_events, edit @backlog.tape, edit out)
   @is_finished = true
 }
 
@@ -269,41 +242,25 @@ fn Encoder.add_in_pieces(edit self, kind: Kind, text: Str, edit out: List<u8>) f
     @events.write_piece(piece, edit out)
   }
 
-  @tape.add_text(kind, "")
-  @events.write_frame(:events, edit @tape, edit out)
+  @backlog.tape.add_text(kind, "")
+  @backlog.write_all(edit @events, edit out)
 }
 
 fn Encoder.prefetch_top(self) {
   claim never panics
   claim terminates
 
-  @tape.prefetch()
+  @backlog.tape.prefetch()
   @events.state.prefetch_top()
   @events.writer.prefetch()
 }
 
-// Writes a frame for each tape that has any events.
-fn EventWriter.write_both(edit self, edit held: Tape, edit tape: Tape, edit out: List<u8>) {
-  proved require @is_sound(), @has_paid_for_shapes(), held.is_clear() or held.open_count > 0
-  claim @is_sound(), @has_paid_for_shapes(), held.is_clear(), tape.tokens.is_empty()
-  claim if old tape.tokens.is_empty() { identical(tape, old tape) } else { tape.has_room() }
-
-  @write_held(edit held, edit tape, edit out)
-  if tape.tokens.size > 0 { @write_frame(:events, edit tape, edit out) }
-}
-
-inline fn EventWriter.write_held(edit self, edit held: Tape, edit tape: Tape, edit out: List<u8>) {
-  proved require @is_sound(), @has_paid_for_shapes(), held.is_clear() or held.open_count > 0
-  claim @is_sound(), @has_paid_for_shapes(), held.is_clear(), identical(tape, old tape)
-
-  if held.tokens.is_empty() { return }
-  @write_frame(:events, edit held, edit out)
-
-  // If the two took turns, both would grow to the size of a frame.
-  tape.trade_memory(edit held)
-}
-
-fn EventWriter.write_frame(edit self, kind: FrameKind, edit tape: Tape, edit out: List<u8>) {
+internal fn EventWriter.write_frame(
+  edit self,
+  kind: FrameKind,
+  edit tape: Tape,
+  edit out: List<u8>,
+) {
   proved require @is_sound(), @has_paid_for_shapes()
   claim @is_sound(), @has_paid_for_shapes(), tape.has_room(), tape.is_clear()
 
