@@ -454,14 +454,16 @@ simd fn EventWriter.write_new_key(
   proved require @is_sound(), @has_path(object), @has_path(keys), key.is_whole()
   claim @has_only_written_since(old self), @has_path(result)
 
-  // A shape with strays is only learned once it has kept coming, so they've recurred. And a stray
-  // that's too long for its version's tables is always watched.
   (fingerprint, hash) = (key.fingerprint(), hash_snippet(key))
   is_stray = @state.paths.is_stray(object, hash)
-  has_recurred = (is_stray and is_in_shape)
-    or (is_stray and not @rules().allows_entry(key.size) and @strings.sees_again(keys, fingerprint))
-    or @has_come_back(keys, key, fingerprint)
 
+  // If no table could take a stray, only the watch can see it recur.
+  is_watched = @is_left_out(keys, key) or (is_stray and not @rules().allows_entry(key.size))
+
+  // A shape with strays is only learned once it has kept coming, so they've recurred. The watch
+  // isn't shown those, since that would change which keys it picks.
+  var has_recurred = is_stray and is_in_shape
+  if is_watched and not has_recurred { has_recurred = @strings.observe(keys, fingerprint) }
   if has_recurred { @wake(keys) }
   @write_spelled(keys, :string, key)
   @remember(keys, key, fingerprint, is_number: false)
@@ -481,28 +483,30 @@ inline fn EventWriter.write_string(edit self, path: PathId, text: Snippet) {
 
   fingerprint = text.fingerprint()
   if @write_known(path, text, fingerprint, is_number: false) { return }
-  if @has_come_back(path, text, fingerprint) { @wake(path) }
+  @watch_value(path, text, fingerprint)
   @write_spelled(path, :string, text)
   @remember(path, text, fingerprint, is_number: false)
 }
 
-// A path whose steps are small doesn't look up a number that's another such step.
 inline fn EventWriter.write_number(edit self, path: PathId, text: Snippet) {
   proved require @is_sound(), @has_path(path), text.is_whole()
   claim @has_only_written_since(old self)
 
   fingerprint = text.fingerprint()
   edit numbers = @state.paths.models[path].numbers
+
+  // A path whose steps are small doesn't look up a number that's another such step.
   var skips_table = numbers.has_small_steps(), parsed: Numeral? = none
-  if skips_table {
-    parsed = Numeral.parse(text)
-    skips_table = not @state.paths.rules.looks_up_jumps()
-      or (parsed is some(next) and not numbers.sees_jump(next))
+  if skips_table { parsed = Numeral.parse(text) }
+  if skips_table and @state.paths.rules.looks_up_jumps() {
+    jump = if parsed is some(next) { numbers.jump_to(next) } else { none }
+    if jump is some(step) { numbers.count_jump(step) }
+    skips_table = parsed is not none and jump is none
   }
 
   if not skips_table {
     if @write_known(path, text, fingerprint, is_number: true) { return }
-    if @has_come_back(path, text, fingerprint) { @wake(path) }
+    @watch_value(path, text, fingerprint)
     parsed = Numeral.parse(text)
   }
 
@@ -532,20 +536,25 @@ inline fn EventWriter.write_known(
   @strings.write(edit @writer, path, edit @state.paths.models[path], text, fingerprint, is_number)
 }
 
-// Takes a text that the path's table didn't have. Returns true if the table has stopped, and the
-// text is seen to recur.
-inline fn EventWriter.has_come_back(
+// Whether the path's table could take this new text, but has stopped adding.
+inline fn EventWriter.is_left_out(self, path: PathId, text: Snippet) -> Bool {
+  @state.paths.models[path].strings.has_stopped() and @rules().allows_entry(text.size)
+}
+
+// Has the watch observe a new value if the path's table leaves it out, and wakes the table if the
+// value is seen to recur.
+inline fn EventWriter.watch_value(
   edit self,
   path: PathId,
   text: Snippet,
   fingerprint: Fingerprint,
-) -> Bool {
+) {
   proved require @is_sound()
   claim @has_only_written_since(old self)
 
-  @state.paths.models[path].strings.has_stopped()
-    and @rules().allows_entry(text.size)
-    and @strings.sees_again(path, fingerprint)
+  if not @is_left_out(path, text) { return }
+  has_recurred = @strings.observe(path, fingerprint)
+  if has_recurred { @wake(path) }
 }
 
 // Says that the next text has recurred, though the path's table doesn't have it.

@@ -110,19 +110,15 @@ internal inline fn StringFinder.write(
   true
 }
 
-// Takes a value that the path's table doesn't have or want, and returns whether it's seen to recur.
-internal inline fn StringFinder.sees_again(
-  edit self,
-  path: PathId,
-  fingerprint: Fingerprint,
-) -> Bool {
+// Shows the path's watch a value that its table leaves out. Returns whether it's seen to recur.
+internal inline fn StringFinder.observe(edit self, path: PathId, fingerprint: Fingerprint) -> Bool {
   claim every paths: Paths<Fingerprint> {
     if (old self).fits(paths) and path < paths.models.size { @fits(paths) }
   }
 
   if path >= @paths.size or @paths[path].watch is none { @add_watch(path) }
   edit watch = @paths[path].watch else panic("it was just added")
-  watch.value.sees_again(fingerprint)
+  watch.value.observe(fingerprint)
 }
 
 fn StringFinder.add_watch(edit self, path: PathId) {

@@ -20,8 +20,9 @@ internal type Watch { marks: [u32; place_count] = [0; place_count], picks: u32 =
 
 internal fn Watch.new() -> Watch { Watch {} }
 
-// Takes the next value's fingerprint, and returns whether it's a pick that has come back.
-internal inline fn Watch.sees_again(edit self, fingerprint: u64) -> Bool {
+// Counts the next value, which may become a pick. Returns true if it's one that has come back, and
+// then forgets that pick.
+internal inline fn Watch.observe(edit self, fingerprint: u64) -> Bool {
   claim never panics
   claim terminates
 

@@ -10,7 +10,7 @@ fn after_one_offs(count: Size) -> Watch {
 // Returns how many of the values it took to see one again.
 fn Watch.first_seen(edit self, count: Size, value: fn(Int) -> u64) -> Int? {
   for i in 0..count {
-    if @sees_again(value(i)) { return i + 1 }
+    if @observe(value(i)) { return i + 1 }
   }
 
   none

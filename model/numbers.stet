@@ -35,14 +35,17 @@ pub fn Numbers.has_small_steps(self) -> Bool {
   @prefers_steps() and @step_width < 6 * 64 and @slow_step_width < 7 * 64
 }
 
-// Whether the step to this numeral is wider than any index. Such a step counts even if the table
-// then has the numeral, or the path could go on as if all its steps were small.
-pub inline fn Numbers.sees_jump(edit self, numeral: Numeral) -> Bool {
+// Returns the step to this numeral if it's a *jump*, which is one that's wider than any index.
+pub inline fn Numbers.jump_to(self, numeral: Numeral) -> Digits? {
   last = if numeral.places == @last_places { @last_digits } else { @last_with(numeral.places) }
   step = step_between(last, numeral.digits) else Int.max_value()
-  if step.abs() < max_entries { return false }
-  @step_width = averaged(@step_width, step)
-  true
+  if step.abs() < max_entries { none } else { step }
+}
+
+// A jump counts even if the table then has the numeral, or the path could go on as if all its steps
+// were small.
+pub inline fn Numbers.count_jump(edit self, jump: Digits) {
+  @step_width = averaged(@step_width, jump)
 }
 
 // For when the path's table is woken. As on a fresh stream, the table is then used until a series
