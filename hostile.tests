@@ -13,12 +13,11 @@ import ./model/paths { root }
 import ./model/speller { max_piece_size, write_text }
 import ./model/state { Capacities, State }
 import ./samples { events_of, is_well_nested, outline_of, plain_capacities, primer_of, script_of }
-import ./test/plain/coding/frames { FrameKind, FrameReader, FrameWriter }
+import ./test/helpers/forgery { Damage, Frame, bytes_of, damage, frames_of }
+import ./test/plain/coding/frames { FrameReader, FrameWriter }
 import ./test/plain/decoder as plain
 import ./test/plain/encoder { Encoder }
 import ./test/plain/primer as plain_primer
-
-data Frame { kind: FrameKind, payload: List<u8> }
 
 const usual_limits = Limits { max_depth: 4, max_text_size: 60 }
 
@@ -63,9 +62,7 @@ fn honest_frames(format: Format) -> List<Frame> {
   }
 
   encoder.finish(edit stream)
-  var frames = List<Frame>()
-  reader.read(stream, (_, kind, payload) => frames.push(Frame { kind, payload }))
-  frames
+  frames_of(stream, reader)
 }
 
 // The two decoders, and a writer of frames whose checksums they accept.
@@ -89,8 +86,8 @@ fn Victim.new(format: Format, limits: Limits) -> Victim {
 // Returns whether the decoder accepted the stream. Whatever it yields has to be well nested and
 // within its limits, even if it goes on to fail. The plain decoder has to yield and fail the same.
 fn is_accepted(format: Format, frames: [Frame], limits: Limits = usual_limits) -> Bool {
-  var victim = Victim(format, limits), stream = List<u8>()
-  for frame in frames { victim.writer.write(frame.kind, frame.payload, edit stream) }
+  var victim = Victim(format, limits)
+  stream = bytes_of(frames, edit victim.writer)
 
   var seen = "", depth = 0, transcript = ""
   victim.decoder.read(stream, event => {
@@ -123,22 +120,15 @@ test "the honest stream is accepted" {
   expect is_accepted(format, honest_frames(format))
 }
 
+const damages: [Damage] = [:cut_short, :new_ending(200), :any_kind, :swap_any_two, :flipped_bit]
+
 test "changed payloads can't crash the decoder or break its promises" (seed: u32) {
   var rng = random.new(seed)
   format = each(formats)
   honest = honest_frames(format)
   for _ in 0..30 {
     var frames = copy honest
-    edit frame = frames[rng.below(frames.size)]
-    at = rng.below(frame.payload.size)
-    match rng.below(5) {
-      0 => frame.payload.truncate(at)
-      1 => frame.payload.replace_range(at, frame.payload.size, rng.bytes(200))
-      2 => frame.kind = FrameKind.all[rng.below(3)]
-      3 => frames.swap(rng.below(frames.size), rng.below(frames.size))
-      else => frame.payload[at] ^= u8(1) << rng.below(8)
-    }
-
+    damage(edit frames, rng.below(honest.size), damages, edit rng)
     _ = is_accepted(format, frames)
   }
 }

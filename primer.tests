@@ -1,7 +1,8 @@
 import random
 import ./docshrink { compress, decompress }
 import ./samples { events_of, primer_of, rules_for, script_of }
-import ./test/plain/coding/frames as plain_frames { FrameKind, FrameReader, FrameWriter }
+import ./test/helpers/forgery { Damage, Frame, bytes_of, damage, frames_of }
+import ./test/plain/coding/frames { FrameReader, FrameWriter }
 import ./test/plain/encoder as plain
 
 fn saved_from(script: Str) -> List<u8> { primer_of(events_of(script)).save() }
@@ -133,38 +134,29 @@ test "made-up bytes with a good digest are refused" (ending: List<u8>, kept: u8)
   }
 }
 
-data Frame { kind: FrameKind, payload: List<u8> }
-
-fn frames_of(stream: [u8]) -> List<Frame> {
-  var reader = FrameReader(), frames = List<Frame>()
-  reader.read(stream, (_, kind, payload) => frames.push(Frame { kind, payload }))
-  frames
-}
-
 fn forged_from(frames: [Frame]) -> List<u8> {
-  var writer = FrameWriter(), stream = List<u8>()
-  for frame in frames { writer.write(frame.kind, frame.payload, edit stream) }
-  forged(stream)
+  var writer = FrameWriter()
+  forged(bytes_of(frames, edit writer))
 }
+
+const damages: [Damage] = [
+  :new_ending_under(50),
+  :any_kind,
+  :swap_any_two,
+  :flipped_bit,
+  :flipped_bit,
+]
 
 test "changed samples with good checksums are refused, or else make a primer that works" (
   seed: u32,
 ) {
   parts = List.filled_by(4, i => "\{ id: #{i}.5 at: [ #1e{i} päth{i % 2} ] k{i % 3}: true }")
-  honest = frames_of(flushed(parts.map(part => part[..])))
+  honest = frames_of(flushed(parts.map(part => part[..])), FrameReader())
   sent = events_of(parts.join(" "))
   var rng = random.new(seed)
   for _ in 0..10 {
     var frames = copy honest
-    edit frame = frames[rng.below(frames.size)]
-    at = rng.below(frame.payload.size)
-    match rng.below(5) {
-      0 => frame.payload.replace_range(at, frame.payload.size, rng.bytes(rng.below(50)))
-      1 => frame.kind = FrameKind.all[rng.below(3)]
-      2 => frames.swap(rng.below(frames.size), rng.below(frames.size))
-      else => frame.payload[at] ^= u8(1) << rng.below(8)
-    }
-
+    damage(edit frames, rng.below(honest.size), damages, edit rng)
     primer = Primer.load(forged_from(frames)) catch :damaged { continue }
     var arrived = ""
     decompress(compress(sent, primer: primer), primers: [primer], event => {
@@ -181,7 +173,7 @@ test "a primer whose few bytes stand for billions of events is soon refused" {
   for _ in 0..40_000_000 { encoder.add(:null, edit stream) }
 
   // By the last frame the odds have settled, so it can be repeated.
-  frames = frames_of(stream)
+  frames = frames_of(stream, FrameReader())
   last = frames[frames.size - 1]
   expect last == frames[frames.size - 2]
   saved = forged_from(frames + List.filled(250_000, last))

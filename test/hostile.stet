@@ -7,12 +7,11 @@ import crc
 import docshrink { Decoder, Event, Limits }
 import random
 import ../bench/traffic { Batch, Traffic }
+import ./helpers/forgery { Damage, Frame, bytes_of, damage, frames_of }
 import ./loads/crowded { crowded_round }
-import ./plain/coding/frames { FrameKind, FrameReader, FrameWriter, Version }
+import ./plain/coding/frames { FrameReader, FrameWriter, Version }
 import ./plain/decoder as plain
 import ./plain/encoder { Encoder }
-
-data Frame { kind: FrameKind, payload: List<u8> }
 
 // Ordinary traffic comes before and after the tables have been filled. Some frames are short, since
 // a decoder only looks ahead at the start of one.
@@ -27,9 +26,7 @@ fn honest_frames(version: Version) -> List<Frame> {
 
   add_traffic(edit encoder, edit stream)
   encoder.finish(edit stream)
-  var reader = FrameReader(), frames = List<Frame>()
-  reader.read(stream, (_, kind, payload) => frames.push(Frame { kind, payload }))
-  frames
+  frames_of(stream, FrameReader())
 }
 
 fn add_traffic(edit encoder: Encoder, edit stream: List<u8>) {
@@ -86,8 +83,8 @@ type Victim {
 
 // Returns whether the decoders accepted the frame.
 fn Victim.receive(edit self, frame: Frame) -> Bool {
-  var bytes = List<u8>(), plain_seen = copy @seen, failure = "", plain_failure = ""
-  @frames.write(frame.kind, frame.payload, edit bytes)
+  var plain_seen = copy @seen, failure = "", plain_failure = ""
+  bytes = bytes_of([frame], edit @frames)
   @decoder.read(bytes, event => @seen.add(event)) catch e { failure = "{e}" }
   @plain_decoder.read(bytes, event => plain_seen.add(event)) catch e { plain_failure = "{e}" }
   if @seen != plain_seen or failure != plain_failure { panic("the plain decoder disagrees") }
@@ -98,20 +95,15 @@ fn Victim.receive(edit self, frame: Frame) -> Bool {
   failure == ""
 }
 
-fn changed(take frame: Frame, others: [Frame], edit rng: random.Rng) -> Frame {
-  at = rng.below(frame.payload.size)
-  match rng.below(7) {
-    0 => frame.payload.truncate(at)
-    1 => frame.payload.replace_range(at, frame.payload.size, rng.bytes(2000))
-    2 => frame.kind = FrameKind.all[rng.below(3)]
-    3 => return others[rng.below(others.size)]
-    // The plain bits come last. A change to those may go unnoticed, and so reach further.
-    4 | 5 => frame.payload[max(at, frame.payload.size * 3 / 4)] ^= u8(1) << rng.below(8)
-    else => frame.payload[at] ^= u8(1) << rng.below(8)
-  }
-
-  frame
-}
+const damages: [Damage] = [
+  :cut_short,
+  :new_ending(2000),
+  :any_kind,
+  :copy_of_any,
+  :flipped_late_bit,
+  :flipped_late_bit,
+  :flipped_bit,
+]
 
 fn attack(version: Version, attacks: Int) {
   honest = honest_frames(version)
@@ -120,9 +112,9 @@ fn attack(version: Version, attacks: Int) {
   for at, frame in honest {
     if at % 40 == 0 or frame.kind is :text_piece {
       for _ in 0..attacks {
-        var attacked = copy victim
-        is_accepted = attacked.receive(changed(frame, honest, edit rng))
-          and honest[at + 1..].first_items(3).all(next => attacked.receive(next))
+        var attacked = copy victim, frames = copy honest
+        damage(edit frames, at, damages, edit rng)
+        is_accepted = frames[at..].first_items(4).all(next => attacked.receive(next))
         if is_accepted { accepted += 1 } else { refused += 1 }
       }
     }
