@@ -8,47 +8,25 @@ import ./model/hashing { mixed }
 import ./model/state { Capacities }
 import ./model/strings { bytes_to_keep, credit_for_reuse, max_credit, max_string_bytes }
 import ./samples { events_of, nested_map, plain_capacities, random_text }
+import ./test/helpers/link { Link }
 import ./test/plain/encoder as plain
 
 // `send` puts all its objects at one path, which is `depth` members down from the top of a
 // document.
-type Stream {
-  depth: Int,
-  encoder: Encoder = Encoder.new(),
-  plain_encoder: plain.Encoder = plain.Encoder.new(),
-  decoder: Decoder = Decoder.new(),
-}
+type Stream { depth: Int, link: Link = Link {} }
 
 const cramped_bytes = 150_000
 
 // Its string tables soon fill, and its window is too short to copy a value from.
 fn Stream.cramped(string_bytes: Size = cramped_bytes) -> Stream {
   capacities = Capacities { string_bytes, window: 64 }
-  Stream {
-    depth: 0,
+  link = Link {
     encoder: Encoder.sized(Limits {}, capacities),
     plain_encoder: plain.Encoder.sized(Limits {}, plain_capacities(capacities)),
     decoder: Decoder.sized(Limits {}, capacities),
   }
-}
 
-// Returns the size of the events, having checked their bytes and what arrives.
-fn Stream.send_events(edit self, events: [Event]) -> Size {
-  var bytes = List<u8>(), plain_bytes = List<u8>(), count = 0
-  for event in events {
-    @encoder.add(event, edit bytes)
-    @plain_encoder.add(event, edit plain_bytes)
-  }
-
-  @encoder.flush(edit bytes)
-  @plain_encoder.flush(edit plain_bytes)
-  @decoder.read(bytes, event => {
-    expect event == events[count]
-    count += 1
-  })
-
-  expect bytes == plain_bytes and count == events.size
-  bytes.size
+  Stream { depth: 0, link }
 }
 
 // Sends copies of an object whose values are null, and returns their size.
@@ -58,13 +36,13 @@ fn Stream.send(edit self, keys: [Text], copies: Int) -> Size {
   document.push(:begin_object)
   for key in keys { document.extend([:key(key), :null]) }
   for _ in 0..=@depth { document.push(:end_object) }
-  @send_events(document.repeat(copies))
+  @link.send(document.repeat(copies))
 }
 
 // Sends an object with each of these lists of members, and returns their size.
 fn Stream.send_objects(edit self, objects: [Text]) -> Size {
   (opening, closing) = (`{ inner: `.repeat(@depth), " }".repeat(@depth))
-  @send_events(events_of(objects.map(members => "{opening}\{ {members} }{closing}").join(" ")))
+  @link.send(events_of(objects.map(members => "{opening}\{ {members} }{closing}").join(" ")))
 }
 
 // Whether a batch of these objects comes to cost no more than a flush, which is about ten bytes.
@@ -122,13 +100,13 @@ test "a record that follows a map gets its own models, and keeps them when the t
   var stream = Stream { depth: 0 }
   records = events_of(`{ a: true b: false c: null }`).repeat(5000)
   _ = stream.send(numbered("user", 300), copies: 1)
-  expect stream.send_events(records) < 200
+  expect stream.link.send(records) < 200
 
   for text in numbered("x".repeat(500), max_string_bytes / 500) {
-    _ = stream.send_events([:begin_array, :string(text), :string(text), :end_array])
+    _ = stream.link.send([:begin_array, :string(text), :string(text), :end_array])
   }
 
-  expect stream.send_events(records) < 100
+  expect stream.link.send(records) < 100
 }
 
 // Learns from two thirds of the objects, and returns the size of the rest.
@@ -207,8 +185,8 @@ test "a record's paths get their own models after any nested maps" (
 ) {
   set_time_limit(120s)
   var stream = Stream { depth: 0 }, rng = random.new(1)
-  _ = stream.send_events(events_of(first.script(edit rng)))
-  if second is some(map) { _ = stream.send_events(events_of(map.script(edit rng))) }
+  _ = stream.link.send(events_of(first.script(edit rng)))
+  if second is some(map) { _ = stream.link.send(events_of(map.script(edit rng))) }
   record = ["true", "false", "null"]
     .map(value => "{value.first_bytes(1)}: {`{ value: `.repeat(depth)}{value}{" }".repeat(depth)}")
     .join(" ")

@@ -3,7 +3,7 @@
 
 import docshrink { Decoder, Encoder, Primer, PrimerBuilder, compress, decompress }
 import ../demo/json_events { Printer, each_event }
-import ./loads/json_lines { benchmark_set, expect_documents }
+import ./loads/json_lines { benchmark_set, builder_of, expect_documents, primer_of }
 import ./plain/primer as plain_primer
 
 fn expect_at_most(name: Str, found: Int, most: Int) {
@@ -14,20 +14,6 @@ fn expect_at_most(name: Str, found: Int, most: Int) {
 // An id pins all of a primer's bytes. Users have saved such primers, so none may ever be changed.
 fn expect_id(primer: Primer, id: Str) {
   if "{primer.id()}" != id { panic("the primer {id} is now {primer.id()}") }
-}
-
-fn builder_of(samples: [Str], repeats: Int = 1) -> PrimerBuilder {
-  var builder = PrimerBuilder.new()
-  for _ in 0..repeats {
-    for line in samples { each_event(line, event => builder.add(event)) }
-  }
-
-  builder
-}
-
-fn primer_of(samples: [Str], repeats: Int = 1) -> Primer {
-  var builder = builder_of(samples, repeats)
-  builder.finish()
 }
 
 // Loads what an older release would have saved. All the samples have to fit.

@@ -1,11 +1,19 @@
-// Measures long streams that begin with keys or values that never recur. What follows those has to
-// cost about what it does on a fresh stream.
+// Checks at the real sizes that what keeps coming is learned, by the size of long streams:
+//
+// - The benchmark sets cost what they did in version 1, and little more after a map of one-off
+//   keys.
+// - Values that recur cost about as little after one-offs, or beside them, as they do alone.
+// - A field whose values seldom recur doesn't spoil a steady one.
+// - With a primer or without, numbers are learned after a counter, records after a nested map, and
+//   values of up to 32 KiB.
 
 import codec
-import docshrink { Encoder, Primer, PrimerBuilder }
+import docshrink { Encoder, Primer }
 import random
 import ../demo/json_events { each_event }
-import ./loads/json_lines { benchmark_set, expect_documents, late_numbers, lines, user_map, with_u }
+import ./loads/json_lines {
+  benchmark_set, expect_documents, late_numbers, lines, primer_of, user_map, with_u,
+}
 
 // Returns the stream's size, having checked that it gives the documents back.
 fn size_of(documents: Str, is_flushed: Bool = false, primers: [Primer] = []) -> Size {
@@ -161,21 +169,13 @@ fn Report.check_nested_maps(edit self, primers: [Primer]) {
   }
 }
 
-fn orders_primer() -> Primer {
-  var builder = PrimerBuilder.new()
-  for line in benchmark_set("orders").lines()[..1000] {
-    each_event(line, event => builder.add(event))
-  }
-
-  builder.finish()
-}
-
 fn main() -> u8 {
   var report = Report {}
   report.check_keys()
   report.check_values()
   report.check_seldom_recurring()
-  for primers in [List<Primer>(), [orders_primer()]] {
+  orders = benchmark_set("orders")
+  for primers in [List<Primer>(), [primer_of(orders.lines()[..1000])]] {
     report.check_numbers_after_counter(primers)
     report.check_nested_maps(primers)
     report.check_long_values(primers)

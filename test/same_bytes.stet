@@ -2,34 +2,10 @@
 // They have to write the same bytes, and those have to give back the events. An argument sets the
 // number of rounds, for a longer run by hand.
 
-import docshrink { Decoder, Encoder, Event }
+import docshrink { Event }
 import random
 import ../bench/traffic { Batch, Traffic }
-import ./plain/encoder as plain
-
-type Link {
-  encoder: Encoder = Encoder.new(),
-  plain_encoder: plain.Encoder = plain.Encoder.new(),
-  decoder: Decoder = Decoder.new(),
-}
-
-fn Link.send(edit self, events: [Event]) {
-  var bytes = List<u8>(), plain_bytes = List<u8>(), count = 0
-  for event in events {
-    @encoder.add(event, edit bytes)
-    @plain_encoder.add(event, edit plain_bytes)
-  }
-
-  @encoder.flush(edit bytes)
-  @plain_encoder.flush(edit plain_bytes)
-  if bytes != plain_bytes { panic("the bytes aren't the plain encoder's") }
-  @decoder.read(bytes, event => {
-    if event != events[count] { panic("an event has changed") }
-    count += 1
-  })
-
-  if count != events.size { panic("an event was lost") }
-}
+import ./helpers/link { Link }
 
 // Sends this many batches over one stream, each of up to `max_documents`.
 fn send_traffic(seed: Int, batches: Int, max_documents: Int) {
@@ -37,7 +13,7 @@ fn send_traffic(seed: Int, batches: Int, max_documents: Int) {
   for _ in 0..batches {
     batch.clear()
     for _ in 0..rng.between(1, max_documents) { traffic.add_document(edit batch) }
-    link.send(batch.events())
+    _ = link.send(batch.events())
   }
 }
 
@@ -89,7 +65,7 @@ fn send_odd_documents(seed: Int) {
     texts = List.filled_by(4 << rng.below(12), _ => odd_text(edit rng))
     var events = List<Event>()
     while events.size < 30_000 { add_odd_value(edit events, texts, 0, edit rng) }
-    for part in events.chunks(3 << rng.below(14)) { link.send(part) }
+    for part in events.chunks(3 << rng.below(14)) { _ = link.send(part) }
   }
 }
 

@@ -1,9 +1,9 @@
-// Makes up JSON Lines for the scripts that measure whole streams.
+// Makes up JSON Lines for the scripts that measure whole streams, and primers from those lines.
 
-import docshrink { Primer, decompress }
+import docshrink { Primer, PrimerBuilder, decompress }
 import exec { any_argument }
 import random
-import ../../demo/json_events { Printer }
+import ../../demo/json_events { Printer, each_event }
 
 // Returns the 100,000 documents of one of README.md's benchmarks.
 pub fn benchmark_set(name: Str) -> Text {
@@ -29,6 +29,20 @@ pub fn late_numbers() -> (Text, Text) {
   twenty = List.filled_by(20, _ => "{rng.below(1 << 40)}")
   one_offs = lines(300, _ => with_u("{rng.below(1 << 40)}"))
   (one_offs, lines(100_000, _ => with_u(twenty[rng.below(20)])))
+}
+
+pub fn builder_of(samples: [Str], repeats: Int = 1) -> PrimerBuilder {
+  var builder = PrimerBuilder.new()
+  for _ in 0..repeats {
+    for line in samples { each_event(line, event => builder.add(event)) }
+  }
+
+  builder
+}
+
+pub fn primer_of(samples: [Str], repeats: Int = 1) -> Primer {
+  var builder = builder_of(samples, repeats)
+  builder.finish()
 }
 
 pub fn expect_documents(stream: [u8], documents: Str, primers: [Primer] = []) {
