@@ -1,7 +1,7 @@
 // Documents that the writer abandons.
 
-import ./docshrink { Encoder, Event, Limits, compress, decompress }
-import ./samples { events_of, primer_of, script_of }
+import ./docshrink { Decoder, Encoder, Event, Limits, compress }
+import ./samples { events_of, primer_of, read_back, read_into, script_of }
 
 type Stream { encoder: Encoder = Encoder.new(), bytes: List<u8> = [] }
 
@@ -22,9 +22,7 @@ fn Stream.finish(edit self) -> List<u8> {
 fn Stream.expect_only(edit self, script: Str) {
   events = events_of(script)
   expect @finish() == compress(events)
-  var arrived = ""
-  decompress(@bytes, event => arrived.add(script_of([event])))
-  expect arrived == script_of(events)
+  expect read_back(@bytes) == script_of(events)
 }
 
 test "the documents before and after an abandoned one are kept" {
@@ -80,13 +78,12 @@ test "abandoning closes every container, and keeps the limits" {
 test "a primed stream can abandon a document" {
   admin = events_of(`{ role: admin }`)
   primer = primer_of(admin)
-  var stream = Stream { encoder: Encoder.new(primer: primer) }, arrived = ""
+  var stream = Stream { encoder: Encoder.new(primer: primer) }
   stream.add(`{ role: guest`)
   stream.encoder.abandon()
   stream.add_all(admin)
   expect stream.finish() == compress(admin, primer: primer)
-  decompress(stream.bytes, primers: [primer], event => arrived.add(script_of([event])))
-  expect arrived == script_of(admin)
+  expect read_back(stream.bytes, [primer]) == script_of(admin)
 }
 
 test "a document that's partly written can't be abandoned, and can still be completed" {
@@ -144,7 +141,7 @@ test "the largest document that's promised can be abandoned wherever it begins" 
 test "a frame that waits is written by its document's last event, or by a flush" {
   (start, earlier) = nearly_full(2)
   (opening, closing) = each((`{ a: [ ]`, `}`), (`[ { }`, "]"))
-  var stream = copy start, flushed = copy start, arrived = ""
+  var stream = copy start, flushed = copy start
   stream.add(opening)
   expect stream.bytes.is_empty()
   stream.add(closing)
@@ -153,7 +150,9 @@ test "a frame that waits is written by its document's last event, or by a flush"
   flushed.add(opening)
   flushed.flush()
   expect flushed.encoder.abandon() fails :partly_written
-  expect decompress(flushed.bytes, event => arrived.add(script_of([event]))) fails :truncated
+  var decoder = Decoder.new(), arrived = ""
+  read_into(edit arrived, edit decoder, flushed.bytes)
+  expect decoder.finish() fails :truncated
   expect arrived == script_of(events_of(earlier + opening))
 }
 

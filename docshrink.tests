@@ -1,6 +1,6 @@
 import codec
 import random
-import ./samples { events_of, random_text, script_of }
+import ./samples { events_of, random_text, read_into, script_of }
 
 // Returns the stream's size, having checked that it gives the events back.
 fn round_trip(sent: [Event], limits: Limits = Limits {}) -> Size {
@@ -161,9 +161,7 @@ test "a flush writes nothing unless an event is held back" {
 test "of two joined streams, a decoder yields the first and then stays stopped" {
   sent = events_of("[ #1 ]")
   var stream = Decoder.new(), arrived = ""
-  expect stream.read(compress(sent).repeat(2), event => arrived.add(script_of([
-    event,
-  ]))) fails :trailing_bytes
+  expect read_into(edit arrived, edit stream, compress(sent).repeat(2)) fails :trailing_bytes
   expect arrived == script_of(sent)
   expect stream.finish() fails :stopped
   expect stream.read([], _ => {}) fails :stopped
@@ -228,7 +226,7 @@ test "documents that are flushed one by one, however wide, and whatever the last
     var bytes = List<u8>(), arrived = ""
     for event in sent { sender.add(event, edit bytes) }
     sender.flush(edit bytes)
-    receiver.read(bytes, event => arrived.add(script_of([event])))
+    read_into(edit arrived, edit receiver, bytes)
     expect arrived == script_of(sent)
   }
 }

@@ -5,8 +5,8 @@
 import codec
 import crc
 import random
-import ./docshrink { Decoder, Encoder, Event, Primer, compress, decompress }
-import ./samples { events_of, nested_map, primer_of, random_text, script_of }
+import ./docshrink { Encoder, Event, Primer, compress, decompress }
+import ./samples { events_of, nested_map, primer_of, random_text, read_back, script_of }
 import ./test/plain/coding/frames as plain_frames
 import ./test/plain/encoder as plain
 import ./test/plain/primer as plain_primer
@@ -95,11 +95,7 @@ fn expect_read(stream: [u8], script: Str) {
 }
 
 fn expect_read_with(primers: [Primer], stream: [u8], script: Str) {
-  var decoder = Decoder.new(primers: primers), arrived = ""
-  for byte in stream.chunks(1) { decoder.read(byte, event => arrived.add(script_of([event]))) }
-
-  expect decoder.finish() succeeds
-  expect arrived == script_of(events_of(script))
+  expect read_back(stream, primers, chunk_size: 1) == script_of(events_of(script))
 }
 
 test "a stream of version 1 is still read" {

@@ -1,8 +1,8 @@
 // Streams that start from a primer.
 
 import tasks
-import ./docshrink { Decoder, Encoder, Event, Limits, Primer, compress, decompress }
-import ./samples { events_of, primer_of, script_of }
+import ./docshrink { DecodeError, Encoder, Event, Limits, Primer, compress, decompress }
+import ./samples { events_of, primer_of, read_back, script_of }
 
 const admin = `{ role: admin }`
 const guest = `{ role: guest }`
@@ -10,16 +10,6 @@ const guest = `{ role: guest }`
 fn primer_for(script: Str) -> Primer { primer_of(events_of(script)) }
 
 fn message(script: Str, primer: Primer) -> List<u8> { compress(events_of(script), primer: primer) }
-
-fn read_back(stream: [u8], primers: [Primer], chunk_size: Int = 1000) -> Text {
-  var decoder = Decoder.new(primers: primers), arrived = ""
-  for chunk in stream.chunks(chunk_size) {
-    decoder.read(chunk, event => arrived.add(script_of([event])))
-  }
-
-  decoder.finish()
-  arrived
-}
 
 fn read_nothing(stream: [u8], primers: [Primer]) {
   decompress(stream, primers: primers, _ => panic("it yielded an event"))
@@ -112,12 +102,9 @@ test "a decoder's limits apply to a message, and not to the samples" {
   short = message(`{ s: ok }`, primer)
   expect outcome(short, low_limits, [primer]) == script_of(events_of(`{ s: ok }`))
 
-  var arrived = ""
-  expect decompress(message(`{ s: 0123456789abcdef }`, primer), low_limits, [primer], event => {
-    arrived.add(script_of([event]))
-  }) fails :text_too_long
-
-  expect arrived == script_of(events_of(`{ s:`))
+  long = message(`{ s: 0123456789abcdef }`, primer)
+  expect outcome(long, low_limits, [primer])
+    == script_of(events_of(`{ s:`)) + "{DecodeError.text_too_long}"
 }
 
 test "so do an encoder's" {

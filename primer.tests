@@ -1,6 +1,6 @@
 import random
 import ./docshrink { compress, decompress }
-import ./samples { events_of, primer_of, rules_for, script_of }
+import ./samples { events_of, primer_of, read_back, rules_for, script_of }
 import ./test/helpers/forgery { Damage, Frame, bytes_of, damage, frames_of }
 import ./test/plain/coding/frames { FrameReader, FrameWriter }
 import ./test/plain/encoder as plain
@@ -158,12 +158,7 @@ test "changed samples with good checksums are refused, or else make a primer tha
     var frames = copy honest
     damage(edit frames, rng.below(honest.size), damages, edit rng)
     primer = Primer.load(forged_from(frames)) catch :damaged { continue }
-    var arrived = ""
-    decompress(compress(sent, primer: primer), primers: [primer], event => {
-      arrived.add(script_of([event]))
-    })
-
-    expect arrived == script_of(sent)
+    expect read_back(compress(sent, primer: primer), [primer]) == script_of(sent)
   }
 }
 

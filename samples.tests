@@ -1,8 +1,10 @@
-// What the tests share: a short way to write events, and a plain version of their grammar.
+// What the .tests files share: short ways to write events and to read them back, and a plain
+// version of their grammar. What the scripts need too is in test/helpers.
 
 import codec
 import random
 import ./coding/versions { Rules, current_rules }
+import ./decoder { Decoder }
 import ./events { Event, Limits }
 import ./model/state { Capacities }
 import ./primer { Primer, PrimerBuilder }
@@ -78,6 +80,19 @@ pub fn script_of(events: [Event]) -> Text {
   }
 
   script
+}
+
+// Adds the script of each event that the decoder yields to `arrived`, even if it goes on to fail.
+pub fn read_into(edit arrived: Text, edit decoder: Decoder, bytes: [u8]) {
+  decoder.read(bytes, event => arrived.add(script_of([event])))
+}
+
+// Returns the script of a whole stream's events.
+pub fn read_back(stream: [u8], primers: [Primer] = [], chunk_size: Int = 1000) -> Text {
+  var decoder = Decoder.new(primers: primers), arrived = ""
+  for chunk in stream.chunks(chunk_size) { read_into(edit arrived, edit decoder, chunk) }
+  decoder.finish()
+  arrived
 }
 
 // Writes one character for the kind of each event.

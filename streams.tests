@@ -7,7 +7,9 @@ import ./decoder { Decoder }
 import ./encoder { Encoder }
 import ./events { Event, Limits }
 import ./model/state { Capacities }
-import ./samples { events_of, is_well_nested, outline_of, plain_capacities, primer_of, script_of }
+import ./samples {
+  events_of, is_well_nested, outline_of, plain_capacities, primer_of, read_into, script_of,
+}
 import ./test/plain/abandoning { AbandoningEncoder }
 import ./test/plain/encoder as plain
 import ./test/plain/primer as plain_primer
@@ -100,7 +102,7 @@ fn Link.primed(samples: [Event], capacities: Capacities, version: Int) -> Link {
 fn Link.deliver(edit self, size: Size) {
   expect @in_transit == @plain_bytes
   count = min(size, @in_transit.size)
-  @decoder.read(@in_transit[..count], event => @arrived.add(script_of([event])))
+  read_into(edit @arrived, edit @decoder, @in_transit[..count])
   @in_transit.remove_range(0, count)
   @plain_bytes.remove_range(0, count)
 }
@@ -198,7 +200,7 @@ fn through_version(
   }
 
   encoder.finish(edit stream)
-  decoder.read(stream, event => arrived.add(script_of([event])))
+  read_into(edit arrived, edit decoder, stream)
   expect decoder.finish() succeeds
   arrived
 }
