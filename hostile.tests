@@ -133,13 +133,16 @@ test "changed payloads can't crash the decoder or break its promises" (seed: u32
   }
 }
 
-test "nor can a payload that's made up" (payload: List<u8>, after: u8) {
+test "a made-up payload can't crash the decoder or break its promises" (
+  payload: List<u8>,
+  after: u8,
+) {
   format = each(formats)
   honest = honest_frames(format)
   _ = is_accepted(format, honest.first_items(after) + [Frame { kind: :events, payload }])
 }
 
-test "nor can one that reaches for a primer's texts that pass the limit" (payload: List<u8>) {
+test "a made-up payload can't get at a primer's texts that pass the limit" (payload: List<u8>) {
   frame = Frame { kind: :events, payload }
   _ = is_accepted(each(primed_formats), [frame], Limits {
     max_depth: 2,

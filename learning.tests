@@ -65,7 +65,7 @@ test "every short list of keys is learned, however like the others it is" {
   for keys in shapes { expect stream.learns(keys) }
 }
 
-// The counts go past the 32 members and the 256 keys that a path takes on trust.
+// A count, in fifties. It goes past the 32 members and the 256 keys that a path takes on trust.
 type Fifties = Int where 0 <= it <= 12
 type Earlier = large_map(Fifties) | small_maps(Fifties) | wide_records(Fifties)
 type History = List<Earlier> where it.size <= 4
@@ -176,12 +176,14 @@ fn NestedMap.script(self, edit rng: random.Rng) -> Text {
   nested_map(sizes, @leaf.script(), edit rng)
 }
 
+type Depth = Int where 0 <= it <= 12
+
 // The three values have the same keys, apart from the first. So they cost no more than nulls just
 // if each path has its own model.
 test "a record's paths get their own models after any nested maps" (
   first: NestedMap,
   second: NestedMap?,
-  depth: Fifties,
+  depth: Depth,
 ) {
   set_time_limit(120s)
   var stream = Stream { depth: 0 }, rng = random.new(1)
@@ -238,7 +240,7 @@ test "values that keep coming cost what they would on a fresh stream, after any 
   expect is_like_fresh(stream.settled_size(later), later, stream.depth)
 }
 
-test "so do numbers that are so close together that they could be sent as steps" {
+test "numbers that are close enough to be sent as steps are learned after one-offs" {
   var stream = Stream { depth: 0 }, rng = random.new(1)
   (bits, pool_size) = (each(24, 40), each(2, 3, 10, 30))
   _ = stream.send_objects(List.filled_by(300, _ => "u: #{rng.below(1 << bits)}"))
@@ -307,7 +309,7 @@ test "a path whose values never recur doesn't crowd out what another has learned
 }
 
 // Between them, these paths take more on trust than the tables can hold.
-test "nor do many such paths, once they've had their chance" {
+test "many paths whose values never recur crowd out nothing, once they've had their chance" {
   capacities = Capacities { string_bytes: 20_000, window: 64 }
   var encoder = Encoder.sized(Limits {}, capacities), rng = random.new(1)
   users = List.filled_by(100, _ => "\{ user: {rng.next().hex(16)} }").join(" ")
@@ -395,7 +397,8 @@ test "values that need most of the room are learned, whatever held it before" {
 }
 
 // Any size from 8 bytes to 32 KiB, with each doubling as likely as the next.
-data TextSize { doublings: Fifties, less: u16 }
+data TextSize { doublings: Doublings, less: u16 }
+type Doublings = Int where 0 <= it <= 12
 
 fn TextSize.bytes(self) -> Size { max(8, (8 << @doublings) - @less % (4 << @doublings)) }
 

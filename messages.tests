@@ -107,7 +107,7 @@ test "a decoder's limits apply to a message, and not to the samples" {
     == script_of(events_of(`{ s:`)) + "{DecodeError.text_too_long}"
 }
 
-test "so do an encoder's" {
+test "an encoder's limits apply to a message, and not to the samples" {
   primer = primer_for(deep_and_long.repeat(50))
   expect compress(events_of(`{ s: ok }`), low_limits, primer) == message(`{ s: ok }`, primer)
   expect compress(events_of(`{ s: 0123456789abcdef }`), low_limits, primer) fails :text_too_long

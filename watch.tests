@@ -27,7 +27,7 @@ test "n values that come in turn are noticed within 3n + 40" (one_offs: u16, per
   expect_seen_in_time(one_offs, period)
 }
 
-test "so are as many as the tables can hold" {
+test "a cycle of as many values as the tables can hold is noticed within 3n + 40" {
   expect_seen_in_time(each(0, 100_000, 300_000), max_entries)
 }
 

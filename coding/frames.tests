@@ -104,7 +104,7 @@ test "any ending is read as the plain reader does" (kept: u8, ending: List<u8>, 
   expect outcome(stream, Int(size) + 1) == plain_outcome(stream)
 }
 
-test "so is a primed stream's opening, by a reader that has no primer" {
+test "with no primer, a primed stream's opening is read as the plain reader does" {
   stream = concat(["dS", [each(3, 5)], "12345678 and more".first_bytes(each(0..12))])
   expect outcome(stream, each(1, 100)) == plain_outcome(stream)
 }
