@@ -585,6 +585,7 @@ inline fn remember(
   if not paths.budget.can_afford(text.size) {
     size = free_room(edit paths, text.size)
     pack_texts(edit paths, edit strings, size)
+    round_text_room(edit strings)  // Otherwise the packed text would double when it next grows.
   }
 
   paths.budget.spend(text.size)
