@@ -1,10 +1,11 @@
-// Makes up a stream that's as hard on memory as we know how. Each round fills every table at its
-// real size, and has each path use every kind of model.
+// Makes up streams that crowd the tables at their real sizes. Those in extremes.stet take even more
+// memory.
 
 import codec
 import docshrink { Event }
 import random
 
+// Each round fills every table, and has each path use every kind of model.
 pub fn crowded_round<E>(round: Int, emit: fn(Event) fails E) fails E {
   var rng = random.new(round)
 
@@ -52,8 +53,8 @@ pub fn crowded_samples<E>(emit: fn(Event) fails E) fails E {
   }
 }
 
-// The second review's stream, which leaves several lists just past a doubling.
-pub fn crafted<E>(emit: fn(Event) fails E) fails E {
+// Leaves several lists just past a size at which they'd double, if they didn't grow by steps.
+pub fn past_doublings<E>(emit: fn(Event) fails E) fails E {
   var rng = random.new(1)
   for _ in 0..1100 {
     emit(:begin_object)

@@ -1,5 +1,5 @@
 // Makes up streams that fill every table and buffer of an end at once. A table's room can be
-// spent in several ways, each of which is the worst for a different list, so a Load picks among
+// spent in several ways, each of which is the worst for a different list, so a Mix picks among
 // them.
 
 import docshrink { Event }
@@ -10,7 +10,7 @@ import ./crowded { array, hex_text, object }
 pub type ShapeLoad = most_members | long_keys | most_shapes
 pub type StringLoad = most_entries | long_texts
 
-pub data Load { shapes: ShapeLoad, strings: StringLoad }
+pub data Mix { shapes: ShapeLoad, strings: StringLoad }
 
 const member_count = 65_536
 
@@ -29,7 +29,7 @@ pub fn find_keys(all_collide: Bool) -> List<Int> {
   keys
 }
 
-pub fn Load.send<E>(self, keys: [Int], emit: fn(Event) fails E) fails E {
+pub fn Mix.send<E>(self, keys: [Int], emit: fn(Event) fails E) fails E {
   var rng = random.new(1)
 
   // From here, doubling would take the recent text to nearly twice its size.
