@@ -41,4 +41,6 @@ These are the rules of versions 4 and 5. test/plain defines the older ones.
 ### Primers
 - A primed stream goes on from where a stream of the samples would be. So the samples use some of each table's room, and if they fill the shape table, its new shapes are spelled out.
 - Each end's limits apply to a primed stream's own events, including a key or a value that comes from the primer. The limits that a primer was made with only decide which events it refused, and aren't saved.
+- In one version of the format, the same samples always give the same id. There may be no samples.
 - Damage to the id in a primed stream is reported as a missing primer, unless it names another one that the decoder has.
+- A saved primer is only loaded if it's exactly what its samples would be saved as. So every later release has to be able to encode samples just as each earlier one did.
