@@ -96,7 +96,6 @@ pub fn pack_texts<Mark: Plain, Store: TextStore>(
 
   var kept = Store.with_room(size)
   for path in 0..paths.models.size {
-    invariant paths.is_sound() and paths.has_counts_of(old paths)
     invariant has_grown_by(kept, 0, text_size_of((old paths.models)[..path]))
     invariant every i, model in paths.models {
       if i < path {
@@ -131,9 +130,6 @@ fn move_table<Mark: Plain, Store: TextStore>(
   for index in 0..table.entries.size {
     invariant table.has_notes_of(old table)
     invariant has_grown_by(kept, (old kept).next_start(), size_of((old table.entries)[..index]))
-    invariant every entry: Entry<Mark> {
-      if is_in(entry, old kept) { is_in(entry, kept) }
-    }
 
     invariant every i, entry in table.entries {
       if i < index { is_in(entry, kept) } else { is_in(entry, store) }
