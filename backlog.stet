@@ -8,7 +8,7 @@
 
 import ./encoder { EventWriter }
 import ./errors { EncodeError }
-import ./tape { Contents, Tape }
+import ./tape { Contents, Kind, Tape }
 
 // New events go on `tape`. `waiting` is empty unless a full one is waiting.
 internal type Backlog { internal tape: Tape, waiting: Tape }
@@ -37,8 +37,23 @@ internal fn Backlog.new(frame_weight: Size) -> Backlog {
 
 inline fn Backlog.is_waiting(self) -> Bool { @waiting.tokens.size > 0 }
 
-// Call this after each event. It writes any tape that's full and has no reason to wait.
-internal inline fn Backlog.write_due(
+// Adds the end of a container. If that ends the document, a tape that was waiting is written.
+internal inline fn Backlog.close(
+  edit self,
+  kind: Kind,
+  depth: Size,
+  edit events: EventWriter,
+  edit out: List<u8>,
+) {
+  proved require events.is_sound(), events.has_paid_for_shapes(), @tape.has_room()
+  claim events.is_sound(), events.has_paid_for_shapes()
+
+  @tape.close(kind)
+  if depth == 0 and @is_waiting() { @end_wait(edit events, edit out) }
+}
+
+// Call this after each event. If the tape is full, it's either written or made to wait.
+internal inline fn Backlog.write_or_wait(
   edit self,
   depth: Size,
   edit events: EventWriter,
@@ -47,7 +62,6 @@ internal inline fn Backlog.write_due(
   proved require events.is_sound(), events.has_paid_for_shapes()
   claim events.is_sound(), events.has_paid_for_shapes()
 
-  if @is_waiting() and depth == 0 { @end_wait(edit events, edit out) }
   if not @tape.is_full() { return }
   if @tape.has_all_open(depth) and @tape.has_events_before_open() {
     swap(edit @tape, edit @waiting)

@@ -174,7 +174,7 @@ pub inline fn Encoder.add(edit self, event: Event, edit out: List<u8>) fails Enc
     }
     :end_object => {
       @nesting.close(is_object: true)
-      @backlog.tape.close(:end_object)
+      @backlog.close(:end_object, @nesting.depth(), edit @events, edit out)
     }
     :begin_array => {
       @nesting.open(is_object: false)
@@ -182,11 +182,11 @@ pub inline fn Encoder.add(edit self, event: Event, edit out: List<u8>) fails Enc
     }
     :end_array => {
       @nesting.close(is_object: false)
-      @backlog.tape.close(:end_array)
+      @backlog.close(:end_array, @nesting.depth(), edit @events, edit out)
     }
   }
 
-  @backlog.write_due(@nesting.depth(), edit @events, edit out)
+  @backlog.write_or_wait(@nesting.depth(), edit @events, edit out)
 }
 
 // Writes all the events that are held back, so that the other end can read them now. What has been
