@@ -91,7 +91,7 @@ fn main() {
 }
 ```
 
-The demo can do the same.
+If your package.stet limits the files that the program may change, add `may edit orders.primer` there. The demo can use primers too.
 
     head -n 1000 tmp/orders.jsonl | tmp/demo prime > tmp/orders.primer
     tail -n 1 tmp/orders.jsonl | tmp/demo pack tmp/orders.primer > tmp/message
